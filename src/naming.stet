@@ -1,0 +1,38 @@
+// Where things go on a drive. A copy's name depends only on the original's path and contents, so
+// the order of the cards, and what a drive already holds, can't change it.
+import codec
+
+pub type Digest = [u8; 32]
+
+const originals_folder = "originals"
+
+// How much of the SHA-256 goes in a name. 128 bits can't collide by accident.
+const tag_bytes = 16
+
+// The longest name that common file systems take.
+const max_name_bytes = 255
+
+// Anything longer is taken as part of the stem, so that there's always room for the tag.
+const max_extension_bytes = 16
+
+// Returns the path of a card's file on a drive: DCIM/A.JPG becomes originals/DCIM/A-<tag>.JPG.
+pub fn copy_path(path: Str, digest: Digest) -> Text {
+  (folder, name) = split_folder(path)
+  (stem, extension) = split_extension(name)
+  tag = codec.hex(digest[..tag_bytes])
+  room = max_name_bytes - "-".size - 2 * tag_bytes - extension.size
+  "{originals_folder}/{folder}{stem.first_bytes(room)}-{tag}{extension}"
+}
+
+// The folder keeps its slash, and is empty for a file at the top.
+fn split_folder(path: Str) -> (Str, Str) {
+  slash = path.bytes.find_last('/') else return ("", path)
+  (path[..slash + 1], path[slash + 1..])
+}
+
+// The extension keeps its dot. A hidden file's leading dot doesn't begin one.
+fn split_extension(name: Str) -> (Str, Str) {
+  dot = name.bytes.find_last('.') else return (name, "")
+  if dot == 0 or name.size - dot > max_extension_bytes { return (name, "") }
+  (name[..dot], name[dot..])
+}
