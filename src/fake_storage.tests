@@ -1,0 +1,86 @@
+// Cards and drives in memory, which can be made to lag or fail.
+import sim
+import system { FsError }
+import ./storage { Card, Device, Entry, Patience, Storage }
+
+pub const patience = Patience { timeout: 10s, attempts: 3 }
+
+pub type Operation = list | look_up
+pub type Effect = lag(Duration) | error(FsError)
+
+// Longer than any test's time limit.
+pub const stall = Effect.lag(1h)
+
+// Affects the calls whose path contains `path`. It lets `after` of them pass first, and ends once
+// it has hit `times` of them.
+pub data Trouble {
+  device: Device,
+  operation: Operation,
+  effect: Effect,
+  path: Text = "",
+  after: Size = 0,
+  times: Size = 1_000_000,
+}
+
+pub shared type FakeStorage {
+  pub files: Map<(Device, Text), List<u8>> = Map(),
+  pub links: Set<Text> = Set(),
+  pub troubles: List<Trouble> = [],
+}
+
+pub fn FakeStorage.put(edit self, card: Card, path: Str, contents: [u8]) {
+  @files[(:card(card), path)] = contents
+}
+
+pub fn FakeStorage.paths(self, device: Device) -> List<Text> {
+  @files.keys().filter(key => key.0 == device).map(key => key.1).sorted()
+}
+
+// Applies the troubles that this call meets.
+fn FakeStorage.meet(edit self, device: Device, operation: Operation, path: Str) fails FsError {
+  for edit trouble in @troubles {
+    is_hit = trouble.device == device and trouble.operation == operation
+    if not is_hit or not path.contains(trouble.path) or trouble.times == 0 { continue }
+    if trouble.after > 0 {
+      trouble.after -= 1
+      continue
+    }
+
+    trouble.times -= 1
+    match trouble.effect {
+      :lag(time) => Sim.delay(time.ms())
+      :error(e) => fail e
+    }
+  }
+}
+
+pub FakeStorage is Storage {
+  fn name(self, device: Device) -> Text {
+    match device {
+      :card(card) => "card{card}"
+      :drive(drive) => drive.name
+    }
+  }
+
+  fn list(edit self, device: Device, folder: Str) -> Storage.list {
+    @meet(device, :list, folder) catch e { return :failed(e) }
+    prefix = if folder == "" { "" } else { "{folder}/" }
+    var names = List<Text>()
+    for path in @paths(device) {
+      if path.strip_prefix(prefix) is some(rest) { names.push_unique(rest.cut('/').0) }
+    }
+
+    :ok(names)
+  }
+
+  fn look_up(edit self, device: Device, path: Str) -> Storage.look_up {
+    @meet(device, :look_up, path) catch e { return :failed(e) }
+    if @links.has(path) { return :ok(Entry.special) }
+    if @files.get((device, path)) is some(contents) {
+      return :ok(Entry.file(contents.size, system.FileTime.from_seconds(0)))
+    }
+
+    is_folder = path == "" or @paths(device).any(each => each.starts_with("{path}/"))
+    :ok(if is_folder { Entry.folder } else { none })
+  }
+}
