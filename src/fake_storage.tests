@@ -1,12 +1,16 @@
-// Cards and drives in memory, which can be made to lag or fail.
+// Cards and drives in memory, which can be made to lag, fail or corrupt data.
 import sim
 import system { FsError }
+import ./budget { Budget }
 import ./storage { Card, Device, Entry, Patience, Storage }
 
 pub const patience = Patience { timeout: 10s, attempts: 3 }
 
-pub type Operation = list | look_up
-pub type Effect = lag(Duration) | error(FsError)
+// With chunks this small, a few bytes make a long file.
+pub const small_budget = Budget { patience, chunk_size: 4 }
+
+pub type Operation = list | look_up | read
+pub type Effect = lag(Duration) | error(FsError) | corrupt
 
 // Longer than any test's time limit.
 pub const stall = Effect.lag(1h)
@@ -26,6 +30,7 @@ pub shared type FakeStorage {
   pub files: Map<(Device, Text), List<u8>> = Map(),
   pub links: Set<Text> = Set(),
   pub troubles: List<Trouble> = [],
+  pub damage_count: Size = 0,
 }
 
 pub fn FakeStorage.put(edit self, card: Card, path: Str, contents: [u8]) {
@@ -36,8 +41,10 @@ pub fn FakeStorage.paths(self, device: Device) -> List<Text> {
   @files.keys().filter(key => key.0 == device).map(key => key.1).sorted()
 }
 
-// Applies the troubles that this call meets.
-fn FakeStorage.meet(edit self, device: Device, operation: Operation, path: Str) fails FsError {
+// Applies the troubles that this call meets, and returns whether its data is to be corrupted.
+fn FakeStorage.meet(edit self, device: Device, operation: Operation, path: Str) -> Bool
+    fails FsError {
+  var corrupts = false
   for edit trouble in @troubles {
     is_hit = trouble.device == device and trouble.operation == operation
     if not is_hit or not path.contains(trouble.path) or trouble.times == 0 { continue }
@@ -50,8 +57,17 @@ fn FakeStorage.meet(edit self, device: Device, operation: Operation, path: Str) 
     match trouble.effect {
       :lag(time) => Sim.delay(time.ms())
       :error(e) => fail e
+      :corrupt => corrupts = true
     }
   }
+
+  corrupts
+}
+
+// The damage differs each time, as it does on a failing device.
+fn FakeStorage.damage(edit self, edit bytes: List<u8>) {
+  @damage_count += 1
+  if bytes.size > 0 { bytes[0] ^= u8(@damage_count % 255 + 1) }
 }
 
 pub FakeStorage is Storage {
@@ -63,7 +79,7 @@ pub FakeStorage is Storage {
   }
 
   fn list(edit self, device: Device, folder: Str) -> Storage.list {
-    @meet(device, :list, folder) catch e { return :failed(e) }
+    _ = @meet(device, :list, folder) catch e { return :failed(e) }
     prefix = if folder == "" { "" } else { "{folder}/" }
     var names = List<Text>()
     for path in @paths(device) {
@@ -74,7 +90,7 @@ pub FakeStorage is Storage {
   }
 
   fn look_up(edit self, device: Device, path: Str) -> Storage.look_up {
-    @meet(device, :look_up, path) catch e { return :failed(e) }
+    _ = @meet(device, :look_up, path) catch e { return :failed(e) }
     if @links.has(path) { return :ok(Entry.special) }
     if @files.get((device, path)) is some(contents) {
       return :ok(Entry.file(contents.size, system.FileTime.from_seconds(0)))
@@ -82,5 +98,13 @@ pub FakeStorage is Storage {
 
     is_folder = path == "" or @paths(device).any(each => each.starts_with("{path}/"))
     :ok(if is_folder { Entry.folder } else { none })
+  }
+
+  fn read(edit self, device: Device, path: Str, at: Size, size: Size) -> Storage.read {
+    corrupts = @meet(device, :read, path) catch e { return :failed(e) }
+    contents = @files.get((device, path)) else return :failed(:missing)
+    var bytes = copy contents[min(at, contents.size)..].first_items(size)
+    if corrupts { @damage(edit bytes) }
+    :ok(bytes)
   }
 }

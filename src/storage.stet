@@ -18,6 +18,10 @@ pub port Storage {
   name(device: Device) readonly -> Text
   list(device: Device, folder: Str) readonly within forever -> ok(List<Text>) | failed(FsError)
   look_up(device: Device, path: Str) readonly within forever -> ok(Entry?) | failed(FsError)
+
+  // Returns up to `size` bytes, and none at all only at the end of the file.
+  read(device: Device, path: Str, at: Size, size: Size) readonly within forever
+    -> ok(List<u8>) | failed(FsError)
 }
 
 // How long one call may take, and how many times to try.
@@ -42,6 +46,14 @@ pub fn list(device: Device, folder: Str, patience: Patience) -> List<Text> {
 pub fn look_up(device: Device, path: Str, patience: Patience) -> Entry? {
   reading(device, patience, () => match Storage.look_up(device, path) {
     :ok(entry) => entry
+    :failed(e) => fail Fault.error(e)
+    :timed_out | :canceled | :malformed => fail Fault.stalled
+  })
+}
+
+pub fn read(device: Device, path: Str, at: Size, size: Size, patience: Patience) -> List<u8> {
+  reading(device, patience, () => match take Storage.read(device, path, at, size) {
+    :ok(bytes) => bytes
     :failed(e) => fail Fault.error(e)
     :timed_out | :canceled | :malformed => fail Fault.stalled
   })

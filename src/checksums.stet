@@ -1,0 +1,38 @@
+// Takes the checksum of a file on a card or a drive, one chunk at a time.
+import sha256 { Sha256 }
+import ./budget { Budget }
+import ./listing { File }
+import ./naming
+import ./storage { Card, Device, Problem }
+
+pub data Checksum { size: Int, digest: naming.Digest }
+
+// A file that has been read to its end on its card. Only `read_original` makes one.
+pub type Original {
+  pub readonly card: Card,
+  pub readonly file: File,
+  pub readonly checksum: Checksum,
+}
+
+pub fn Checksum.of(hash: Sha256) -> Checksum {
+  Checksum { size: hash.size(), digest: hash.digest() }
+}
+
+// Reads until the file ends, whatever size it should have, so that extra bytes are noticed too.
+pub fn read_checksum(device: Device, path: Str, budget: Budget) -> Checksum {
+  var hash = Sha256.new()
+  loop {
+    chunk = storage.read(device, path, hash.size(), budget.chunk_size, budget.patience)
+    if chunk.is_empty() { return Checksum.of(hash) }
+    hash.add(chunk)
+  }
+}
+
+pub fn read_original(card: Card, file: File, budget: Budget) -> Original {
+  checksum = read_checksum(:card(card), file.path, budget)
+  if checksum.size != file.size { fail Problem { device: :card(card), reason: :changed } }
+  Original { card, file, checksum }
+}
+
+// Where its copy belongs, which is the same on both drives.
+pub fn Original.copy_path(self) -> Text { naming.copy_path(@file.path, @checksum.digest) }
