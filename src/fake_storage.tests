@@ -1,15 +1,15 @@
-// Cards and drives in memory, which can be made to lag, fail or corrupt data.
+// Cards and drives in memory, which can be made to lag, fail, fill up or corrupt data.
 import sim
 import system { FsError }
 import ./budget { Budget }
-import ./storage { Card, Device, Entry, Patience, Storage }
+import ./storage { Card, Device, Drive, Entry, Patience, Storage }
 
 pub const patience = Patience { timeout: 10s, attempts: 3 }
 
 // With chunks this small, a few bytes make a long file.
 pub const small_budget = Budget { patience, chunk_size: 4 }
 
-pub type Operation = list | look_up | read
+pub type Operation = list | look_up | read | create | write | rename | sync | remove
 pub type Effect = lag(Duration) | error(FsError) | corrupt
 
 // Longer than any test's time limit.
@@ -30,6 +30,7 @@ pub shared type FakeStorage {
   pub files: Map<(Device, Text), List<u8>> = Map(),
   pub links: Set<Text> = Set(),
   pub troubles: List<Trouble> = [],
+  pub capacity: Map<Drive, Size> = Map(),  // A drive that isn't listed never fills up.
   pub damage_count: Size = 0,
 }
 
@@ -39,6 +40,14 @@ pub fn FakeStorage.put(edit self, card: Card, path: Str, contents: [u8]) {
 
 pub fn FakeStorage.paths(self, device: Device) -> List<Text> {
   @files.keys().filter(key => key.0 == device).map(key => key.1).sorted()
+}
+
+pub fn FakeStorage.contents(self, drive: Drive, path: Str) -> List<u8>? {
+  copy @files.get((:drive(drive), path))
+}
+
+fn FakeStorage.bytes_used(self, drive: Drive) -> Int {
+  @files.filter_map((key, bytes) => if key.0 == :drive(drive) { bytes.size } else { none }).sum()
 }
 
 // Applies the troubles that this call meets, and returns whether its data is to be corrupted.
@@ -106,5 +115,45 @@ pub FakeStorage is Storage {
     var bytes = copy contents[min(at, contents.size)..].first_items(size)
     if corrupts { @damage(edit bytes) }
     :ok(bytes)
+  }
+
+  fn create(edit self, drive: Drive, path: Str) -> Storage.create {
+    _ = @meet(:drive(drive), :create, path) catch e { return :failed(e) }
+    if @files.has((:drive(drive), path)) { return :failed(:exists) }
+    @files[(:drive(drive), path)] = []
+    :done
+  }
+
+  fn write(edit self, drive: Drive, path: Str, at: Size, bytes: [u8]) -> Storage.write {
+    corrupts = @meet(:drive(drive), :write, path) catch e { return :failed(e) }
+    if @capacity.get(drive) is some(limit) and @bytes_used(drive) + bytes.size > limit {
+      return :failed(:full)
+    }
+
+    var written = copy bytes
+    if corrupts { @damage(edit written) }
+    edit contents = @files.get((:drive(drive), path)) else return :failed(:missing)
+    contents.grow_to(at + written.size, 0)
+    for i, byte in written { contents[at + i] = byte }
+    :done
+  }
+
+  fn rename(edit self, drive: Drive, from: Str, to: Str) -> Storage.rename {
+    _ = @meet(:drive(drive), :rename, to) catch e { return :failed(e) }
+    if @files.has((:drive(drive), to)) { return :failed(:exists) }
+    contents = @files.swap_remove((:drive(drive), from)) else return :failed(:missing)
+    @files[(:drive(drive), to)] = contents
+    :done
+  }
+
+  fn sync(edit self, drive: Drive, path: Str) -> Storage.sync {
+    _ = @meet(:drive(drive), :sync, path) catch e { return :failed(e) }
+    :done
+  }
+
+  fn remove(edit self, drive: Drive, path: Str) -> Storage.remove {
+    _ = @meet(:drive(drive), :remove, path) catch e { return :failed(e) }
+    _ = @files.swap_remove((:drive(drive), path))
+    :done
   }
 }

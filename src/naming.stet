@@ -6,6 +6,10 @@ pub type Digest = [u8; 32]
 
 const originals_folder = "originals"
 
+// Unfinished copies are kept apart from the originals, so that nothing on a card can be taken for
+// one, and nobody takes one for a picture.
+pub const drafts_folder = ".offload-drafts"
+
 // How much of the SHA-256 goes in a name. 128 bits can't collide by accident.
 const tag_bytes = 16
 
@@ -23,6 +27,8 @@ pub fn copy_path(path: Str, digest: Digest) -> Text {
   room = max_name_bytes - "-".size - 2 * tag_bytes - extension.size
   "{originals_folder}/{folder}{stem.first_bytes(room)}-{tag}{extension}"
 }
+
+pub fn draft_path(random: [u8]) -> Text { "{drafts_folder}/{codec.hex(random)}.part" }
 
 // The folder keeps its slash, and is empty for a file at the top.
 fn split_folder(path: Str) -> (Str, Str) {

@@ -22,6 +22,22 @@ pub port Storage {
   // Returns up to `size` bytes, and none at all only at the end of the file.
   read(device: Device, path: Str, at: Size, size: Size) readonly within forever
     -> ok(List<u8>) | failed(FsError)
+
+  // The operations that change something take a Drive, so they can't be pointed at a card.
+
+  // Makes an empty file, and fails if the name is taken.
+  create(drive: Drive, path: Str) within forever -> done | failed(FsError)
+
+  // Returns once the bytes are on the drive, so they don't pile up in the system's memory either.
+  write(drive: Drive, path: Str, at: Size, bytes: [u8]) within forever -> done | failed(FsError)
+
+  // Makes the folders above `to`, and fails if that name is taken.
+  rename(drive: Drive, from: Str, to: Str) within forever -> done | failed(FsError)
+
+  // Makes a file, and every name on the way to it, survive a power cut.
+  sync(drive: Drive, path: Str) within forever -> done | failed(FsError)
+
+  remove(drive: Drive, path: Str) within forever -> done | failed(FsError)
 }
 
 // How long one call may take, and how many times to try.
@@ -30,7 +46,13 @@ pub type Attempts = Int where it >= 1
 
 pub type Fault = stalled | error(FsError)
 
-pub type Reason = unreadable(Fault) | changed | not_a_file | interrupted
+pub type Reason =
+  | unreadable(Fault)
+  | unwritable(Fault)
+  | corrupt_copy  // What was read back isn't what was written.
+  | changed       // A card's file isn't as it was listed.
+  | not_a_file
+  | interrupted
 
 pub data Problem { device: Device, reason: Reason }
 
@@ -68,6 +90,52 @@ fn reading<T: Owned>(device: Device, patience: Patience, call: fn() -> T fails F
       fail problem(device, :unreadable(fault))
     }
   }
+}
+
+pub fn create(drive: Drive, path: Str, timeout: Duration) {
+  changing(drive, timeout, () => match Storage.create(drive, path) {
+    :done => {}
+    :failed(e) => fail Fault.error(e)
+    :timed_out | :canceled | :malformed => fail Fault.stalled
+  })
+}
+
+pub fn write(drive: Drive, path: Str, at: Size, bytes: [u8], timeout: Duration) {
+  changing(drive, timeout, () => match Storage.write(drive, path, at, bytes) {
+    :done => {}
+    :failed(e) => fail Fault.error(e)
+    :timed_out | :canceled | :malformed => fail Fault.stalled
+  })
+}
+
+pub fn rename(drive: Drive, from: Str, to: Str, timeout: Duration) {
+  changing(drive, timeout, () => match Storage.rename(drive, from, to) {
+    :done => {}
+    :failed(e) => fail Fault.error(e)
+    :timed_out | :canceled | :malformed => fail Fault.stalled
+  })
+}
+
+pub fn sync(drive: Drive, path: Str, timeout: Duration) {
+  changing(drive, timeout, () => match Storage.sync(drive, path) {
+    :done => {}
+    :failed(e) => fail Fault.error(e)
+    :timed_out | :canceled | :malformed => fail Fault.stalled
+  })
+}
+
+pub fn remove(drive: Drive, path: Str, timeout: Duration) {
+  changing(drive, timeout, () => match Storage.remove(drive, path) {
+    :done => {}
+    :failed(e) => fail Fault.error(e)
+    :timed_out | :canceled | :malformed => fail Fault.stalled
+  })
+}
+
+// A change that has timed out may still land later, so it isn't repeated here. Its caller starts
+// again with a new file.
+fn changing(drive: Drive, timeout: Duration, call: fn() fails Fault) {
+  tasks.limit_waits(timeout, call) catch fault { fail problem(:drive(drive), :unwritable(fault)) }
 }
 
 pub fn Patience.retries(self) -> backoff.Backoff {

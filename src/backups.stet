@@ -1,0 +1,61 @@
+// One file's copy on one drive. It's written as a draft, and gets its real name only once it has
+// been read back and matched.
+import ./budget { Budget }
+import ./checksums { Original, read_checksum }
+import ./naming
+import ./storage { Drive, Problem }
+
+// Evidence that a drive holds a durable copy that was read back in this run. Only this module can
+// make one.
+pub type Backup { pub readonly drive: Drive, pub readonly original: Original }
+
+pub type Draft { pub readonly drive: Drive, path: Text }
+
+// A drive that has just stalled isn't worth a long wait, since the next run removes drafts too.
+const discard_timeout = 2s
+
+// Checks the copy that an earlier run, or another card, may have left. Its name isn't trusted.
+pub fn find(drive: Drive, original: Original, budget: Budget) -> Backup? {
+  path = original.copy_path()
+  if storage.look_up(:drive(drive), path, budget.patience) is not some(:file(_, _)) { return none }
+
+  // Whoever named it may have been killed before the name was synced.
+  storage.sync(drive, path, budget.patience.timeout)
+  if read_checksum(:drive(drive), path, budget) != original.checksum { return none }
+  Backup { drive, original }
+}
+
+// No name is used twice, so a write that timed out can't land in a later draft.
+pub fn Draft.new(drive: Drive) -> Draft {
+  Draft { drive, path: naming.draft_path(Random.bytes(16)) }
+}
+
+pub fn Draft.create(self, budget: Budget) { storage.create(@drive, @path, budget.patience.timeout) }
+
+pub fn Draft.write(self, at: Size, chunk: [u8], budget: Budget) {
+  storage.write(@drive, @path, at, chunk, budget.patience.timeout)
+}
+
+pub fn Draft.finish(self, original: Original, budget: Budget) -> Backup {
+  if read_checksum(:drive(@drive), @path, budget) != original.checksum {
+    fail Problem { device: :drive(@drive), reason: :corrupt_copy }
+  }
+
+  path = original.copy_path()
+  storage.rename(@drive, @path, path, budget.patience.timeout) catch problem {
+    if problem.reason is not :unwritable(:error(:exists)) { fail problem }
+
+    // Another card may have held the same picture, and finished first.
+    backup = find(@drive, original, budget) else fail problem
+    @discard()
+    return backup
+  }
+
+  storage.sync(@drive, path, budget.patience.timeout)
+  Backup { drive: @drive, original }
+}
+
+// Frees the draft's space, even after Ctrl-C. A draft that stays does no other harm.
+pub fn Draft.discard(self) {
+  as_cleanup(() => storage.remove(@drive, @path, discard_timeout)) catch _ {}
+}

@@ -1,0 +1,52 @@
+import ./fake_storage { FakeStorage, Trouble, patience, small_budget }
+import ./listing
+import ./storage { Storage }
+
+with Storage = FakeStorage {}
+
+fn original() -> Original {
+  Storage.put(0, "A.JPG", "picture")
+  checksums.read_original(0, listing.list_card(0, patience).files[0], small_budget)
+}
+
+fn draft_of(contents: [u8]) -> Draft {
+  draft = Draft(:first)
+  draft.create(small_budget)
+  draft.write(0, contents, small_budget)
+  draft
+}
+
+test "a whole draft gets its name, and is then found on that drive alone" {
+  expect find(:first, original(), small_budget) is none
+  expect draft_of("picture").finish(original(), small_budget).drive == :first
+  expect Storage.paths(:drive(:first)) == [original().copy_path()]
+  expect find(:first, original(), small_budget) is not none
+  expect find(:second, original(), small_budget) is none
+}
+
+test "a draft that's short, long or wrong never gets its name" {
+  expect draft_of(each("", "pict", "picture!", "pictura"))
+    .finish(original(), small_budget) fails Problem {
+      device: :drive(:first),
+      reason: :corrupt_copy,
+    }
+
+  expect Storage.contents(:first, original().copy_path()) is none
+}
+
+test "a file isn't taken for a copy just because it has the name" {
+  Storage.files[(:drive(:first), original().copy_path())] = copy each("", "pict", "pictura").bytes
+  expect find(:first, original(), small_budget) is none
+}
+
+test "of two drafts of the same picture, the later one gives way" {
+  drafts = [draft_of("picture"), draft_of("picture")]
+  for draft in drafts { _ = draft.finish(original(), small_budget) }
+  expect Storage.paths(:drive(:first)) == [original().copy_path()]
+}
+
+test "a copy that can't be synced doesn't count, then or later" {
+  Storage.troubles = [Trouble { device: :drive(:first), operation: :sync, effect: :error(:other) }]
+  expect draft_of("picture").finish(original(), small_budget) fails Problem { .. }
+  expect find(:first, original(), small_budget) fails Problem { .. }
+}
