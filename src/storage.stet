@@ -50,6 +50,7 @@ pub type Reason =
   | unreadable(Fault)
   | unwritable(Fault)
   | corrupt_copy  // What was read back isn't what was written.
+  | reads_differ  // A card gave different bytes the second time.
   | changed       // A card's file isn't as it was listed.
   | not_a_file
   | interrupted
@@ -143,6 +144,16 @@ pub fn Patience.retries(self) -> backoff.Backoff {
 }
 
 fn Fault.may_pass(self) -> Bool { self is :stalled | :error(:other | :busy | :too_many) }
+
+// Whether copying the file again from its start could help.
+pub fn Reason.may_pass(self) -> Bool {
+  match self {
+    :unwritable(fault) => fault.may_pass()
+    :corrupt_copy | :reads_differ | :changed => true
+    :unreadable(_) => false  // The read has had its attempts already.
+    :not_a_file | :interrupted => false
+  }
+}
 
 // A call that Ctrl-C cut short looks like a stall, but isn't the device's fault.
 fn problem(device: Device, reason: Reason) -> Problem {

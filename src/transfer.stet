@@ -1,0 +1,115 @@
+// Copies one file from a card to the drives.
+//
+// The card is read twice. The first reading gives the checksum, and so the name, which is all that
+// a rerun needs. The second feeds the drives that lack the file, and shows up a card that corrupts
+// what it returns.
+import sha256 { Sha256 }
+import tasks
+import ./backups { Backup, Draft }
+import ./budget { Budget }
+import ./checksums { Checksum, Original }
+import ./listing { File }
+import ./storage { Card, Drive, Problem }
+
+pub data Outcome { backups: List<Backup> = [], problems: List<Problem> = [] }
+
+// How far one drive has got with the file. One that fails doesn't stop the other.
+type Stage = drafting(Draft) | verified(Backup) | failed(Problem)
+
+// Each attempt covers all of `drives`, so the outcome's backups are of one and the same checksum.
+pub fn transfer(card: Card, file: File, drives: [Drive], budget: Budget) -> Outcome {
+  var retries = budget.patience.retries()
+  loop {
+    outcome = attempt(card, file, drives, budget)
+    may_pass = outcome.problems.any(problem => problem.reason.may_pass())
+    if not may_pass or not retries.wait() { return outcome }
+  }
+}
+
+fn attempt(card: Card, file: File, drives: [Drive], budget: Budget) -> Outcome {
+  original = checksums.read_original(card, file, budget) catch problem {
+    return Outcome { problems: [problem] }
+  }
+
+  var stages = tasks.map(drives, drive => begin(drive, original, budget))
+  stream(original, edit stages, budget) catch problem {
+    stages = tasks.map(stages, stage => {
+      if stage is :drafting(draft) { abandon(draft, problem) } else { stage }
+    })
+  }
+
+  var outcome = Outcome {}
+  for stage in tasks.map(stages, stage => finish(stage, original, budget)) {
+    match stage {
+      :verified(backup) => outcome.backups.push(backup)
+      :failed(problem) => outcome.problems.push_unique(problem)
+      :drafting(_) => panic("finish leaves no draft")
+    }
+  }
+
+  outcome
+}
+
+fn begin(drive: Drive, original: Original, budget: Budget) -> Stage {
+  found = backups.find(drive, original, budget) catch problem { return :failed(problem) }
+  if found is some(backup) { return :verified(backup) }
+
+  draft = Draft(drive)
+  draft.create(budget) catch problem { return abandon(draft, problem) }
+  :drafting(draft)
+}
+
+// Reads the next chunk while the drives write this one, and goes on only when all are done. That is
+// what fixes the memory, and makes reading wait for a slow drive. Fails if the card does.
+fn stream(original: Original, edit stages: List<Stage>, budget: Budget) {
+  if not has_draft(stages) { return }
+
+  var hash = Sha256.new(), chunk = read_chunk(original, 0, budget)
+  while not chunk.is_empty() {
+    at = hash.size()
+    hash.add(chunk)
+
+    // A failure here would cancel the writes, and blame the drives. So it waits for them.
+    var next = List<u8>(), failure: Problem? = none
+    (_, written) = tasks.all(
+      () => {
+        next = read_chunk(original, hash.size(), budget) catch problem {
+          failure = problem
+          []
+        }
+      },
+      () => tasks.map(stages, stage => write(stage, at, chunk, budget)),
+    )
+
+    stages = written
+    if failure is some(problem) { fail problem }
+    if not has_draft(stages) { return }
+    chunk = take next
+  }
+
+  if Checksum.of(hash) != original.checksum {
+    fail Problem { device: :card(original.card), reason: :reads_differ }
+  }
+}
+
+fn has_draft(stages: [Stage]) -> Bool { stages.any(stage => stage is :drafting(_)) }
+
+fn read_chunk(original: Original, at: Size, budget: Budget) -> List<u8> {
+  storage.read(:card(original.card), original.file.path, at, budget.chunk_size, budget.patience)
+}
+
+fn write(stage: Stage, at: Size, chunk: [u8], budget: Budget) -> Stage {
+  :drafting(draft) = stage else return stage
+  draft.write(at, chunk, budget) catch problem { return abandon(draft, problem) }
+  stage
+}
+
+fn finish(stage: Stage, original: Original, budget: Budget) -> Stage {
+  :drafting(draft) = stage else return stage
+  :verified(draft.finish(original, budget) catch problem { return abandon(draft, problem) })
+}
+
+fn abandon(draft: Draft, problem: Problem) -> Stage {
+  draft.discard()
+  :failed(problem)
+}

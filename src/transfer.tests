@@ -1,0 +1,102 @@
+import sim
+import ./fake_storage { Effect, FakeStorage, Operation, Trouble, patience, small_budget, stall }
+import ./naming
+import ./storage { Storage }
+
+with Storage = FakeStorage {}
+
+const picture = "a picture of five chunks"[..20]
+
+fn copy_of(contents: [u8]) -> Outcome {
+  Storage.put(0, "A.JPG", contents)
+  transfer(0, listing.list_card(0, patience).files[0], Drive.all, small_budget)
+}
+
+// Expects that just these drives were verified and hold the copy, and that nothing else is left.
+fn expect_saved(outcome: Outcome, contents: [u8], drives: [Drive]) {
+  expect outcome.backups.map(backup => backup.drive) == drives
+  path = naming.copy_path("A.JPG", sha256.sha256(contents))
+  for drive in Drive.all {
+    if drives.has(drive) {
+      expect Storage.paths(:drive(drive)) == [path] and Storage.contents(drive, path) == contents
+    } else {
+      expect Storage.paths(:drive(drive)) == []
+    }
+  }
+}
+
+test "a file of any size reaches both drives" (contents: List<u8>) {
+  outcome = copy_of(contents)
+  expect outcome.problems == []
+  expect_saved(outcome, contents, Drive.all)
+}
+
+test "a rerun reads the copies back, and writes only the one that's missing" {
+  _ = copy_of(picture)
+  Storage.files.retain((key, _) => key.0 != :drive(:second))
+  expect_saved(copy_of(picture), picture, Drive.all)
+  expect Storage.create.calls.map(call => call.args.drive)[2..] == [:second]
+}
+
+test "a drive that stalls or fails twice, at any step, still gets its copy" {
+  operation = each(Operation.look_up, :create, :write, :read, :rename, :sync)
+  effect = each(stall, Effect.error(:other))
+  Storage.troubles = [Trouble { device: :drive(:second), operation, effect, times: 2 }]
+  expect_saved(copy_of(picture), picture, Drive.all)
+}
+
+test "a chunk that's corrupted once, anywhere on its way, is copied again" {
+  (device, operation, calls) = each(
+    (storage.Device.card(0), Operation.read, 11),
+    (:drive(:first), :write, 5),
+    (:drive(:second), :read, 5),
+  )
+
+  after = each(0..calls)
+  Storage.troubles = [Trouble { device, operation, effect: :corrupt, after, times: 1 }]
+  expect_saved(copy_of(picture), picture, Drive.all)
+}
+
+test "a drive that always corrupts is blamed, and the other gets its copy" {
+  Storage.troubles = [Trouble { device: :drive(:first), operation: :write, effect: :corrupt }]
+  outcome = copy_of(picture)
+  expect outcome.problems == [Problem { device: :drive(:first), reason: :corrupt_copy }]
+  expect_saved(outcome, picture, [:second])
+}
+
+test "a card that always corrupts is blamed, and nothing is saved" {
+  Storage.troubles = [Trouble { device: :card(0), operation: :read, effect: :corrupt }]
+  outcome = copy_of(picture)
+  expect outcome.problems == [Problem { device: :card(0), reason: :reads_differ }]
+  expect_saved(outcome, picture, [])
+}
+
+test "a card that dies partway is blamed, and leaves no draft" {
+  Storage.troubles = [
+    Trouble { device: :card(0), operation: :read, effect: stall, after: each(0..12) },
+  ]
+  outcome = copy_of(picture)
+  expect outcome.problems == [Problem { device: :card(0), reason: :unreadable(:stalled) }]
+  expect_saved(outcome, picture, [])
+}
+
+test "a drive that fills up isn't tried again, and gets its space back" {
+  Storage.capacity[:second] = each(0, 10, 19)
+  outcome = copy_of(picture)
+  expect outcome.problems
+    == [Problem { device: :drive(:second), reason: :unwritable(:error(:full)) }]
+  expect_saved(outcome, picture, [:first])
+  expect Storage.create.calls.size == 2
+}
+
+test "a slow drive makes reading wait" {
+  sim.set_max_delay(0ms)
+  Storage.troubles = [Trouble { device: :drive(:second), operation: :write, effect: :lag(1s) }]
+  contents = List.filled(400, u8(7))
+
+  // By then the card has been read once, for its checksum, and the drive has written ten chunks.
+  // Reading is two chunks ahead of it.
+  _ = tasks.limit_waits(10.5s, () => copy_of(contents))
+  reads = Storage.read.calls.filter(call => call.args.device == :card(0) and call.result is :ok(_))
+  expect reads.size == 101 + 10 + 2
+}
