@@ -17,7 +17,7 @@ pub fn list_card(card: Card, patience: Patience) -> Listing {
   while waiting.pop_front() is some(path) {
     children = visit(card, path, patience, edit listing) catch problem {
       listing.gaps.push(Gap { path, problem })
-      if problem.reason is :unreadable(:stalled) | :interrupted { break }
+      if problem.is_stall() or problem.reason is :interrupted { break }
       continue
     }
 

@@ -145,6 +145,8 @@ pub fn Patience.retries(self) -> backoff.Backoff {
 
 fn Fault.may_pass(self) -> Bool { self is :stalled | :error(:other | :busy | :too_many) }
 
+pub fn Problem.is_stall(self) -> Bool { @reason is :unreadable(:stalled) | :unwritable(:stalled) }
+
 // Whether copying the file again from its start could help.
 pub fn Reason.may_pass(self) -> Bool {
   match self {

@@ -1,0 +1,50 @@
+// Offloads all the cards at once, and each card's files one after another.
+import tasks
+import ./budget { Budget }
+import ./listing
+import ./storage { Card, Device, Drive }
+import ./transfer { Outcome }
+import ./verdict { Report }
+
+// One stalled file may be a bad sector, but after this many in a row the device is taken for dead.
+// Otherwise each of thousands of files would wait out its own time limits.
+const max_stalled_files = 3
+
+// `on_file` gets a card's report so far after each file, and `on_card` gets it at the end.
+pub fn offload_cards(
+  cards: Size,
+  budget: Budget,
+  on_file: concurrent fn(Report),
+  on_card: concurrent fn(Report),
+) -> List<Report> {
+  tasks.map_index(cards, card => {
+    report = offload_card(card, budget, on_file)
+    on_card(report)
+    report
+  })
+}
+
+fn offload_card(card: Card, budget: Budget, on_file: fn(Report)) -> Report {
+  found = listing.list_card(card, budget.patience)
+  var report = Report { card, listing: found, outcomes: [], second_look: none }
+  var drives = copy Drive.all[..]
+  for file in found.files {
+    if tasks.is_canceled() { return report }
+    report.outcomes.push(transfer.transfer(card, file, drives, budget))
+    on_file(report)
+
+    drives.retain(drive => not seems_dead(:drive(drive), report.outcomes))
+    if drives.is_empty() or seems_dead(:card(card), report.outcomes) { return report }
+  }
+
+  // A file that was added or changed meanwhile would be erased with the rest.
+  report.second_look = listing.list_card(card, budget.patience)
+  report
+}
+
+fn seems_dead(device: Device, outcomes: [Outcome]) -> Bool {
+  latest = outcomes.last_items(max_stalled_files)
+  latest.size == max_stalled_files and latest.all(outcome => {
+    outcome.problems.any(problem => problem.device == device and problem.is_stall())
+  })
+}

@@ -1,0 +1,212 @@
+import codec
+import sha256
+import sim
+import ./fake_storage { Effect, FakeStorage, Operation, Trouble, small_budget, stall }
+import ./storage { Storage }
+import ./verdict { Verdict }
+
+with Storage = FakeStorage {}
+
+fn verdicts(cards: Size) -> List<Verdict> {
+  offload_cards(cards, small_budget, _ => {}, _ => {}).map(report => report.verdict())
+}
+
+fn fill_card(card: Card, files: Size) {
+  for n in 0..files {
+    Storage.put(card, "DCIM/{n}.JPG", "picture {n} of card {card}")
+  }
+}
+
+// The naming rule as the README gives it, for the .JPG files of these tests.
+fn model_path(path: Str, contents: [u8]) -> Text {
+  "originals/{path.trim_suffix(".JPG")}-{codec.hex(sha256.sha256(contents))[..32]}.JPG"
+}
+
+fn is_on_both_drives(card: Card) -> Bool {
+  Storage.files.all((key, contents) => {
+    key.0 != :card(card)
+      or Drive.all.all(drive => Storage.contents(drive, model_path(key.1, contents)) == contents)
+  })
+}
+
+// Every finished file has the contents that its name promises.
+fn has_only_whole_originals() -> Bool {
+  Storage.files.all((key, contents) => {
+    not key.1.starts_with("originals/") or key.1.contains(codec.hex(sha256.sha256(contents))[..32])
+  })
+}
+
+// There are so few of each that names and contents are often the same on several cards.
+type SomeCard = Int where 0 <= it <= 2
+type Few = Int where 0 <= it <= 2
+data Shot { card: SomeCard, name: Few, subject: Few }
+type Shots = List<Shot> where it.size <= 8
+
+fn shoot(shots: [Shot]) {
+  for card in 0..3 { Storage.put(card, "INDEX.JPG", "") }
+  for shot in shots {
+    Storage.put(shot.card, "DCIM/{shot.name}.JPG", "shot".repeat(shot.subject) + "!")
+  }
+}
+
+test "whichever card is slowest, both drives hold just what a model says" (
+  shots: Shots,
+  slowest: SomeCard,
+) {
+  shoot(shots)
+  expected =
+    Set.of(Storage.files.map((key, contents) => model_path(key.1, contents))).keys().sorted()
+  Storage.troubles = [Trouble { device: :card(slowest), operation: :read, effect: :lag(1s) }]
+  for _ in 0..2 {
+    expect simulate(only: [], () => verdicts(3)) == List.filled(3, Verdict.safe_to_erase)
+    for drive in Drive.all { expect Storage.paths(:drive(drive)) == expected }
+    for card in 0..3 { expect is_on_both_drives(card) }
+  }
+}
+
+type Hardware = card | first | second
+type Mishap = lag | stall | error | full | corrupt
+type Count = Int where 0 <= it <= 12
+
+data Accident {
+  hardware: Hardware,
+  operation: Operation,
+  mishap: Mishap,
+  after: Count,
+  times: Count,
+}
+
+type Accidents = List<Accident> where it.size <= 6
+
+fn Accident.trouble(self) -> Trouble {
+  device: Device = match @hardware {
+    :card => :card(0)
+    :first => :drive(:first)
+    :second => :drive(:second)
+  }
+
+  effect: Effect = match @mishap {
+    :lag => :lag(3s)
+    :stall => stall
+    :error => :error(:other)
+    :full => :error(:full)
+    :corrupt => :corrupt
+  }
+
+  Trouble { device, operation: @operation, effect, after: @after, times: @times }
+}
+
+// Checks each verdict at the moment when the user would act on it.
+fn offload_and_check(cards: Size) {
+  _ = offload_cards(
+    cards,
+    small_budget,
+    _ => {},
+    report => {
+      if report.verdict() is :safe_to_erase { expect is_on_both_drives(report.card) }
+    },
+  )
+}
+
+fn expect_rerun_finishes(cards: Size) {
+  expect has_only_whole_originals()
+  Storage.troubles = []
+  expect verdicts(cards) == List.filled(cards, Verdict.safe_to_erase)
+  for card in 0..cards { expect is_on_both_drives(card) }
+}
+
+test "whatever the hardware does, a safe card is on both drives, and a rerun finishes" (
+  shots: Shots,
+  accidents: Accidents,
+) {
+  shoot(shots)
+  Storage.troubles = accidents.map(accident => accident.trouble())
+  offload_and_check(3)
+  expect_rerun_finishes(3)
+}
+
+test "the same holds when calls are lost or land late, and the program crashes" {
+  for card in 0..2 {
+    Storage.put(card, "A.JPG", "card {card}")
+    Storage.put(card, "B.JPG", "same")
+  }
+
+  simulate(() => sim.with_crashes(() => offload_and_check(2)))
+  expect_rerun_finishes(2)
+}
+
+test "an interrupt at any moment stops at once, leaves no draft, and can be resumed" {
+  sim.set_max_delay(0ms)
+  fill_card(0, 2)
+  Storage.troubles = Operation.all.flat_map(operation => {
+    [Device.card(0), :drive(:first)].map(device => Trouble {
+      device,
+      operation,
+      effect: :lag(10ms),
+    })
+  })
+
+  start = Clock.monotonic()
+  moment = 5ms + 10ms * each(0..50)
+  expect tasks.limit_waits(moment, () => verdicts(1)) != [Verdict.safe_to_erase]
+  expect Clock.monotonic() - start <= moment + 20ms
+  expect Storage.files.all((key, _) => not key.1.ends_with(".part"))
+  expect_rerun_finishes(1)
+}
+
+test "the cards are read at the same time" {
+  for card in 0..4 {
+    fill_card(card, 1)
+    Storage.troubles.push(Trouble { device: :card(card), operation: :read, effect: :lag(1s) })
+  }
+
+  // Each card takes twelve reads.
+  start = Clock.monotonic()
+  expect verdicts(4) == List.filled(4, Verdict.safe_to_erase)
+  expect Clock.monotonic() - start < 13s
+}
+
+test "one bad file keeps its card from being erased, and holds up nothing else" {
+  for card in 0..2 { fill_card(card, 5) }
+  Storage.troubles = [Trouble { device: :card(0), operation: :read, effect: stall, path: "1.JPG" }]
+  expect verdicts(2) == [Verdict.files_unsaved, :safe_to_erase]
+  expect Storage.paths(:drive(:first)).size == 9
+}
+
+test "a dead drive is given up, and the other still gets everything" {
+  fill_card(0, 20)
+  Storage.troubles = [Trouble { device: :drive(:first), operation: :write, effect: stall }]
+  start = Clock.monotonic()
+  expect verdicts(1) == [Verdict.files_unsaved]
+  expect Clock.monotonic() - start < 100s
+  expect Storage.paths(:drive(:second)).size == 20
+}
+
+test "a dead card is given up" {
+  fill_card(0, 20)
+  Storage.troubles = [Trouble { device: :card(0), operation: :read, effect: stall }]
+  expect verdicts(1) == [Verdict.files_unsaved]
+  expect Storage.read.calls.size == 3 * 3
+}
+
+test "a card that's empty, or can't all be seen at either look, isn't safe" {
+  fill_card(1, 1)
+  Storage.troubles = [
+    Trouble {
+      device: :card(1),
+      operation: :list,
+      effect: :error(:denied),
+      after: each(0..4),
+      times: 1,
+    },
+  ]
+
+  expect verdicts(2) == [Verdict.no_files, :not_all_seen]
+}
+
+test "a card that gains or changes a file meanwhile isn't safe" {
+  fill_card(0, 1)
+  path = each("DCIM/0.JPG", "NEW.JPG")
+  reports = offload_cards(1, small_budget, _ => Storage.put(0, path, "late"), _ => {})
+  expect reports[0].verdict() == :card_changed
+}
