@@ -60,7 +60,7 @@ pub data Problem { device: Device, reason: Reason }
 pub fn list(device: Device, folder: Str, patience: Patience) -> List<Text> {
   reading(device, patience, () => match Storage.list(device, folder) {
     :ok(names) => names
-    :failed(e) => fail Fault.error(e)
+    :failed(e) => fail fault_of(e)
     :timed_out | :canceled | :malformed => fail Fault.stalled
   })
 }
@@ -69,7 +69,7 @@ pub fn list(device: Device, folder: Str, patience: Patience) -> List<Text> {
 pub fn look_up(device: Device, path: Str, patience: Patience) -> Entry? {
   reading(device, patience, () => match Storage.look_up(device, path) {
     :ok(entry) => entry
-    :failed(e) => fail Fault.error(e)
+    :failed(e) => fail fault_of(e)
     :timed_out | :canceled | :malformed => fail Fault.stalled
   })
 }
@@ -77,7 +77,7 @@ pub fn look_up(device: Device, path: Str, patience: Patience) -> Entry? {
 pub fn read(device: Device, path: Str, at: Size, size: Size, patience: Patience) -> List<u8> {
   reading(device, patience, () => match take Storage.read(device, path, at, size) {
     :ok(bytes) => bytes
-    :failed(e) => fail Fault.error(e)
+    :failed(e) => fail fault_of(e)
     :timed_out | :canceled | :malformed => fail Fault.stalled
   })
 }
@@ -96,7 +96,7 @@ fn reading<T: Owned>(device: Device, patience: Patience, call: fn() -> T fails F
 pub fn create(drive: Drive, path: Str, timeout: Duration) {
   changing(drive, timeout, () => match Storage.create(drive, path) {
     :done => {}
-    :failed(e) => fail Fault.error(e)
+    :failed(e) => fail fault_of(e)
     :timed_out | :canceled | :malformed => fail Fault.stalled
   })
 }
@@ -104,7 +104,7 @@ pub fn create(drive: Drive, path: Str, timeout: Duration) {
 pub fn write(drive: Drive, path: Str, at: Size, bytes: [u8], timeout: Duration) {
   changing(drive, timeout, () => match Storage.write(drive, path, at, bytes) {
     :done => {}
-    :failed(e) => fail Fault.error(e)
+    :failed(e) => fail fault_of(e)
     :timed_out | :canceled | :malformed => fail Fault.stalled
   })
 }
@@ -112,7 +112,7 @@ pub fn write(drive: Drive, path: Str, at: Size, bytes: [u8], timeout: Duration) 
 pub fn rename(drive: Drive, from: Str, to: Str, timeout: Duration) {
   changing(drive, timeout, () => match Storage.rename(drive, from, to) {
     :done => {}
-    :failed(e) => fail Fault.error(e)
+    :failed(e) => fail fault_of(e)
     :timed_out | :canceled | :malformed => fail Fault.stalled
   })
 }
@@ -120,7 +120,7 @@ pub fn rename(drive: Drive, from: Str, to: Str, timeout: Duration) {
 pub fn sync(drive: Drive, path: Str, timeout: Duration) {
   changing(drive, timeout, () => match Storage.sync(drive, path) {
     :done => {}
-    :failed(e) => fail Fault.error(e)
+    :failed(e) => fail fault_of(e)
     :timed_out | :canceled | :malformed => fail Fault.stalled
   })
 }
@@ -128,7 +128,7 @@ pub fn sync(drive: Drive, path: Str, timeout: Duration) {
 pub fn remove(drive: Drive, path: Str, timeout: Duration) {
   changing(drive, timeout, () => match Storage.remove(drive, path) {
     :done => {}
-    :failed(e) => fail Fault.error(e)
+    :failed(e) => fail fault_of(e)
     :timed_out | :canceled | :malformed => fail Fault.stalled
   })
 }
@@ -141,6 +141,11 @@ fn changing(drive: Drive, timeout: Duration, call: fn() fails Fault) {
 
 pub fn Patience.retries(self) -> backoff.Backoff {
   backoff.Backoff.new(max_attempts: @attempts, first_delay: 250ms, max_delay: 5s)
+}
+
+// A provider that's cut off by the time limit fails with `canceled`.
+fn fault_of(e: FsError) -> Fault {
+  if e is :canceled { :stalled } else { :error(e) }
 }
 
 fn Fault.may_pass(self) -> Bool { self is :stalled | :error(:other | :busy | :too_many) }

@@ -1,0 +1,182 @@
+// The real cards and drives.
+//
+// Each is opened once, and everything else is reached through that handle and follows no link. So
+// if a drive is unplugged, its calls fail, and don't go to the empty folder that it was mounted on.
+import cores
+import io
+import system { FsError }
+import tasks
+import ./naming
+import ./storage { Device, Drive, Entry, Storage }
+
+pub type Folders { cards: List<io.Folder>, drives: List<OpenDrive> }
+
+type OpenDrive { folder: io.Folder, lock: io.Lock }
+
+// The run can't begin.
+pub data Refusal { message: Text }
+
+pub fn Folders.open(cards: [Path], drives: [Path], timeout: Duration) -> Folders {
+  require drives.size == Drive.all.size
+
+  var folders = Folders { cards: [], drives: [] }
+  for card in cards {
+    folders.cards.push(preparing(card, timeout, () => io.Folder.open_to_read(card)))
+  }
+
+  // Nothing is written until it's known that no drive is really a card, or the other drive.
+  for index, drive in drives {
+    for other in cards + drives[..index] {
+      if preparing(drive, timeout, () => overlap(drive, other)) {
+        fail Refusal { message: "{drive.display()} and {other.display()} must be separate folders" }
+      }
+    }
+  }
+
+  for drive in drives {
+    folders.drives.push(preparing(drive, timeout, () => open_drive(drive)))
+  }
+
+  folders
+}
+
+fn preparing<T: Owned>(
+  path: Path,
+  timeout: Duration,
+  step: concurrent fn() -> T fails io.Error,
+) -> T {
+  tasks.limit_waits(timeout, () => cores.without_blocking(step)) catch e {
+    why = match e {
+      cores.Interrupted(_) => if tasks.is_canceled() { "interrupted" } else { "it doesn't answer" }
+      io.Error(failure) if failure.reason is :busy => "another run is using it"
+      io.Error(failure) => "{failure.reason}"
+    }
+
+    fail Refusal { message: "{path.display()}: {why}" }
+  }
+}
+
+fn overlap(a: Path, b: Path) -> Bool {
+  io.is_same_file(a, b) or io.is_within(a, b) or io.is_within(b, a)
+}
+
+// A missing drive isn't created, since it's probably not plugged in.
+fn open_drive(path: Path) -> OpenDrive {
+  folder = io.Folder.open_to_edit(path)
+
+  // With the lock, any draft that's here was left by a run that has ended.
+  lock = folder.lock(0s)
+  folder.remove_tree(naming.drafts_folder, durable: false)
+  folder.make_folders(naming.drafts_folder)
+  OpenDrive { folder, lock }
+}
+
+fn Folders.top(self, device: Device) -> read io.Folder {
+  match device {
+    :card(card) => @cards[card]
+    :drive(drive) => @drives[Int(drive)].folder
+  }
+}
+
+// Makes calls on other threads, so that a device that hangs holds up only this task, and only until
+// its time limit. `work` has to open and drop its own files, since closing one can hang too.
+fn on_disk<T: Owned>(work: concurrent fn() -> T fails io.Error) -> T fails FsError {
+  cores.without_blocking(work) catch e {
+    match e {
+      io.Error(failure) => fail failure.reason
+      cores.Interrupted(_) => fail FsError.canceled
+    }
+  }
+}
+
+// The folders that lead to a path, deepest first, ending with the top.
+fn folders_above(path: Str) -> List<Str> {
+  var folders = List<Str>(), rest = path
+  while rest.bytes.find_last('/') is some(slash) {
+    rest = rest[..slash]
+    folders.push(rest)
+  }
+
+  folders.push("")
+  folders
+}
+
+fn entry_of(stat: io.Stat) -> Entry {
+  match stat.kind {
+    :file => :file(stat.size, stat.modified)
+    :folder => :folder
+    :link | :pipe | :socket | :char_device | :block_device | :unknown => :special
+  }
+}
+
+pub Folders is Storage {
+  fn name(self, device: Device) -> Text { @top(device).name }
+
+  fn list(self, device: Device, folder: Str) -> Storage.list {
+    :ok(on_disk(() => @top(device).list_names(folder)) catch e { return :failed(e) })
+  }
+
+  fn look_up(self, device: Device, path: Str) -> Storage.look_up {
+    stat = on_disk(() => @top(device).stat(path)) catch e { return :failed(e) }
+    :ok(stat.map(found => entry_of(found)))
+  }
+
+  fn read(self, device: Device, path: Str, at: Size, size: Size) -> Storage.read {
+    bytes = on_disk(() => {
+      file = @top(device).open(path)
+      left = file.size() - at
+      if left <= 0 { return List<u8>() }
+      file.read_exact(at, min(size, left)) else fail file.error(:changed)
+    }) catch e {
+      return :failed(e)
+    }
+
+    :ok(bytes)
+  }
+
+  fn create(self, drive: Drive, path: Str) -> Storage.create {
+    on_disk(() => @top(:drive(drive)).create_new(path, none).close()) catch e { return :failed(e) }
+    :done
+  }
+
+  fn write(self, drive: Drive, path: Str, at: Size, bytes: [u8]) -> Storage.write {
+    on_disk(() => {
+      file = @top(:drive(drive)).open_to_write(path, create: false)
+      file.write_at(at, bytes)
+      file.sync()
+    }) catch e {
+      return :failed(e)
+    }
+
+    :done
+  }
+
+  fn rename(self, drive: Drive, from: Str, to: Str) -> Storage.rename {
+    on_disk(() => {
+      top = @top(:drive(drive))
+      top.make_folders(folders_above(to)[0], durable: false)
+      top.rename_new(from, to, durable: false)
+    }) catch e {
+      return :failed(e)
+    }
+
+    :done
+  }
+
+  fn sync(self, drive: Drive, path: Str) -> Storage.sync {
+    on_disk(() => {
+      top = @top(:drive(drive))
+      top.sync(path)
+      for folder in folders_above(path) { top.sync(folder) }
+    }) catch e {
+      return :failed(e)
+    }
+
+    :done
+  }
+
+  fn remove(self, drive: Drive, path: Str) -> Storage.remove {
+    on_disk(() => @top(:drive(drive)).remove(path, durable: false)) catch e { return :failed(e) }
+    :done
+  }
+}

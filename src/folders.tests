@@ -1,0 +1,79 @@
+import file_details
+import system { FakeDisk }
+import ./storage { Patience, Problem }
+
+const patience = Patience { timeout: 1s, attempts: 1 }
+
+fn disk() -> FakeDisk {
+  var fake = FakeDisk.new()
+  for path in ["card/DCIM/A.JPG", "a/.offload-drafts/old.part", "b/mine"] {
+    fake.write_file(path, "picture")
+  }
+
+  fake
+}
+
+with Fs, Disk, FileInfo, FileControl = disk()
+
+fn open() -> Folders { Folders.open(["card"], ["a", "b"], 1s) }
+
+test "a card is listed and read, and a link on it isn't followed" {
+  file_details.make_symlink("DCIM", "card/link")
+  with Storage = open() {
+    expect storage.list(:card(0), "", patience) == ["DCIM", "link"]
+    expect storage.look_up(:card(0), "", patience) == :folder
+    expect storage.look_up(:card(0), "link", patience) == :special
+    expect storage.look_up(:card(0), "DCIM/A.JPG", patience) is some(:file(7, _))
+    for (at, expected) in [(0, "pict"), (4, "ure"), (7, "")] {
+      expect storage.read(:card(0), "DCIM/A.JPG", at, 4, patience) == expected.bytes
+    }
+  }
+}
+
+test "a file that was renamed and synced survives a power cut" {
+  with Storage = open() {
+    storage.create(:second, "draft", 1s)
+    storage.write(:second, "draft", 0, "pict", 1s)
+    storage.write(:second, "draft", 4, "ure", 1s)
+    storage.rename(:second, "draft", "x/y/A.JPG", 1s)
+    storage.sync(:second, "x/y/A.JPG", 1s)
+  }
+
+  Disk.restart(each(0..10))
+  expect io.read_text("b/x/y/A.JPG") == "picture"
+}
+
+test "a rename replaces nothing" {
+  with Storage = open() {
+    storage.create(:second, "draft", 1s)
+    storage.rename(:second, "draft", "x/A.JPG", 1s)
+    storage.create(:second, "draft", 1s)
+    expect storage.rename(:second, "draft", "x/A.JPG", 1s) fails Problem {
+      reason: :unwritable(:error(:exists)),
+      ..,
+    }
+  }
+}
+
+test "opening a drive removes old drafts, and keeps another run out" {
+  _first = open()
+  expect io.list_names("a/.offload-drafts") == []
+  expect open() fails Refusal { message: "a: another run is using it" }
+}
+
+test "a drive must exist, and be apart from the cards and the other drive" {
+  file_details.make_symlink("a", "alias")
+  expect Folders.open(["card"], ["a", "c"], 1s) fails Refusal {
+    message: "c: no such file or folder",
+  }
+
+  others: List<Path> = ["a", "alias", "a/.offload-drafts", ".", "card", "card/DCIM"]
+  for other in others {
+    _ = Folders.open(["card"], ["a", other], 1s) catch e {
+      expect e.message.ends_with("must be separate folders")
+      continue
+    }
+
+    panic("{other.display()} was accepted")
+  }
+}
