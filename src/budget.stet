@@ -13,7 +13,7 @@ const min_chunk_bytes = 64 << 10
 const max_chunk_bytes = 8 << 20
 
 // Returns the size of a chunk when these cards share the memory, or none if there isn't enough.
-pub fn share_memory(memory: Size, cards: Size) -> ChunkSize? {
+pub fn share_memory(memory: Int, cards: Size) -> ChunkSize? {
   require cards > 0
 
   // The chunks of all the cards fit in the memory together, and 128 KiB for each card is enough.

@@ -1,0 +1,89 @@
+// What the user is told. Names come from cards, so their control characters are replaced.
+import printf
+import ./storage { Fault, Problem, Storage }
+import ./verdict { Report }
+
+// A line about the file that was done last.
+pub fn progress(report: Report) -> Text {
+  done = report.outcomes.size
+  outcome = report.outcomes[done - 1]
+  news = if report.is_saved(done - 1) {
+    "verified"
+  } else if outcome.problems.is_empty() {
+    "verified on one drive only"
+  } else {
+    outcome.problems.map(problem => describe(problem)).join("; ")
+  }
+
+  path = report.listing.files[done - 1].path
+  line("{Storage.name(:card(report.card))}: {done}/{report.listing.files.size} {path}: {news}")
+}
+
+// The verdict, and below it each thing that went wrong.
+pub fn conclusion(report: Report) -> Text {
+  name = Storage.name(:card(report.card))
+  var lines: List<Text> = ["{name}: {headline(report)}"]
+  for problem, paths in paths_by_problem(report) {
+    more = if paths.size > 1 { " and {paths.size - 1} more" } else { "" }
+    lines.push("  {describe(problem)} ({if paths[0] == "" { "." } else { paths[0] }}{more})")
+  }
+
+  lines.map(text => line(text)).join("\n")
+}
+
+fn headline(report: Report) -> Text {
+  files = report.listing.files.size.with_noun("file", "files")
+  match report.verdict() {
+    :safe_to_erase => "SAFE TO ERASE: {files} verified on both drives"
+    :files_unsaved => "DO NOT ERASE: only {saved_count(report)} of {files} verified on both drives"
+    :not_all_seen => "DO NOT ERASE: not everything on it could be checked"
+    :card_changed => "DO NOT ERASE: it changed while it was being copied"
+    :no_files => "DO NOT ERASE: no files were found, so it may not be mounted"
+  }
+}
+
+fn saved_count(report: Report) -> Int {
+  var count = 0
+  for index in 0..report.listing.files.size {
+    if report.is_saved(index) { count += 1 }
+  }
+
+  count
+}
+
+fn paths_by_problem(report: Report) -> Map<Problem, List<Text>> {
+  var paths = Map<Problem, List<Text>>()
+  for gap in report.listing.gaps + (report.second_look?.gaps else []) {
+    paths.get_or_insert(gap.problem, []).push_unique(gap.path)
+  }
+
+  for index, outcome in report.outcomes {
+    for problem in outcome.problems {
+      paths.get_or_insert(problem, []).push(report.listing.files[index].path)
+    }
+  }
+
+  paths
+}
+
+fn describe(problem: Problem) -> Text {
+  device = Storage.name(problem.device)
+  match problem.reason {
+    :unreadable(fault) => "can't read {device}: {describe_fault(fault)}"
+    :unwritable(fault) => "can't write to {device}: {describe_fault(fault)}"
+    :corrupt_copy => "the copy on {device} didn't match when it was read back"
+    :reads_differ => "{device} gave different data each time it was read"
+    :changed => "a file on {device} changed or went missing"
+    :not_a_file => "a link or a special file can't be copied"
+    :interrupted => "interrupted"
+  }
+}
+
+fn describe_fault(fault: Fault) -> Text {
+  match fault {
+    :stalled => "it timed out"
+    :error(e) => "{e}"
+  }
+}
+
+fn line(text: Str) -> Text { printf.replace_control_chars(text) }
