@@ -46,9 +46,14 @@ pub fn Draft.finish(self, original: Original, budget: Budget) -> Backup {
     if problem.reason is not :unwritable(:error(:exists)) { fail problem }
 
     // Another card may have held the same picture, and finished first.
-    backup = find(@drive, original, budget) else fail problem
-    @discard()
-    return backup
+    if find(@drive, original, budget) is some(backup) {
+      @discard()
+      return backup
+    }
+
+    // What's there may be a damaged copy, but it may also be one that the user has edited.
+    storage.set_aside(@drive, path, budget.patience.timeout)
+    storage.rename(@drive, @path, path, budget.patience.timeout)
   }
 
   storage.sync(@drive, path, budget.patience.timeout)

@@ -9,7 +9,7 @@ pub const patience = Patience { timeout: 10s, attempts: 3 }
 // With chunks this small, a few bytes make a long file.
 pub const small_budget = Budget { patience, chunk_size: 4 }
 
-pub type Operation = list | look_up | read | create | write | rename | sync | remove
+pub type Operation = list | look_up | read | create | write | rename | set_aside | sync | remove
 pub type Effect = lag(Duration) | error(FsError) | corrupt
 
 // Longer than any test's time limit.
@@ -48,6 +48,12 @@ pub fn FakeStorage.contents(self, drive: Drive, path: Str) -> List<u8>? {
 
 fn FakeStorage.bytes_used(self, drive: Drive) -> Int {
   @files.filter_map((key, bytes) => if key.0 == :drive(drive) { bytes.size } else { none }).sum()
+}
+
+fn FakeStorage.move(edit self, drive: Drive, from: Str, to: Str) fails FsError {
+  if @files.has((:drive(drive), to)) { fail FsError.exists }
+  contents = @files.swap_remove((:drive(drive), from)) else fail FsError.missing
+  @files[(:drive(drive), to)] = contents
 }
 
 // Applies the troubles that this call meets, and returns whether its data is to be corrupted.
@@ -140,9 +146,13 @@ pub FakeStorage is Storage {
 
   fn rename(edit self, drive: Drive, from: Str, to: Str) -> Storage.rename {
     _ = @meet(:drive(drive), :rename, to) catch e { return :failed(e) }
-    if @files.has((:drive(drive), to)) { return :failed(:exists) }
-    contents = @files.swap_remove((:drive(drive), from)) else return :failed(:missing)
-    @files[(:drive(drive), to)] = contents
+    @move(drive, from, to) catch e { return :failed(e) }
+    :done
+  }
+
+  fn set_aside(edit self, drive: Drive, path: Str) -> Storage.set_aside {
+    _ = @meet(:drive(drive), :set_aside, path) catch e { return :failed(e) }
+    @move(drive, path, "set-aside/{path}") catch e { return :failed(e) }
     :done
   }
 

@@ -2,14 +2,16 @@
 //
 // Each is opened once, and everything else is reached through that handle and follows no link. So
 // if a drive is unplugged, its calls fail, and don't go to the empty folder that it was mounted on.
+import codec
 import cores
 import io
 import system { FsError }
 import tasks
+import time
 import ./naming
 import ./storage { Device, Drive, Entry, Storage }
 
-pub type Folders { cards: List<io.Folder>, drives: List<OpenDrive> }
+pub type Folders { cards: List<io.Folder>, drives: List<OpenDrive>, run: Text }
 
 type OpenDrive { folder: io.Folder, lock: io.Lock }
 
@@ -19,7 +21,7 @@ pub data Refusal { message: Text }
 pub fn Folders.open(cards: [Path], drives: [Path], timeout: Duration) -> Folders {
   require drives.size == Drive.all.size
 
-  var folders = Folders { cards: [], drives: [] }
+  var folders = Folders { cards: [], drives: [], run: name_run() }
   for card in cards {
     folders.cards.push(preparing(card, timeout, () => io.Folder.open_to_read(card)))
   }
@@ -39,6 +41,9 @@ pub fn Folders.open(cards: [Path], drives: [Path], timeout: Duration) -> Folders
 
   folders
 }
+
+// The date helps a person, and the rest tells two runs apart.
+fn name_run() -> Text { "{time.date(Clock.now())}-{codec.hex(Random.bytes(4))}" }
 
 fn preparing<T: Owned>(
   path: Path,
@@ -101,6 +106,16 @@ fn folders_above(path: Str) -> List<Str> {
   folders
 }
 
+fn move(top: io.Folder, from: Str, to: Str) {
+  top.make_folders(folders_above(to)[0], durable: false)
+  top.rename_new(from, to, durable: false)
+}
+
+// Any of them may be new, even if another task or an earlier run made it.
+fn sync_folders_above(top: io.Folder, path: Str) {
+  for folder in folders_above(path) { top.sync(folder) }
+}
+
 fn entry_of(stat: io.Stat) -> Entry {
   match stat.kind {
     :file => :file(stat.size, stat.modified)
@@ -152,14 +167,20 @@ pub Folders is Storage {
   }
 
   fn rename(self, drive: Drive, from: Str, to: Str) -> Storage.rename {
+    on_disk(() => move(@top(:drive(drive)), from, to)) catch e { return :failed(e) }
+    :done
+  }
+
+  fn set_aside(self, drive: Drive, path: Str) -> Storage.set_aside {
+    aside = naming.set_aside_path(@run, path)
     on_disk(() => {
-      top = @top(:drive(drive))
-      top.make_folders(folders_above(to)[0], durable: false)
-      top.rename_new(from, to, durable: false)
+      move(@top(:drive(drive)), path, aside)
+      sync_folders_above(@top(:drive(drive)), aside)
     }) catch e {
       return :failed(e)
     }
 
+    Log.line("{@top(:drive(drive)).name_of(path)} didn't match its original, and is now in {aside}")
     :done
   }
 
@@ -167,7 +188,7 @@ pub Folders is Storage {
     on_disk(() => {
       top = @top(:drive(drive))
       top.sync(path)
-      for folder in folders_above(path) { top.sync(folder) }
+      sync_folders_above(top, path)
     }) catch e {
       return :failed(e)
     }

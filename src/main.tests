@@ -24,6 +24,10 @@ fn is_on_both_drives(path: Str, contents: Str) -> Bool {
   read_file("a/{path}") == contents and read_file("b/{path}") == contents
 }
 
+fn files_below(prefix: Str) -> List<Text> {
+  main_host().edit_disk(disk => disk.files.keys()).filter(path => path.starts_with(prefix))
+}
+
 fn expect_all_safe(result: CommandResult) {
   expect result.exit_code == 0
   expect result.stdout.lines().sorted() == [
@@ -41,6 +45,17 @@ test "two pictures with one name both survive, in any order of cards and drives"
     expect_all_safe(result)
     expect result.stderr.contains("one: 1/1 DCIM/IMG_1.JPG: verified\n")
     expect_all_safe(run_command("two one --to b --to a"))
+  })
+}
+
+test "a rerun replaces a copy that has gone bad, and keeps the old one" with scenarios {
+  with_shoot(() => {
+    expect_all_safe(run_command(command))
+    write_file("b/{cat_copy}", "cot")
+    result = run_command(command)
+    expect_all_safe(result)
+    expect result.stderr.contains("didn't match its original")
+    expect files_below("b/set-aside/").map(path => read_file(path)) == [some("cot")]
   })
 }
 

@@ -30,6 +30,9 @@ pub fn copy_path(path: Str, digest: Digest) -> Text {
 
 pub fn draft_path(random: [u8]) -> Text { "{drafts_folder}/{codec.hex(random)}.part" }
 
+// Where a run keeps a file that had a copy's name, but other contents.
+pub fn set_aside_path(run: Str, path: Str) -> Text { "set-aside/{run}/{path}" }
+
 // The folder keeps its slash, and is empty for a file at the top.
 fn split_folder(path: Str) -> (Str, Str) {
   slash = path.bytes.find_last('/') else return ("", path)

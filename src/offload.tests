@@ -135,6 +135,28 @@ test "the same holds when calls are lost or land late, and the program crashes" 
   expect_rerun_finishes(2)
 }
 
+fn expect_repaired(run: fn()) {
+  path = model_path("A.JPG", "same picture")
+  for card in 0..2 { Storage.put(card, "A.JPG", "same picture") }
+  Storage.files[(:drive(:first), path)] = copy "edited".bytes
+  run()
+  for card in 0..2 { expect is_on_both_drives(card) }
+  expect Storage.contents(:first, "set-aside/{path}") == "edited".bytes
+}
+
+test "two cards at once repair the same copy, and keep what was there" {
+  expect_repaired(() => {
+    expect simulate(only: [], () => verdicts(2)) == [Verdict.safe_to_erase, :safe_to_erase]
+  })
+}
+
+test "a repair loses nothing when calls are lost or land late" {
+  expect_repaired(() => {
+    simulate(() => offload_and_check(2))
+    expect verdicts(2) == [Verdict.safe_to_erase, :safe_to_erase]
+  })
+}
+
 test "an interrupt at any moment stops at once, leaves no draft, and can be resumed" {
   sim.set_max_delay(0ms)
   fill_card(0, 2)

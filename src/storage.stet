@@ -34,6 +34,10 @@ pub port Storage {
   // Makes the folders above `to`, and fails if that name is taken.
   rename(drive: Drive, from: Str, to: Str) within forever -> done | failed(FsError)
 
+  // Durably moves what's at `path` to a folder that's kept for this run. It fails if the run has
+  // done so for that path before. So a call that lands late can't move the copy that came after it.
+  set_aside(drive: Drive, path: Str) within forever -> done | failed(FsError)
+
   // Makes a file, and every name on the way to it, survive a power cut.
   sync(drive: Drive, path: Str) within forever -> done | failed(FsError)
 
@@ -117,6 +121,14 @@ pub fn rename(drive: Drive, from: Str, to: Str, timeout: Duration) {
   })
 }
 
+pub fn set_aside(drive: Drive, path: Str, timeout: Duration) {
+  changing(drive, timeout, () => match Storage.set_aside(drive, path) {
+    :done => {}
+    :failed(e) => fail fault_of(e)
+    :timed_out | :canceled | :malformed => fail Fault.stalled
+  })
+}
+
 pub fn sync(drive: Drive, path: Str, timeout: Duration) {
   changing(drive, timeout, () => match Storage.sync(drive, path) {
     :done => {}
@@ -155,6 +167,8 @@ pub fn Problem.is_stall(self) -> Bool { @reason is :unreadable(:stalled) | :unwr
 // Whether copying the file again from its start could help.
 pub fn Reason.may_pass(self) -> Bool {
   match self {
+    // Another card with the same picture may have moved a file from under this one.
+    :unwritable(:error(:exists | :missing)) | :unreadable(:error(:missing)) => true
     :unwritable(fault) => fault.may_pass()
     :corrupt_copy | :reads_differ | :changed => true
     :unreadable(_) => false  // The read has had its attempts already.
