@@ -1,6 +1,8 @@
 // These tests run the real main on a simulated machine.
+import tasks
 import server/scenarios {
-  CommandResult, main_host, read_file, run_command, set_disk_fault, start_command, wait, write_file,
+  CommandResult, main_host, power_loss, read_file, run_command, set_disk_fault, start_command, wait,
+  write_file,
 }
 
 const command = "one two --to a --to b"
@@ -56,6 +58,52 @@ test "a rerun replaces a copy that has gone bad, and keeps the old one" with sce
     expect_all_safe(result)
     expect result.stderr.contains("didn't match its original")
     expect files_below("b/set-aside/").map(path => read_file(path)) == [some("cot")]
+  })
+}
+
+// Checks a run that may have been killed, or met a power cut or a failing disk at any point.
+fn expect_honest(result: CommandResult) {
+  power_loss()
+  if result.stdout.contains("one: SAFE") { expect is_on_both_drives(cat_copy, "cat") }
+  if result.stdout.contains("two: SAFE") { expect is_on_both_drives(dog_copy, "dog") }
+  if result.exit_code == 0 { expect_all_safe(result) }
+  for path in files_below("a/originals/") + files_below("b/originals/") {
+    expect (path[2..], read_file(path) else "") is (main.cat_copy, "cat") | (main.dog_copy, "dog")
+  }
+}
+
+test "whatever stops a run, no part of a file passes for a whole, and a rerun finishes"
+    with scenarios {
+  set_time_limit(120s)
+  with_shoot(() => {
+    expect_honest(simulate(() => run_command(command)))
+    expect_all_safe(run_command(command))
+    expect files_below("a/.offload-drafts/") + files_below("b/.offload-drafts/") == []
+  })
+}
+
+test "what a rerun finds after a kill is made to outlast a power cut" with scenarios {
+  set_time_limit(120s)
+  with_shoot(() => {
+    _ = simulate(except: [:power_loss], () => run_command(command))
+    result = run_command(command)
+    power_loss()
+    expect_all_safe(result)
+  })
+}
+
+test "of two runs at once, each either finishes or is refused" with scenarios {
+  set_time_limit(120s)
+  with_shoot(() => {
+    results = simulate(only: [], () => tasks.map_index(2, _ => run_command(command)))
+    expect results.any(result => result.exit_code == 0)
+    for result in results {
+      if result.exit_code == 2 {
+        expect result.stderr.contains("another run is using it")
+      } else {
+        expect_all_safe(result)
+      }
+    }
   })
 }
 
