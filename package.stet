@@ -4,4 +4,6 @@ stet 55 sha384:26ddffcae810c9e652173bd82c143449b901fbec22662ef3d37be99e9c436ea6b
 limits src/main.stet
   may read args
   may edit each $--to
+  may run dd iflag=nocache count=0 *
+  only src/page_cache may use programs
   only src/folders may use files

@@ -20,6 +20,7 @@ pub fn Checksum.of(hash: Sha256) -> Checksum {
 
 // Reads until the file ends, whatever size it should have, so that extra bytes are noticed too.
 pub fn read_checksum(device: Device, path: Str, budget: Budget) -> Checksum {
+  storage.evict(device, path, budget.patience)
   var hash = Sha256.new()
   loop {
     chunk = storage.read(device, path, hash.size(), budget.chunk_size, budget.patience)

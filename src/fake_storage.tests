@@ -9,7 +9,18 @@ pub const patience = Patience { timeout: 10s, attempts: 3 }
 // With chunks this small, a few bytes make a long file.
 pub const small_budget = Budget { patience, chunk_size: 4 }
 
-pub type Operation = list | look_up | read | create | write | rename | set_aside | sync | remove
+pub type Operation =
+  | list
+  | look_up
+  | evict
+  | read
+  | create
+  | write
+  | rename
+  | set_aside
+  | sync
+  | remove
+
 pub type Effect = lag(Duration) | error(FsError) | corrupt
 
 // Longer than any test's time limit.
@@ -31,6 +42,8 @@ pub shared type FakeStorage {
   pub links: Set<Text> = Set(),
   pub troubles: List<Trouble> = [],
   pub capacity: Map<Drive, Size> = Map(),  // A drive that isn't listed never fills up.
+  // What the system remembers of each file that was written, whatever reached the drive.
+  pub cache: Map<(Device, Text), List<u8>> = Map(),
   pub damage_count: Size = 0,
 }
 
@@ -115,9 +128,16 @@ pub FakeStorage is Storage {
     :ok(if is_folder { Entry.folder } else { none })
   }
 
+  fn evict(edit self, device: Device, path: Str) -> Storage.evict {
+    _ = @meet(device, :evict, path) catch e { return :failed(e) }
+    _ = @cache.swap_remove((device, path))
+    :done
+  }
+
   fn read(edit self, device: Device, path: Str, at: Size, size: Size) -> Storage.read {
     corrupts = @meet(device, :read, path) catch e { return :failed(e) }
-    contents = @files.get((device, path)) else return :failed(:missing)
+    contents =
+      @cache.get((device, path)) else @files.get((device, path)) else return :failed(:missing)
     var bytes = copy contents[min(at, contents.size)..].first_items(size)
     if corrupts { @damage(edit bytes) }
     :ok(bytes)
@@ -141,6 +161,7 @@ pub FakeStorage is Storage {
     edit contents = @files.get((:drive(drive), path)) else return :failed(:missing)
     contents.grow_to(at + written.size, 0)
     for i, byte in written { contents[at + i] = byte }
+    @cache.get_or_insert((:drive(drive), path), []).extend(bytes)
     :done
   }
 

@@ -9,11 +9,14 @@ import system { FsError }
 import tasks
 import time
 import ./naming
+import ./page_cache
 import ./storage { Device, Drive, Entry, Storage }
 
-pub type Folders { cards: List<io.Folder>, drives: List<OpenDrive>, run: Text }
+pub type Folders { cards: List<Top>, drives: List<OpenDrive>, run: Text, can_evict: Bool }
 
-type OpenDrive { folder: io.Folder, lock: io.Lock }
+type Top { path: Path, folder: io.Folder }
+
+type OpenDrive { top: Top, lock: io.Lock }
 
 // The run can't begin.
 pub data Refusal { message: Text }
@@ -21,9 +24,10 @@ pub data Refusal { message: Text }
 pub fn Folders.open(cards: [Path], drives: [Path], timeout: Duration) -> Folders {
   require drives.size == Drive.all.size
 
-  var folders = Folders { cards: [], drives: [], run: name_run() }
+  var folders = Folders { cards: [], drives: [], run: name_run(), can_evict: true }
   for card in cards {
-    folders.cards.push(preparing(card, timeout, () => io.Folder.open_to_read(card)))
+    folder = preparing(card, timeout, () => io.Folder.open_to_read(card))
+    folders.cards.push(Top { path: card, folder })
   }
 
   // Nothing is written until it's known that no drive is really a card, or the other drive.
@@ -37,6 +41,14 @@ pub fn Folders.open(cards: [Path], drives: [Path], timeout: Duration) -> Folders
 
   for drive in drives {
     folders.drives.push(preparing(drive, timeout, () => open_drive(drive)))
+  }
+
+  // Only a dd that's missing or lacks the option is excused. Any later failure fails its file.
+  folders.can_evict = tasks.limit_waits(timeout, () => page_cache.is_supported())
+  if not folders.can_evict {
+    Log.line(
+      "offload: warning: without GNU dd, a copy may be read back from memory and not from its drive"
+    )
   }
 
   folders
@@ -73,15 +85,17 @@ fn open_drive(path: Path) -> OpenDrive {
   lock = folder.lock(0s)
   folder.remove_tree(naming.drafts_folder, durable: false)
   folder.make_folders(naming.drafts_folder)
-  OpenDrive { folder, lock }
+  OpenDrive { top: Top { path, folder }, lock }
 }
 
-fn Folders.top(self, device: Device) -> read io.Folder {
+fn Folders.top(self, device: Device) -> read Top {
   match device {
     :card(card) => @cards[card]
-    :drive(drive) => @drives[Int(drive)].folder
+    :drive(drive) => @drives[Int(drive)].top
   }
 }
+
+fn Folders.folder(self, device: Device) -> read io.Folder { @top(device).folder }
 
 // Makes calls on other threads, so that a device that hangs holds up only this task, and only until
 // its time limit. `work` has to open and drop its own files, since closing one can hang too.
@@ -125,20 +139,30 @@ fn entry_of(stat: io.Stat) -> Entry {
 }
 
 pub Folders is Storage {
-  fn name(self, device: Device) -> Text { @top(device).name }
+  fn name(self, device: Device) -> Text { @folder(device).name }
 
   fn list(self, device: Device, folder: Str) -> Storage.list {
-    :ok(on_disk(() => @top(device).list_names(folder)) catch e { return :failed(e) })
+    :ok(on_disk(() => @folder(device).list_names(folder)) catch e { return :failed(e) })
   }
 
   fn look_up(self, device: Device, path: Str) -> Storage.look_up {
-    stat = on_disk(() => @top(device).stat(path)) catch e { return :failed(e) }
+    stat = on_disk(() => @folder(device).stat(path)) catch e { return :failed(e) }
     :ok(stat.map(found => entry_of(found)))
+  }
+
+  fn evict(self, device: Device, path: Str) -> Storage.evict {
+    if not @can_evict { return :done }
+
+    // dd wouldn't say why it can't open the file.
+    on_disk(() => { _ = @folder(device).open(path) }) catch e { return :failed(e) }
+    whole_path = @top(device).path.inside(path) else return :failed(:invalid)
+    if page_cache.evict(whole_path) { return :done }
+    :failed(if tasks.is_canceled() { :canceled } else { :other })
   }
 
   fn read(self, device: Device, path: Str, at: Size, size: Size) -> Storage.read {
     bytes = on_disk(() => {
-      file = @top(device).open(path)
+      file = @folder(device).open(path)
       left = file.size() - at
       if left <= 0 { return List<u8>() }
       file.read_exact(at, min(size, left)) else fail file.error(:changed)
@@ -150,13 +174,16 @@ pub Folders is Storage {
   }
 
   fn create(self, drive: Drive, path: Str) -> Storage.create {
-    on_disk(() => @top(:drive(drive)).create_new(path, none).close()) catch e { return :failed(e) }
+    on_disk(() => @folder(:drive(drive)).create_new(path, none).close()) catch e {
+      return :failed(e)
+    }
+
     :done
   }
 
   fn write(self, drive: Drive, path: Str, at: Size, bytes: [u8]) -> Storage.write {
     on_disk(() => {
-      file = @top(:drive(drive)).open_to_write(path, create: false)
+      file = @folder(:drive(drive)).open_to_write(path, create: false)
       file.write_at(at, bytes)
       file.sync()
     }) catch e {
@@ -167,26 +194,28 @@ pub Folders is Storage {
   }
 
   fn rename(self, drive: Drive, from: Str, to: Str) -> Storage.rename {
-    on_disk(() => move(@top(:drive(drive)), from, to)) catch e { return :failed(e) }
+    on_disk(() => move(@folder(:drive(drive)), from, to)) catch e { return :failed(e) }
     :done
   }
 
   fn set_aside(self, drive: Drive, path: Str) -> Storage.set_aside {
     aside = naming.set_aside_path(@run, path)
     on_disk(() => {
-      move(@top(:drive(drive)), path, aside)
-      sync_folders_above(@top(:drive(drive)), aside)
+      move(@folder(:drive(drive)), path, aside)
+      sync_folders_above(@folder(:drive(drive)), aside)
     }) catch e {
       return :failed(e)
     }
 
-    Log.line("{@top(:drive(drive)).name_of(path)} didn't match its original, and is now in {aside}")
+    Log.line(
+      "{@folder(:drive(drive)).name_of(path)} didn't match its original, and is now in {aside}"
+    )
     :done
   }
 
   fn sync(self, drive: Drive, path: Str) -> Storage.sync {
     on_disk(() => {
-      top = @top(:drive(drive))
+      top = @folder(:drive(drive))
       top.sync(path)
       sync_folders_above(top, path)
     }) catch e {
@@ -197,7 +226,7 @@ pub Folders is Storage {
   }
 
   fn remove(self, drive: Drive, path: Str) -> Storage.remove {
-    on_disk(() => @top(:drive(drive)).remove(path, durable: false)) catch e { return :failed(e) }
+    on_disk(() => @folder(:drive(drive)).remove(path, durable: false)) catch e { return :failed(e) }
     :done
   }
 }

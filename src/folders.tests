@@ -1,3 +1,4 @@
+import exec { FakeExec, FakeStreams, Scripts }
 import file_details
 import system { FakeDisk }
 import ./storage { Patience, Problem }
@@ -13,7 +14,14 @@ fn disk() -> FakeDisk {
   fake
 }
 
+fn without_programs() -> FakeExec {
+  var fake = FakeExec.new()
+  fake.only_scripts = true
+  fake
+}
+
 with Fs, Disk, FileInfo, FileControl = disk()
+with Exec, Scripts = without_programs(), Net = FakeStreams.new()
 
 fn open() -> Folders { Folders.open(["card"], ["a", "b"], 1s) }
 

@@ -1,9 +1,12 @@
 // These tests run the real main on a simulated machine.
+import exec
 import tasks
 import server/scenarios {
   CommandResult, main_host, power_loss, read_file, run_command, set_disk_fault, start_command, wait,
   write_file,
 }
+
+with scenarios
 
 const command = "one two --to a --to b"
 
@@ -11,7 +14,7 @@ const command = "one two --to a --to b"
 const cat_copy = "originals/DCIM/IMG_1-77af778b51abd4a3c51c5ddd97204a9c.JPG"
 const dog_copy = "originals/DCIM/IMG_1-cd6357efdd966de8c0cb2f876cc89ec7.JPG"
 
-fn with_shoot(scene: fn()) {
+fn with_shoot(dd: exec.Script = exec.Script {}, scene: fn()) {
   files: [(Str, [u8])] = [
     ("one/DCIM/IMG_1.JPG", "cat"),
     ("two/DCIM/IMG_1.JPG", "dog"),
@@ -19,7 +22,10 @@ fn with_shoot(scene: fn()) {
     ("b/mine", "b"),
   ]
 
-  scenarios.run(main, autostart: false, files: files, scene)
+  scenarios.run(main, autostart: false, files: files, () => {
+    Exec.register("dd", dd)
+    scene()
+  })
 }
 
 fn is_on_both_drives(path: Str, contents: Str) -> Bool {
@@ -41,7 +47,7 @@ fn expect_all_safe(result: CommandResult) {
   expect read_file("one/DCIM/IMG_1.JPG") == "cat" and read_file("two/DCIM/IMG_1.JPG") == "dog"
 }
 
-test "two pictures with one name both survive, in any order of cards and drives" with scenarios {
+test "two pictures with one name both survive, in any order of cards and drives" {
   with_shoot(() => {
     result = run_command(command)
     expect_all_safe(result)
@@ -50,7 +56,7 @@ test "two pictures with one name both survive, in any order of cards and drives"
   })
 }
 
-test "a rerun replaces a copy that has gone bad, and keeps the old one" with scenarios {
+test "a rerun replaces a copy that has gone bad, and keeps the old one" {
   with_shoot(() => {
     expect_all_safe(run_command(command))
     write_file("b/{cat_copy}", "cot")
@@ -72,8 +78,7 @@ fn expect_honest(result: CommandResult) {
   }
 }
 
-test "whatever stops a run, no part of a file passes for a whole, and a rerun finishes"
-    with scenarios {
+test "whatever stops a run, no part of a file passes for a whole, and a rerun finishes" {
   set_time_limit(120s)
   with_shoot(() => {
     expect_honest(simulate(() => run_command(command)))
@@ -82,7 +87,7 @@ test "whatever stops a run, no part of a file passes for a whole, and a rerun fi
   })
 }
 
-test "what a rerun finds after a kill is made to outlast a power cut" with scenarios {
+test "what a rerun finds after a kill is made to outlast a power cut" {
   set_time_limit(120s)
   with_shoot(() => {
     _ = simulate(except: [:power_loss], () => run_command(command))
@@ -92,7 +97,7 @@ test "what a rerun finds after a kill is made to outlast a power cut" with scena
   })
 }
 
-test "of two runs at once, each either finishes or is refused" with scenarios {
+test "of two runs at once, each either finishes or is refused" {
   set_time_limit(120s)
   with_shoot(() => {
     results = simulate(only: [], () => tasks.map_index(2, _ => run_command(command)))
@@ -107,7 +112,25 @@ test "of two runs at once, each either finishes or is refused" with scenarios {
   })
 }
 
-test "a full disk is reported, and the card isn't safe" with scenarios {
+test "without GNU dd there's a warning, and the copies are still checked" {
+  with_shoot(dd: each(exec.Script { runnable: false }, exec.Script { code: 1 }), () => {
+    result = run_command(command)
+    expect_all_safe(result)
+    expect result.stderr.contains("warning: without GNU dd")
+  })
+}
+
+test "a file that can't be dropped from memory doesn't count as verified" {
+  with_shoot(() => {
+    dd = each(exec.Script { code: 1 }, exec.Script { steps: [:sleep(24h)], ignores_signals: true })
+    Exec.register("dd", dd, ["if=./two/DCIM/IMG_1.JPG"])
+    result = run_command(command)
+    expect result.exit_code == 1
+    expect result.stdout.contains("one: SAFE") and result.stdout.contains("two: DO NOT ERASE")
+  })
+}
+
+test "a full disk is reported, and the card isn't safe" {
   with_shoot(() => {
     write_file("one/DCIM/MOVIE.MP4", List.filled(100_000, u8(1)))
     main_host().edit_disk(disk => { disk.free_bytes = 50_000 })
@@ -119,7 +142,7 @@ test "a full disk is reported, and the card isn't safe" with scenarios {
   })
 }
 
-test "a card that hangs times out, and doesn't hold up the other" with scenarios {
+test "a card that hangs times out, and doesn't hold up the other" {
   with_shoot(() => {
     set_disk_fault(:stalled("one/DCIM/IMG_1.JPG"))
     process = start_command(command)
@@ -133,7 +156,7 @@ test "a card that hangs times out, and doesn't hold up the other" with scenarios
   })
 }
 
-test "a drive that hangs for a while is retried" with scenarios {
+test "a drive that hangs for a while is retried" {
   with_shoot(() => {
     write_file("b/originals/older", "")
     set_disk_fault(:stalled("b/originals"))
@@ -146,7 +169,7 @@ test "a drive that hangs for a while is retried" with scenarios {
   })
 }
 
-test "Ctrl-C stops a run that's stuck, and the next run finishes" with scenarios {
+test "Ctrl-C stops a run that's stuck, and the next run finishes" {
   with_shoot(() => {
     write_file("b/originals/older", "")
     set_disk_fault(:stalled("b/originals"))
@@ -160,7 +183,7 @@ test "Ctrl-C stops a run that's stuck, and the next run finishes" with scenarios
   })
 }
 
-test "a run that can't begin says why, and exits with 2" with scenarios {
+test "a run that can't begin says why, and exits with 2" {
   with_shoot(() => {
     for (arguments, message) in [
       ("--to a --to b", "CARD"),

@@ -19,6 +19,9 @@ pub port Storage {
   list(device: Device, folder: Str) readonly within forever -> ok(List<Text>) | failed(FsError)
   look_up(device: Device, path: Str) readonly within forever -> ok(Entry?) | failed(FsError)
 
+  // Makes the next reads of a file come from the device, and not from the system's memory.
+  evict(device: Device, path: Str) within forever -> done | failed(FsError)
+
   // Returns up to `size` bytes, and none at all only at the end of the file.
   read(device: Device, path: Str, at: Size, size: Size) readonly within forever
     -> ok(List<u8>) | failed(FsError)
@@ -73,6 +76,14 @@ pub fn list(device: Device, folder: Str, patience: Patience) -> List<Text> {
 pub fn look_up(device: Device, path: Str, patience: Patience) -> Entry? {
   reading(device, patience, () => match Storage.look_up(device, path) {
     :ok(entry) => entry
+    :failed(e) => fail fault_of(e)
+    :timed_out | :canceled | :malformed => fail Fault.stalled
+  })
+}
+
+pub fn evict(device: Device, path: Str, patience: Patience) {
+  reading(device, patience, () => match Storage.evict(device, path) {
+    :done => {}
     :failed(e) => fail fault_of(e)
     :timed_out | :canceled | :malformed => fail Fault.stalled
   })

@@ -64,6 +64,7 @@ fn begin(drive: Drive, original: Original, budget: Budget) -> Stage {
 fn stream(original: Original, edit stages: List<Stage>, budget: Budget) {
   if not has_draft(stages) { return }
 
+  storage.evict(:card(original.card), original.file.path, budget.patience)
   var hash = Sha256.new(), chunk = read_chunk(original, 0, budget)
   while not chunk.is_empty() {
     at = hash.size()

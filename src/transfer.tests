@@ -31,6 +31,11 @@ test "a file of any size reaches both drives" (contents: List<u8>) {
   expect_saved(outcome, contents, Drive.all)
 }
 
+test "both readings of the card come from the card itself" {
+  _ = copy_of(picture)
+  expect Storage.evict.calls.count(call => call.args.device == :card(0)) == 2
+}
+
 test "a rerun reads the copies back, and writes only the one that's missing" {
   _ = copy_of(picture)
   Storage.files.retain((key, _) => key.0 != :drive(:second))
@@ -39,7 +44,7 @@ test "a rerun reads the copies back, and writes only the one that's missing" {
 }
 
 test "a drive that stalls or fails twice, at any step, still gets its copy" {
-  operation = each(Operation.look_up, :create, :write, :read, :rename, :sync)
+  operation = each(Operation.look_up, :create, :write, :evict, :read, :rename, :sync)
   effect = each(stall, Effect.error(:other))
   Storage.troubles = [Trouble { device: :drive(:second), operation, effect, times: 2 }]
   expect_saved(copy_of(picture), picture, Drive.all)
