@@ -43,6 +43,10 @@ pub fn Folders.open(cards: [Path], drives: [Path], timeout: Duration) -> Folders
     folders.drives.push(preparing(drive, timeout, () => open_drive(drive)))
   }
 
+  if preparing(drives[0], timeout, () => are_on_one_disk(drives[0], drives[1])) {
+    Log.line("offload: warning: both drives are on the same disk, so one failure could take both")
+  }
+
   // Only a dd that's missing or lacks the option is excused. Any later failure fails its file.
   folders.can_evict = tasks.limit_waits(timeout, () => page_cache.is_supported())
   if not folders.can_evict {
@@ -76,6 +80,9 @@ fn preparing<T: Owned>(
 fn overlap(a: Path, b: Path) -> Bool {
   io.is_same_file(a, b) or io.is_within(a, b) or io.is_within(b, a)
 }
+
+// That's also how it looks when neither drive is mounted.
+fn are_on_one_disk(a: Path, b: Path) -> Bool { io.stat(a)?.device == io.stat(b)?.device }
 
 // A missing drive isn't created, since it's probably not plugged in.
 fn open_drive(path: Path) -> OpenDrive {

@@ -112,6 +112,14 @@ test "of two runs at once, each either finishes or is refused" {
   })
 }
 
+test "two drives on one disk get a warning" {
+  with_shoot(() => {
+    expect run_command(command).stderr.contains("warning: both drives are on the same disk")
+    main_host().edit_disk(disk => disk.mount("b"))
+    expect not run_command(command).stderr.contains("warning")
+  })
+}
+
 test "without GNU dd there's a warning, and the copies are still checked" {
   with_shoot(dd: each(exec.Script { runnable: false }, exec.Script { code: 1 }), () => {
     result = run_command(command)
