@@ -4,8 +4,9 @@ import ./storage { Patience }
 pub data Budget { patience: Patience, chunk_size: ChunkSize }
 pub type ChunkSize = Int where 1 <= it <= max_chunk_bytes
 
-// One is being read while one is being written, or one is being read back from each drive.
-const chunks_per_card = 2
+// One is being read while one is being written. Each of the three calls that are then under way has
+// a buffer of its own in the runtime, which is what lets it be abandoned. Reading back takes four.
+const chunks_per_card = 5
 
 // Each chunk is synced as it's written, so a tiny one is slow. It also has to be written within the
 // time limit, so a huge one would look like a stall.
@@ -16,16 +17,16 @@ const max_chunk_bytes = 8 << 20
 pub fn share_memory(memory: Int, cards: Size) -> ChunkSize? {
   require cards > 0
 
-  // The chunks of all the cards fit in the memory together, and 128 KiB for each card is enough.
-  claim if result is some(bytes) { 2 * bytes * cards <= memory }
-  claim (result is none) == (memory < cards * 128 * 1024)
+  // The chunks of all the cards fit in the memory together, and 320 KiB for each card is enough.
+  claim if result is some(bytes) { 5 * bytes * cards <= memory }
+  claim (result is none) == (memory < cards * 320 * 1024)
 
   share = memory / cards / chunks_per_card
   if share < min_chunk_bytes { return none }
   min(share, max_chunk_bytes)
 }
 
-expect share_memory(64 << 20, 1) == 8 << 20
-expect share_memory(64 << 20, 8) == 4 << 20
-expect share_memory(1 << 20, 8) == 64 << 10
-expect share_memory(1 << 20, 9) is none
+expect share_memory(80 << 20, 1) == 8 << 20
+expect share_memory(80 << 20, 8) == 2 << 20
+expect share_memory(640 << 10, 2) == 64 << 10
+expect share_memory(640 << 10, 3) is none

@@ -16,7 +16,7 @@ import ./storage { Attempts, Patience, Storage }
 data Options {
   cards: Cards,
   drives: Drives,          // a backup drive (give two)
-  memory: Text = "64M",    // the memory that pictures pass through
+  memory: Text = "128M",   // the memory that pictures pass through
   timeout: Timeout = 30s,  // how long one read or write may take
   attempts: Attempts = 3,  // how many times to try
 }
@@ -44,7 +44,7 @@ fn Options.budget(self) -> Budget {
     else fail cli.invalid("offload", "--memory must be a size, such as 64M")
 
   chunk_size = budget.share_memory(memory, @cards.size)
-    else fail cli.invalid("offload", "--memory must be at least 128K for each card")
+    else fail cli.invalid("offload", "--memory must be at least 320K for each card")
 
   Budget { patience: Patience { timeout: @timeout, attempts: @attempts }, chunk_size }
 }

@@ -201,7 +201,7 @@ test "a run that can't begin says why, and exits with 2" {
       ("three --to a --to b", "three: no such file or folder"),
       ("one --to a --to c", "c: no such file or folder"),
       ("{command} --memory lots", "--memory must be a size"),
-      ("{command} --memory 255K", "--memory must be at least 128K for each card"),
+      ("{command} --memory 639K", "--memory must be at least 320K for each card"),
       ("{command} --timeout 0s", "--timeout: must be more than zero"),
       ("{command} --attempts 0", "--attempts"),
     ] {
