@@ -1,4 +1,5 @@
 // Takes the checksum of a file on a card or a drive, one chunk at a time.
+import cores
 import sha256 { Sha256 }
 import ./budget { Budget }
 import ./listing { File }
@@ -18,6 +19,15 @@ pub fn Checksum.of(hash: Sha256) -> Checksum {
   Checksum { size: hash.size(), digest: hash.digest() }
 }
 
+// Every byte is hashed four times, which is more than one core can do for several cards.
+pub fn extended(hash: Sha256, chunk: [u8], device: Device) -> Sha256 {
+  cores.compute(() => {
+    var longer = hash
+    longer.add(chunk)
+    longer
+  }) else fail Problem { device, reason: :interrupted }
+}
+
 // Reads until the file ends, whatever size it should have, so that extra bytes are noticed too.
 pub fn read_checksum(device: Device, path: Str, budget: Budget) -> Checksum {
   storage.evict(device, path, budget.patience)
@@ -25,7 +35,7 @@ pub fn read_checksum(device: Device, path: Str, budget: Budget) -> Checksum {
   loop {
     chunk = storage.read(device, path, hash.size(), budget.chunk_size, budget.patience)
     if chunk.is_empty() { return Checksum.of(hash) }
-    hash.add(chunk)
+    hash = extended(hash, chunk, device)
   }
 }
 

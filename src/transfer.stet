@@ -68,7 +68,7 @@ fn stream(original: Original, edit stages: List<Stage>, budget: Budget) {
   var hash = Sha256.new(), chunk = read_chunk(original, 0, budget)
   while not chunk.is_empty() {
     at = hash.size()
-    hash.add(chunk)
+    hash = checksums.extended(hash, chunk, :card(original.card))
 
     // A failure here would cancel the writes, and blame the drives. So it waits for them.
     var next = List<u8>(), failure: Problem? = none
