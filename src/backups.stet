@@ -16,6 +16,16 @@ const discard_timeout = 2s
 
 // Checks the copy that an earlier run, or another card, may have left. Its name isn't trusted.
 pub fn find(drive: Drive, original: Original, budget: Budget) -> Backup? {
+  // A copy counts only if it was synced, read back from this drive and matched.
+  claim if succeeds and result is some(backup) {
+    backup.drive == drive
+      and backup.original == original
+      and storage.sync(drive, original.copy_path(), _) returned _
+      and any read_checksum(device, path, _) returned checksum {
+        device == :drive(drive) and path == original.copy_path() and checksum == original.checksum
+      }
+  }
+
   path = original.copy_path()
   if storage.look_up(:drive(drive), path, budget.patience) is not some(:file(_, _)) { return none }
 
@@ -37,6 +47,23 @@ pub fn Draft.write(self, at: Size, chunk: [u8], budget: Budget) {
 }
 
 pub fn Draft.finish(self, original: Original, budget: Budget) -> Backup {
+  // No file gets a copy's name until it has been read back from its drive and matched.
+  claim before storage.rename(drive, from, to, _) {
+    drive == @drive
+      and to == original.copy_path()
+      and any read_checksum(device, path, _) returned checksum {
+        device == :drive(drive) and path == from and checksum == original.checksum
+      }
+  }
+
+  // It counts only once it has that name for good, or such a copy was found there.
+  claim if succeeds {
+    result.drive == @drive
+      and result.original == original
+      and storage.sync(@drive, original.copy_path(), _) returned _
+      and (storage.rename returned _ or find(@drive, original, _) returned some(_))
+  }
+
   if read_checksum(:drive(@drive), @path, budget) != original.checksum {
     fail Problem { device: :drive(@drive), reason: :corrupt_copy }
   }

@@ -30,6 +30,11 @@ pub fn extended(hash: Sha256, chunk: [u8], device: Device) -> Sha256 {
 
 // Reads until the file ends, whatever size it should have, so that extra bytes are noticed too.
 pub fn read_checksum(device: Device, path: Str, budget: Budget) -> Checksum {
+  // It reads just that file, and only after it has been dropped from the system's memory.
+  claim before storage.read(read_device, read_path, _, _, _) {
+    read_device == device and read_path == path and storage.evict(device, path, _) returned _
+  }
+
   storage.evict(device, path, budget.patience)
   var hash = Sha256.new()
   loop {

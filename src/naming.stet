@@ -28,6 +28,13 @@ pub fn copy_path(path: Str, digest: Digest) -> Text {
   "{originals_folder}/{folder}{stem.first_bytes(room)}-{tag}{extension}"
 }
 
+// Pictures that have the same path on their cards get different names, unless the first 128 bits of
+// their checksums are the same.
+pub proof fn different_pictures_get_different_names(path: Str, one: Digest, other: Digest) {
+  require one[..16] != other[..16]
+  claim copy_path(path, one) != copy_path(path, other)
+}
+
 pub fn draft_path(random: [u8]) -> Text { "{drafts_folder}/{codec.hex(random)}.part" }
 
 // Where a run keeps a file that had a copy's name, but other contents.

@@ -10,7 +10,34 @@ pub data Report { card: Card, listing: Listing, outcomes: List<Outcome>, second_
 
 pub type Verdict = safe_to_erase | files_unsaved | not_all_seen | card_changed | no_files
 
+spec fn is_backed_up(outcome: Outcome, card: Card, file: File, drive: Drive) -> Bool {
+  any backup in outcome.backups {
+    backup.drive == drive and backup.original.card == card and backup.original.file == file
+  }
+}
+
 pub fn Report.verdict(self) -> Verdict {
+  // Erasing a safe card loses nothing: each file that was last seen on it is on each drive, and no
+  // part of it went unseen.
+  claim if result is :safe_to_erase {
+    @second_look is some(card_now) and card_now.gaps.is_empty() and every file in card_now.files {
+      every drive: Drive {
+        any outcome in @outcomes { is_backed_up(outcome, @card, file, drive) }
+      }
+    }
+  }
+
+  // A card is safe exactly when it has files, all were seen and saved, and none has changed.
+  claim (result is :safe_to_erase)
+    == (@listing.gaps.is_empty()
+      and not @listing.files.is_empty()
+      and @second_look == some(@listing)
+      and @outcomes.size >= @listing.files.size
+      and every index in 0..@listing.files.size {
+        is_backed_up(@outcomes[index], @card, @listing.files[index], :first)
+          and is_backed_up(@outcomes[index], @card, @listing.files[index], :second)
+      })
+
   if not @listing.gaps.is_empty() { return :not_all_seen }
   if @listing.files.is_empty() { return :no_files }
   for index in 0..@listing.files.size {
