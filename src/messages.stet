@@ -8,11 +8,15 @@ pub fn progress(report: Report) -> Text {
   done = report.outcomes.size
   outcome = report.outcomes[done - 1]
   news = if report.is_saved(done - 1) {
-    "verified"
+    if outcome.retried.is_empty() {
+      "verified"
+    } else {
+      "verified, after a retry ({describe_all(outcome.retried)})"
+    }
   } else if outcome.problems.is_empty() {
     "verified on one drive only"
   } else {
-    outcome.problems.map(problem => describe(problem)).join("; ")
+    describe_all(outcome.problems)
   }
 
   path = report.listing.files[done - 1].path
@@ -64,6 +68,10 @@ fn paths_by_problem(report: Report) -> Map<Problem, List<Text>> {
   }
 
   paths
+}
+
+fn describe_all(problems: [Problem]) -> Text {
+  problems.map(problem => describe(problem)).join("; ")
 }
 
 fn describe(problem: Problem) -> Text {

@@ -11,18 +11,24 @@ import ./checksums { Checksum, Original }
 import ./listing { File }
 import ./storage { Card, Drive, Problem }
 
-pub data Outcome { backups: List<Backup> = [], problems: List<Problem> = [] }
+// `retried` has the problems of earlier attempts, which may be the first sign of a failing device.
+pub data Outcome {
+  backups: List<Backup> = [],
+  problems: List<Problem> = [],
+  retried: List<Problem> = [],
+}
 
 // How far one drive has got with the file. One that fails doesn't stop the other.
 type Stage = drafting(Draft) | verified(Backup) | failed(Problem)
 
 // Each attempt covers all of `drives`, so the outcome's backups are of one and the same checksum.
 pub fn transfer(card: Card, file: File, drives: [Drive], budget: Budget) -> Outcome {
-  var retries = budget.patience.retries()
+  var retries = budget.patience.retries(), retried = List<Problem>()
   loop {
     outcome = attempt(card, file, drives, budget)
     may_pass = outcome.problems.any(problem => problem.reason.may_pass())
-    if not may_pass or not retries.wait() { return outcome }
+    if not may_pass or not retries.wait() { return Outcome { ..outcome, retried } }
+    for problem in outcome.problems { retried.push_unique(problem) }
   }
 }
 

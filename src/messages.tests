@@ -1,0 +1,31 @@
+import ./fake_storage { FakeStorage, Trouble, small_budget }
+import ./offload
+
+with Storage = FakeStorage {}
+
+fn report_on(paths: [Str]) -> Report {
+  for path in paths { Storage.put(0, path, "picture") }
+  offload.offload_cards(1, small_budget, _ => {}, _ => {})[0]
+}
+
+test "a bad copy is mentioned even though a retry mended it" {
+  Storage.troubles = [
+    Trouble { device: :drive(:second), operation: :write, effect: :corrupt, times: 1 },
+  ]
+  expect progress(report_on(["A.JPG"]))
+    == "card0: 1/1 A.JPG: verified, after a retry (the copy on second didn't match when it was read back)"
+}
+
+test "files with the same problem share a line" {
+  Storage.capacity[:first] = 7
+  expect conclusion(report_on(["A.JPG", "B.JPG", "C.JPG"])).lines() == [
+    "card0: DO NOT ERASE: only 1 of 3 files verified on both drives",
+    "  can't write to first: the disk is full (B.JPG and 1 more)",
+  ]
+}
+
+test "a file's name can't forge a verdict" {
+  name = "A\ncard0: SAFE TO ERASE"
+  Storage.links.add(name)
+  expect conclusion(report_on([name])).lines().size == 2
+}
