@@ -72,6 +72,7 @@ fn FakeStorage.move(edit self, drive: Drive, from: Str, to: Str) fails FsError {
 // Applies the troubles that this call meets, and returns whether its data is to be corrupted.
 fn FakeStorage.meet(edit self, device: Device, operation: Operation, path: Str) -> Bool
     fails FsError {
+  if sim.should_fail("storage") { fail FsError.other }
   var corrupts = false
   for edit trouble in @troubles {
     is_hit = trouble.device == device and trouble.operation == operation
