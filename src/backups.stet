@@ -56,6 +56,11 @@ pub fn Draft.finish(self, original: Original, budget: Budget) -> Backup {
       }
   }
 
+  // The sync comes after the rename, so it covers the new name.
+  claim if succeeds {
+    after storage.rename(drive, _, to, _) returned _ { storage.sync(drive, to, _) returned _ }
+  }
+
   // It counts only once it has that name for good, or such a copy was found there.
   claim if succeeds {
     result.drive == @drive
