@@ -16,3 +16,18 @@
 5. My cards are never changed, and nothing that I have on a drive is overwritten.
 6. Pictures pass through a fixed amount of memory, so a slow drive makes reading wait.
 7. A card or a drive that stalls never hangs the run, and Ctrl-C always stops it.
+
+## Other rules
+- Every regular file counts, even a hidden one. Empty folders, times and permissions aren't copied.
+- A link, a special file or a folder that can't be read keeps its card from being safe, and so does
+  a file that's added or changed during the run. The rest of the card is still copied.
+- The same picture at the same path on two cards is stored once.
+- A name that would pass 255 bytes is shortened before its tag.
+- A RAW file and its JPEG or sidecar get different tags, since their contents differ.
+- If one drive fails, the other still gets its copies.
+- A read is retried where it stalled. A failed write starts its file again. A full drive or a denied
+  file isn't retried.
+- After three files in a row stall on a card or a drive, that card's work goes on without it.
+- A run doesn't begin if a card or a drive is missing or doesn't open within the time limit, if a
+  drive contains or is inside a card or the other drive, or if another run is using a drive.
+- `--memory` has to be at least 320K for each card.
