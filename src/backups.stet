@@ -9,15 +9,18 @@ import ./storage { Drive, Problem }
 // make one.
 pub type Backup { pub readonly drive: Drive, pub readonly original: Original }
 
+// What has a copy's name on a drive. A link is a mismatch, and a folder is no file.
+pub type Found = verified(Backup) | mismatch | no_file
+
 pub type Draft { pub readonly drive: Drive, path: Text }
 
 // A drive that has just stalled isn't worth a long wait, since the next run removes drafts too.
 const discard_timeout = 2s
 
 // Checks the copy that an earlier run, or another card, may have left. Its name isn't trusted.
-pub fn find(drive: Drive, original: Original, budget: Budget) -> Backup? {
+pub fn find(drive: Drive, original: Original, budget: Budget) -> Found {
   // A copy counts only if it was synced, read back from this drive and matched.
-  claim if succeeds and result is some(backup) {
+  claim if succeeds and result is :verified(backup) {
     backup.drive == drive
       and backup.original == original
       and storage.sync(drive, original.copy_path(), _) returned _
@@ -27,12 +30,16 @@ pub fn find(drive: Drive, original: Original, budget: Budget) -> Backup? {
   }
 
   path = original.copy_path()
-  if storage.look_up(:drive(drive), path, budget.patience) is not some(:file(_, _)) { return none }
+  match storage.look_up(:drive(drive), path, budget.patience) {
+    none | some(:folder) => return :no_file
+    some(:special) => return :mismatch
+    some(:file(_, _)) => {}
+  }
 
   // Whoever named it may have been killed before the name was synced.
   storage.sync(drive, path, budget.patience.timeout)
-  if read_checksum(:drive(drive), path, budget) != original.checksum { return none }
-  Backup { drive, original }
+  if read_checksum(:drive(drive), path, budget) != original.checksum { return :mismatch }
+  :verified(Backup { drive, original })
 }
 
 // No name is used twice, so a write that timed out can't land in a later draft.
@@ -66,7 +73,7 @@ pub fn Draft.finish(self, original: Original, budget: Budget) -> Backup {
     result.drive == @drive
       and result.original == original
       and storage.sync(@drive, original.copy_path(), _) returned _
-      and (storage.rename returned _ or find(@drive, original, _) returned some(_))
+      and (storage.rename returned _ or find(@drive, original, _) returned :verified(_))
   }
 
   if read_checksum(:drive(@drive), @path, budget) != original.checksum {
@@ -77,14 +84,18 @@ pub fn Draft.finish(self, original: Original, budget: Budget) -> Backup {
   storage.rename(@drive, @path, path, budget.patience.timeout) catch problem {
     if problem.reason is not :unwritable(:error(:exists)) { fail problem }
 
-    // Another card may have held the same picture, and finished first.
-    if find(@drive, original, budget) is some(backup) {
-      @discard()
-      return backup
+    match find(@drive, original, budget) {
+      // Another card may have held the same picture, and finished first.
+      :verified(backup) => {
+        @discard()
+        return backup
+      }
+      // What's there may be a damaged copy, but it may also be one that the user has edited.
+      :mismatch => storage.set_aside(@drive, path, budget.patience.timeout)
+      // A folder stays, since it may hold the copies of a card that has been erased.
+      :no_file => {}
     }
 
-    // What's there may be a damaged copy, but it may also be one that the user has edited.
-    storage.set_aside(@drive, path, budget.patience.timeout)
     storage.rename(@drive, @path, path, budget.patience.timeout)
   }
 

@@ -17,11 +17,11 @@ fn draft_of(contents: [u8]) -> Draft {
 }
 
 test "a whole draft gets its name, and is then found on that drive alone" {
-  expect find(:first, original(), small_budget) is none
+  expect find(:first, original(), small_budget) is :no_file
   expect draft_of("picture").finish(original(), small_budget).drive == :first
   expect Storage.paths(:drive(:first)) == [original().copy_path()]
-  expect find(:first, original(), small_budget) is not none
-  expect find(:second, original(), small_budget) is none
+  expect find(:first, original(), small_budget) is :verified(_)
+  expect find(:second, original(), small_budget) is :no_file
 }
 
 test "a draft that's short, long or wrong never gets its name" {
@@ -36,7 +36,7 @@ test "a draft that's short, long or wrong never gets its name" {
 
 test "a file isn't taken for a copy just because it has the name" {
   Storage.files[(:drive(:first), original().copy_path())] = copy each("", "pict", "pictura").bytes
-  expect find(:first, original(), small_budget) is none
+  expect find(:first, original(), small_budget) is :mismatch
 }
 
 test "of two drafts of the same picture, the later one gives way" {

@@ -1,5 +1,6 @@
 // These tests run the real main on a simulated machine.
 import exec
+import file_details
 import tasks
 import server/scenarios {
   CommandResult, main_host, power_loss, read_file, run_command, set_disk_fault, start_command, wait,
@@ -30,6 +31,12 @@ fn with_shoot(dd: exec.Script = exec.Script {}, scene: fn()) {
 
 fn is_on_both_drives(path: Str, contents: Str) -> Bool {
   read_file("a/{path}") == contents and read_file("b/{path}") == contents
+}
+
+fn make_link(target: Path, path: Str) {
+  main_host().run_function(() => {
+    file_details.make_symlink(target, system.any_path(path)) catch e { panic("{e}") }
+  })
 }
 
 fn files_below(prefix: Str) -> List<Text> {
@@ -64,6 +71,33 @@ test "a rerun replaces a copy that has gone bad, and keeps the old one" {
     expect_all_safe(result)
     expect result.stderr.contains("didn't match its original")
     expect files_below("b/set-aside/").map(path => read_file(path)) == [some("cot")]
+  })
+}
+
+test "a link that has a copy's name is set aside, and what it leads to is left alone" {
+  with_shoot(() => {
+    write_file("b/originals/DCIM/mine", "cat")
+    make_link("mine", "b/{cat_copy}")
+    result = run_command(command)
+    expect_all_safe(result)
+    expect result.stderr.count("didn't match its original") == 1
+    expect read_file("b/originals/DCIM/mine") == "cat"
+  })
+}
+
+test "a folder that has a copy's name stays, since it may hold a safe card's copies" {
+  with_shoot(() => {
+    write_file("three/{cat_copy.trim_prefix("originals/")}/IMG_1.JPG", "dog")
+    expect run_command("three --to a --to b").exit_code == 0
+    result = run_command("one --to a --to b")
+    expect result.exit_code == 1
+    expect result.stdout.lines() == [
+      "one: DO NOT ERASE: only 0 of 1 file verified on both drives",
+      "  can't write to a: it already exists (DCIM/IMG_1.JPG)",
+      "  can't write to b: it already exists (DCIM/IMG_1.JPG)",
+    ]
+
+    expect is_on_both_drives("{cat_copy}/{dog_copy.trim_prefix("originals/DCIM/")}", "dog")
   })
 }
 

@@ -58,7 +58,7 @@ fn attempt(card: Card, file: File, drives: [Drive], budget: Budget) -> Outcome {
 
 fn begin(drive: Drive, original: Original, budget: Budget) -> Stage {
   found = backups.find(drive, original, budget) catch problem { return :failed(problem) }
-  if found is some(backup) { return :verified(backup) }
+  if found is :verified(backup) { return :verified(backup) }
 
   draft = Draft(drive)
   draft.create(budget) catch problem { return abandon(draft, problem) }
