@@ -51,4 +51,9 @@ pub fn read_original(card: Card, file: File, budget: Budget) -> Original {
 }
 
 // Where its copy belongs, which is the same on both drives.
-pub fn Original.copy_path(self) -> Text { naming.copy_path(@file.path, @checksum.digest) }
+pub fn Original.copy_path(self) -> Text {
+  // The card's number and the file's time, which may differ in a rerun, play no part.
+  claim result == naming.copy_path(@file.path, @checksum.digest)
+
+  naming.copy_path(@file.path, @checksum.digest)
+}

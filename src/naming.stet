@@ -19,8 +19,18 @@ const max_name_bytes = 255
 // Anything longer is taken as part of the stem, so that there's always room for the tag.
 const max_extension_bytes = 16
 
+// The folders are spelled out here, so that a slip in a constant can't bring them together.
+pub spec fn is_copy(path: Str) -> Bool { path.starts_with("originals/") }
+pub spec fn is_draft(path: Str) -> Bool { path.starts_with(".offload-drafts/") }
+
 // Returns the path of a card's file on a drive: DCIM/A.JPG becomes originals/DCIM/A-<tag>.JPG.
-pub fn copy_path(path: Str, digest: Digest) -> Text {
+pub fn copy_path(path: Str, digest: Digest) -> Text uses nothing {
+  claim is_copy(result)
+  claim any extension_size in 0..=16 { has_tag(result, digest, extension_size) }
+
+  // The last name in it fits on the drive.
+  claim result.bytes.find_last('/') is some(slash) and result.size - slash - 1 <= 255
+
   (folder, name) = split_folder(path)
   (stem, extension) = split_extension(name)
   tag = codec.hex(digest[..tag_bytes])
@@ -28,14 +38,31 @@ pub fn copy_path(path: Str, digest: Digest) -> Text {
   "{originals_folder}/{folder}{stem.first_bytes(room)}-{tag}{extension}"
 }
 
-// Pictures that have the same path on their cards get different names, unless the first 128 bits of
-// their checksums are the same.
-pub proof fn different_pictures_get_different_names(path: Str, one: Digest, other: Digest) {
-  require one[..16] != other[..16]
-  claim copy_path(path, one) != copy_path(path, other)
+// An extension's dot can't be part of a tag, so a name has only one place for its tag.
+spec fn has_tag(path: [u8], digest: Digest, extension_size: Int) -> Bool {
+  end = path.size - extension_size
+  32 <= end <= path.size
+    and codec.hex_decoded(path[end - 32..end]) == some(digest[..16])
+    and (extension_size == 0 or path[end] == '.')
 }
 
-pub fn draft_path(random: [u8]) -> Text { "{drafts_folder}/{codec.hex(random)}.part" }
+// Whatever their paths, and however those are shortened, two pictures get different names, unless
+// the first 128 bits of their checksums are the same.
+pub proof fn different_pictures_get_different_names(
+  one_path: Str,
+  one: Digest,
+  other_path: Str,
+  other: Digest,
+) {
+  require one[..16] != other[..16]
+  claim copy_path(one_path, one) != copy_path(other_path, other)
+}
+
+pub fn draft_path(random: [u8]) -> Text {
+  claim is_draft(result)
+
+  "{drafts_folder}/{codec.hex(random)}.part"
+}
 
 // Where a run keeps a file that had a copy's name, but other contents.
 pub fn set_aside_path(run: Str, path: Str) -> Text { "set-aside/{run}/{path}" }

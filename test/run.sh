@@ -21,6 +21,13 @@ ls -ilR --full-time a/originals b/originals > before
 "$PROGRAM" two one --to b --to a > out 2> err
 ls -ilR --full-time a/originals b/originals | cmp - before
 
+# Names that differ only in the part that's cut off still get a copy each.
+mkdir long
+stem=$(printf '%0250d' 0)
+for n in 1 2; do echo "$n" > "long/$stem$n.JPG"; done
+"$PROGRAM" long --to a --to b > out 2> err
+for drive in a b; do [ "$(cat "$drive"/originals/0*.JPG | sort | tr -d '\n')" = 12 ]; done
+
 # A pipe is neither waited for nor passed over.
 mkfifo one/DCIM/pipe
 code=0
