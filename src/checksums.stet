@@ -4,7 +4,7 @@ import sha256 { Sha256 }
 import ./budget { Budget }
 import ./listing { File }
 import ./naming
-import ./storage { Card, Device, Problem }
+import ./storage { Card, Device, Problem, Storage }
 
 pub data Checksum { size: Int, digest: naming.Digest }
 
@@ -19,8 +19,24 @@ pub fn Checksum.of(hash: Sha256) -> Checksum {
   Checksum { size: hash.size(), digest: hash.digest() }
 }
 
+// A proof can't know that a file stays as it is, so this is the condition of claims about one: each
+// read of it gave what `contents` has at that place, and gave nothing only at its end.
+pub spec fn holds(device: Device, path: Str, contents: [u8]) -> Bool {
+  every Storage.read(read_device, read_path, at, _) returned answer {
+    if read_device == device and read_path == path and answer is :ok(bytes) {
+      appears_at(contents, bytes, at) and (not bytes.is_empty() or at == contents.size)
+    }
+  }
+}
+
+pub spec fn Checksum.is_of(self, contents: [u8]) -> Bool {
+  @size == contents.size and @digest == sha256.sha256_of(contents)
+}
+
 // Every byte is hashed four times, which is more than one core can do for several cards.
 pub fn extended(hash: Sha256, chunk: [u8], device: Device) -> Sha256 {
+  claim if succeeds { result.is_after_add(hash, chunk) }
+
   cores.compute(() => {
     var longer = hash
     longer.add(chunk)
@@ -35,16 +51,46 @@ pub fn read_checksum(device: Device, path: Str, budget: Budget) -> Checksum {
     read_device == device and read_path == path and storage.evict(device, path, _) returned _
   }
 
+  // The checksum covers every byte of the file, once and in order.
+  claim every contents: List<u8> {
+    if succeeds and holds(device, path, contents) { result.is_of(contents) }
+  }
+
+  // A change between two reads would make that claim say nothing.
+  claim never uses Storage except [Storage.evict, Storage.read]
+
   storage.evict(device, path, budget.patience)
   var hash = Sha256.new()
+  spec var hashed: [u8] = []
   loop {
+    invariant hash.has_input(hashed) and hash.size() == hashed.size
+    invariant every contents: List<u8> {
+      if holds(device, path, contents) { hashed.is_prefix_of(contents) }
+    }
+
     chunk = storage.read(device, path, hash.size(), budget.chunk_size, budget.patience)
+    proof hash.digest_matches_spec(hashed)
     if chunk.is_empty() { return Checksum.of(hash) }
+    spec shorter = hash
     hash = extended(hash, chunk, device)
+    proof hash.add_appends_input(shorter, hashed, chunk)
+    spec hashed = hashed + chunk
   }
 }
 
 pub fn read_original(card: Card, file: File, budget: Budget) -> Original {
+  // The checksum is that of this file on this card, which is as long as it was listed.
+  claim if succeeds {
+    result.card == card
+      and result.file == file
+      and result.checksum.size == file.size
+      and read_checksum(:card(card), file.path, _) returned result.checksum
+  }
+
+  claim every contents: List<u8> {
+    if succeeds and holds(:card(card), file.path, contents) { result.checksum.is_of(contents) }
+  }
+
   checksum = read_checksum(:card(card), file.path, budget)
   if checksum.size != file.size { fail Problem { device: :card(card), reason: :changed } }
   Original { card, file, checksum }

@@ -127,6 +127,21 @@ fn folders_above(path: Str) -> List<Str> {
   folders
 }
 
+fn read_part(top: io.Folder, path: Str, at: Size, size: Size) -> List<u8> {
+  // It gives what the file has at that place, and less than `size` only where the file ends.
+  claim never uses files except [files.read]
+  claim every contents: List<u8> {
+    if succeeds and io.holds(top.name_of(path), contents) {
+      result == contents[min(at, contents.size)..min(at + size, contents.size)]
+    }
+  }
+
+  file = top.open(path)
+  left = file.size() - at
+  if left <= 0 { return [] }
+  file.read_exact(at, min(size, left)) else fail file.error(:changed)
+}
+
 fn move(top: io.Folder, from: Str, to: Str) {
   top.make_folders(folders_above(to)[0], durable: false)
   top.rename_new(from, to, durable: false)
@@ -168,16 +183,7 @@ pub Folders is Storage {
   }
 
   fn read(self, device: Device, path: Str, at: Size, size: Size) -> Storage.read {
-    bytes = on_disk(() => {
-      file = @folder(device).open(path)
-      left = file.size() - at
-      if left <= 0 { return List<u8>() }
-      file.read_exact(at, min(size, left)) else fail file.error(:changed)
-    }) catch e {
-      return :failed(e)
-    }
-
-    :ok(bytes)
+    :ok(on_disk(() => read_part(@folder(device), path, at, size)) catch e { return :failed(e) })
   }
 
   fn create(self, drive: Drive, path: Str) -> Storage.create {

@@ -1,6 +1,9 @@
 import exec { FakeExec, FakeStreams, Scripts }
 import file_details
+import sha256
 import system { FakeDisk }
+import ./budget { Budget }
+import ./checksums { Checksum }
 import ./storage { Patience, Problem }
 
 const patience = Patience { timeout: 1s, attempts: 1 }
@@ -35,6 +38,16 @@ test "a card is listed and read, and a link on it isn't followed" {
     for (at, expected) in [(0, "pict"), (4, "ure"), (7, "")] {
       expect storage.read(:card(0), "DCIM/A.JPG", at, 4, patience) == expected.bytes
     }
+  }
+}
+
+test "a checksum covers the whole of a real file, on each device" (contents: List<u8>) {
+  (device, folder): (Device, Path) =
+    each((Device.card(0), "card"), (:drive(:first), "a"), (:drive(:second), "b"))
+  io.save("{folder}/B.JPG", contents)
+  with Storage = open() {
+    expect checksums.read_checksum(device, "B.JPG", Budget { patience, chunk_size: 4 })
+      == Checksum { size: contents.size, digest: sha256.sha256(contents) }
   }
 }
 
