@@ -97,9 +97,15 @@ pub fn read_original(card: Card, file: File, budget: Budget) -> Original {
 }
 
 // Where its copy belongs, which is the same on both drives.
-pub fn Original.copy_path(self) -> Text {
-  // The card's number and the file's time, which may differ in a rerun, play no part.
-  claim result == naming.copy_path(@file.path, @checksum.digest)
+pub fn Original.copy_path(self) -> Text { naming.copy_path(@file.path, @checksum.digest) }
 
-  naming.copy_path(@file.path, @checksum.digest)
+// A picture keeps its name whatever its card's number or its file's time, and doesn't share it.
+pub proof fn names_follow_path_and_contents(one: Original, other: Original) {
+  claim if one.file.path == other.file.path and one.checksum == other.checksum {
+    one.copy_path() == other.copy_path()
+  }
+
+  claim if one.checksum.digest[..16] != other.checksum.digest[..16] {
+    one.copy_path() != other.copy_path()
+  }
 }
