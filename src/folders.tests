@@ -4,6 +4,7 @@ import sha256
 import system { FakeDisk }
 import ./budget { Budget }
 import ./checksums { Checksum }
+import ./listing
 import ./storage { Patience, Problem }
 
 const patience = Patience { timeout: 1s, attempts: 1 }
@@ -38,6 +39,27 @@ test "a card is listed and read, and a link on it isn't followed" {
     for (at, expected) in [(0, "pict"), (4, "ure"), (7, "")] {
       expect storage.read(:card(0), "DCIM/A.JPG", at, 4, patience) == expected.bytes
     }
+  }
+}
+
+// Names that a listing might be tempted to pass over, or take for part of another.
+const odd_names: List<Text> = [".hidden", "..x", "DCIM 2", "-", "é", ".offload-drafts"]
+
+type OddName = Int where 0 <= it <= 5
+type Nesting = List<OddName> where 1 <= it.size <= 5
+type Tree = List<Nesting> where it.size <= 8
+
+test "a listing has each file of a real tree, once" (tree: Tree) {
+  var paths: List<Text> = ["DCIM/A.JPG"]
+  for nesting in tree {
+    path = nesting.map(name => odd_names[name]).join("/") + ".JPG"
+    Fs.files["card/{path}"] = []
+    paths.push_unique(path)
+  }
+
+  with Storage = open() {
+    found = listing.list_card(0, patience)
+    expect found.files.map(file => file.path).sorted() == paths.sorted() and found.gaps == []
   }
 }
 
