@@ -13,6 +13,7 @@ pub type Backup { pub readonly drive: Drive, pub readonly original: Original }
 pub type Found = verified(Backup) | mismatch | no_file
 
 pub type Draft { pub readonly drive: Drive, path: Text }
+  claim naming.is_draft(@path)
 
 // A drive that has just stalled isn't worth a long wait, since the next run removes drafts too.
 const discard_timeout = 2s
@@ -26,6 +27,14 @@ pub fn find(drive: Drive, original: Original, budget: Budget) -> Found {
       and storage.sync(drive, original.copy_path(), _) returned _
       and any read_checksum(device, path, _) returned checksum {
         device == :drive(drive) and path == original.copy_path() and checksum == original.checksum
+      }
+  }
+
+  // A mismatch is a link or the like, or a file that was read and had another checksum.
+  claim if succeeds and result is :mismatch {
+    storage.look_up(:drive(drive), original.copy_path(), _) returned some(:special)
+      or any read_checksum(device, path, _) returned checksum {
+        device == :drive(drive) and path == original.copy_path() and checksum != original.checksum
       }
   }
 
@@ -61,6 +70,11 @@ pub fn Draft.finish(self, original: Original, budget: Budget) -> Backup {
       and any read_checksum(device, path, _) returned checksum {
         device == :drive(drive) and path == from and checksum == original.checksum
       }
+  }
+
+  // A file is set aside only if it has just been found not to match.
+  claim before storage.set_aside(drive, path, _) {
+    path == original.copy_path() and last find(drive, original, _) returned :mismatch
   }
 
   // The sync comes after the rename, so it covers the new name.

@@ -2,13 +2,17 @@
 //
 // Verdicts go to standard output, and progress to standard error.
 import cli
+import exec
 import io
 import settings
 import sockets
 import system
+import ./backups
 import ./budget { Budget }
+import ./checksums
 import ./folders { Folders }
 import ./messages
+import ./naming
 import ./offload
 import ./storage { Attempts, Patience, Storage }
 
@@ -67,6 +71,46 @@ fn run(options: Options, allowed: Budget) -> u8 {
     if reports.all(report => report.verdict() is :safe_to_erase) { all_safe } else { not_all_safe }
   }
 }
+
+// Only drafts are ever created, written to or removed.
+claim before io.Folder.create_new(_, path) { naming.is_draft(path) }
+claim before io.Folder.open_to_write(_, path) { naming.is_draft(path) }
+claim before io.Folder.remove(_, path) { naming.is_draft(path) }
+claim before io.Folder.remove_tree(_, path) { path == ".offload-drafts" }
+
+// A file is moved for just two reasons, and never over another. A draft gets the name of an
+// original whose checksum it was found to have, or a file that didn't match its name is set aside.
+claim before io.Folder.rename_new(_, from, to) {
+  if naming.is_draft(from) {
+    any checksums.read_checksum(_, path, _) returned checksum {
+      path == from and naming.is_copy(to) and naming.is_tagged(to, checksum.digest)
+    }
+  } else {
+    to.starts_with("set-aside/")
+      and any backups.find(_, original, _) returned :mismatch { from == original.copy_path() }
+  }
+}
+
+// There's no way around those rules, or around the ones in Draft.finish.
+claim never uses Storage.rename except [backups.Draft.finish]
+claim never uses Storage.set_aside except [backups.Draft.finish]
+
+claim never uses files except [
+  files.read,
+  io.Folder.create_new,
+  io.Folder.open_to_write,
+  io.Folder.remove,
+  io.Folder.remove_tree,
+  io.Folder.rename_new,
+  io.Folder.open_to_edit,
+  io.Folder.lock,
+  io.Folder.make_folders,
+  io.Folder.sync,
+  io.File.write_at,
+  io.File.sync,
+  io.File.close,
+  exec.start,
+]
 
 fn main() -> u8 {
   options = cli.read<Options>("offload") catch e { return cli.report(e) }

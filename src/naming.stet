@@ -25,8 +25,7 @@ pub spec fn is_draft(path: Str) -> Bool { path.starts_with(".offload-drafts/") }
 
 // Returns the path of a card's file on a drive: DCIM/A.JPG becomes originals/DCIM/A-<tag>.JPG.
 pub fn copy_path(path: Str, digest: Digest) -> Text uses nothing {
-  claim is_copy(result)
-  claim any extension_size in 0..=16 { has_tag(result, digest, extension_size) }
+  claim is_copy(result) and is_tagged(result, digest)
 
   // The last name in it fits on the drive.
   claim result.bytes.find_last('/') is some(slash) and result.size - slash - 1 <= 255
@@ -36,6 +35,11 @@ pub fn copy_path(path: Str, digest: Digest) -> Text uses nothing {
   tag = codec.hex(digest[..tag_bytes])
   room = max_name_bytes - "-".size - 2 * tag_bytes - extension.size
   "{originals_folder}/{folder}{stem.first_bytes(room)}-{tag}{extension}"
+}
+
+// Whether the path ends with the first 128 bits of this digest, and perhaps an extension.
+pub spec fn is_tagged(path: Str, digest: Digest) -> Bool {
+  any extension_size in 0..=16 { has_tag(path, digest, extension_size) }
 }
 
 // An extension's dot can't be part of a tag, so a name has only one place for its tag.
