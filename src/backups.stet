@@ -30,6 +30,9 @@ pub fn find(drive: Drive, original: Original, budget: Budget) -> Found {
       }
   }
 
+  // What isn't synced can't be dropped from memory, and so wouldn't be read from the drive.
+  claim before read_checksum(_, path, _) { storage.sync(drive, path, _) returned _ }
+
   // A mismatch is a link or the like, or a file that was read and had another checksum.
   claim if succeeds and result is :mismatch {
     storage.look_up(:drive(drive), original.copy_path(), _) returned some(:special)

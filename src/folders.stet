@@ -160,10 +160,13 @@ fn entry_of(stat: io.Stat) -> Entry {
   }
 }
 
+// The claims tie each good answer to the call on that device that it stands for.
 pub Folders is Storage {
   fn name(self, device: Device) -> Text { @folder(device).name }
 
   fn list(self, device: Device, folder: Str) -> Storage.list {
+    claim if result is :ok(names) { io.Folder.list_names(@folder(device), folder) returned names }
+
     :ok(on_disk(() => @folder(device).list_names(folder)) catch e { return :failed(e) })
   }
 
@@ -173,6 +176,8 @@ pub Folders is Storage {
   }
 
   fn evict(self, device: Device, path: Str) -> Storage.evict {
+    claim if result is :done and @can_evict { page_cache.evict returned true }
+
     if not @can_evict { return :done }
 
     // dd wouldn't say why it can't open the file.
@@ -183,6 +188,8 @@ pub Folders is Storage {
   }
 
   fn read(self, device: Device, path: Str, at: Size, size: Size) -> Storage.read {
+    claim if result is :ok(bytes) { read_part(@folder(device), path, at, size) returned bytes }
+
     :ok(on_disk(() => read_part(@folder(device), path, at, size)) catch e { return :failed(e) })
   }
 
@@ -195,6 +202,10 @@ pub Folders is Storage {
   }
 
   fn write(self, drive: Drive, path: Str, at: Size, bytes: [u8]) -> Storage.write {
+    claim if result is :done {
+      after io.File.write_at returned _ { io.File.sync returned _ }
+    }
+
     on_disk(() => {
       file = @folder(:drive(drive)).open_to_write(path, create: false)
       file.write_at(at, bytes)
@@ -207,6 +218,10 @@ pub Folders is Storage {
   }
 
   fn rename(self, drive: Drive, from: Str, to: Str) -> Storage.rename {
+    claim if result is :done {
+      io.Folder.rename_new(@folder(:drive(drive)), from, to) returned _
+    }
+
     on_disk(() => move(@folder(:drive(drive)), from, to)) catch e { return :failed(e) }
     :done
   }
@@ -227,6 +242,11 @@ pub Folders is Storage {
   }
 
   fn sync(self, drive: Drive, path: Str) -> Storage.sync {
+    claim if result is :done {
+      io.Folder.sync(@folder(:drive(drive)), path) returned _
+        and sync_folders_above(@folder(:drive(drive)), path) returned _
+    }
+
     on_disk(() => {
       top = @folder(:drive(drive))
       top.sync(path)

@@ -82,6 +82,8 @@ pub fn look_up(device: Device, path: Str, patience: Patience) -> Entry? {
 }
 
 pub fn evict(device: Device, path: Str, patience: Patience) {
+  claim if succeeds { Storage.evict(device, path) returned :done }
+
   reading(device, patience, () => match Storage.evict(device, path) {
     :done => {}
     :failed(e) => fail fault_of(e)
@@ -125,6 +127,8 @@ pub fn write(drive: Drive, path: Str, at: Size, bytes: [u8], timeout: Duration) 
 }
 
 pub fn rename(drive: Drive, from: Str, to: Str, timeout: Duration) {
+  claim if succeeds { Storage.rename(drive, from, to) returned :done }
+
   changing(drive, timeout, () => match Storage.rename(drive, from, to) {
     :done => {}
     :failed(e) => fail fault_of(e)
@@ -141,6 +145,8 @@ pub fn set_aside(drive: Drive, path: Str, timeout: Duration) {
 }
 
 pub fn sync(drive: Drive, path: Str, timeout: Duration) {
+  claim if succeeds { Storage.sync(drive, path) returned :done }
+
   changing(drive, timeout, () => match Storage.sync(drive, path) {
     :done => {}
     :failed(e) => fail fault_of(e)
