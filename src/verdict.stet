@@ -10,9 +10,16 @@ pub data Report { card: Card, listing: Listing, outcomes: List<Outcome>, second_
 
 pub type Verdict = safe_to_erase | files_unsaved | not_all_seen | card_changed | no_files
 
-spec fn is_backed_up(outcome: Outcome, card: Card, file: File, drive: Drive) -> Bool {
+pub spec fn is_backed_up(outcome: Outcome, card: Card, file: File, drive: Drive) -> Bool {
   any backup in outcome.backups {
     backup.drive == drive and backup.original.card == card and backup.original.file == file
+  }
+}
+
+// Two copies that matched different readings of a file can't both be right.
+spec fn has_one_checksum(outcome: Outcome) -> Bool {
+  every one in outcome.backups {
+    every other in outcome.backups { one.original.checksum == other.original.checksum }
   }
 }
 
@@ -36,6 +43,7 @@ pub fn Report.verdict(self) -> Verdict {
       and every index in 0..@listing.files.size {
         is_backed_up(@outcomes[index], @card, @listing.files[index], :first)
           and is_backed_up(@outcomes[index], @card, @listing.files[index], :second)
+          and has_one_checksum(@outcomes[index])
       })
 
   if not @listing.gaps.is_empty() { return :not_all_seen }
@@ -56,7 +64,11 @@ pub fn Report.is_saved(self, index: Size) -> Bool {
 
   outcome = @outcomes.get(index) else return false
   file = @listing.files[index]
-  has_backup(outcome, @card, file, :first) and has_backup(outcome, @card, file, :second)
+  has_backup(outcome, @card, file, :first)
+    and has_backup(outcome, @card, file, :second)
+    and outcome.backups.all(
+      backup => backup.original.checksum == outcome.backups[0].original.checksum
+    )
 }
 
 fn has_backup(outcome: Outcome, card: Card, file: File, drive: Drive) -> Bool {
