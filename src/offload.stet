@@ -1,7 +1,7 @@
 // Offloads all the cards at once, and each card's files one after another.
 import tasks
 import ./budget { Budget }
-import ./listing
+import ./listing { File }
 import ./storage { Card, Device, Drive }
 import ./transfer { Outcome }
 import ./verdict { Report }
@@ -25,6 +25,23 @@ pub fn offload_cards(
 }
 
 fn offload_card(card: Card, budget: Budget, on_file: fn(Report)) -> Report {
+  claim result.card == card
+
+  // Whatever file the card holds, it isn't called safe unless that file is on each drive.
+  claim every file: File {
+    if listing.is_on_card(card, file) and result.verdict() is :safe_to_erase {
+      every drive: Drive {
+        any outcome in result.outcomes { verdict.is_backed_up(outcome, card, file, drive) }
+      }
+    }
+  }
+
+  // The second look is a new listing of this card, made once all the copying was over.
+  claim if result.second_look is some(look) {
+    last listing.list_card(card, _) returned look
+      and after transfer.transfer returned _ { listing.list_card(card, _) called }
+  }
+
   found = listing.list_card(card, budget.patience)
   var report = Report { card, listing: found, outcomes: [], second_look: none }
   var drives = copy Drive.all[..]
