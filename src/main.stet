@@ -54,6 +54,23 @@ fn Options.budget(self) -> Budget {
 }
 
 fn run(options: Options, allowed: Budget) -> u8 {
+  // It's 0 only if each card on the command line was found safe.
+  claim if result == 0 {
+    every card in 0..options.cards.size {
+      any offload.offload_card returned report {
+        report.card == card and report.verdict() is :safe_to_erase
+      }
+    }
+  }
+
+  // It's 1 only if one wasn't, and 2 only if no card was begun.
+  claim result <= 2
+  claim if result == 1 {
+    any offload.offload_card returned report { report.verdict() is not :safe_to_erase }
+  }
+
+  claim if result == 2 { offload.offload_card never called }
+
   cards = options.cards.map(card => card.path())
   drives = options.drives.map(drive => drive.path())
   opened = Folders.open(cards, drives, options.timeout) catch refusal {
@@ -71,6 +88,15 @@ fn run(options: Options, allowed: Budget) -> u8 {
     if reports.all(report => report.verdict() is :safe_to_erase) { all_safe } else { not_all_safe }
   }
 }
+
+// All that's printed is the conclusion about a card whose work has ended.
+claim before Console.print(printed) {
+  any messages.conclusion(report) returned text {
+    text == printed and offload.offload_card returned report
+  }
+}
+
+claim never uses Stdout except [Console.print, cli.read, cli.report]
 
 // Only drafts are ever created, written to or removed.
 claim before io.Folder.create_new(_, path) { naming.is_draft(path) }
@@ -113,6 +139,9 @@ claim never uses files except [
 ]
 
 fn main() -> u8 {
+  // The exit code is the run's, unless the command line was wrong or asked for help.
+  claim run returned result or (run never called and cli.report returned result)
+
   options = cli.read<Options>("offload") catch e { return cli.report(e) }
   allowed = options.budget() catch e { return cli.report(e) }
   (exit_code, received) =

@@ -146,6 +146,21 @@ test "of two runs at once, each either finishes or is refused" {
   })
 }
 
+test "one card that isn't safe gives exit code 1, wherever it is on the command line" {
+  with_shoot(() => {
+    write_file("odd/A.JPG", "bird")
+    make_link("A.JPG", "odd/B.JPG")
+    result = run_command("{each("odd one two", "one odd two", "one two odd")} --to a --to b")
+    expect result.exit_code == 1
+    expect result.stdout.lines().sorted() == [
+      "  a link or a special file can't be copied (B.JPG)",
+      "odd: DO NOT ERASE: not everything on it could be checked",
+      "one: SAFE TO ERASE: 1 file verified on both drives",
+      "two: SAFE TO ERASE: 1 file verified on both drives",
+    ]
+  })
+}
+
 test "two drives on one disk get a warning" {
   with_shoot(() => {
     expect run_command(command).stderr.contains("warning: both drives are on the same disk")

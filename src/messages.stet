@@ -23,19 +23,46 @@ pub fn progress(report: Report) -> Text {
   line("{Storage.name(:card(report.card))}: {done}/{report.listing.files.size} {path}: {news}")
 }
 
+spec fn has_one_heading(text: [u8]) -> Bool {
+  every at in 0..text.size {
+    if text[at] == '\n' { text.get(at + 1) == ' ' }
+  }
+}
+
 // The verdict, and below it each thing that went wrong.
 pub fn conclusion(report: Report) -> Text {
-  name = Storage.name(:card(report.card))
-  var lines: List<Text> = ["{name}: {headline(report)}"]
-  for problem, paths in paths_by_problem(report) {
-    more = if paths.size > 1 { " and {paths.size - 1} more" } else { "" }
-    lines.push("  {describe(problem)} ({if paths[0] == "" { "." } else { paths[0] }}{more})")
+  // It begins with this card's name, and says that it's safe exactly when the verdict does.
+  claim any Storage.name(device) returned name {
+    device == :card(report.card)
+      and if report.verdict() is :safe_to_erase {
+        result.starts_with("{printf.replace_control_chars(name)}: SAFE TO ERASE")
+      } else {
+        result.starts_with("{printf.replace_control_chars(name)}: DO NOT ERASE")
+      }
   }
 
-  lines.map(text => line(text)).join("\n")
+  // Every later line is indented, so no file's name can pass for a verdict.
+  claim has_one_heading(result)
+
+  var text = "{line(Storage.name(:card(report.card)))}: {headline(report)}"
+  spec heading = text
+  for problem, paths in paths_by_problem(report) {
+    invariant text.starts_with(heading) and has_one_heading(text)
+
+    more = if paths.size > 1 { " and {paths.size - 1} more" } else { "" }
+    detail = "{describe(problem)} ({if paths[0] == "" { "." } else { paths[0] }}{more})"
+    text.add("\n  {line(detail)}")
+  }
+
+  text
 }
 
 fn headline(report: Report) -> Text {
+  claim result.starts_with(
+    if report.verdict() is :safe_to_erase { "SAFE TO ERASE" } else { "DO NOT ERASE" }
+  )
+  claim not result.has('\n')
+
   files = report.listing.files.size.with_noun("file", "files")
   match report.verdict() {
     :safe_to_erase => "SAFE TO ERASE: {files} verified on both drives"

@@ -29,3 +29,11 @@ test "a file's name can't forge a verdict" {
   Storage.links.add(name)
   expect conclusion(report_on([name])).lines().size == 2
 }
+
+test "a card that's empty, or gained a file, is told apart" {
+  expect conclusion(report_on([]))
+    == "card0: DO NOT ERASE: no files were found, so it may not be mounted"
+  Storage.put(0, "A.JPG", "picture")
+  reports = offload.offload_cards(1, small_budget, _ => Storage.put(0, "B.JPG", "late"), _ => {})
+  expect conclusion(reports[0]) == "card0: DO NOT ERASE: it changed while it was being copied"
+}
