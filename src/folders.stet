@@ -24,21 +24,38 @@ pub data Refusal { message: Text }
 pub fn Folders.open(cards: [Path], drives: [Path], timeout: Duration) -> Folders {
   require drives.size == Drive.all.size
 
+  // No drive is touched until each is known to be apart from every card and from the other drive.
+  claim before io.Folder.open_to_edit(_) {
+    are_apart(drives[1], drives[0]) and every drive in drives {
+      every card in cards { are_apart(drive, card) }
+    }
+  }
+
+  // Each number stands for the folder that has that place on the command line.
+  claim if succeeds {
+    result.cards.map(top => top.path) == cards
+      and result.drives.map(drive => drive.top.path) == drives
+  }
+
   var folders = Folders { cards: [], drives: [], run: name_run(), can_evict: true }
   for card in cards {
     folder = preparing(card, timeout, () => io.Folder.open_to_read(card))
     folders.cards.push(Top { path: card, folder })
   }
 
-  // Nothing is written until it's known that no drive is really a card, or the other drive.
   for index, drive in drives {
-    for other in cards + drives[..index] {
-      if preparing(drive, timeout, () => overlap(drive, other)) {
-        fail Refusal { message: "{drive.display()} and {other.display()} must be separate folders" }
-      }
+    invariant every done in drives[..index] {
+      every card in cards { are_apart(done, card) }
+    }
+
+    for at, card in cards {
+      invariant every done in cards[..at] { are_apart(drive, done) }
+
+      keep_apart(drive, card, timeout)
     }
   }
 
+  keep_apart(drives[1], drives[0], timeout)
   for drive in drives {
     folders.drives.push(preparing(drive, timeout, () => open_drive(drive)))
   }
@@ -74,6 +91,20 @@ fn preparing<T: Owned>(
     }
 
     fail Refusal { message: "{path.display()}: {why}" }
+  }
+}
+
+spec fn are_apart(a: Path, b: Path) -> Bool {
+  io.is_same_file(a, b) returned false
+    and io.is_within(a, b) returned false
+    and io.is_within(b, a) returned false
+}
+
+fn keep_apart(drive: Path, other: Path, timeout: Duration) {
+  claim if succeeds { are_apart(drive, other) }
+
+  if preparing(drive, timeout, () => overlap(drive, other)) {
+    fail Refusal { message: "{drive.display()} and {other.display()} must be separate folders" }
   }
 }
 

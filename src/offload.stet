@@ -17,6 +17,10 @@ pub fn offload_cards(
   on_file: concurrent fn(Report),
   on_card: concurrent fn(Report),
 ) -> List<Report> {
+  // Each card has a report, in its own place.
+  claim result.size == cards
+  claim every card, report in result { report.card == card and offload_card returned report }
+
   tasks.map_index(cards, card => {
     report = offload_card(card, budget, on_file)
     on_card(report)
