@@ -1,6 +1,6 @@
 import codec
 import sha256
-import sim
+import sim { FaultKind }
 import ./fake_storage { Effect, FakeStorage, Operation, Trouble, small_budget, stall }
 import ./storage { Storage }
 import ./verdict { Verdict }
@@ -125,13 +125,23 @@ test "whatever the hardware does, a safe card is on both drives, and a rerun fin
   expect_rerun_finishes(3)
 }
 
+// A simulation is given only so many runs. Taken a kind at a time, all its single faults fit.
+const call_faults: List<FaultKind> = [
+  :lost_request,
+  :lost_reply,
+  :late_request,
+  :slow,
+  :outage,
+  :error,
+]
+
 test "the same holds when calls are lost or land late, and the program crashes" {
   for card in 0..2 {
     Storage.put(card, "A.JPG", "card {card}")
     Storage.put(card, "B.JPG", "same")
   }
 
-  simulate(() => sim.with_crashes(() => offload_and_check(2)))
+  simulate(only: [each(call_faults + [:crash])], () => sim.with_crashes(() => offload_and_check(2)))
   expect_rerun_finishes(2)
 }
 
@@ -152,9 +162,19 @@ test "two cards at once repair the same copy, and keep what was there" {
 
 test "a repair loses nothing when calls are lost or land late" {
   expect_repaired(() => {
-    simulate(() => offload_and_check(2))
+    simulate(only: [each(call_faults)], () => offload_and_check(2))
     expect verdicts(2) == [Verdict.safe_to_erase, :safe_to_erase]
   })
+}
+
+// This one is short enough to take every kind at once, so that a run can mix them.
+test "faults of different kinds together lose nothing in a repair" {
+  path = model_path("A.JPG", "cat")
+  Storage.put(0, "A.JPG", "cat")
+  Storage.files[(:drive(:first), path)] = copy "cot".bytes
+  simulate(() => sim.with_crashes(() => offload_and_check(1)))
+  expect verdicts(1) == [Verdict.safe_to_erase] and is_on_both_drives(0)
+  expect Storage.contents(:first, "set-aside/{path}") == "cot".bytes
 }
 
 test "an interrupt at any moment stops at once, leaves no draft, and can be resumed" {
