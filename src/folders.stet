@@ -260,8 +260,12 @@ pub Folders is Storage {
   fn set_aside(self, drive: Drive, path: Str) -> Storage.set_aside {
     aside = naming.set_aside_path(@run, path)
     on_disk(() => {
-      move(@folder(:drive(drive)), path, aside)
-      sync_folders_above(@folder(:drive(drive)), aside)
+      top = @folder(:drive(drive))
+      move(top, path, aside)
+
+      // The new name is saved first, so that a power cut in between leaves both and not neither.
+      sync_folders_above(top, aside)
+      top.sync(folders_above(path)[0])
     }) catch e {
       return :failed(e)
     }

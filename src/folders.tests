@@ -86,6 +86,16 @@ test "a file that was renamed and synced survives a power cut" {
   expect io.read_text("b/x/y/A.JPG") == "picture"
 }
 
+test "a file that was set aside doesn't get its name back after a power cut" {
+  io.make_folders("b/x")
+  io.save("b/x/A.JPG", "damaged")
+  with Storage = open() { storage.set_aside(:second, "x/A.JPG", 1s) }
+  Disk.restart(each(0..10))
+  expect not io.exists("b/x/A.JPG")
+  [run] = io.list_names("b/set-aside") else panic("the run has no folder")
+  expect io.read_text("b/set-aside/{run}/x/A.JPG") == "damaged"
+}
+
 test "a rename replaces nothing" {
   with Storage = open() {
     storage.create(:second, "draft", 1s)
