@@ -261,10 +261,15 @@ pub Folders is Storage {
     aside = naming.set_aside_path(@run, path)
     on_disk(() => {
       top = @folder(:drive(drive))
-      move(top, path, aside)
+
+      // Any task may sync the old folder as soon as the file has left, so the way to the new one
+      // has to be on the disk by then.
+      top.make_folders(folders_above(aside)[0], durable: false)
+      sync_folders_above(top, aside)
+      top.rename_new(path, aside, durable: false)
 
       // The new name is saved first, so that a power cut in between leaves both and not neither.
-      sync_folders_above(top, aside)
+      top.sync(folders_above(aside)[0])
       top.sync(folders_above(path)[0])
     }) catch e {
       return :failed(e)

@@ -96,6 +96,20 @@ test "a file that was set aside doesn't get its name back after a power cut" {
   expect io.read_text("b/set-aside/{run}/x/A.JPG") == "damaged"
 }
 
+test "a file outlasts a power cut even if setting it aside failed partway" {
+  io.make_folders("b/x")
+  io.save("b/x/A.JPG", "edited")
+  with Storage = open() {
+    Fs.failing_changes = [each(0..12)]
+    storage.set_aside(:second, "x/A.JPG", 1s) catch _ {}
+    Fs.failing_changes = []
+  }
+
+  io.sync("b/x")  // The next copy that goes into this folder does that.
+  Disk.restart(each(0..10))
+  expect Fs.files.any((_, contents) => contents == "edited".bytes)
+}
+
 test "a rename replaces nothing" {
   with Storage = open() {
     storage.create(:second, "draft", 1s)

@@ -1,6 +1,8 @@
 // These tests run the real main on a simulated machine.
+import codec
 import exec
 import file_details
+import sha256
 import tasks
 import server/scenarios {
   CommandResult, main_host, power_loss, read_file, run_command, set_disk_fault, start_command, wait,
@@ -43,6 +45,12 @@ fn files_below(prefix: Str) -> List<Text> {
   main_host().edit_disk(disk => disk.files.keys()).filter(path => path.starts_with(prefix))
 }
 
+fn expect_mine_untouched() {
+  expect read_file("one/DCIM/IMG_1.JPG") == "cat" and read_file("two/DCIM/IMG_1.JPG") == "dog"
+  expect files_below("one/").size == 1 and files_below("two/").size == 1
+  expect read_file("a/mine") == "a" and read_file("b/mine") == "b"
+}
+
 fn expect_all_safe(result: CommandResult) {
   expect result.exit_code == 0
   expect result.stdout.lines().sorted() == [
@@ -51,7 +59,7 @@ fn expect_all_safe(result: CommandResult) {
   ]
 
   expect is_on_both_drives(cat_copy, "cat") and is_on_both_drives(dog_copy, "dog")
-  expect read_file("one/DCIM/IMG_1.JPG") == "cat" and read_file("two/DCIM/IMG_1.JPG") == "dog"
+  expect_mine_untouched()
 }
 
 test "two pictures with one name both survive, in any order of cards and drives" {
@@ -104,6 +112,7 @@ test "a folder that has a copy's name stays, since it may hold a safe card's cop
 // Checks a run that may have been killed, or met a power cut or a failing disk at any point.
 fn expect_honest(result: CommandResult) {
   power_loss()
+  expect_mine_untouched()
   if result.stdout.contains("one: SAFE") { expect is_on_both_drives(cat_copy, "cat") }
   if result.stdout.contains("two: SAFE") { expect is_on_both_drives(dog_copy, "dog") }
   if result.exit_code == 0 { expect_all_safe(result) }
@@ -128,6 +137,60 @@ test "what a rerun finds after a kill is made to outlast a power cut" {
     result = run_command(command)
     power_loss()
     expect_all_safe(result)
+  })
+}
+
+test "whatever stops a repair, what I had is kept, and a rerun finishes" {
+  set_time_limit(120s)
+  with_shoot(() => {
+    write_file("b/{cat_copy}", "edited")
+    result = simulate(() => run_command("one --to a --to b"))
+    if each(true, false) { power_loss() }
+    if result.stdout.contains("SAFE TO ERASE") { expect is_on_both_drives(cat_copy, "cat") }
+    expect_all_safe(run_command(command))
+    power_loss()
+
+    // A power cut in the middle of a move can leave both names, and the file is then kept twice.
+    kept = files_below("b/set-aside/")
+    expect 1 <= kept.size <= 2 and kept.all(path => read_file(path) == "edited")
+  })
+}
+
+test "whatever stops a file between its chunks, no part of it passes for the whole" {
+  set_time_limit(120s)
+  movie = "frame".repeat(14_000)
+  path = "originals/CLIP-{codec.hex(sha256.sha256(movie))[..32]}.MP4"
+  with_shoot(() => {
+    write_file("three/CLIP.MP4", movie)
+    result = simulate(() => run_command("three --to a --to b --memory 320K"))
+    power_loss()
+    if result.stdout.contains("SAFE TO ERASE") { expect is_on_both_drives(path, movie) }
+    for named in files_below("a/originals/") + files_below("b/originals/") {
+      expect named[2..] == path and read_file(named) == movie
+    }
+
+    expect run_command("three --to a --to b").exit_code == 0 and is_on_both_drives(path, movie)
+  })
+}
+
+test "on a disk like exFAT, names that differ only in case both survive" {
+  with_shoot(() => {
+    write_file("three/dcim/img_1.jpg", "bird")
+    write_file("four/dcim/img_1.jpg", "cat")
+    main_host().edit_disk(disk => {
+      disk.ignores_case = true
+      disk.supports_links = false
+      disk.supports_new_renames = false
+    })
+
+    for cards in ["one two three four", "four three two one"] {
+      expect run_command("{cards} --to a --to b").exit_code == 0
+      for drive in ["a", "b"] {
+        pictures = files_below("{drive}/originals/").filter_map(path => read_file(path))
+        expect pictures.sorted() == ["bird", "cat", "dog"]
+        expect files_below("{drive}/set-aside/") == []
+      }
+    }
   })
 }
 
