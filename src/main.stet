@@ -98,6 +98,21 @@ claim before Console.print(printed) {
 
 claim never uses Stdout except [Console.print, cli.read, cli.report]
 
+// Each call on a card or a drive goes through the function that gives it a time limit.
+claim never uses Storage except [
+  Storage.name,
+  storage.list,
+  storage.look_up,
+  storage.evict,
+  storage.read,
+  storage.create,
+  storage.write,
+  storage.rename,
+  storage.set_aside,
+  storage.sync,
+  storage.remove,
+]
+
 // Only drafts are ever created, written to or removed.
 claim before io.Folder.create_new(_, path) { naming.is_draft(path) }
 claim before io.Folder.open_to_write(_, path) { naming.is_draft(path) }

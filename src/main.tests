@@ -303,6 +303,24 @@ test "Ctrl-C stops a run that's stuck, and the next run finishes" {
   })
 }
 
+test "a card or a drive that hangs from the start times out, or yields to Ctrl-C" {
+  with_shoot(() => {
+    hung = each("two", "b")
+    set_disk_fault(:stalled(hung))
+    process = start_command(command)
+    wait(5s)
+    if each(true, false) {
+      process.signal(:int)
+      expect process.wait_for_exit(1s) == 130
+    } else {
+      expect process.wait_for_exit(30s) == 2
+      expect process.stderr().contains("{hung}: it doesn't answer")
+    }
+
+    expect process.stdout() == ""
+  })
+}
+
 test "a run that can't begin says why, and exits with 2" {
   with_shoot(() => {
     for (arguments, message) in [

@@ -2,7 +2,7 @@
 import tasks
 import ./budget { Budget }
 import ./listing { File }
-import ./storage { Card, Device, Drive }
+import ./storage { Card, Device, Drive, Storage }
 import ./transfer { Outcome }
 import ./verdict { Report }
 
@@ -30,6 +30,9 @@ pub fn offload_cards(
 
 fn offload_card(card: Card, budget: Budget, on_file: fn(Report)) -> Report {
   claim result.card == card
+
+  // However large a file is, no read asks for more than a chunk of it.
+  claim before Storage.read(_, _, _, size) { size <= budget.chunk_size }
 
   // Whatever file the card holds, it isn't called safe unless that file is on each drive.
   claim every file: File {

@@ -224,6 +224,33 @@ test "a dead drive is given up, and the other still gets everything" {
   expect Storage.paths(:drive(:second)).size == 20
 }
 
+test "whichever call hangs for good, the run ends, and the card isn't safe" {
+  fill_card(0, 1)
+  Storage.files[(:drive(:first), model_path("DCIM/0.JPG", "picture 0 of card 0"))] =
+    copy "edited".bytes
+  (device, operation) = each(
+    [Operation.list, :look_up, :evict, :read].map(operation => (Device.card(0), operation))
+      + [Operation.look_up, :evict, :read, :create, :write, :rename, :set_aside, :sync].map(
+        operation => (Device.drive(:first), operation)
+      )
+  )
+
+  // A stall alone does the work and answers late, so the error is there to leave it undone. A drive
+  // that hangs doesn't let go of its drafts either.
+  for hung in [operation, :remove] {
+    for effect in [stall, :error(:other)] {
+      Storage.troubles.push(Trouble { device, operation: hung, effect })
+    }
+  }
+
+  start = Clock.monotonic()
+  expect verdicts(1) != [Verdict.safe_to_erase]
+
+  // A round is three attempts of 10 s. The card is listed twice, and each listing gets a round.
+  rounds = if device is :card(_) and operation is :list | :look_up { 2 } else { 1 }
+  expect 30s * rounds <= Clock.monotonic() - start < 30s * rounds + 10s
+}
+
 test "a dead card is given up" {
   fill_card(0, 20)
   Storage.troubles = [Trouble { device: :card(0), operation: :read, effect: stall }]

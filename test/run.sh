@@ -10,6 +10,10 @@ echo odd > "$(printf 'two/DCIM/not utf8 \377.JPG')"
 
 "$PROGRAM" one two --to a --to b --memory 1M > out 2> err
 [ "$(grep -c 'SAFE TO ERASE' out)" = 2 ]
+
+# If dd's check failed by mistake, the run would pass with its copies read back from memory.
+if dd --version 2>&1 | grep -q 'dd (coreutils)' && grep 'without GNU dd' err; then exit 1; fi
+
 for file in one/DCIM/* two/DCIM/*; do
   name=${file#*/}
   tag=$(sha256sum < "$file" | cut -c 1-32)
