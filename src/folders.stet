@@ -202,6 +202,17 @@ pub Folders is Storage {
   }
 
   fn look_up(self, device: Device, path: Str) -> Storage.look_up {
+    claim if result is :ok(some(entry)) {
+      any io.Folder.stat(top, asked) returned some(stat) {
+        identical(top, @folder(device))
+          and asked == path
+          and (entry is :folder) == (stat.kind is :folder)
+          and if entry is :file(size, modified) {
+            stat.kind is :file and size == stat.size and modified == stat.modified
+          }
+      }
+    }
+
     stat = on_disk(() => @folder(device).stat(path)) catch e { return :failed(e) }
     :ok(stat.map(found => entry_of(found)))
   }
@@ -234,7 +245,8 @@ pub Folders is Storage {
 
   fn write(self, drive: Drive, path: Str, at: Size, bytes: [u8]) -> Storage.write {
     claim if result is :done {
-      after io.File.write_at returned _ { io.File.sync returned _ }
+      io.File.write_at(_, at, bytes) returned _
+        and after io.File.write_at returned _ { io.File.sync returned _ }
     }
 
     on_disk(() => {
