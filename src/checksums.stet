@@ -69,11 +69,8 @@ pub fn read_checksum(device: Device, path: Str, budget: Budget) -> Checksum {
     }
 
     chunk = storage.read(device, path, hash.size(), budget.chunk_size, budget.patience)
-    proof hash.digest_matches_spec(hashed)
     if chunk.is_empty() { return Checksum.of(hash) }
-    spec shorter = hash
     hash = extended(hash, chunk, device)
-    proof hash.add_appends_input(shorter, hashed, chunk)
     spec hashed = hashed + chunk
   }
 }

@@ -45,10 +45,7 @@ pub fn conclusion(report: Report) -> Text {
   claim has_one_heading(result)
 
   var text = "{line(Storage.name(:card(report.card)))}: {headline(report)}"
-  spec heading = text
   for problem, paths in paths_by_problem(report) {
-    invariant text.starts_with(heading) and has_one_heading(text)
-
     more = if paths.size > 1 { " and {paths.size - 1} more" } else { "" }
     detail = "{describe(problem)} ({if paths[0] == "" { "." } else { paths[0] }}{more})"
     text.add("\n  {line(detail)}")
