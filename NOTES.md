@@ -22,8 +22,7 @@
 - A link, a special file or a folder that can't be read keeps its card from being safe, and so does
   a file that's added or changed during the run. The rest of the card is still copied.
 - The same picture at the same path on two cards is stored once.
-- A file or a link that has a copy's name but doesn't match it is set aside. A folder with that name
-  is left where it is, and the card isn't safe until I move it.
+- A folder that has a copy's name is left where it is, and the card isn't safe until I move it.
 - A name that would pass 255 bytes is shortened before its tag.
 - A RAW file and its JPEG or sidecar get different tags, since their contents differ.
 - If one drive fails, the other still gets its copies.
