@@ -2,6 +2,7 @@
 import codec
 import exec
 import file_details
+import io
 import sha256
 import tasks
 import server/scenarios {
@@ -221,6 +222,24 @@ test "one card that isn't safe gives exit code 1, wherever it is on the command 
       "one: SAFE TO ERASE: 1 file verified on both drives",
       "two: SAFE TO ERASE: 1 file verified on both drives",
     ]
+  })
+}
+
+// With this, a run takes a second to begin, and three for each new file.
+fn slow_dd() -> exec.Script { exec.Script { steps: [:sleep(1s)] } }
+
+fn move_away(path: Path) {
+  main_host().run_function(() => io.rename(path, "elsewhere") catch e { panic("{e}") })
+}
+
+test "a card that's swapped for another during the run isn't safe" {
+  with_shoot(dd: slow_dd(), () => {
+    process = start_command("one --to a --to b")
+    wait(1.5s)
+    move_away("one")
+    write_file("one/DCIM/IMG_1.JPG", "bird")
+    expect process.wait_for_exit(1m) == 1
+    expect process.stdout().starts_with("one: DO NOT ERASE")
   })
 }
 
