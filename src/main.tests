@@ -228,18 +228,52 @@ test "one card that isn't safe gives exit code 1, wherever it is on the command 
 // With this, a run takes a second to begin, and three for each new file.
 fn slow_dd() -> exec.Script { exec.Script { steps: [:sleep(1s)] } }
 
-fn move_away(path: Path) {
-  main_host().run_function(() => io.rename(path, "elsewhere") catch e { panic("{e}") })
+fn move(from: Path, to: Path) {
+  main_host().run_function(() => io.rename(from, to) catch e { panic("{e}") })
 }
 
 test "a card that's swapped for another during the run isn't safe" {
   with_shoot(dd: slow_dd(), () => {
     process = start_command("one --to a --to b")
     wait(1.5s)
-    move_away("one")
+    move("one", "elsewhere")
     write_file("one/DCIM/IMG_1.JPG", "bird")
     expect process.wait_for_exit(1m) == 1
     expect process.stdout().starts_with("one: DO NOT ERASE")
+  })
+}
+
+type Meddling = add | edit_picture | move_in | swap_folder | swap_card
+
+// Each of these leaves the card with a picture that it didn't have.
+fn meddle(meddling: Meddling) {
+  match meddling {
+    :add => write_file("one/DCIM/IMG_0.JPG", "bird")
+    :edit_picture => write_file("one/DCIM/IMG_1.JPG", "bird")
+    :move_in => move("two/DCIM/IMG_1.JPG", "one/DCIM/IMG_3.JPG")
+    :swap_folder | :swap_card => {
+      move(if meddling is :swap_card { "one" } else { "one/DCIM" }, "elsewhere")
+      for name in ["IMG_1", "IMG_2"] { write_file("one/DCIM/{name}.JPG", "new {name}") }
+    }
+  }
+}
+
+test "whatever is done to a card, and whenever, erasing it once it's safe loses nothing" {
+  with_shoot(dd: slow_dd(), () => {
+    write_file("one/DCIM/IMG_2.JPG", "fox")
+    process = start_command("one --to a --to b")
+    wait(0.5s + 1s * each(0..7))
+    expect process.stdout() == ""
+    meddle(each(Meddling.all))
+    if process.wait_for_exit(1m) != 0 {
+      expect process.stdout().starts_with("one: DO NOT ERASE")
+      return
+    }
+
+    for drive in ["a", "b"] {
+      copies = files_below("{drive}/originals/").map(path => read_file(path))
+      for path in files_below("one/") { expect copies.has(read_file(path)) }
+    }
   })
 }
 
