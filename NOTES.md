@@ -21,6 +21,7 @@
 - Every regular file counts, even a hidden one. Empty folders, times and permissions aren't copied.
 - A link, a special file or a folder that can't be read keeps its card from being safe, and so does
   a file that's added or changed during the run. The rest of the card is still copied.
+- A card or a drive fails from the moment that its name leads to another folder, or to none.
 - The same picture at the same path on two cards is stored once.
 - A folder that has a copy's name is left where it is, and the card isn't safe until I move it.
 - A name that would pass 255 bytes is shortened before its tag.

@@ -135,6 +135,13 @@ fn Folders.top(self, device: Device) -> read Top {
 
 fn Folders.folder(self, device: Device) -> read io.Folder { @top(device).folder }
 
+// The user and dd both go by the path, so the handle speaks for them only while that leads to it.
+fn Top.check_in_place(self) {
+  by_path = io.stat(@path) else fail io.error(@path, :missing)
+  by_handle = @folder.stat("") else fail io.error(@path, :missing)
+  if not by_path.is_same_file(by_handle) { fail io.error(@path, :changed) }
+}
+
 // Makes calls on other threads, so that a device that hangs holds up only this task, and only until
 // its time limit. `work` has to open and drop its own files, since closing one can hang too.
 fn on_disk<T: Owned>(work: concurrent fn() -> T fails io.Error) -> T fails FsError {
@@ -213,7 +220,13 @@ pub Folders is Storage {
       }
     }
 
-    stat = on_disk(() => @folder(device).stat(path)) catch e { return :failed(e) }
+    stat = on_disk(() => {
+      @top(device).check_in_place()
+      @folder(device).stat(path)
+    }) catch e {
+      return :failed(e)
+    }
+
     :ok(stat.map(found => entry_of(found)))
   }
 
@@ -222,8 +235,13 @@ pub Folders is Storage {
 
     if not @can_evict { return :done }
 
-    // dd wouldn't say why it can't open the file.
-    on_disk(() => { _ = @folder(device).open(path) }) catch e { return :failed(e) }
+    on_disk(() => {
+      @top(device).check_in_place()
+      _ = @folder(device).open(path)  // dd wouldn't say why it can't open the file.
+    }) catch e {
+      return :failed(e)
+    }
+
     whole_path = @top(device).path.inside(path) else return :failed(:invalid)
     if page_cache.evict(whole_path) { return :done }
     :failed(if tasks.is_canceled() { :canceled } else { :other })

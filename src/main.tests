@@ -243,6 +243,20 @@ test "a card that's swapped for another during the run isn't safe" {
   })
 }
 
+test "a drive that's swapped for another during the run doesn't count" {
+  with_shoot(dd: slow_dd(), () => {
+    process = start_command("one --to a --to b")
+    wait(2.5s)
+    move("b", "elsewhere")
+    write_file("b/mine", "b")
+    expect process.wait_for_exit(1m) == 1
+    expect process.stdout().lines() == [
+      "one: DO NOT ERASE: only 0 of 1 file verified on both drives",
+      "  can't read b: it has changed since it was read (DCIM/IMG_1.JPG)",
+    ]
+  })
+}
+
 type Meddling = add | edit_picture | move_in | swap_folder | swap_card
 
 // Each of these leaves the card with a picture that it didn't have.
