@@ -257,6 +257,31 @@ test "a drive that's swapped for another during the run doesn't count" {
   })
 }
 
+// Does what `cp -p` does, with a picture of the same size and time.
+fn overwrite_quietly(path: Path, contents: Str) {
+  main_host().run_function(() => {
+    {
+      file = io.open_to_write(path)
+      before = file.stat()
+      file.write_at(0, contents)
+      file_details.set_times(path, before.modified, before.modified)
+      expect file.stat() == before
+    } catch e {
+      panic("{e}")
+    }
+  })
+}
+
+test "a card isn't safe if a picture changes after it's copied, though its size and time don't" {
+  with_shoot(dd: slow_dd(), () => {
+    process = start_command("one --to a --to b")
+    wait(3.5s)
+    overwrite_quietly("one/DCIM/IMG_1.JPG", "owl")
+    expect process.wait_for_exit(1m) == 1
+    expect process.stdout() == "one: DO NOT ERASE: it changed while it was being copied\n"
+  })
+}
+
 type Meddling = add | edit_picture | move_in | swap_folder | swap_card
 
 // Each of these leaves the card with a picture that it didn't have.
