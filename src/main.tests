@@ -282,14 +282,16 @@ test "a card isn't safe if a picture changes after it's copied, though its size 
   })
 }
 
-type Meddling = add | edit_picture | move_in | swap_folder | swap_card
+type Meddling = add | edit_picture | edit_quietly | move_in | move_over | swap_folder | swap_card
 
 // Each of these leaves the card with a picture that it didn't have.
 fn meddle(meddling: Meddling) {
   match meddling {
     :add => write_file("one/DCIM/IMG_0.JPG", "bird")
     :edit_picture => write_file("one/DCIM/IMG_1.JPG", "bird")
+    :edit_quietly => overwrite_quietly("one/DCIM/IMG_1.JPG", "owl")
     :move_in => move("two/DCIM/IMG_1.JPG", "one/DCIM/IMG_3.JPG")
+    :move_over => move("two/DCIM/IMG_1.JPG", "one/DCIM/IMG_1.JPG")  // Its size and time match.
     :swap_folder | :swap_card => {
       move(if meddling is :swap_card { "one" } else { "one/DCIM" }, "elsewhere")
       for name in ["IMG_1", "IMG_2"] { write_file("one/DCIM/{name}.JPG", "new {name}") }
