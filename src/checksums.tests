@@ -1,4 +1,3 @@
-import system
 import ./fake_storage { FakeStorage, Trouble, small_budget, stall }
 import ./storage { Storage }
 
@@ -21,6 +20,6 @@ test "a stalled read is tried again from where it stalled" {
 
 test "a file that isn't the size that was listed is refused" {
   Storage.put(0, "A", "01234")
-  file = File { path: "A", size: each(4, 6), modified: system.FileTime.from_seconds(0) }
+  file = File { path: "A", size: each(4, 6), times: fake_storage.times }
   expect read_original(0, file, small_budget) fails Problem { device: :card(0), reason: :changed }
 }

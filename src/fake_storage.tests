@@ -2,12 +2,18 @@
 import sim
 import system { FsError }
 import ./budget { Budget }
-import ./storage { Card, Device, Drive, Entry, Patience, Storage }
+import ./storage { Card, Device, Drive, Entry, Patience, Storage, Times }
 
 pub const patience = Patience { timeout: 10s, attempts: 3 }
 
 // With chunks this small, a few bytes make a long file.
 pub const small_budget = Budget { patience, chunk_size: 4 }
+
+// Every file has these.
+pub const times = Times {
+  modified: system.FileTime.from_seconds(0),
+  changed: system.FileTime.from_seconds(0),
+}
 
 pub type Operation =
   | list
@@ -121,9 +127,7 @@ pub FakeStorage is Storage {
   fn look_up(edit self, device: Device, path: Str) -> Storage.look_up {
     _ = @meet(device, :look_up, path) catch e { return :failed(e) }
     if @links.has(path) { return :ok(Entry.special) }
-    if @files.get((device, path)) is some(contents) {
-      return :ok(Entry.file(contents.size, system.FileTime.from_seconds(0)))
-    }
+    if @files.get((device, path)) is some(contents) { return :ok(Entry.file(contents.size, times)) }
 
     is_folder = path == "" or @paths(device).any(each => each.starts_with("{path}/"))
     :ok(if is_folder { Entry.folder } else { none })

@@ -4,13 +4,15 @@
 // if a drive is unplugged, its calls fail, and don't go to the empty folder that it was mounted on.
 import codec
 import cores
+import file_details
 import io
 import system { FsError }
 import tasks
 import time
+import unix
 import ./naming
 import ./page_cache
-import ./storage { Device, Drive, Entry, Storage }
+import ./storage { Device, Drive, Entry, Storage, Times }
 
 pub type Folders { cards: List<Top>, drives: List<OpenDrive>, run: Text, can_evict: Bool }
 
@@ -190,9 +192,9 @@ fn sync_folders_above(top: io.Folder, path: Str) {
   for folder in folders_above(path) { top.sync(folder) }
 }
 
-fn entry_of(stat: io.Stat) -> Entry {
+fn entry_of(stat: unix.Metadata) -> Entry {
   match stat.kind {
-    :file => :file(stat.size, stat.modified)
+    :file => :file(stat.size, Times { modified: stat.modified, changed: stat.changed })
     :folder => :folder
     :link | :pipe | :socket | :char_device | :block_device | :unknown => :special
   }
@@ -210,19 +212,22 @@ pub Folders is Storage {
 
   fn look_up(self, device: Device, path: Str) -> Storage.look_up {
     claim if result is :ok(some(entry)) {
-      any io.Folder.stat(top, asked) returned some(stat) {
+      any file_details.metadata_in(top, asked) returned some(stat) {
         identical(top, @folder(device))
           and asked == path
           and (entry is :folder) == (stat.kind is :folder)
-          and if entry is :file(size, modified) {
-            stat.kind is :file and size == stat.size and modified == stat.modified
+          and if entry is :file(size, times) {
+            stat.kind is :file
+              and size == stat.size
+              and times.modified == stat.modified
+              and times.changed == stat.changed
           }
       }
     }
 
     stat = on_disk(() => {
       @top(device).check_in_place()
-      @folder(device).stat(path)
+      file_details.metadata_in(@folder(device), path)
     }) catch e {
       return :failed(e)
     }

@@ -1,8 +1,7 @@
 // Finds every file on a card, and keeps track of whatever it couldn't account for.
-import system
-import ./storage { Card, Patience, Problem, Storage }
+import ./storage { Card, Patience, Problem, Storage, Times }
 
-pub data File { path: Text, size: Size, modified: system.FileTime }
+pub data File { path: Text, size: Size, times: Times }
 
 // Something on a card that may hold pictures, but can't be copied.
 pub data Gap { path: Text, problem: Problem }
@@ -20,7 +19,7 @@ spec fn leads_to(path: [u8], target: [u8]) -> Bool {
 pub spec fn is_on_card(card: Card, file: File) -> Bool {
   (every Storage.look_up(device, path) returned answer {
     if device == :card(card) and leads_to(path, file.path) and answer is :ok(some(entry)) {
-      entry == if path == file.path { :file(file.size, file.modified) } else { :folder }
+      entry == if path == file.path { :file(file.size, file.times) } else { :folder }
     }
   })
     and (every Storage.list(device, folder) returned answer {
@@ -86,8 +85,8 @@ fn visit(card: Card, path: Str, patience: Patience, edit listing: Listing) -> Li
   device = storage.Device.card(card)
   entry = storage.look_up(device, path, patience) else fail Problem { device, reason: :changed }
   match entry {
-    :file(size, modified) => {
-      listing.files.push(File { path, size, modified })
+    :file(size, times) => {
+      listing.files.push(File { path, size, times })
       []
     }
     :folder => {

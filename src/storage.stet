@@ -10,7 +10,10 @@ pub type Drive = first | second
 pub type Card = Size
 pub type Device = card(Card) | drive(Drive)
 
-pub type Entry = folder | file(size: Size, modified: system.FileTime) | special
+pub type Entry = folder | file(size: Size, times: Times) | special
+
+// A program can put `modified` back after an edit, as `cp -p` does, but not `changed`.
+pub data Times { modified: system.FileTime, changed: system.FileTime }
 
 // Paths are relative to the device, and "" is its top. No file stays open between calls, so a call
 // that has stalled can be abandoned.
