@@ -1,0 +1,33 @@
+#!/usr/bin/env python3
+# A system call that's made by the thread that runs the tasks stops them all while it hangs, time
+# limits included. The simulated disk can't show every such call, so this script uses strace.
+import glob, os, shutil, subprocess, sys, time
+
+if not shutil.which("strace") or subprocess.run(["strace", "-o", "trace", "true"]).returncode != 0:
+    with open(os.environ["SKIP_FILE"], "w") as reason:
+        reason.write("strace doesn't work here")
+    sys.exit(0)
+
+for folder in ["card", "drive-a/originals", "drive-b"]:
+    os.makedirs(folder)
+with open("card/A.JPG", "w") as picture:
+    picture.write("cat")
+
+command = [os.environ["PROGRAM"], *"card --to drive-a --to drive-b".split()]
+
+# A rename that hangs times out like any other call, and the other drive gets its copy.
+hang = "-f -o trace -e inject=renameat2:delay_enter=25s -P".split()
+hang.append(os.path.realpath("drive-a/originals"))
+start = time.monotonic()
+with subprocess.Popen(
+    ["strace", *hang, *command, "--timeout", "5s", "--attempts", "1"],
+    stdout=subprocess.PIPE,
+    text=True,
+) as run:
+    verdict = run.stdout.readline()
+    seconds = time.monotonic() - start
+    reasons = run.stdout.read()
+assert seconds < 20, f"the verdict took {seconds:.0f} s"
+assert verdict == "card: DO NOT ERASE: only 0 of 1 file verified on both drives\n", verdict
+assert reasons == "  can't write to drive-a: it timed out (A.JPG)\n", reasons
+assert len(glob.glob("drive-b/originals/*")) == 1
