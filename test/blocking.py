@@ -1,7 +1,7 @@
 #!/usr/bin/env python3
 # A system call that's made by the thread that runs the tasks stops them all while it hangs, time
 # limits included. The simulated disk can't show every such call, so this script uses strace.
-import glob, os, shutil, subprocess, sys, time
+import glob, os, re, shutil, subprocess, sys, time
 
 if not shutil.which("strace") or subprocess.run(["strace", "-o", "trace", "true"]).returncode != 0:
     with open(os.environ["SKIP_FILE"], "w") as reason:
@@ -15,7 +15,26 @@ with open("card/A.JPG", "w") as picture:
 
 command = [os.environ["PROGRAM"], *"card --to drive-a --to drive-b".split()]
 
+
+# Without -f, strace sees just that thread. It must make no call on a card or a drive.
+def check_run():
+    subprocess.run(["strace", "-y", "-e", "trace=!execve", "-o", "trace", *command], check=True)
+    on_device = re.compile(r'["/](card|drive-a|drive-b)["/>]')
+    with open("trace") as trace:
+        calls = {line.split("(")[0] for line in trace if on_device.search(line)}
+    assert not calls, f"these could hang the run: {sorted(calls)}"
+
+
+check_run()
+(copy,) = glob.glob("drive-a/originals/*")
+with open(copy, "w") as damaged:
+    damaged.write("cot")
+check_run()
+assert glob.glob("drive-a/set-aside/*")
+
 # A rename that hangs times out like any other call, and the other drive gets its copy.
+for copy in glob.glob("drive-?/originals/*"):
+    os.remove(copy)
 hang = "-f -o trace -e inject=renameat2:delay_enter=25s -P".split()
 hang.append(os.path.realpath("drive-a/originals"))
 start = time.monotonic()
