@@ -1,9 +1,11 @@
 stet 55 sha384:26ddffcae810c9e652173bd82c143449b901fbec22662ef3d37be99e9c436ea6b13803723d2f2c6d0cbd96cded67af8a
 
-// All that this program may access. It can write to the drives alone, and so never to a card.
+// All that this program may access.
+//
+// Don't list the drives after `may edit`. The runtime would then make each rename where no time
+// limit can end it (test/blocking.py). The claims in src/main.stet keep writes to the drives.
 limits src/main.stet
-  may read args
-  may edit each $--to
+  may edit anything
   may run dd iflag=nocache count=0 *
   only src/page_cache may use programs
   only src/backups may use src/storage.create, src/storage.write, src/storage.rename

@@ -14,11 +14,9 @@ import ./naming
 import ./page_cache
 import ./storage { Device, Drive, Entry, Storage, Times }
 
-pub type Folders { cards: List<Top>, drives: List<OpenDrive>, run: Text, can_evict: Bool }
+pub type Folders { cards: List<Top>, drives: List<Top>, run: Text, can_evict: Bool }
 
 type Top { path: Path, folder: io.Folder }
-
-type OpenDrive { top: Top, lock: io.Lock }
 
 // The run can't begin.
 pub data Refusal { message: Text }
@@ -33,37 +31,45 @@ pub fn Folders.open(cards: [Path], drives: [Path], timeout: Duration) -> Folders
     }
   }
 
+  // Nothing else is opened for editing, and a folder that's opened to read refuses any change.
+  claim before io.Folder.open_to_edit(path) { drives.has(path) }
+
   // Each number stands for the folder that has that place on the command line.
   claim if succeeds {
-    result.cards.map(top => top.path) == cards
-      and result.drives.map(drive => drive.top.path) == drives
+    result.cards.map(top => top.path) == cards and result.drives.map(top => top.path) == drives
   }
 
   var folders = Folders { cards: [], drives: [], run: name_run(), can_evict: true }
-  for card in cards {
-    folder = preparing(card, timeout, () => io.Folder.open_to_read(card))
-    folders.cards.push(Top { path: card, folder })
-  }
-
-  for index, drive in drives {
-    invariant every done in drives[..index] {
-      every card in cards { are_apart(done, card) }
+  {
+    for card in cards {
+      folder = preparing(card, timeout, () => io.Folder.open_to_read(card))
+      folders.cards.push(Top { path: card, folder })
     }
 
-    for at, card in cards {
-      invariant every done in cards[..at] { are_apart(drive, done) }
+    for index, drive in drives {
+      invariant every done in drives[..index] {
+        every card in cards { are_apart(done, card) }
+      }
 
-      keep_apart(drive, card, timeout)
+      for at, card in cards {
+        invariant every done in cards[..at] { are_apart(drive, done) }
+
+        keep_apart(drive, card, timeout)
+      }
     }
-  }
 
-  keep_apart(drives[1], drives[0], timeout)
-  for drive in drives {
-    folders.drives.push(preparing(drive, timeout, () => open_drive(drive)))
-  }
+    keep_apart(drives[1], drives[0], timeout)
+    for drive in drives {
+      folder = preparing(drive, timeout, () => open_drive(drive))
+      folders.drives.push(Top { path: drive, folder })
+    }
 
-  if preparing(drives[0], timeout, () => are_on_one_disk(drives[0], drives[1])) {
-    Log.line("offload: warning: both drives are on the same disk, so one failure could take both")
+    if preparing(drives[0], timeout, () => are_on_one_disk(drives[0], drives[1])) {
+      Log.line("offload: warning: both drives are on the same disk, so one failure could take both")
+    }
+  } catch refusal {
+    folders.leave_open()
+    fail refusal
   }
 
   // Only a dd that's missing or lacks the option is excused. Any later failure fails its file.
@@ -76,6 +82,16 @@ pub fn Folders.open(cards: [Path], drives: [Path], timeout: Duration) -> Folders
 
   folders
 }
+
+// Closing a folder can hang like any other call, and a drop has no time limit. So the folders are
+// left for the system to close as the program ends, which also releases their locks.
+pub fn Folders.leave_open(take self) {
+  Folders { cards, drives, .. } = take self
+  for top in take cards { top.leave_open() }
+  for top in take drives { top.leave_open() }
+}
+
+fn Top.leave_open(take self) { _ = (take @folder).into_handle().into_id() }
 
 // The date helps a person, and the rest tells two runs apart.
 fn name_run() -> Text { "{time.date(Clock.now())}-{codec.hex(Random.bytes(4))}" }
@@ -118,20 +134,20 @@ fn overlap(a: Path, b: Path) -> Bool {
 fn are_on_one_disk(a: Path, b: Path) -> Bool { io.stat(a)?.device == io.stat(b)?.device }
 
 // A missing drive isn't created, since it's probably not plugged in.
-fn open_drive(path: Path) -> OpenDrive {
+fn open_drive(path: Path) -> io.Folder {
   folder = io.Folder.open_to_edit(path)
 
-  // With the lock, any draft that's here was left by a run that has ended.
-  lock = folder.lock(0s)
+  // The lock lasts while the folder is open. With it, any draft here is from a run that has ended.
+  if FileControl.flock(folder.handle, :exclusive) is :failed(e) { fail folder.error("", e) }
   folder.remove_tree(naming.drafts_folder, durable: false)
   folder.make_folders(naming.drafts_folder)
-  OpenDrive { top: Top { path, folder }, lock }
+  folder
 }
 
 fn Folders.top(self, device: Device) -> read Top {
   match device {
     :card(card) => @cards[card]
-    :drive(drive) => @drives[Int(drive)].top
+    :drive(drive) => @drives[Int(drive)]
   }
 }
 

@@ -71,22 +71,28 @@ fn run(options: Options, allowed: Budget) -> u8 {
 
   claim if result == 2 { offload.offload_card never called }
 
+  // The folders that may be changed are the ones that were given with --to.
+  claim before Folders.open(_, editable, _) {
+    editable == options.drives.map(drive => drive.path())
+  }
+
   cards = options.cards.map(card => card.path())
   drives = options.drives.map(drive => drive.path())
   opened = Folders.open(cards, drives, options.timeout) catch refusal {
     return io.report(not_started, "offload: {system.unquoted_line(refusal.message)}")
   }
 
-  with Storage = opened {
-    reports = offload.offload_cards(
+  reports = with Storage = opened {
+    offload.offload_cards(
       cards.size,
       allowed,
       report => io.print_error(messages.progress(report)),
       report => Console.print(messages.conclusion(report)),
     )
-
-    if reports.all(report => report.verdict() is :safe_to_erase) { all_safe } else { not_all_safe }
   }
+
+  opened.leave_open()
+  if reports.all(report => report.verdict() is :safe_to_erase) { all_safe } else { not_all_safe }
 }
 
 // All that's printed is the conclusion about a card whose work has ended.
@@ -112,6 +118,9 @@ claim never uses Storage except [
   storage.sync,
   storage.remove,
 ]
+
+// A change needs a folder that's open for editing, and Folders.open only opens the drives that way.
+claim never uses io.Folder.open_to_edit except [Folders.open]
 
 // Only drafts are ever created, written to or removed.
 claim before io.Folder.create_new(_, path) { naming.is_draft(path) }
@@ -144,7 +153,7 @@ claim never uses files except [
   io.Folder.remove_tree,
   io.Folder.rename_new,
   io.Folder.open_to_edit,
-  io.Folder.lock,
+  FileControl.flock,
   io.Folder.make_folders,
   io.Folder.sync,
   io.File.write_at,

@@ -1,7 +1,7 @@
 #!/usr/bin/env python3
 # A system call that's made by the thread that runs the tasks stops them all while it hangs, time
 # limits included. The simulated disk can't show every such call, so this script uses strace.
-import glob, os, re, shutil, subprocess, sys, time
+import fcntl, glob, os, re, shutil, subprocess, sys, time
 
 if not shutil.which("strace") or subprocess.run(["strace", "-o", "trace", "true"]).returncode != 0:
     with open(os.environ["SKIP_FILE"], "w") as reason:
@@ -17,8 +17,9 @@ command = [os.environ["PROGRAM"], *"card --to drive-a --to drive-b".split()]
 
 
 # Without -f, strace sees just that thread. It must make no call on a card or a drive.
-def check_run():
-    subprocess.run(["strace", "-y", "-e", "trace=!execve", "-o", "trace", *command], check=True)
+def check_run(exit_code=0):
+    run = subprocess.run([*"strace -y -s 0 -e trace=!execve -o trace".split(), *command])
+    assert run.returncode == exit_code, run.returncode
     on_device = re.compile(r'["/](card|drive-a|drive-b)["/>]')
     with open("trace") as trace:
         calls = {line.split("(")[0] for line in trace if on_device.search(line)}
@@ -31,6 +32,12 @@ with open(copy, "w") as damaged:
     damaged.write("cot")
 check_run()
 assert glob.glob("drive-a/set-aside/*")
+
+# This one is refused when the card and the first drive are open already.
+in_use = os.open("drive-b", os.O_RDONLY)
+fcntl.flock(in_use, fcntl.LOCK_EX)
+check_run(exit_code=2)
+os.close(in_use)
 
 # A rename that hangs times out like any other call, and the other drive gets its copy.
 for copy in glob.glob("drive-?/originals/*"):
