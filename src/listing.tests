@@ -34,6 +34,14 @@ test "a folder that can't be read is a gap, and the rest is still found" {
   expect listing.gaps == [gap("DCIM/100", :unreadable(:error(:denied)))]
 }
 
+test "a folder that hangs is a gap, and the rest is still found" {
+  Storage.put(0, "MISC/AUTPRINT.MRK", "")
+  Storage.troubles = [Trouble { device: :card(0), operation: :list, effect: stall, path: "MISC" }]
+  listing = list_card(0, patience)
+  expect listing.paths() == [".hidden", "DCIM/100/A.JPG", "DCIM/100/B.JPG", "DCIM/101/A.JPG"]
+  expect listing.gaps == [gap("MISC", :unreadable(:stalled))]
+}
+
 test "a link, or a name that leads to nothing, is a gap" {
   Storage.links.add(".hidden")
   Storage.list.answer_next(:ok([".hidden", "GHOST"]))
