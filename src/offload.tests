@@ -215,6 +215,26 @@ test "one bad file keeps its card from being erased, and holds up nothing else" 
   expect Storage.paths(:drive(:first)).size == 9
 }
 
+test "however one file or folder fails, all that's outside it reaches both drives" {
+  paths = ["A.JPG", "DCIM/100/B.JPG", "DCIM/100/C.JPG", "DCIM/101/D.JPG", "MISC/E.JPG"]
+  for path in paths { Storage.put(0, path, path) }
+  bad = each(paths[..] + ["DCIM", "DCIM/100", "DCIM/101", "MISC"])
+  operation = if paths.has(bad) {
+    each(Operation.look_up, :evict, :read)
+  } else {
+    each(Operation.look_up, :list)
+  }
+
+  effect = each(stall, Effect.error(:other), :error(:denied))
+  Storage.troubles = [Trouble { device: :card(0), operation, effect, path: bad }]
+  _ = verdicts(1)
+  for path in paths.filter(path => not path.starts_with(bad)) {
+    for drive in Drive.all {
+      expect Storage.contents(drive, model_path(path, path)) == path.bytes
+    }
+  }
+}
+
 test "a dead drive is given up, and the other still gets everything" {
   fill_card(0, 20)
   Storage.troubles = [Trouble { device: :drive(:first), operation: :write, effect: stall }]
