@@ -29,7 +29,8 @@
 - If one drive fails, the other still gets its copies.
 - A read is retried where it stalled. A failed write starts its file again. A full drive or a denied
   file isn't retried.
-- After three files in a row stall on a card or a drive, that card's work goes on without it.
+- After three files in a row stall on a card or a drive, that card's work goes on without it. A
+  listing likewise ends after three files or folders in a row stall.
 - A run doesn't begin if a card or a drive is missing or doesn't open within the time limit, if a
   drive contains or is inside a card or the other drive, or if another run is using a drive.
 - `--memory` has to be at least 320K for each card.

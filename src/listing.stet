@@ -46,7 +46,7 @@ pub fn list_card(card: Card, patience: Patience) -> Listing {
   // A change between two answers would make that claim say nothing.
   claim never uses Storage except [Storage.look_up, Storage.list]
 
-  var listing = Listing {}, waiting = Deque<Text>()
+  var listing = Listing {}, waiting = Deque<Text>(), stalls_in_a_row = 0
   waiting.push_back("")
   while waiting.pop_front() is some(path) {
     invariant every file: File {
@@ -57,10 +57,12 @@ pub fn list_card(card: Card, patience: Patience) -> Listing {
 
     children = visit(card, path, patience, edit listing) catch problem {
       listing.gaps.push(Gap { path, problem })
-      if problem.is_stall() or problem.reason is :interrupted { break }
+      stalls_in_a_row = if problem.is_stall() { stalls_in_a_row + 1 } else { 0 }
+      if stalls_in_a_row == storage.max_stalled_paths or problem.reason is :interrupted { break }
       continue
     }
 
+    stalls_in_a_row = 0
     spec earlier = waiting.items()
     for index, child in children {
       invariant waiting.items() == earlier + children[..index]

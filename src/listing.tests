@@ -55,9 +55,18 @@ test "a stall or an error that passes is retried" {
   expect listing.files.size == 4 and listing.gaps == []
 }
 
-test "a card that has stopped answering is left after one round of attempts" {
+test "a card that has stopped answering is left after three rounds of attempts" {
+  for path in ["MISC/A", "PRIVATE/A"] { Storage.put(0, path, "") }
   Storage.troubles = [Trouble { device: :card(0), operation: :look_up, effect: stall, after: 1 }]
   start = Clock.monotonic()
-  expect list_card(0, patience).gaps == [gap(".hidden", :unreadable(:stalled))]
-  expect 30s <= Clock.monotonic() - start < 32s
+  expect list_card(0, patience).gaps
+    == [".hidden", "DCIM", "MISC"].map(path => gap(path, :unreadable(:stalled)))
+  expect 90s <= Clock.monotonic() - start < 96s
+}
+
+test "stalls that aren't in a row don't end a listing" {
+  for name in ["1-bad", "2-bad", "3", "4-bad", "5-bad"] { Storage.put(0, name, "") }
+  Storage.troubles = [Trouble { device: :card(0), operation: :look_up, effect: stall, path: "bad" }]
+  listing = list_card(0, patience)
+  expect listing.files.size == 5 and listing.gaps.size == 4
 }

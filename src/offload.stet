@@ -6,10 +6,6 @@ import ./storage { Card, Device, Drive, Storage }
 import ./transfer { Outcome }
 import ./verdict { Report }
 
-// One stalled file may be a bad sector, but after this many in a row the device is taken for dead.
-// Otherwise each of thousands of files would wait out its own time limits.
-const max_stalled_files = 3
-
 // `on_file` gets a card's report so far after each file, and `on_card` gets it at the end.
 pub fn offload_cards(
   cards: Size,
@@ -67,8 +63,8 @@ fn offload_card(card: Card, budget: Budget, on_file: fn(Report)) -> Report {
 }
 
 fn seems_dead(device: Device, outcomes: [Outcome]) -> Bool {
-  latest = outcomes.last_items(max_stalled_files)
-  latest.size == max_stalled_files and latest.all(outcome => {
+  latest = outcomes.last_items(storage.max_stalled_paths)
+  latest.size == storage.max_stalled_paths and latest.all(outcome => {
     outcome.problems.any(problem => problem.device == device and problem.is_stall())
   })
 }

@@ -54,6 +54,10 @@ pub port Storage {
 pub data Patience { timeout: Duration, attempts: Attempts }
 pub type Attempts = Int where it >= 1
 
+// One stalled file or folder may be a bad sector, but after this many in a row the device is taken
+// for dead. Otherwise each of thousands would wait out its own time limits.
+pub const max_stalled_paths = 3
+
 pub type Fault = stalled | error(FsError)
 
 pub type Reason =
