@@ -334,6 +334,15 @@ test "without GNU dd there's a warning, and the copies are still checked" {
   })
 }
 
+test "a dd that's slow to answer at first isn't taken for a missing one" {
+  with_shoot(() => {
+    Exec.register_once("dd", exec.Script { steps: [:sleep(1m)] })
+    result = run_command(command)
+    expect_all_safe(result)
+    expect not result.stderr.contains("without GNU dd")
+  })
+}
+
 test "a file that can't be dropped from memory doesn't count as verified" {
   with_shoot(() => {
     dd = each(exec.Script { code: 1 }, exec.Script { steps: [:sleep(24h)], ignores_signals: true })
