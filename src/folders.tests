@@ -42,6 +42,20 @@ test "a card is listed and read, and a link on it isn't followed" {
   }
 }
 
+test "whatever mishap the trial of dd meets, files are still dropped from memory" {
+  Exec.register("dd", exec.Script {})
+  match each(0..3) {
+    0 => Exec.spawn.answer_next(
+      each(:timed_out, :malformed, :failed(:busy), :failed(:too_many), :failed(:other))
+    )
+    1 => Exec.wait.answer_next(:killed(9))
+    else => Exec.register_once("dd", exec.Script { steps: [:sleep(1m)] })
+  }
+
+  with Storage = open() { storage.evict(:card(0), "DCIM/A.JPG", patience) }
+  expect Exec.calls.last()?.last() == "if=./card/DCIM/A.JPG"
+}
+
 // Names that a listing might be tempted to pass over, or take for part of another.
 const odd_names: List<Text> = [".hidden", "..x", "DCIM 2", "-", "é", ".offload-drafts"]
 
