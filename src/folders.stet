@@ -73,7 +73,7 @@ pub fn Folders.open(cards: [Path], drives: [Path], timeout: Duration) -> Folders
   }
 
   // Only a dd that's missing or lacks the option is excused. Any later failure fails its file.
-  folders.can_evict = tasks.limit_waits(timeout, () => page_cache.is_supported())
+  folders.can_evict = not tasks.limit_waits(timeout, () => page_cache.is_unsupported())
   if not folders.can_evict {
     Log.line(
       "offload: warning: without GNU dd, a copy may be read back from memory and not from its drive"

@@ -5,14 +5,19 @@ import exec
 
 // Returns whether the system was told to drop the file. It keeps any part that isn't synced yet.
 pub fn evict(path: Path) -> Bool {
-  runs_cleanly("dd iflag=nocache count=0 if={exec.any_argument(path)}")
-}
-
-pub fn is_supported() -> Bool { runs_cleanly("dd iflag=nocache count=0") }
-
-fn runs_cleanly(command: Command) -> Bool {
-  :started(child) = exec.start(command) else return false
+  :started(child) =
+    exec.start("dd iflag=nocache count=0 if={exec.any_argument(path)}") else return false
 
   // Unlike exec.run, this doesn't wait for a child that's stuck on a hung disk to die.
   exec.wait_for_end(child) is :exited(0)
+}
+
+// Whether there's no dd to run, or it refuses the option. A trial that gets no answer shows
+// neither.
+pub fn is_unsupported() -> Bool {
+  match take exec.start("dd iflag=nocache count=0") {
+    :started(child) => exec.wait_for_end(child) is :exited(code) and code != 0
+    :not_runnable | :failed(:missing | :denied) => true
+    :failed(_) => false
+  }
 }
