@@ -4,7 +4,20 @@
 - **Is an empty card erasable?** Taken as no. A reader with no card in it looks like an empty
   folder, and "safe to erase" would then be said of pictures that were never seen.
 - **Must the two drives be on different disks?** The spec says that they're folders, so two folders
-  on one disk get a warning, and still count as two copies.
+  on one disk get a warning, and still count as two copies. There's no warning for a drive on a
+  card's own disk, or for one unmounted drive whose empty folder is on the system's disk.
+- **May a write that hangs take extra memory?** Taken as yes, though it bends rule 6. It keeps its
+  chunk until the drive answers, and its retry needs another. With every write hung, one card took
+  173M under `--memory 40M`. The alternative is not to retry until the hung write ends.
+- **Should a card be read once more at the end?** Taken as no. On FAT and exFAT, a file that's
+  overwritten during the run with its size and time kept then goes unseen. So does a copy that's
+  deleted from a drive after it was verified. Catching both means reading everything again.
+- **Is a card safe if `dd` is missing?** Taken as yes, with a warning, though its copies may have
+  been read back from memory. Otherwise no card would be safe on a Mac.
+- **Should a copy that can't be read be replaced?** Taken as no, since nothing shows that it's
+  wrong. So a bad sector in one keeps its card from being safe on every rerun, until I move it.
+- **Are three stalls in a row a dead card?** Taken as yes. So the files behind three bad ones aren't
+  copied on any rerun. Going on could cost 90 s for each file of a card that really is dead.
 
 ## Rules that must always hold
 1. I'm told that a card is safe to erase only when every file on it has been read back from both
@@ -21,7 +34,8 @@
 - Every regular file counts, even a hidden one. Empty folders, times and permissions aren't copied.
 - A link, a special file or a folder that can't be read keeps its card from being safe, and so does
   a file that's added or changed during the run. The rest of the card is still copied.
-- A card or a drive fails from the moment that its name leads to another folder, or to none.
+- A card that's moved or swapped for another during its work isn't safe. A swapped drive gets no
+  more copies.
 - The same picture at the same path on two cards is stored once.
 - A folder that has a copy's name is left where it is, and the card isn't safe until I move it.
 - A name that would pass 255 bytes is shortened before its tag.
@@ -32,5 +46,7 @@
 - After three files in a row stall on a card or a drive, that card's work goes on without it. A
   listing likewise ends after three files or folders in a row stall.
 - A run doesn't begin if a card or a drive is missing or doesn't open within the time limit, if a
-  drive contains or is inside a card or the other drive, or if another run is using a drive.
+  drive contains or is inside a card or the other drive, if a drive can't be locked or written to,
+  or if another run is using a drive.
+- While nobody reads the output, as in a pager, the run waits, and Ctrl-C takes up to 10 s.
 - `--memory` has to be at least 320K for each card.
