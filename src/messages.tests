@@ -1,4 +1,4 @@
-import ./fake_storage { FakeStorage, Trouble, small_budget }
+import ./fake_storage { FakeStorage, Trouble, small_budget, stall }
 import ./offload
 
 with Storage = FakeStorage {}
@@ -36,4 +36,20 @@ test "a card that's empty, or gained a file, is told apart" {
   Storage.put(0, "A.JPG", "picture")
   reports = offload.offload_cards(1, small_budget, _ => Storage.put(0, "B.JPG", "late"), _ => {})
   expect conclusion(reports[0]) == "card0: DO NOT ERASE: it changed while it was being copied"
+}
+
+test "a card that's given up says that the rest wasn't tried" {
+  Storage.troubles = ["03", "04", "05"].map(number => Trouble {
+    device: :card(0),
+    operation: :evict,
+    effect: stall,
+    path: number,
+  })
+
+  paths = List.filled_by(20, n => "IMG_{(n + 1).zero_pad(2)}.JPG")
+  expect conclusion(report_on(paths.map(path => path[..]))).lines() == [
+    "card0: DO NOT ERASE: only 2 of 20 files verified on both drives",
+    "  can't read card0: it timed out (IMG_03.JPG and 2 more)",
+    "  gave up on card0 after 3 stalls in a row: raise --max-stalls to go on",
+  ]
 }
