@@ -2,6 +2,7 @@ import codec
 import sha256
 import sim { FaultKind }
 import ./fake_storage { Effect, FakeStorage, Operation, Trouble, small_budget, stall }
+import ./messages
 import ./storage { Storage }
 import ./verdict { Verdict }
 
@@ -233,6 +234,58 @@ test "however one file or folder fails, all that's outside it reaches both drive
       expect Storage.contents(drive, model_path(path, path)) == path.bytes
     }
   }
+}
+
+// Where a bad patch is met.
+type Patch = listing | reading | one_drive | both_drives
+type BadFiles = List<Bool> where 1 <= it.size <= 9
+
+// The giving-up rule as the README has it: how many of these files are tried.
+fn model_tried(bad: [Bool], max_stalls: Int) -> Int {
+  for end in max_stalls..bad.size {
+    if bad[end - max_stalls..end].all(is_bad => is_bad) { return end }
+  }
+
+  bad.size
+}
+
+test "a file is left untried only after enough stalls in a row, and the verdict then says so" (
+  bad: BadFiles,
+  patch: Patch,
+) {
+  max_stalls = 3
+  (devices, operation): (List<Device>, Operation) = match patch {
+    :listing => ([:card(0)], :look_up)
+    :reading => ([:card(0)], :read)
+    :one_drive => ([:drive(:second)], :look_up)
+    :both_drives => ([:drive(:first), :drive(:second)], :look_up)
+  }
+
+  fill_card(0, bad.size)
+  for n, is_bad in bad {
+    for device in devices.filter(_ => is_bad) {
+      Storage.troubles.push(Trouble { device, operation, effect: stall, path: "DCIM/{n}" })
+    }
+  }
+
+  report = offload_card(0, small_budget, _ => {})
+  tried = model_tried(bad, max_stalls)
+  for n, is_bad in bad {
+    path = model_path("DCIM/{n}.JPG", "picture {n} of card 0")
+    for drive in Drive.all {
+      is_spared = patch is :one_drive and drive is :first
+      expect (Storage.contents(drive, path) is not none)
+        == (is_spared or (n < tried and not is_bad))
+    }
+  }
+
+  stalls = "{max_stalls} stalls"
+  expected = devices.filter(_ => tried < bad.size).map(device => {
+    "  gave up on {Storage.name(device)} after {stalls} in a row: raise --max-stalls to go on"
+  })
+
+  text = messages.conclusion(report)
+  expect text.ends_with(expected.join("\n")) and text.count("gave up") == expected.size
 }
 
 test "a dead drive is given up, and the other still gets everything" {
