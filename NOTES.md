@@ -16,8 +16,6 @@
   been read back from memory. Otherwise no card would be safe on a Mac.
 - **Should a copy that can't be read be replaced?** Taken as no, since nothing shows that it's
   wrong. So a bad sector in one keeps its card from being safe on every rerun, until I move it.
-- **Are three stalls in a row a dead card?** Taken as yes. So the files behind three bad ones aren't
-  copied on any rerun. Going on could cost 90 s for each file of a card that really is dead.
 
 ## Rules that must always hold
 1. I'm told that a card is safe to erase only when every file on it has been read back from both
@@ -43,8 +41,8 @@
 - If one drive fails, the other still gets its copies.
 - A read is retried where it stalled. A failed write starts its file again. A full drive or a denied
   file isn't retried.
-- After three files in a row stall on a card or a drive, that card's work goes on without it. A
-  listing likewise ends after three files or folders in a row stall.
+- Each card counts stalls for itself, so a drive that one card gives up is still tried by the others.
+  If a listing is given up, the files that it had found are still copied.
 - A run doesn't begin if a card or a drive is missing or doesn't open within the time limit, if a
   drive contains or is inside a card or the other drive, if a drive can't be locked or written to,
   or if another run is using a drive.

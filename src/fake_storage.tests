@@ -4,7 +4,7 @@ import system { FsError }
 import ./budget { Budget }
 import ./storage { Card, Device, Drive, Entry, Patience, Storage, Times }
 
-pub const patience = Patience { timeout: 10s, attempts: 3 }
+pub const patience = Patience { timeout: 10s, attempts: 3, max_stalls: 3 }
 
 // With chunks this small, a few bytes make a long file.
 pub const small_budget = Budget { patience, chunk_size: 4 }

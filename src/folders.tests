@@ -7,7 +7,7 @@ import ./checksums { Checksum }
 import ./listing
 import ./storage { Patience, Problem }
 
-const patience = Patience { timeout: 1s, attempts: 1 }
+const patience = Patience { timeout: 1s, attempts: 1, max_stalls: 3 }
 
 fn disk() -> FakeDisk {
   var fake = FakeDisk.new()

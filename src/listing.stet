@@ -6,7 +6,8 @@ pub data File { path: Text, size: Size, times: Times }
 // Something on a card that may hold pictures, but can't be copied.
 pub data Gap { path: Text, problem: Problem }
 
-pub data Listing { files: List<File> = [], gaps: List<Gap> = [] }
+// It's cut short if the card was given up with paths still to try.
+pub data Listing { files: List<File> = [], gaps: List<Gap> = [], is_cut_short: Bool = false }
 
 // Whether `path` is the file at `target`, or one of the folders that lead to it.
 spec fn leads_to(path: [u8], target: [u8]) -> Bool {
@@ -58,7 +59,8 @@ pub fn list_card(card: Card, patience: Patience) -> Listing {
     children = visit(card, path, patience, edit listing) catch problem {
       listing.gaps.push(Gap { path, problem })
       stalls_in_a_row = if problem.is_stall() { stalls_in_a_row + 1 } else { 0 }
-      if stalls_in_a_row == storage.max_stalled_paths or problem.reason is :interrupted { break }
+      listing.is_cut_short = stalls_in_a_row == patience.max_stalls and not waiting.is_empty()
+      if listing.is_cut_short or problem.reason is :interrupted { break }
       continue
     }
 

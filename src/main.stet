@@ -14,7 +14,7 @@ import ./folders { Folders }
 import ./messages
 import ./naming
 import ./offload
-import ./storage { Attempts, Patience, Storage }
+import ./storage { Attempts, Patience, Stalls, Storage }
 
 // Copies camera cards to two drives, and says which cards are safe to erase.
 data Options {
@@ -23,6 +23,7 @@ data Options {
   memory: Text = "128M",   // the memory that pictures pass through
   timeout: Timeout = 30s,  // how long one read or write may take
   attempts: Attempts = 3,  // how many times to try
+  max_stalls: Stalls = 3,  // how many files or folders in a row may stall on a card or a drive
 }
 
 Options is cli.Cli {
@@ -50,7 +51,8 @@ fn Options.budget(self) -> Budget {
   chunk_size = budget.share_memory(memory, @cards.size)
     else fail cli.invalid("offload", "--memory must be at least 320K for each card")
 
-  Budget { patience: Patience { timeout: @timeout, attempts: @attempts }, chunk_size }
+  patience = Patience { timeout: @timeout, attempts: @attempts, max_stalls: @max_stalls }
+  Budget { patience, chunk_size }
 }
 
 fn run(options: Options, allowed: Budget) -> u8 {

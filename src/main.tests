@@ -379,6 +379,34 @@ test "a card that hangs times out, and doesn't hold up the other" {
   })
 }
 
+test "--max-stalls says when a drive is given up" {
+  with_shoot(() => {
+    for name in ["IMG_2", "IMG_3"] { write_file("one/DCIM/{name}.JPG", name) }
+    write_file("b/originals/older", "")
+    set_disk_fault(:stalled("b/originals"))
+    (option, ending) = each(
+      ("--max-stalls 1", "gave up on b after 1 stall in a row: raise --max-stalls to go on"),
+      ("--max-stalls 2", "gave up on b after 2 stalls in a row: raise --max-stalls to go on"),
+      ("", "can't write to b: it timed out (DCIM/IMG_1.JPG and 2 more)"),
+    )
+
+    result = run_command("one --to a --to b --timeout 1s {option}")
+    expect result.exit_code == 1 and result.stdout.ends_with("\n  {ending}\n")
+    expect files_below("a/originals/").size == 3
+  })
+}
+
+test "a good card is safe however many stalls are allowed" {
+  with_shoot(() => {
+    write_file("three/MISC/EMPTY.CTG", "")
+    for n in 1..=5 { write_file("three/DCIM/IMG_0{n}.JPG", "picture {n}") }
+    options = each("4", "1 --attempts 6 --memory 320K", "{Int.max_value()}")
+    result = run_command("three --to a --to b --max-stalls {options}")
+    expect result.exit_code == 0
+    expect result.stdout == "three: SAFE TO ERASE: 6 files verified on both drives\n"
+  })
+}
+
 test "a drive that hangs for a while is retried" {
   with_shoot(() => {
     write_file("b/originals/older", "")
@@ -437,6 +465,7 @@ test "a run that can't begin says why, and exits with 2" {
       ("{command} --memory 639K", "--memory must be at least 320K for each card"),
       ("{command} --timeout 0s", "--timeout: must be more than zero"),
       ("{command} --attempts 0", "--attempts"),
+      ("{command} --max-stalls 0", "--max-stalls"),
     ] {
       result = run_command(arguments)
       expect result.exit_code == 2 and result.stdout == ""

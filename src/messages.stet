@@ -45,13 +45,20 @@ pub fn conclusion(report: Report) -> Text {
   claim has_one_heading(result)
 
   var text = "{line(Storage.name(:card(report.card)))}: {headline(report)}"
-  for problem, paths in paths_by_problem(report) {
-    more = if paths.size > 1 { " and {paths.size - 1} more" } else { "" }
-    detail = "{describe(problem)} ({if paths[0] == "" { "." } else { paths[0] }}{more})"
-    text.add("\n  {line(detail)}")
-  }
-
+  for reason in reasons(report) { text.add("\n  {line(reason)}") }
   text
+}
+
+fn reasons(report: Report) -> List<Text> {
+  problems = paths_by_problem(report).map((problem, paths) => {
+    more = if paths.size > 1 { " and {paths.size - 1} more" } else { "" }
+    "{describe(problem)} ({if paths[0] == "" { "." } else { paths[0] }}{more})"
+  })
+
+  problems + report.given_up.map(given_up => {
+    stalls = given_up.stalls.with_noun("stall", "stalls")
+    "gave up on {Storage.name(given_up.device)} after {stalls} in a row: raise --max-stalls to go on"
+  })
 }
 
 fn headline(report: Report) -> Text {

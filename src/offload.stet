@@ -2,9 +2,9 @@
 import tasks
 import ./budget { Budget }
 import ./listing { File }
-import ./storage { Card, Device, Drive, Storage }
+import ./storage { Card, Device, Drive, Stalls, Storage }
 import ./transfer { Outcome }
-import ./verdict { Report }
+import ./verdict { GivenUp, Report }
 
 // `on_file` gets a card's report so far after each file, and `on_card` gets it at the end.
 pub fn offload_cards(
@@ -45,26 +45,49 @@ fn offload_card(card: Card, budget: Budget, on_file: fn(Report)) -> Report {
       and after transfer.transfer returned _ { listing.list_card(card, _) called }
   }
 
+  max_stalls = budget.patience.max_stalls
   found = listing.list_card(card, budget.patience)
   var report = Report { card, listing: found, outcomes: [], second_look: none }
+  if found.is_cut_short {
+    report.given_up.push(GivenUp { device: :card(card), stalls: max_stalls })
+  }
+
   var drives = copy Drive.all[..]
-  for file in found.files {
+  for index, file in found.files {
     if tasks.is_canceled() { return report }
     report.outcomes.push(transfer.transfer(card, file, drives, budget))
     on_file(report)
 
-    drives.retain(drive => not seems_dead(:drive(drive), report.outcomes))
-    if drives.is_empty() or seems_dead(:card(card), report.outcomes) { return report }
+    dead = dead_devices(report.outcomes, max_stalls)
+    if index + 1 < found.files.size {
+      for device in dead {
+        report.given_up.push_unique(GivenUp { device, stalls: max_stalls })
+      }
+    }
+
+    drives.retain(drive => not dead.has(:drive(drive)))
+    if drives.is_empty() or dead.has(:card(card)) { return report }
   }
 
   // A file that was added or changed meanwhile would be erased with the rest.
-  report.second_look = listing.list_card(card, budget.patience)
+  again = listing.list_card(card, budget.patience)
+  if again.is_cut_short {
+    report.given_up.push_unique(GivenUp { device: :card(card), stalls: max_stalls })
+  }
+
+  report.second_look = again
   report
 }
 
-fn seems_dead(device: Device, outcomes: [Outcome]) -> Bool {
-  latest = outcomes.last_items(storage.max_stalled_paths)
-  latest.size == storage.max_stalled_paths and latest.all(outcome => {
-    outcome.problems.any(problem => problem.device == device and problem.is_stall())
-  })
+// The devices that stalled on each of the last `max_stalls` files.
+fn dead_devices(outcomes: [Outcome], max_stalls: Stalls) -> List<Device> {
+  if outcomes.size < max_stalls { return [] }
+
+  latest = outcomes.last_items(max_stalls)
+  stalled_devices(latest[0])
+    .filter(device => { latest.all(outcome => stalled_devices(outcome).has(device)) })
+}
+
+fn stalled_devices(outcome: Outcome) -> List<Device> {
+  outcome.problems.filter(problem => problem.is_stall()).map(problem => problem.device)
 }

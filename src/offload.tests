@@ -236,6 +236,10 @@ test "however one file or folder fails, all that's outside it reaches both drive
   }
 }
 
+fn giving_up_after(max_stalls: Stalls) -> Budget {
+  Budget { ..small_budget, patience: storage.Patience { ..small_budget.patience, max_stalls } }
+}
+
 // Where a bad patch is met.
 type Patch = listing | reading | one_drive | both_drives
 type BadFiles = List<Bool> where 1 <= it.size <= 9
@@ -253,7 +257,7 @@ test "a file is left untried only after enough stalls in a row, and the verdict 
   bad: BadFiles,
   patch: Patch,
 ) {
-  max_stalls = 3
+  max_stalls = each(1..=4)
   (devices, operation): (List<Device>, Operation) = match patch {
     :listing => ([:card(0)], :look_up)
     :reading => ([:card(0)], :read)
@@ -268,7 +272,7 @@ test "a file is left untried only after enough stalls in a row, and the verdict 
     }
   }
 
-  report = offload_card(0, small_budget, _ => {})
+  report = offload_card(0, giving_up_after(max_stalls), _ => {})
   tried = model_tried(bad, max_stalls)
   for n, is_bad in bad {
     path = model_path("DCIM/{n}.JPG", "picture {n} of card 0")
@@ -279,13 +283,42 @@ test "a file is left untried only after enough stalls in a row, and the verdict 
     }
   }
 
-  stalls = "{max_stalls} stalls"
+  stalls = if max_stalls == 1 { "1 stall" } else { "{max_stalls} stalls" }
   expected = devices.filter(_ => tried < bad.size).map(device => {
     "  gave up on {Storage.name(device)} after {stalls} in a row: raise --max-stalls to go on"
   })
 
   text = messages.conclusion(report)
   expect text.ends_with(expected.join("\n")) and text.count("gave up") == expected.size
+}
+
+test "with one more stall allowed, the pictures behind a bad patch reach both drives" {
+  for n in 1..=20 { Storage.put(0, "IMG_{n.zero_pad(2)}.JPG", "picture {n}") }
+  Storage.troubles = ["03", "04", "05"].map(path => Trouble {
+    device: :card(0),
+    operation: :evict,
+    effect: stall,
+    path,
+  })
+
+  expect offload_card(0, giving_up_after(4), _ => {}).given_up == []
+  for drive in Drive.all { expect Storage.paths(:drive(drive)).size == 17 }
+}
+
+test "a card that's given up in its second listing, or in both, is named once" {
+  fill_card(0, 4)
+  Storage.troubles = [
+    Trouble {
+      device: :card(0),
+      operation: :look_up,
+      effect: stall,
+      path: "JPG",
+      after: each(0, 4),
+    },
+  ]
+
+  expect offload_card(0, small_budget, _ => {}).given_up
+    == [GivenUp { device: :card(0), stalls: 3 }]
 }
 
 test "a dead drive is given up, and the other still gets everything" {

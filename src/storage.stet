@@ -50,13 +50,13 @@ pub port Storage {
   remove(drive: Drive, path: Str) within forever -> done | failed(FsError)
 }
 
-// How long one call may take, and how many times to try.
-pub data Patience { timeout: Duration, attempts: Attempts }
+// How long one call may take, how many times to try, and when to give a device up.
+pub data Patience { timeout: Duration, attempts: Attempts, max_stalls: Stalls }
 pub type Attempts = Int where it >= 1
 
 // One stalled file or folder may be a bad sector, but after this many in a row the device is taken
 // for dead. Otherwise each of thousands would wait out its own time limits.
-pub const max_stalled_paths = 3
+pub type Stalls = Int where it >= 1
 
 pub type Fault = stalled | error(FsError)
 

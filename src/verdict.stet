@@ -1,12 +1,21 @@
 // Decides whether a card may be erased. It goes by the evidence of backups, and not by the absence
 // of errors, so work that was skipped or cut short can't make a card look safe.
 import ./listing { File, Listing }
-import ./storage { Card, Drive }
+import ./storage { Card, Device, Drive, Stalls }
 import ./transfer { Outcome }
 
 // - `outcomes`: one for each listed file, in order, as far as the run got.
 // - `second_look`: the card's listing after the copying, if it got that far.
-pub data Report { card: Card, listing: Listing, outcomes: List<Outcome>, second_look: Listing? }
+// - `given_up`: each device that was given up with something left untried.
+pub data Report {
+  card: Card,
+  listing: Listing,
+  outcomes: List<Outcome>,
+  second_look: Listing?,
+  given_up: List<GivenUp> = [],
+}
+
+pub data GivenUp { device: Device, stalls: Stalls }
 
 pub type Verdict = safe_to_erase | files_unsaved | not_all_seen | card_changed | no_files
 
@@ -54,7 +63,7 @@ pub fn Report.verdict(self) -> Verdict {
 
   second_look = @second_look else return :not_all_seen
   if not second_look.gaps.is_empty() { return :not_all_seen }
-  if second_look.files != @listing.files { return :card_changed }
+  if second_look != @listing { return :card_changed }
   :safe_to_erase
 }
 
