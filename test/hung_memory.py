@@ -1,15 +1,16 @@
 #!/usr/bin/env python3
 # Makes real reads and writes hang, with strace, and measures the memory that the run takes.
-import os, shutil, subprocess, sys
+import glob, multiprocessing, os, re, shutil, signal, subprocess, sys, time
 
 if not shutil.which("strace") or subprocess.run(["strace", "-o", "trace", "true"]).returncode != 0:
     with open(os.environ["SKIP_FILE"], "w") as reason:
         reason.write("strace doesn't work here")
     sys.exit(0)
 
-MIB = 1 << 20
-OVERHEAD_MIB = 10  # for the program itself
+OVERHEAD_KIB = 10 * 1024  # for the program itself
+READS = "pread64,preadv,preadv2"
 WRITES = "pwrite64,pwritev,pwritev2"
+OFFLOAD = [os.environ["PROGRAM"], *"--to a --to b".split()]
 
 
 def fill(card, files, size):
@@ -19,19 +20,82 @@ def fill(card, files, size):
             movie.write(os.urandom(size))
 
 
-# Returns the verdicts and the peak memory in KiB. With -D, the program is this script's own child.
-def run_hung(calls, arguments):
-    hang = f"-D -f -s 0 -o trace -e trace={calls} -e inject={calls}:delay_enter=25s".split()
-    command = ["strace", *hang, os.environ["PROGRAM"], *arguments.split()]
+def status_of(pid):
+    with open(f"/proc/{pid}/status") as status:
+        return dict(re.findall(r"(\w+):\s+(\S+)", status.read()))
+
+
+# Hangs `calls` for good, on `paths` or else everywhere, and returns the verdicts. A call hangs as
+# it returns, when a read has filled its buffer. With -D, the program is this script's own child.
+def run_hung(calls, paths, memory_kib, arguments):
+    hang = f"-D -f -qq -o trace -e trace={calls} -e inject={calls}:delay_exit=600s".split()
+    hang += [word for path in paths for word in ["-P", os.path.realpath(path)]]
+    command = ["strace", *hang, *OFFLOAD, "--memory", f"{memory_kib}K", *arguments.split()]
     run = subprocess.Popen(command, stdout=subprocess.PIPE, text=True)
-    _, status, usage = os.wait4(run.pid, 0)
-    assert os.waitstatus_to_exitcode(status) == 1, status
-    return run.stdout.read().splitlines(), usage.ru_maxrss
+    deadline = time.monotonic() + 120
+    while (status := status_of(run.pid))["State"] != "Z" and time.monotonic() < deadline:
+        if "VmHWM" in status:
+            peak_kib = int(status["VmHWM"])
+        time.sleep(0.05)
+
+    # strace would keep the ended program's threads until their calls were over.
+    tracer = int(status["TracerPid"])
+    assert tracer != 0, "no call was left hanging"
+    for pid in [run.pid, tracer]:
+        os.kill(pid, signal.SIGKILL)
+    assert run.wait() == 1, run.returncode
+    assert peak_kib <= memory_kib + OVERHEAD_KIB, f"it took {peak_kib} KiB"
+    return run.stdout.read().splitlines()
 
 
-for drive in "ab":
-    os.mkdir(drive)
-fill("one", 5, 20_000_000)
-verdicts, peak = run_hung(WRITES, "one --to a --to b --memory 40M --timeout 1s")
-assert verdicts[0] == "one: DO NOT ERASE: only 0 of 5 files verified on both drives", verdicts
-assert peak // 1024 <= 40 + OVERHEAD_MIB, f"it took {peak} KiB"
+def every_write_hangs(attempts):
+    fill("one", 5, 20_000_000)
+    verdicts = run_hung(WRITES, [], 40 * 1024, f"one --timeout 1s --attempts {attempts}")
+    assert verdicts[0] == "one: DO NOT ERASE: only 0 of 5 files verified on both drives", verdicts
+
+
+def a_card_has_a_bad_patch(memory_kib):
+    fill("one", 5, memory_kib * 256)
+    fill("two", 2, memory_kib * 256)
+    bad = [f"one/{number}.MP4" for number in range(3)]
+    assert run_hung(READS, bad, memory_kib, "one two --timeout 3s --max-stalls 4") == [
+        "two: SAFE TO ERASE: 2 files verified on both drives",
+        "one: DO NOT ERASE: only 2 of 5 files verified on both drives",
+        "  can't read one: it timed out (0.MP4 and 2 more)",
+    ]
+
+
+def a_drive_hangs_on_its_copies(memory_kib):
+    fill("one", 3, memory_kib * 256)
+    subprocess.run([*OFFLOAD, "one"], stdout=subprocess.DEVNULL, check=True)
+    shutil.rmtree("b/originals")
+    assert run_hung(READS, glob.glob("a/originals/*"), memory_kib, "one --timeout 3s") == [
+        "one: DO NOT ERASE: only 0 of 3 files verified on both drives",
+        "  can't read a: it timed out (0.MP4 and 2 more)",
+    ]
+    assert len(glob.glob("?/originals/*")) == 6
+
+
+def run_case(case, number):
+    os.mkdir(f"{case.__name__}-{number}")
+    os.chdir(f"{case.__name__}-{number}")
+    for drive in "ab":
+        os.mkdir(drive)
+    case(number)
+
+
+# They mostly wait, so they run side by side.
+cases = [
+    multiprocessing.get_context("fork").Process(target=run_case, args=(case, number))
+    for case, numbers in [
+        (every_write_hangs, [3, 6]),
+        (a_card_has_a_bad_patch, [640, 40 * 1024]),
+        (a_drive_hangs_on_its_copies, [320, 40 * 1024]),
+    ]
+    for number in numbers
+]
+for case in cases:
+    case.start()
+for case in cases:
+    case.join()
+assert all(case.exitcode == 0 for case in cases)
