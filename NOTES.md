@@ -6,9 +6,6 @@
 - **Must the two drives be on different disks?** The spec says that they're folders, so two folders
   on one disk get a warning, and still count as two copies. There's no warning for a drive on a
   card's own disk, or for one unmounted drive whose empty folder is on the system's disk.
-- **May a write that hangs take extra memory?** Taken as yes, though it bends rule 6. It keeps its
-  chunk until the drive answers, and its retry needs another. With every write hung, one card took
-  173M under `--memory 40M`. The alternative is not to retry until the hung write ends.
 - **Should a card be read once more at the end?** Taken as no. On FAT and exFAT, a file that's
   overwritten during the run with its size and time kept then goes unseen. So does a copy that's
   deleted from a drive after it was verified. Catching both means reading everything again.
@@ -25,7 +22,8 @@
 4. A half-written file never passes for a finished one, whatever stops the run, and running again
    finishes the job.
 5. My cards are never changed, and nothing that I have on a drive is overwritten.
-6. Pictures pass through a fixed amount of memory, so a slow drive makes reading wait.
+6. Pictures pass through a fixed amount of memory, so a slow drive makes reading wait. However many
+   calls hang, they stay within `--memory`.
 7. A card or a drive that stalls never hangs the run, and Ctrl-C always stops it.
 
 ## Other rules
@@ -47,4 +45,7 @@
   drive contains or is inside a card or the other drive, if a drive can't be locked or written to,
   or if another run is using a drive.
 - While nobody reads the output, as in a pager, the run waits, and Ctrl-C takes up to 10 s.
+- A card or a drive whose reads or writes have timed out is read and written in smaller pieces, so it
+  may be slower. If so many still hang that there's no room (about 250, with the least memory), a
+  call on it waits for room until its time limit, and then counts as a stall.
 - `--memory` has to be at least 320K for each card.

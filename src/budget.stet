@@ -4,8 +4,8 @@ import ./storage { Patience }
 pub data Budget { patience: Patience, chunk_size: ChunkSize }
 pub type ChunkSize = Int where 1 <= it <= max_chunk_bytes
 
-// One is being read while one is being written. Each of the three calls that are then under way has
-// a buffer of its own in the runtime, which is what lets it be abandoned. Reading back takes four.
+// One is being read while one is being written, or two are being read back. The card and each drive
+// also have one for the runtime's buffers, including those of calls that hang (see room.stet).
 const chunks_per_card = 5
 
 // Each chunk is synced as it's written, so a tiny one is slow. It also has to be written within the

@@ -10,18 +10,31 @@ import system { FsError }
 import tasks
 import time
 import unix
+import ./budget { ChunkSize }
 import ./naming
 import ./page_cache
+import ./room { Timeouts }
 import ./storage { Device, Drive, Entry, Storage, Times }
 
-pub type Folders { cards: List<Top>, drives: List<Top>, run: Text, can_evict: Bool }
+pub type Folders {
+  cards: List<Top>,
+  drives: List<Top>,
+  run: Text,
+  can_evict: Bool,
+  chunk_size: ChunkSize,
+}
 
 type Top { path: Path, folder: io.Folder }
 
 // The run can't begin.
 pub data Refusal { message: Text }
 
-pub fn Folders.open(cards: [Path], drives: [Path], timeout: Duration) -> Folders {
+pub fn Folders.open(
+  cards: [Path],
+  drives: [Path],
+  timeout: Duration,
+  chunk_size: ChunkSize,
+) -> Folders {
   require drives.size == Drive.all.size
 
   // No drive is touched until each is known to be apart from every card and from the other drive.
@@ -39,7 +52,7 @@ pub fn Folders.open(cards: [Path], drives: [Path], timeout: Duration) -> Folders
     result.cards.map(top => top.path) == cards and result.drives.map(top => top.path) == drives
   }
 
-  var folders = Folders { cards: [], drives: [], run: name_run(), can_evict: true }
+  var folders = Folders { cards: [], drives: [], run: name_run(), can_evict: true, chunk_size }
   {
     for card in cards {
       folder = preparing(card, timeout, () => io.Folder.open_to_read(card))
@@ -171,6 +184,19 @@ fn on_disk<T: Owned>(work: concurrent fn() -> T fails io.Error) -> T fails FsErr
   }
 }
 
+// Reads or writes a chunk. `work` mustn't move more bytes in one call than it's told.
+fn Folders.in_pieces<T: Owned>(
+  self,
+  device: Device,
+  work: concurrent fn(ChunkSize) -> T fails io.Error,
+) -> T fails FsError {
+  piece = room.wait_for_piece(device, @chunk_size) else fail FsError.canceled
+  on_disk(() => work(piece)) catch e {
+    if e is :canceled { Timeouts.add(device) }
+    fail e
+  }
+}
+
 // The folders that lead to a path, deepest first, ending with the top.
 fn folders_above(path: Str) -> List<Str> {
   var folders = List<Str>(), rest = path
@@ -183,7 +209,7 @@ fn folders_above(path: Str) -> List<Str> {
   folders
 }
 
-fn read_part(top: io.Folder, path: Str, at: Size, size: Size) -> List<u8> {
+fn read_part(top: io.Folder, path: Str, at: Size, size: Size, piece: ChunkSize) -> List<u8> {
   // It gives what the file has at that place, and less than `size` only where the file ends.
   claim never uses files except [files.read]
   claim every contents: List<u8> {
@@ -192,10 +218,41 @@ fn read_part(top: io.Folder, path: Str, at: Size, size: Size) -> List<u8> {
     }
   }
 
+  claim before io.File.read_exact(_, _, count) { count <= piece }
+
   file = top.open(path)
-  left = file.size() - at
-  if left <= 0 { return [] }
-  file.read_exact(at, min(size, left)) else fail file.error(:changed)
+  wanted = min(size, file.size() - at)
+  if wanted <= 0 { return [] }
+
+  var bytes = List<u8>()
+  bytes.reserve(wanted)
+  while bytes.size < wanted {
+    count = min(piece, wanted - bytes.size)
+    bytes.extend(file.read_exact(at + bytes.size, count) else fail file.error(:changed))
+  }
+
+  bytes
+}
+
+fn write_part(top: io.Folder, path: Str, at: Size, bytes: [u8], piece: ChunkSize) {
+  // Each byte is written at its place, and then synced.
+  claim if succeeds {
+    (every index, byte in bytes {
+      any io.File.write_at(_, from, written) returned _ { written.get(at + index - from) == byte }
+    }) and after io.File.write_at returned _ { io.File.sync returned _ }
+  }
+
+  claim before io.File.write_at(_, _, written) { written.size <= piece }
+
+  file = top.open_to_write(path, create: false)
+  var done = 0
+  while done < bytes.size {
+    end = min(done + piece, bytes.size)
+    file.write_at(at + done, bytes[done..end])
+    done = end
+  }
+
+  file.sync()
 }
 
 fn move(top: io.Folder, from: Str, to: Str) {
@@ -269,9 +326,13 @@ pub Folders is Storage {
   }
 
   fn read(self, device: Device, path: Str, at: Size, size: Size) -> Storage.read {
-    claim if result is :ok(bytes) { read_part(@folder(device), path, at, size) returned bytes }
+    claim if result is :ok(bytes) { read_part(@folder(device), path, at, size, _) returned bytes }
 
-    :ok(on_disk(() => read_part(@folder(device), path, at, size)) catch e { return :failed(e) })
+    bytes = @in_pieces(device, piece => read_part(@folder(device), path, at, size, piece)) catch e {
+      return :failed(e)
+    }
+
+    :ok(bytes)
   }
 
   fn create(self, drive: Drive, path: Str) -> Storage.create {
@@ -284,15 +345,11 @@ pub Folders is Storage {
 
   fn write(self, drive: Drive, path: Str, at: Size, bytes: [u8]) -> Storage.write {
     claim if result is :done {
-      io.File.write_at(_, at, bytes) returned _
-        and after io.File.write_at returned _ { io.File.sync returned _ }
+      write_part(@folder(:drive(drive)), path, at, bytes, _) returned _
     }
 
-    on_disk(() => {
-      file = @folder(:drive(drive)).open_to_write(path, create: false)
-      file.write_at(at, bytes)
-      file.sync()
-    }) catch e {
+    device = Device.drive(drive)
+    @in_pieces(device, piece => write_part(@folder(device), path, at, bytes, piece)) catch e {
       return :failed(e)
     }
 

@@ -27,7 +27,7 @@ fn without_programs() -> FakeExec {
 with Fs, Disk, FileInfo, FileControl = disk()
 with Exec, Scripts = without_programs(), Net = FakeStreams.new()
 
-fn open() -> Folders { Folders.open(["card"], ["a", "b"], 1s) }
+fn open() -> Folders { Folders.open(["card"], ["a", "b"], 1s, 6) }
 
 test "a card is listed and read, and a link on it isn't followed" {
   file_details.make_symlink("DCIM", "card/link")
@@ -84,6 +84,27 @@ test "a checksum covers the whole of a real file, on each device" (contents: Lis
   with Storage = open() {
     expect checksums.read_checksum(device, "B.JPG", Budget { patience, chunk_size: 4 })
       == Checksum { size: contents.size, digest: sha256.sha256(contents) }
+  }
+}
+
+test "after a read or a write times out, the next has smaller pieces on that device alone" {
+  io.save("a/draft", "......")
+  io.save("b/draft", "......")
+  with Storage = open() {
+    if each(true, false) {
+      Disk.write_at.answer_next(:failed(:canceled))
+      expect storage.write(:first, "draft", 0, "abcdef", 1s) fails Problem { .. }
+    } else {
+      Disk.read_at.answer_next(:failed(:canceled))
+      expect storage.read(:drive(:first), "draft", 0, 6, patience) fails Problem { .. }
+    }
+
+    for (drive, calls) in [(Drive.first, 6), (:second, 2)] {
+      earlier = Disk.write_at.calls.size
+      storage.write(drive, "draft", 0, "abcdef", 1s)
+      expect Disk.write_at.calls.size - earlier == calls
+      expect storage.read(:drive(drive), "draft", 0, 6, patience) == "abcdef".bytes
+    }
   }
 }
 
@@ -144,13 +165,13 @@ test "opening a drive removes old drafts, and keeps another run out" {
 
 test "a drive must exist, and be apart from the cards and the other drive" {
   file_details.make_symlink("a", "alias")
-  expect Folders.open(["card"], ["a", "c"], 1s) fails Refusal {
+  expect Folders.open(["card"], ["a", "c"], 1s, 6) fails Refusal {
     message: "c: no such file or folder",
   }
 
   others: List<Path> = ["a", "alias", "a/.offload-drafts", ".", "card", "card/DCIM"]
   for other in others {
-    _ = Folders.open(["card"], ["a", other], 1s) catch e {
+    _ = Folders.open(["card"], ["a", other], 1s, 6) catch e {
       expect e.message.ends_with("must be separate folders")
       continue
     }

@@ -74,13 +74,13 @@ fn run(options: Options, allowed: Budget) -> u8 {
   claim if result == 2 { offload.offload_card never called }
 
   // The folders that may be changed are the ones that were given with --to.
-  claim before Folders.open(_, editable, _) {
+  claim before Folders.open(_, editable, _, _) {
     editable == options.drives.map(drive => drive.path())
   }
 
   cards = options.cards.map(card => card.path())
   drives = options.drives.map(drive => drive.path())
-  opened = Folders.open(cards, drives, options.timeout) catch refusal {
+  opened = Folders.open(cards, drives, options.timeout, allowed.chunk_size) catch refusal {
     return io.report(not_started, "offload: {system.unquoted_line(refusal.message)}")
   }
 

@@ -25,8 +25,9 @@ pub port Storage {
   // Makes the next reads of a file come from the device, and not from the system's memory.
   evict(device: Device, path: Str) within forever -> done | failed(FsError)
 
-  // Returns up to `size` bytes, and none at all only at the end of the file.
-  read(device: Device, path: Str, at: Size, size: Size) readonly within forever
+  // Returns up to `size` bytes, and none at all only at the end of the file. It isn't `readonly`
+  // only because one that times out is counted (see room.stet).
+  read(device: Device, path: Str, at: Size, size: Size) within forever
     -> ok(List<u8>) | failed(FsError)
 
   // The operations that change something take a Drive, so they can't be pointed at a card.

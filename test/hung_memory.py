@@ -76,6 +76,18 @@ def a_drive_hangs_on_its_copies(memory_kib):
     assert len(glob.glob("?/originals/*")) == 6
 
 
+# Each read ends just after it has timed out, so its room comes back, and the reads stop shrinking.
+def a_card_keeps_recovering(files):
+    fill("one", files, 100_000)
+    late = f"-f -qq -o trace -e trace={READS} -e inject={READS}:delay_exit=700ms".split()
+    late += [word for path in glob.glob("one/*") for word in ["-P", os.path.realpath(path)]]
+    options = f"one --memory 320K --timeout 500ms --attempts 1 --max-stalls {files}".split()
+    assert subprocess.run(["strace", *late, *OFFLOAD, *options]).returncode == 1
+    with open("trace") as trace:
+        sizes = [int(size) for size in re.findall(r"= (\d+) \(DELAYED\)", trace.read())]
+    assert sizes[-1] >= (64 << 10) // 31 // 32, f"it's sized as if over 30 still hung: {sizes}"
+
+
 def run_case(case, number):
     os.mkdir(f"{case.__name__}-{number}")
     os.chdir(f"{case.__name__}-{number}")
@@ -91,6 +103,7 @@ cases = [
         (every_write_hangs, [3, 6]),
         (a_card_has_a_bad_patch, [640, 40 * 1024]),
         (a_drive_hangs_on_its_copies, [320, 40 * 1024]),
+        (a_card_keeps_recovering, [45]),
     ]
     for number in numbers
 ]
