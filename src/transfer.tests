@@ -43,6 +43,23 @@ test "a rerun reads the copies back, and writes only the one that's missing" {
   expect Storage.create.calls.map(call => call.args.drive)[2..] == [:second]
 }
 
+test "a copy that can't be read is set aside, and a new one counts" {
+  _ = copy_of(picture)
+  Storage.troubles = [
+    Trouble {
+      device: :drive(:first),
+      operation: :read,
+      effect: :error(:other),
+      path: "originals/",
+    },
+  ]
+
+  outcome = copy_of(picture)
+  expect outcome.problems == [] and outcome.backups.size == 2
+  path = naming.copy_path("A.JPG", sha256.sha256(picture))
+  expect Storage.paths(:drive(:first)) == [path, "set-aside/{path}"]
+}
+
 test "a drive that stalls or fails twice, at any step, still gets its copy" {
   operation = each(Operation.look_up, :create, :write, :evict, :read, :rename, :sync)
   effect = each(stall, Effect.error(:other))
