@@ -1,4 +1,5 @@
 import sim
+import system
 import ./fake_storage { Effect, FakeStorage, Operation, Trouble, patience, small_budget, stall }
 import ./naming
 import ./storage { Storage }
@@ -58,6 +59,48 @@ test "a copy that can't be read is set aside, and a new one counts" {
   expect outcome.problems == [] and outcome.backups.size == 2
   path = naming.copy_path("A.JPG", sha256.sha256(picture))
   expect Storage.paths(:drive(:first)) == [path, "set-aside/{path}"]
+}
+
+type Ailment = bad_sector | unopenable | passing_error | hang | busy
+
+fn Ailment.troubles(self, device: storage.Device) -> List<Trouble> {
+  on_copy = Trouble { device, operation: :read, effect: :error(:other), path: "originals/" }
+  match self {
+    :bad_sector => [Trouble { ..on_copy, after: each(0..6) }]
+    :passing_error => [Trouble { ..on_copy, times: 2 }]
+    :hang => [Trouble { ..on_copy, operation: each(Operation.evict, :read, :sync), effect: stall }]
+    :busy => [Trouble { ..on_copy, effect: :error(:busy) }]
+
+    // It's synced twice, before and after its replacement is drafted.
+    :unopenable => {
+      effect = Effect.error(each(system.FsError.denied, :other))
+      [
+        Trouble { ..on_copy, effect },
+        Trouble { ..on_copy, effect, operation: :evict },
+        Trouble { ..on_copy, effect, operation: :sync, times: 2 },
+      ]
+    }
+  }
+}
+
+test "whatever ails a copy, it's kept, and gives way just to a verified one after a lasting error" {
+  _ = copy_of(picture)
+  drive = each(Drive.all)
+  device = storage.Device.drive(drive)
+  ailment = each(Ailment.all)
+  Storage.troubles = ailment.troubles(device)
+  is_drive_sound = each(true, false)
+  if not is_drive_sound {
+    Storage.troubles.push(Trouble { device, operation: :write, effect: :corrupt })
+  }
+
+  outcome = copy_of(picture)
+  path = naming.copy_path("A.JPG", sha256.sha256(picture))
+  is_replaced = is_drive_sound and ailment is :bad_sector | :unopenable
+  expect Storage.paths(device) == if is_replaced { [path, "set-aside/{path}"] } else { [path] }
+  expect Storage.paths(device).all(kept => Storage.contents(drive, kept) == picture.bytes)
+  expect outcome.backups.any(backup => backup.drive == drive)
+    == (is_replaced or ailment is :passing_error)
 }
 
 test "a drive that stalls or fails twice, at any step, still gets its copy" {
