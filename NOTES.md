@@ -11,8 +11,6 @@
   deleted from a drive after it was verified. Catching both means reading everything again.
 - **Is a card safe if `dd` is missing?** Taken as yes, with a warning, though its copies may have
   been read back from memory. Otherwise no card would be safe on a Mac.
-- **Should a copy that can't be read be replaced?** Taken as no, since nothing shows that it's
-  wrong. So a bad sector in one keeps its card from being safe on every rerun, until I move it.
 
 ## Rules that must always hold
 1. I'm told that a card is safe to erase only when every file on it has been read back from both
@@ -33,6 +31,8 @@
 - A card that's moved or swapped for another during its work isn't safe. A swapped drive gets no
   more copies.
 - The same picture at the same path on two cards is stored once.
+- A copy that can't be opened, read or dropped from memory, after its attempts, is set aside once a
+  new one is verified. One that only times out, or is busy, stays put, and the card isn't safe.
 - A folder that has a copy's name is left where it is, and the card isn't safe until I move it.
 - A name that would pass 255 bytes is shortened before its tag.
 - A RAW file and its JPEG or sidecar get different tags, since their contents differ.

@@ -3,14 +3,14 @@
 import ./budget { Budget }
 import ./checksums { Original, read_checksum }
 import ./naming
-import ./storage { Drive, Problem }
+import ./storage { Damage, Drive, Problem }
 
 // Evidence that a drive holds a durable copy that was read back in this run. Only this module can
 // make one.
 pub type Backup { pub readonly drive: Drive, pub readonly original: Original }
 
 // What has a copy's name on a drive. A link is a mismatch, and a folder is no file.
-pub type Found = verified(Backup) | mismatch | no_file
+pub type Found = verified(Backup) | damaged(Damage) | no_file
 
 pub type Draft { pub readonly drive: Drive, path: Text }
   claim naming.is_draft(@path)
@@ -34,23 +34,50 @@ pub fn find(drive: Drive, original: Original, budget: Budget) -> Found {
   claim before read_checksum(_, path, _) { storage.sync(drive, path, _) returned _ }
 
   // A mismatch is a link or the like, or a file that was read and had another checksum.
-  claim if succeeds and result is :mismatch {
+  claim if succeeds and result is :damaged(:mismatch) {
     storage.look_up(:drive(drive), original.copy_path(), _) returned some(:special)
       or any read_checksum(device, path, _) returned checksum {
         device == :drive(drive) and path == original.copy_path() and checksum != original.checksum
       }
   }
 
+  // A copy is unreadable only if reading it ended in an error, and not if it timed out.
+  claim if succeeds and result is :damaged(:unreadable) {
+    read_checksum(:drive(drive), original.copy_path(), _) failed Problem {
+      reason: :unreadable(:error(_)),
+      ..,
+    }
+      or storage.read(:drive(drive), original.copy_path(), _, _, _) failed Problem {
+        reason: :unreadable(:error(_)),
+        ..,
+      }
+  }
+
   path = original.copy_path()
   match storage.look_up(:drive(drive), path, budget.patience) {
     none | some(:folder) => return :no_file
-    some(:special) => return :mismatch
+    some(:special) => return :damaged(:mismatch)
     some(:file(_, _)) => {}
   }
 
-  // Whoever named it may have been killed before the name was synced.
-  storage.sync(drive, path, budget.patience.timeout)
-  if read_checksum(:drive(drive), path, budget) != original.checksum { return :mismatch }
+  checksum = {
+    // Whoever named it may have been killed before the name was synced.
+    storage.sync(drive, path, budget.patience.timeout) catch problem {
+      // A file that won't open can't be synced either, and a read tells whether that's why.
+      if problem.reason is :unwritable(:error(_)) {
+        _ = storage.read(:drive(drive), path, 0, 1, budget.patience)
+      }
+
+      fail problem
+    }
+
+    read_checksum(:drive(drive), path, budget)
+  } catch problem {
+    if problem.is_read_error() { return :damaged(:unreadable) }
+    fail problem
+  }
+
+  if checksum != original.checksum { return :damaged(:mismatch) }
   :verified(Backup { drive, original })
 }
 
@@ -75,9 +102,12 @@ pub fn Draft.finish(self, original: Original, budget: Budget) -> Backup {
       }
   }
 
-  // A file is set aside only if it has just been found not to match.
-  claim before storage.set_aside(drive, path, _) {
-    path == original.copy_path() and last find(drive, original, _) returned :mismatch
+  // A file is set aside only if it has just been found damaged, and the draft is fit to take its
+  // place.
+  claim before storage.set_aside(drive, path, damage, _) {
+    path == original.copy_path()
+      and last find(drive, original, _) returned :damaged(damage)
+      and read_checksum(:drive(drive), @path, _) returned original.checksum
   }
 
   // The sync comes after the rename, so it covers the new name.
@@ -108,7 +138,7 @@ pub fn Draft.finish(self, original: Original, budget: Budget) -> Backup {
         return backup
       }
       // What's there may be a damaged copy, but it may also be one that the user has edited.
-      :mismatch => storage.set_aside(@drive, path, budget.patience.timeout)
+      :damaged(damage) => storage.set_aside(@drive, path, damage, budget.patience.timeout)
       // A folder stays, since it may hold the copies of a card that has been erased.
       :no_file => {}
     }

@@ -36,7 +36,7 @@ test "a draft that's short, long or wrong never gets its name" {
 
 test "a file isn't taken for a copy just because it has the name" {
   Storage.files[(:drive(:first), original().copy_path())] = copy each("", "pict", "pictura").bytes
-  expect find(:first, original(), small_budget) is :mismatch
+  expect find(:first, original(), small_budget) is :damaged(:mismatch)
 }
 
 test "of two drafts of the same picture, the later one gives way" {

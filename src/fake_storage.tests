@@ -2,7 +2,7 @@
 import sim
 import system { FsError }
 import ./budget { Budget }
-import ./storage { Card, Device, Drive, Entry, Patience, Storage, Times }
+import ./storage { Card, Damage, Device, Drive, Entry, Patience, Storage, Times }
 
 pub const patience = Patience { timeout: 10s, attempts: 3, max_stalls: 3 }
 
@@ -176,7 +176,7 @@ pub FakeStorage is Storage {
     :done
   }
 
-  fn set_aside(edit self, drive: Drive, path: Str) -> Storage.set_aside {
+  fn set_aside(edit self, drive: Drive, path: Str, _damage: Damage) -> Storage.set_aside {
     _ = @meet(:drive(drive), :set_aside, path) catch e { return :failed(e) }
     @move(drive, path, "set-aside/{path}") catch e { return :failed(e) }
     :done

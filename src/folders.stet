@@ -14,7 +14,7 @@ import ./budget { ChunkSize }
 import ./naming
 import ./page_cache
 import ./room { Timeouts }
-import ./storage { Device, Drive, Entry, Storage, Times }
+import ./storage { Damage, Device, Drive, Entry, Storage, Times }
 
 pub type Folders {
   cards: List<Top>,
@@ -365,7 +365,7 @@ pub Folders is Storage {
     :done
   }
 
-  fn set_aside(self, drive: Drive, path: Str) -> Storage.set_aside {
+  fn set_aside(self, drive: Drive, path: Str, damage: Damage) -> Storage.set_aside {
     aside = naming.set_aside_path(@run, path)
     on_disk(() => {
       top = @folder(:drive(drive))
@@ -383,9 +383,12 @@ pub Folders is Storage {
       return :failed(e)
     }
 
-    Log.line(
-      "{@folder(:drive(drive)).name_of(path)} didn't match its original, and is now in {aside}"
-    )
+    why: LogLine = match damage {
+      :mismatch => "didn't match its original"
+      :unreadable => "couldn't be read"
+    }
+
+    Log.line("{@folder(:drive(drive)).name_of(path)} {why}, and is now in {aside}")
     :done
   }
 

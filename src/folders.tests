@@ -124,7 +124,7 @@ test "a file that was renamed and synced survives a power cut" {
 test "a file that was set aside doesn't get its name back after a power cut" {
   io.make_folders("b/x")
   io.save("b/x/A.JPG", "damaged")
-  with Storage = open() { storage.set_aside(:second, "x/A.JPG", 1s) }
+  with Storage = open() { storage.set_aside(:second, "x/A.JPG", :mismatch, 1s) }
   Disk.restart(each(0..10))
   expect not io.exists("b/x/A.JPG")
   [run] = io.list_names("b/set-aside") else panic("the run has no folder")
@@ -136,7 +136,7 @@ test "a file outlasts a power cut even if setting it aside failed partway" {
   io.save("b/x/A.JPG", "edited")
   with Storage = open() {
     Fs.failing_changes = [each(0..12)]
-    storage.set_aside(:second, "x/A.JPG", 1s) catch _ {}
+    storage.set_aside(:second, "x/A.JPG", :mismatch, 1s) catch _ {}
     Fs.failing_changes = []
   }
 

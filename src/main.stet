@@ -131,7 +131,7 @@ claim before io.Folder.remove(_, path) { naming.is_draft(path) }
 claim before io.Folder.remove_tree(_, path) { path == ".offload-drafts" }
 
 // A file is moved for just two reasons, and never over another. A draft gets the name of an
-// original whose checksum it was found to have, or a file that didn't match its name is set aside.
+// original whose checksum it was found to have, or a file that was found damaged is set aside.
 claim before io.Folder.rename_new(_, from, to) {
   if naming.is_draft(from) {
     any checksums.read_checksum(_, path, _) returned checksum {
@@ -139,7 +139,7 @@ claim before io.Folder.rename_new(_, from, to) {
     }
   } else {
     to.starts_with("set-aside/")
-      and any backups.find(_, original, _) returned :mismatch { from == original.copy_path() }
+      and any backups.find(_, original, _) returned :damaged(_) { from == original.copy_path() }
   }
 }
 

@@ -42,6 +42,12 @@ fn make_link(target: Path, path: Str) {
   })
 }
 
+fn set_mode(path: Str, mode: u8) {
+  main_host().run_function(() => {
+    file_details.chmod(system.any_path(path), mode) catch e { panic("{e}") }
+  })
+}
+
 fn files_below(prefix: Str) -> List<Text> {
   main_host().edit_disk(disk => disk.files.keys()).filter(path => path.starts_with(prefix))
 }
@@ -80,6 +86,31 @@ test "a rerun replaces a copy that has gone bad, and keeps the old one" {
     expect_all_safe(result)
     expect result.stderr.contains("didn't match its original")
     expect files_below("b/set-aside/").map(path => read_file(path)) == [some("cot")]
+  })
+}
+
+test "a rerun replaces a copy that can't be read, and says so" {
+  with_shoot(() => {
+    expect_all_safe(run_command(command))
+    set_mode("b/{cat_copy}", 0)
+    result = run_command(command)
+    expect_all_safe(result)
+    expect result.stderr.count("couldn't be read, and is now in") == 1
+    expect not result.stderr.contains("didn't match")
+    expect files_below("b/set-aside/").size == 1
+  })
+}
+
+test "what's set aside can be offloaded in its turn, and no draft is left" {
+  with_shoot(() => {
+    write_file("a/{cat_copy}", "cot")
+    write_file("b/{cat_copy}", "cat")
+    write_file("c/mine", "c")
+    expect run_command("one --to a --to b").stderr.contains("set-aside")
+    expect run_command("a/set-aside --to b --to c").stdout
+      == "a/set-aside: SAFE TO ERASE: 1 file verified on both drives\n"
+    expect run_command("a/.offload-drafts --to b --to c").stdout
+      == "a/.offload-drafts: DO NOT ERASE: no files were found, so it may not be mounted\n"
   })
 }
 

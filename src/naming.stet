@@ -68,7 +68,7 @@ pub fn draft_path(random: [u8]) -> Text {
   "{drafts_folder}/{codec.hex(random)}.part"
 }
 
-// Where a run keeps a file that had a copy's name, but other contents.
+// Where a run keeps a file that had a copy's name, but was damaged.
 pub fn set_aside_path(run: Str, path: Str) -> Text { "set-aside/{run}/{path}" }
 
 // The folder keeps its slash, and is empty for a file at the top.

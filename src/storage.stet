@@ -15,6 +15,9 @@ pub type Entry = folder | file(size: Size, times: Times) | special
 // A program can put `modified` back after an edit, as `cp -p` does, but not `changed`.
 pub data Times { modified: system.FileTime, changed: system.FileTime }
 
+// Why a file that has a copy's name can't count as that copy.
+pub type Damage = mismatch | unreadable
+
 // Paths are relative to the device, and "" is its top. No file stays open between calls, so a call
 // that has stalled can be abandoned.
 pub port Storage {
@@ -43,7 +46,7 @@ pub port Storage {
 
   // Durably moves what's at `path` to a folder that's kept for this run. It fails if the run has
   // done so for that path before. So a call that lands late can't move the copy that came after it.
-  set_aside(drive: Drive, path: Str) within forever -> done | failed(FsError)
+  set_aside(drive: Drive, path: Str, damage: Damage) within forever -> done | failed(FsError)
 
   // Makes a file, and every name on the way to it, survive a power cut.
   sync(drive: Drive, path: Str) within forever -> done | failed(FsError)
@@ -144,8 +147,8 @@ pub fn rename(drive: Drive, from: Str, to: Str, timeout: Duration) {
   })
 }
 
-pub fn set_aside(drive: Drive, path: Str, timeout: Duration) {
-  changing(drive, timeout, () => match Storage.set_aside(drive, path) {
+pub fn set_aside(drive: Drive, path: Str, damage: Damage, timeout: Duration) {
+  changing(drive, timeout, () => match Storage.set_aside(drive, path, damage) {
     :done => {}
     :failed(e) => fail fault_of(e)
     :timed_out | :canceled | :malformed => fail Fault.stalled
@@ -188,6 +191,12 @@ fn fault_of(e: FsError) -> Fault {
 fn Fault.may_pass(self) -> Bool { self is :stalled | :error(:other | :busy | :too_many) }
 
 pub fn Problem.is_stall(self) -> Bool { @reason is :unreadable(:stalled) | :unwritable(:stalled) }
+
+// Whether a read ended in an error that tells against the file. One that's missing has been moved,
+// and one that's busy is in use or has timed out.
+pub fn Problem.is_read_error(self) -> Bool {
+  @reason is :unreadable(:error(e)) and e is not :missing | :busy
+}
 
 // Whether copying the file again from its start could help.
 pub fn Reason.may_pass(self) -> Bool {
