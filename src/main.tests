@@ -349,6 +349,37 @@ test "whatever is done to a card, and whenever, erasing it once it's safe loses 
   })
 }
 
+fn remove(path: Str) {
+  main_host().run_function(() => io.remove_tree(system.any_path(path)) catch e { panic("{e}") })
+}
+
+// Calls `meddle` while the second of two pictures is being copied, and returns the verdict.
+fn offload_two_pictures(meddle: fn()) -> List<Text> {
+  write_file("one/DCIM/IMG_2.JPG", "fox")
+  process = start_command("one --to a --to b")
+  wait(4.5s)
+  expect is_on_both_drives(cat_copy, "cat") and process.stdout() == ""
+  meddle()
+  expect process.wait_for_exit(1m) == 1
+  process.stdout().lines().map(line => copy line)
+}
+
+test "a card isn't safe if both copies of a picture are removed during the run" {
+  with_shoot(dd: slow_dd(), () => {
+    verdict = offload_two_pictures(() => {
+      for drive in ["a", "b"] { remove("{drive}/{cat_copy}") }
+    })
+
+    expect verdict == [
+      "one: DO NOT ERASE: only 1 of 2 files verified on both drives",
+      "  a file on a changed or went missing (DCIM/IMG_1.JPG)",
+      "  a file on b changed or went missing (DCIM/IMG_1.JPG)",
+    ]
+
+    expect run_command("one --to a --to b").exit_code == 0 and is_on_both_drives(cat_copy, "cat")
+  })
+}
+
 test "two drives on one disk get a warning" {
   with_shoot(() => {
     expect run_command(command).stderr.contains("warning: both drives are on the same disk")
