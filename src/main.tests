@@ -355,7 +355,7 @@ fn remove(path: Str) {
 
 // Calls `meddle` while the second of two pictures is being copied, and returns the verdict.
 fn offload_two_pictures(meddle: fn()) -> List<Text> {
-  write_file("one/DCIM/IMG_2.JPG", "fox")
+  write_file("one/MISC/IMG_2.JPG", "fox")
   process = start_command("one --to a --to b")
   wait(4.5s)
   expect is_on_both_drives(cat_copy, "cat") and process.stdout() == ""
@@ -377,6 +377,53 @@ test "a card isn't safe if both copies of a picture are removed during the run" 
     ]
 
     expect run_command("one --to a --to b").exit_code == 0 and is_on_both_drives(cat_copy, "cat")
+  })
+}
+
+type Loss =
+  | removed
+  | cut
+  | grown
+  | now_a_link
+  | now_a_folder
+  | folder_removed
+  | folder_linked
+  | folder_now_a_file
+
+fn inflict(loss: Loss, drive: Str) {
+  path = "{drive}/{cat_copy}"
+  folder = "{drive}/originals/DCIM"
+  match loss {
+    :removed => remove(path)
+    :cut => write_file(path, "ca")
+    :grown => write_file(path, "cats")
+    :now_a_link => {
+      move(system.any_path(path), system.any_path("{folder}/cat"))  // The link is 3 bytes long too.
+      make_link("cat", path)
+    }
+    :now_a_folder => {
+      remove(path)
+      write_file("{path}/cat", "cat")
+    }
+    :folder_removed => remove(folder)
+    :folder_linked => {
+      move(system.any_path(folder), system.any_path("{drive}/originals/moved"))
+      make_link("moved", folder)
+    }
+    :folder_now_a_file => {
+      remove(folder)
+      write_file(folder, "cat")
+    }
+  }
+}
+
+test "whatever becomes of a copy during the run, it counts only as a regular file of its size" {
+  with_shoot(dd: slow_dd(), () => {
+    drive = each("a", "b")
+    expect offload_two_pictures(() => inflict(each(Loss.all), drive)) == [
+      "one: DO NOT ERASE: only 1 of 2 files verified on both drives",
+      "  a file on {drive} changed or went missing (DCIM/IMG_1.JPG)",
+    ]
   })
 }
 

@@ -1,5 +1,6 @@
 // Offloads all the cards at once, and each card's files one after another.
 import tasks
+import ./backups { Backup }
 import ./budget { Budget }
 import ./listing { File }
 import ./storage { Card, Device, Drive, Stalls, Storage }
@@ -24,6 +25,14 @@ pub fn offload_cards(
   })
 }
 
+spec fn is_seen(backup: Backup) -> Bool {
+  any storage.look_up(device, path, _) returned some(:file(size, _)) {
+    device == :drive(backup.drive)
+      and path == backup.original.copy_path()
+      and size == backup.original.file.size
+  }
+}
+
 fn offload_card(card: Card, budget: Budget, on_file: fn(Report)) -> Report {
   claim result.card == card
 
@@ -35,6 +44,15 @@ fn offload_card(card: Card, budget: Budget, on_file: fn(Report)) -> Report {
     if listing.is_on_card(card, file) and result.verdict() is :safe_to_erase {
       every drive: Drive {
         any outcome in result.outcomes { verdict.is_backed_up(outcome, card, file, drive) }
+      }
+    }
+  }
+
+  // A card is safe only if each of its copies was seen, at its full size, after all the copying.
+  claim if result.verdict() is :safe_to_erase {
+    every outcome in result.outcomes {
+      every backup in outcome.backups {
+        after transfer.transfer returned _ { is_seen(backup) }
       }
     }
   }
