@@ -1,20 +1,11 @@
 # Notes
 
 ## Open questions
-- **Is an empty card erasable?** Taken as no. A reader with no card in it looks like an empty
-  folder, and "safe to erase" would then be said of pictures that were never seen.
-- **Must the two drives be on different disks?** The spec says that they're folders, so two folders
-  on one disk get a warning, and still count as two copies. There's no warning for a drive on a
-  card's own disk, or for one unmounted drive whose empty folder is on the system's disk.
-- **Should a card be read once more at the end?** Taken as no. On FAT and exFAT, a file that's
-  overwritten during the run with its size and time kept then goes unseen. So does a copy that's
-  deleted from a drive after it was verified. Catching both means reading everything again.
-- **Is a card safe if `dd` is missing?** Taken as yes, with a warning, though its copies may have
-  been read back from memory. Otherwise no card would be safe on a Mac.
+None.
 
 ## Rules that must always hold
 1. I'm told that a card is safe to erase only when every file on it has been read back from both
-   drives and matched to the original's checksum.
+   drives and matched to the original's checksum, and every copy was still there after the copying.
 2. Different pictures with the same name all survive.
 3. A picture has the same name on both drives and on every rerun, whichever card finishes first.
 4. A half-written file never passes for a finished one, whatever stops the run, and running again
@@ -28,6 +19,8 @@
 - Every regular file counts, even a hidden one. Empty folders, times and permissions aren't copied.
 - A link, a special file or a folder that can't be read keeps its card from being safe, and so does
   a file that's added or changed during the run. The rest of the card is still copied.
+- The last look at the copies is made only for a card that could otherwise be safe. A copy that it
+  doesn't reach, because its drive was given up, doesn't count as verified.
 - A card that's moved or swapped for another during its work isn't safe. A swapped drive gets no
   more copies.
 - The same picture at the same path on two cards is stored once.

@@ -3,7 +3,7 @@
 import ./budget { Budget }
 import ./checksums { Original, read_checksum }
 import ./naming
-import ./storage { Damage, Drive, Problem }
+import ./storage { Damage, Drive, Patience, Problem }
 
 // Evidence that a drive holds a durable copy that was read back in this run. Only this module can
 // make one.
@@ -79,6 +79,28 @@ pub fn find(drive: Drive, original: Original, budget: Budget) -> Found {
 
   if checksum != original.checksum { return :damaged(:mismatch) }
   :verified(Backup { drive, original })
+}
+
+pub spec fn Backup.is_seen(self) -> Bool {
+  any storage.look_up(device, path, _) returned some(:file(size, _)) {
+    device == :drive(@drive) and path == @original.copy_path() and size == @original.file.size
+  }
+}
+
+// Fails unless the copy is still a regular file of its size. It isn't read again.
+pub fn Backup.look_again(self, patience: Patience) {
+  claim if succeeds { @is_seen() }
+
+  device = storage.Device.drive(@drive)
+  entry = storage.look_up(device, @original.copy_path(), patience) catch problem {
+    // A link has taken the place of a folder above it.
+    if problem.reason is not :unreadable(:error(:link)) { fail problem }
+    none
+  }
+
+  if not (entry is some(:file(size, _)) and size == @original.file.size) {
+    fail Problem { device, reason: :changed }
+  }
 }
 
 // No name is used twice, so a write that timed out can't land in a later draft.

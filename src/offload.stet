@@ -1,11 +1,10 @@
 // Offloads all the cards at once, and each card's files one after another.
 import tasks
-import ./backups { Backup }
 import ./budget { Budget }
 import ./listing { File }
-import ./storage { Card, Device, Drive, Stalls, Storage }
+import ./storage { Card, Device, Drive, Patience, Stalls, Storage }
 import ./transfer { Outcome }
-import ./verdict { GivenUp, Report }
+import ./verdict { Report }
 
 // `on_file` gets a card's report so far after each file, and `on_card` gets it at the end.
 pub fn offload_cards(
@@ -23,14 +22,6 @@ pub fn offload_cards(
     on_card(report)
     report
   })
-}
-
-spec fn is_seen(backup: Backup) -> Bool {
-  any storage.look_up(device, path, _) returned some(:file(size, _)) {
-    device == :drive(backup.drive)
-      and path == backup.original.copy_path()
-      and size == backup.original.file.size
-  }
 }
 
 fn offload_card(card: Card, budget: Budget, on_file: fn(Report)) -> Report {
@@ -52,7 +43,7 @@ fn offload_card(card: Card, budget: Budget, on_file: fn(Report)) -> Report {
   claim if result.verdict() is :safe_to_erase {
     every outcome in result.outcomes {
       every backup in outcome.backups {
-        after transfer.transfer returned _ { is_seen(backup) }
+        after transfer.transfer returned _ { backup.is_seen() }
       }
     }
   }
@@ -66,9 +57,7 @@ fn offload_card(card: Card, budget: Budget, on_file: fn(Report)) -> Report {
   max_stalls = budget.patience.max_stalls
   found = listing.list_card(card, budget.patience)
   var report = Report { card, listing: found, outcomes: [], second_look: none }
-  if found.is_cut_short {
-    report.given_up.push(GivenUp { device: :card(card), stalls: max_stalls })
-  }
+  if found.is_cut_short { report.give_up([:card(card)], max_stalls) }
 
   var drives = copy Drive.all[..]
   for index, file in found.files {
@@ -77,24 +66,38 @@ fn offload_card(card: Card, budget: Budget, on_file: fn(Report)) -> Report {
     on_file(report)
 
     dead = dead_devices(report.outcomes, max_stalls)
-    if index + 1 < found.files.size {
-      for device in dead {
-        report.given_up.push_unique(GivenUp { device, stalls: max_stalls })
-      }
-    }
-
+    if index + 1 < found.files.size { report.give_up(dead, max_stalls) }
     drives.retain(drive => not dead.has(:drive(drive)))
     if drives.is_empty() or dead.has(:card(card)) { return report }
   }
 
-  // A file that was added or changed meanwhile would be erased with the rest.
-  again = listing.list_card(card, budget.patience)
-  if again.is_cut_short {
-    report.given_up.push_unique(GivenUp { device: :card(card), stalls: max_stalls })
+  // A card that can't be safe isn't worth more waiting on its drives.
+  if found.gaps.is_empty() and report.is_all_saved() {
+    look_for_copies(edit report, budget.patience)
   }
 
+  // A file that was added or changed meanwhile would be erased with the rest.
+  again = listing.list_card(card, budget.patience)
+  if again.is_cut_short { report.give_up([:card(card)], max_stalls) }
   report.second_look = again
   report
+}
+
+// A copy may have been removed or cut short since it was verified, and then no longer counts.
+fn look_for_copies(edit report: Report, patience: Patience) {
+  claim every outcome in report.outcomes {
+    every backup in outcome.backups { backup.is_seen() }
+  }
+
+  earlier = replace(edit report.outcomes, [])
+  var drives = copy Drive.all[..]
+  for index, outcome in earlier {
+    report.outcomes.push(outcome.look_again(drives, patience))
+
+    dead = dead_devices(report.outcomes, patience.max_stalls)
+    if index + 1 < earlier.size { report.give_up(dead, patience.max_stalls) }
+    drives.retain(drive => not dead.has(:drive(drive)))
+  }
 }
 
 // The devices that stalled on each of the last `max_stalls` files.
@@ -102,8 +105,8 @@ fn dead_devices(outcomes: [Outcome], max_stalls: Stalls) -> List<Device> {
   if outcomes.size < max_stalls { return [] }
 
   latest = outcomes.last_items(max_stalls)
-  stalled_devices(latest[0])
-    .filter(device => { latest.all(outcome => stalled_devices(outcome).has(device)) })
+  suspects = stalled_devices(latest[0])
+  suspects.filter(device => latest.all(outcome => stalled_devices(outcome).has(device)))
 }
 
 fn stalled_devices(outcome: Outcome) -> List<Device> {

@@ -4,7 +4,7 @@ import sim { FaultKind }
 import ./fake_storage { Effect, FakeStorage, Operation, Trouble, small_budget, stall }
 import ./messages
 import ./storage { Storage }
-import ./verdict { Verdict }
+import ./verdict { GivenUp, Verdict }
 
 with Storage = FakeStorage {}
 
@@ -319,6 +319,39 @@ test "a card that's given up in its second listing, or in both, is named once" {
 
   expect offload_card(0, small_budget, _ => {}).given_up
     == [GivenUp { device: :card(0), stalls: 3 }]
+}
+
+test "the last look at the copies has the usual limits on stalls" (bad: BadFiles) {
+  max_stalls = each(1..=4)
+  fill_card(0, bad.size)
+  for n, is_bad in bad {
+    if not is_bad { continue }
+
+    // Each name is looked up once before it's copied.
+    Storage.troubles.push(Trouble {
+      device: :drive(:first),
+      operation: :look_up,
+      effect: stall,
+      path: "DCIM/{n}",
+      after: 1,
+    })
+  }
+
+  report = offload_card(0, giving_up_after(max_stalls), _ => {})
+  tried = model_tried(bad, max_stalls)
+  for n, is_bad in bad { expect report.is_saved(n) == (n < tried and not is_bad) }
+  expect (report.verdict() is :safe_to_erase) == not bad.has(true)
+  expect report.given_up.map(given_up => given_up.device)
+    == [Device.drive(:first)].filter(_ => tried < bad.size)
+}
+
+test "the last look at the copies outlasts a stall, and reads none of them" {
+  fill_card(0, 1)
+  Storage.troubles = [
+    Trouble { device: :drive(:first), operation: :look_up, effect: stall, after: 1, times: 2 },
+  ]
+  expect verdicts(1) == [Verdict.safe_to_erase]
+  expect not Storage.read.calls.any(call => call.args.path.starts_with("originals/"))
 }
 
 test "a dead drive is given up, and the other still gets everything" {

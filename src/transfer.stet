@@ -9,7 +9,7 @@ import ./backups { Backup, Draft }
 import ./budget { Budget }
 import ./checksums { Checksum, Original }
 import ./listing { File }
-import ./storage { Card, Drive, Problem }
+import ./storage { Card, Drive, Patience, Problem }
 
 // `retried` has the problems of earlier attempts, which may be the first sign of a failing device.
 pub data Outcome {
@@ -30,6 +30,24 @@ pub fn transfer(card: Card, file: File, drives: [Drive], budget: Budget) -> Outc
     if not may_pass or not retries.wait() { return Outcome { ..outcome, retried } }
     for problem in outcome.problems { retried.push_unique(problem) }
   }
+}
+
+// Keeps just the backups whose copies are still seen on one of `drives`.
+pub fn Outcome.look_again(self, drives: [Drive], patience: Patience) -> Outcome {
+  claim every backup in result.backups { backup.is_seen() }
+
+  var outcome = Outcome { ..self, backups: [] }
+  for backup in @backups {
+    if not drives.has(backup.drive) { continue }
+    backup.look_again(patience) catch problem {
+      outcome.problems.push(problem)
+      continue
+    }
+
+    outcome.backups.push(backup)
+  }
+
+  outcome
 }
 
 fn attempt(card: Card, file: File, drives: [Drive], budget: Budget) -> Outcome {

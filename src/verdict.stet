@@ -17,6 +17,10 @@ pub data Report {
 
 pub data GivenUp { device: Device, stalls: Stalls }
 
+pub fn Report.give_up(edit self, devices: [Device], stalls: Stalls) {
+  for device in devices { @given_up.push_unique(GivenUp { device, stalls }) }
+}
+
 pub type Verdict = safe_to_erase | files_unsaved | not_all_seen | card_changed | no_files
 
 pub spec fn is_backed_up(outcome: Outcome, card: Card, file: File, drive: Drive) -> Bool {
@@ -57,14 +61,20 @@ pub fn Report.verdict(self) -> Verdict {
 
   if not @listing.gaps.is_empty() { return :not_all_seen }
   if @listing.files.is_empty() { return :no_files }
-  for index in 0..@listing.files.size {
-    if not @is_saved(index) { return :files_unsaved }
-  }
+  if not @is_all_saved() { return :files_unsaved }
 
   second_look = @second_look else return :not_all_seen
   if not second_look.gaps.is_empty() { return :not_all_seen }
   if second_look != @listing { return :card_changed }
   :safe_to_erase
+}
+
+pub fn Report.is_all_saved(self) -> Bool {
+  for index in 0..@listing.files.size {
+    if not @is_saved(index) { return false }
+  }
+
+  true
 }
 
 // Whether the listing's file at `index` is on both drives.
