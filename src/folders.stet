@@ -311,6 +311,9 @@ pub Folders is Storage {
   fn evict(self, device: Device, path: Str) -> Storage.evict {
     claim if result is :done and @can_evict { page_cache.evict returned true }
 
+    // It's that very file that is dropped, whether on a card or on a drive.
+    claim before page_cache.evict(dropped) { @top(device).path.inside(path) == some(dropped) }
+
     if not @can_evict { return :done }
 
     on_disk(() => {

@@ -78,6 +78,33 @@ test "two pictures with one name both survive, in any order of cards and drives"
   })
 }
 
+// What dd was told to do, leaving out its first `since` runs.
+fn dd_commands(since: Size) -> List<Text> {
+  Exec.calls[since..].map(words => words.join(" ")).sorted()
+}
+
+test "dd is told to drop each file that's read, on the card and on each drive, and nothing more" {
+  with_shoot(() => {
+    trial = "dd iflag=nocache count=0"
+    on_card = "{trial} if=./one/DCIM/IMG_1.JPG"
+    result = run_command("one --to a --to b")
+    expect result.exit_code == 0
+    expect result.stdout == "one: SAFE TO ERASE: 1 file verified on both drives\n"
+
+    // A new copy is read back under its draft's name.
+    first_run = dd_commands(0)
+    expect first_run.size == 5 and first_run[0] == trial and first_run[3..] == [on_card, on_card]
+    for (drive, told) in [("a", first_run[1]), ("b", first_run[2])] {
+      name = told.strip_prefix("{trial} if=./{drive}/.offload-drafts/") else panic("{told}")
+      expect name.size == 32 + ".part".size and name.ends_with(".part")
+    }
+
+    expect run_command("one --to a --to b").exit_code == 0
+    expect dd_commands(5)
+      == [trial, "{trial} if=./a/{cat_copy}", "{trial} if=./b/{cat_copy}", on_card]
+  })
+}
+
 test "a rerun replaces a copy that has gone bad, and keeps the old one" {
   with_shoot(() => {
     expect_all_safe(run_command(command))
