@@ -10,7 +10,8 @@ None.
 3. A picture has the same name on both drives and on every rerun, whichever card finishes first.
 4. A half-written file never passes for a finished one, whatever stops the run, and running again
    finishes the job.
-5. My cards are never changed, and nothing that I have on a drive is overwritten.
+5. Nothing outside my drives is changed, least of all my cards, and nothing of mine on a drive is
+   lost. Nothing outside the folders that I give is read.
 6. Pictures pass through a fixed amount of memory, so a slow drive makes reading wait. However many
    calls hang, they stay within `--memory`.
 7. A card or a drive that stalls never hangs the run, and Ctrl-C always stops it.

@@ -47,6 +47,13 @@ pub fn Folders.open(
   // Nothing else is opened for editing, and a folder that's opened to read refuses any change.
   claim before io.Folder.open_to_edit(path) { drives.has(path) }
 
+  // Nothing but the given folders is opened or looked at.
+  spec given = cards + drives
+  claim before io.Folder.open_to_read(path) { cards.has(path) }
+  claim before io.stat(path) { given.has(path) }
+  claim before io.is_same_file(a, b) { given.has(a) and given.has(b) }
+  claim before io.is_within(a, b) { given.has(a) and given.has(b) }
+
   // Each number stands for the folder that has that place on the command line.
   claim if succeeds {
     result.cards.map(top => top.path) == cards and result.drives.map(top => top.path) == drives
@@ -168,6 +175,8 @@ fn Folders.folder(self, device: Device) -> read io.Folder { @top(device).folder 
 
 // The user and dd both go by the path, so the handle speaks for them only while that leads to it.
 fn Top.check_in_place(self) {
+  claim before io.stat(path) { path == @path }
+
   by_path = io.stat(@path) else fail io.error(@path, :missing)
   by_handle = @folder.stat("") else fail io.error(@path, :missing)
   if not by_path.is_same_file(by_handle) { fail io.error(@path, :changed) }

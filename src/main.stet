@@ -3,6 +3,7 @@
 // Verdicts go to standard output, and progress to standard error.
 import cli
 import exec
+import file_details
 import io
 import settings
 import sockets
@@ -14,6 +15,7 @@ import ./folders { Folders }
 import ./messages
 import ./naming
 import ./offload
+import ./page_cache
 import ./storage { Attempts, Patience, Stalls, Storage }
 
 // Copies camera cards to two drives, and says which cards are safe to erase.
@@ -73,9 +75,10 @@ fn run(options: Options, allowed: Budget) -> u8 {
 
   claim if result == 2 { offload.offload_card never called }
 
-  // The folders that may be changed are the ones that were given with --to.
-  claim before Folders.open(_, editable, _, _) {
-    editable == options.drives.map(drive => drive.path())
+  // Only the folders that were given may be read, and only those given with --to may be changed.
+  claim before Folders.open(readable, editable, _, _) {
+    readable == options.cards.map(card => card.path())
+      and editable == options.drives.map(drive => drive.path())
   }
 
   cards = options.cards.map(card => card.path())
@@ -121,8 +124,18 @@ claim never uses Storage except [
   storage.remove,
 ]
 
-// A change needs a folder that's open for editing, and Folders.open only opens the drives that way.
+// These are the only calls allowed below that take a path and not an open folder. The claims on
+// Folders.open and check_in_place keep them to the given folders, and open only the drives to edit.
+claim never uses Folders.open except [run]
 claim never uses io.Folder.open_to_edit except [Folders.open]
+claim never uses io.Folder.open_to_read except [Folders.open]
+claim never uses io.is_same_file except [Folders.open]
+claim never uses io.is_within except [Folders.open]
+claim never uses io.stat except [Folders.open, folders.Top.check_in_place]
+
+// dd is started only where the claims say what it's given.
+claim never uses exec.start except [page_cache.evict, page_cache.is_unsupported]
+claim never uses page_cache.evict except [Folders.evict]
 
 // Only drafts are ever created, written to or removed.
 claim before io.Folder.create_new(_, path) { naming.is_draft(path) }
@@ -147,8 +160,18 @@ claim before io.Folder.rename_new(_, from, to) {
 claim never uses Storage.rename except [backups.Draft.finish]
 claim never uses Storage.set_aside except [backups.Draft.finish]
 
+// Reads are listed one by one too, so that none can name a file outside the given folders.
 claim never uses files except [
-  files.read,
+  io.Folder.open_to_read,
+  io.is_same_file,
+  io.is_within,
+  io.stat,
+  io.Folder.stat,
+  io.Folder.list_names,
+  io.Folder.open,
+  file_details.metadata_in,
+  io.File.size,
+  io.File.read_exact,
   io.Folder.create_new,
   io.Folder.open_to_write,
   io.Folder.remove,
