@@ -66,16 +66,8 @@ pub fn Folders.open(
       folders.cards.push(Top { path: card, folder })
     }
 
-    for index, drive in drives {
-      invariant every done in drives[..index] {
-        every card in cards { are_apart(done, card) }
-      }
-
-      for at, card in cards {
-        invariant every done in cards[..at] { are_apart(drive, done) }
-
-        keep_apart(drive, card, timeout)
-      }
+    for drive in drives {
+      for card in cards { keep_apart(drive, card, timeout) }
     }
 
     keep_apart(drives[1], drives[0], timeout)
