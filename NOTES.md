@@ -1,7 +1,10 @@
 # Notes
 
 ## Open questions
-None.
+- **Should a card's verdict wait for the other cards?** Taken as no: it's printed as soon as that
+  card is done. So another card with the same picture can still set their shared copy aside, if it
+  finds it damaged. Should it then fail to name the new one, that card isn't safe, the old copy is in
+  `set-aside/`, and a rerun mends it. Waiting would let one hung card hold up every verdict.
 
 ## Rules that must always hold
 1. I'm told that a card is safe to erase only when every file on it has been read back from both

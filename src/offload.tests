@@ -97,6 +97,21 @@ fn Accident.trouble(self) -> Trouble {
   Trouble { device, operation: @operation, effect, after: @after, times: @times }
 }
 
+// Another card with the same picture may be replacing its copy, and has then set the old one aside.
+fn is_kept_on_both_drives(card: Card) -> Bool {
+  Storage.files.all((key, contents) => {
+    if key.0 != :card(card) { return true }
+
+    path = model_path(key.1, contents)
+    is_shared =
+      Storage.files.any((other, same) => other != key and other.1 == key.1 and same == contents)
+    Drive.all.all(drive => match Storage.contents(drive, path) {
+      some(found) => found == contents
+      none => is_shared and Storage.contents(drive, "set-aside/{path}") == contents
+    })
+  })
+}
+
 // Checks each verdict at the moment when the user would act on it.
 fn offload_and_check(cards: Size) {
   _ = offload_cards(
@@ -104,7 +119,7 @@ fn offload_and_check(cards: Size) {
     small_budget,
     _ => {},
     report => {
-      if report.verdict() is :safe_to_erase { expect is_on_both_drives(report.card) }
+      if report.verdict() is :safe_to_erase { expect is_kept_on_both_drives(report.card) }
     },
   )
 }
@@ -123,6 +138,33 @@ test "whatever the hardware does, a safe card is on both drives, and a rerun fin
   shoot(shots)
   Storage.troubles = accidents.map(accident => accident.trouble())
   offload_and_check(3)
+  expect_rerun_finishes(3)
+}
+
+test "if a card fails to replace a copy that a safe card shares, it isn't safe, and nothing is lost" {
+  shoot([])
+  Storage.troubles = [
+    Trouble {
+      device: :drive(:first),
+      operation: :rename,
+      effect: :error(:full),
+      after: 2,
+      times: 1,
+    },
+    Trouble {
+      device: :drive(:first),
+      operation: :evict,
+      effect: :error(:full),
+      after: 2,
+      times: 2,
+    },
+  ]
+
+  found = verdicts(3)
+  expect found.has(:safe_to_erase) and found.has(:files_unsaved)
+  path = model_path("INDEX.JPG", "")
+  expect Storage.paths(:drive(:first)) == ["set-aside/{path}"]
+  expect Storage.paths(:drive(:second)) == [path]
   expect_rerun_finishes(3)
 }
 
