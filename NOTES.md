@@ -1,14 +1,15 @@
 # Notes
 
 ## Open questions
-- **Should a card's verdict wait for the other cards?** Taken as no: it's printed as soon as that
-  card is done. So another card with the same picture can still set their shared copy aside, if it
-  finds it damaged. Should it then fail to name the new one, that card isn't safe, the old copy is in
-  `set-aside/`, and a rerun mends it. Waiting would let one hung card hold up every verdict.
+- **Is a file that a failing drive won't give up "no good copy"?** Taken as yes, with the drive's own
+  reason beside it. An incomplete card also lists hardware that failed on a file which the other
+  drive then supplied.
 
 ## Rules that must always hold
 1. I'm told that a card is safe to erase only when every file on it has been read back from both
-   drives and matched to the original's checksum, and every copy was still there after the copying.
+   drives and matched to the original's checksum, so has its record, and every copy and record was
+   still there after the copying. At the verdict each still has its name, unless another card set it
+   aside after this card's last look at it. A verdict doesn't wait for other cards.
 2. Different pictures with the same name all survive.
 3. A picture has the same name on both drives and on every rerun, whichever card finishes first.
 4. A half-written file never passes for a finished one, whatever stops the run, and running again
@@ -18,6 +19,11 @@
 6. Pictures pass through a fixed amount of memory, so a slow drive makes reading wait. However many
    calls hang, they stay within `--memory`.
 7. A card or a drive that stalls never hangs the run, and Ctrl-C always stops it.
+8. A card that's called safe can be restored from either undamaged drive alone, with exactly its
+   paths and bytes.
+9. RESTORED means that every recorded file was read back from my folder and matched.
+10. Restoring changes nothing outside my folder, whatever a record says, and loses nothing of mine in
+    it.
 
 ## Other rules
 - Every regular file counts, even a hidden one. Empty folders, times and permissions aren't copied.
@@ -46,3 +52,24 @@
   may be slower. If so many still hang that there's no room (about 250, with the least memory), a
   call on it waits for room until its time limit, and then counts as a stall.
 - `--memory` has to be at least 320K for each card.
+
+Records:
+- An empty card gets no record. Nor does one whose listing gives a path twice, as a damaged card's
+  can, so it isn't safe.
+- Cards with the same paths and contents share a record, and are restored once.
+- A record stays even if its card then fails a last look. A card that has changed gets another.
+- A record is looked at after the copies, and only if they were all still there.
+
+Restoring:
+- A record's name is 32 lower-case hex digits and `.sha256`. It's bad unless it's, byte for byte, what
+  offloading would write: so if it's empty or unsorted, or has one path as both a file and a folder.
+- All the records are read first, and then the cards are restored one at a time. So `--memory` has to
+  be at least 320K, however many there are.
+- A record or a copy that doesn't match is read again, up to `--attempts` times, before it's passed
+  over.
+- A link is in the way even if it leads to the right file, and so is a link or a file that has the
+  name of a folder above.
+- Each card counts stalls for itself, among the files that it asks of that drive, its record included.
+  With every drive given up, the files that are already in the folder still count.
+- After Ctrl-C, every card still gets its verdict.
+- The two drives mustn't overlap each other either. They aren't locked.
