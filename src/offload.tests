@@ -97,31 +97,117 @@ fn Accident.trouble(self) -> Trouble {
   Trouble { device, operation: @operation, effect, after: @after, times: @times }
 }
 
-// Another card with the same picture may be replacing its copy, and has then set the old one aside.
+// - `seen`: the files that each card has found in their places since it last did any copying.
+// - `set_aside`: the files that each card has asked to have set aside.
+type CardTrails {
+  seen: Set<(Card, Device, Text)> = Set(),
+  set_aside: Set<(Card, Device, Text)> = Set(),
+}
+
+shared port Trails = CardTrails { note_look, note_copying, note_set_aside, is_excused }
+with Trails = CardTrails {}
+
+fn CardTrails.note_look(edit self, card: Card, device: Device, path: Str, is_there: Bool) {
+  if is_there {
+    @seen.add((card, device, path))
+  } else {
+    _ = @seen.swap_remove((card, device, path))
+  }
+}
+
+fn CardTrails.note_copying(edit self, card: Card) { @seen.retain(key => key.0 != card) }
+
+fn CardTrails.note_set_aside(edit self, card: Card, device: Device, path: Str) {
+  @note_copying(card)
+  @set_aside.add((card, device, path))
+}
+
+// If this card's last look found the file, then whatever took it away came after that look.
+fn CardTrails.is_excused(self, card: Card, device: Device, path: Str) -> Bool {
+  @seen.has((card, device, path))
+    and @set_aside.any(key => key.0 != card and key.1 == device and key.2 == path)
+}
+
+// The fake can't tell whose call it answers, so each card's calls pass through one of these.
+type Witness { card: Card }
+
+Witness is Storage {
+  forward name, list, evict, read, create, write, rename, remove
+
+  fn look_up(self, device: Device, path: Str) -> Storage.look_up {
+    answer = Storage.look_up(device, path)
+    Trails.note_look(@card, device, path, answer is :ok(some(:file(_, _))))
+    answer
+  }
+
+  // No copy is verified without a sync, so a look that comes before one isn't a last look.
+  fn sync(self, drive: Drive, path: Str) -> Storage.sync {
+    Trails.note_copying(@card)
+    Storage.sync(drive, path)
+  }
+
+  fn set_aside(self, drive: Drive, path: Str, damage: storage.Damage) -> Storage.set_aside {
+    Trails.note_set_aside(@card, :drive(drive), path)
+    Storage.set_aside(drive, path, damage)
+  }
+}
+
+fn offload_witnessed(card: Card) -> Report {
+  with Storage = Witness { card } {
+    offload_card(card, small_budget, _ => {})
+  }
+}
+
+// Each copy has its name, unless another card set it aside after this card's last look at it.
 fn is_kept_on_both_drives(card: Card) -> Bool {
   Storage.files.all((key, contents) => {
     if key.0 != :card(card) { return true }
 
     path = model_path(key.1, contents)
-    is_shared =
-      Storage.files.any((other, same) => other != key and other.1 == key.1 and same == contents)
     Drive.all.all(drive => match Storage.contents(drive, path) {
       some(found) => found == contents
-      none => is_shared and Storage.contents(drive, "set-aside/{path}") == contents
+      none => {
+        Trails.is_excused(card, :drive(drive), path)
+          and Storage.contents(drive, "set-aside/{path}") == contents
+      }
     })
   })
 }
 
 // Checks each verdict at the moment when the user would act on it.
 fn offload_and_check(cards: Size) {
-  _ = offload_cards(
-    cards,
-    small_budget,
-    _ => {},
-    report => {
-      if report.verdict() is :safe_to_erase { expect is_kept_on_both_drives(report.card) }
-    },
-  )
+  tasks.each_index(cards, card => {
+    if offload_witnessed(card).verdict() is :safe_to_erase { expect is_kept_on_both_drives(card) }
+  })
+}
+
+fn set_aside_as(card: Card, path: Str) {
+  with Storage = Witness { card } { storage.set_aside(:first, path, :unreadable, 1s) }
+}
+
+test "the check excuses only what another card set aside after this card's last look" {
+  for card in 0..2 { Storage.put(card, "A.JPG", "cat") }
+  path = model_path("A.JPG", "cat")
+  expect offload_witnessed(0).verdict() is :safe_to_erase
+
+  mover = each(0, 1)
+  set_aside_as(mover, path)
+  expect is_kept_on_both_drives(0) == (mover == 1)
+
+  _ = with Storage = Witness { card: 0 } { Storage.look_up(:drive(:first), path) }
+  expect not is_kept_on_both_drives(0)
+}
+
+test "a shared copy that's set aside before the last look isn't excused, and its card isn't safe" {
+  for card in 0..2 { Storage.put(card, "A.JPG", "cat") }
+  report = with Storage = Witness { card: 0 } {
+    offload_card(0, small_budget, _ => {
+      Trails.note_set_aside(1, :drive(:first), model_path("A.JPG", "cat"))
+      _ = Storage.set_aside(:first, model_path("A.JPG", "cat"), :unreadable)
+    })
+  }
+
+  expect report.verdict() is :files_unsaved and not is_kept_on_both_drives(0)
 }
 
 fn expect_rerun_finishes(cards: Size) {
