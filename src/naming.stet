@@ -4,7 +4,12 @@ import codec
 
 pub type Digest = [u8; 32]
 
+// It names a folder on the drives.
+pub type Shoot = Text where 1 <= it.size <= 64 and it.bytes.all(byte => shoot_bytes.has(byte))
+const shoot_bytes = ascii_set_where(c => c is 'a'..='z' | 'A'..='Z' | '0'..='9' | '-' | '_')
+
 const originals_folder = "originals"
+const record_extension = ".sha256"
 
 // Unfinished copies are kept apart from the originals, so that nothing on a card can be taken for
 // one, and nobody takes one for a picture.
@@ -21,6 +26,7 @@ const max_extension_bytes = 16
 
 // The folders are spelled out here, so that a slip in a constant can't bring them together.
 pub spec fn is_copy(path: Str) -> Bool { path.starts_with("originals/") }
+pub spec fn is_record(path: Str) -> Bool { path.starts_with("records/") }
 pub spec fn is_draft(path: Str) -> Bool { path.starts_with(".offload-drafts/") }
 
 // Returns the path of a card's file on a drive: DCIM/A.JPG becomes originals/DCIM/A-<tag>.JPG.
@@ -32,9 +38,16 @@ pub fn copy_path(path: Str, digest: Digest) -> Text uses nothing {
 
   (folder, name) = split_folder(path)
   (stem, extension) = split_extension(name)
-  tag = codec.hex(digest[..tag_bytes])
   room = max_name_bytes - "-".size - 2 * tag_bytes - extension.size
-  "{originals_folder}/{folder}{stem.first_bytes(room)}-{tag}{extension}"
+  "{originals_folder}/{folder}{stem.first_bytes(room)}-{tag_of(digest)}{extension}"
+}
+
+pub fn tag_of(digest: Digest) -> Text { codec.hex(digest[..tag_bytes]) }
+
+pub fn records_folder(shoot: Shoot) -> Text { "records/{shoot}" }
+
+pub fn record_path(shoot: Shoot, tag: Str) -> Text {
+  "{records_folder(shoot)}/{tag}{record_extension}"
 }
 
 // Whether the path ends with the first 128 bits of this digest, and perhaps an extension.

@@ -24,3 +24,10 @@ test "different pictures never share a name" (path: Text, other_path: Text, pict
   other = sha256.sha256(picture + [0])
   expect name != copy_path(path, other) and name != copy_path(other_path, other)
 }
+
+test "a shoot's name is 1 to 64 ASCII letters, digits, dashes or underscores" {
+  for name in ["a", "Day_2-b", "-", "x".repeat(64)] { expect Shoot.of(name) is not none }
+  for name in ["", "..", "a/b", "a b", "été", "a\n", "x".repeat(65)] {
+    expect Shoot.of(name) is none
+  }
+}
