@@ -1,13 +1,38 @@
 // One file's copy on one drive. It's written as a draft, and gets its real name only once it has
 // been read back and matched.
 import ./budget { Budget }
-import ./checksums { Original, read_checksum }
+import ./checksums { Checksum, Original, read_checksum }
 import ./naming
+import ./records { Record }
 import ./storage { Damage, Drive, Patience, Problem }
+
+// What a copy is of. A card's record is kept in just the way that its files are.
+pub type Subject = original(Original) | record(Record)
+
+pub fn Subject.path(self) -> Text {
+  match self {
+    :original(original) => original.copy_path()
+    :record(record) => record.path()
+  }
+}
+
+pub fn Subject.checksum(self) -> Checksum {
+  match self {
+    :original(original) => original.checksum
+    :record(record) => record.checksum
+  }
+}
+
+fn Subject.size(self) -> Int {
+  match self {
+    :original(original) => original.file.size
+    :record(record) => record.checksum.size
+  }
+}
 
 // Evidence that a drive holds a durable copy that was read back in this run. Only this module can
 // make one.
-pub type Backup { pub readonly drive: Drive, pub readonly original: Original }
+pub type Backup { pub readonly drive: Drive, pub readonly subject: Subject }
 
 // What has a copy's name on a drive. A link is a mismatch, and a folder is no file.
 pub type Found = verified(Backup) | damaged(Damage) | no_file
@@ -19,14 +44,14 @@ pub type Draft { pub readonly drive: Drive, path: Text }
 const discard_timeout = 2s
 
 // Checks the copy that an earlier run, or another card, may have left. Its name isn't trusted.
-pub fn find(drive: Drive, original: Original, budget: Budget) -> Found {
+pub fn find(drive: Drive, subject: Subject, budget: Budget) -> Found {
   // A copy counts only if it was synced, read back from this drive and matched.
   claim if succeeds and result is :verified(backup) {
     backup.drive == drive
-      and backup.original == original
-      and storage.sync(drive, original.copy_path(), _) returned _
+      and backup.subject == subject
+      and storage.sync(drive, subject.path(), _) returned _
       and any read_checksum(device, path, _) returned checksum {
-        device == :drive(drive) and path == original.copy_path() and checksum == original.checksum
+        device == :drive(drive) and path == subject.path() and checksum == subject.checksum()
       }
   }
 
@@ -35,25 +60,25 @@ pub fn find(drive: Drive, original: Original, budget: Budget) -> Found {
 
   // A mismatch is a link or the like, or a file that was read and had another checksum.
   claim if succeeds and result is :damaged(:mismatch) {
-    storage.look_up(:drive(drive), original.copy_path(), _) returned some(:special)
+    storage.look_up(:drive(drive), subject.path(), _) returned some(:special)
       or any read_checksum(device, path, _) returned checksum {
-        device == :drive(drive) and path == original.copy_path() and checksum != original.checksum
+        device == :drive(drive) and path == subject.path() and checksum != subject.checksum()
       }
   }
 
   // A copy is unreadable only if reading it ended in an error, and not if it timed out.
   claim if succeeds and result is :damaged(:unreadable) {
-    read_checksum(:drive(drive), original.copy_path(), _) failed Problem {
+    read_checksum(:drive(drive), subject.path(), _) failed Problem {
       reason: :unreadable(:error(_)),
       ..,
     }
-      or storage.read(:drive(drive), original.copy_path(), _, _, _) failed Problem {
+      or storage.read(:drive(drive), subject.path(), _, _, _) failed Problem {
         reason: :unreadable(:error(_)),
         ..,
       }
   }
 
-  path = original.copy_path()
+  path = subject.path()
   match storage.look_up(:drive(drive), path, budget.patience) {
     none | some(:folder) => return :no_file
     some(:special) => return :damaged(:mismatch)
@@ -77,13 +102,13 @@ pub fn find(drive: Drive, original: Original, budget: Budget) -> Found {
     fail problem
   }
 
-  if checksum != original.checksum { return :damaged(:mismatch) }
-  :verified(Backup { drive, original })
+  if checksum != subject.checksum() { return :damaged(:mismatch) }
+  :verified(Backup { drive, subject })
 }
 
 pub spec fn Backup.is_seen(self) -> Bool {
   any storage.look_up(device, path, _) returned some(:file(size, _)) {
-    device == :drive(@drive) and path == @original.copy_path() and size == @original.file.size
+    device == :drive(@drive) and path == @subject.path() and size == @subject.size()
   }
 }
 
@@ -92,13 +117,13 @@ pub fn Backup.look_again(self, patience: Patience) {
   claim if succeeds { @is_seen() }
 
   device = storage.Device.drive(@drive)
-  entry = storage.look_up(device, @original.copy_path(), patience) catch problem {
+  entry = storage.look_up(device, @subject.path(), patience) catch problem {
     // A link has taken the place of a folder above it.
     if problem.reason is not :unreadable(:error(:link)) { fail problem }
     none
   }
 
-  if not (entry is some(:file(size, _)) and size == @original.file.size) {
+  if not (entry is some(:file(size, _)) and size == @subject.size()) {
     fail Problem { device, reason: :changed }
   }
 }
@@ -114,22 +139,22 @@ pub fn Draft.write(self, at: Size, chunk: [u8], budget: Budget) {
   storage.write(@drive, @path, at, chunk, budget.patience.timeout)
 }
 
-pub fn Draft.finish(self, original: Original, budget: Budget) -> Backup {
+pub fn Draft.finish(self, subject: Subject, budget: Budget) -> Backup {
   // No file gets a copy's name until it has been read back from its drive and matched.
   claim before storage.rename(drive, from, to, _) {
     drive == @drive
-      and to == original.copy_path()
+      and to == subject.path()
       and any read_checksum(device, path, _) returned checksum {
-        device == :drive(drive) and path == from and checksum == original.checksum
+        device == :drive(drive) and path == from and checksum == subject.checksum()
       }
   }
 
   // A file is set aside only if it has just been found damaged, and the draft is fit to take its
   // place.
   claim before storage.set_aside(drive, path, damage, _) {
-    path == original.copy_path()
-      and last find(drive, original, _) returned :damaged(damage)
-      and read_checksum(:drive(drive), @path, _) returned original.checksum
+    path == subject.path()
+      and last find(drive, subject, _) returned :damaged(damage)
+      and read_checksum(:drive(drive), @path, _) returned subject.checksum()
   }
 
   // The sync comes after the rename, so it covers the new name.
@@ -140,20 +165,20 @@ pub fn Draft.finish(self, original: Original, budget: Budget) -> Backup {
   // It counts only once it has that name for good, or such a copy was found there.
   claim if succeeds {
     result.drive == @drive
-      and result.original == original
-      and storage.sync(@drive, original.copy_path(), _) returned _
-      and (storage.rename returned _ or find(@drive, original, _) returned :verified(_))
+      and result.subject == subject
+      and storage.sync(@drive, subject.path(), _) returned _
+      and (storage.rename returned _ or find(@drive, subject, _) returned :verified(_))
   }
 
-  if read_checksum(:drive(@drive), @path, budget) != original.checksum {
+  if read_checksum(:drive(@drive), @path, budget) != subject.checksum() {
     fail Problem { device: :drive(@drive), reason: :corrupt_copy }
   }
 
-  path = original.copy_path()
+  path = subject.path()
   storage.rename(@drive, @path, path, budget.patience.timeout) catch problem {
     if problem.reason is not :unwritable(:error(:exists)) { fail problem }
 
-    match find(@drive, original, budget) {
+    match find(@drive, subject, budget) {
       // Another card may have held the same picture, and finished first.
       :verified(backup) => {
         @discard()
@@ -169,7 +194,7 @@ pub fn Draft.finish(self, original: Original, budget: Budget) -> Backup {
   }
 
   storage.sync(@drive, path, budget.patience.timeout)
-  Backup { drive: @drive, original }
+  Backup { drive: @drive, subject }
 }
 
 // Frees the draft's space, even after Ctrl-C. A draft that stays does no other harm.

@@ -4,9 +4,9 @@ import ./storage { Storage }
 
 with Storage = FakeStorage {}
 
-fn original() -> Original {
+fn original() -> Subject {
   Storage.put(0, "A.JPG", "picture")
-  checksums.read_original(0, listing.list_card(0, patience).files[0], small_budget)
+  :original(checksums.read_original(0, listing.list_card(0, patience).files[0], small_budget))
 }
 
 fn draft_of(contents: [u8]) -> Draft {
@@ -19,7 +19,7 @@ fn draft_of(contents: [u8]) -> Draft {
 test "a whole draft gets its name, and is then found on that drive alone" {
   expect find(:first, original(), small_budget) is :no_file
   expect draft_of("picture").finish(original(), small_budget).drive == :first
-  expect Storage.paths(:drive(:first)) == [original().copy_path()]
+  expect Storage.paths(:drive(:first)) == [original().path()]
   expect find(:first, original(), small_budget) is :verified(_)
   expect find(:second, original(), small_budget) is :no_file
 }
@@ -31,18 +31,18 @@ test "a draft that's short, long or wrong never gets its name" {
       reason: :corrupt_copy,
     }
 
-  expect Storage.contents(:first, original().copy_path()) is none
+  expect Storage.contents(:first, original().path()) is none
 }
 
 test "a file isn't taken for a copy just because it has the name" {
-  Storage.files[(:drive(:first), original().copy_path())] = copy each("", "pict", "pictura").bytes
+  Storage.files[(:drive(:first), original().path())] = copy each("", "pict", "pictura").bytes
   expect find(:first, original(), small_budget) is :damaged(:mismatch)
 }
 
 test "of two drafts of the same picture, the later one gives way" {
   drafts = [draft_of("picture"), draft_of("picture")]
   for draft in drafts { _ = draft.finish(original(), small_budget) }
-  expect Storage.paths(:drive(:first)) == [original().copy_path()]
+  expect Storage.paths(:drive(:first)) == [original().path()]
 }
 
 test "a copy that can't be synced doesn't count, then or later" {

@@ -144,15 +144,18 @@ claim before io.Folder.remove(_, path) { naming.is_draft(path) }
 claim before io.Folder.remove_tree(_, path) { path == ".offload-drafts" }
 
 // A file is moved for just two reasons, and never over another. A draft gets the name of an
-// original whose checksum it was found to have, or a file that was found damaged is set aside.
+// original or a record whose checksum it was found to have, or a file that was found damaged is set
+// aside.
 claim before io.Folder.rename_new(_, from, to) {
   if naming.is_draft(from) {
     any checksums.read_checksum(_, path, _) returned checksum {
-      path == from and naming.is_copy(to) and naming.is_tagged(to, checksum.digest)
+      path == from
+        and (naming.is_copy(to) or naming.is_record(to))
+        and naming.is_tagged(to, checksum.digest)
     }
   } else {
     to.starts_with("set-aside/")
-      and any backups.find(_, original, _) returned :damaged(_) { from == original.copy_path() }
+      and any backups.find(_, subject, _) returned :damaged(_) { from == subject.path() }
   }
 }
 

@@ -1,14 +1,15 @@
-// Copies one file from a card to the drives.
+// Copies one file from a card to the drives, or writes a card's record to them.
 //
 // The card is read twice. The first reading gives the checksum, and so the name, which is all that
 // a rerun needs. The second feeds the drives that lack the file, and shows up a card that corrupts
 // what it returns.
 import sha256 { Sha256 }
 import tasks
-import ./backups { Backup, Draft }
+import ./backups { Backup, Draft, Subject }
 import ./budget { Budget }
 import ./checksums { Checksum, Original }
 import ./listing { File }
+import ./records { Record }
 import ./storage { Card, Drive, Patience, Problem }
 
 // `retried` has the problems of earlier attempts, which may be the first sign of a failing device.
@@ -23,9 +24,23 @@ type Stage = drafting(Draft) | verified(Backup) | failed(Problem)
 
 // Each attempt covers all of `drives`, so the outcome's backups are of one and the same checksum.
 pub fn transfer(card: Card, file: File, drives: [Drive], budget: Budget) -> Outcome {
-  var retries = budget.patience.retries(), retried = List<Problem>()
+  retrying(budget.patience, () => {
+    original = checksums.read_original(card, file, budget) catch problem {
+      return Outcome { problems: [problem] }
+    }
+
+    save(:original(original), drives, budget)
+  })
+}
+
+pub fn save_record(record: Record, budget: Budget) -> Outcome {
+  retrying(budget.patience, () => save(:record(record), Drive.all, budget))
+}
+
+fn retrying(patience: Patience, attempt: fn() -> Outcome) -> Outcome {
+  var retries = patience.retries(), retried = List<Problem>()
   loop {
-    outcome = attempt(card, file, drives, budget)
+    outcome = attempt()
     may_pass = outcome.problems.any(problem => problem.reason.may_pass())
     if not may_pass or not retries.wait() { return Outcome { ..outcome, retried } }
     for problem in outcome.problems { retried.push_unique(problem) }
@@ -50,20 +65,19 @@ pub fn Outcome.look_again(self, drives: [Drive], patience: Patience) -> Outcome 
   outcome
 }
 
-fn attempt(card: Card, file: File, drives: [Drive], budget: Budget) -> Outcome {
-  original = checksums.read_original(card, file, budget) catch problem {
-    return Outcome { problems: [problem] }
-  }
-
-  var stages = tasks.map(drives, drive => begin(drive, original, budget))
-  stream(original, edit stages, budget) catch problem {
-    stages = tasks.map(stages, stage => {
-      if stage is :drafting(draft) { abandon(draft, problem) } else { stage }
-    })
+fn save(subject: Subject, drives: [Drive], budget: Budget) -> Outcome {
+  var stages = tasks.map(drives, drive => begin(drive, subject, budget))
+  match subject {
+    :original(original) => stream(original, edit stages, budget) catch problem {
+      stages = tasks.map(stages, stage => {
+        if stage is :drafting(draft) { abandon(draft, problem) } else { stage }
+      })
+    }
+    :record(record) => write_record(record, edit stages, budget)
   }
 
   var outcome = Outcome {}
-  for stage in tasks.map(stages, stage => finish(stage, original, budget)) {
+  for stage in tasks.map(stages, stage => finish(stage, subject, budget)) {
     match stage {
       :verified(backup) => outcome.backups.push(backup)
       :failed(problem) => outcome.problems.push_unique(problem)
@@ -74,8 +88,8 @@ fn attempt(card: Card, file: File, drives: [Drive], budget: Budget) -> Outcome {
   outcome
 }
 
-fn begin(drive: Drive, original: Original, budget: Budget) -> Stage {
-  found = backups.find(drive, original, budget) catch problem { return :failed(problem) }
+fn begin(drive: Drive, subject: Subject, budget: Budget) -> Stage {
+  found = backups.find(drive, subject, budget) catch problem { return :failed(problem) }
   if found is :verified(backup) { return :verified(backup) }
 
   draft = Draft(drive)
@@ -117,6 +131,14 @@ fn stream(original: Original, edit stages: List<Stage>, budget: Budget) {
   }
 }
 
+fn write_record(record: Record, edit stages: List<Stage>, budget: Budget) {
+  text = record.text()
+  for at in 0..text.size by budget.chunk_size {
+    chunk = text[at..].first_items(budget.chunk_size)
+    stages = tasks.map(stages, stage => write(stage, at, chunk, budget))
+  }
+}
+
 fn has_draft(stages: [Stage]) -> Bool { stages.any(stage => stage is :drafting(_)) }
 
 fn read_chunk(original: Original, at: Size, budget: Budget) -> List<u8> {
@@ -129,9 +151,9 @@ fn write(stage: Stage, at: Size, chunk: [u8], budget: Budget) -> Stage {
   stage
 }
 
-fn finish(stage: Stage, original: Original, budget: Budget) -> Stage {
+fn finish(stage: Stage, subject: Subject, budget: Budget) -> Stage {
   :drafting(draft) = stage else return stage
-  :verified(draft.finish(original, budget) catch problem { return abandon(draft, problem) })
+  :verified(draft.finish(subject, budget) catch problem { return abandon(draft, problem) })
 }
 
 fn abandon(draft: Draft, problem: Problem) -> Stage {

@@ -2,6 +2,7 @@ import sim
 import system
 import ./fake_storage { Effect, FakeStorage, Operation, Trouble, patience, small_budget, stall }
 import ./naming
+import ./records { Entry }
 import ./storage { Storage }
 
 with Storage = FakeStorage {}
@@ -164,4 +165,31 @@ test "a slow drive makes reading wait" {
   _ = tasks.limit_waits(10.5s, () => copy_of(contents))
   reads = Storage.read.calls.filter(call => call.args.device == :card(0) and call.result is :ok(_))
   expect reads.size == 101 + 10 + 2
+}
+
+fn a_record() -> Record {
+  Record.of("trip", [Entry { path: "A.JPG", digest: sha256.sha256(picture) }])
+    else panic("it was refused")
+}
+
+test "a record reaches both drives, though one stalls, fails or corrupts it at any step" {
+  operation = each(Operation.look_up, :create, :write, :evict, :read, :rename, :sync)
+  effect = each(stall, Effect.error(:other), :corrupt)
+  Storage.troubles = [Trouble { device: :drive(:second), operation, effect, times: 2 }]
+  record = a_record()
+  expect save_record(record, small_budget).backups.map(backup => backup.drive) == Drive.all
+  for drive in Drive.all {
+    expect Storage.paths(:drive(drive)) == [record.path()]
+    expect Storage.contents(drive, record.path()) == record.text()
+  }
+}
+
+test "a record that's there is kept, and a damaged one is set aside" {
+  record = a_record()
+  Storage.files[(:drive(:first), record.path())] = record.text()
+  Storage.files[(:drive(:second), record.path())] = copy "torn".bytes
+  expect save_record(record, small_budget).backups.size == 2
+  expect Storage.create.calls.map(call => call.args.drive) == [:second]
+  expect Storage.contents(:second, record.path()) == record.text()
+  expect Storage.contents(:second, "set-aside/{record.path()}") == "torn".bytes
 }

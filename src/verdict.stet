@@ -25,14 +25,17 @@ pub type Verdict = safe_to_erase | files_unsaved | not_all_seen | card_changed |
 
 pub spec fn is_backed_up(outcome: Outcome, card: Card, file: File, drive: Drive) -> Bool {
   any backup in outcome.backups {
-    backup.drive == drive and backup.original.card == card and backup.original.file == file
+    backup.drive == drive
+      and backup.subject is :original(original)
+      and original.card == card
+      and original.file == file
   }
 }
 
 // Two copies that matched different readings of a file can't both be right.
 spec fn has_one_checksum(outcome: Outcome) -> Bool {
   every one in outcome.backups {
-    every other in outcome.backups { one.original.checksum == other.original.checksum }
+    every other in outcome.backups { one.subject.checksum() == other.subject.checksum() }
   }
 }
 
@@ -86,12 +89,15 @@ pub fn Report.is_saved(self, index: Size) -> Bool {
   has_backup(outcome, @card, file, :first)
     and has_backup(outcome, @card, file, :second)
     and outcome.backups.all(
-      backup => backup.original.checksum == outcome.backups[0].original.checksum
+      backup => backup.subject.checksum() == outcome.backups[0].subject.checksum()
     )
 }
 
 fn has_backup(outcome: Outcome, card: Card, file: File, drive: Drive) -> Bool {
   outcome.backups.any(backup => {
-    backup.drive == drive and backup.original.card == card and backup.original.file == file
+    backup.drive == drive
+      and backup.subject is :original(original)
+      and original.card == card
+      and original.file == file
   })
 }
