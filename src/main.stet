@@ -1,4 +1,4 @@
-// offload CARD... --to DRIVE --to DRIVE
+// offload CARD... --to DRIVE --to DRIVE [--shoot NAME]
 //
 // Verdicts go to standard output, and progress to standard error.
 import cli
@@ -13,7 +13,7 @@ import ./budget { Budget }
 import ./checksums
 import ./folders { Folders }
 import ./messages
-import ./naming
+import ./naming { Shoot }
 import ./offload
 import ./page_cache
 import ./storage { Attempts, Patience, Stalls, Storage }
@@ -22,6 +22,7 @@ import ./storage { Attempts, Patience, Stalls, Storage }
 data Options {
   cards: Cards,
   drives: Drives,          // a backup drive (give two)
+  shoot: cli.AnyText?,     // the name to record the cards under (unnamed by default)
   memory: Text = "128M",   // the memory that pictures pass through
   timeout: Timeout = 30s,  // how long one read or write may take
   attempts: Attempts = 3,  // how many times to try
@@ -31,6 +32,7 @@ data Options {
 Options is cli.Cli {
   cards as "CARD"
   drives as "--to DRIVE"
+  shoot as "--shoot NAME"
   memory as "--memory SIZE"
   timeout as "--timeout DURATION"
 }
@@ -57,7 +59,12 @@ fn Options.budget(self) -> Budget {
   Budget { patience, chunk_size }
 }
 
-fn run(options: Options, allowed: Budget) -> u8 {
+fn shoot_named(name: Str, option: LogLine) -> Shoot {
+  Shoot.of(name)
+    else fail cli.invalid("offload", "{option} must be 1 to 64 ASCII letters, digits, - or _")
+}
+
+fn run(options: Options, shoot: Shoot, allowed: Budget) -> u8 {
   // It's 0 only if each card on the command line was found safe.
   claim if result == 0 {
     every card in 0..options.cards.size {
@@ -90,6 +97,7 @@ fn run(options: Options, allowed: Budget) -> u8 {
   reports = with Storage = opened {
     offload.offload_cards(
       cards.size,
+      shoot,
       allowed,
       report => io.print_error(messages.progress(report)),
       report => Console.print(messages.conclusion(report)),
@@ -196,8 +204,12 @@ fn main() -> u8 {
 
   options = cli.read<Options>("offload") catch e { return cli.report(e) }
   allowed = options.budget() catch e { return cli.report(e) }
+  shoot = shoot_named(options.shoot?.text() else "unnamed", "--shoot") catch e {
+    return cli.report(e)
+  }
+
   (exit_code, received) =
-    sockets.until_signal([:int, :term, :hup], grace, () => run(options, allowed))
+    sockets.until_signal([:int, :term, :hup], grace, () => run(options, shoot, allowed))
   if received is some(signal) {
     io.print_error("offload: interrupted. Run the same command again to resume.")
     Signals.exit_with_signal(signal)

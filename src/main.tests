@@ -18,6 +18,12 @@ const command = "one two --to a --to b"
 const cat_copy = "originals/DCIM/IMG_1-77af778b51abd4a3c51c5ddd97204a9c.JPG"
 const dog_copy = "originals/DCIM/IMG_1-cd6357efdd966de8c0cb2f876cc89ec7.JPG"
 
+// The record of the card that has the cat.
+const cat_record = "0cdcf0aa3c5865f046cc15a9043d669c.sha256"
+
+const cat_line =
+  "77af778b51abd4a3c51c5ddd97204a9c3ae614ebccb75a606c3b6865aed6744e  DCIM/IMG_1.JPG\n"
+
 fn with_shoot(dd: exec.Script = exec.Script {}, scene: fn()) {
   files: [(Str, [u8])] = [
     ("one/DCIM/IMG_1.JPG", "cat"),
@@ -66,6 +72,8 @@ fn expect_all_safe(result: CommandResult) {
   ]
 
   expect is_on_both_drives(cat_copy, "cat") and is_on_both_drives(dog_copy, "dog")
+  expect is_on_both_drives("records/unnamed/{cat_record}", cat_line)
+  expect files_below("a/records/").size == 2 and files_below("b/records/").size == 2
   expect_mine_untouched()
 }
 
@@ -91,17 +99,24 @@ test "dd is told to drop each file that's read, on the card and on each drive, a
     expect result.exit_code == 0
     expect result.stdout == "one: SAFE TO ERASE: 1 file verified on both drives\n"
 
-    // A new copy is read back under its draft's name.
+    // A new copy or record is read back under its draft's name.
     first_run = dd_commands(0)
-    expect first_run.size == 5 and first_run[0] == trial and first_run[3..] == [on_card, on_card]
-    for (drive, told) in [("a", first_run[1]), ("b", first_run[2])] {
+    expect first_run.size == 7 and first_run[0] == trial and first_run[5..] == [on_card, on_card]
+    for index, drive in ["a", "a", "b", "b"] {
+      told = first_run[index + 1]
       name = told.strip_prefix("{trial} if=./{drive}/.offload-drafts/") else panic("{told}")
       expect name.size == 32 + ".part".size and name.ends_with(".part")
     }
 
     expect run_command("one --to a --to b").exit_code == 0
-    expect dd_commands(5)
-      == [trial, "{trial} if=./a/{cat_copy}", "{trial} if=./b/{cat_copy}", on_card]
+    expect dd_commands(7) == [
+      trial,
+      "{trial} if=./a/{cat_copy}",
+      "{trial} if=./a/records/unnamed/{cat_record}",
+      "{trial} if=./b/{cat_copy}",
+      "{trial} if=./b/records/unnamed/{cat_record}",
+      on_card,
+    ]
   })
 }
 
@@ -168,11 +183,48 @@ test "a folder that has a copy's name stays, since it may hold a safe card's cop
   })
 }
 
+test "a damaged record is set aside and replaced" {
+  with_shoot(() => {
+    write_file("a/records/Day_2-b/{cat_record}", "torn")
+    write_file("a/{cat_copy}", "cat")
+    result = run_command("one --to a --to b --shoot Day_2-b")
+    expect result.exit_code == 0 and result.stderr.contains("set-aside")
+    expect result.stdout == "one: SAFE TO ERASE: 1 file verified on both drives\n"
+    expect is_on_both_drives("records/Day_2-b/{cat_record}", cat_line)
+    expect files_below("a/set-aside/").map(path => read_file(path)) == [some("torn")]
+  })
+}
+
+test "a folder that has a record's name stays, and the card isn't safe" {
+  with_shoot(() => {
+    write_file("a/records/unnamed/{cat_record}/mine", "a")
+    result = run_command("one --to a --to b")
+    expect result.exit_code == 1
+    expect result.stdout.lines() == [
+      "one: DO NOT ERASE: its record isn't on both drives",
+      "  can't write to a: it already exists (records/unnamed/{cat_record})",
+    ]
+
+    expect read_file("a/records/unnamed/{cat_record}/mine") == "a"
+  })
+}
+
+test "a shoot's name may begin with a dash" {
+  with_shoot(() => {
+    expect run_command("one --to a --to b --shoot -x").exit_code == 0
+    expect is_on_both_drives("records/-x/{cat_record}", cat_line)
+  })
+}
+
 // Checks a run that may have been killed, or met a power cut or a failing disk at any point.
 fn expect_honest(result: CommandResult) {
   power_loss()
   expect_mine_untouched()
-  if result.stdout.contains("one: SAFE") { expect is_on_both_drives(cat_copy, "cat") }
+  if result.stdout.contains("one: SAFE") {
+    expect is_on_both_drives(cat_copy, "cat")
+    expect is_on_both_drives("records/unnamed/{cat_record}", cat_line)
+  }
+
   if result.stdout.contains("two: SAFE") { expect is_on_both_drives(dog_copy, "dog") }
   if result.exit_code == 0 { expect_all_safe(result) }
   for path in files_below("a/originals/") + files_below("b/originals/") {
@@ -600,6 +652,8 @@ test "a run that can't begin says why, and exits with 2" {
       ("{command} --memory lots", "--memory must be a size"),
       ("{command} --memory 639K", "--memory must be at least 320K for each card"),
       ("{command} --timeout 0s", "--timeout: must be more than zero"),
+      ("{command} --shoot ../wedding", "--shoot must be 1 to 64"),
+      ("{command} --shoot=", "--shoot"),
       ("{command} --attempts 0", "--attempts"),
       ("{command} --max-stalls 0", "--max-stalls"),
     ] {

@@ -1,26 +1,36 @@
 // What the user is told. Names come from cards, so their control characters are replaced.
 import printf
 import ./storage { Fault, Problem, Storage }
+import ./transfer { Outcome }
 import ./verdict { Report }
 
-// A line about the file that was done last.
+// A line about the file that was done last, or else about the card's record.
 pub fn progress(report: Report) -> Text {
+  card = Storage.name(:card(report.card))
+  if report.recording is some(recording) {
+    return line(
+      "{card}: {recording.record.path()}: {news(recording.outcome, report.is_recorded())}"
+    )
+  }
+
   done = report.outcomes.size
-  outcome = report.outcomes[done - 1]
-  news = if report.is_saved(done - 1) {
-    if outcome.retried.is_empty() {
-      "verified"
-    } else {
-      "verified, after a retry ({describe_all(outcome.retried)})"
-    }
+  path = report.listing.files[done - 1].path
+  latest = news(report.outcomes[done - 1], report.is_saved(done - 1))
+  line("{card}: {done}/{report.listing.files.size} {path}: {latest}")
+}
+
+fn news(outcome: Outcome, is_saved: Bool) -> Text {
+  if is_saved {
+    verified(outcome.retried)
   } else if outcome.problems.is_empty() {
     "verified on one drive only"
   } else {
     describe_all(outcome.problems)
   }
+}
 
-  path = report.listing.files[done - 1].path
-  line("{Storage.name(:card(report.card))}: {done}/{report.listing.files.size} {path}: {news}")
+fn verified(retried: [Problem]) -> Text {
+  if retried.is_empty() { "verified" } else { "verified, after a retry ({describe_all(retried)})" }
 }
 
 spec fn has_one_heading(text: [u8]) -> Bool {
@@ -71,6 +81,7 @@ fn headline(report: Report) -> Text {
   match report.verdict() {
     :safe_to_erase => "SAFE TO ERASE: {files} verified on both drives"
     :files_unsaved => "DO NOT ERASE: only {saved_count(report)} of {files} verified on both drives"
+    :record_unsaved => "DO NOT ERASE: its record isn't on both drives"
     :not_all_seen => "DO NOT ERASE: not everything on it could be checked"
     :card_changed => "DO NOT ERASE: it changed while it was being copied"
     :no_files => "DO NOT ERASE: no files were found, so it may not be mounted"
@@ -95,6 +106,12 @@ fn paths_by_problem(report: Report) -> Map<Problem, List<Text>> {
   for index, outcome in report.outcomes {
     for problem in outcome.problems {
       paths.get_or_insert(problem, []).push(report.listing.files[index].path)
+    }
+  }
+
+  if report.recording is some(recording) {
+    for problem in recording.outcome.problems {
+      paths.get_or_insert(problem, []).push(recording.record.path())
     }
   }
 

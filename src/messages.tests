@@ -1,19 +1,42 @@
+import system
 import ./fake_storage { FakeStorage, Trouble, small_budget, stall }
 import ./offload
 
 with Storage = FakeStorage {}
 
+// That's for a card with just A.JPG.
+const record_path = "records/trip/34f8d62754e2dac87a581a2e0dae561f.sha256"
+
 fn report_on(paths: [Str]) -> Report {
   for path in paths { Storage.put(0, path, "picture") }
-  offload.offload_cards(1, small_budget, _ => {}, _ => {})[0]
+  offload.offload_cards(1, "trip", small_budget, _ => {}, _ => {})[0]
 }
 
-test "a bad copy is mentioned even though a retry mended it" {
+test "a bad copy or record is mentioned even though a retry mended it" {
   Storage.troubles = [
     Trouble { device: :drive(:second), operation: :write, effect: :corrupt, times: 1 },
+    Trouble {
+      device: :drive(:first),
+      operation: :sync,
+      effect: :error(:busy),
+      path: "records/",
+      times: 1,
+    },
   ]
-  expect progress(report_on(["A.JPG"]))
+
+  report = report_on(["A.JPG"])
+  expect progress(Report { ..report, recording: none })
     == "card0: 1/1 A.JPG: verified, after a retry (the copy on second didn't match when it was read back)"
+  expect progress(report)
+    == "card0: {record_path}: verified, after a retry (can't write to first: {system.FsError.busy})"
+}
+
+test "a record that can't be saved is named, and isn't counted as a file" {
+  Storage.capacity[:second] = 7
+  expect conclusion(report_on(["A.JPG"])).lines() == [
+    "card0: DO NOT ERASE: its record isn't on both drives",
+    "  can't write to second: the disk is full ({record_path})",
+  ]
 }
 
 test "files with the same problem share a line" {
@@ -34,7 +57,8 @@ test "a card that's empty, or gained a file, is told apart" {
   expect conclusion(report_on([]))
     == "card0: DO NOT ERASE: no files were found, so it may not be mounted"
   Storage.put(0, "A.JPG", "picture")
-  reports = offload.offload_cards(1, small_budget, _ => Storage.put(0, "B.JPG", "late"), _ => {})
+  reports =
+    offload.offload_cards(1, "trip", small_budget, _ => Storage.put(0, "B.JPG", "late"), _ => {})
   expect conclusion(reports[0]) == "card0: DO NOT ERASE: it changed while it was being copied"
 }
 

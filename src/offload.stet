@@ -2,13 +2,17 @@
 import tasks
 import ./budget { Budget }
 import ./listing { File }
+import ./naming { Shoot }
+import ./records { Record }
 import ./storage { Card, Device, Drive, Patience, Stalls, Storage }
 import ./transfer { Outcome }
-import ./verdict { Report }
+import ./verdict { Recording, Report }
 
-// `on_file` gets a card's report so far after each file, and `on_card` gets it at the end.
+// `on_file` gets a card's report so far after each file and after its record, and `on_card` gets it
+// at the end.
 pub fn offload_cards(
   cards: Size,
+  shoot: Shoot,
   budget: Budget,
   on_file: concurrent fn(Report),
   on_card: concurrent fn(Report),
@@ -18,13 +22,13 @@ pub fn offload_cards(
   claim every card, report in result { report.card == card and offload_card returned report }
 
   tasks.map_index(cards, card => {
-    report = offload_card(card, budget, on_file)
+    report = offload_card(card, shoot, budget, on_file)
     on_card(report)
     report
   })
 }
 
-fn offload_card(card: Card, budget: Budget, on_file: fn(Report)) -> Report {
+fn offload_card(card: Card, shoot: Shoot, budget: Budget, on_file: fn(Report)) -> Report {
   claim result.card == card
 
   // However large a file is, no read asks for more than a chunk of it.
@@ -46,6 +50,15 @@ fn offload_card(card: Card, budget: Budget, on_file: fn(Report)) -> Report {
         after transfer.transfer returned _ { backup.is_seen() }
       }
     }
+  }
+
+  // So was its record, which is filed under this shoot.
+  claim if result.verdict() is :safe_to_erase {
+    result.recording is some(recording)
+      and recording.record.shoot == shoot
+      and every backup in recording.outcome.backups {
+        after transfer.save_record returned _ { backup.is_seen() }
+      }
   }
 
   // The second look is a new listing of this card, made once all the copying was over.
@@ -71,9 +84,18 @@ fn offload_card(card: Card, budget: Budget, on_file: fn(Report)) -> Report {
     if drives.is_empty() or dead.has(:card(card)) { return report }
   }
 
+  if found.gaps.is_empty()
+      and report.is_all_saved()
+      and Record.of(shoot, report.entries()) is some(record) {
+    outcome = transfer.save_record(record, budget)
+    report.recording = Recording { record, outcome }
+    on_file(report)
+  }
+
   // A card that can't be safe isn't worth more waiting on its drives.
-  if found.gaps.is_empty() and report.is_all_saved() {
-    look_for_copies(edit report, budget.patience)
+  if report.is_recorded() { look_for_copies(edit report, budget.patience) }
+  if report.is_all_saved() and report.is_recorded() and edit report.recording is some(recording) {
+    recording.outcome = recording.outcome.look_again(Drive.all, budget.patience)
   }
 
   // A file that was added or changed meanwhile would be erased with the rest.

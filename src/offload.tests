@@ -9,7 +9,7 @@ import ./verdict { GivenUp, Verdict }
 with Storage = FakeStorage {}
 
 fn verdicts(cards: Size) -> List<Verdict> {
-  offload_cards(cards, small_budget, _ => {}, _ => {}).map(report => report.verdict())
+  offload_cards(cards, "trip", small_budget, _ => {}, _ => {}).map(report => report.verdict())
 }
 
 fn fill_card(card: Card, files: Size) {
@@ -23,17 +23,30 @@ fn model_path(path: Str, contents: [u8]) -> Text {
   "originals/{path.trim_suffix(".JPG")}-{codec.hex(sha256.sha256(contents))[..32]}.JPG"
 }
 
+// What a drive has to hold for this card: its copies, and its record as the ticket describes it.
+fn model_files(card: Card) -> Map<Text, List<u8>> {
+  var files = Map<Text, List<u8>>(), record = ""
+  for path in Storage.paths(:card(card)) {
+    contents = Storage.files.get((:card(card), path)) else panic("it was just listed")
+    files[model_path(path, contents)] = contents
+    record.add("{codec.hex(sha256.sha256(contents))}  {path}\n")
+  }
+
+  files["records/trip/{codec.hex(sha256.sha256(record))[..32]}.sha256"] = copy record.bytes
+  files
+}
+
 fn is_on_both_drives(card: Card) -> Bool {
-  Storage.files.all((key, contents) => {
-    key.0 != :card(card)
-      or Drive.all.all(drive => Storage.contents(drive, model_path(key.1, contents)) == contents)
+  model_files(card).all((path, contents) => {
+    Drive.all.all(drive => Storage.contents(drive, path) == contents)
   })
 }
 
 // Every finished file has the contents that its name promises.
 fn has_only_whole_originals() -> Bool {
   Storage.files.all((key, contents) => {
-    not key.1.starts_with("originals/") or key.1.contains(codec.hex(sha256.sha256(contents))[..32])
+    not (key.1.starts_with("originals/") or key.1.starts_with("records/"))
+      or key.1.contains(codec.hex(sha256.sha256(contents))[..32])
   })
 }
 
@@ -55,8 +68,7 @@ test "whichever card is slowest, both drives hold just what a model says" (
   slowest: SomeCard,
 ) {
   shoot(shots)
-  expected =
-    Set.of(Storage.files.map((key, contents) => model_path(key.1, contents))).keys().sorted()
+  expected = Set.of([0, 1, 2].flat_map(card => model_files(card).keys())).keys().sorted()
   Storage.troubles = [Trouble { device: :card(slowest), operation: :read, effect: :lag(1s) }]
   for _ in 0..2 {
     expect simulate(only: [], () => verdicts(3)) == List.filled(3, Verdict.safe_to_erase)
@@ -154,16 +166,14 @@ Witness is Storage {
 
 fn offload_witnessed(card: Card) -> Report {
   with Storage = Witness { card } {
-    offload_card(card, small_budget, _ => {})
+    offload_card(card, "trip", small_budget, _ => {})
   }
 }
 
-// Each copy has its name, unless another card set it aside after this card's last look at it.
+// Each copy and record has its name, unless another card set it aside after this card's last look
+// at it.
 fn is_kept_on_both_drives(card: Card) -> Bool {
-  Storage.files.all((key, contents) => {
-    if key.0 != :card(card) { return true }
-
-    path = model_path(key.1, contents)
+  model_files(card).all((path, contents) => {
     Drive.all.all(drive => match Storage.contents(drive, path) {
       some(found) => found == contents
       none => {
@@ -201,7 +211,8 @@ test "the check excuses only what another card set aside after this card's last 
 test "a shared copy that's set aside before the last look isn't excused, and its card isn't safe" {
   for card in 0..2 { Storage.put(card, "A.JPG", "cat") }
   report = with Storage = Witness { card: 0 } {
-    offload_card(0, small_budget, _ => {
+    offload_card(0, "trip", small_budget, so_far => {
+      if so_far.recording is none { return }
       Trails.note_set_aside(1, :drive(:first), model_path("A.JPG", "cat"))
       _ = Storage.set_aside(:first, model_path("A.JPG", "cat"), :unreadable)
     })
@@ -228,30 +239,27 @@ test "whatever the hardware does, a safe card is on both drives, and a rerun fin
 }
 
 test "if a card fails to replace a copy that a safe card shares, it isn't safe, and nothing is lost" {
-  shoot([])
+  for card in 0..2 { Storage.put(card, "INDEX.JPG", "") }
+  on_copy = Trouble {
+    device: :drive(:first),
+    operation: :evict,
+    effect: :error(:full),
+    path: "originals/",
+  }
+
+  // The second card comes to the copy once the first is done, and its second rename fails.
   Storage.troubles = [
-    Trouble {
-      device: :drive(:first),
-      operation: :rename,
-      effect: :error(:full),
-      after: 2,
-      times: 1,
-    },
-    Trouble {
-      device: :drive(:first),
-      operation: :evict,
-      effect: :error(:full),
-      after: 2,
-      times: 2,
-    },
+    Trouble { device: :card(1), operation: :list, effect: :lag(1s) },
+    Trouble { ..on_copy, times: 2 },
+    Trouble { ..on_copy, operation: :rename, after: 2, times: 1 },
   ]
 
-  found = verdicts(3)
-  expect found.has(:safe_to_erase) and found.has(:files_unsaved)
+  expect verdicts(2) == [Verdict.safe_to_erase, :files_unsaved]
   path = model_path("INDEX.JPG", "")
-  expect Storage.paths(:drive(:first)) == ["set-aside/{path}"]
-  expect Storage.paths(:drive(:second)) == [path]
-  expect_rerun_finishes(3)
+  record = model_files(0).keys()[1]
+  expect Storage.paths(:drive(:first)) == [record, "set-aside/{path}"]
+  expect Storage.paths(:drive(:second)) == [path, record]
+  expect_rerun_finishes(2)
 }
 
 // A simulation is given only so many runs. Taken a kind at a time, all its single faults fit.
@@ -341,7 +349,8 @@ test "one bad file keeps its card from being erased, and holds up nothing else" 
   for card in 0..2 { fill_card(card, 5) }
   Storage.troubles = [Trouble { device: :card(0), operation: :read, effect: stall, path: "1.JPG" }]
   expect verdicts(2) == [Verdict.files_unsaved, :safe_to_erase]
-  expect Storage.paths(:drive(:first)).size == 9
+  expect Storage.paths(:drive(:first)).count(path => path.starts_with("originals/")) == 9
+  expect Storage.paths(:drive(:first)).size == 10 and is_on_both_drives(1)
 }
 
 test "however one file or folder fails, all that's outside it reaches both drives" {
@@ -400,7 +409,7 @@ test "a file is left untried only after enough stalls in a row, and the verdict 
     }
   }
 
-  report = offload_card(0, giving_up_after(max_stalls), _ => {})
+  report = offload_card(0, "trip", giving_up_after(max_stalls), _ => {})
   tried = model_tried(bad, max_stalls)
   for n, is_bad in bad {
     path = model_path("DCIM/{n}.JPG", "picture {n} of card 0")
@@ -429,7 +438,7 @@ test "with one more stall allowed, the pictures behind a bad patch reach both dr
     path,
   })
 
-  expect offload_card(0, giving_up_after(4), _ => {}).given_up == []
+  expect offload_card(0, "trip", giving_up_after(4), _ => {}).given_up == []
   for drive in Drive.all { expect Storage.paths(:drive(drive)).size == 17 }
 }
 
@@ -445,7 +454,7 @@ test "a card that's given up in its second listing, or in both, is named once" {
     },
   ]
 
-  expect offload_card(0, small_budget, _ => {}).given_up
+  expect offload_card(0, "trip", small_budget, _ => {}).given_up
     == [GivenUp { device: :card(0), stalls: 3 }]
 }
 
@@ -465,7 +474,7 @@ test "the last look at the copies has the usual limits on stalls" (bad: BadFiles
     })
   }
 
-  report = offload_card(0, giving_up_after(max_stalls), _ => {})
+  report = offload_card(0, "trip", giving_up_after(max_stalls), _ => {})
   tried = model_tried(bad, max_stalls)
   for n, is_bad in bad { expect report.is_saved(n) == (n < tried and not is_bad) }
   expect (report.verdict() is :safe_to_erase) == not bad.has(true)
@@ -543,6 +552,60 @@ test "a card that's empty, or can't all be seen at either look, isn't safe" {
 test "a card that gains or changes a file meanwhile isn't safe" {
   fill_card(0, 1)
   path = each("DCIM/0.JPG", "NEW.JPG")
-  reports = offload_cards(1, small_budget, _ => Storage.put(0, path, "late"), _ => {})
+  reports = offload_cards(1, "trip", small_budget, _ => Storage.put(0, path, "late"), _ => {})
   expect reports[0].verdict() == :card_changed
+}
+
+test "a card gets a record only if all its files were found and verified" {
+  fill_card(0, 2)
+  Storage.troubles = [
+    each(
+      Trouble { device: :card(0), operation: :look_up, effect: :error(:denied), path: "1.JPG" },
+      Trouble {
+        device: :drive(:second),
+        operation: :rename,
+        effect: :error(:full),
+        path: "DCIM/1",
+      },
+    ),
+  ]
+
+  expect not verdicts(2).has(:safe_to_erase)
+  expect not Storage.files.any((key, _) => key.1.starts_with("records/"))
+}
+
+test "whichever call on its record fails or hangs for good, a card isn't safe" {
+  fill_card(0, 1)
+  device = Device.drive(each(Drive.all))
+  (operation, after) = each((Operation.look_up, 0), (:rename, 0), (:sync, 0), (:look_up, 1))
+  Storage.troubles = [
+    Trouble { device, operation, effect: :error(:other), path: "records/", after },
+  ]
+  if each(true, false) {
+    Storage.troubles.insert(0, Trouble { ..Storage.troubles[0], effect: stall })
+  }
+
+  expect verdicts(1) == [Verdict.record_unsaved]
+  expect_rerun_finishes(1)
+}
+
+test "a record that's removed or cut short before the last look doesn't count" {
+  fill_card(0, 1)
+  key = (Device.drive(each(Drive.all)), model_files(0).keys()[1])
+  is_removed = each(true, false)
+  report = offload_card(0, "trip", small_budget, so_far => {
+    if so_far.recording is none { return }
+    if is_removed { _ = Storage.files.swap_remove(key) } else { Storage.files[key] = [] }
+  })
+
+  expect messages.conclusion(report).lines() == [
+    "card0: DO NOT ERASE: its record isn't on both drives",
+    "  a file on {Storage.name(key.0)} changed or went missing ({key.1})",
+  ]
+}
+
+test "a card that lists a path twice isn't safe, since it couldn't be restored" {
+  Storage.put(0, "A.JPG", "cat")
+  for _ in 0..2 { Storage.list.answer_next(:ok(["A.JPG", "A.JPG"])) }
+  expect verdicts(1) == [Verdict.record_unsaved]
 }

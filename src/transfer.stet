@@ -51,7 +51,7 @@ fn retrying(patience: Patience, attempt: fn() -> Outcome) -> Outcome {
 pub fn Outcome.look_again(self, drives: [Drive], patience: Patience) -> Outcome {
   claim every backup in result.backups { backup.is_seen() }
 
-  var outcome = Outcome { ..self, backups: [] }
+  var outcome = Outcome { ..copy self, backups: [] }
   for backup in @backups {
     if not drives.has(backup.drive) { continue }
     backup.look_again(patience) catch problem {

@@ -1,27 +1,37 @@
 // Decides whether a card may be erased. It goes by the evidence of backups, and not by the absence
 // of errors, so work that was skipped or cut short can't make a card look safe.
 import ./listing { File, Listing }
+import ./records { Entry, Record }
 import ./storage { Card, Device, Drive, Stalls }
 import ./transfer { Outcome }
 
 // - `outcomes`: one for each listed file, in order, as far as the run got.
+// - `recording`: what became of its record, if all its files were found and verified.
 // - `second_look`: the card's listing after the copying, if it got that far.
 // - `given_up`: each device that was given up with something left untried.
 pub data Report {
   card: Card,
   listing: Listing,
   outcomes: List<Outcome>,
+  recording: Recording? = none,
   second_look: Listing?,
   given_up: List<GivenUp> = [],
 }
 
+pub data Recording { record: Record, outcome: Outcome }
 pub data GivenUp { device: Device, stalls: Stalls }
 
 pub fn Report.give_up(edit self, devices: [Device], stalls: Stalls) {
   for device in devices { @given_up.push_unique(GivenUp { device, stalls }) }
 }
 
-pub type Verdict = safe_to_erase | files_unsaved | not_all_seen | card_changed | no_files
+pub type Verdict =
+  | safe_to_erase
+  | files_unsaved
+  | record_unsaved
+  | not_all_seen
+  | card_changed
+  | no_files
 
 pub spec fn is_backed_up(outcome: Outcome, card: Card, file: File, drive: Drive) -> Bool {
   any backup in outcome.backups {
@@ -39,6 +49,25 @@ spec fn has_one_checksum(outcome: Outcome) -> Bool {
   }
 }
 
+// The record lists just the card's files, each with its copies' checksum, and is on each drive.
+spec fn Report.has_true_record(self) -> Bool {
+  @recording is some(recording)
+    and recording.record.entries.size == @listing.files.size
+    and (every index, file in @listing.files {
+      @outcomes.get(index) is some(outcome)
+        and outcome.backups.first() is some(backup)
+        and recording.record.entries.has(Entry {
+          path: file.path,
+          digest: backup.subject.checksum().digest,
+        })
+    })
+    and every drive: Drive {
+      any backup in recording.outcome.backups {
+        backup.drive == drive and backup.subject is :record(saved) and saved == recording.record
+      }
+    }
+}
+
 pub fn Report.verdict(self) -> Verdict {
   // Erasing a safe card loses nothing: each file that was last seen on it is on each drive, and no
   // part of it went unseen.
@@ -50,11 +79,13 @@ pub fn Report.verdict(self) -> Verdict {
     }
   }
 
-  // A card is safe exactly when it has files, all were seen and saved, and none has changed.
+  // A card is safe exactly when it has files, all were seen, saved and recorded, and none has
+  // changed.
   claim (result is :safe_to_erase)
     == (@listing.gaps.is_empty()
       and not @listing.files.is_empty()
       and @second_look == some(@listing)
+      and @has_true_record()
       and @outcomes.size >= @listing.files.size
       and every index in 0..@listing.files.size {
         is_backed_up(@outcomes[index], @card, @listing.files[index], :first)
@@ -65,6 +96,7 @@ pub fn Report.verdict(self) -> Verdict {
   if not @listing.gaps.is_empty() { return :not_all_seen }
   if @listing.files.is_empty() { return :no_files }
   if not @is_all_saved() { return :files_unsaved }
+  if not @is_recorded() { return :record_unsaved }
 
   second_look = @second_look else return :not_all_seen
   if not second_look.gaps.is_empty() { return :not_all_seen }
@@ -91,6 +123,38 @@ pub fn Report.is_saved(self, index: Size) -> Bool {
     and outcome.backups.all(
       backup => backup.subject.checksum() == outcome.backups[0].subject.checksum()
     )
+}
+
+// The path and checksum of each file that has a copy.
+pub fn Report.entries(self) -> List<Entry> {
+  var entries = List<Entry>()
+  for index, file in @listing.files {
+    if @outcomes.get(index) is some(outcome) and outcome.backups.first() is some(backup) {
+      entries.push(Entry { path: file.path, digest: backup.subject.checksum().digest })
+    }
+  }
+
+  entries
+}
+
+// Whether a record of just these files is on both drives.
+pub fn Report.is_recorded(self) -> Bool {
+  claim result == @has_true_record()
+
+  recording = @recording else return false
+  entries = @entries()
+  recorded = Set.of(recording.record.entries)
+  entries.size == @listing.files.size
+    and recording.record.entries.size == entries.size
+    and entries.all(entry => recorded.has(entry))
+    and recording.is_on(:first)
+    and recording.is_on(:second)
+}
+
+fn Recording.is_on(self, drive: Drive) -> Bool {
+  @outcome.backups.any(backup => {
+    backup.drive == drive and backup.subject is :record(saved) and saved == @record
+  })
 }
 
 fn has_backup(outcome: Outcome, card: Card, file: File, drive: Drive) -> Bool {

@@ -1,3 +1,4 @@
+import sha256
 import ./fake_storage { FakeStorage, patience, small_budget }
 import ./storage { Storage }
 
@@ -12,7 +13,13 @@ fn copy_to(drive: Drive, card: Card, contents: Str) -> Outcome {
 fn verdict_on(one: Outcome, other: Outcome) -> Verdict {
   seen = listing.list_card(0, patience)
   outcome = Outcome { backups: one.backups + other.backups }
-  Report { card: 0, listing: seen, outcomes: [outcome], second_look: seen }.verdict()
+  report = Report { card: 0, listing: seen, outcomes: [outcome], second_look: seen }
+  Report { ..report, recording: recording_of(report.entries()) }.verdict()
+}
+
+fn recording_of(entries: List<Entry>) -> Recording {
+  record = Record.of("trip", entries) else panic("it was refused")
+  Recording { record, outcome: transfer.save_record(record, small_budget) }
 }
 
 test "two copies count only if they're on different drives, of one reading of this card" {
@@ -21,4 +28,27 @@ test "two copies count only if they're on different drives, of one reading of th
   expect verdict_on(first, copy_to(:first, 0, "cat")) == :files_unsaved
   expect verdict_on(first, copy_to(:second, 1, "cat")) == :files_unsaved
   expect verdict_on(first, copy_to(:second, 0, "cot")) == :files_unsaved
+}
+
+test "a record counts only if it's of just this card's files, and is itself on both drives" {
+  outcome = Outcome { backups: Drive.all.flat_map(drive => copy_to(drive, 0, "cat").backups) }
+  seen = listing.list_card(0, patience)
+  report = Report { card: 0, listing: seen, outcomes: [outcome], second_look: seen }
+  cat = Entry { path: "A.JPG", digest: sha256.sha256("cat") }
+  right = recording_of([cat])
+  expect Report { ..report, recording: right }.verdict() == :safe_to_erase
+
+  other = recording_of([Entry { ..cat, path: "B.JPG" }])
+  wrong: List<Recording?> = [
+    none,
+    other,
+    recording_of([Entry { ..cat, digest: sha256.sha256("cot") }]),
+    recording_of(right.record.entries + other.record.entries),
+    Recording { ..right, outcome: other.outcome },
+    Recording { ..right, outcome: Outcome { backups: [right.outcome.backups[each(0, 1)]] } },
+  ]
+
+  for recording in wrong {
+    expect Report { ..report, recording }.verdict() == :record_unsaved
+  }
 }

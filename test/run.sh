@@ -21,9 +21,9 @@ for file in one/DCIM/* two/DCIM/*; do
 done
 
 # A rerun writes nothing.
-ls -ilR --full-time a/originals b/originals > before
+ls -ilR --full-time ?/originals ?/records > before
 "$PROGRAM" two one --to b --to a > out 2> err
-ls -ilR --full-time a/originals b/originals | cmp - before
+ls -ilR --full-time ?/originals ?/records | cmp - before
 
 # Names that differ only in the part that's cut off still get a copy each.
 mkdir long
@@ -31,6 +31,17 @@ stem=$(printf '%0250d' 0)
 for n in 1 2; do echo "$n" > "long/$stem$n.JPG"; done
 "$PROGRAM" long --to a --to b > out 2> err
 for drive in a b; do [ "$(cat "$drive"/originals/0*.JPG | sort | tr -d '\n')" = 12 ]; done
+
+# A record is what sha256sum prints, however odd the names are.
+mkdir -p odd/A odd/.offload-drafts
+for name in 'A\n' A.JPG A/B 'back\\slash' 'return\r' ' *' '\200' 'é' '\377' .offload-drafts/x; do
+  path=$(printf "odd/$name.")
+  echo "$name" > "${path%.}"
+done
+"$PROGRAM" odd --to a --to b --shoot odd > out 2> err
+(cd odd && find . -type f -printf '%P\0' | LC_ALL=C sort -z | xargs -0 sha256sum --) > sums
+odd_tag=$(sha256sum < sums | cut -c 1-32)
+for drive in a b; do cmp sums "$drive/records/odd/$odd_tag.sha256"; done
 
 # A pipe is neither waited for nor passed over.
 mkfifo one/DCIM/pipe
