@@ -1,4 +1,5 @@
 // A card's record: the path and checksum of each of its files, as `sha256sum` prints them.
+import arrays
 import codec
 import sha256
 import system
@@ -65,4 +66,60 @@ fn text_of(entries: [Entry]) -> List<u8> {
   }
 
   text
+}
+
+// Takes a record's text a chunk at a time, so that a large file that's no record isn't kept.
+pub type Reader { entries: List<Entry>, line: List<u8> }
+
+pub fn Reader.new() -> Reader { Reader { entries: [], line: [] } }
+
+// Returns false once the text can't be a record's.
+pub fn Reader.add(edit self, chunk: [u8]) -> Bool {
+  var rest = chunk
+  while rest.find('\n') is some(end) {
+    @line.extend(rest[..end])
+    @entries.push(entry_of(@line) else return false)
+    @line.clear()
+    rest = rest[end + 1..]
+  }
+
+  @line.extend(rest)
+  not rest.has(0) and (@line.size <= path_start or digest_of(@line) is not none)
+}
+
+// The lines were read loosely. What makes this strict is that offloading, given these entries,
+// would have written a text with this very checksum.
+pub fn Reader.finish(take self, shoot: Shoot, checksum: Checksum) -> Record? {
+  claim if result is some(record) { record.shoot == shoot and record.checksum == checksum }
+
+  record = try Record.of(shoot, take @entries)
+  if record.checksum == checksum { record } else { none }
+}
+
+// A line has the digest in hex and two spaces before its path, after any backslash.
+const digest_digits = 64
+const path_start = digest_digits + 2
+
+fn without_mark(line: [u8]) -> [u8] { line.strip_prefix("\\") else line }
+
+fn digest_of(line: [u8]) -> Digest? {
+  bytes = try codec.from_hex(try without_mark(line).slice(0, digest_digits))
+  arrays.filled_by<32, u8>(index => bytes[index])
+}
+
+fn entry_of(line: [u8]) -> Entry? {
+  rest = without_mark(line)
+  var path = List<u8>(), is_escaped = false
+  for byte in try rest.slice(path_start, rest.size) {
+    match (is_escaped, byte) {
+      (false, '\\') => {}
+      (true, 'n') => path.push('\n')
+      (true, 'r') => path.push('\r')
+      else => path.push(byte)
+    }
+
+    is_escaped = not is_escaped and byte == '\\'
+  }
+
+  Entry { path: system.decode_file_name(path), digest: try digest_of(line) }
 }

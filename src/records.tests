@@ -46,3 +46,76 @@ test "there's no record of files that no card could have" {
   expect record_of(["A", "A.JPG", "A/B/C"]) is none
   expect record_of(["...", "..A", "A", "A.JPG", "AB/C", "B/A"]) is not none
 }
+
+fn read(text: [u8], chunk_size: Size = 5) -> Record? {
+  var reader = Reader.new()
+  for chunk in text.chunks(chunk_size) {
+    if not reader.add(chunk) { return none }
+  }
+
+  reader.finish("trip", Checksum { size: text.size, digest: sha256.sha256(text) })
+}
+
+// The bytes that mean something in a record, and some that aren't UTF-8 or spell an escaped name.
+const odd_bytes: List<u8> = [
+  '\\', '\n', '\r', 'n', 'r', ' ', '*', '.', 0xf4, 0x8f, 0xba, 0x80, 0xff,
+]
+
+type OddByte = Int where 0 <= it <= 12
+type OddName = List<OddByte> where it.size <= 6
+type OddNames = List<OddName> where 1 <= it.size <= 5
+type SomeChunk = Int where 1 <= it <= 200
+
+test "any card's record reads back as it was, in chunks of any size" (
+  names: OddNames,
+  size: SomeChunk,
+) {
+  paths = Set.of(names.map(name => concat(["DCIM/", name.map(n => odd_bytes[n]), "A"]))).keys()
+  record = record_of(paths.map(path => path[..])) else panic("it was refused")
+  expect record.entries.map(entry => system.raw_name_bytes(entry.path)) == paths.sorted()
+  expect read(record.text(), size) == record
+}
+
+test "a text that offloading couldn't have written is no record" {
+  expect read("{cat}  A\n{cat}  B\n") is not none
+  for text in [
+    "",
+    "\n",
+    "{cat}  A",
+    "{cat}  A\n{cat}  B",
+    "{cat}  A\n\n",
+    "{cat}  A\r\n",
+    "{cat}  \n",
+    "{cat} A\n",
+    "{cat} *A\n",
+    "{cat.upper_ascii()}  A\n",
+    "{cat[1..]}  A\n",
+    "\\{cat}  A\n",
+    "\\{cat}  A\\t\n",
+    "\\{cat}  A\\\n",
+    "{cat}  A\\\\B\n",
+    "{cat}  B\n{cat}  A\n",
+    "{cat}  A\n{cat}  A\n",
+    "{cat}  A\n{cat}  A/B\n",
+    "{cat}  /A\n",
+    "{cat}  A/../../B\n",
+    "{cat}  A\0\n",
+  ] {
+    expect read(text) is none
+  }
+}
+
+test "whatever is spliced into a record, it's refused or is read as just what it says" (
+  at: SomeChunk,
+  splice: OddName,
+) {
+  good = "{cat}  A/B\n\\{cat}  C\\n\n".bytes
+  cut = at % good.size
+  text = concat([good[..cut], splice.map(n => odd_bytes[n]), good[cut + each(0, 1)..]])
+  if read(text) is some(record) { expect record.text() == text }
+}
+
+test "a long line that's no entry is refused before it ends" {
+  var reader = Reader.new()
+  expect not reader.add(each("x".repeat(100), "{cat}  A\0"))
+}
