@@ -1,10 +1,10 @@
-// One file's copy on one drive. It's written as a draft, and gets its real name only once it has
-// been read back and matched.
+// One file's copy on one drive, or in the folder that it's restored into. It's written as a draft,
+// and gets its real name only once it has been read back and matched.
 import ./budget { Budget }
 import ./checksums { Checksum, Original, read_checksum }
 import ./naming
-import ./records { Record }
-import ./storage { Damage, Drive, Patience, Problem }
+import ./records { Entry, Record }
+import ./storage { Damage, Drive, Patience, Problem, into }
 
 // What a copy is of. A card's record is kept in just the way that its files are.
 pub type Subject = original(Original) | record(Record)
@@ -85,25 +85,27 @@ pub fn find(drive: Drive, subject: Subject, budget: Budget) -> Found {
     some(:file(_, _)) => {}
   }
 
-  checksum = {
-    // Whoever named it may have been killed before the name was synced.
-    storage.sync(drive, path, budget.patience.timeout) catch problem {
-      // A file that won't open can't be synced either, and a read tells whether that's why.
-      if problem.reason is :unwritable(:error(_)) {
-        _ = storage.read(:drive(drive), path, 0, 1, budget.patience)
-      }
-
-      fail problem
-    }
-
-    read_checksum(:drive(drive), path, budget)
-  } catch problem {
+  checksum = sync_and_read(drive, path, budget) catch problem {
     if problem.is_read_error() { return :damaged(:unreadable) }
     fail problem
   }
 
   if checksum != subject.checksum() { return :damaged(:mismatch) }
   :verified(Backup { drive, subject })
+}
+
+// Whoever named the file may have been killed before the name was synced.
+fn sync_and_read(drive: Drive, path: Str, budget: Budget) -> Checksum {
+  storage.sync(drive, path, budget.patience.timeout) catch problem {
+    // A file that won't open can't be synced either, and a read tells whether that's why.
+    if problem.reason is :unwritable(:error(_)) {
+      _ = storage.read(:drive(drive), path, 0, 1, budget.patience)
+    }
+
+    fail problem
+  }
+
+  read_checksum(:drive(drive), path, budget)
 }
 
 pub spec fn Backup.is_seen(self) -> Bool {
@@ -195,6 +197,78 @@ pub fn Draft.finish(self, subject: Subject, budget: Budget) -> Backup {
 
   storage.sync(@drive, path, budget.patience.timeout)
   Backup { drive: @drive, subject }
+}
+
+// Evidence that a recorded file is durably in the folder, and was read back from there in this run.
+// Only this module can make one.
+pub type Restored { pub readonly tag: Text, pub readonly entry: Entry }
+
+const in_the_way = Problem { device: :drive(into), reason: :in_the_way }
+
+spec fn was_matched(path: Str, entry: Entry) -> Bool {
+  any read_checksum(device, read_path, _) returned checksum {
+    device == :drive(into) and read_path == path and checksum.digest == entry.digest
+  }
+}
+
+// Checks what the folder already has under this file's name. Returns none if that's nothing.
+pub fn find_restored(tag: Str, entry: Entry, budget: Budget) -> Restored? {
+  // It counts only if it was synced, read back from the folder and matched.
+  claim if succeeds and result is some(restored) {
+    restored.tag == tag
+      and restored.entry == entry
+      and storage.sync(into, naming.restored_path(tag, entry.path), _) returned _
+      and was_matched(naming.restored_path(tag, entry.path), entry)
+  }
+
+  claim before read_checksum(_, path, _) { storage.sync(into, path, _) returned _ }
+
+  path = naming.restored_path(tag, entry.path)
+  found = storage.look_up(:drive(into), path, budget.patience) catch problem {
+    fail if problem.is_blocked() { in_the_way } else { problem }
+  }
+
+  if found is none { return none }
+  if found is not some(:file(_, _)) { fail in_the_way }
+  if sync_and_read(into, path, budget).digest != entry.digest { fail in_the_way }
+  Restored { tag, entry }
+}
+
+// Unlike `finish`, this makes way for nothing, since whatever has the name is the user's.
+pub fn Draft.restore(self, tag: Str, entry: Entry, budget: Budget) -> Restored {
+  // No file gets its name until it has been read back from the folder and matched.
+  claim before storage.rename(drive, from, to, _) {
+    drive == into and to == naming.restored_path(tag, entry.path) and was_matched(from, entry)
+  }
+
+  claim if succeeds {
+    after storage.rename(drive, _, to, _) returned _ { storage.sync(drive, to, _) returned _ }
+  }
+
+  // It counts only once it has that name for good, or such a file was found there.
+  claim if succeeds {
+    result.tag == tag
+      and result.entry == entry
+      and (storage.rename returned _ or find_restored(tag, entry, _) returned some(_))
+  }
+
+  if read_checksum(:drive(into), @path, budget).digest != entry.digest {
+    fail Problem { device: :drive(into), reason: :corrupt_copy }
+  }
+
+  path = naming.restored_path(tag, entry.path)
+  storage.rename(into, @path, path, budget.patience.timeout) catch problem {
+    if problem.is_blocked() { fail in_the_way }
+    if problem.reason is not :unwritable(:error(:exists)) { fail problem }
+
+    // An earlier attempt may have named it after all.
+    restored = find_restored(tag, entry, budget) else fail problem
+    @discard()
+    return restored
+  }
+
+  storage.sync(into, path, budget.patience.timeout)
+  Restored { tag, entry }
 }
 
 // Frees the draft's space, even after Ctrl-C. A draft that stays does no other harm.

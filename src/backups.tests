@@ -1,3 +1,4 @@
+import sha256
 import ./fake_storage { FakeStorage, Trouble, patience, small_budget }
 import ./listing
 import ./storage { Storage }
@@ -49,4 +50,24 @@ test "a copy that can't be synced doesn't count, then or later" {
   Storage.troubles = [Trouble { device: :drive(:first), operation: :sync, effect: :error(:other) }]
   expect draft_of("picture").finish(original(), small_budget) fails Problem { .. }
   expect find(:first, original(), small_budget) fails Problem { .. }
+}
+
+fn entry() -> Entry { Entry { path: "A.JPG", digest: sha256.sha256("picture") } }
+
+test "a file that's already in the folder counts if it matches, and is otherwise in the way" {
+  expect find_restored("tag", entry(), small_budget) is none
+  Storage.files[(:drive(into), "tag/A.JPG")] = copy "picture".bytes
+  expect find_restored("tag", entry(), small_budget)?.entry == entry()
+
+  Storage.files.clear()
+  (path, contents) =
+    each(("tag/A.JPG", each("", "pict", "pictura", "picture!")), ("tag/A.JPG/mine", "picture"))
+  Storage.files[(:drive(into), path)] = copy contents.bytes
+  expect find_restored("tag", entry(), small_budget) fails Problem { reason: :in_the_way, .. }
+}
+
+test "a restored file that can't be synced doesn't count, then or later" {
+  Storage.troubles = [Trouble { device: :drive(into), operation: :sync, effect: :error(:other) }]
+  expect draft_of("picture").restore("tag", entry(), small_budget) fails Problem { .. }
+  expect find_restored("tag", entry(), small_budget) fails Problem { .. }
 }

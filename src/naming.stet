@@ -50,6 +50,9 @@ pub fn record_path(shoot: Shoot, tag: Str) -> Text {
   "{records_folder(shoot)}/{tag}{record_extension}"
 }
 
+// Where a card's file belongs in the folder that it's restored into.
+pub fn restored_path(tag: Str, path: Str) -> Text { "{tag}/{path}" }
+
 // Whether the path ends with the first 128 bits of this digest, and perhaps an extension.
 pub spec fn is_tagged(path: Str, digest: Digest) -> Bool {
   any extension_size in 0..=16 { has_tag(path, digest, extension_size) }

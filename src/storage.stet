@@ -10,6 +10,11 @@ pub type Drive = first | second
 pub type Card = Size
 pub type Device = card(Card) | drive(Drive)
 
+// Restoring runs the other way. Its drives are only read, so they take the cards' places, and the
+// folder that it fills takes a drive's.
+pub type Source = Card
+pub const into = Drive.first
+
 pub type Entry = folder | file(size: Size, times: Times) | special
 
 // A program can put `modified` back after an edit, as `cp -p` does, but not `changed`.
@@ -71,6 +76,7 @@ pub type Reason =
   | reads_differ  // A card gave different bytes the second time.
   | changed       // A card's file isn't as it was listed.
   | not_a_file
+  | in_the_way  // Something else has the name that a file is to be restored under.
   | interrupted
 
 pub data Problem { device: Device, reason: Reason }
@@ -198,6 +204,11 @@ pub fn Problem.is_read_error(self) -> Bool {
   @reason is :unreadable(:error(e)) and e is not :missing | :busy
 }
 
+// Whether a link or a file has the name of a folder on the way.
+pub fn Problem.is_blocked(self) -> Bool {
+  @reason is :unreadable(:error(e)) | :unwritable(:error(e)) and e is :link | :not_folder
+}
+
 // Whether copying the file again from its start could help.
 pub fn Reason.may_pass(self) -> Bool {
   match self {
@@ -206,7 +217,7 @@ pub fn Reason.may_pass(self) -> Bool {
     :unwritable(fault) => fault.may_pass()
     :corrupt_copy | :reads_differ | :changed => true
     :unreadable(_) => false  // The read has had its attempts already.
-    :not_a_file | :interrupted => false
+    :not_a_file | :in_the_way | :interrupted => false
   }
 }
 

@@ -1,16 +1,17 @@
-// Copies one file from a card to the drives, or writes a card's record to them.
+// Copies one file from a card to the drives, or writes a card's record to them. Restoring copies a
+// file from a drive in the same way.
 //
 // The card is read twice. The first reading gives the checksum, and so the name, which is all that
 // a rerun needs. The second feeds the drives that lack the file, and shows up a card that corrupts
 // what it returns.
 import sha256 { Sha256 }
 import tasks
-import ./backups { Backup, Draft, Subject }
+import ./backups { Backup, Draft, Restored, Subject }
 import ./budget { Budget }
 import ./checksums { Checksum, Original }
 import ./listing { File }
-import ./records { Record }
-import ./storage { Card, Drive, Patience, Problem }
+import ./records { Entry, Record }
+import ./storage { Card, Drive, Patience, Problem, into }
 
 // `retried` has the problems of earlier attempts, which may be the first sign of a failing device.
 pub data Outcome {
@@ -44,6 +45,21 @@ fn retrying(patience: Patience, attempt: fn() -> Outcome) -> Outcome {
     may_pass = outcome.problems.any(problem => problem.reason.may_pass())
     if not may_pass or not retries.wait() { return Outcome { ..outcome, retried } }
     for problem in outcome.problems { retried.push_unique(problem) }
+  }
+}
+
+// Makes one attempt to restore a file from `stored`, which is its copy on a drive.
+pub fn restore(stored: Original, tag: Str, entry: Entry, budget: Budget) -> Restored {
+  draft = Draft(into)
+  {
+    draft.create(budget)
+    var stages: List<Stage> = [:drafting(draft)]
+    stream(stored, edit stages, budget)
+    if stages[0] is :failed(problem) { fail problem }
+    draft.restore(tag, entry, budget)
+  } catch problem {
+    draft.discard()
+    fail problem
   }
 }
 

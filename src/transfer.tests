@@ -2,7 +2,6 @@ import sim
 import system
 import ./fake_storage { Effect, FakeStorage, Operation, Trouble, patience, small_budget, stall }
 import ./naming
-import ./records { Entry }
 import ./storage { Storage }
 
 with Storage = FakeStorage {}
@@ -192,4 +191,51 @@ test "a record that's there is kept, and a damaged one is set aside" {
   expect Storage.create.calls.map(call => call.args.drive) == [:second]
   expect Storage.contents(:second, record.path()) == record.text()
   expect Storage.contents(:second, "set-aside/{record.path()}") == "torn".bytes
+}
+
+fn restore_of(contents: [u8]) -> Restored {
+  Storage.put(0, "copy", contents)
+  stored = checksums.read_original(0, listing.list_card(0, patience).files[0], small_budget)
+  restore(stored, "tag", Entry { path: "A.JPG", digest: sha256.sha256(contents) }, small_budget)
+}
+
+test "a file of any size is restored under its card's tag" (contents: List<u8>) {
+  expect restore_of(contents).entry.path == "A.JPG"
+  expect Storage.paths(:drive(into)) == ["tag/A.JPG"]
+  expect Storage.contents(into, "tag/A.JPG") == contents
+}
+
+test "a restore that fails at any step blames the right device, and leaves nothing" {
+  folder = storage.Device.drive(into)
+  error = Effect.error(:other)
+  trouble = each(
+    Trouble { device: :card(0), operation: :read, effect: each(error, :corrupt), after: 8 },
+    Trouble { device: folder, operation: each(Operation.write, :read), effect: :corrupt },
+    Trouble {
+      device: folder,
+      operation: each(Operation.create, :write, :evict, :rename),
+      effect: error,
+    },
+  )
+
+  Storage.troubles = [trouble]
+  _ = restore_of(picture) catch problem {
+    expect problem.device == trouble.device and Storage.paths(folder) == []
+    return
+  }
+
+  panic("it was restored")
+}
+
+test "a file that has taken the name meanwhile stays, and counts only if it matches" {
+  there = each(picture, "edited")
+  Storage.files[(:drive(into), "tag/A.JPG")] = copy there.bytes
+  if there == picture {
+    _ = restore_of(picture)
+  } else {
+    expect restore_of(picture) fails Problem { reason: :in_the_way, .. }
+  }
+
+  expect Storage.paths(:drive(into)) == ["tag/A.JPG"]
+  expect Storage.contents(into, "tag/A.JPG") == there.bytes
 }
