@@ -131,6 +131,8 @@ fn describe(problem: Problem) -> Text {
     :reads_differ => "{device} gave different data each time it was read"
     :changed => "a file on {device} changed or went missing"
     :not_a_file => "a link or a special file can't be copied"
+    :no_copy => "there's no such file"
+    :bad_copy => "it's damaged"
     :in_the_way => "something else is in the way"
     :interrupted => "interrupted"
   }

@@ -50,6 +50,13 @@ pub fn record_path(shoot: Shoot, tag: Str) -> Text {
   "{records_folder(shoot)}/{tag}{record_extension}"
 }
 
+// Returns none unless a record could have this name.
+pub fn tag_of_record(name: Str) -> Str? {
+  tag = try name.strip_suffix(record_extension)
+  is_tag = tag.size == 2 * tag_bytes and tag.bytes.all(c => c is '0'..='9' | 'a'..='f')
+  if is_tag { tag } else { none }
+}
+
 // Where a card's file belongs in the folder that it's restored into.
 pub fn restored_path(tag: Str, path: Str) -> Text { "{tag}/{path}" }
 

@@ -8,6 +8,8 @@ import ./naming { Digest, Shoot }
 
 pub data Entry { path: Text, digest: Digest }
 
+pub fn Entry.copy_path(self) -> Text { naming.copy_path(@path, @digest) }
+
 // `checksum` is that of the record's own text. Only `Record.of` makes one, for offloading and for
 // restoring alike, so a record that can be written can also be restored from.
 pub type Record {

@@ -76,6 +76,8 @@ pub type Reason =
   | reads_differ  // A card gave different bytes the second time.
   | changed       // A card's file isn't as it was listed.
   | not_a_file
+  | no_copy     // A drive has no file under a copy's or a record's name.
+  | bad_copy    // It has one that can't be restored from.
   | in_the_way  // Something else has the name that a file is to be restored under.
   | interrupted
 
@@ -215,9 +217,9 @@ pub fn Reason.may_pass(self) -> Bool {
     // Another card with the same picture may have moved a file from under this one.
     :unwritable(:error(:exists | :missing)) | :unreadable(:error(:missing)) => true
     :unwritable(fault) => fault.may_pass()
-    :corrupt_copy | :reads_differ | :changed => true
+    :corrupt_copy | :reads_differ | :changed | :bad_copy => true
     :unreadable(_) => false  // The read has had its attempts already.
-    :not_a_file | :in_the_way | :interrupted => false
+    :not_a_file | :no_copy | :in_the_way | :interrupted => false
   }
 }
 
