@@ -133,6 +133,7 @@ fn describe(problem: Problem) -> Text {
     :not_a_file => "a link or a special file can't be copied"
     :no_copy => "there's no such file"
     :bad_copy => "it's damaged"
+    :given_up => "{device} was given up"
     :in_the_way => "something else is in the way"
     :interrupted => "interrupted"
   }

@@ -78,6 +78,7 @@ pub type Reason =
   | not_a_file
   | no_copy     // A drive has no file under a copy's or a record's name.
   | bad_copy    // It has one that can't be restored from.
+  | given_up    // It wasn't asked, after too many stalls.
   | in_the_way  // Something else has the name that a file is to be restored under.
   | interrupted
 
@@ -219,7 +220,7 @@ pub fn Reason.may_pass(self) -> Bool {
     :unwritable(fault) => fault.may_pass()
     :corrupt_copy | :reads_differ | :changed | :bad_copy => true
     :unreadable(_) => false  // The read has had its attempts already.
-    :not_a_file | :no_copy | :in_the_way | :interrupted => false
+    :not_a_file | :no_copy | :given_up | :in_the_way | :interrupted => false
   }
 }
 

@@ -1,0 +1,188 @@
+// Restores a shoot's cards one after another, since they all come from the same drives.
+import tasks
+import ./backups { Restored }
+import ./budget { Budget }
+import ./naming { Shoot }
+import ./records { Entry, Record }
+import ./sources
+import ./storage { Device, Patience, Problem, Source, into }
+import ./transfer
+import ./verdict { GivenUp }
+
+// What came of a record or a file. `problems` has one for each drive that was passed over, and then
+// any that ended the search. `retried` has those of earlier attempts.
+pub data Search<T> { found: T? = none, problems: List<Problem> = [], retried: List<Problem> = [] }
+
+// `files` has one search for each of the record's entries, in order, as far as the run got.
+pub data Rebuild {
+  tag: Text,
+  record: Search<Record>,
+  files: List<Search<Restored>> = [],
+  tally: Tally,
+}
+
+// How many files in a row have stalled on each device, of those that one card has asked of it.
+pub data Tally { stalls: Map<Device, Size> = Map(), given_up: List<GivenUp> = [] }
+
+// It goes by the evidence of each file, so work that was skipped can't make a card look restored.
+pub fn Rebuild.is_restored(self) -> Bool {
+  claim result
+    == (@record.found is some(record) and every index, entry in record.entries {
+      @files.get(index) is some(file)
+        and file.found is some(restored)
+        and restored.tag == @tag
+        and restored.entry == entry
+    })
+
+  record = @record.found else return false
+  for index, entry in record.entries {
+    file = @files.get(index) else return false
+    restored = file.found else return false
+    if restored.tag != @tag or restored.entry != entry { return false }
+  }
+
+  true
+}
+
+// `on_file` gets a card's state after its record and each file, and `on_card` gets it at the end.
+pub fn restore_cards(
+  drives: Size,
+  shoot: Shoot,
+  tags: [Text],
+  budget: Budget,
+  on_file: fn(Rebuild),
+  on_card: fn(Rebuild),
+) -> List<Rebuild> {
+  // Each card has a result, in its own place.
+  claim result.size == tags.size
+  claim every index, rebuild in result {
+    rebuild.tag == tags[index] and restore_card returned rebuild
+  }
+
+  // The records come first. After Ctrl-C, a card that wasn't reached would seem to have lost its.
+  var begun = List<Rebuild>()
+  for tag in tags {
+    rebuild = begin(drives, shoot, tag, budget)
+    on_file(rebuild)
+    begun.push(rebuild)
+  }
+
+  var done = List<Rebuild>()
+  for rebuild in take begun {
+    restored = restore_card(rebuild, drives, budget, on_file)
+    on_card(restored)
+    done.push(restored)
+  }
+
+  done
+}
+
+fn begin(drives: Size, shoot: Shoot, tag: Str, budget: Budget) -> Rebuild {
+  claim result.tag == tag
+  claim if result.record.found is some(record) { record.shoot == shoot and record.tag() == tag }
+
+  var record = Search<Record> {}, tally = Tally {}
+  record.try_drives(drives, edit tally, budget.patience, source => {
+    sources.read_record(source, shoot, tag, budget)
+  })
+
+  Rebuild { tag, record, tally }
+}
+
+fn restore_card(
+  take rebuild: Rebuild,
+  drives: Size,
+  budget: Budget,
+  on_file: fn(Rebuild),
+) -> Rebuild {
+  claim result.tag == old rebuild.tag and result.record == old rebuild.record
+
+  // However large a file is, no read asks for more than a chunk of it.
+  claim before storage.Storage.read(_, _, _, size) { size <= budget.chunk_size }
+
+  record = rebuild.record.found else return rebuild
+  for entry in copy record.entries {
+    if tasks.is_canceled() or not rebuild.tally.may_ask(:drive(into), budget.patience) { break }
+    file = restore_file(rebuild.tag, entry, drives, edit rebuild.tally, budget)
+    rebuild.tally.count(:drive(into), file.problems)
+    rebuild.files.push(file)
+    on_file(rebuild)
+  }
+
+  rebuild
+}
+
+fn restore_file(
+  tag: Str,
+  entry: Entry,
+  drives: Size,
+  edit tally: Tally,
+  budget: Budget,
+) -> Search<Restored> {
+  var file = Search<Restored> {}
+  file.attempt(budget.patience, () => backups.find_restored(tag, entry, budget))
+  if file.found is none and file.problems.is_empty() {
+    file.try_drives(drives, edit tally, budget.patience, source => {
+      transfer.restore(sources.read_copy(source, entry, budget), tag, entry, budget)
+    })
+  }
+
+  file
+}
+
+// Tries each drive in turn, until one has what's wanted or the fault isn't a drive's.
+fn Search.try_drives(
+  edit self,
+  drives: Size,
+  edit tally: Tally,
+  patience: Patience,
+  fetch: fn(Source) -> T fails Problem,
+) {
+  for source in 0..drives {
+    device = Device.card(source)
+    if not tally.may_ask(device, patience) {
+      @problems.push(Problem { device, reason: :given_up })
+      continue
+    }
+
+    @attempt(patience, () => fetch(source))
+    tally.count(device, @problems)
+    if @found is not none or not @problems.all(problem => passes_over(problem)) { return }
+  }
+}
+
+// Whether the problem tells against one drive, so that the next may do better.
+pub fn passes_over(problem: Problem) -> Bool {
+  problem.device is :card(_) and problem.reason is not :interrupted
+}
+
+fn Search.attempt(edit self, patience: Patience, fetch: fn() -> T? fails Problem) {
+  var retries = patience.retries()
+  loop {
+    @found = fetch() catch problem {
+      if not (problem.reason.may_pass() and retries.wait()) {
+        @problems.push(problem)
+        return
+      }
+
+      @retried.push_unique(problem)
+      continue
+    }
+
+    return
+  }
+}
+
+// A device counts as given up only once something is left untried on it.
+fn Tally.may_ask(edit self, device: Device, patience: Patience) -> Bool {
+  if (@stalls.get(device) else 0) < patience.max_stalls { return true }
+  @given_up.push_unique(GivenUp { device, stalls: patience.max_stalls })
+  false
+}
+
+// `problems` are those of one file that was asked of the device.
+fn Tally.count(edit self, device: Device, problems: [Problem]) {
+  edit stalls = @stalls.get_or_insert(device, 0)
+  has_stalled = problems.any(problem => problem.device == device and problem.is_stall())
+  stalls = if has_stalled { stalls + 1 } else { 0 }
+}
