@@ -1,8 +1,10 @@
 // What the user is told. Names come from cards, so their control characters are replaced.
 import printf
-import ./storage { Fault, Problem, Storage }
+import ./naming { Shoot }
+import ./restore { Rebuild, Search }
+import ./storage { Device, Fault, Problem, Storage }
 import ./transfer { Outcome }
-import ./verdict { Report }
+import ./verdict { GivenUp, Report }
 
 // A line about the file that was done last, or else about the card's record.
 pub fn progress(report: Report) -> Text {
@@ -60,15 +62,18 @@ pub fn conclusion(report: Report) -> Text {
 }
 
 fn reasons(report: Report) -> List<Text> {
-  problems = paths_by_problem(report).map((problem, paths) => {
-    more = if paths.size > 1 { " and {paths.size - 1} more" } else { "" }
-    "{describe(problem)} ({if paths[0] == "" { "." } else { paths[0] }}{more})"
-  })
+  paths_by_problem(report).map((problem, paths) => grouped(describe(problem), paths))
+    + report.given_up.map(given_up => describe_giving_up(given_up))
+}
 
-  problems + report.given_up.map(given_up => {
-    stalls = given_up.stalls.with_noun("stall", "stalls")
-    "gave up on {Storage.name(given_up.device)} after {stalls} in a row: raise --max-stalls to go on"
-  })
+fn grouped(reason: Str, paths: [Text]) -> Text {
+  more = if paths.size > 1 { " and {paths.size - 1} more" } else { "" }
+  "{reason} ({if paths[0] == "" { "." } else { paths[0] }}{more})"
+}
+
+fn describe_giving_up(given_up: GivenUp) -> Text {
+  stalls = given_up.stalls.with_noun("stall", "stalls")
+  "gave up on {Storage.name(given_up.device)} after {stalls} in a row: raise --max-stalls to go on"
 }
 
 fn headline(report: Report) -> Text {
@@ -116,6 +121,88 @@ fn paths_by_problem(report: Report) -> Map<Problem, List<Text>> {
   }
 
   paths
+}
+
+// A line for each drive that was passed over, and then one about the file that was done last, or
+// else about the card's record.
+pub fn restore_progress(rebuild: Rebuild, shoot: Shoot) -> Text {
+  done = rebuild.files.size
+  if done > 0 and rebuild.record.found is some(record) {
+    entry = record.entries[done - 1]
+    heading = "{rebuild.tag}: {done}/{record.entries.size} {entry.path}"
+    return search_lines(rebuild.files[done - 1], entry.copy_path(), heading, "no good copy")
+  }
+
+  path = naming.record_path(shoot, rebuild.tag)
+  search_lines(rebuild.record, path, "{rebuild.tag}: {path}", "no good record")
+}
+
+fn search_lines<T>(search: Search<T>, stored: Str, heading: Str, if_lacking: Str) -> Text {
+  var text = "", ending = copy if_lacking
+  for problem in search.problems {
+    if restore.passes_over(problem) {
+      text.add("{line("passed over {place(problem.device, stored)}: {describe(problem)}")}\n")
+    } else {
+      ending = describe(problem)
+    }
+  }
+
+  if search.found is not none { ending = verified(search.retried) }
+  text + line("{heading}: {ending}")
+}
+
+fn place(device: Device, path: Str) -> Text { "{Storage.name(device).trim_suffix("/")}/{path}" }
+
+// The verdict, and below it each thing that went wrong, unless the card is restored all the same.
+pub fn restore_conclusion(rebuild: Rebuild, shoot: Shoot) -> Text {
+  claim if rebuild.is_restored() {
+    result.starts_with("{printf.replace_control_chars(rebuild.tag)}: RESTORED")
+  } else {
+    result.starts_with("{printf.replace_control_chars(rebuild.tag)}: INCOMPLETE")
+  }
+
+  claim has_one_heading(result)
+
+  var text = "{line(rebuild.tag)}: {restore_headline(rebuild)}"
+  if rebuild.is_restored() { return text }
+  for reason in restore_reasons(rebuild, shoot) { text.add("\n  {line(reason)}") }
+
+  text
+}
+
+fn restore_headline(rebuild: Rebuild) -> Text {
+  claim result.starts_with(if rebuild.is_restored() { "RESTORED" } else { "INCOMPLETE" })
+  claim not result.has('\n')
+
+  record = rebuild.record.found else return "INCOMPLETE: no good record"
+  files = record.entries.size.with_noun("file", "files")
+  if rebuild.is_restored() { return "RESTORED: {files} verified" }
+  "INCOMPLETE: only {rebuild.files.count(file => file.found is not none)} of {files} verified"
+}
+
+fn restore_reasons(rebuild: Rebuild, shoot: Shoot) -> List<Text> {
+  var paths = Map<Text, List<Text>>()
+  for reason in reasons_of(rebuild.record.problems) {
+    paths.get_or_insert(reason, []).push(naming.record_path(shoot, rebuild.tag))
+  }
+
+  if rebuild.record.found is some(record) {
+    for index, file in rebuild.files {
+      path = record.entries[index].path
+      if file.is_lacking() { paths.get_or_insert("no good copy", []).push(path) }
+      for reason in reasons_of(file.problems) { paths.get_or_insert(reason, []).push(path) }
+    }
+  }
+
+  paths.map((reason, files) => grouped(reason, files))
+    + rebuild.tally.given_up.map(given_up => describe_giving_up(given_up))
+}
+
+// Which drive lacked what is left to standard error, and one that's given up has a line of its own.
+fn reasons_of(problems: [Problem]) -> List<Text> {
+  problems
+    .filter(problem => problem.reason is not :no_copy | :bad_copy | :given_up)
+    .map(problem => describe(problem))
 }
 
 fn describe_all(problems: [Problem]) -> Text {

@@ -10,8 +10,15 @@ import ./transfer
 import ./verdict { GivenUp }
 
 // What came of a record or a file. `problems` has one for each drive that was passed over, and then
-// any that ended the search. `retried` has those of earlier attempts.
+// any that ended the search. `retried` has those that a later attempt got past.
 pub data Search<T> { found: T? = none, problems: List<Problem> = [], retried: List<Problem> = [] }
+
+// Whether the drives were asked for it, and none had a good one to give.
+pub fn Search.is_lacking(self) -> Bool {
+  @found is none
+    and @problems.all(problem => passes_over(problem))
+    and @problems.any(problem => problem.reason is not :given_up)
+}
 
 // `files` has one search for each of the record's entries, in order, as far as the run got.
 pub data Rebuild {
@@ -157,7 +164,7 @@ pub fn passes_over(problem: Problem) -> Bool {
 }
 
 fn Search.attempt(edit self, patience: Patience, fetch: fn() -> T? fails Problem) {
-  var retries = patience.retries()
+  var retries = patience.retries(), retried = List<Problem>()
   loop {
     @found = fetch() catch problem {
       if not (problem.reason.may_pass() and retries.wait()) {
@@ -165,10 +172,11 @@ fn Search.attempt(edit self, patience: Patience, fetch: fn() -> T? fails Problem
         return
       }
 
-      @retried.push_unique(problem)
+      retried.push_unique(problem)
       continue
     }
 
+    @retried.extend(retried)
     return
   }
 }

@@ -1,7 +1,9 @@
 import codec
 import sha256
 import sim { FaultKind }
+import system
 import ./fake_storage { Effect, FakeStorage, Operation, Trouble, patience, small_budget, stall }
+import ./messages
 import ./offload
 import ./storage { Drive, Storage }
 
@@ -220,4 +222,88 @@ test "a safe card is restored from either drive alone, with exactly its paths an
   for report in reports {
     expect (report.verdict() is :safe_to_erase) == restored.has(cards[report.card])
   }
+}
+
+fn conclusion_of(tag: Str, drives: Size = 2) -> List<Text> {
+  text = messages.restore_conclusion(restore_all([copy tag], drives)[0], "trip")
+  text.lines().map(line => line.trim_prefix("{tag}: ").replace(tag, "TAG"))
+}
+
+test "each record and copy that's passed over is named as the run goes" {
+  tag = store(["A", "B"])
+  State.damaged.inflict(0, "records/trip/{tag}.sha256")
+  State.failing.inflict(0, copy_of("A"))
+  State.missing.inflict(0, copy_of("B"))
+  State.damaged.inflict(1, copy_of("B"))
+  var told = ""
+  _ = restore_cards(
+    2,
+    "trip",
+    [tag],
+    small_budget,
+    so_far => told.add("{messages.restore_progress(so_far, "trip")}\n"),
+    _ => {},
+  )
+  expect told.lines() == [
+    "passed over card0/records/trip/{tag}.sha256: it's damaged",
+    "{tag}: records/trip/{tag}.sha256: verified",
+    "passed over card0/{copy_of("A")}: can't read card0: {system.FsError.other}",
+    "{tag}: 1/2 A.JPG: verified",
+    "passed over card0/{copy_of("B")}: there's no such file",
+    "passed over card1/{copy_of("B")}: it's damaged",
+    "{tag}: 2/2 B.JPG: no good copy",
+  ]
+}
+
+test "failing hardware adds its reasons, but a restored card has none" {
+  tag = store(numbered(5))
+  State.hanging.inflict(0, "originals/")
+  expect conclusion_of(tag) == ["RESTORED: 5 files verified"]
+
+  Storage.files.retain((key, _) => key.0 != folder)
+  State.damaged.inflict(1, copy_of("IMG_4"))
+  expect conclusion_of(tag) == [
+    "INCOMPLETE: only 4 of 5 files verified",
+    "  can't read card0: it timed out (IMG_0.JPG and 2 more)",
+    "  no good copy (IMG_4.JPG)",
+    "  gave up on card0 after 3 stalls in a row: raise --max-stalls to go on",
+  ]
+}
+
+test "a file that no drive was asked for isn't said to lack a copy, and counts if it's there" {
+  tag = store(numbered(5))
+  State.hanging.inflict(0, "originals/")
+  Storage.files[(folder, "{tag}/IMG_4.JPG")] = copy "IMG_4".bytes
+  expect conclusion_of(tag, 1) == [
+    "INCOMPLETE: only 1 of 5 files verified",
+    "  no good copy (IMG_0.JPG and 2 more)",
+    "  can't read card0: it timed out (IMG_0.JPG and 2 more)",
+    "  gave up on card0 after 3 stalls in a row: raise --max-stalls to go on",
+  ]
+}
+
+test "a folder's fault isn't put down to the copy, even after a drive was passed over" {
+  tag = store(["A"])
+  State.missing.inflict(0, copy_of("A"))
+  Storage.capacity[into] = 0
+  expect conclusion_of(tag)
+    == ["INCOMPLETE: only 0 of 1 file verified", "  can't write to first: the disk is full (A.JPG)"]
+}
+
+test "a record that a drive won't give up is named with the drive's reason" {
+  tag = store(["A"])
+  State.hanging.inflict(0, "records/")
+  State.damaged.inflict(1, "records/trip/{tag}.sha256")
+  expect conclusion_of(tag)
+    == ["INCOMPLETE: no good record", "  can't read card0: it timed out (records/trip/TAG.sha256)"]
+}
+
+test "after an interrupt, a card that wasn't reached still has its record" {
+  tags = [store(["A"]), store(["B"])]
+  State.hanging.inflict(0, "originals/")
+  rebuilds = tasks.limit_waits(5s, () => restore_all(tags))
+  expect rebuilds.map(rebuild => messages.restore_conclusion(rebuild, "trip")) == [
+    "{tags[0]}: INCOMPLETE: only 0 of 1 file verified\n  interrupted (A.JPG)",
+    "{tags[1]}: INCOMPLETE: only 0 of 1 file verified",
+  ]
 }
