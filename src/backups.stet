@@ -205,7 +205,7 @@ pub type Restored { pub readonly tag: Text, pub readonly entry: Entry }
 
 const in_the_way = Problem { device: :drive(into), reason: :in_the_way }
 
-spec fn was_matched(path: Str, entry: Entry) -> Bool {
+pub spec fn was_matched(path: Str, entry: Entry) -> Bool {
   any read_checksum(device, read_path, _) returned checksum {
     device == :drive(into) and read_path == path and checksum.digest == entry.digest
   }

@@ -29,17 +29,22 @@ type Top { path: Path, folder: io.Folder }
 // The run can't begin.
 pub data Refusal { message: Text }
 
+pub type Job = offloading | restoring
+
+// `cards` are only read, and `drives` are written to. See storage.Source for what they are when
+// restoring.
 pub fn Folders.open(
+  job: Job,
   cards: [Path],
   drives: [Path],
   timeout: Duration,
   chunk_size: ChunkSize,
 ) -> Folders {
-  require drives.size == Drive.all.size
+  require drives.size == if job is :offloading { Drive.all.size } else { 1 }
 
   // No drive is touched until each is known to be apart from every card and from the other drive.
   claim before io.Folder.open_to_edit(_) {
-    are_apart(drives[1], drives[0]) and every drive in drives {
+    (drives.size == 1 or are_apart(drives[1], drives[0])) and every drive in drives {
       every card in cards { are_apart(drive, card) }
     }
   }
@@ -70,13 +75,18 @@ pub fn Folders.open(
       for card in cards { keep_apart(drive, card, timeout) }
     }
 
-    keep_apart(drives[1], drives[0], timeout)
+    match job {
+      :offloading => keep_apart(drives[1], drives[0], timeout)
+      :restoring => if cards is [first, second] { keep_apart(second, first, timeout) }
+    }
+
     for drive in drives {
       folder = preparing(drive, timeout, () => open_drive(drive))
       folders.drives.push(Top { path: drive, folder })
     }
 
-    if preparing(drives[0], timeout, () => are_on_one_disk(drives[0], drives[1])) {
+    if job is :offloading
+        and preparing(drives[0], timeout, () => are_on_one_disk(drives[0], drives[1])) {
       Log.line("offload: warning: both drives are on the same disk, so one failure could take both")
     }
   } catch refusal {

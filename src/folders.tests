@@ -27,7 +27,7 @@ fn without_programs() -> FakeExec {
 with Fs, Disk, FileInfo, FileControl = disk()
 with Exec, Scripts = without_programs(), Net = FakeStreams.new()
 
-fn open() -> Folders { Folders.open(["card"], ["a", "b"], 1s, 6) }
+fn open() -> Folders { Folders.open(:offloading, ["card"], ["a", "b"], 1s, 6) }
 
 test "a card is listed and read, and a link on it isn't followed" {
   file_details.make_symlink("DCIM", "card/link")
@@ -165,13 +165,13 @@ test "opening a drive removes old drafts, and keeps another run out" {
 
 test "a drive must exist, and be apart from the cards and the other drive" {
   file_details.make_symlink("a", "alias")
-  expect Folders.open(["card"], ["a", "c"], 1s, 6) fails Refusal {
+  expect Folders.open(:offloading, ["card"], ["a", "c"], 1s, 6) fails Refusal {
     message: "c: no such file or folder",
   }
 
   others: List<Path> = ["a", "alias", "a/.offload-drafts", ".", "card", "card/DCIM"]
   for other in others {
-    _ = Folders.open(["card"], ["a", other], 1s, 6) catch e {
+    _ = Folders.open(:offloading, ["card"], ["a", other], 1s, 6) catch e {
       expect e.message.ends_with("must be separate folders")
       continue
     }

@@ -1,4 +1,5 @@
 // offload CARD... --to DRIVE --to DRIVE [--shoot NAME]
+// offload --restore NAME --from DRIVE [--from DRIVE] --into FOLDER
 //
 // Verdicts go to standard output, and progress to standard error.
 import cli
@@ -11,60 +12,101 @@ import system
 import ./backups
 import ./budget { Budget }
 import ./checksums
-import ./folders { Folders }
+import ./folders { Folders, Job }
 import ./messages
 import ./naming { Shoot }
 import ./offload
 import ./page_cache
+import ./restore
+import ./sources
 import ./storage { Attempts, Patience, Stalls, Storage }
 
-// Copies camera cards to two drives, and says which cards are safe to erase.
+// Copies camera cards to two drives, and says which cards are safe to erase. With --restore, it
+// rebuilds a shoot's cards from the drives instead.
 data Options {
-  cards: Cards,
-  drives: Drives,          // a backup drive (give two)
-  shoot: cli.AnyText?,     // the name to record the cards under (unnamed by default)
-  memory: Text = "128M",   // the memory that pictures pass through
-  timeout: Timeout = 30s,  // how long one read or write may take
-  attempts: Attempts = 3,  // how many times to try
-  max_stalls: Stalls = 3,  // how many files or folders in a row may stall on a card or a drive
+  cards: List<cli.File>,
+  drives: List<cli.File>,   // a backup drive (give two)
+  shoot: cli.AnyText?,      // the shoot to record the cards under (unnamed by default)
+  restore: cli.AnyText?,    // the shoot to restore
+  sources: List<cli.File>,  // a drive to restore from (give one or two)
+  into: cli.File?,          // the folder to restore into
+  memory: Text = "128M",    // the memory that pictures pass through
+  timeout: Timeout = 30s,   // how long one read or write may take
+  attempts: Attempts = 3,   // how many times to try
+  max_stalls: Stalls = 3,   // how many files or folders in a row may stall on a card or a drive
 }
 
 Options is cli.Cli {
   cards as "CARD"
   drives as "--to DRIVE"
   shoot as "--shoot NAME"
+  restore as "--restore NAME"
+  sources as "--from DRIVE"
+  into as "--into FOLDER"
   memory as "--memory SIZE"
   timeout as "--timeout DURATION"
 }
 
-type Cards = List<cli.File> where it.size > 0
-type Drives = List<cli.File> where it.size == 2, "must be given twice, once for each drive"
 type Timeout = Duration where it > 0s, "must be more than zero"
 
-const all_safe: u8 = 0
-const not_all_safe: u8 = 1
+const all_done: u8 = 0
+const not_all_done: u8 = 1
 const not_started: u8 = 2
 
 // After Ctrl-C, removing the drafts takes a few seconds at most.
 const grace = 10s
 
-fn Options.budget(self) -> Budget {
-  memory = settings.SizeBase.binary.parse_size(@memory)
-    else fail cli.invalid("offload", "--memory must be a size, such as 64M")
+// Fails unless the command line has all of one job's arguments, and none of the other's.
+fn Options.job(self) -> Job {
+  if @restore is none and @sources.is_empty() and @into is none {
+    if @cards.is_empty() {
+      fail invalid("too few arguments for CARD...: expected at least 1")
+    }
 
-  chunk_size = budget.share_memory(memory, @cards.size)
-    else fail cli.invalid("offload", "--memory must be at least 320K for each card")
+    if @drives.size != 2 {
+      fail invalid("--to: must be given twice, once for each drive")
+    }
+
+    return :offloading
+  }
+
+  if not (@cards.is_empty() and @drives.is_empty() and @shoot is none) {
+    fail invalid("cards, --to and --shoot can't be mixed with --restore, --from or --into")
+  }
+
+  if @restore is none { fail invalid("--restore is needed with --from and --into") }
+  if @sources.size is not 1 | 2 { fail invalid("--from: must be given once or twice") }
+  if @into is none { fail invalid("--into is needed with --restore") }
+  :restoring
+}
+
+fn Options.shoot_name(self) -> Shoot {
+  option: LogLine = if @restore is none { "--shoot" } else { "--restore" }
+  Shoot.of(@restore?.text() else @shoot?.text() else "unnamed")
+    else fail invalid("{option} must be 1 to 64 ASCII letters, digits, - or _")
+}
+
+fn Options.budget(self, job: Job) -> Budget {
+  memory = settings.SizeBase.binary.parse_size(@memory)
+    else fail invalid("--memory must be a size, such as 64M")
+
+  chunk_size = match job {
+    :offloading => budget.share_memory(memory, @cards.size)
+      else fail invalid("--memory must be at least 320K for each card")
+    :restoring => budget.share_memory(memory, 1) else fail invalid("--memory must be at least 320K")
+  }
 
   patience = Patience { timeout: @timeout, attempts: @attempts, max_stalls: @max_stalls }
   Budget { patience, chunk_size }
 }
 
-fn shoot_named(name: Str, option: LogLine) -> Shoot {
-  Shoot.of(name)
-    else fail cli.invalid("offload", "{option} must be 1 to 64 ASCII letters, digits, - or _")
+fn invalid(message: LogLine) -> cli.Error { cli.invalid("offload", message) }
+
+fn refuse(message: Str) -> u8 {
+  io.report(not_started, "offload: {system.unquoted_line(message)}")
 }
 
-fn run(options: Options, shoot: Shoot, allowed: Budget) -> u8 {
+fn run_offload(options: Options, shoot: Shoot, allowed: Budget) -> u8 {
   // It's 0 only if each card on the command line was found safe.
   claim if result == 0 {
     every card in 0..options.cards.size {
@@ -83,15 +125,33 @@ fn run(options: Options, shoot: Shoot, allowed: Budget) -> u8 {
   claim if result == 2 { offload.offload_card never called }
 
   // Only the folders that were given may be read, and only those given with --to may be changed.
-  claim before Folders.open(readable, editable, _, _) {
+  claim before Folders.open(_, readable, editable, _, _) {
     readable == options.cards.map(card => card.path())
       and editable == options.drives.map(drive => drive.path())
   }
 
+  // A file is moved for just two reasons, and never over another. A draft gets the name of an
+  // original or a record whose checksum it was found to have, or a file that was found damaged is
+  // set aside.
+  claim before io.Folder.rename_new(_, from, to) {
+    if naming.is_draft(from) {
+      any checksums.read_checksum(_, path, _) returned checksum {
+        path == from
+          and (naming.is_copy(to) or naming.is_record(to))
+          and naming.is_tagged(to, checksum.digest)
+      }
+    } else {
+      to.starts_with("set-aside/")
+        and any backups.find(_, subject, _) returned :damaged(_) { from == subject.path() }
+    }
+  }
+
   cards = options.cards.map(card => card.path())
   drives = options.drives.map(drive => drive.path())
-  opened = Folders.open(cards, drives, options.timeout, allowed.chunk_size) catch refusal {
-    return io.report(not_started, "offload: {system.unquoted_line(refusal.message)}")
+  opened = Folders.open(
+    :offloading, cards, drives, options.timeout, allowed.chunk_size,
+  ) catch refusal {
+    return refuse(refusal.message)
   }
 
   reports = with Storage = opened {
@@ -105,14 +165,90 @@ fn run(options: Options, shoot: Shoot, allowed: Budget) -> u8 {
   }
 
   opened.leave_open()
-  if reports.all(report => report.verdict() is :safe_to_erase) { all_safe } else { not_all_safe }
+  if reports.all(report => report.verdict() is :safe_to_erase) { all_done } else { not_all_done }
+}
+
+fn run_restore(options: Options, shoot: Shoot, allowed: Budget) -> u8 {
+  // It's 0 only if the drives record some cards, and each of them was restored.
+  claim if result == 0 {
+    any sources.list_tags(drives, listed, _) returned tags {
+      drives == options.sources.size
+        and listed == shoot
+        and not tags.is_empty()
+        and every tag in tags {
+          any restore.restore_card returned rebuild { rebuild.tag == tag and rebuild.is_restored() }
+        }
+    }
+  }
+
+  // It's 1 only if one wasn't, and 2 only if no card was begun.
+  claim result <= 2
+  claim if result == 1 {
+    any restore.restore_card returned rebuild { not rebuild.is_restored() }
+  }
+
+  claim if result == 2 { restore.restore_card never called }
+
+  // Only the folders that were given may be read, and only the one given with --into may be
+  // changed.
+  claim before Folders.open(_, readable, editable, _, _) {
+    readable == options.sources.map(drive => drive.path())
+      and options.into is some(folder)
+      and editable == [folder.path()]
+  }
+
+  // Nothing of the user's is moved. A draft is, and never over another file, to take the name of a
+  // recorded file whose checksum it was found to have.
+  claim before io.Folder.rename_new(_, from, to) {
+    naming.is_draft(from) and any sources.read_copy(_, entry, _) returned _ {
+      to.ends_with(entry.path) and backups.was_matched(from, entry)
+    }
+  }
+
+  drives = options.sources.map(drive => drive.path())
+  folder = options.into else panic("restoring needs --into")
+  opened = Folders.open(
+    :restoring,
+    drives,
+    [folder.path()],
+    options.timeout,
+    allowed.chunk_size,
+  ) catch refusal {
+    return refuse(refusal.message)
+  }
+
+  exit_code = with Storage = opened { restore_shoot(drives.size, shoot, allowed) }
+  opened.leave_open()
+  exit_code
+}
+
+fn restore_shoot(drives: Size, shoot: Shoot, allowed: Budget) -> u8 {
+  tags = sources.list_tags(drives, shoot, allowed.patience) catch problem {
+    return refuse("{messages.describe(problem)} ({naming.records_folder(shoot)})")
+  }
+
+  if tags.is_empty() { return refuse("there are no records of the shoot {shoot}") }
+
+  rebuilds = restore.restore_cards(
+    drives,
+    shoot,
+    tags,
+    allowed,
+    rebuild => io.print_error(messages.restore_progress(rebuild, shoot)),
+    rebuild => Console.print(messages.restore_conclusion(rebuild, shoot)),
+  )
+
+  if rebuilds.all(rebuild => rebuild.is_restored()) { all_done } else { not_all_done }
 }
 
 // All that's printed is the conclusion about a card whose work has ended.
 claim before Console.print(printed) {
-  any messages.conclusion(report) returned text {
+  (any messages.conclusion(report) returned text {
     text == printed and offload.offload_card returned report
-  }
+  })
+    or any messages.restore_conclusion(rebuild, _) returned text {
+      text == printed and restore.restore_card returned rebuild
+    }
 }
 
 claim never uses Stdout except [Console.print, cli.read, cli.report]
@@ -134,7 +270,7 @@ claim never uses Storage except [
 
 // These are the only calls allowed below that take a path and not an open folder. The claims on
 // Folders.open and check_in_place keep them to the given folders, and open only the drives to edit.
-claim never uses Folders.open except [run]
+claim never uses Folders.open except [run_offload, run_restore]
 claim never uses io.Folder.open_to_edit except [Folders.open]
 claim never uses io.Folder.open_to_read except [Folders.open]
 claim never uses io.is_same_file except [Folders.open]
@@ -151,24 +287,8 @@ claim before io.Folder.open_to_write(_, path) { naming.is_draft(path) }
 claim before io.Folder.remove(_, path) { naming.is_draft(path) }
 claim before io.Folder.remove_tree(_, path) { path == ".offload-drafts" }
 
-// A file is moved for just two reasons, and never over another. A draft gets the name of an
-// original or a record whose checksum it was found to have, or a file that was found damaged is set
-// aside.
-claim before io.Folder.rename_new(_, from, to) {
-  if naming.is_draft(from) {
-    any checksums.read_checksum(_, path, _) returned checksum {
-      path == from
-        and (naming.is_copy(to) or naming.is_record(to))
-        and naming.is_tagged(to, checksum.digest)
-    }
-  } else {
-    to.starts_with("set-aside/")
-      and any backups.find(_, subject, _) returned :damaged(_) { from == subject.path() }
-  }
-}
-
-// There's no way around those rules, or around the ones in Draft.finish.
-claim never uses Storage.rename except [backups.Draft.finish]
+// There's no way around the rules on moves, here and in Draft's methods.
+claim never uses Storage.rename except [backups.Draft.finish, backups.Draft.restore]
 claim never uses Storage.set_aside except [backups.Draft.finish]
 
 // Reads are listed one by one too, so that none can name a file outside the given folders.
@@ -200,16 +320,19 @@ claim never uses files except [
 
 fn main() -> u8 {
   // The exit code is the run's, unless the command line was wrong or asked for help.
-  claim run returned result or (run never called and cli.report returned result)
+  claim run_offload returned result
+    or run_restore returned result
+    or (run_offload never called and run_restore never called and cli.report returned result)
 
   options = cli.read<Options>("offload") catch e { return cli.report(e) }
-  allowed = options.budget() catch e { return cli.report(e) }
-  shoot = shoot_named(options.shoot?.text() else "unnamed", "--shoot") catch e {
-    return cli.report(e)
-  }
+  job = options.job() catch e { return cli.report(e) }
+  shoot = options.shoot_name() catch e { return cli.report(e) }
+  allowed = options.budget(job) catch e { return cli.report(e) }
+  (exit_code, received) = sockets.until_signal([:int, :term, :hup], grace, () => match job {
+    :offloading => run_offload(options, shoot, allowed)
+    :restoring => run_restore(options, shoot, allowed)
+  })
 
-  (exit_code, received) =
-    sockets.until_signal([:int, :term, :hup], grace, () => run(options, shoot, allowed))
   if received is some(signal) {
     io.print_error("offload: interrupted. Run the same command again to resume.")
     Signals.exit_with_signal(signal)

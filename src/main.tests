@@ -663,3 +663,175 @@ test "a run that can't begin says why, and exits with 2" {
     }
   })
 }
+
+// Restoring.
+
+fn write_files(files: [(Str, Str)]) {
+  for (path, contents) in files { write_file(path, contents) }
+}
+
+fn tree(folder: Str) -> Map<Text, List<u8>> {
+  var files = main_host().edit_disk(disk => copy disk.files)
+  files.retain((path, _) => path.starts_with("{folder}/"))
+  Map.of_pairs(files.map((path, contents) => (copy path[folder.size + 1..], copy contents)))
+}
+
+fn tag_of(contents: Str) -> Text { codec.hex(sha256.sha256(contents))[..32] }
+fn line_of(path: Str, contents: Str) -> Text { "{codec.hex(sha256.sha256(contents))}  {path}\n" }
+
+const cat_tag = "0cdcf0aa3c5865f046cc15a9043d669c"
+const dog_tag = "484e548c6c3f00fc150ac6b116aea726"
+const restoring = "--restore unnamed --from a --from b --into out"
+
+// The cat's card is on both drives, and the folder has a file of mine.
+fn with_cat_stored(scene: fn()) {
+  with_shoot(() => {
+    for drive in ["a", "b"] {
+      write_files([
+        ("{drive}/{cat_copy}", "cat"),
+        ("{drive}/records/unnamed/{cat_record}", cat_line),
+      ])
+    }
+
+    write_file("out/mine", "mine")
+    scene()
+  })
+}
+
+test "a shoot is restored from one drive, under the camera's names, and no other shoot is" {
+  with_shoot(() => {
+    owl = line_of("DCIM/IMG_9.JPG", "owl")
+    write_files([
+      ("one/DCIM/IMG_1.CR3", "raw cat"),
+      ("one/DCIM/IMG_1.XMP", "five stars"),
+      ("one/MISC/a\\b.CTG", ""),
+      ("one/README", "at the top"),
+      ("b/records/wedding/{dog_tag}.sha256", line_of("DCIM/IMG_1.JPG", "dog")),
+      ("b/{dog_copy}", "dog"),
+      ("b/records/birds/{tag_of(owl)}.sha256", owl),
+      ("b/originals/DCIM/IMG_9-{tag_of("owl")}.JPG", "owl"),
+      ("b/records/wedding/.DS_Store", "x"),
+      ("out/mine", "mine"),
+    ])
+
+    expect run_command("one --to a --to b --shoot wedding").stdout
+      == "one: SAFE TO ERASE: 5 files verified on both drives\n"
+    drive = tree("b")
+    tag = "0d3dd5c6c8c5589c9e4910bff9f56827"
+    for _ in 0..2 {
+      result = run_command("--restore wedding --from b --into out")
+      expect result.exit_code == 0 and not result.stderr.contains("warning")
+      expect result.stdout
+        == "{tag}: RESTORED: 5 files verified\n{dog_tag}: RESTORED: 1 file verified\n"
+      expect tree("out/{tag}") == tree("one") and tree("out/{dog_tag}") == tree("two")
+      expect files_below("out/").size == 7 and tree("b") == drive
+    }
+
+    result = run_command(restoring)
+    expect result.exit_code == 2 and result.stdout == "" and result.stderr.contains("no records")
+  })
+}
+
+test "what one drive lacks or has damaged comes from the other" {
+  with_shoot(() => {
+    record =
+      line_of("DCIM/A.JPG", "ant") + line_of("DCIM/B.JPG", "bee") + line_of("DCIM/C.JPG", "cow")
+    tag = "65b2afc276e166c36d1a120bba59babd"
+    write_files([
+      ("a/records/trip/{tag}.sha256", record[..75]),
+      ("a/originals/DCIM/A-{tag_of("ant")}.JPG", "art"),
+      ("a/originals/DCIM/B-{tag_of("bee")}.JPG", "bee"),
+      ("b/records/trip/{tag}.sha256", record),
+      ("b/originals/DCIM/A-{tag_of("ant")}.JPG", "ant"),
+      ("b/originals/DCIM/C-{tag_of("cow")}.JPG", "cow"),
+      ("out/mine", "mine"),
+    ])
+
+    drives = (tree("a"), tree("b"))
+    result = run_command("--restore trip --from a --from b --into out")
+    expect result.exit_code == 0 and result.stdout == "{tag}: RESTORED: 3 files verified\n"
+    expect ["A", "B", "C"].map(name => read_file("out/{tag}/DCIM/{name}.JPG") else "")
+      == ["ant", "bee", "cow"]
+    expect result.stderr.lines().filter(line => line.starts_with("passed over")) == [
+      "passed over a/records/trip/{tag}.sha256: it's damaged",
+      "passed over a/originals/DCIM/A-{tag_of("ant")}.JPG: it's damaged",
+      "passed over a/originals/DCIM/C-{tag_of("cow")}.JPG: there's no such file",
+    ]
+
+    expect (tree("a"), tree("b")) == drives
+  })
+}
+
+test "bad copies, bad records and my own files each leave a card incomplete" {
+  with_shoot(() => {
+    tag = "881ba41914ed75253109cf861eb55d15"
+    files = [
+      ("A.CR3", "raw ant"),
+      ("A.JPG", "ant"),
+      ("B.CR3", "raw bee"),
+      ("B.JPG", "bee"),
+      ("B.XMP", "one star"),
+    ]
+    write_files([
+      (
+        "a/records/trip/{tag}.sha256",
+        files.map(((name, contents)) => line_of("DCIM/{name}", contents)).join(""),
+      ),
+      ("a/originals/DCIM/A-{tag_of("raw ant")}.CR3", "raw art"),
+      ("a/originals/DCIM/B-{tag_of("bee")}.JPG", "bee"),
+      ("a/originals/DCIM/B-{tag_of("one star")}.XMP", "one star"),
+      ("a/records/trip/9bcbf5cd1c24d9c1c675f4990639c3e8.sha256", line_of("DCIM/C.JPG", "cow")),
+      ("a/originals/DCIM/C-{tag_of("cow")}.JPG", "cow"),
+      ("a/originals/DCIM/D-{tag_of("dog")}.JPG", "dog"),
+      ("a/records/trip/d8899d69b0e716a3a690bda57db2e47b.sha256", line_of("../E.JPG", "eel")),
+      ("a/E-{tag_of("eel")}.JPG", "eel"),
+      ("out/{tag}/DCIM/A.JPG", "ant"),
+      ("out/{tag}/DCIM/B.XMP", "five stars"),
+    ])
+
+    result = run_command("--restore trip --from a --into out")
+    expect result.exit_code == 1
+    expect result.stdout.lines() == [
+      "{tag}: INCOMPLETE: only 2 of 5 files verified",
+      "  no good copy (DCIM/A.CR3 and 1 more)",
+      "  something else is in the way (DCIM/B.XMP)",
+      "9bcbf5cd1c24d9c1c675f4990639c3e8: INCOMPLETE: no good record",
+      "d8899d69b0e716a3a690bda57db2e47b: INCOMPLETE: no good record",
+    ]
+
+    expect files_below("out/").sorted().map(path => read_file(path) else "")
+      == ["ant", "bee", "five stars"]
+  })
+}
+
+test "a restore that can't begin says why, exits with 2, and restores nothing" {
+  with_cat_stored(() => {
+    write_file("c/records/unnamed", "a file")
+    for (arguments, message) in [
+      ("{restoring} one", "can't be mixed"),
+      ("{restoring} --to one", "can't be mixed"),
+      ("{restoring} --shoot unnamed", "can't be mixed"),
+      ("{command} --from c", "can't be mixed"),
+      ("{command} --into out", "can't be mixed"),
+      ("{command} --restore unnamed", "can't be mixed"),
+      ("--from a --into out", "--restore is needed"),
+      ("--restore unnamed --into out", "--from: must be given once or twice"),
+      ("{restoring} --from one", "--from: must be given once or twice"),
+      ("--restore unnamed --from a", "--into is needed"),
+      ("--restore ../unnamed --from a --into out", "--restore must be 1 to 64"),
+      ("{restoring} --memory 319K", "--memory must be at least 320K"),
+      ("--restore unnamed --from a --from d --into out", "d: no such file or folder"),
+      ("--restore unnamed --from a --into d", "d: no such file or folder"),
+      ("--restore unnamed --from a --from a --into out", "must be separate folders"),
+      ("--restore unnamed --from a --from b --into b/originals", "must be separate folders"),
+      ("--restore unnamed --from a --into .", "must be separate folders"),
+      ("--restore unnamed --from a --from c --into out", "can't read c: "),
+      ("--restore trip --from a --from b --into out", "no records"),
+    ] {
+      result = run_command(arguments)
+      expect result.exit_code == 2 and result.stdout == ""
+      expect result.stderr.contains(message)
+      expect files_below("out/") == ["out/mine"]
+    }
+  })
+}

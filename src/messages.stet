@@ -209,7 +209,7 @@ fn describe_all(problems: [Problem]) -> Text {
   problems.map(problem => describe(problem)).join("; ")
 }
 
-fn describe(problem: Problem) -> Text {
+pub fn describe(problem: Problem) -> Text {
   device = Storage.name(problem.device)
   match problem.reason {
     :unreadable(fault) => "can't read {device}: {describe_fault(fault)}"
