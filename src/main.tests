@@ -835,3 +835,135 @@ test "a restore that can't begin says why, exits with 2, and restores nothing" {
     }
   })
 }
+
+const restored_cat = "out/{cat_tag}/DCIM/IMG_1.JPG"
+
+fn expect_cat_restored(result: CommandResult) {
+  expect result.exit_code == 0 and result.stdout == "{cat_tag}: RESTORED: 1 file verified\n"
+  expect read_file(restored_cat) == "cat" and files_below("out/").size == 2
+}
+
+type Obstacle = edited | folder | link | dead_link | file_above | link_above | link_at_top
+
+test "whatever is in a file's way stays untouched, and nothing is written through a link" {
+  with_cat_stored(() => {
+    write_file("out/{cat_tag}/mine", "mine")
+    write_file("elsewhere/mine", "mine")
+    obstacle = each(Obstacle.all)
+    if obstacle is :link | :dead_link { write_file("out/{cat_tag}/DCIM/cat", "cat") }
+    match obstacle {
+      :edited => write_file(restored_cat, "edited")
+      :folder => write_file("{restored_cat}/mine", "cat")
+      :link => make_link("cat", restored_cat)
+      :dead_link => make_link("../../../elsewhere/new", restored_cat)
+      :file_above => write_file("out/{cat_tag}/DCIM", "mine")
+      :link_above => make_link("../../elsewhere", "out/{cat_tag}/DCIM")
+      :link_at_top => {
+        remove("out/{cat_tag}")
+        make_link("../elsewhere", "out/{cat_tag}")
+      }
+    }
+
+    before = main_host().edit_disk(disk => copy disk.files)
+    result = run_command(restoring)
+    expect result.exit_code == 1
+    expect result.stdout.lines() == [
+      "{cat_tag}: INCOMPLETE: only 0 of 1 file verified",
+      "  something else is in the way (DCIM/IMG_1.JPG)",
+    ]
+
+    expect main_host().edit_disk(disk => copy disk.files) == before
+  })
+}
+
+test "a link on a drive isn't followed, even to a good copy" {
+  with_cat_stored(() => {
+    linked = each("a/{cat_copy}", "a/originals/DCIM", "a/records/unnamed/{cat_record}")
+    move(system.any_path(linked), system.any_path("{linked}.moved"))
+    make_link(system.any_path("{linked.cut_last('/').1 else ""}.moved"), linked)
+    result = run_command(restoring)
+    expect_cat_restored(result)
+    expect result.stderr.contains("passed over {linked}")
+  })
+}
+
+test "a file of mine that can't be read stays, and doesn't count" {
+  with_cat_stored(() => {
+    write_file(restored_cat, "cat")
+    set_mode(restored_cat, 0)
+    expect run_command(restoring).stdout.lines() == [
+      "{cat_tag}: INCOMPLETE: only 0 of 1 file verified",
+      "  can't read out: {system.FsError.denied} (DCIM/IMG_1.JPG)",
+    ]
+
+    expect files_below("out/").size == 2
+  })
+}
+
+test "a restored file is dropped from memory before it's read back, as a draft or on a rerun" {
+  with_cat_stored(() => {
+    for dropped in ["out/.offload-drafts/", restored_cat] {
+      earlier = Exec.calls.size
+      expect_cat_restored(run_command(restoring))
+      expect dd_commands(earlier).count(told => told.contains("if=./{dropped}")) == 1
+    }
+  })
+}
+
+test "whatever stops a restore, no part of a file passes for a whole, and a rerun finishes" {
+  set_time_limit(120s)
+  with_cat_stored(() => {
+    drives = (tree("a"), tree("b"))
+    result = simulate(() => run_command(restoring))
+    power_loss()
+    expect read_file(restored_cat) is none | some("cat")
+    if result.stdout.contains("RESTORED") { expect read_file(restored_cat) == "cat" }
+    if result.exit_code == 0 { expect_cat_restored(result) }
+    expect_cat_restored(run_command(restoring))
+    expect (tree("a"), tree("b")) == drives and read_file("out/mine") == "mine"
+  })
+}
+
+test "of two restores into one folder at once, each either finishes or is refused" {
+  set_time_limit(120s)
+  with_cat_stored(() => {
+    results = simulate(only: [], () => tasks.map_index(2, _ => run_command(restoring)))
+    expect results.any(result => result.exit_code == 0)
+    for result in results {
+      if result.exit_code == 2 {
+        expect result.stderr.contains("out: another run is using it")
+      } else {
+        expect_cat_restored(result)
+      }
+    }
+  })
+}
+
+test "a drive that hangs while restoring times out, or yields to Ctrl-C" {
+  with_cat_stored(() => {
+    set_disk_fault(:stalled("a/originals"))
+    process = start_command(restoring)
+    wait(5s)
+    if each(true, false) {
+      process.signal(:int)
+      expect process.wait_for_exit(1s) == 130 and process.stderr().contains("to resume")
+      expect process.stdout().lines()
+        == ["{cat_tag}: INCOMPLETE: only 0 of 1 file verified", "  interrupted (DCIM/IMG_1.JPG)"]
+    } else {
+      expect process.wait_for_exit(2m) == 0
+    }
+
+    set_disk_fault(:ok)
+    expect_cat_restored(run_command(restoring))
+  })
+}
+
+test "a drive that hangs while its records are listed stops the restore" {
+  with_cat_stored(() => {
+    set_disk_fault(:stalled("b/records"))
+    expect run_command("{restoring} --timeout 1s") == CommandResult {
+      exit_code: 2,
+      stderr: "offload: can't read b: it timed out (records/unnamed)\n",
+    }
+  })
+}

@@ -8,7 +8,7 @@ if not shutil.which("strace") or subprocess.run(["strace", "-o", "trace", "true"
         reason.write("strace doesn't work here")
     sys.exit(0)
 
-for folder in ["card", "drive-a/originals", "drive-b"]:
+for folder in ["card", "drive-a/originals", "drive-b", "restored"]:
     os.makedirs(folder)
 with open("card/A.JPG", "w") as picture:
     picture.write("cat")
@@ -17,10 +17,10 @@ command = [os.environ["PROGRAM"], *"card --to drive-a --to drive-b".split()]
 
 
 # Without -f, strace sees just that thread. It must make no call on a card or a drive.
-def check_run(exit_code=0):
+def check_run(exit_code=0, command=command):
     run = subprocess.run([*"strace -y -s 0 -e trace=!execve -o trace".split(), *command])
     assert run.returncode == exit_code, run.returncode
-    on_device = re.compile(r'["/](card|drive-a|drive-b)["/>]')
+    on_device = re.compile(r'["/](card|drive-a|drive-b|restored)["/>]')
     with open("trace") as trace:
         calls = {line.split("(")[0] for line in trace if on_device.search(line)}
     assert not calls, f"these could hang the run: {sorted(calls)}"
@@ -32,6 +32,10 @@ with open(copy, "w") as damaged:
     damaged.write("cot")
 check_run()
 assert glob.glob("drive-a/set-aside/*")
+
+restoring = "--restore unnamed --from drive-a --from drive-b --into restored".split()
+for _ in range(2):
+    check_run(command=[os.environ["PROGRAM"], *restoring])
 
 # This one is refused when the card and the first drive are open already.
 in_use = os.open("drive-b", os.O_RDONLY)

@@ -43,6 +43,26 @@ done
 odd_tag=$(sha256sum < sums | cut -c 1-32)
 for drive in a b; do cmp sums "$drive/records/odd/$odd_tag.sha256"; done
 
+# Either drive alone gives the card back, and isn't changed.
+for drive in a b; do
+  mkdir "from-$drive"
+  chmod -R a-w "$drive"
+  ls -ilAR --full-time --time=ctime "$drive" > before
+  "$PROGRAM" --restore odd --from "$drive" --into "from-$drive" > out 2> err
+  ls -ilAR --full-time --time=ctime "$drive" | cmp - before
+  chmod -R u+w "$drive"
+  [ "$(cat out)" = "$odd_tag: RESTORED: 10 files verified" ]
+  diff -r odd "from-$drive/$odd_tag"
+done
+
+# So it does for large and empty files, and names that were shortened.
+mkdir all
+"$PROGRAM" --restore unnamed --from b --into all --memory 320K > out 2> err
+for card in one two long; do
+  tag=$(cd $card && find . -type f -printf '%P\0' | LC_ALL=C sort -z | xargs -0 sha256sum | sha256sum)
+  diff -r $card "all/$(echo "$tag" | cut -c 1-32)"
+done
+
 # A pipe is neither waited for nor passed over.
 mkfifo one/DCIM/pipe
 code=0
