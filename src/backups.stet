@@ -108,15 +108,15 @@ fn sync_and_read(drive: Drive, path: Str, budget: Budget) -> Checksum {
   read_checksum(:drive(drive), path, budget)
 }
 
-pub spec fn Backup.is_seen(self) -> Bool {
-  any storage.look_up(device, path, _) returned some(:file(size, _)) {
-    device == :drive(@drive) and path == @subject.path() and size == @subject.size()
-  }
-}
+pub spec fn Backup.is_seen(self) -> Bool { Backup.look_again(self, _) returned _ }
 
 // Fails unless the copy is still a regular file of its size. It isn't read again.
 pub fn Backup.look_again(self, patience: Patience) {
-  claim if succeeds { @is_seen() }
+  claim if succeeds {
+    any storage.look_up(looked_on, path, _) returned some(:file(size, _)) {
+      looked_on == :drive(@drive) and path == @subject.path() and size == @subject.size()
+    }
+  }
 
   device = storage.Device.drive(@drive)
   entry = storage.look_up(device, @subject.path(), patience) catch problem {

@@ -1,5 +1,6 @@
 // Offloads all the cards at once, and each card's files one after another.
 import tasks
+import ./backups
 import ./budget { Budget }
 import ./listing { File }
 import ./naming { Shoot }
@@ -43,23 +44,14 @@ fn offload_card(card: Card, shoot: Shoot, budget: Budget, on_file: fn(Report)) -
     }
   }
 
-  // A card is safe only if each of its copies was seen, at its full size, after all the copying.
-  claim if result.verdict() is :safe_to_erase {
-    every outcome in result.outcomes {
-      every backup in outcome.backups {
-        after transfer.transfer returned _ { backup.is_seen() }
-      }
-    }
-  }
+  // A card is safe only if each of its copies, and of its record's, was seen at its full size, and
+  // those looks come after all the copying.
+  claim if result.verdict() is :safe_to_erase { result.is_seen() }
+  claim before transfer.transfer(_, _, _, _) { backups.Backup.look_again never called }
+  claim before transfer.save_record(_, _) { backups.Backup.look_again never called }
 
-  // So was its record, which is filed under this shoot.
-  claim if result.verdict() is :safe_to_erase {
-    result.recording is some(recording)
-      and recording.record.shoot == shoot
-      and every backup in recording.outcome.backups {
-        after transfer.save_record returned _ { backup.is_seen() }
-      }
-  }
+  // Its record is filed under this shoot.
+  claim if result.recording is some(recording) { recording.record.shoot == shoot }
 
   // The second look is a new listing of this card, made once all the copying was over.
   claim if result.second_look is some(look) {
@@ -84,25 +76,39 @@ fn offload_card(card: Card, shoot: Shoot, budget: Budget, on_file: fn(Report)) -
     if drives.is_empty() or dead.has(:card(card)) { return report }
   }
 
-  if found.gaps.is_empty()
-      and report.is_all_saved()
-      and Record.of(shoot, report.entries()) is some(record) {
-    outcome = transfer.save_record(record, budget)
-    report.recording = Recording { record, outcome }
-    on_file(report)
+  if found.gaps.is_empty() and report.is_all_saved() {
+    report.recording = record_card(report, shoot, budget)
+    if report.recording is not none { on_file(report) }
   }
 
-  // A card that can't be safe isn't worth more waiting on its drives.
-  if report.is_recorded() { look_for_copies(edit report, budget.patience) }
-  if report.is_all_saved() and report.is_recorded() and edit report.recording is some(recording) {
-    recording.outcome = recording.outcome.look_again(Drive.all, budget.patience)
-  }
+  take_last_looks(edit report, budget.patience)
 
   // A file that was added or changed meanwhile would be erased with the rest.
   again = listing.list_card(card, budget.patience)
   if again.is_cut_short { report.give_up([:card(card)], max_stalls) }
   report.second_look = again
   report
+}
+
+fn record_card(report: Report, shoot: Shoot, budget: Budget) -> Recording? {
+  claim if result is some(recording) { recording.record.shoot == shoot }
+
+  record = try Record.of(shoot, report.entries())
+  outcome = transfer.save_record(record, budget)
+  Recording { record, outcome }
+}
+
+// Stops once the card can't be safe, since it then isn't worth more waiting on its drives.
+fn take_last_looks(edit report: Report, patience: Patience) {
+  claim report.card == old report.card and report.listing == old report.listing
+  claim report.recording?.record == (old report.recording)?.record
+  claim if report.is_all_saved() and report.is_recorded() { report.is_seen() }
+
+  if not report.is_recorded() { return }
+  look_for_copies(edit report, patience)
+  if report.is_all_saved() and edit report.recording is some(recording) {
+    recording.outcome = recording.outcome.look_again(Drive.all, patience)
+  }
 }
 
 // A copy may have been removed or cut short since it was verified, and then no longer counts.

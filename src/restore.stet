@@ -31,6 +31,10 @@ pub data Rebuild {
 // How many files in a row have stalled on each device, of those that one card has asked of it.
 pub data Tally { stalls: Map<Device, Size> = Map(), given_up: List<GivenUp> = [] }
 
+spec fn Rebuild.has_own_record(self, shoot: Shoot) -> Bool {
+  if @record.found is some(record) { sources.read_record(_, shoot, @tag, _) returned record }
+}
+
 // It goes by the evidence of each file, so work that was skipped can't make a card look restored.
 pub fn Rebuild.is_restored(self) -> Bool {
   claim result
@@ -66,6 +70,9 @@ pub fn restore_cards(
     rebuild.tag == tags[index] and restore_card returned rebuild
   }
 
+  // What a card is judged by is a record that was read under its tag, in this shoot.
+  claim every rebuild in result { rebuild.has_own_record(shoot) }
+
   // The records come first. After Ctrl-C, a card that wasn't reached would seem to have lost its.
   var begun = List<Rebuild>()
   for tag in tags {
@@ -86,7 +93,7 @@ pub fn restore_cards(
 
 fn begin(drives: Size, shoot: Shoot, tag: Str, budget: Budget) -> Rebuild {
   claim result.tag == tag
-  claim if result.record.found is some(record) { record.shoot == shoot and record.tag() == tag }
+  claim result.has_own_record(shoot)
 
   var record = Search<Record> {}, tally = Tally {}
   record.try_drives(drives, edit tally, budget.patience, source => {

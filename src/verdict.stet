@@ -22,6 +22,8 @@ pub data Recording { record: Record, outcome: Outcome }
 pub data GivenUp { device: Device, stalls: Stalls }
 
 pub fn Report.give_up(edit self, devices: [Device], stalls: Stalls) {
+  claim identical(self, Report { ..old self, given_up: @given_up })
+
   for device in devices { @given_up.push_unique(GivenUp { device, stalls }) }
 }
 
@@ -51,6 +53,7 @@ spec fn has_one_checksum(outcome: Outcome) -> Bool {
 
 // The record lists just the card's files, each with its copies' checksum, and is on each drive.
 spec fn Report.has_true_record(self) -> Bool {
+  opaque
   @recording is some(recording)
     and recording.record.entries.size == @listing.files.size
     and (every index, file in @listing.files {
@@ -65,6 +68,16 @@ spec fn Report.has_true_record(self) -> Bool {
       any backup in recording.outcome.backups {
         backup.drive == drive and backup.subject is :record(saved) and saved == recording.record
       }
+    }
+}
+
+// Whether a look found each of its copies, and its record, as a regular file of the right size.
+pub spec fn Report.is_seen(self) -> Bool {
+  (every outcome in @outcomes {
+    every backup in outcome.backups { backup.is_seen() }
+  })
+    and if @recording is some(recording) {
+      every backup in recording.outcome.backups { backup.is_seen() }
     }
 }
 
@@ -142,13 +155,17 @@ pub fn Report.is_recorded(self) -> Bool {
   claim result == @has_true_record()
 
   recording = @recording else return false
-  entries = @entries()
+  if recording.record.entries.size != @listing.files.size { return false }
+
   recorded = Set.of(recording.record.entries)
-  entries.size == @listing.files.size
-    and recording.record.entries.size == entries.size
-    and entries.all(entry => recorded.has(entry))
-    and recording.is_on(:first)
-    and recording.is_on(:second)
+  for index, file in @listing.files {
+    outcome = @outcomes.get(index) else return false
+    backup = outcome.backups.first() else return false
+    digest = backup.subject.checksum().digest
+    if not recorded.has(Entry { path: file.path, digest }) { return false }
+  }
+
+  recording.is_on(:first) and recording.is_on(:second)
 }
 
 fn Recording.is_on(self, drive: Drive) -> Bool {
