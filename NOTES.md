@@ -36,6 +36,8 @@
 - The same picture at the same path on two cards is stored once.
 - A copy that can't be opened, read or dropped from memory, after its attempts, is set aside once a
   new one is verified. One that only times out, or is busy, stays put, and the card isn't safe.
+- If setting a copy aside times out, that copy no longer counts in this run even if it then reads
+  well, since the move may still land. Only a new one in its place does.
 - A folder that has a copy's name is left where it is, and the card isn't safe until I move it.
 - A name that would pass 255 bytes is shortened before its tag.
 - A RAW file and its JPEG or sidecar get different tags, since their contents differ.

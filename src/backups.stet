@@ -31,8 +31,12 @@ fn Subject.size(self) -> Int {
 }
 
 // Evidence that a drive holds a durable copy that was read back in this run. Only this module can
-// make one.
-pub type Backup { pub readonly drive: Drive, pub readonly subject: Subject }
+// make one. It's new if it was a draft, and wasn't found under its name.
+pub type Backup {
+  pub readonly drive: Drive,
+  pub readonly subject: Subject,
+  pub readonly is_new: Bool,
+}
 
 // What has a copy's name on a drive. A link is a mismatch, and a folder is no file.
 pub type Found = verified(Backup) | damaged(Damage) | no_file
@@ -91,7 +95,7 @@ pub fn find(drive: Drive, subject: Subject, budget: Budget) -> Found {
   }
 
   if checksum != subject.checksum() { return :damaged(:mismatch) }
-  :verified(Backup { drive, subject })
+  :verified(Backup { drive, subject, is_new: false })
 }
 
 // Whoever named the file may have been killed before the name was synced.
@@ -196,7 +200,7 @@ pub fn Draft.finish(self, subject: Subject, budget: Budget) -> Backup {
   }
 
   storage.sync(@drive, path, budget.patience.timeout)
-  Backup { drive: @drive, subject }
+  Backup { drive: @drive, subject, is_new: true }
 }
 
 // Evidence that a recorded file is durably in the folder, and was read back from there in this run.

@@ -214,6 +214,7 @@ pub fn describe(problem: Problem) -> Text {
   match problem.reason {
     :unreadable(fault) => "can't read {device}: {describe_fault(fault)}"
     :unwritable(fault) => "can't write to {device}: {describe_fault(fault)}"
+    :move_stalled => "can't write to {device}: {describe_fault(:stalled)}"
     :corrupt_copy => "the copy on {device} didn't match when it was read back"
     :reads_differ => "{device} gave different data each time it was read"
     :changed => "a file on {device} changed or went missing"

@@ -304,6 +304,21 @@ test "a repair loses nothing when calls are lost or land late" {
   })
 }
 
+test "a card isn't safe while its own call to set a copy aside may still land" {
+  Storage.put(0, "A.JPG", "cat")
+  path = model_path("A.JPG", "cat")
+  Storage.files[(:drive(:first), path)] = copy "cat".bytes
+
+  // The copy can't be read during the first attempt, but can during the second.
+  Storage.troubles = [
+    Trouble { device: :drive(:first), operation: :read, effect: :error(:denied), path, times: 2 },
+  ]
+
+  found = simulate(only: [:late_request], () => verdicts(1))
+  if found == [Verdict.safe_to_erase] { expect is_on_both_drives(0) }
+  expect_rerun_finishes(1)
+}
+
 // This one is short enough to take every kind at once, so that a run can mix them.
 test "faults of different kinds together lose nothing in a repair" {
   path = model_path("A.JPG", "cat")

@@ -72,6 +72,7 @@ pub type Fault = stalled | error(FsError)
 pub type Reason =
   | unreadable(Fault)
   | unwritable(Fault)
+  | move_stalled  // A call to set a file aside timed out, and may still land.
   | corrupt_copy  // What was read back isn't what was written.
   | reads_differ  // A card gave different bytes the second time.
   | changed       // A card's file isn't as it was listed.
@@ -161,7 +162,9 @@ pub fn set_aside(drive: Drive, path: Str, damage: Damage, timeout: Duration) {
     :done => {}
     :failed(e) => fail fault_of(e)
     :timed_out | :canceled | :malformed => fail Fault.stalled
-  })
+  }) catch failure {
+    fail if failure.is_stall() { Problem { ..failure, reason: :move_stalled } } else { failure }
+  }
 }
 
 pub fn sync(drive: Drive, path: Str, timeout: Duration) {
@@ -199,7 +202,9 @@ fn fault_of(e: FsError) -> Fault {
 
 fn Fault.may_pass(self) -> Bool { self is :stalled | :error(:other | :busy | :too_many) }
 
-pub fn Problem.is_stall(self) -> Bool { @reason is :unreadable(:stalled) | :unwritable(:stalled) }
+pub fn Problem.is_stall(self) -> Bool {
+  @reason is :unreadable(:stalled) | :unwritable(:stalled) | :move_stalled
+}
 
 // Whether a read ended in an error that tells against the file. One that's missing has been moved,
 // and one that's busy is in use or has timed out.
@@ -218,7 +223,7 @@ pub fn Reason.may_pass(self) -> Bool {
     // Another card with the same picture may have moved a file from under this one.
     :unwritable(:error(:exists | :missing)) | :unreadable(:error(:missing)) => true
     :unwritable(fault) => fault.may_pass()
-    :corrupt_copy | :reads_differ | :changed | :bad_copy => true
+    :move_stalled | :corrupt_copy | :reads_differ | :changed | :bad_copy => true
     :unreadable(_) => false  // The read has had its attempts already.
     :not_a_file | :no_copy | :given_up | :in_the_way | :interrupted => false
   }

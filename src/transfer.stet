@@ -41,7 +41,7 @@ pub fn save_record(record: Record, budget: Budget) -> Outcome {
 fn retrying(patience: Patience, attempt: fn() -> Outcome) -> Outcome {
   var retries = patience.retries(), retried = List<Problem>()
   loop {
-    outcome = attempt()
+    outcome = attempt().without_unsettled(retried)
     may_pass = outcome.problems.any(problem => problem.reason.may_pass())
     if not may_pass or not retries.wait() { return Outcome { ..outcome, retried } }
     for problem in outcome.problems { retried.push_unique(problem) }
@@ -79,6 +79,21 @@ pub fn Outcome.look_again(self, drives: [Drive], patience: Patience) -> Outcome 
   }
 
   outcome
+}
+
+// A copy that an earlier attempt couldn't read may read well now, while the call to set it aside
+// still hangs. It could go at any moment, so only one that has taken its place counts.
+fn Outcome.without_unsettled(take self, earlier: [Problem]) -> Outcome {
+  for problem in earlier.filter(problem => problem.reason is :move_stalled) {
+    found =
+      @backups.find_where(backup => problem.device == :drive(backup.drive) and not backup.is_new)
+    if found is some(index) {
+      _ = @backups.remove(index)
+      @problems.push_unique(problem)
+    }
+  }
+
+  self
 }
 
 fn save(subject: Subject, drives: [Drive], budget: Budget) -> Outcome {

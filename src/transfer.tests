@@ -239,3 +239,17 @@ test "a file that has taken the name meanwhile stays, and counts only if it matc
   expect Storage.paths(:drive(into)) == ["tag/A.JPG"]
   expect Storage.contents(into, "tag/A.JPG") == there.bytes
 }
+
+test "a damaged copy is still replaced after the call to set it aside has timed out" {
+  path = naming.copy_path("A.JPG", sha256.sha256(picture))
+  Storage.files[(:drive(:first), path)] = copy "torn".bytes
+  if each(true, false) {
+    Storage.set_aside.answer_next(:timed_out)
+  } else {
+    Storage.troubles = [Trouble { device: :drive(:first), operation: :set_aside, effect: stall }]
+  }
+
+  outcome = copy_of(picture)
+  expect outcome.problems == [] and outcome.backups.size == 2
+  expect Storage.paths(:drive(:first)) == [path, "set-aside/{path}"]
+}
