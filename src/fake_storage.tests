@@ -50,6 +50,7 @@ pub shared type FakeStorage {
   pub capacity: Map<Drive, Size> = Map(),  // A drive that isn't listed never fills up.
   // What the system remembers of each file that was written, whatever reached the drive.
   pub cache: Map<(Device, Text), List<u8>> = Map(),
+  pub has_short_reads: Bool = false,  // A file too small to be a record comes 4 bytes at a time.
   pub damage_count: Size = 0,
 }
 
@@ -143,7 +144,8 @@ pub FakeStorage is Storage {
     corrupts = @meet(device, :read, path) catch e { return :failed(e) }
     contents =
       @cache.get((device, path)) else @files.get((device, path)) else return :failed(:missing)
-    var bytes = copy contents[min(at, contents.size)..].first_items(size)
+    most = if @has_short_reads and contents.size < 64 { min(size, 4) } else { size }
+    var bytes = copy contents[min(at, contents.size)..].first_items(most)
     if corrupts { @damage(edit bytes) }
     :ok(bytes)
   }

@@ -8,8 +8,8 @@ import ./verdict { GivenUp, Verdict }
 
 with Storage = FakeStorage {}
 
-fn verdicts(cards: Size) -> List<Verdict> {
-  offload_cards(cards, "trip", small_budget, _ => {}, _ => {}).map(report => report.verdict())
+fn verdicts(cards: Size, budget: Budget = small_budget) -> List<Verdict> {
+  offload_cards(cards, "trip", budget, _ => {}, _ => {}).map(report => report.verdict())
 }
 
 fn fill_card(card: Card, files: Size) {
@@ -164,9 +164,9 @@ Witness is Storage {
   }
 }
 
-fn offload_witnessed(card: Card) -> Report {
+fn offload_witnessed(card: Card, budget: Budget = small_budget) -> Report {
   with Storage = Witness { card } {
-    offload_card(card, "trip", small_budget, _ => {})
+    offload_card(card, "trip", budget, _ => {})
   }
 }
 
@@ -185,9 +185,11 @@ fn is_kept_on_both_drives(card: Card) -> Bool {
 }
 
 // Checks each verdict at the moment when the user would act on it.
-fn offload_and_check(cards: Size) {
+fn offload_and_check(cards: Size, budget: Budget = small_budget) {
   tasks.each_index(cards, card => {
-    if offload_witnessed(card).verdict() is :safe_to_erase { expect is_kept_on_both_drives(card) }
+    if offload_witnessed(card, budget).verdict() is :safe_to_erase {
+      expect is_kept_on_both_drives(card)
+    }
   })
 }
 
@@ -224,7 +226,7 @@ test "a shared copy that's set aside before the last look isn't excused, and its
 fn expect_rerun_finishes(cards: Size) {
   expect has_only_whole_originals()
   Storage.troubles = []
-  expect verdicts(cards) == List.filled(cards, Verdict.safe_to_erase)
+  expect verdicts(cards, whole_records()) == List.filled(cards, Verdict.safe_to_erase)
   for card in 0..cards { expect is_on_both_drives(card) }
 }
 
@@ -262,6 +264,13 @@ test "if a card fails to replace a copy that a safe card shares, it isn't safe, 
   expect_rerun_finishes(2)
 }
 
+// In chunks of 4 bytes, a record would use up a simulation's runs. With this it takes one chunk,
+// and the pictures take as many as ever.
+fn whole_records() -> Budget {
+  Storage.has_short_reads = true
+  Budget { ..small_budget, chunk_size: 200 }
+}
+
 // A simulation is given only so many runs. Taken a kind at a time, all its single faults fit.
 const call_faults: List<FaultKind> = [
   :lost_request,
@@ -278,7 +287,10 @@ test "the same holds when calls are lost or land late, and the program crashes" 
     Storage.put(card, "B.JPG", "same")
   }
 
-  simulate(only: [each(call_faults + [:crash])], () => sim.with_crashes(() => offload_and_check(2)))
+  simulate(
+    only: [each(call_faults + [:crash])],
+    () => sim.with_crashes(() => offload_and_check(2, whole_records())),
+  )
   expect_rerun_finishes(2)
 }
 
@@ -293,14 +305,15 @@ fn expect_repaired(run: fn()) {
 
 test "two cards at once repair the same copy, and keep what was there" {
   expect_repaired(() => {
-    expect simulate(only: [], () => verdicts(2)) == [Verdict.safe_to_erase, :safe_to_erase]
+    expect simulate(only: [], () => verdicts(2, whole_records()))
+      == [Verdict.safe_to_erase, :safe_to_erase]
   })
 }
 
 test "a repair loses nothing when calls are lost or land late" {
   expect_repaired(() => {
-    simulate(only: [each(call_faults)], () => offload_and_check(2))
-    expect verdicts(2) == [Verdict.safe_to_erase, :safe_to_erase]
+    simulate(only: [each(call_faults)], () => offload_and_check(2, whole_records()))
+    expect verdicts(2, whole_records()) == [Verdict.safe_to_erase, :safe_to_erase]
   })
 }
 
@@ -324,8 +337,8 @@ test "faults of different kinds together lose nothing in a repair" {
   path = model_path("A.JPG", "cat")
   Storage.put(0, "A.JPG", "cat")
   Storage.files[(:drive(:first), path)] = copy "cot".bytes
-  simulate(() => sim.with_crashes(() => offload_and_check(1)))
-  expect verdicts(1) == [Verdict.safe_to_erase] and is_on_both_drives(0)
+  simulate(() => sim.with_crashes(() => offload_and_check(1, whole_records())))
+  expect verdicts(1, whole_records()) == [Verdict.safe_to_erase] and is_on_both_drives(0)
   expect Storage.contents(:first, "set-aside/{path}") == "cot".bytes
 }
 
