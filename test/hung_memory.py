@@ -27,10 +27,10 @@ def status_of(pid):
 
 # Hangs `calls` for good, on `paths` or else everywhere, and returns the verdicts. A call hangs as
 # it returns, when a read has filled its buffer. With -D, the program is this script's own child.
-def run_hung(calls, paths, memory_kib, arguments):
+def run_hung(calls, paths, memory_kib, arguments, job=OFFLOAD):
     hang = f"-D -f -qq -o trace -e trace={calls} -e inject={calls}:delay_exit=600s".split()
     hang += [word for path in paths for word in ["-P", os.path.realpath(path)]]
-    command = ["strace", *hang, *OFFLOAD, "--memory", f"{memory_kib}K", *arguments.split()]
+    command = ["strace", *hang, *job, "--memory", f"{memory_kib}K", *arguments.split()]
     run = subprocess.Popen(command, stdout=subprocess.PIPE, text=True)
     deadline = time.monotonic() + 120
     while (status := status_of(run.pid))["State"] != "Z" and time.monotonic() < deadline:
@@ -76,6 +76,20 @@ def a_drive_hangs_on_its_copies(memory_kib):
     assert len(glob.glob("?/originals/*")) == 6
 
 
+def a_restore_hangs_on_a_drive_and_its_folder(memory_kib):
+    fill("one", 4, memory_kib * 256)
+    subprocess.run([*OFFLOAD, "one"], stdout=subprocess.DEVNULL, check=True)
+    (tag,) = [name.removesuffix(".sha256") for name in os.listdir("a/records/unnamed")]
+    shutil.copytree("one", f"out/{tag}", ignore=shutil.ignore_patterns("[012].MP4"))
+    hung = [*glob.glob("a/originals/*"), f"out/{tag}/3.MP4"]
+    restore = [os.environ["PROGRAM"], *"--restore unnamed --from a --from b --into out".split()]
+    assert run_hung(READS, hung, memory_kib, "--timeout 2s", restore) == [
+        f"{tag}: INCOMPLETE: only 3 of 4 files verified",
+        "  can't read a: it timed out (0.MP4 and 2 more)",
+        "  can't read out: it timed out (3.MP4)",
+    ]
+
+
 # Each read ends just after it has timed out, so its room comes back, and the reads stop shrinking.
 def a_card_keeps_recovering(files):
     fill("one", files, 100_000)
@@ -103,6 +117,7 @@ cases = [
         (every_write_hangs, [3, 6]),
         (a_card_has_a_bad_patch, [640, 40 * 1024]),
         (a_drive_hangs_on_its_copies, [320, 40 * 1024]),
+        (a_restore_hangs_on_a_drive_and_its_folder, [40 * 1024]),
         (a_card_keeps_recovering, [45]),
     ]
     for number in numbers
