@@ -58,6 +58,9 @@ const grace = 10s
 
 // Fails unless the command line has all of one job's arguments, and none of the other's.
 fn Options.job(self) -> Job {
+  claim if succeeds and result is :offloading { @cards.size > 0 and @drives.size == 2 }
+  claim if succeeds and result is :restoring { 1 <= @sources.size <= 2 and @into is not none }
+
   if @restore is none and @sources.is_empty() and @into is none {
     if @cards.is_empty() {
       fail invalid("too few arguments for CARD...: expected at least 1")
@@ -288,6 +291,7 @@ claim before io.Folder.remove(_, path) { naming.is_draft(path) }
 claim before io.Folder.remove_tree(_, path) { path == ".offload-drafts" }
 
 // There's no way around the rules on moves, here and in Draft's methods.
+claim never uses io.Folder.rename_new except [run_offload, run_restore]
 claim never uses Storage.rename except [backups.Draft.finish, backups.Draft.restore]
 claim never uses Storage.set_aside except [backups.Draft.finish]
 
