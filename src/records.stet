@@ -1,5 +1,4 @@
 // A card's record: the path and checksum of each of its files, as `sha256sum` prints them.
-import arrays
 import codec
 import sha256
 import system
@@ -106,7 +105,9 @@ fn without_mark(line: [u8]) -> [u8] { line.strip_prefix("\\") else line }
 
 fn digest_of(line: [u8]) -> Digest? {
   bytes = try codec.from_hex(try without_mark(line).slice(0, digest_digits))
-  arrays.filled_by<32, u8>(index => bytes[index])
+  var digest: Digest = [0; 32]
+  for index, byte in bytes { digest[index] = byte }
+  digest
 }
 
 fn entry_of(line: [u8]) -> Entry? {
