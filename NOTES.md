@@ -1,9 +1,13 @@
 # Notes
 
 ## Open questions
-- **Is a file that a failing drive won't give up "no good copy"?** Taken as yes, with the drive's own
-  reason beside it. An incomplete card also lists hardware that failed on a file which the other
-  drive then supplied.
+- **What becomes of a file that's already at the report's PATH?** An earlier report can't be told
+  from one that I pasted or edited, and rule 5 keeps both. So it goes to `set-aside/`, and each rerun
+  whose verdicts differ leaves one more there.
+- **May PATH be in the program's own folders?** Taken as a bad PATH wherever a report could displace
+  or block a copy or a record, or be removed by the next run (rules 1, 4, 5 and 8). That's anywhere in
+  `originals/`, `set-aside/` or `.offload-drafts/`, and in `records/` at a shoot's or a record's name.
+  `records/smith/offload.txt` is allowed.
 
 ## Rules that must always hold
 1. I'm told that a card is safe to erase only when every file on it has been read back from both
@@ -24,6 +28,8 @@
 9. RESTORED means that every recorded file was read back from my folder and matched.
 10. Restoring changes nothing outside my folder, whatever a record says, and loses nothing of mine in
     it.
+11. A report says of each card exactly what that run's standard output said.
+12. A report that can't be saved changes no verdict and no exit code.
 
 ## Other rules
 - Every regular file counts, even a hidden one. Empty folders, times and permissions aren't copied.
@@ -62,7 +68,20 @@ Records:
 - A record stays even if its card then fails a last look. A card that has changed gets another.
 - A record is looked at after the copies, and only if they were all still there.
 
+Reports:
+- PATH is bad if it begins or ends with `/`, or has a name that's empty, `.` or `..`. The program's
+  own names are matched as exFAT would, whatever their case and with any dots at the end.
+- A report is drafted, read back and retried as a copy is, on each drive by itself, even one that a
+  card gave up. One that's already there with the same text is left alone.
+- A link at PATH is set aside, and isn't followed. A folder at PATH, or a link or a file that has the
+  name of a folder above it, stays, and the report isn't saved on that drive.
+- An earlier report stays at PATH until a new one is verified, so also after a run that saves none.
+- Ctrl-C after the last verdict stops the saving too. After any Ctrl-C once the cards are begun, each
+  drive that didn't get the report has its `report not saved`.
+
 Restoring:
+- A file that a failing drive won't give up is "no good copy", with the drive's reason beside it. An
+  incomplete card also lists the faults that the other drive made up for.
 - A record's name is 32 lower-case hex digits and `.sha256`. It's bad unless it's, byte for byte, what
   offloading would write: so if it's empty or unsorted, or has one path as both a file and a folder.
 - All the records are read first, and then the cards are restored one at a time. So `--memory` has to
