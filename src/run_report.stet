@@ -1,0 +1,27 @@
+// The report that --report saves on the drives: each card's verdict, as it was printed.
+import ./naming { Shoot }
+
+// A place on a drive where a report can't harm the backups.
+pub type ReportPath = Text where is_inside_drive(it) and not is_reserved(it)
+
+fn is_inside_drive(path: Str) -> Bool {
+  not path.has(0) and path.split('/').all(name => name != "" and name != "." and name != "..")
+}
+
+// Whether a report there could displace or block a copy, a record or a file that was set aside, or
+// would be removed as a draft. A card's folders may have any names, so all of originals/ is needed.
+fn is_reserved(path: Str) -> Bool {
+  match path.split('/').map(name => as_on_exfat(name)) {
+    ["originals" | "set-aside" | ".offload-drafts", ..] | ["records"] => true
+    ["records", name] => Shoot.of(name) is not none
+    ["records", _, name, ..] => naming.tag_of_record(name) is not none
+    else => false
+  }
+}
+
+// Such a disk ignores case, and any dots at the end of a name.
+fn as_on_exfat(name: Str) -> Text {
+  var rest = name
+  while rest.strip_suffix(".") is some(shorter) { rest = shorter }
+  rest.lower_ascii()
+}
