@@ -4,15 +4,17 @@ import ./budget { Budget }
 import ./checksums { Checksum, Original, read_checksum }
 import ./naming
 import ./records { Entry, Record }
+import ./run_report { RunReport }
 import ./storage { Damage, Drive, Patience, Problem, into }
 
-// What a copy is of. A card's record is kept in just the way that its files are.
-pub type Subject = original(Original) | record(Record)
+// What a copy is of. A card's record and the run's report are kept in just the way that files are.
+pub type Subject = original(Original) | record(Record) | report(RunReport)
 
 pub fn Subject.path(self) -> Text {
   match self {
     :original(original) => original.copy_path()
     :record(record) => record.path()
+    :report(report) => report.path
   }
 }
 
@@ -20,6 +22,7 @@ pub fn Subject.checksum(self) -> Checksum {
   match self {
     :original(original) => original.checksum
     :record(record) => record.checksum
+    :report(report) => report.checksum
   }
 }
 
@@ -27,7 +30,13 @@ fn Subject.size(self) -> Int {
   match self {
     :original(original) => original.file.size
     :record(record) => record.checksum.size
+    :report(report) => report.checksum.size
   }
+}
+
+// A report's name doesn't follow from its contents, so another file there is no sign of harm.
+fn Subject.mismatch(self) -> Damage {
+  if self is :report(_) { :outdated } else { :mismatch }
 }
 
 // Evidence that a drive holds a durable copy that was read back in this run. Only this module can
@@ -63,7 +72,7 @@ pub fn find(drive: Drive, subject: Subject, budget: Budget) -> Found {
   claim before read_checksum(_, path, _) { storage.sync(drive, path, _) returned _ }
 
   // A mismatch is a link or the like, or a file that was read and had another checksum.
-  claim if succeeds and result is :damaged(:mismatch) {
+  claim if succeeds and result is :damaged(:mismatch | :outdated) {
     storage.look_up(:drive(drive), subject.path(), _) returned some(:special)
       or any read_checksum(device, path, _) returned checksum {
         device == :drive(drive) and path == subject.path() and checksum != subject.checksum()
@@ -85,7 +94,7 @@ pub fn find(drive: Drive, subject: Subject, budget: Budget) -> Found {
   path = subject.path()
   match storage.look_up(:drive(drive), path, budget.patience) {
     none | some(:folder) => return :no_file
-    some(:special) => return :damaged(:mismatch)
+    some(:special) => return :damaged(subject.mismatch())
     some(:file(_, _)) => {}
   }
 
@@ -94,7 +103,7 @@ pub fn find(drive: Drive, subject: Subject, budget: Budget) -> Found {
     fail problem
   }
 
-  if checksum != subject.checksum() { return :damaged(:mismatch) }
+  if checksum != subject.checksum() { return :damaged(subject.mismatch()) }
   :verified(Backup { drive, subject, is_new: false })
 }
 

@@ -399,6 +399,7 @@ pub Folders is Storage {
 
     why: LogLine = match damage {
       :mismatch => "didn't match its original"
+      :outdated => "wasn't this run's report"
       :unreadable => "couldn't be read"
     }
 

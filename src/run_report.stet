@@ -1,8 +1,22 @@
 // The report that --report saves on the drives: each card's verdict, as it was printed.
+import sha256
+import ./checksums { Checksum }
 import ./naming { Shoot }
 
 // A place on a drive where a report can't harm the backups.
 pub type ReportPath = Text where is_inside_drive(it) and not is_reserved(it)
+
+pub type RunReport {
+  pub readonly path: ReportPath,
+  pub readonly text: List<u8>,
+  pub readonly checksum: Checksum,
+}
+
+// Each conclusion gets the newline that printing it adds.
+pub fn RunReport.new(path: ReportPath, conclusions: [Text]) -> RunReport {
+  text = conclusions.flat_map(conclusion => concat([conclusion, "\n"]))
+  RunReport { path, text, checksum: Checksum { size: text.size, digest: sha256.sha256(text) } }
+}
 
 fn is_inside_drive(path: Str) -> Bool {
   not path.has(0) and path.split('/').all(name => name != "" and name != "." and name != "..")

@@ -1,5 +1,3 @@
-import sha256
-
 const record_name = "0cdcf0aa3c5865f046cc15a9043d669c.sha256"
 
 test "a report may go anywhere on a drive that the backups don't need" {

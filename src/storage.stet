@@ -20,8 +20,9 @@ pub type Entry = folder | file(size: Size, times: Times) | special
 // A program can put `modified` back after an edit, as `cp -p` does, but not `changed`.
 pub data Times { modified: system.FileTime, changed: system.FileTime }
 
-// Why a file that has a copy's name can't count as that copy.
-pub type Damage = mismatch | unreadable
+// Why a file that has a copy's name can't count as that copy. At a report's path, a mismatch is
+// `outdated`.
+pub type Damage = mismatch | outdated | unreadable
 
 // Paths are relative to the device, and "" is its top. No file stays open between calls, so a call
 // that has stalled can be abandoned.

@@ -1,5 +1,5 @@
-// Copies one file from a card to the drives, or writes a card's record to them. Restoring copies a
-// file from a drive in the same way.
+// Copies one file from a card to the drives, or writes a card's record or the run's report to them.
+// Restoring copies a file from a drive in the same way.
 //
 // The card is read twice. The first reading gives the checksum, and so the name, which is all that
 // a rerun needs. The second feeds the drives that lack the file, and shows up a card that corrupts
@@ -11,6 +11,7 @@ import ./budget { Budget }
 import ./checksums { Checksum, Original }
 import ./listing { File }
 import ./records { Entry, Record }
+import ./run_report { RunReport }
 import ./storage { Card, Drive, Patience, Problem, into }
 
 // `retried` has the problems of earlier attempts, which may be the first sign of a failing device.
@@ -36,6 +37,11 @@ pub fn transfer(card: Card, file: File, drives: [Drive], budget: Budget) -> Outc
 
 pub fn save_record(record: Record, budget: Budget) -> Outcome {
   retrying(budget.patience, () => save(:record(record), Drive.all, budget))
+}
+
+// Each drive has its own attempts, so one that fails can't hold up or undo the other's report.
+pub fn save_report(report: RunReport, drive: Drive, budget: Budget) -> Outcome {
+  retrying(budget.patience, () => save(:report(report), [drive], budget))
 }
 
 fn retrying(patience: Patience, attempt: fn() -> Outcome) -> Outcome {
@@ -104,7 +110,8 @@ fn save(subject: Subject, drives: [Drive], budget: Budget) -> Outcome {
         if stage is :drafting(draft) { abandon(draft, problem) } else { stage }
       })
     }
-    :record(record) => write_record(record, edit stages, budget)
+    :record(record) => write_text(record.text(), edit stages, budget)
+    :report(report) => write_text(report.text, edit stages, budget)
   }
 
   var outcome = Outcome {}
@@ -162,8 +169,7 @@ fn stream(original: Original, edit stages: List<Stage>, budget: Budget) {
   }
 }
 
-fn write_record(record: Record, edit stages: List<Stage>, budget: Budget) {
-  text = record.text()
+fn write_text(text: [u8], edit stages: List<Stage>, budget: Budget) {
   for at in 0..text.size by budget.chunk_size {
     chunk = text[at..].first_items(budget.chunk_size)
     stages = tasks.map(stages, stage => write(stage, at, chunk, budget))

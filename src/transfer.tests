@@ -193,6 +193,44 @@ test "a record that's there is kept, and a damaged one is set aside" {
   expect Storage.contents(:second, "set-aside/{record.path()}") == "torn".bytes
 }
 
+const report_path = "jobs/offload.txt"
+const report_text = "one: SAFE\ntwo: NOT\n  why\n"
+
+fn save_a_report() -> Outcome {
+  save_report(RunReport(report_path, ["one: SAFE", "two: NOT\n  why"]), :second, small_budget)
+}
+
+test "a report reaches its drive, though that stalls, fails or corrupts it at any step" {
+  operation = each(Operation.look_up, :create, :write, :evict, :read, :rename, :sync)
+  effect = each(stall, Effect.error(:other), :corrupt)
+  Storage.troubles = [Trouble { device: :drive(:second), operation, effect, times: 2 }]
+  expect save_a_report().problems == []
+  expect Storage.files.keys() == [(:drive(:second), report_path)]
+  expect Storage.contents(:second, report_path) == report_text.bytes
+}
+
+test "a report that's there is kept, and any other file is set aside" {
+  there = each(report_text, "", "one: NOT\n")
+  Storage.files[(:drive(:second), report_path)] = copy there.bytes
+  expect save_a_report().problems == []
+  expect Storage.contents(:second, report_path) == report_text.bytes
+  if there == report_text {
+    expect Storage.create never called and Storage.set_aside never called
+  } else {
+    expect Storage.contents(:second, "set-aside/{report_path}") == there.bytes
+  }
+}
+
+test "an earlier report stays where it is unless the new one is verified" {
+  Storage.files[(:drive(:second), report_path)] = copy "earlier".bytes
+  (effect, reason) =
+    each((Effect.corrupt, storage.Reason.corrupt_copy), (:error(:full), :unwritable(:error(:full))))
+  Storage.troubles = [Trouble { device: :drive(:second), operation: :write, effect }]
+  expect save_a_report().problems == [Problem { device: :drive(:second), reason }]
+  expect Storage.paths(:drive(:second)) == [report_path]
+  expect Storage.contents(:second, report_path) == "earlier".bytes
+}
+
 fn restore_of(contents: [u8]) -> Restored {
   Storage.put(0, "copy", contents)
   stored = checksums.read_original(0, listing.list_card(0, patience).files[0], small_budget)
