@@ -1,4 +1,4 @@
-// offload CARD... --to DRIVE --to DRIVE [--shoot NAME]
+// offload CARD... --to DRIVE --to DRIVE [--shoot NAME] [--report PATH]
 // offload --restore NAME --from DRIVE [--from DRIVE] --into FOLDER
 //
 // Verdicts go to standard output, and progress to standard error.
@@ -9,6 +9,7 @@ import io
 import settings
 import sockets
 import system
+import tasks
 import ./backups
 import ./budget { Budget }
 import ./checksums
@@ -18,8 +19,10 @@ import ./naming { Shoot }
 import ./offload
 import ./page_cache
 import ./restore
+import ./run_report { ReportPath, RunReport }
 import ./sources
-import ./storage { Attempts, Patience, Stalls, Storage }
+import ./storage { Attempts, Drive, Patience, Stalls, Storage }
+import ./transfer
 
 // Copies camera cards to two drives, and says which cards are safe to erase. With --restore, it
 // rebuilds a shoot's cards from the drives instead.
@@ -27,6 +30,7 @@ data Options {
   cards: List<cli.File>,
   drives: List<cli.File>,   // a backup drive (give two)
   shoot: cli.AnyText?,      // the shoot to record the cards under (unnamed by default)
+  report: Text?,            // where to save the verdicts, from the top of each drive
   restore: cli.AnyText?,    // the shoot to restore
   sources: List<cli.File>,  // a drive to restore from (give one or two)
   into: cli.File?,          // the folder to restore into
@@ -40,6 +44,7 @@ Options is cli.Cli {
   cards as "CARD"
   drives as "--to DRIVE"
   shoot as "--shoot NAME"
+  report as "--report PATH"
   restore as "--restore NAME"
   sources as "--from DRIVE"
   into as "--into FOLDER"
@@ -73,6 +78,10 @@ fn Options.job(self) -> Job {
     return :offloading
   }
 
+  if @report is not none {
+    fail invalid("--report can't be mixed with --restore, --from or --into")
+  }
+
   if not (@cards.is_empty() and @drives.is_empty() and @shoot is none) {
     fail invalid("cards, --to and --shoot can't be mixed with --restore, --from or --into")
   }
@@ -87,6 +96,17 @@ fn Options.shoot_name(self) -> Shoot {
   option: LogLine = if @restore is none { "--shoot" } else { "--restore" }
   Shoot.of(@restore?.text() else @shoot?.text() else "unnamed")
     else fail invalid("{option} must be 1 to 64 ASCII letters, digits, - or _")
+}
+
+fn Options.report_path(self) -> ReportPath? {
+  path = try @report
+  if not run_report.is_inside_drive(path) {
+    fail invalid("--report must be a file's path from the top of a drive, such as jobs/offload.txt")
+  }
+
+  ReportPath.of(path) else fail invalid(
+    "--report can't be in originals, set-aside or .offload-drafts, or in the way of a record"
+  )
 }
 
 fn Options.budget(self, job: Job) -> Budget {
@@ -109,7 +129,7 @@ fn refuse(message: Str) -> u8 {
   io.report(not_started, "offload: {system.unquoted_line(message)}")
 }
 
-fn run_offload(options: Options, shoot: Shoot, allowed: Budget) -> u8 {
+fn run_offload(options: Options, shoot: Shoot, report_path: ReportPath?, allowed: Budget) -> u8 {
   // It's 0 only if each card on the command line was found safe.
   claim if result == 0 {
     every card in 0..options.cards.size {
@@ -157,18 +177,37 @@ fn run_offload(options: Options, shoot: Shoot, allowed: Budget) -> u8 {
     return refuse(refusal.message)
   }
 
-  reports = with Storage = opened {
-    offload.offload_cards(
-      cards.size,
-      shoot,
-      allowed,
-      report => io.print_error(messages.progress(report)),
-      report => Console.print(messages.conclusion(report)),
-    )
+  exit_code = with Storage = opened { offload_shoot(cards.size, shoot, report_path, allowed) }
+  opened.leave_open()
+  exit_code
+}
+
+fn offload_shoot(cards: Size, shoot: Shoot, report_path: ReportPath?, allowed: Budget) -> u8 {
+  finished = offload.offload_cards(
+    cards,
+    shoot,
+    allowed,
+    report => io.print_error(messages.progress(report)),
+    report => {
+      conclusion = messages.conclusion(report)
+      Console.print(conclusion)
+      conclusion
+    },
+  )
+
+  if report_path is some(path) {
+    save_report(RunReport(path, finished.map(((_, conclusion)) => conclusion)), allowed)
   }
 
-  opened.leave_open()
-  if reports.all(report => report.verdict() is :safe_to_erase) { all_done } else { not_all_done }
+  is_all_safe = finished.all(((report, _)) => report.verdict() is :safe_to_erase)
+  if is_all_safe { all_done } else { not_all_done }
+}
+
+fn save_report(report: RunReport, allowed: Budget) {
+  _ = tasks.map(Drive.all, drive => {
+    problems = transfer.save_report(report, drive, allowed).problems
+    if not problems.is_empty() { io.print_error(messages.report_not_saved(drive, problems)) }
+  })
 }
 
 fn run_restore(options: Options, shoot: Shoot, allowed: Budget) -> u8 {
@@ -331,9 +370,10 @@ fn main() -> u8 {
   options = cli.read<Options>("offload") catch e { return cli.report(e) }
   job = options.job() catch e { return cli.report(e) }
   shoot = options.shoot_name() catch e { return cli.report(e) }
+  report_path = options.report_path() catch e { return cli.report(e) }
   allowed = options.budget(job) catch e { return cli.report(e) }
   (exit_code, received) = sockets.until_signal([:int, :term, :hup], grace, () => match job {
-    :offloading => run_offload(options, shoot, allowed)
+    :offloading => run_offload(options, shoot, report_path, allowed)
     :restoring => run_restore(options, shoot, allowed)
   })
 

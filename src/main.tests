@@ -967,3 +967,111 @@ test "a drive that hangs while its records are listed stops the restore" {
     }
   })
 }
+
+// Reports.
+
+const report_file = "jobs/smith/offload.txt"
+const reporting = "one --to a --to b --report {report_file}"
+const cat_is_safe = "one: SAFE TO ERASE: 1 file verified on both drives\n"
+
+// Offloads a folder and restores it. The tag that's printed depends on the folder's every byte.
+fn round_trip(folder: Str, from: Str) -> Text {
+  write_files([("c/mine", "c"), ("d/mine", "d"), ("out/mine", "out")])
+  offloaded = run_command("{folder} --to c --to d --shoot paper")
+  expect offloaded.exit_code == 0
+  expect offloaded.stdout == "{folder}: SAFE TO ERASE: 1 file verified on both drives\n"
+
+  restored = run_command("--restore paper --from {from} --into out")
+  expect restored.exit_code == 0
+  restored.stdout
+}
+
+test "the verdicts are saved at the path on both drives" {
+  with_shoot(() => {
+    write_file("one/DCIM/IMG_1.CR3", "raw cat")
+    result = run_command("{reporting} --shoot smith")
+    expect result.exit_code == 0 and not result.stderr.contains("report not saved")
+    expect result.stdout == "one: SAFE TO ERASE: 2 files verified on both drives\n"
+    expect is_on_both_drives(report_file, result.stdout)
+    expect round_trip("b/jobs", "c")
+      == "9b18304b05507fe4f054a37b8bc25175: RESTORED: 1 file verified\n"
+  })
+}
+
+test "a card that isn't safe is reported with its reasons, and a rerun's verdict takes its place" {
+  with_shoot(() => {
+    write_file("a/records/unnamed/{cat_record}/mine", "a")
+    arguments = "one --to a --to b --report paperwork/day-1.txt"
+    first = run_command(arguments)
+    expect first.exit_code == 1
+    expect first.stdout.lines() == [
+      "one: DO NOT ERASE: its record isn't on both drives",
+      "  can't write to a: it already exists (records/unnamed/{cat_record})",
+    ]
+
+    expect is_on_both_drives("paperwork/day-1.txt", first.stdout)
+    expect round_trip("a/paperwork", "d")
+      == "c91d8c937e6376ffdc37f4dcb28c989f: RESTORED: 1 file verified\n"
+
+    remove("a/records/unnamed/{cat_record}")
+    for notices in [2, 0] {
+      rerun = run_command(arguments)
+      expect rerun.exit_code == 0 and is_on_both_drives("paperwork/day-1.txt", cat_is_safe)
+      expect rerun.stderr.count("wasn't this run's report, and is now in set-aside/") == notices
+      for drive in ["a", "b"] {
+        expect files_below("{drive}/set-aside/").map(path => read_file(path))
+          == [some(first.stdout)]
+      }
+    }
+  })
+}
+
+test "a report has the cards in the order of the command line, whichever finished first" {
+  with_shoot(() => {
+    set_disk_fault(:stalled("two/DCIM/IMG_1.JPG"))
+    result = run_command("two {reporting}")
+    stuck = "two: DO NOT ERASE: only 0 of 1 file verified on both drives\n"
+      + "  can't read two: it timed out (DCIM/IMG_1.JPG)\n"
+    expect result.stdout == cat_is_safe + stuck
+    expect is_on_both_drives(report_file, stuck + cat_is_safe)
+  })
+}
+
+test "a bad --report is refused before anything is changed" {
+  with_cat_stored(() => {
+    before = main_host().edit_disk(disk => copy disk.files)
+    for arguments in [
+      "{command} --report ''",
+      "{command} --report",
+      "{command} --report --attempts=2",
+      "{command} --report ../one/offload.txt",
+      "{command} --report /offload.txt",
+      "{command} --report jobs/",
+      "{command} --report {cat_copy}",
+      "{command} --report records/unnamed/{cat_record}",
+      "{command} --report .offload-drafts/offload.txt",
+      "--restore unnamed --from a --into out --report restored.txt",
+      "{reporting} --restore unnamed",
+    ] {
+      result = run_command(arguments)
+      expect result.exit_code == 2 and result.stdout == "" and result.stderr.contains("--report")
+      expect main_host().edit_disk(disk => copy disk.files) == before
+    }
+  })
+}
+
+test "a run that doesn't begin, or is interrupted before its last verdict, saves no report" {
+  with_shoot(() => {
+    write_file("a/{report_file}", "earlier")
+    expect run_command("missing {reporting}").exit_code == 2
+
+    set_disk_fault(:stalled("two/DCIM/IMG_1.JPG"))
+    process = start_command("two {reporting}")
+    wait(5s)
+    expect process.stdout() == cat_is_safe
+    process.signal(:int)
+    expect process.wait_for_exit(1s) == 130
+    expect process.stderr().count("report not saved") == 2
+    expect read_file("a/{report_file}") == "earlier" and files_below("b/jobs/") == []
+  })
+}

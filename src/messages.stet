@@ -2,7 +2,7 @@
 import printf
 import ./naming { Shoot }
 import ./restore { Rebuild, Search }
-import ./storage { Device, Fault, Problem, Storage }
+import ./storage { Device, Drive, Fault, Problem, Storage }
 import ./transfer { Outcome }
 import ./verdict { GivenUp, Report }
 
@@ -121,6 +121,10 @@ fn paths_by_problem(report: Report) -> Map<Problem, List<Text>> {
   }
 
   paths
+}
+
+pub fn report_not_saved(drive: Drive, problems: [Problem]) -> Text {
+  line("offload: report not saved on {Storage.name(:drive(drive))}: {describe_all(problems)}")
 }
 
 // A line for each drive that was passed over, and then one about the file that was done last, or

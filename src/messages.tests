@@ -9,7 +9,7 @@ const record_path = "records/trip/34f8d62754e2dac87a581a2e0dae561f.sha256"
 
 fn report_on(paths: [Str]) -> Report {
   for path in paths { Storage.put(0, path, "picture") }
-  offload.offload_cards(1, "trip", small_budget, _ => {}, _ => {})[0]
+  offload.offload_cards(1, "trip", small_budget, _ => {}, _ => {})[0].0
 }
 
 test "a bad copy or record is mentioned even though a retry mended it" {
@@ -59,7 +59,7 @@ test "a card that's empty, or gained a file, is told apart" {
   Storage.put(0, "A.JPG", "picture")
   reports =
     offload.offload_cards(1, "trip", small_budget, _ => Storage.put(0, "B.JPG", "late"), _ => {})
-  expect conclusion(reports[0]) == "card0: DO NOT ERASE: it changed while it was being copied"
+  expect conclusion(reports[0].0) == "card0: DO NOT ERASE: it changed while it was being copied"
 }
 
 test "a card that's given up says that the rest wasn't tried" {

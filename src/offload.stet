@@ -10,22 +10,22 @@ import ./transfer { Outcome }
 import ./verdict { Recording, Report }
 
 // `on_file` gets a card's report so far after each file and after its record, and `on_card` gets it
-// at the end.
-pub fn offload_cards(
+// at the end. Each report is returned with what `on_card` made of it.
+pub fn offload_cards<T: Owned>(
   cards: Size,
   shoot: Shoot,
   budget: Budget,
   on_file: concurrent fn(Report),
-  on_card: concurrent fn(Report),
-) -> List<Report> {
+  on_card: concurrent fn(Report) -> T,
+) -> List<(Report, T)> {
   // Each card has a report, in its own place.
   claim result.size == cards
-  claim every card, report in result { report.card == card and offload_card returned report }
+  claim every card, (report, _) in result { report.card == card and offload_card returned report }
 
   tasks.map_index(cards, card => {
     report = offload_card(card, shoot, budget, on_file)
-    on_card(report)
-    report
+    told = on_card(report)
+    (report, told)
   })
 }
 

@@ -9,7 +9,7 @@ import ./verdict { GivenUp, Verdict }
 with Storage = FakeStorage {}
 
 fn verdicts(cards: Size, budget: Budget = small_budget) -> List<Verdict> {
-  offload_cards(cards, "trip", budget, _ => {}, _ => {}).map(report => report.verdict())
+  offload_cards(cards, "trip", budget, _ => {}, _ => {}).map(((report, _)) => report.verdict())
 }
 
 fn fill_card(card: Card, files: Size) {
@@ -581,7 +581,7 @@ test "a card that gains or changes a file meanwhile isn't safe" {
   fill_card(0, 1)
   path = each("DCIM/0.JPG", "NEW.JPG")
   reports = offload_cards(1, "trip", small_budget, _ => Storage.put(0, path, "late"), _ => {})
-  expect reports[0].verdict() == :card_changed
+  expect reports[0].0.verdict() == :card_changed
 }
 
 test "a card gets a record only if all its files were found and verified" {

@@ -219,7 +219,7 @@ test "a safe card is restored from either drive alone, with exactly its paths an
   expect restore_all(tags, 1).all(rebuild => rebuild.is_restored())
   restored = tags.map(tag => files_of(folder, "{tag}/"))
   expect restored.all(files => cards.has(files))
-  for report in reports {
+  for (report, _) in reports {
     expect (report.verdict() is :safe_to_erase) == restored.has(cards[report.card])
   }
 }

@@ -18,7 +18,7 @@ pub fn RunReport.new(path: ReportPath, conclusions: [Text]) -> RunReport {
   RunReport { path, text, checksum: Checksum { size: text.size, digest: sha256.sha256(text) } }
 }
 
-fn is_inside_drive(path: Str) -> Bool {
+pub fn is_inside_drive(path: Str) -> Bool {
   not path.has(0) and path.split('/').all(name => name != "" and name != "." and name != "..")
 }
 

@@ -41,6 +41,11 @@ pub fn save_record(record: Record, budget: Budget) -> Outcome {
 
 // Each drive has its own attempts, so one that fails can't hold up or undo the other's report.
 pub fn save_report(report: RunReport, drive: Drive, budget: Budget) -> Outcome {
+  // Cards that Ctrl-C cut short get verdicts too, but those aren't for a report.
+  if tasks.is_canceled() {
+    return Outcome { problems: [Problem { device: :drive(drive), reason: :interrupted }] }
+  }
+
   retrying(budget.patience, () => save(:report(report), [drive], budget))
 }
 
