@@ -1075,3 +1075,107 @@ test "a run that doesn't begin, or is interrupted before its last verdict, saves
     expect read_file("a/{report_file}") == "earlier" and files_below("b/jobs/") == []
   })
 }
+
+test "a report that can't be saved on a drive changes no verdict, and the other gets its own" {
+  with_shoot(() => {
+    (blocked, other) = each(("a", "b"), ("b", "a"))
+    is_safe = each(true, false)
+    if not is_safe { make_link("IMG_1.JPG", "one/DCIM/link") }
+    without = run_command("one --to a --to b")
+    expect without.exit_code == if is_safe { 0 } else { 1 }
+
+    reason = match each(Obstacle.folder, :file_above, :link_above) {
+      :folder => {
+        write_file("{blocked}/{report_file}/mine", "mine")
+        system.FsError.exists
+      }
+      :file_above => {
+        write_file("{blocked}/jobs", "mine")
+        system.FsError.not_folder
+      }
+      else => {
+        make_link("../one", "{blocked}/jobs")
+        system.FsError.link
+      }
+    }
+
+    before = (tree(blocked), tree("one"))
+    result = run_command(reporting)
+    expect result.exit_code == without.exit_code and result.stdout == without.stdout
+    [complaint] = result.stderr.lines().filter(line => line.contains("report not saved"))
+      else panic("{result.stderr}")
+    expect complaint.starts_with("offload: report not saved on {blocked}: ")
+    expect complaint.ends_with("{reason}")
+    expect read_file("{other}/{report_file}") == result.stdout
+    expect (tree(blocked), tree("one")) == before
+  })
+}
+
+test "a link at the report's path is set aside, and nothing is written through it" {
+  with_shoot(() => {
+    write_file("a/jobs/smith/mine", "mine")
+    make_link("../../../one/DCIM/IMG_1.JPG", "a/{report_file}")
+    expect run_command(reporting).stderr.count("is now in set-aside/") == 1
+    expect is_on_both_drives(report_file, cat_is_safe)
+    expect_mine_untouched()
+  })
+}
+
+test "a drive that hangs on the report times out or yields to Ctrl-C, and doesn't delay the other" {
+  with_shoot(() => {
+    write_file("a/jobs/mine", "mine")
+    set_disk_fault(:stalled("a/jobs"))
+    process = start_command(reporting)
+    wait(5s)
+    expect process.stdout() == cat_is_safe and read_file("b/{report_file}") == cat_is_safe
+    if each(true, false) {
+      process.signal(:int)
+      expect process.wait_for_exit(1s) == 130
+      expect process.stderr().contains("report not saved on a: interrupted\n")
+    } else {
+      expect process.wait_for_exit(2m) == 0
+      expect process.stderr().ends_with("report not saved on a: can't write to a: it timed out\n")
+    }
+
+    expect process.stderr().count("report not saved") == 1
+  })
+}
+
+test "whatever stops a run, a report is whole and true, what I had is kept, and a rerun finishes" {
+  set_time_limit(120s)
+  with_cat_stored(() => {
+    write_file("b/{report_file}", "pasted")
+    result = simulate(() => run_command(reporting))
+    power_loss()
+    for drive in ["a", "b"] {
+      saved = read_file("{drive}/{report_file}")
+      if result.exit_code is 0 | 1 and not result.stderr.contains("report not saved on {drive}") {
+        expect saved == result.stdout
+      } else if saved is some(text) and text != "pasted" {
+        expect text == result.stdout and not text.is_empty()
+      }
+    }
+
+    if result.exit_code is 0 | 1 {
+      expect (result.exit_code == 0) == (result.stdout == cat_is_safe)
+    }
+
+    expect run_command(reporting).exit_code == 0 and is_on_both_drives(report_file, cat_is_safe)
+    expect files_below("b/set-aside/").any(path => read_file(path) == "pasted")
+    expect_mine_untouched()
+  })
+}
+
+test "of two runs at once, the report is all of one that finished, and the other's is kept" {
+  set_time_limit(120s)
+  with_shoot(() => {
+    results = simulate(only: [], () => tasks.map(["one", "two"], card => {
+      run_command("{card} --to a --to b --report {report_file}")
+    }))
+
+    finished = results.filter(result => result.exit_code == 0).map(result => result.stdout)
+    expect finished.any(printed => is_on_both_drives(report_file, printed))
+    kept = files_below("a/").filter(path => path.ends_with(report_file))
+    expect kept.filter_map(path => read_file(path)).sorted() == finished
+  })
+}

@@ -33,6 +33,11 @@ with open(copy, "w") as damaged:
 check_run()
 assert glob.glob("drive-a/set-aside/*")
 
+# The second report sets the first aside.
+for card in ["card", "./card"]:
+    check_run(command=[command[0], card, *command[2:], "--report", "jobs/offload.txt"])
+assert glob.glob("drive-b/set-aside/*/jobs/offload.txt")
+
 restoring = "--restore unnamed --from drive-a --from drive-b --into restored".split()
 for _ in range(2):
     check_run(command=[os.environ["PROGRAM"], *restoring])

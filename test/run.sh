@@ -69,3 +69,14 @@ code=0
 "$PROGRAM" one --to a --to b > out 2> err || code=$?
 [ "$code" = 1 ]
 grep -q 'DO NOT ERASE' out
+
+# A report has the very bytes that were printed, however odd the names are.
+card=$(printf 'odd \033\377\n')
+report=$(printf 'jobs/é \377/offload.txt')
+mkdir "$card"
+ln -s nowhere "$card/$(printf 'link\n\200')"
+code=0
+"$PROGRAM" "$card" --to a --to b --report "$report" > out 2> err || code=$?
+[ "$code" = 1 ]
+[ "$(wc -l < out)" = 2 ]
+for drive in a b; do cmp out "$drive/$report"; done
