@@ -153,15 +153,23 @@ fn run_offload(options: Options, shoot: Shoot, report_path: ReportPath?, allowed
       and editable == options.drives.map(drive => drive.path())
   }
 
+  // The only report that's ever given a name is this run's.
+  claim before backups.Draft.finish(_, subject, _) {
+    if subject is :report(report) { RunReport.new returned report }
+  }
+
   // A file is moved for just two reasons, and never over another. A draft gets the name of an
-  // original or a record whose checksum it was found to have, or a file that was found damaged is
-  // set aside.
+  // original, a record or a report whose checksum it was found to have, or a file that was
+  // found damaged or outdated is set aside.
   claim before io.Folder.rename_new(_, from, to) {
     if naming.is_draft(from) {
       any checksums.read_checksum(_, path, _) returned checksum {
         path == from
-          and (naming.is_copy(to) or naming.is_record(to))
-          and naming.is_tagged(to, checksum.digest)
+          and (((naming.is_copy(to) or naming.is_record(to))
+              and naming.is_tagged(to, checksum.digest))
+            or any backups.Subject.path(subject) returned _ {
+              subject is :report(report) and to == report.path and checksum == report.checksum
+            })
       }
     } else {
       to.starts_with("set-aside/")
@@ -183,6 +191,16 @@ fn run_offload(options: Options, shoot: Shoot, report_path: ReportPath?, allowed
 }
 
 fn offload_shoot(cards: Size, shoot: Shoot, report_path: ReportPath?, allowed: Budget) -> u8 {
+  // A report is for the path that was given, and has just what was printed for each card, in the
+  // order of the command line.
+  claim before RunReport.new(path, conclusions) {
+    report_path == some(path) and conclusions.size == cards and every card, printed in conclusions {
+      Console.print(printed) called and any messages.conclusion(report) returned text {
+        report.card == card and text == printed
+      }
+    }
+  }
+
   finished = offload.offload_cards(
     cards,
     shoot,
@@ -204,6 +222,10 @@ fn offload_shoot(cards: Size, shoot: Shoot, report_path: ReportPath?, allowed: B
 }
 
 fn save_report(report: RunReport, allowed: Budget) {
+  // Nothing is named or set aside but at the report's path.
+  claim before Storage.rename(_, _, to) { to == report.path }
+  claim before Storage.set_aside(_, path, _) { path == report.path }
+
   _ = tasks.map(Drive.all, drive => {
     problems = transfer.save_report(report, drive, allowed).problems
     if not problems.is_empty() { io.print_error(messages.report_not_saved(drive, problems)) }
@@ -293,6 +315,7 @@ claim before Console.print(printed) {
     }
 }
 
+claim never uses RunReport.new except [offload_shoot]
 claim never uses Stdout except [Console.print, cli.read, cli.report]
 
 // Each call on a card or a drive goes through the function that gives it a time limit.

@@ -1,7 +1,7 @@
 // The report that --report saves on the drives: each card's verdict, as it was printed.
 import sha256
 import ./checksums { Checksum }
-import ./naming { Shoot }
+import ./naming { Digest, Shoot }
 
 // A place on a drive where a report can't harm the backups.
 pub type ReportPath = Text where is_inside_drive(it) and not is_reserved(it)
@@ -11,9 +11,14 @@ pub type RunReport {
   pub readonly text: List<u8>,
   pub readonly checksum: Checksum,
 }
+  // The next run would remove it.
+  claim not naming.is_draft(@path)
 
 // Each conclusion gets the newline that printing it adds.
 pub fn RunReport.new(path: ReportPath, conclusions: [Text]) -> RunReport {
+  claim result.path == path and result.checksum.is_of(result.text)
+  claim result.text == conclusions.flat_map(conclusion => conclusion.bytes + ['\n'])
+
   text = conclusions.flat_map(conclusion => concat([conclusion, "\n"]))
   RunReport { path, text, checksum: Checksum { size: text.size, digest: sha256.sha256(text) } }
 }
@@ -38,4 +43,10 @@ fn as_on_exfat(name: Str) -> Text {
   var rest = name
   while rest.strip_suffix(".") is some(shorter) { rest = shorter }
   rest.lower_ascii()
+}
+
+// So saving a report can't take a copy or a record from a card that has been erased.
+pub proof fn reports_displace_no_backup(path: ReportPath, file: Str, shoot: Shoot, digest: Digest) {
+  claim path != naming.copy_path(file, digest)
+  claim path != naming.record_path(shoot, naming.tag_of(digest))
 }
