@@ -267,7 +267,8 @@ fn write_part(top: io.Folder, path: Str, at: Size, bytes: [u8], piece: ChunkSize
 }
 
 fn move(top: io.Folder, from: Str, to: Str) {
-  top.make_folders(folders_above(to)[0], durable: false)
+  folder = folders_above(to)[0]
+  if folder != "" { top.make_folders(folder, durable: false) }
   top.rename_new(from, to, durable: false)
 }
 

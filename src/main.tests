@@ -1026,6 +1026,17 @@ test "a card that isn't safe is reported with its reasons, and a rerun's verdict
   })
 }
 
+test "a report is saved at any depth, even the top of a drive, and a file that's there is kept" {
+  with_shoot(() => {
+    path = each("offload.txt", ".hidden", "x/y/z/offload", "records/unnamed/offload.txt")
+    write_file("a/{path}", "pasted")
+    expect not run_command("one --to a --to b --report {path}").stderr.contains("report not saved")
+    power_loss()
+    expect is_on_both_drives(path, cat_is_safe)
+    expect files_below("a/set-aside/").map(kept => read_file(kept)) == [some("pasted")]
+  })
+}
+
 test "a report has the cards in the order of the command line, whichever finished first" {
   with_shoot(() => {
     set_disk_fault(:stalled("two/DCIM/IMG_1.JPG"))
