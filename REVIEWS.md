@@ -73,3 +73,79 @@ Each of these looks deliberate, and could still hurt. I saw each happen.
   offloaded and restored in 23M with `--memory 20M`.
 
 Not tried: real cards, FAT or exFAT, a real unmount, a folder mounted twice, or a power cut.
+
+## 2027-01-06, a second review, at fa51bc1
+
+The code is the same as above, so those three bugs are still open. Here are three more, all seen in
+the built program. None of them destroys a file.
+
+### Bugs, worst first
+
+**4. After a stall, a slow but working card or drive can time out on everything that's left.**
+- Input: card `one` has IMG_01 to IMG_10, of 8 MiB each. Each read of IMG_01 takes 1.5 s, and each
+  read of the others takes 0.1 s. Run `offload one --to a --to b --timeout 1s`. I delayed each
+  `preadv2` with a small tracer, since strace can't give two files different delays.
+- Right: 9 of 10 files are saved, as they are without the 0.1 s lag. With just that lag, on all ten,
+  the card is safe in 6 s. NOTES.md says only that a card that has timed out "may be slower".
+- Did: saved 0 of 10, and gave the card up. A rerun did the same. The verdict says to raise
+  `--max-stalls`, but with 100 all ten files timed out.
+- The default options also saved 0 of 10, with delays of 31 s and 2 s. Restoring from such a drive
+  restored 0 of 10, and said `no good copy` of good ones.
+- One hiccup is enough, and strace can show that. With the same files, this is safe in 6 s:
+
+      strace -f -o trace -e inject=pwrite64:delay_enter=200ms \
+        offload one --to a --to b --timeout 1s
+
+  Now, on empty drives, send `offload` SIGSTOP once `a`'s first draft has some bytes, and SIGCONT 2 s
+  later, as Ctrl-Z and `fg` would. It saved 0 of 10 and gave up both drives, 3 times in 3.
+- These delays are per call, whatever its size. I don't know how far a real device lags that way.
+
+**5. A card with a very long path is called safe, but can't be restored.** No camera makes such a
+path, though another folder that's given as a card could have one.
+- Input: `one` has 20 nested folders with names of 199 bytes, and in the last a small file with a
+  name of 60 bytes, so 4,060 in all. Run `offload one --to a --to b`, and then
+  `offload --restore unnamed --from a --from b --into out`.
+- Right: `RESTORED`, or else `DO NOT ERASE` in the first place (rule 8 in NOTES.md).
+- Did: said `SAFE TO ERASE`, and then `INCOMPLETE`, with `no good copy` and, of each drive,
+  `the system reported an error`. Each rerun of the offload moved both good copies to `set-aside/`,
+  and called the card safe again.
+- A path of 4,000 bytes is restored, and one of 4,200 gets `DO NOT ERASE`.
+
+**6. With `--attempts 1`, Ctrl-C can blame a healthy card or drive.**
+- Input: `one` has 300 small files, already offloaded. Run `offload one --to a --to b --attempts 1`,
+  and send SIGINT to its whole process group, as a terminal does.
+- Right: `interrupted` is the only reason, since nothing is wrong with the card.
+- Did: also said `can't read one: the system reported an error`, in 12 runs of 100. Restoring said
+  so of the drive or the folder in 16 of 100. With the default attempts, offloading never did.
+
+### For the owner to decide
+
+Each of these looks deliberate, and could still hurt. I saw each happen.
+- **If one drive fails, the healthy one gets the copies but no record.** The card does get
+  `DO NOT ERASE`. But if it's then lost, restoring from the healthy drive says `no records`.
+- **A restore from one drive can miss a whole card and exit 0,** if that drive has lost the card's
+  record. Its pictures are all still there, and nothing tells of them.
+- **A file's date is on neither drive.** Copies and restored files get today's. For a clip or a sound
+  file with no date inside it, erasing the card loses when it was made.
+- **A card whose reads fail slowly is never given up,** so long as each error comes within
+  `--timeout`, even if the error is the system's own timeout. Ten such files took 18 s with
+  `--timeout 1s`, and all ten were tried.
+
+### What else was tried, and held
+- 480 offloads and restores with faults from strace, in 14 kinds of system call: errors, a full disk,
+  and reads and writes that fall short. None panicked or lost an edited copy. One error made a move
+  to `set-aside/` go unannounced, as in bug 2. The only wrong verdicts and missing reports came from
+  a rename that was faked to succeed, and README.md says that the system is trusted. I stopped one
+  run, which wrote a byte at a time, after 90 s.
+- Each option at its edges, empty or given twice. Folders given as `.`, with `/./`, and with `..`
+  after a link. File dates from 1601 to the largest that can be set, and folders 1,100 deep.
+- Closed standard streams, a full standard error, SIGHUP under `nohup`, SIGCHLD ignored, and a reader
+  of the output that keeps pausing for longer than `--timeout`.
+- A report against what a terminal was sent, with control characters and bad UTF-8 in the names.
+- 300 cards that share a picture, with 1,024 open files allowed. 80,000 links on a card took 20 s.
+- 12 cards of 1 GB in all took 86M by default, 39M with `--memory 40M` and 15M with `--memory 4M`,
+  counting the program itself. In the last two runs the system counted 4 GB read from the disk, so
+  both readings of the cards and both read-backs did bypass its cache. The first counted 3.2 GB,
+  probably as the cards had only just been written.
+
+Not tried: the same things as above.
