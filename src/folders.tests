@@ -5,6 +5,10 @@ import system { FakeDisk }
 import ./budget { Budget }
 import ./checksums { Checksum }
 import ./listing
+import ./offload
+import ./restore
+import ./slow_disk { SlowDisk }
+import ./sources
 import ./storage { Patience, Problem }
 
 const patience = Patience { timeout: 1s, attempts: 1, max_stalls: 3 }
@@ -104,6 +108,44 @@ test "after a read or a write times out, the next has smaller pieces on that dev
       storage.write(drive, "draft", 0, "abcdef", 1s)
       expect Disk.write_at.calls.size - earlier == calls
       expect storage.read(:drive(drive), "draft", 0, 6, patience) == "abcdef".bytes
+    }
+  }
+}
+
+const lagging = Budget { patience: Patience { ..patience, attempts: 3 }, chunk_size: 420 }
+
+fn open_for(job: Job, cards: [Path], drives: [Path]) -> Folders {
+  Folders.open(job, cards, drives, 1m, lagging.chunk_size)
+}
+
+// Each fills a chunk, and the first stalls on a slow disk.
+fn shoot_ten_pictures() {
+  for n in 0..10 {
+    Fs.files["one/{n}.JPG"] = List.filled(lagging.chunk_size, slow_disk.bad_byte - u8(n))
+  }
+}
+
+fn offload_one() {
+  with Storage = open_for(:offloading, ["one"], ["a", "b"]) {
+    _ = offload.offload_cards(1, "trip", lagging, _ => {}, _ => {})
+  }
+}
+
+test "a picture that stalls on a lagging card costs none of those after it" {
+  shoot_ten_pictures()
+  with Disk = SlowDisk { lag: 100ms } { offload_one() }
+  expect io.list_names("a/originals").size == 9 and io.list_names("b/originals").size == 9
+}
+
+test "a copy that stalls on a lagging drive costs a restore none of those after it" {
+  shoot_ten_pictures()
+  offload_one()
+  io.make_folders("out")
+  with Disk = SlowDisk { lag: 100ms } {
+    with Storage = open_for(:restoring, ["a"], ["out"]) {
+      tags = sources.list_tags(1, "trip", patience)
+      rebuild = restore.restore_cards(1, "trip", tags, lagging, _ => {}, _ => {})[0]
+      expect rebuild.files.map(file => file.found is not none) == List.filled_by(10, n => n > 0)
     }
   }
 }

@@ -1,0 +1,60 @@
+#!/usr/bin/env python3
+# Makes real calls slow with strace, though each is answered within the time limit.
+import glob, multiprocessing, os, shutil, signal, subprocess, sys, time
+
+if not shutil.which("strace") or subprocess.run(["strace", "-o", "trace", "true"]).returncode != 0:
+    with open(os.environ["SKIP_FILE"], "w") as reason:
+        reason.write("strace doesn't work here")
+    sys.exit(0)
+
+SAFE = "one: SAFE TO ERASE: 1 file verified on both drives\n"
+
+
+def write(path, contents):
+    os.makedirs(os.path.dirname(path), exist_ok=True)
+    with open(path, "w") as file:
+        file.write(contents)
+
+
+# With -D, the program is this script's own child.
+def start(tampering, options):
+    command = f"strace -D -f -qq -o trace {tampering}".split()
+    command += [os.environ["PROGRAM"], *f"one --to a --to b {options}".split()]
+    return subprocess.Popen(command, stdout=subprocess.PIPE, stderr=subprocess.PIPE, text=True)
+
+
+def wait_until(run, is_so):
+    while not is_so():
+        assert run.poll() is None, run.communicate()
+        time.sleep(0.005)
+
+
+def a_pause_while_writes_lag():
+    write("one/A.MP4", "x" * (8 << 20))
+    run = start("-e inject=pwrite64:delay_enter=700ms", "--timeout 3s")
+    wait_until(run, lambda: any(map(os.path.getsize, glob.glob("a/.offload-drafts/*"))))
+    time.sleep(0.1)
+    run.send_signal(signal.SIGSTOP)
+    time.sleep(4)
+    run.send_signal(signal.SIGCONT)
+    verdict = run.communicate()[0]
+    assert verdict == SAFE, verdict
+
+
+def run_case(case):
+    for drive in "ab":
+        os.makedirs(f"{case.__name__}/{drive}")
+    os.chdir(case.__name__)
+    case()
+
+
+# They mostly wait, so they run side by side.
+cases = [
+    multiprocessing.get_context("fork").Process(target=run_case, args=(case,))
+    for case in [a_pause_while_writes_lag]
+]
+for case in cases:
+    case.start()
+for case in cases:
+    case.join()
+assert all(case.exitcode == 0 for case in cases)
