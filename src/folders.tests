@@ -150,6 +150,26 @@ test "a copy that stalls on a lagging drive costs a restore none of those after 
   }
 }
 
+type EarlierStalls = Int where 0 <= it <= 18
+type LagMs = Int where 0 <= it <= 950
+type Chunk = List<u8> where it.size <= 420 and not it.has(slow_disk.bad_byte)
+
+test "whatever stalled before, reads and writes that are each answered in time don't stall" (
+  stalls: EarlierStalls,
+  lag: LagMs,
+  chunk: Chunk,
+) {
+  drive = each(Drive.all)
+  for _ in 0..stalls { Timeouts.add(:drive(drive)) }
+  with Disk = SlowDisk { lag: Duration.from_ms(lag) } {
+    with Storage = open_for(:offloading, ["card"], ["a", "b"]) {
+      storage.create(drive, "draft", patience.timeout)
+      storage.write(drive, "draft", 0, chunk, patience.timeout)
+      expect storage.read(:drive(drive), "draft", 0, lagging.chunk_size, patience) == chunk
+    }
+  }
+}
+
 test "a file that was renamed and synced survives a power cut" {
   with Storage = open() {
     storage.create(:second, "draft", 1s)
