@@ -30,6 +30,7 @@
     it.
 11. A report says of each card exactly what that run's standard output said.
 12. A report that can't be saved changes no verdict and no exit code.
+13. An earlier stall never makes a read or a write that's answered in time count as one.
 
 ## Other rules
 - Every regular file counts, even a hidden one. Empty folders, times and permissions aren't copied.
@@ -58,7 +59,8 @@
 - While nobody reads the output, as in a pager, the run waits, and Ctrl-C takes up to 10 s.
 - A card or a drive whose reads or writes have timed out is read and written in smaller pieces, so it
   may be slower. If so many still hang that there's no room (about 250, with the least memory), a
-  call on it waits for room until its time limit, and then counts as a stall.
+  call on it waits for room until its time limit, and then counts as a stall. One that gets room
+  then has its whole time limit.
 - `--memory` has to be at least 320K for each card.
 
 Records:

@@ -4,7 +4,7 @@ import sha256 { Sha256 }
 import ./budget { Budget }
 import ./listing { File }
 import ./naming
-import ./storage { Card, Device, Problem, Storage }
+import ./storage { Card, Device, Problem, Storage, holds }
 
 pub data Checksum { size: Int, digest: naming.Digest }
 
@@ -17,16 +17,6 @@ pub type Original {
 
 pub fn Checksum.of(hash: Sha256) -> Checksum {
   Checksum { size: hash.size(), digest: hash.digest() }
-}
-
-// A proof can't know that a file stays as it is, so this is the condition of claims about one: each
-// read of it gave what `contents` has at that place, and gave nothing only at its end.
-pub spec fn holds(device: Device, path: Str, contents: [u8]) -> Bool {
-  every Storage.read(read_device, read_path, at, _) returned answer {
-    if read_device == device and read_path == path and answer is :ok(bytes) {
-      appears_at(contents, bytes, at) and (not bytes.is_empty() or at == contents.size)
-    }
-  }
 }
 
 pub spec fn Checksum.is_of(self, contents: [u8]) -> Bool {
@@ -57,7 +47,7 @@ pub fn read_checksum(device: Device, path: Str, budget: Budget) -> Checksum {
   }
 
   // A change between two reads would make that claim say nothing.
-  claim never uses Storage except [Storage.evict, Storage.read]
+  claim never uses Storage except [Storage.evict, Storage.buffer_size, Storage.read]
 
   storage.evict(device, path, budget.patience)
   var hash = Sha256.new()

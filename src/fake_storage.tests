@@ -1,7 +1,7 @@
 // Cards and drives in memory, which can be made to lag, fail, fill up or corrupt data.
 import sim
 import system { FsError }
-import ./budget { Budget }
+import ./budget { Budget, ChunkSize }
 import ./storage { Card, Damage, Device, Drive, Entry, Patience, Storage, Times }
 
 pub const patience = Patience { timeout: 10s, attempts: 3, max_stalls: 3 }
@@ -22,6 +22,7 @@ pub type Operation =
   | read
   | create
   | write
+  | flush
   | rename
   | set_aside
   | sync
@@ -114,6 +115,9 @@ pub FakeStorage is Storage {
     }
   }
 
+  // No test's chunk is large enough to need pieces.
+  fn buffer_size(self) -> ChunkSize { 8 << 20 }
+
   fn list(edit self, device: Device, folder: Str) -> Storage.list {
     _ = @meet(device, :list, folder) catch e { return :failed(e) }
     prefix = if folder == "" { "" } else { "{folder}/" }
@@ -169,6 +173,11 @@ pub FakeStorage is Storage {
     contents.grow_to(at + written.size, 0)
     for i, byte in written { contents[at + i] = byte }
     @cache.get_or_insert((:drive(drive), path), []).extend(bytes)
+    :done
+  }
+
+  fn flush(edit self, drive: Drive, path: Str) -> Storage.flush {
+    _ = @meet(:drive(drive), :flush, path) catch e { return :failed(e) }
     :done
   }
 

@@ -195,14 +195,10 @@ fn on_disk<T: Owned>(work: concurrent fn() -> T fails io.Error) -> T fails FsErr
   }
 }
 
-// Reads or writes a chunk. `work` mustn't move more bytes in one call than it's told.
-fn Folders.in_pieces<T: Owned>(
-  self,
-  device: Device,
-  work: concurrent fn(ChunkSize) -> T fails io.Error,
-) -> T fails FsError {
-  piece = room.wait_for_piece(device, @chunk_size) else fail FsError.canceled
-  on_disk(() => work(piece)) catch e {
+// A read or a write that's cut off keeps its buffer, and so takes up room.
+fn with_buffer<T: Owned>(device: Device, work: concurrent fn() -> T fails io.Error) -> T
+    fails FsError {
+  on_disk(work) catch e {
     if e is :canceled { Timeouts.add(device) }
     fail e
   }
@@ -220,7 +216,7 @@ fn folders_above(path: Str) -> List<Str> {
   folders
 }
 
-fn read_part(top: io.Folder, path: Str, at: Size, size: Size, piece: ChunkSize) -> List<u8> {
+fn read_part(top: io.Folder, path: Str, at: Size, size: Size) -> List<u8> {
   // It gives what the file has at that place, and less than `size` only where the file ends.
   claim never uses files except [files.read]
   claim every contents: List<u8> {
@@ -229,41 +225,12 @@ fn read_part(top: io.Folder, path: Str, at: Size, size: Size, piece: ChunkSize) 
     }
   }
 
-  claim before io.File.read_exact(_, _, count) { count <= piece }
+  claim before io.File.read_exact(_, _, count) { count <= size }
 
   file = top.open(path)
   wanted = min(size, file.size() - at)
   if wanted <= 0 { return [] }
-
-  var bytes = List<u8>()
-  bytes.reserve(wanted)
-  while bytes.size < wanted {
-    count = min(piece, wanted - bytes.size)
-    bytes.extend(file.read_exact(at + bytes.size, count) else fail file.error(:changed))
-  }
-
-  bytes
-}
-
-fn write_part(top: io.Folder, path: Str, at: Size, bytes: [u8], piece: ChunkSize) {
-  // Each byte is written at its place, and then synced.
-  claim if succeeds {
-    (every index, byte in bytes {
-      any io.File.write_at(_, from, written) returned _ { written.get(at + index - from) == byte }
-    }) and after io.File.write_at returned _ { io.File.sync returned _ }
-  }
-
-  claim before io.File.write_at(_, _, written) { written.size <= piece }
-
-  file = top.open_to_write(path, create: false)
-  var done = 0
-  while done < bytes.size {
-    end = min(done + piece, bytes.size)
-    file.write_at(at + done, bytes[done..end])
-    done = end
-  }
-
-  file.sync()
+  file.read_exact(at, wanted) else fail file.error(:changed)
 }
 
 fn move(top: io.Folder, from: Str, to: Str) {
@@ -288,6 +255,7 @@ fn entry_of(stat: unix.Metadata) -> Entry {
 // The claims tie each good answer to the call on that device that it stands for.
 pub Folders is Storage {
   fn name(self, device: Device) -> Text { @folder(device).name }
+  fn buffer_size(self) -> ChunkSize { @chunk_size }
 
   fn list(self, device: Device, folder: Str) -> Storage.list {
     claim if result is :ok(names) { io.Folder.list_names(@folder(device), folder) returned names }
@@ -341,9 +309,9 @@ pub Folders is Storage {
   }
 
   fn read(self, device: Device, path: Str, at: Size, size: Size) -> Storage.read {
-    claim if result is :ok(bytes) { read_part(@folder(device), path, at, size, _) returned bytes }
+    claim if result is :ok(bytes) { read_part(@folder(device), path, at, size) returned bytes }
 
-    bytes = @in_pieces(device, piece => read_part(@folder(device), path, at, size, piece)) catch e {
+    bytes = with_buffer(device, () => read_part(@folder(device), path, at, size)) catch e {
       return :failed(e)
     }
 
@@ -360,11 +328,28 @@ pub Folders is Storage {
 
   fn write(self, drive: Drive, path: Str, at: Size, bytes: [u8]) -> Storage.write {
     claim if result is :done {
-      write_part(@folder(:drive(drive)), path, at, bytes, _) returned _
+      io.Folder.open_to_write(@folder(:drive(drive)), path) returned _
+        and io.File.write_at(_, at, bytes) returned _
     }
 
     device = Device.drive(drive)
-    @in_pieces(device, piece => write_part(@folder(device), path, at, bytes, piece)) catch e {
+    with_buffer(device, () => {
+      file = @folder(device).open_to_write(path, create: false)
+      file.write_at(at, bytes)
+      file.close()  // A network drive may only now say that it's full.
+    }) catch e {
+      return :failed(e)
+    }
+
+    :done
+  }
+
+  fn flush(self, drive: Drive, path: Str) -> Storage.flush {
+    claim if result is :done {
+      io.Folder.open_to_write(@folder(:drive(drive)), path) returned _ and io.File.sync returned _
+    }
+
+    on_disk(() => @folder(:drive(drive)).open_to_write(path, create: false).sync()) catch e {
       return :failed(e)
     }
 

@@ -170,6 +170,25 @@ test "whatever stalled before, reads and writes that are each answered in time d
   }
 }
 
+test "a call waits for room until its own time limit, and then counts as a stall" {
+  with Storage = open() {
+    storage.create(:first, "draft", 1s)
+    for _ in 0..2 { Timeouts.add(:drive(:first)) }
+    start = Clock.monotonic()
+    expect storage.write(:first, "draft", 0, "a", 1s) fails Problem {
+      reason: :unwritable(:stalled),
+      ..,
+    }
+
+    expect storage.read(:drive(:first), "draft", 0, 1, patience) fails Problem {
+      reason: :unreadable(:stalled),
+      ..,
+    }
+
+    expect 2s <= Clock.monotonic() - start < 2.2s and Disk.write_at never called
+  }
+}
+
 test "a file that was renamed and synced survives a power cut" {
   with Storage = open() {
     storage.create(:second, "draft", 1s)

@@ -144,7 +144,7 @@ fn CardTrails.is_excused(self, card: Card, device: Device, path: Str) -> Bool {
 type Witness { card: Card }
 
 Witness is Storage {
-  forward name, list, evict, read, create, write, rename, remove
+  forward name, buffer_size, list, evict, read, create, write, flush, rename, remove
 
   fn look_up(self, device: Device, path: Str) -> Storage.look_up {
     answer = Storage.look_up(device, path)
@@ -534,7 +534,7 @@ test "whichever call hangs for good, the run ends, and the card isn't safe" {
     copy "edited".bytes
   (device, operation) = each(
     [Operation.list, :look_up, :evict, :read].map(operation => (Device.card(0), operation))
-      + [Operation.look_up, :evict, :read, :create, :write, :rename, :set_aside, :sync].map(
+      + [Operation.look_up, :evict, :read, :create, :write, :flush, :rename, :set_aside, :sync].map(
         operation => (Device.drive(:first), operation)
       )
   )

@@ -75,7 +75,7 @@ test "a drive or a folder that stalls, fails or corrupts twice, at any step, is 
   tag = store(["A"])
   (device, operation) = each(
     [Operation.look_up, :evict, :read].map(operation => (Device.card(0), operation))
-      + [Operation.look_up, :create, :write, :evict, :read, :rename, :sync].map(
+      + [Operation.look_up, :create, :write, :flush, :evict, :read, :rename, :sync].map(
         operation => (folder, operation)
       )
   )

@@ -3,6 +3,8 @@
 import backoff
 import system { FsError }
 import tasks
+import ./budget { ChunkSize }
+import ./room
 
 pub type Drive = first | second
 
@@ -28,6 +30,10 @@ pub type Damage = mismatch | outdated | unreadable
 // that has stalled can be abandoned.
 pub port Storage {
   name(device: Device) readonly -> Text
+
+  // The memory that a card has on each device for calls that may hang (see room.stet).
+  buffer_size() readonly -> ChunkSize
+
   list(device: Device, folder: Str) readonly within forever -> ok(List<Text>) | failed(FsError)
   look_up(device: Device, path: Str) readonly within forever -> ok(Entry?) | failed(FsError)
 
@@ -44,8 +50,10 @@ pub port Storage {
   // Makes an empty file, and fails if the name is taken.
   create(drive: Drive, path: Str) within forever -> done | failed(FsError)
 
-  // Returns once the bytes are on the drive, so they don't pile up in the system's memory either.
   write(drive: Drive, path: Str, at: Size, bytes: [u8]) within forever -> done | failed(FsError)
+
+  // Returns once all that was written to the file is on the drive.
+  flush(drive: Drive, path: Str) within forever -> done | failed(FsError)
 
   // Makes the folders above `to`, and fails if that name is taken.
   rename(drive: Drive, from: Str, to: Str) within forever -> done | failed(FsError)
@@ -113,19 +121,77 @@ pub fn evict(device: Device, path: Str, patience: Patience) {
   })
 }
 
-pub fn read(device: Device, path: Str, at: Size, size: Size, patience: Patience) -> List<u8> {
-  reading(device, patience, () => match take Storage.read(device, path, at, size) {
-    :ok(bytes) => bytes
-    :failed(e) => fail fault_of(e)
-    :timed_out | :canceled | :malformed => fail Fault.stalled
+// A proof can't know that a file stays as it is, so this is the condition of claims about one: each
+// read of it gave what `contents` has at that place, and gave nothing only at its end.
+pub spec fn holds(device: Device, path: Str, contents: [u8]) -> Bool {
+  every Storage.read(read_device, read_path, at, _) returned answer {
+    if read_device == device and read_path == path and answer is :ok(bytes) {
+      appears_at(contents, bytes, at) and (not bytes.is_empty() or at == contents.size)
+    }
+  }
+}
+
+// Returns up to `size` bytes, and none at all only at the end of the file. They come in as many
+// pieces as the device's room calls for, and each piece has a time limit of its own.
+pub fn read(device: Device, path: Str, at: Size, size: ChunkSize, patience: Patience) -> List<u8> {
+  claim every contents: List<u8> {
+    if succeeds and holds(device, path, contents) {
+      appears_at(contents, result, at) and (not result.is_empty() or at == contents.size)
+    }
+  }
+
+  // Each piece fits the room that it was given.
+  claim before Storage.read(_, _, _, count) {
+    any room.wait_for_piece returned some(most) { count <= most }
+  }
+
+  var (bytes, is_full) = read_piece(device, path, at, size, patience)
+  while is_full and bytes.size < size {
+    bytes.reserve(size - bytes.size)
+    (piece, is_piece_full) = read_piece(device, path, at + bytes.size, size - bytes.size, patience)
+    bytes.extend(piece)
+    is_full = is_piece_full
+  }
+
+  bytes
+}
+
+// Also returns whether it got all that it asked for, which it doesn't where the file ends.
+fn read_piece(
+  device: Device,
+  path: Str,
+  at: Size,
+  most: ChunkSize,
+  patience: Patience,
+) -> (List<u8>, Bool) {
+  repeating(device, patience, () => {
+    size = min(most, wait_for_room(device, patience.timeout))
+    tasks.limit_waits(patience.timeout, () => match take Storage.read(device, path, at, size) {
+      :ok(bytes) => {
+        is_full = bytes.size == size
+        (bytes, is_full)
+      }
+      :failed(e) => fail fault_of(e)
+      :timed_out | :canceled | :malformed => fail Fault.stalled
+    })
   })
 }
 
-// A read changes nothing, so it's repeated on the spot.
+// The wait is for earlier calls to end, so it takes none of the next one's time.
+fn wait_for_room(device: Device, timeout: Duration) -> ChunkSize {
+  tasks.limit_waits(timeout, () => room.wait_for_piece(device, Storage.buffer_size()))
+    else fail Fault.stalled
+}
+
 fn reading<T: Owned>(device: Device, patience: Patience, call: fn() -> T fails Fault) -> T {
+  repeating(device, patience, () => tasks.limit_waits(patience.timeout, call))
+}
+
+// A read changes nothing, so it's repeated on the spot.
+fn repeating<T: Owned>(device: Device, patience: Patience, attempt: fn() -> T fails Fault) -> T {
   var retries = patience.retries()
   loop {
-    return tasks.limit_waits(patience.timeout, call) catch fault {
+    return attempt() catch fault {
       if fault.may_pass() and retries.wait() { continue }
       fail problem(device, :unreadable(fault))
     }
@@ -140,8 +206,40 @@ pub fn create(drive: Drive, path: Str, timeout: Duration) {
   })
 }
 
+// Writes in pieces, as `read` reads. It returns once the bytes are on the drive, so they don't pile
+// up in the system's memory.
 pub fn write(drive: Drive, path: Str, at: Size, bytes: [u8], timeout: Duration) {
-  changing(drive, timeout, () => match Storage.write(drive, path, at, bytes) {
+  // Each byte is written at its place, and then flushed.
+  claim if succeeds {
+    (every index, byte in bytes {
+      any Storage.write(_, _, from, written) returned :done {
+        written.get(at + index - from) == byte
+      }
+    }) and after Storage.write returned _ { Storage.flush(drive, path) returned :done }
+  }
+
+  // Each piece goes to that file, and fits the room that it was given.
+  claim before Storage.write(written_drive, written_path, _, written) {
+    written_drive == drive
+      and written_path == path
+      and any room.wait_for_piece returned some(most) { written.size <= most }
+  }
+
+  device = Device.drive(drive)
+  var done = 0
+  while done < bytes.size {
+    most = wait_for_room(device, timeout) catch fault { fail problem(device, :unwritable(fault)) }
+    end = min(done + most, bytes.size)
+    changing(drive, timeout, () => match Storage.write(drive, path, at + done, bytes[done..end]) {
+      :done => {}
+      :failed(e) => fail fault_of(e)
+      :timed_out | :canceled | :malformed => fail Fault.stalled
+    })
+
+    done = end
+  }
+
+  changing(drive, timeout, () => match Storage.flush(drive, path) {
     :done => {}
     :failed(e) => fail fault_of(e)
     :timed_out | :canceled | :malformed => fail Fault.stalled

@@ -104,7 +104,7 @@ test "whatever ails a copy, it's kept, and gives way just to a verified one afte
 }
 
 test "a drive that stalls or fails twice, at any step, still gets its copy" {
-  operation = each(Operation.look_up, :create, :write, :evict, :read, :rename, :sync)
+  operation = each(Operation.look_up, :create, :write, :flush, :evict, :read, :rename, :sync)
   effect = each(stall, Effect.error(:other))
   Storage.troubles = [Trouble { device: :drive(:second), operation, effect, times: 2 }]
   expect_saved(copy_of(picture), picture, Drive.all)
@@ -172,7 +172,7 @@ fn a_record() -> Record {
 }
 
 test "a record reaches both drives, though one stalls, fails or corrupts it at any step" {
-  operation = each(Operation.look_up, :create, :write, :evict, :read, :rename, :sync)
+  operation = each(Operation.look_up, :create, :write, :flush, :evict, :read, :rename, :sync)
   effect = each(stall, Effect.error(:other), :corrupt)
   Storage.troubles = [Trouble { device: :drive(:second), operation, effect, times: 2 }]
   record = a_record()
@@ -201,7 +201,7 @@ fn save_a_report() -> Outcome {
 }
 
 test "a report reaches its drive, though that stalls, fails or corrupts it at any step" {
-  operation = each(Operation.look_up, :create, :write, :evict, :read, :rename, :sync)
+  operation = each(Operation.look_up, :create, :write, :flush, :evict, :read, :rename, :sync)
   effect = each(stall, Effect.error(:other), :corrupt)
   Storage.troubles = [Trouble { device: :drive(:second), operation, effect, times: 2 }]
   expect save_a_report().problems == []
