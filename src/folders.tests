@@ -1,6 +1,7 @@
 import exec { FakeExec, FakeStreams, Scripts }
 import file_details
 import sha256
+import sim
 import system { FakeDisk }
 import ./budget { Budget }
 import ./checksums { Checksum }
@@ -187,6 +188,84 @@ test "a call waits for room until its own time limit, and then counts as a stall
 
     expect 2s <= Clock.monotonic() - start < 2.2s and Disk.write_at never called
   }
+}
+
+type FileCount = Int where 2 <= it <= 24
+type ManyAttempts = Int where 1 <= it <= 40
+
+// Only the program's own waits take any time.
+fn fill_one(files: Size) {
+  sim.set_max_delay(0ms)
+  Exec.register("dd", exec.Script {})
+  for n in 0..files { Fs.files["one/DCIM/{n}.JPG"] = [u8(n)] }
+}
+
+fn with_attempts(attempts: storage.Attempts) -> Budget {
+  Budget { ..lagging, patience: Patience { ..patience, attempts } }
+}
+
+fn pull(folders: [Path]) {
+  for folder in folders {
+    io.rename(folder, "{folder}.gone") catch e { panic("{e}") }
+  }
+}
+
+test "whichever folder goes while offloading, it costs a few seconds, and no needless reading" (
+  files: FileCount,
+  attempts: ManyAttempts,
+) {
+  fill_one(files)
+  (gone, reads_per_file, copies): (List<Path>, Int?, Int) = each(
+    (["one"], 0, 1),
+    (["one/DCIM"], 0, 1),
+    (["a"], 3, files),  // The card is read twice, and the other drive's copy is read back.
+    (["a/.offload-drafts"], none, files),
+    (["a", "b"], 0, 1),
+  )
+
+  start = Clock.monotonic()
+  with Storage = open_for(:offloading, ["one"], ["a", "b"]) {
+    _ = offload.offload_cards(
+      1,
+      "trip",
+      with_attempts(attempts),
+      so_far => if so_far.outcomes.size == 1 { pull(gone) },
+      _ => {},
+    )
+  }
+
+  expect Clock.monotonic() - start < 4s
+  expect Fs.files.count((path, _) => path.starts_with("b") and path.contains("originals")) == copies
+
+  // The first file takes four reads, and the one that meets the loss may take one in vain.
+  if reads_per_file is some(reads) { expect Disk.read_at.calls.size <= 5 + (files - 1) * reads }
+}
+
+test "whichever folder goes while restoring, it costs a few seconds" (
+  files: FileCount,
+  attempts: ManyAttempts,
+) {
+  fill_one(files)
+  offload_one()
+  io.make_folders("out")
+  (gone, restored): (List<Path>, Int) =
+    each((["a"], files), (["a/originals"], files), (["out"], 1), (["out/.offload-drafts"], 1))
+
+  start = Clock.monotonic()
+  with Storage = open_for(:restoring, ["a", "b"], ["out"]) {
+    rebuilds = restore.restore_cards(
+      2,
+      "trip",
+      sources.list_tags(2, "trip", patience),
+      with_attempts(attempts),
+      so_far => if so_far.files.size == 1 { pull(gone) },
+      _ => {},
+    )
+
+    expect rebuilds[0].files.count(file => file.found is not none) == restored
+  }
+
+  expect Clock.monotonic() - start < 4s
 }
 
 test "a file that was renamed and synced survives a power cut" {
