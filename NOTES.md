@@ -51,6 +51,9 @@
 - If one drive fails, the other still gets its copies.
 - A read is retried where it stalled. A failed write starts its file again. A full drive or a denied
   file isn't retried.
+- Something that has gone missing is retried too, but a card's work waits only four times for it, a few
+  seconds in all, until that card, drive or folder works again. Every file that's left is still tried once, so a folder
+  that comes back is used.
 - Each card counts stalls for itself, so a drive that one card gives up is still tried by the others.
   If a listing is given up, the files that it had found are still copied.
 - A run doesn't begin if a card or a drive is missing or doesn't open within the time limit, if a

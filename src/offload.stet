@@ -1,5 +1,6 @@
 // Offloads all the cards at once, and each card's files one after another.
 import tasks
+import ./absences { Absences }
 import ./backups
 import ./budget { Budget }
 import ./listing { File }
@@ -47,7 +48,7 @@ fn offload_card(card: Card, shoot: Shoot, budget: Budget, on_file: fn(Report)) -
   // A card is safe only if each of its copies, and of its record's, was seen at its full size, and
   // those looks come after all the copying.
   claim if result.verdict() is :safe_to_erase { result.is_seen() }
-  claim before transfer.transfer(_, _, _, _) { backups.Backup.look_again never called }
+  claim before transfer.transfer(_, _, _, _, _) { backups.Backup.look_again never called }
   claim before transfer.save_record(_, _) { backups.Backup.look_again never called }
 
   // Its record is filed under this shoot.
@@ -64,10 +65,10 @@ fn offload_card(card: Card, shoot: Shoot, budget: Budget, on_file: fn(Report)) -
   var report = Report { card, listing: found, outcomes: [], second_look: none }
   if found.is_cut_short { report.give_up([:card(card)], max_stalls) }
 
-  var drives = copy Drive.all[..]
+  var drives = copy Drive.all[..], absences = Absences()
   for index, file in found.files {
     if tasks.is_canceled() { return report }
-    report.outcomes.push(transfer.transfer(card, file, drives, budget))
+    report.outcomes.push(transfer.transfer(card, file, drives, budget, edit absences))
     on_file(report)
 
     dead = dead_devices(report.outcomes, max_stalls)

@@ -555,6 +555,25 @@ test "whichever call hangs for good, the run ends, and the card isn't safe" {
   expect 30s * rounds <= Clock.monotonic() - start < 30s * rounds + 10s
 }
 
+test "a card or a drive that comes back is used again, and has its retries again" {
+  fill_card(0, 9)
+  devices: List<Device> = each([:card(0)], [:drive(:first)], [:drive(:first), :drive(:second)])
+  report = offload_card(0, "trip", small_budget, so_far => {
+    // It's away for five files, and then for a moment during the last.
+    times = match so_far.outcomes.size {
+      1..=5 => 1000
+      8 => 1
+      else => 0
+    }
+
+    Storage.troubles = devices.flat_map(device => [Operation.look_up, :evict].map(operation => {
+      Trouble { device, operation, effect: :error(:missing), times }
+    }))
+  })
+
+  for n in 0..9 { expect report.is_saved(n) == (n is not 1..=5) }
+}
+
 test "a dead card is given up" {
   fill_card(0, 20)
   Storage.troubles = [Trouble { device: :card(0), operation: :read, effect: stall }]

@@ -1,5 +1,6 @@
 // Restores a shoot's cards one after another, since they all come from the same drives.
 import tasks
+import ./absences { Absences }
 import ./backups { Restored }
 import ./budget { Budget }
 import ./naming { Shoot }
@@ -29,7 +30,11 @@ pub data Rebuild {
 }
 
 // How many files in a row have stalled on each device, of those that one card has asked of it.
-pub data Tally { stalls: Map<Device, Size> = Map(), given_up: List<GivenUp> = [] }
+pub data Tally {
+  stalls: Map<Device, Size> = Map(),
+  given_up: List<GivenUp> = [],
+  absences: Absences = Absences(),
+}
 
 spec fn Rebuild.has_own_record(self, shoot: Shoot) -> Bool {
   if @record.found is some(record) { sources.read_record(_, shoot, @tag, _) returned record }
@@ -134,7 +139,11 @@ fn restore_file(
   budget: Budget,
 ) -> Search<Restored> {
   var file = Search<Restored> {}
-  file.attempt(budget.patience, () => backups.find_restored(tag, entry, budget))
+  file.attempt(
+    edit tally.absences,
+    budget.patience,
+    () => backups.find_restored(tag, entry, budget),
+  )
   if file.found is none and file.problems.is_empty() {
     file.try_drives(drives, edit tally, budget.patience, source => {
       transfer.restore(sources.read_copy(source, entry, budget), tag, entry, budget)
@@ -159,7 +168,7 @@ fn Search.try_drives(
       continue
     }
 
-    @attempt(patience, () => fetch(source))
+    @attempt(edit tally.absences, patience, () => fetch(source))
     tally.count(device, @problems)
     if @found is not none or not @problems.all(problem => passes_over(problem)) { return }
   }
@@ -170,11 +179,16 @@ pub fn passes_over(problem: Problem) -> Bool {
   problem.device is :card(_) and problem.reason is not :interrupted
 }
 
-fn Search.attempt(edit self, patience: Patience, fetch: fn() -> T? fails Problem) {
+fn Search.attempt(
+  edit self,
+  edit absences: Absences,
+  patience: Patience,
+  fetch: fn() -> T? fails Problem,
+) {
   var retries = patience.retries(), retried = List<Problem>()
   loop {
     @found = fetch() catch problem {
-      if not (problem.reason.may_pass() and retries.wait()) {
+      if not absences.wait_to_retry([problem], edit retries, patience) {
         @problems.push(problem)
         return
       }
@@ -197,6 +211,8 @@ fn Tally.may_ask(edit self, device: Device, patience: Patience) -> Bool {
 
 // `problems` are those of one file that was asked of the device.
 fn Tally.count(edit self, device: Device, problems: [Problem]) {
+  if problems.all(problem => problem.device != device) { @absences.forget(device) }
+
   edit stalls = @stalls.get_or_insert(device, 0)
   has_stalled = problems.any(problem => problem.device == device and problem.is_stall())
   stalls = if has_stalled { stalls + 1 } else { 0 }

@@ -311,6 +311,11 @@ pub fn Problem.is_read_error(self) -> Bool {
   @reason is :unreadable(:error(e)) and e is not :missing | :busy
 }
 
+// Whether a file or a folder has gone from its place, or another has taken it.
+pub fn Problem.is_missing(self) -> Bool {
+  @reason is :unreadable(:error(e)) | :unwritable(:error(e)) and e is :missing | :changed
+}
+
 // Whether a link or a file has the name of a folder on the way.
 pub fn Problem.is_blocked(self) -> Bool {
   @reason is :unreadable(:error(e)) | :unwritable(:error(e)) and e is :link | :not_folder

@@ -6,6 +6,7 @@
 // what it returns.
 import sha256 { Sha256 }
 import tasks
+import ./absences { Absences }
 import ./backups { Backup, Draft, Restored, Subject }
 import ./budget { Budget }
 import ./checksums { Checksum, Original }
@@ -25,18 +26,34 @@ pub data Outcome {
 type Stage = drafting(Draft) | verified(Backup) | failed(Problem)
 
 // Each attempt covers all of `drives`, so the outcome's backups are of one and the same checksum.
-pub fn transfer(card: Card, file: File, drives: [Drive], budget: Budget) -> Outcome {
-  retrying(budget.patience, () => {
+pub fn transfer(
+  card: Card,
+  file: File,
+  drives: [Drive],
+  budget: Budget,
+  edit absences: Absences,
+) -> Outcome {
+  if absences.of_all(drives, budget.patience) is some(problems) { return Outcome { problems } }
+
+  outcome = retrying(budget.patience, edit absences, () => {
     original = checksums.read_original(card, file, budget) catch problem {
       return Outcome { problems: [problem] }
     }
 
     save(:original(original), drives, budget)
   })
+
+  for backup in outcome.backups {
+    absences.forget(:card(card))
+    absences.forget(:drive(backup.drive))
+  }
+
+  outcome
 }
 
 pub fn save_record(record: Record, budget: Budget) -> Outcome {
-  retrying(budget.patience, () => save(:record(record), Drive.all, budget))
+  var absences = Absences()
+  retrying(budget.patience, edit absences, () => save(:record(record), Drive.all, budget))
 }
 
 // Each drive has its own attempts, so one that fails can't hold up or undo the other's report.
@@ -46,15 +63,18 @@ pub fn save_report(report: RunReport, drive: Drive, budget: Budget) -> Outcome {
     return Outcome { problems: [Problem { device: :drive(drive), reason: :interrupted }] }
   }
 
-  retrying(budget.patience, () => save(:report(report), [drive], budget))
+  var absences = Absences()
+  retrying(budget.patience, edit absences, () => save(:report(report), [drive], budget))
 }
 
-fn retrying(patience: Patience, attempt: fn() -> Outcome) -> Outcome {
+fn retrying(patience: Patience, edit absences: Absences, attempt: fn() -> Outcome) -> Outcome {
   var retries = patience.retries(), retried = List<Problem>()
   loop {
     outcome = attempt().without_unsettled(retried)
-    may_pass = outcome.problems.any(problem => problem.reason.may_pass())
-    if not may_pass or not retries.wait() { return Outcome { ..outcome, retried } }
+    if not absences.wait_to_retry(outcome.problems, edit retries, patience) {
+      return Outcome { ..outcome, retried }
+    }
+
     for problem in outcome.problems { retried.push_unique(problem) }
   }
 }

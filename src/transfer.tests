@@ -10,7 +10,8 @@ const picture = "a picture of five chunks"[..20]
 
 fn copy_of(contents: [u8]) -> Outcome {
   Storage.put(0, "A.JPG", contents)
-  transfer(0, listing.list_card(0, patience).files[0], Drive.all, small_budget)
+  var absences = Absences()
+  transfer(0, listing.list_card(0, patience).files[0], Drive.all, small_budget, edit absences)
 }
 
 // Expects that just these drives were verified and hold the copy, and that nothing else is left.

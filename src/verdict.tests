@@ -1,4 +1,5 @@
 import sha256
+import ./absences { Absences }
 import ./fake_storage { FakeStorage, patience, small_budget }
 import ./storage { Storage }
 
@@ -7,7 +8,9 @@ with Storage = FakeStorage {}
 // Copies A.JPG to just one drive. Its size and time are the same whatever it holds.
 fn copy_to(drive: Drive, card: Card, contents: Str) -> Outcome {
   Storage.put(card, "A.JPG", contents)
-  transfer.transfer(card, listing.list_card(card, patience).files[0], [drive], small_budget)
+  file = listing.list_card(card, patience).files[0]
+  var absences = Absences()
+  transfer.transfer(card, file, [drive], small_budget, edit absences)
 }
 
 fn verdict_on(one: Outcome, other: Outcome) -> Verdict {
