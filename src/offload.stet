@@ -1,4 +1,5 @@
 // Offloads all the cards at once, and each card's files one after another.
+import system
 import tasks
 import ./absences { Absences }
 import ./backups
@@ -50,6 +51,11 @@ fn offload_card(card: Card, shoot: Shoot, budget: Budget, on_file: fn(Report)) -
   claim if result.verdict() is :safe_to_erase { result.is_seen() }
   claim before transfer.transfer(_, _, _, _, _) { backups.Backup.look_again never called }
   claim before transfer.save_record(_, _) { backups.Backup.look_again never called }
+
+  // Nor is it safe with a path that could be too long to restore.
+  claim if result.verdict() is :safe_to_erase {
+    every file in result.listing.files { system.raw_name_bytes(file.path).size <= 2000 }
+  }
 
   // Its record is filed under this shoot.
   claim if result.recording is some(recording) { recording.record.shoot == shoot }

@@ -1,8 +1,9 @@
 #!/usr/bin/env python3
 # The simulated dd takes a path of any length, and the real one doesn't. So this tries real ones.
-import os, subprocess
+import os, random, subprocess
 
 LIMIT = 2000
+random.seed(1)
 
 
 # A path of `size` bytes, whose names are made of `letter` and have about `name_size` bytes.
@@ -43,10 +44,11 @@ def run(*arguments):
 
 # Returns whether the card was called safe. If it was, a rerun must set nothing aside, and either
 # drive alone must restore it.
-def is_safe(path, folder_size):
+def is_safe(path, folder_size, letter=b"d"):
     os.mkdir("case")
     os.chdir("case")
-    card, *drives, into = [name + path_of(folder_size)[1:] for name in [b"1", b"a", b"b", b"o"]]
+    stem = path_of(folder_size, letter)[:-1]
+    card, *drives, into = [stem + ending for ending in [b"1", b"a", b"b", b"o"]]
     for folder in [*drives, into]:
         write(folder + b"/mine", b"")
     write(card + b"/" + path, b"cat")
@@ -72,3 +74,11 @@ def is_safe(path, folder_size):
 
 assert not is_safe(path_of(4060), 1)
 assert not is_safe(path_of(4000), 500)
+
+# Whatever the names are made of, everything within the limit works, and nothing past it is safe.
+for letter, name_size in [(b"d", 1), (b"d", 254), ("é".encode(), 100), (b"\xff", 199), (b"\n", 50)]:
+    for path_size in [LIMIT, LIMIT + 1, random.randint(1, LIMIT), random.randint(LIMIT, 9000)]:
+        for folder_size in [LIMIT, random.randint(1, LIMIT + 100)]:
+            path = path_of(path_size, letter, name_size)
+            case = (letter, name_size, path_size, folder_size)
+            assert is_safe(path, folder_size, letter) == (max(path_size, folder_size) <= LIMIT), case
