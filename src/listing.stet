@@ -1,4 +1,5 @@
 // Finds every file on a card, and keeps track of whatever it couldn't account for.
+import ./naming
 import ./storage { Card, Patience, Problem, Storage, Times }
 
 pub data File { path: Text, size: Size, times: Times }
@@ -43,6 +44,8 @@ pub fn list_card(card: Card, patience: Patience) -> Listing {
   claim every file: File {
     if is_on_card(card, file) and result.gaps.is_empty() { result.files.has(file) }
   }
+
+  claim every file in result.files { not naming.is_too_long(file.path) }
 
   // A change between two answers would make that claim say nothing.
   claim never uses Storage except [Storage.look_up, Storage.list]
@@ -90,6 +93,7 @@ fn visit(card: Card, path: Str, patience: Patience, edit listing: Listing) -> Li
   entry = storage.look_up(device, path, patience) else fail Problem { device, reason: :changed }
   match entry {
     :file(size, times) => {
+      if naming.is_too_long(path) { fail Problem { device, reason: :path_too_long } }
       listing.files.push(File { path, size, times })
       []
     }

@@ -92,6 +92,22 @@ fn Options.job(self) -> Job {
   :restoring
 }
 
+fn Options.check_lengths(self) {
+  given: [(Str, List<Str>)] = [
+    ("CARD", @cards.map(card => card.text())),
+    ("--to", @drives.map(drive => drive.text())),
+    ("--from", @sources.map(drive => drive.text())),
+    ("--into", [@into?.text() else ""]),
+    ("--report", [@report else ""]),
+  ]
+
+  for (name, paths) in given {
+    if paths.any(path => naming.is_too_long(path)) {
+      fail invalid("{name}: a path of over 2,000 bytes is too long")
+    }
+  }
+}
+
 fn Options.shoot_name(self) -> Shoot {
   option: LogLine = if @restore is none { "--shoot" } else { "--restore" }
   Shoot.of(@restore?.text() else @shoot?.text() else "unnamed")
@@ -392,6 +408,7 @@ fn main() -> u8 {
 
   options = cli.read<Options>("offload") catch e { return cli.report(e) }
   job = options.job() catch e { return cli.report(e) }
+  options.check_lengths() catch e { return cli.report(e) }
   shoot = options.shoot_name() catch e { return cli.report(e) }
   report_path = options.report_path() catch e { return cli.report(e) }
   allowed = options.budget(job) catch e { return cli.report(e) }

@@ -223,6 +223,7 @@ pub fn describe(problem: Problem) -> Text {
     :reads_differ => "{device} gave different data each time it was read"
     :changed => "a file on {device} changed or went missing"
     :not_a_file => "a link or a special file can't be copied"
+    :path_too_long => "a path is too long"
     :no_copy => "there's no such file"
     :bad_copy => "it's damaged"
     :given_up => "{device} was given up"

@@ -1,6 +1,7 @@
 // Where things go on a drive. A copy's name depends only on the original's path and contents, so
 // the order of the cards, and what a drive already holds, can't change it.
 import codec
+import system
 
 pub type Digest = [u8; 32]
 
@@ -20,6 +21,10 @@ const tag_bytes = 16
 
 // The longest name that common file systems take.
 const max_name_bytes = 255
+
+// dd is given a folder's path and a file's together, with this program's own names between, and the
+// system takes 4,095 bytes at most.
+const max_path_bytes = 2000
 
 // Anything longer is taken as part of the stem, so that there's always room for the tag.
 const max_extension_bytes = 16
@@ -41,6 +46,9 @@ pub fn copy_path(path: Str, digest: Digest) -> Text uses nothing {
   room = max_name_bytes - "-".size - 2 * tag_bytes - extension.size
   "{originals_folder}/{folder}{stem.first_bytes(room)}-{tag_of(digest)}{extension}"
 }
+
+// The limit is on the bytes that the system sees, even if they aren't UTF-8.
+pub fn is_too_long(path: Str) -> Bool { system.raw_name_bytes(path).size > max_path_bytes }
 
 pub fn tag_of(digest: Digest) -> Text { codec.hex(digest[..tag_bytes]) }
 

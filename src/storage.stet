@@ -86,6 +86,7 @@ pub type Reason =
   | reads_differ  // A card gave different bytes the second time.
   | changed       // A card's file isn't as it was listed.
   | not_a_file
+  | path_too_long
   | no_copy     // A drive has no file under a copy's or a record's name.
   | bad_copy    // It has one that can't be restored from.
   | given_up    // It wasn't asked, after too many stalls.
@@ -329,7 +330,7 @@ pub fn Reason.may_pass(self) -> Bool {
     :unwritable(fault) => fault.may_pass()
     :move_stalled | :corrupt_copy | :reads_differ | :changed | :bad_copy => true
     :unreadable(_) => false  // The read has had its attempts already.
-    :not_a_file | :no_copy | :given_up | :in_the_way | :interrupted => false
+    :not_a_file | :path_too_long | :no_copy | :given_up | :in_the_way | :interrupted => false
   }
 }
 

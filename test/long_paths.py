@@ -77,7 +77,8 @@ assert not is_safe(path_of(4000), 500)
 
 # Whatever the names are made of, everything within the limit works, and nothing past it is safe.
 for letter, name_size in [(b"d", 1), (b"d", 254), ("é".encode(), 100), (b"\xff", 199), (b"\n", 50)]:
-    for path_size in [LIMIT, LIMIT + 1, random.randint(1, LIMIT), random.randint(LIMIT, 9000)]:
+    longest = 4000 if name_size == 1 else 9000  # Thousands of folders past that take minutes.
+    for path_size in [LIMIT, LIMIT + 1, random.randint(1, LIMIT), random.randint(LIMIT, longest)]:
         for folder_size in [LIMIT, random.randint(1, LIMIT + 100)]:
             path = path_of(path_size, letter, name_size)
             case = (letter, name_size, path_size, folder_size)
