@@ -1160,6 +1160,17 @@ test "a report is saved at any depth, even the top of a drive, and a file that's
   })
 }
 
+test "I'm told where my file at the report's path went, however long that path is" {
+  with_shoot(() => {
+    path = each("jobs/r.txt", path_of(2000, "j"))
+    write_file("a/{path}", "my own report")
+    result = run_command("one --to a --to b --report {path}")
+    expect result.exit_code == 0 and result.stdout == cat_is_safe
+    [kept] = files_below("a/set-aside/") else panic("it wasn't set aside")
+    expect result.stderr.contains("wasn't this run's report, and is now in {kept[2..]}\n")
+  })
+}
+
 test "a report has the cards in the order of the command line, whichever finished first" {
   with_shoot(() => {
     set_disk_fault(:stalled("two/DCIM/IMG_1.JPG"))

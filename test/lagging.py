@@ -8,6 +8,7 @@ if not shutil.which("strace") or subprocess.run(["strace", "-o", "trace", "true"
     sys.exit(0)
 
 SAFE = "one: SAFE TO ERASE: 1 file verified on both drives\n"
+CAT_COPY = "originals/A-77af778b51abd4a3c51c5ddd97204a9c.JPG"
 
 
 def write(path, contents):
@@ -41,6 +42,29 @@ def a_pause_while_writes_lag():
     assert verdict == SAFE, verdict
 
 
+def lagging(folder, calls, delay):
+    return f"-e inject={calls}:delay_enter={delay} -P {os.path.realpath(folder)}"
+
+
+def check_told(run, place):
+    told = run.communicate()[1]
+    (kept,) = glob.glob(f"set-aside/*/{place}", root_dir="a")
+    assert kept in told, told
+
+
+def my_report_is_in_a_lagging_folder():
+    write("one/A.JPG", "cat")
+    write("a/jobs/r.txt", "mine")
+    run = start(lagging("a/jobs", "renameat2,fsync", "600ms"), "--report jobs/r.txt --timeout 1s")
+    check_told(run, "jobs/r.txt")
+
+
+def my_edited_copy_is_in_a_lagging_folder():
+    write("one/A.JPG", "cat")
+    write(f"a/{CAT_COPY}", "edited")
+    check_told(start(lagging("a/originals", "renameat2,fsync", "600ms"), "--timeout 1s"), CAT_COPY)
+
+
 def run_case(case):
     for drive in "ab":
         os.makedirs(f"{case.__name__}/{drive}")
@@ -51,7 +75,11 @@ def run_case(case):
 # They mostly wait, so they run side by side.
 cases = [
     multiprocessing.get_context("fork").Process(target=run_case, args=(case,))
-    for case in [a_pause_while_writes_lag]
+    for case in [
+        a_pause_while_writes_lag,
+        my_report_is_in_a_lagging_folder,
+        my_edited_copy_is_in_a_lagging_folder,
+    ]
 ]
 for case in cases:
     case.start()
