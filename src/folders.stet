@@ -366,6 +366,10 @@ pub Folders is Storage {
   }
 
   fn set_aside(self, drive: Drive, path: Str, damage: Damage) -> Storage.set_aside {
+    // Whatever else happens, the user is told of a move, unless the system refused to make it.
+    claim after io.Folder.rename_new returned _ { Log.line called }
+    claim after io.Folder.rename_new failed e { e.reason is :missing | :exists or Log.line called }
+
     aside = naming.set_aside_path(@run, path)
     on_disk(() => {
       top = @folder(:drive(drive))

@@ -370,6 +370,7 @@ claim before io.Folder.remove_tree(_, path) { path == ".offload-drafts" }
 
 // There's no way around the rules on moves, here and in Draft's methods.
 claim never uses io.Folder.rename_new except [run_offload, run_restore]
+claim never uses io.Folder.rename_new except [Folders.rename, Folders.set_aside]
 claim never uses Storage.rename except [backups.Draft.finish, backups.Draft.restore]
 claim never uses Storage.set_aside except [backups.Draft.finish]
 

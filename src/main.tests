@@ -1324,3 +1324,60 @@ test "of two runs at once, the report is all of one that finished, and the other
     expect kept.filter_map(path => read_file(path)).sorted() == finished
   })
 }
+
+// Files that are set aside.
+
+// Drive a has a file of mine in the way of a copy, a record or the report, and lacks nothing else.
+fn with_mine_at(path: Str, scene: fn()) {
+  with_cat_stored(() => {
+    write_file("a/{path}", "mine")
+    write_file("b/{report_file}", cat_is_safe)
+    scene()
+  })
+}
+
+fn each_place() -> Text { each(cat_copy, "records/unnamed/{cat_record}", report_file) }
+
+// Each file that was set aside is named, and none is said to be there that isn't.
+fn expect_told(stderr: Str) {
+  kept = files_below("a/set-aside/").map(path => copy path[2..])
+  told = stderr.replace("\"", "")
+  for path in kept { expect told.contains(" in {path}\n") }
+  for line in told.lines() {
+    if line.cut_text(" is now in ").1 is some(path) { expect kept.has(path) }
+  }
+}
+
+test "however a disk fails, I'm told of each file that's set aside" {
+  set_time_limit(120s)
+  with_mine_at(each_place(), () => {
+    result = simulate(except: [:crash, :power_loss], () => run_command(reporting))
+    expect_told(result.stderr)
+  })
+}
+
+const slow_sync = 300ms
+
+test "however soon a slow disk times out, I'm told of each file that's set aside" {
+  with_mine_at(each_place(), () => {
+    set_disk_fault(:slow(slow_sync))
+    expect_told(run_command("{reporting} --timeout {slow_sync * each(1..10) + 100ms}").stderr)
+  })
+}
+
+// Presses Ctrl-C at each moment of a run on a slow disk, in turn, and returns standard error.
+fn interrupt_reporting() -> Text {
+  set_disk_fault(:slow(slow_sync))
+  process = start_command(reporting)
+  syncs = each(0..=60)
+  wait(100ms + slow_sync * syncs)
+  if syncs == 60 { expect process.exit_code() == 0 }
+  process.signal(:int)
+  expect process.wait_for_exit(10s) is some(0 | 130)
+  process.stderr()
+}
+
+test "whenever I press Ctrl-C, I'm told of each file that's set aside" {
+  set_time_limit(120s)
+  with_mine_at(each_place(), () => expect_told(interrupt_reporting()))
+}
