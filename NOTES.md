@@ -31,6 +31,7 @@
 11. A report says of each card exactly what that run's standard output said.
 12. A report that can't be saved changes no verdict and no exit code.
 13. An earlier stall never makes a read or a write that's answered in time count as one.
+14. Unless the run is killed, I'm told of every file that's set aside.
 
 ## Other rules
 - Every regular file counts, even a hidden one. Empty folders, times and permissions aren't copied.

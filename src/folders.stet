@@ -244,6 +244,17 @@ fn sync_folders_above(top: io.Folder, path: Str) {
   for folder in folders_above(path) { top.sync(folder) }
 }
 
+fn tell_of_move(from: Str, damage: Damage, verb: LogLine, to: Str) {
+  why: LogLine = match damage {
+    :mismatch => "didn't match its original"
+    :outdated => "wasn't this run's report"
+    :unreadable => "couldn't be read"
+  }
+
+  // A path that's put straight into the line would be cut off at 1,000 bytes.
+  Log.line("\"{system.unquoted_line(from)}\" {why}, and {verb} in {system.unquoted_line(to)}")
+}
+
 fn entry_of(stat: unix.Metadata) -> Entry {
   match stat.kind {
     :file => :file(stat.size, Times { modified: stat.modified, changed: stat.changed })
@@ -370,30 +381,37 @@ pub Folders is Storage {
     claim after io.Folder.rename_new returned _ { Log.line called }
     claim after io.Folder.rename_new failed e { e.reason is :missing | :exists or Log.line called }
 
+    top = @folder(:drive(drive))
     aside = naming.set_aside_path(@run, path)
-    on_disk(() => {
-      top = @folder(:drive(drive))
 
-      // Any task may sync the old folder as soon as the file has left, so the way to the new one
-      // has to be on the disk by then.
+    // Any task may sync the old folder as soon as the file has left, so the way to the new one has
+    // to be on the disk by then.
+    on_disk(() => {
       top.make_folders(folders_above(aside)[0], durable: false)
       sync_folders_above(top, aside)
-      top.rename_new(path, aside, durable: false)
+    }) catch e {
+      return :failed(e)
+    }
 
-      // The new name is saved first, so that a power cut in between leaves both and not neither.
+    on_disk(() => top.rename_new(path, aside, durable: false)) catch e {
+      // A move that has timed out may yet land, and one that has failed may have landed.
+      if e is not :missing | :exists {
+        tell_of_move(top.name_of(path), damage, "may now be", aside)
+      }
+
+      return :failed(e)
+    }
+
+    tell_of_move(top.name_of(path), damage, "is now", aside)
+
+    // The new name is saved first, so that a power cut in between leaves both and not neither.
+    on_disk(() => {
       top.sync(folders_above(aside)[0])
       top.sync(folders_above(path)[0])
     }) catch e {
       return :failed(e)
     }
 
-    why: LogLine = match damage {
-      :mismatch => "didn't match its original"
-      :outdated => "wasn't this run's report"
-      :unreadable => "couldn't be read"
-    }
-
-    Log.line("{@folder(:drive(drive)).name_of(path)} {why}, and is now in {aside}")
     :done
   }
 

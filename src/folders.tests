@@ -305,6 +305,21 @@ test "a file outlasts a power cut even if setting it aside failed partway" {
   expect Fs.files.any((_, contents) => contents == "edited".bytes)
 }
 
+test "a move that may have landed says where the file may be, and a refused one says nothing" {
+  (e, notices) = each((FsError.canceled, 1), (:other, 1), (:missing, 0), (:exists, 0))
+  FileControl.rename_new_in.answer_next(:failed(e))
+  with Storage = open() {
+    expect storage.set_aside(:second, "mine", :outdated, 1s) fails Problem { .. }
+  }
+
+  [run] = io.list_names("b/set-aside") else panic("the run has no folder")
+  expect Log.line.calls.map(call => "{call.args.s}").filter(line => line.contains("b/mine"))
+    == List.filled(
+      notices,
+      "\"b/mine\" wasn't this run's report, and may now be in set-aside/{run}/mine",
+    )
+}
+
 test "a rename replaces nothing" {
   with Storage = open() {
     storage.create(:second, "draft", 1s)

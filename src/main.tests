@@ -1340,10 +1340,9 @@ fn each_place() -> Text { each(cat_copy, "records/unnamed/{cat_record}", report_
 
 // Each file that was set aside is named, and none is said to be there that isn't.
 fn expect_told(stderr: Str) {
-  kept = files_below("a/set-aside/").map(path => copy path[2..])
-  told = stderr.replace("\"", "")
-  for path in kept { expect told.contains(" in {path}\n") }
-  for line in told.lines() {
+  kept = (files_below("a/set-aside/") + files_below("b/set-aside/")).map(path => copy path[2..])
+  for path in kept { expect stderr.contains(" in {path}\n") }
+  for line in stderr.lines() {
     if line.cut_text(" is now in ").1 is some(path) { expect kept.has(path) }
   }
 }
