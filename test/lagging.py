@@ -65,6 +65,33 @@ def my_edited_copy_is_in_a_lagging_folder():
     check_told(start(lagging("a/originals", "renameat2,fsync", "600ms"), "--timeout 1s"), CAT_COPY)
 
 
+def report_on_a():
+    try:
+        with open("a/jobs/r.txt") as report:
+            return report.read()
+    except FileNotFoundError:
+        return None
+
+
+def interrupt_when_report_is(text):
+    write("one/A.JPG", "cat")
+    write("a/jobs/r.txt", "earlier")
+    run = start(lagging("a/jobs", "renameat2,fsync", "600ms"), "--report jobs/r.txt")
+    wait_until(run, lambda: report_on_a() == text)
+    run.send_signal(signal.SIGINT)
+    told = run.communicate()[1]
+    assert run.returncode == -signal.SIGINT, run.returncode
+    assert report_on_a() == SAFE and "report not saved on a" not in told, told
+
+
+def ctrl_c_as_the_earlier_report_leaves():
+    interrupt_when_report_is(None)
+
+
+def ctrl_c_as_the_new_report_arrives():
+    interrupt_when_report_is(SAFE)
+
+
 def run_case(case):
     for drive in "ab":
         os.makedirs(f"{case.__name__}/{drive}")
@@ -79,6 +106,8 @@ cases = [
         a_pause_while_writes_lag,
         my_report_is_in_a_lagging_folder,
         my_edited_copy_is_in_a_lagging_folder,
+        ctrl_c_as_the_earlier_report_leaves,
+        ctrl_c_as_the_new_report_arrives,
     ]
 ]
 for case in cases:
