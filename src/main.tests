@@ -1380,3 +1380,24 @@ test "whenever I press Ctrl-C, I'm told of each file that's set aside" {
   set_time_limit(120s)
   with_mine_at(each_place(), () => expect_told(interrupt_reporting()))
 }
+
+test "whenever I press Ctrl-C, the new report is there, or nothing has changed and I'm told so" {
+  set_time_limit(120s)
+  with_cat_stored(() => {
+    earlier = each(some("earlier"), none)
+    for drive in ["a", "b"] {
+      if earlier is some(text) { write_file("{drive}/{report_file}", text) }
+    }
+
+    stderr = interrupt_reporting()
+    for drive in ["a", "b"] {
+      saved = read_file("{drive}/{report_file}")
+      if stderr.contains("report not saved on {drive}") {
+        expect saved == earlier
+      } else {
+        // Ctrl-C may have come before the run began.
+        expect saved == if stderr.contains("verified") { some(cat_is_safe) } else { earlier }
+      }
+    }
+  })
+}
