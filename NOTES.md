@@ -32,6 +32,8 @@
 12. A report that can't be saved changes no verdict and no exit code.
 13. An earlier stall never makes a read or a write that's answered in time count as one.
 14. Unless the run is killed, I'm told of every file that's set aside.
+15. On a working drive, after Ctrl-C, either PATH has the new report, or it's as it was and I'm told
+    `report not saved`.
 
 ## Other rules
 - Every regular file counts, even a hidden one. Empty folders, times and permissions aren't copied.
@@ -82,8 +84,11 @@ Reports:
 - A link at PATH is set aside, and isn't followed. A folder at PATH, or a link or a file that has the
   name of a folder above it, stays, and the report isn't saved on that drive.
 - An earlier report stays at PATH until a new one is verified, so also after a run that saves none.
-- Ctrl-C after the last verdict stops the saving too. After any Ctrl-C once the cards are begun, each
-  drive that didn't get the report has its `report not saved`.
+- Ctrl-C after the last verdict stops the saving too, unless the report has begun to take its place.
+  After any Ctrl-C once the cards are begun, each drive that didn't get the report has its
+  `report not saved`.
+- If the report has its name, but isn't synced 5 s after Ctrl-C, I'm told `report saved`, and that it
+  was interrupted before it was synced.
 
 Restoring:
 - A file that a failing drive won't give up is "no good copy", with the drive's reason beside it. An

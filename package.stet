@@ -11,5 +11,5 @@ limits src/main.stet
   may run dd iflag=nocache count=0 *
   only src/page_cache may use programs
   only src/backups may use src/storage.create, src/storage.write, src/storage.rename
-  only src/backups may use src/storage.set_aside, src/storage.remove
+  only src/backups may use src/storage.prepare_aside, src/storage.set_aside, src/storage.remove
   only src/folders may use files

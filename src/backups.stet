@@ -170,6 +170,7 @@ pub fn Draft.finish(self, subject: Subject, budget: Budget) -> Backup {
     path == subject.path()
       and last find(drive, subject, _) returned :damaged(damage)
       and read_checksum(:drive(drive), @path, _) returned subject.checksum()
+      and storage.prepare_aside(drive, path, _) returned _
   }
 
   // The sync comes after the rename, so it covers the new name.
@@ -189,8 +190,8 @@ pub fn Draft.finish(self, subject: Subject, budget: Budget) -> Backup {
     fail Problem { device: :drive(@drive), reason: :corrupt_copy }
   }
 
-  path = subject.path()
-  storage.rename(@drive, @path, path, budget.patience.timeout) catch problem {
+  timeout = budget.patience.timeout
+  subject.moving(() => @take_name(subject, timeout)) catch problem {
     if problem.reason is not :unwritable(:error(:exists)) { fail problem }
 
     match find(@drive, subject, budget) {
@@ -200,16 +201,34 @@ pub fn Draft.finish(self, subject: Subject, budget: Budget) -> Backup {
         return backup
       }
       // What's there may be a damaged copy, but it may also be one that the user has edited.
-      :damaged(damage) => storage.set_aside(@drive, path, damage, budget.patience.timeout)
+      :damaged(damage) => {
+        storage.prepare_aside(@drive, subject.path(), timeout)
+        subject.moving(() => {
+          storage.set_aside(@drive, subject.path(), damage, timeout)
+          @take_name(subject, timeout)
+        })
+      }
       // A folder stays, since it may hold the copies of a card that has been erased.
-      :no_file => {}
+      :no_file => subject.moving(() => @take_name(subject, timeout))
     }
-
-    storage.rename(@drive, @path, path, budget.patience.timeout)
   }
 
-  storage.sync(@drive, path, budget.patience.timeout)
   Backup { drive: @drive, subject, is_new: true }
+}
+
+// A rerun mends a copy or a record that Ctrl-C stops between its moves, but nothing brings back
+// this run's report. So its moves go on for the few seconds that a cleanup gets.
+inline fn Subject.moving(self, moves: fn() fails Problem) {
+  if self is :report(_) { as_cleanup(moves) } else { moves() }
+}
+
+inline fn Draft.take_name(self, subject: Subject, timeout: Duration) {
+  path = subject.path()
+  storage.rename(@drive, @path, path, timeout)
+  storage.sync(@drive, path, timeout) catch problem {
+    is_unsynced = subject is :report(_) and problem.reason is :interrupted
+    fail if is_unsynced { Problem { ..problem, reason: :unsynced } } else { problem }
+  }
 }
 
 // Evidence that a recorded file is durably in the folder, and was read back from there in this run.

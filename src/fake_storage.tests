@@ -24,7 +24,9 @@ pub type Operation =
   | write
   | flush
   | rename
+  | prepare_aside
   | set_aside
+  | sync_aside
   | sync
   | remove
 
@@ -187,9 +189,19 @@ pub FakeStorage is Storage {
     :done
   }
 
+  fn prepare_aside(edit self, drive: Drive, path: Str) -> Storage.prepare_aside {
+    _ = @meet(:drive(drive), :prepare_aside, path) catch e { return :failed(e) }
+    :done
+  }
+
   fn set_aside(edit self, drive: Drive, path: Str, _damage: Damage) -> Storage.set_aside {
     _ = @meet(:drive(drive), :set_aside, path) catch e { return :failed(e) }
     @move(drive, path, "set-aside/{path}") catch e { return :failed(e) }
+    :done
+  }
+
+  fn sync_aside(edit self, drive: Drive, path: Str) -> Storage.sync_aside {
+    _ = @meet(:drive(drive), :sync_aside, path) catch e { return :failed(e) }
     :done
   }
 

@@ -376,6 +376,19 @@ pub Folders is Storage {
     :done
   }
 
+  fn prepare_aside(self, drive: Drive, path: Str) -> Storage.prepare_aside {
+    aside = naming.set_aside_path(@run, path)
+    on_disk(() => {
+      top = @folder(:drive(drive))
+      top.make_folders(folders_above(aside)[0], durable: false)
+      sync_folders_above(top, aside)
+    }) catch e {
+      return :failed(e)
+    }
+
+    :done
+  }
+
   fn set_aside(self, drive: Drive, path: Str, damage: Damage) -> Storage.set_aside {
     // Whatever else happens, the user is told of a move, unless the system refused to make it.
     claim after io.Folder.rename_new returned _ { Log.line called }
@@ -383,16 +396,6 @@ pub Folders is Storage {
 
     top = @folder(:drive(drive))
     aside = naming.set_aside_path(@run, path)
-
-    // Any task may sync the old folder as soon as the file has left, so the way to the new one has
-    // to be on the disk by then.
-    on_disk(() => {
-      top.make_folders(folders_above(aside)[0], durable: false)
-      sync_folders_above(top, aside)
-    }) catch e {
-      return :failed(e)
-    }
-
     on_disk(() => top.rename_new(path, aside, durable: false)) catch e {
       // A move that has timed out may yet land, and one that has failed may have landed.
       if e is not :missing | :exists {
@@ -403,10 +406,14 @@ pub Folders is Storage {
     }
 
     tell_of_move(top.name_of(path), damage, "is now", aside)
+    :done
+  }
 
+  fn sync_aside(self, drive: Drive, path: Str) -> Storage.sync_aside {
     // The new name is saved first, so that a power cut in between leaves both and not neither.
     on_disk(() => {
-      top.sync(folders_above(aside)[0])
+      top = @folder(:drive(drive))
+      top.sync(folders_above(naming.set_aside_path(@run, path))[0])
       top.sync(folders_above(path)[0])
     }) catch e {
       return :failed(e)

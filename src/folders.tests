@@ -281,10 +281,15 @@ test "a file that was renamed and synced survives a power cut" {
   expect io.read_text("b/x/y/A.JPG") == "picture"
 }
 
+fn set_aside(path: Str, damage: Damage) {
+  storage.prepare_aside(:second, path, 1s)
+  storage.set_aside(:second, path, damage, 1s)
+}
+
 test "a file that was set aside doesn't get its name back after a power cut" {
   io.make_folders("b/x")
   io.save("b/x/A.JPG", "damaged")
-  with Storage = open() { storage.set_aside(:second, "x/A.JPG", :mismatch, 1s) }
+  with Storage = open() { set_aside("x/A.JPG", :mismatch) }
   Disk.restart(each(0..10))
   expect not io.exists("b/x/A.JPG")
   [run] = io.list_names("b/set-aside") else panic("the run has no folder")
@@ -296,7 +301,7 @@ test "a file outlasts a power cut even if setting it aside failed partway" {
   io.save("b/x/A.JPG", "edited")
   with Storage = open() {
     Fs.failing_changes = [each(0..12)]
-    storage.set_aside(:second, "x/A.JPG", :mismatch, 1s) catch _ {}
+    set_aside("x/A.JPG", :mismatch) catch _ {}
     Fs.failing_changes = []
   }
 
@@ -308,9 +313,7 @@ test "a file outlasts a power cut even if setting it aside failed partway" {
 test "a move that may have landed says where the file may be, and a refused one says nothing" {
   (e, notices) = each((FsError.canceled, 1), (:other, 1), (:missing, 0), (:exists, 0))
   FileControl.rename_new_in.answer_next(:failed(e))
-  with Storage = open() {
-    expect storage.set_aside(:second, "mine", :outdated, 1s) fails Problem { .. }
-  }
+  with Storage = open() { expect set_aside("mine", :outdated) fails Problem { .. } }
 
   [run] = io.list_names("b/set-aside") else panic("the run has no folder")
   expect Log.line.calls.map(call => "{call.args.s}").filter(line => line.contains("b/mine"))

@@ -244,7 +244,7 @@ fn save_report(report: RunReport, allowed: Budget) {
 
   _ = tasks.map(Drive.all, drive => {
     problems = transfer.save_report(report, drive, allowed).problems
-    if not problems.is_empty() { io.print_error(messages.report_not_saved(drive, problems)) }
+    if not problems.is_empty() { io.print_error(messages.report_trouble(drive, problems)) }
   })
 }
 
@@ -344,6 +344,7 @@ claim never uses Storage except [
   storage.create,
   storage.write,
   storage.rename,
+  storage.prepare_aside,
   storage.set_aside,
   storage.sync,
   storage.remove,

@@ -1275,7 +1275,7 @@ test "a drive that hangs on the report times out or yields to Ctrl-C, and doesn'
     expect process.stdout() == cat_is_safe and read_file("b/{report_file}") == cat_is_safe
     if each(true, false) {
       process.signal(:int)
-      expect process.wait_for_exit(1s) == 130
+      expect process.wait_for_exit(6s) == 130  // It hangs in the move, which gets 5 s to land.
       expect process.stderr().contains("report not saved on a: interrupted\n")
     } else {
       expect process.wait_for_exit(2m) == 0

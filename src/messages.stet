@@ -123,8 +123,9 @@ fn paths_by_problem(report: Report) -> Map<Problem, List<Text>> {
   paths
 }
 
-pub fn report_not_saved(drive: Drive, problems: [Problem]) -> Text {
-  line("offload: report not saved on {Storage.name(:drive(drive))}: {describe_all(problems)}")
+pub fn report_trouble(drive: Drive, problems: [Problem]) -> Text {
+  state = if problems.all(problem => problem.reason is :unsynced) { "saved" } else { "not saved" }
+  line("offload: report {state} on {Storage.name(:drive(drive))}: {describe_all(problems)}")
 }
 
 // A line for each drive that was passed over, and then one about the file that was done last, or
@@ -229,6 +230,7 @@ pub fn describe(problem: Problem) -> Text {
     :given_up => "{device} was given up"
     :in_the_way => "something else is in the way"
     :interrupted => "interrupted"
+    :unsynced => "interrupted before it was synced, so eject the drive with care"
   }
 }
 

@@ -145,6 +145,7 @@ type Witness { card: Card }
 
 Witness is Storage {
   forward name, buffer_size, list, evict, read, create, write, flush, rename, remove
+  forward prepare_aside, sync_aside
 
   fn look_up(self, device: Device, path: Str) -> Storage.look_up {
     answer = Storage.look_up(device, path)
@@ -314,6 +315,15 @@ test "a repair loses nothing when calls are lost or land late" {
   expect_repaired(() => {
     simulate(only: [each(call_faults)], () => offload_and_check(2, whole_records()))
     expect verdicts(2, whole_records()) == [Verdict.safe_to_erase, :safe_to_erase]
+  })
+}
+
+test "a repair is tried again after any step of setting the old copy aside has failed" {
+  expect_repaired(() => {
+    operation = each(Operation.prepare_aside, :set_aside, :sync_aside)
+    effect = each(stall, Effect.error(:other))
+    Storage.troubles = [Trouble { device: :drive(:first), operation, effect, times: 1 }]
+    expect verdicts(1) == [Verdict.safe_to_erase]
   })
 }
 
@@ -534,9 +544,18 @@ test "whichever call hangs for good, the run ends, and the card isn't safe" {
     copy "edited".bytes
   (device, operation) = each(
     [Operation.list, :look_up, :evict, :read].map(operation => (Device.card(0), operation))
-      + [Operation.look_up, :evict, :read, :create, :write, :flush, :rename, :set_aside, :sync].map(
-        operation => (Device.drive(:first), operation)
-      )
+      + [
+        Operation.look_up,
+        :evict,
+        :read,
+        :create,
+        :write,
+        :flush,
+        :rename,
+        :prepare_aside,
+        :set_aside,
+        :sync,
+      ].map(operation => (Device.drive(:first), operation))
   )
 
   // A stall alone does the work and answers late, so the error is there to leave it undone. A drive

@@ -58,9 +58,16 @@ pub port Storage {
   // Makes the folders above `to`, and fails if that name is taken.
   rename(drive: Drive, from: Str, to: Str) within forever -> done | failed(FsError)
 
-  // Durably moves what's at `path` to a folder that's kept for this run. It fails if the run has
-  // done so for that path before. So a call that lands late can't move the copy that came after it.
+  // Durably makes a place for what's at `path`, in a folder that's kept for this run. Any task may
+  // sync the old folder as soon as the file has left, so this has to be done before it moves.
+  prepare_aside(drive: Drive, path: Str) within forever -> done | failed(FsError)
+
+  // Moves what's at `path` to that place, and tells the user. It fails if the run has done so for
+  // that path before. So a call that lands late can't move the copy that came after it.
   set_aside(drive: Drive, path: Str, damage: Damage) within forever -> done | failed(FsError)
+
+  // Makes that move survive a power cut.
+  sync_aside(drive: Drive, path: Str) within forever -> done | failed(FsError)
 
   // Makes a file, and every name on the way to it, survive a power cut.
   sync(drive: Drive, path: Str) within forever -> done | failed(FsError)
@@ -92,6 +99,7 @@ pub type Reason =
   | given_up    // It wasn't asked, after too many stalls.
   | in_the_way  // Something else has the name that a file is to be restored under.
   | interrupted
+  | unsynced  // A report got its name, but Ctrl-C cut off the sync that follows.
 
 pub data Problem { device: Device, reason: Reason }
 
@@ -257,6 +265,14 @@ pub fn rename(drive: Drive, from: Str, to: Str, timeout: Duration) {
   })
 }
 
+pub fn prepare_aside(drive: Drive, path: Str, timeout: Duration) {
+  changing(drive, timeout, () => match Storage.prepare_aside(drive, path) {
+    :done => {}
+    :failed(e) => fail fault_of(e)
+    :timed_out | :canceled | :malformed => fail Fault.stalled
+  })
+}
+
 pub fn set_aside(drive: Drive, path: Str, damage: Damage, timeout: Duration) {
   changing(drive, timeout, () => match Storage.set_aside(drive, path, damage) {
     :done => {}
@@ -265,6 +281,12 @@ pub fn set_aside(drive: Drive, path: Str, damage: Damage, timeout: Duration) {
   }) catch failure {
     fail if failure.is_stall() { Problem { ..failure, reason: :move_stalled } } else { failure }
   }
+
+  changing(drive, timeout, () => match Storage.sync_aside(drive, path) {
+    :done => {}
+    :failed(e) => fail fault_of(e)
+    :timed_out | :canceled | :malformed => fail Fault.stalled
+  })
 }
 
 pub fn sync(drive: Drive, path: Str, timeout: Duration) {
@@ -330,7 +352,8 @@ pub fn Reason.may_pass(self) -> Bool {
     :unwritable(fault) => fault.may_pass()
     :move_stalled | :corrupt_copy | :reads_differ | :changed | :bad_copy => true
     :unreadable(_) => false  // The read has had its attempts already.
-    :not_a_file | :path_too_long | :no_copy | :given_up | :in_the_way | :interrupted => false
+    :not_a_file | :path_too_long | :no_copy | :given_up | :in_the_way => false
+    :interrupted | :unsynced => false
   }
 }
 

@@ -1,6 +1,7 @@
 import sim
 import system
 import ./fake_storage { Effect, FakeStorage, Operation, Trouble, patience, small_budget, stall }
+import ./messages
 import ./naming
 import ./storage { Storage }
 
@@ -230,6 +231,35 @@ test "an earlier report stays where it is unless the new one is verified" {
   expect save_a_report().problems == [Problem { device: :drive(:second), reason }]
   expect Storage.paths(:drive(:second)) == [report_path]
   expect Storage.contents(:second, report_path) == "earlier".bytes
+}
+
+test "an interrupt at any moment leaves the new report, or else the earlier one and a problem" {
+  sim.set_max_delay(0ms)
+  Storage.files[(:drive(:second), report_path)] = copy "earlier".bytes
+  Storage.troubles =
+    Operation.all.map(operation => Trouble { device: :drive(:second), operation, effect: :lag(1s) })
+
+  is_saved = tasks.limit_waits(0.5s + 1s * each(0..60), () => save_a_report()).problems == []
+  expect Storage.contents(:second, report_path)
+    == if is_saved { report_text.bytes } else { "earlier".bytes }
+}
+
+test "an interrupt stops a report within seconds, whichever call hangs as it takes its place" {
+  Storage.files[(:drive(:second), report_path)] = copy "earlier".bytes
+  (operation, after, told) = each(
+    (Operation.rename, 0, "not saved on second: interrupted"),
+    (:prepare_aside, 0, "not saved on second: interrupted"),
+    (:set_aside, 0, "not saved on second: interrupted"),
+    (:sync_aside, 0, "not saved on second: interrupted"),
+    (:rename, 1, "not saved on second: interrupted"),
+    (:sync, 2, "saved on second: interrupted before it was synced, so eject the drive with care"),
+  )
+
+  Storage.troubles = [Trouble { device: :drive(:second), operation, effect: stall, after }]
+  start = Clock.monotonic()
+  outcome = tasks.limit_waits(1s, () => save_a_report())
+  expect Clock.monotonic() - start < 7s
+  expect messages.report_trouble(:second, outcome.problems) == "offload: report {told}"
 }
 
 fn restore_of(contents: [u8]) -> Restored {

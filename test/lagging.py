@@ -92,6 +92,18 @@ def ctrl_c_as_the_new_report_arrives():
     interrupt_when_report_is(SAFE)
 
 
+def ctrl_c_while_a_rename_hangs():
+    write("one/A.JPG", "cat")
+    write("a/jobs/r.txt", "earlier")
+    run = start(lagging("a/jobs", "renameat2", "12s"), "--report jobs/r.txt")
+    wait_until(run, lambda: os.path.exists("b/jobs/r.txt"))
+    time.sleep(1)
+    run.send_signal(signal.SIGINT)
+
+    # If it took 10 s, the program would be killed before it could say this.
+    assert "report not saved on a: interrupted" in run.communicate()[1]
+
+
 def run_case(case):
     for drive in "ab":
         os.makedirs(f"{case.__name__}/{drive}")
@@ -108,6 +120,7 @@ cases = [
         my_edited_copy_is_in_a_lagging_folder,
         ctrl_c_as_the_earlier_report_leaves,
         ctrl_c_as_the_new_report_arrives,
+        ctrl_c_while_a_rename_hangs,
     ]
 ]
 for case in cases:
