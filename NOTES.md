@@ -1,13 +1,7 @@
 # Notes
 
 ## Open questions
-- **What becomes of a file that's already at the report's PATH?** An earlier report can't be told
-  from one that I pasted or edited, and rule 5 keeps both. So it goes to `set-aside/`, and each rerun
-  whose verdicts differ leaves one more there.
-- **May PATH be in the program's own folders?** Taken as a bad PATH wherever a report could displace
-  or block a copy or a record, or be removed by the next run (rules 1, 4, 5 and 8). That's anywhere in
-  `originals/`, `set-aside/` or `.offload-drafts/`, and in `records/` at a shoot's or a record's name.
-  `records/smith/offload.txt` is allowed.
+None.
 
 ## Rules that must always hold
 1. I'm told that a card is safe to erase only when every file on it has been read back from both
@@ -39,6 +33,8 @@
 - Every regular file counts, even a hidden one. Empty folders, times and permissions aren't copied.
 - A link, a special file or a folder that can't be read keeps its card from being safe, and so does
   a file that's added or changed during the run. The rest of the card is still copied.
+- The limit on a path counts its bytes as the system has them, even if they aren't UTF-8. On a card
+  only files count, so an empty folder may have a longer one.
 - The last look at the copies is made only for a card that could otherwise be safe. A copy that it
   doesn't reach, because its drive was given up, doesn't count as verified.
 - A card that's moved or swapped for another during its work isn't safe. A swapped drive gets no
@@ -46,8 +42,8 @@
 - The same picture at the same path on two cards is stored once.
 - A copy that can't be opened, read or dropped from memory, after its attempts, is set aside once a
   new one is verified. One that only times out, or is busy, stays put, and the card isn't safe.
-- If setting a copy aside times out, that copy no longer counts in this run even if it then reads
-  well, since the move may still land. Only a new one in its place does.
+- If the move that sets a copy aside times out, that copy no longer counts in this run even if it then
+  reads well, since the move may still land. Only a new one in its place does.
 - A folder that has a copy's name is left where it is, and the card isn't safe until I move it.
 - A name that would pass 255 bytes is shortened before its tag.
 - A RAW file and its JPEG or sidecar get different tags, since their contents differ.
@@ -79,11 +75,14 @@ Records:
 Reports:
 - PATH is bad if it begins or ends with `/`, or has a name that's empty, `.` or `..`. The program's
   own names are matched as exFAT would, whatever their case and with any dots at the end.
+  In `records/`, only a shoot's or a record's name is refused, so `records/smith/offload.txt` is allowed.
+- An earlier report is set aside like any other file, since it can't be told from one that I wrote. So
+  each rerun whose verdicts differ leaves one more in `set-aside/`.
 - A report is drafted, read back and retried as a copy is, on each drive by itself, even one that a
   card gave up. One that's already there with the same text is left alone.
 - A link at PATH is set aside, and isn't followed. A folder at PATH, or a link or a file that has the
   name of a folder above it, stays, and the report isn't saved on that drive.
-- An earlier report stays at PATH until a new one is verified, so also after a run that saves none.
+- An earlier report stays at PATH until a new one is verified.
 - Ctrl-C after the last verdict stops the saving too, unless the report has begun to take its place.
   After any Ctrl-C once the cards are begun, each drive that didn't get the report has its
   `report not saved`.
