@@ -93,7 +93,7 @@ fn Options.job(self) -> Job {
 }
 
 fn Options.check_lengths(self) {
-  given: [(Str, List<Str>)] = [
+  given: [(LogLine, List<Str>)] = [
     ("CARD", @cards.map(card => card.text())),
     ("--to", @drives.map(drive => drive.text())),
     ("--from", @sources.map(drive => drive.text())),

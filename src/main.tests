@@ -649,6 +649,7 @@ test "a run that can't begin says why, and exits with 2" {
       ("one --to a --to one", "one and one must be separate folders"),
       ("three --to a --to b", "three: no such file or folder"),
       ("one --to a --to c", "c: no such file or folder"),
+      ("{command} --report {"x".repeat(2001)}", "offload: --report: a path of over 2,000 bytes"),
       ("{command} --memory lots", "--memory must be a size"),
       ("{command} --memory 639K", "--memory must be at least 320K for each card"),
       ("{command} --timeout 0s", "--timeout: must be more than zero"),
