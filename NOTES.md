@@ -50,9 +50,9 @@ None.
 - If one drive fails, the other still gets its copies.
 - A read is retried where it stalled. A failed write starts its file again. A full drive or a denied
   file isn't retried.
-- Something that has gone missing is retried too, but a card's work waits only four times for it, a few
-  seconds in all, until that card, drive or folder works again. Every file that's left is still tried once, so a folder
-  that comes back is used.
+- Something that has gone missing is retried too. But each card's work waits only four times for a
+  card, a drive or the `--into` folder, a few seconds in all, until that works again. Every file
+  that's left is still tried once, so a folder that comes back is used.
 - Each card counts stalls for itself, so a drive that one card gives up is still tried by the others.
   If a listing is given up, the files that it had found are still copied.
 - A run doesn't begin if a card or a drive is missing or doesn't open within the time limit, if a
@@ -75,7 +75,8 @@ Records:
 Reports:
 - PATH is bad if it begins or ends with `/`, or has a name that's empty, `.` or `..`. The program's
   own names are matched as exFAT would, whatever their case and with any dots at the end.
-  In `records/`, only a shoot's or a record's name is refused, so `records/smith/offload.txt` is allowed.
+  In `records/`, only a shoot's or a record's name is refused, so `records/smith/offload.txt` is
+  allowed.
 - An earlier report is set aside like any other file, since it can't be told from one that I wrote. So
   each rerun whose verdicts differ leaves one more in `set-aside/`.
 - A report is drafted, read back and retried as a copy is, on each drive by itself, even one that a
