@@ -80,7 +80,7 @@ def interrupt_when_report_is(text):
     wait_until(run, lambda: report_on_a() == text)
     run.send_signal(signal.SIGINT)
     told = run.communicate()[1]
-    assert run.returncode == -signal.SIGINT, run.returncode
+    assert "offload: interrupted." in told, told
     assert report_on_a() == SAFE and "report not saved on a" not in told, told
 
 
