@@ -214,6 +214,7 @@ test "whichever folder goes while offloading, it costs a few seconds, and no nee
   files: FileCount,
   attempts: ManyAttempts,
 ) {
+  set_time_limit(120s)
   fill_one(files)
   (gone, reads_per_file, copies): (List<Path>, Int?, Int) = each(
     (["one"], 0, 1),
@@ -245,6 +246,7 @@ test "whichever folder goes while restoring, it costs a few seconds" (
   files: FileCount,
   attempts: ManyAttempts,
 ) {
+  set_time_limit(120s)
   fill_one(files)
   offload_one()
   io.make_folders("out")

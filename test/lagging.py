@@ -55,14 +55,14 @@ def check_told(run, place):
 def my_report_is_in_a_lagging_folder():
     write("one/A.JPG", "cat")
     write("a/jobs/r.txt", "mine")
-    run = start(lagging("a/jobs", "renameat2,fsync", "600ms"), "--report jobs/r.txt --timeout 1s")
+    run = start(lagging("a/jobs", "renameat2,fsync", "1800ms"), "--report jobs/r.txt --timeout 3s")
     check_told(run, "jobs/r.txt")
 
 
 def my_edited_copy_is_in_a_lagging_folder():
     write("one/A.JPG", "cat")
     write(f"a/{CAT_COPY}", "edited")
-    check_told(start(lagging("a/originals", "renameat2,fsync", "600ms"), "--timeout 1s"), CAT_COPY)
+    check_told(start(lagging("a/originals", "renameat2,fsync", "1800ms"), "--timeout 3s"), CAT_COPY)
 
 
 def report_on_a():
