@@ -284,7 +284,7 @@ const call_faults: List<FaultKind> = [
 
 test "the same holds when calls are lost or land late, and the program crashes" {
   for card in 0..2 {
-    Storage.put(card, "A.JPG", "card {card}")
+    Storage.put(card, "A.JPG", ["card 0", "1"][card])
     Storage.put(card, "B.JPG", "same")
   }
 
@@ -296,8 +296,8 @@ test "the same holds when calls are lost or land late, and the program crashes" 
 }
 
 fn expect_repaired(run: fn()) {
-  path = model_path("A.JPG", "same picture")
-  for card in 0..2 { Storage.put(card, "A.JPG", "same picture") }
+  path = model_path("A.JPG", "picture")
+  for card in 0..2 { Storage.put(card, "A.JPG", "picture") }
   Storage.files[(:drive(:first), path)] = copy "edited".bytes
   run()
   for card in 0..2 { expect is_on_both_drives(card) }
@@ -337,7 +337,7 @@ test "a card isn't safe while its own call to set a copy aside may still land" {
     Trouble { device: :drive(:first), operation: :read, effect: :error(:denied), path, times: 2 },
   ]
 
-  found = simulate(only: [:late_request], () => verdicts(1))
+  found = simulate(only: [:late_request], () => verdicts(1, whole_records()))
   if found == [Verdict.safe_to_erase] { expect is_on_both_drives(0) }
   expect_rerun_finishes(1)
 }
