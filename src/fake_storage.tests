@@ -1,5 +1,5 @@
 // Cards and drives in memory, which can be made to lag, fail, fill up or corrupt data.
-import sim
+import sim { FaultKind }
 import system { FsError }
 import ./budget { Budget, ChunkSize }
 import ./storage { Card, Damage, Device, Drive, Entry, Patience, Storage, Times }
@@ -8,6 +8,10 @@ pub const patience = Patience { timeout: 10s, attempts: 3, max_stalls: 3 }
 
 // With chunks this small, a few bytes make a long file.
 pub const small_budget = Budget { patience, chunk_size: 4 }
+
+pub fn giving_up_after(max_stalls: storage.Stalls) -> Budget {
+  Budget { ..small_budget, patience: Patience { ..patience, max_stalls } }
+}
 
 // Every file has these.
 pub const times = Times {
@@ -216,3 +220,13 @@ pub FakeStorage is Storage {
     :done
   }
 }
+
+// A simulation is given only so many runs. Taken a kind at a time, all its single faults fit.
+pub const call_faults: List<FaultKind> = [
+  :lost_request,
+  :lost_reply,
+  :late_request,
+  :slow,
+  :outage,
+  :error,
+]

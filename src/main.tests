@@ -1,28 +1,17 @@
 // These tests run the real main on a simulated machine.
-import codec
 import exec
 import file_details
 import io
-import sha256
 import tasks
 import server/scenarios {
   CommandResult, main_host, power_loss, read_file, run_command, set_disk_fault, start_command, wait,
   write_file,
 }
+import ./model { cat_copy, cat_line, cat_record, cat_tag, dog_copy, dog_tag, line_of, tag_of }
 
 with scenarios
 
 const command = "one two --to a --to b"
-
-// The tags are the start of what sha256sum prints for "cat" and "dog".
-const cat_copy = "originals/DCIM/IMG_1-77af778b51abd4a3c51c5ddd97204a9c.JPG"
-const dog_copy = "originals/DCIM/IMG_1-cd6357efdd966de8c0cb2f876cc89ec7.JPG"
-
-// The record of the card that has the cat.
-const cat_record = "0cdcf0aa3c5865f046cc15a9043d669c.sha256"
-
-const cat_line =
-  "77af778b51abd4a3c51c5ddd97204a9c3ae614ebccb75a606c3b6865aed6744e  DCIM/IMG_1.JPG\n"
 
 fn with_shoot(dd: exec.Script = exec.Script {}, scene: fn()) {
   files: [(Str, [u8])] = [
@@ -228,7 +217,7 @@ fn expect_honest(result: CommandResult) {
   if result.stdout.contains("two: SAFE") { expect is_on_both_drives(dog_copy, "dog") }
   if result.exit_code == 0 { expect_all_safe(result) }
   for path in files_below("a/originals/") + files_below("b/originals/") {
-    expect (path[2..], read_file(path) else "") is (main.cat_copy, "cat") | (main.dog_copy, "dog")
+    expect (path[2..], read_file(path) else "") is (model.cat_copy, "cat") | (model.dog_copy, "dog")
   }
 }
 
@@ -270,7 +259,7 @@ test "whatever stops a repair, what I had is kept, and a rerun finishes" {
 test "whatever stops a file between its chunks, no part of it passes for the whole" {
   set_time_limit(120s)
   movie = "frame".repeat(14_000)
-  path = "originals/CLIP-{codec.hex(sha256.sha256(movie))[..32]}.MP4"
+  path = "originals/CLIP-{tag_of(movie)}.MP4"
   with_shoot(() => {
     write_file("three/CLIP.MP4", movie)
     result = simulate(() => run_command("three --to a --to b --memory 320K"))
@@ -677,11 +666,6 @@ fn tree(folder: Str) -> Map<Text, List<u8>> {
   Map.of_pairs(files.map((path, contents) => (copy path[folder.size + 1..], copy contents)))
 }
 
-fn tag_of(contents: Str) -> Text { codec.hex(sha256.sha256(contents))[..32] }
-fn line_of(path: Str, contents: Str) -> Text { "{codec.hex(sha256.sha256(contents))}  {path}\n" }
-
-const cat_tag = "0cdcf0aa3c5865f046cc15a9043d669c"
-const dog_tag = "484e548c6c3f00fc150ac6b116aea726"
 const restoring = "--restore unnamed --from a --from b --into out"
 
 // The cat's card is on both drives, and the folder has a file of mine.

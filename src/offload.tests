@@ -1,8 +1,9 @@
-import codec
-import sha256
-import sim { FaultKind }
-import ./fake_storage { Effect, FakeStorage, Operation, Trouble, small_budget, stall }
+import sim
+import ./fake_storage {
+  Effect, FakeStorage, Operation, Trouble, call_faults, giving_up_after, small_budget, stall,
+}
 import ./messages
+import ./model { BadFiles, copy_path_of, line_of, model_tried, tag_of }
 import ./storage { Storage }
 import ./verdict { GivenUp, Verdict }
 
@@ -18,21 +19,16 @@ fn fill_card(card: Card, files: Size) {
   }
 }
 
-// The naming rule as the README gives it, for the .JPG files of these tests.
-fn model_path(path: Str, contents: [u8]) -> Text {
-  "originals/{path.trim_suffix(".JPG")}-{codec.hex(sha256.sha256(contents))[..32]}.JPG"
-}
-
-// What a drive has to hold for this card: its copies, and its record as the ticket describes it.
+// What a drive has to hold for this card: its copies, and its record as README.md describes it.
 fn model_files(card: Card) -> Map<Text, List<u8>> {
   var files = Map<Text, List<u8>>(), record = ""
   for path in Storage.paths(:card(card)) {
     contents = Storage.files.get((:card(card), path)) else panic("it was just listed")
-    files[model_path(path, contents)] = contents
-    record.add("{codec.hex(sha256.sha256(contents))}  {path}\n")
+    files[copy_path_of(path, contents)] = contents
+    record.add(line_of(path, contents))
   }
 
-  files["records/trip/{codec.hex(sha256.sha256(record))[..32]}.sha256"] = copy record.bytes
+  files["records/trip/{tag_of(record)}.sha256"] = copy record.bytes
   files
 }
 
@@ -46,7 +42,7 @@ fn is_on_both_drives(card: Card) -> Bool {
 fn has_only_whole_originals() -> Bool {
   Storage.files.all((key, contents) => {
     not (key.1.starts_with("originals/") or key.1.starts_with("records/"))
-      or key.1.contains(codec.hex(sha256.sha256(contents))[..32])
+      or key.1.contains(tag_of(contents))
   })
 }
 
@@ -200,7 +196,7 @@ fn set_aside_as(card: Card, path: Str) {
 
 test "the check excuses only what another card set aside after this card's last look" {
   for card in 0..2 { Storage.put(card, "A.JPG", "cat") }
-  path = model_path("A.JPG", "cat")
+  path = copy_path_of("A.JPG", "cat")
   expect offload_witnessed(0).verdict() is :safe_to_erase
 
   mover = each(0, 1)
@@ -216,8 +212,8 @@ test "a shared copy that's set aside before the last look isn't excused, and its
   report = with Storage = Witness { card: 0 } {
     offload_card(0, "trip", small_budget, so_far => {
       if so_far.recording is none { return }
-      Trails.note_set_aside(1, :drive(:first), model_path("A.JPG", "cat"))
-      _ = Storage.set_aside(:first, model_path("A.JPG", "cat"), :unreadable)
+      Trails.note_set_aside(1, :drive(:first), copy_path_of("A.JPG", "cat"))
+      _ = Storage.set_aside(:first, copy_path_of("A.JPG", "cat"), :unreadable)
     })
   }
 
@@ -227,7 +223,8 @@ test "a shared copy that's set aside before the last look isn't excused, and its
 fn expect_rerun_finishes(cards: Size) {
   expect has_only_whole_originals()
   Storage.troubles = []
-  expect verdicts(cards, whole_records()) == List.filled(cards, Verdict.safe_to_erase)
+  Storage.has_short_reads = true
+  expect verdicts(cards, whole_records) == List.filled(cards, Verdict.safe_to_erase)
   for card in 0..cards { expect is_on_both_drives(card) }
 }
 
@@ -258,45 +255,34 @@ test "if a card fails to replace a copy that a safe card shares, it isn't safe, 
   ]
 
   expect verdicts(2) == [Verdict.safe_to_erase, :files_unsaved]
-  path = model_path("INDEX.JPG", "")
+  path = copy_path_of("INDEX.JPG", "")
   record = model_files(0).keys()[1]
   expect Storage.paths(:drive(:first)) == [record, "set-aside/{path}"]
   expect Storage.paths(:drive(:second)) == [path, record]
   expect_rerun_finishes(2)
 }
 
-// In chunks of 4 bytes, a record would use up a simulation's runs. With this it takes one chunk,
-// and the pictures take as many as ever.
-fn whole_records() -> Budget {
-  Storage.has_short_reads = true
-  Budget { ..small_budget, chunk_size: 200 }
-}
-
-// A simulation is given only so many runs. Taken a kind at a time, all its single faults fit.
-const call_faults: List<FaultKind> = [
-  :lost_request,
-  :lost_reply,
-  :late_request,
-  :slow,
-  :outage,
-  :error,
-]
+// In chunks of 4 bytes, a record would use up a simulation's runs. With this it takes one chunk.
+// The tests that use it also ask the fake for short reads, so that a picture still takes several.
+const whole_records = Budget { ..small_budget, chunk_size: 200 }
 
 test "the same holds when calls are lost or land late, and the program crashes" {
-  for card in 0..2 {
-    Storage.put(card, "A.JPG", ["card 0", "1"][card])
-    Storage.put(card, "B.JPG", "same")
-  }
+  // Only one picture takes two chunks. With more, not every single fault would get a run.
+  Storage.has_short_reads = true
+  Storage.put(0, "A.JPG", "card 0")
+  Storage.put(1, "A.JPG", "1")
+  for card in 0..2 { Storage.put(card, "B.JPG", "same") }
 
   simulate(
     only: [each(call_faults + [:crash])],
-    () => sim.with_crashes(() => offload_and_check(2, whole_records())),
+    () => sim.with_crashes(() => offload_and_check(2, whole_records)),
   )
   expect_rerun_finishes(2)
 }
 
 fn expect_repaired(run: fn()) {
-  path = model_path("A.JPG", "picture")
+  Storage.has_short_reads = true
+  path = copy_path_of("A.JPG", "picture")
   for card in 0..2 { Storage.put(card, "A.JPG", "picture") }
   Storage.files[(:drive(:first), path)] = copy "edited".bytes
   run()
@@ -306,15 +292,15 @@ fn expect_repaired(run: fn()) {
 
 test "two cards at once repair the same copy, and keep what was there" {
   expect_repaired(() => {
-    expect simulate(only: [], () => verdicts(2, whole_records()))
+    expect simulate(only: [], () => verdicts(2, whole_records))
       == [Verdict.safe_to_erase, :safe_to_erase]
   })
 }
 
 test "a repair loses nothing when calls are lost or land late" {
   expect_repaired(() => {
-    simulate(only: [each(call_faults)], () => offload_and_check(2, whole_records()))
-    expect verdicts(2, whole_records()) == [Verdict.safe_to_erase, :safe_to_erase]
+    simulate(only: [each(call_faults)], () => offload_and_check(2, whole_records))
+    expect verdicts(2, whole_records) == [Verdict.safe_to_erase, :safe_to_erase]
   })
 }
 
@@ -328,8 +314,9 @@ test "a repair is tried again after any step of setting the old copy aside has f
 }
 
 test "a card isn't safe while its own call to set a copy aside may still land" {
+  Storage.has_short_reads = true
   Storage.put(0, "A.JPG", "cat")
-  path = model_path("A.JPG", "cat")
+  path = copy_path_of("A.JPG", "cat")
   Storage.files[(:drive(:first), path)] = copy "cat".bytes
 
   // The copy can't be read during the first attempt, but can during the second.
@@ -337,18 +324,19 @@ test "a card isn't safe while its own call to set a copy aside may still land" {
     Trouble { device: :drive(:first), operation: :read, effect: :error(:denied), path, times: 2 },
   ]
 
-  found = simulate(only: [:late_request], () => verdicts(1, whole_records()))
+  found = simulate(only: [:late_request], () => verdicts(1, whole_records))
   if found == [Verdict.safe_to_erase] { expect is_on_both_drives(0) }
   expect_rerun_finishes(1)
 }
 
 // This one is short enough to take every kind at once, so that a run can mix them.
 test "faults of different kinds together lose nothing in a repair" {
-  path = model_path("A.JPG", "cat")
+  Storage.has_short_reads = true
+  path = copy_path_of("A.JPG", "cat")
   Storage.put(0, "A.JPG", "cat")
   Storage.files[(:drive(:first), path)] = copy "cot".bytes
-  simulate(() => sim.with_crashes(() => offload_and_check(1, whole_records())))
-  expect verdicts(1, whole_records()) == [Verdict.safe_to_erase] and is_on_both_drives(0)
+  simulate(() => sim.with_crashes(() => offload_and_check(1, whole_records)))
+  expect verdicts(1, whole_records) == [Verdict.safe_to_erase] and is_on_both_drives(0)
   expect Storage.contents(:first, "set-aside/{path}") == "cot".bytes
 }
 
@@ -406,27 +394,13 @@ test "however one file or folder fails, all that's outside it reaches both drive
   _ = verdicts(1)
   for path in paths.filter(path => not path.starts_with(bad)) {
     for drive in Drive.all {
-      expect Storage.contents(drive, model_path(path, path)) == path.bytes
+      expect Storage.contents(drive, copy_path_of(path, path)) == path.bytes
     }
   }
 }
 
-fn giving_up_after(max_stalls: Stalls) -> Budget {
-  Budget { ..small_budget, patience: storage.Patience { ..small_budget.patience, max_stalls } }
-}
-
 // Where a bad patch is met.
 type Patch = listing | reading | one_drive | both_drives
-type BadFiles = List<Bool> where 1 <= it.size <= 9
-
-// The giving-up rule as the README has it: how many of these files are tried.
-fn model_tried(bad: [Bool], max_stalls: Int) -> Int {
-  for end in max_stalls..bad.size {
-    if bad[end - max_stalls..end].all(is_bad => is_bad) { return end }
-  }
-
-  bad.size
-}
 
 test "a file is left untried only after enough stalls in a row, and the verdict then says so" (
   bad: BadFiles,
@@ -450,7 +424,7 @@ test "a file is left untried only after enough stalls in a row, and the verdict 
   report = offload_card(0, "trip", giving_up_after(max_stalls), _ => {})
   tried = model_tried(bad, max_stalls)
   for n, is_bad in bad {
-    path = model_path("DCIM/{n}.JPG", "picture {n} of card 0")
+    path = copy_path_of("DCIM/{n}.JPG", "picture {n} of card 0")
     for drive in Drive.all {
       is_spared = patch is :one_drive and drive is :first
       expect (Storage.contents(drive, path) is not none)
@@ -540,7 +514,7 @@ test "a dead drive is given up, and the other still gets everything" {
 
 test "whichever call hangs for good, the run ends, and the card isn't safe" {
   fill_card(0, 1)
-  Storage.files[(:drive(:first), model_path("DCIM/0.JPG", "picture 0 of card 0"))] =
+  Storage.files[(:drive(:first), copy_path_of("DCIM/0.JPG", "picture 0 of card 0"))] =
     copy "edited".bytes
   (device, operation) = each(
     [Operation.list, :look_up, :evict, :read].map(operation => (Device.card(0), operation))

@@ -1,22 +1,22 @@
-import codec
-import sha256
-import sim { FaultKind }
+import sim
 import system
-import ./fake_storage { Effect, FakeStorage, Operation, Trouble, patience, small_budget, stall }
+import ./fake_storage {
+  Effect, FakeStorage, Operation, Trouble, call_faults, giving_up_after, patience, small_budget,
+  stall,
+}
 import ./messages
 import ./offload
+import ./model { BadFiles, copy_path_of, line_of, model_tried, tag_of }
 import ./storage { Drive, Storage }
 
 with Storage = FakeStorage {}
 
 const folder = Device.drive(into)
 
-fn tag_of(contents: [u8]) -> Text { codec.hex(sha256.sha256(contents))[..32] }
-
 // Puts a card on both drives as the README describes it, and returns its tag. Each of its files is
 // NAME.JPG, and holds NAME. The names have to be in order.
 fn store(names: [Text]) -> Text {
-  record = names.map(name => "{codec.hex(sha256.sha256(name))}  {name}.JPG\n").join("")
+  record = names.map(name => line_of("{name}.JPG", name)).join("")
   for source in 0..2 {
     Storage.put(source, "records/trip/{tag_of(record)}.sha256", record)
     for name in names { Storage.put(source, copy_of(name), name) }
@@ -25,7 +25,7 @@ fn store(names: [Text]) -> Text {
   tag_of(record)
 }
 
-fn copy_of(name: Str) -> Text { "originals/{name}-{tag_of(name)}.JPG" }
+fn copy_of(name: Str) -> Text { copy_path_of("{name}.JPG", name) }
 fn numbered(count: Size) -> List<Text> { List.filled_by(count, n => "IMG_{n}") }
 
 fn restore_all(tags: [Text], drives: Size = 2, budget: Budget = small_budget) -> List<Rebuild> {
@@ -96,27 +96,19 @@ test "a folder that fails isn't blamed on a drive, and the rest is still restore
   expect Storage.paths(folder) == ["{tag}/A.JPG", "{tag}/C.JPG"] and not rebuild.is_restored()
 }
 
-type BadFiles = List<Bool> where 1 <= it.size <= 9
-
 test "a file is left untried only after enough stalls in a row" (bad: BadFiles) {
   max_stalls = each(1..=4)
   device = each(Device.card(0), folder)
   names = numbered(bad.size)
   tag = store(names)
-  var tried = bad.size
-  for n, is_bad in reverse bad {
+  for n, is_bad in bad {
     if is_bad {
       Storage.troubles.push(Trouble { device, operation: :look_up, effect: stall, path: names[n] })
     }
-
-    if n >= max_stalls and not bad[n - max_stalls..n].has(false) { tried = n }
   }
 
-  rebuild = restore_all([tag], 1, Budget {
-    ..small_budget,
-    patience: Patience { ..patience, max_stalls },
-  })[0]
-
+  rebuild = restore_all([tag], 1, giving_up_after(max_stalls))[0]
+  tried = model_tried(bad, max_stalls)
   for n, is_bad in bad { expect holds(tag, names[n]) == (n < tried and not is_bad) }
   expect rebuild.tally.given_up
     == [GivenUp { device, stalls: max_stalls }].filter(_ => tried < bad.size)
@@ -143,21 +135,14 @@ fn restore_and_check(tag: Str, names: [Text]) {
   }
 }
 
-const call_faults: List<FaultKind> = [
-  :lost_request,
-  :lost_reply,
-  :late_request,
-  :slow,
-  :outage,
-  :error,
-  :crash,
-]
-
 test "when calls are lost or land late, or the program crashes, only whole files get their names" {
   names: List<Text> = ["A", "picture"]
   tag = store(names)
 
-  simulate(only: [each(call_faults)], () => sim.with_crashes(() => restore_and_check(tag, names)))
+  simulate(
+    only: [each(call_faults + [:crash])],
+    () => sim.with_crashes(() => restore_and_check(tag, names)),
+  )
   expect restore_all([tag])[0].is_restored()
   restore_and_check(tag, names)
 }

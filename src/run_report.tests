@@ -1,4 +1,4 @@
-const record_name = "0cdcf0aa3c5865f046cc15a9043d669c.sha256"
+import ./model { cat_record }
 
 test "a report may go anywhere on a drive that the backups don't need" {
   for path in [
@@ -8,7 +8,7 @@ test "a report may go anywhere on a drive that the backups don't need" {
     "originals.txt",
     "originals-list/offload.txt",
     "jobs/originals/offload.txt",
-    "jobs/records/smith/{record_name}",
+    "jobs/records/smith/{cat_record}",
     "records/offload.txt",
     "records/smith/offload.txt",
   ] {
@@ -32,8 +32,8 @@ test "a report can't be in the way of the backups, even on a disk like exFAT" {
     ".offload-drafts/offload.txt",
     "records",
     "records/smith",
-    "records/smith/{record_name}",
-    "records/smith/{record_name}/offload.txt",
+    "records/smith/{cat_record}",
+    "records/smith/{cat_record}/offload.txt",
   ] {
     for spelling in [copy path, path.upper_ascii(), "{path.replace("/", "./")}.."] {
       expect ReportPath.of(spelling) is none

@@ -1,14 +1,9 @@
-import codec
 import sha256
 import ./fake_storage { FakeStorage, Trouble, patience, small_budget }
+import ./model { cat_line, cat_tag, tag_of }
 import ./storage { Storage }
 
 with Storage = FakeStorage {}
-
-const cat_line =
-  "77af778b51abd4a3c51c5ddd97204a9c3ae614ebccb75a606c3b6865aed6744e  DCIM/IMG_1.JPG\n"
-
-const cat_tag = "0cdcf0aa3c5865f046cc15a9043d669c"
 
 test "each record of the shoot is listed once, in order, and other names are ignored" {
   (low, high) = ("0".repeat(32), "f".repeat(32))
@@ -46,7 +41,7 @@ test "a record is good only if it matches its tag" {
 
 test "a record that matches its tag is still bad if it leads out of its folder" {
   text = cat_line.replace("DCIM", "..")
-  tag = codec.hex(sha256.sha256(text))[..32]
+  tag = tag_of(text)
   Storage.put(0, "records/trip/{tag}.sha256", text)
   expect read_record(0, "trip", tag, small_budget) fails Problem { reason: :bad_copy, .. }
 }
