@@ -1,12 +1,10 @@
 #!/usr/bin/env python3
 # A system call that's made by the thread that runs the tasks stops them all while it hangs, time
 # limits included. The simulated disk can't show every such call, so this script uses strace.
-import fcntl, glob, os, re, shutil, subprocess, sys, time
+import fcntl, glob, os, re, subprocess, time
+from common import skip_without_strace
 
-if not shutil.which("strace") or subprocess.run(["strace", "-o", "trace", "true"]).returncode != 0:
-    with open(os.environ["SKIP_FILE"], "w") as reason:
-        reason.write("strace doesn't work here")
-    sys.exit(0)
+skip_without_strace()
 
 for folder in ["card", "drive-a/originals", "drive-b", "restored"]:
     os.makedirs(folder)

@@ -1,11 +1,9 @@
 #!/usr/bin/env python3
 # Makes real reads and writes hang, with strace, and measures the memory that the run takes.
-import glob, multiprocessing, os, re, shutil, signal, subprocess, sys, time
+import glob, os, re, shutil, signal, subprocess, time
+from common import run_side_by_side, skip_without_strace
 
-if not shutil.which("strace") or subprocess.run(["strace", "-o", "trace", "true"]).returncode != 0:
-    with open(os.environ["SKIP_FILE"], "w") as reason:
-        reason.write("strace doesn't work here")
-    sys.exit(0)
+skip_without_strace()
 
 OVERHEAD_KIB = 10 * 1024  # for the program itself
 READS = "pread64,preadv,preadv2"
@@ -102,17 +100,8 @@ def a_card_keeps_recovering(files):
     assert sizes[-1] >= (64 << 10) // 31 // 32, f"it's sized as if over 30 still hung: {sizes}"
 
 
-def run_case(case, number):
-    os.mkdir(f"{case.__name__}-{number}")
-    os.chdir(f"{case.__name__}-{number}")
-    for drive in "ab":
-        os.mkdir(drive)
-    case(number)
-
-
-# They mostly wait, so they run side by side.
-cases = [
-    multiprocessing.get_context("fork").Process(target=run_case, args=(case, number))
+run_side_by_side(
+    (case, number)
     for case, numbers in [
         (every_write_hangs, [3, 6]),
         (a_card_has_a_bad_patch, [640, 40 * 1024]),
@@ -121,9 +110,4 @@ cases = [
         (a_card_keeps_recovering, [45]),
     ]
     for number in numbers
-]
-for case in cases:
-    case.start()
-for case in cases:
-    case.join()
-assert all(case.exitcode == 0 for case in cases)
+)

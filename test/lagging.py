@@ -1,11 +1,9 @@
 #!/usr/bin/env python3
 # Makes real calls slow with strace, though each is answered within the time limit.
-import glob, multiprocessing, os, shutil, signal, subprocess, sys, time
+import glob, os, signal, subprocess, time
+from common import run_side_by_side, skip_without_strace
 
-if not shutil.which("strace") or subprocess.run(["strace", "-o", "trace", "true"]).returncode != 0:
-    with open(os.environ["SKIP_FILE"], "w") as reason:
-        reason.write("strace doesn't work here")
-    sys.exit(0)
+skip_without_strace()
 
 SAFE = "one: SAFE TO ERASE: 1 file verified on both drives\n"
 CAT_COPY = "originals/A-77af778b51abd4a3c51c5ddd97204a9c.JPG"
@@ -104,16 +102,8 @@ def ctrl_c_while_a_rename_hangs():
     assert "report not saved on a: interrupted" in run.communicate()[1]
 
 
-def run_case(case):
-    for drive in "ab":
-        os.makedirs(f"{case.__name__}/{drive}")
-    os.chdir(case.__name__)
-    case()
-
-
-# They mostly wait, so they run side by side.
-cases = [
-    multiprocessing.get_context("fork").Process(target=run_case, args=(case,))
+run_side_by_side(
+    (case,)
     for case in [
         a_pause_while_writes_lag,
         my_report_is_in_a_lagging_folder,
@@ -122,9 +112,4 @@ cases = [
         ctrl_c_as_the_new_report_arrives,
         ctrl_c_while_a_rename_hangs,
     ]
-]
-for case in cases:
-    case.start()
-for case in cases:
-    case.join()
-assert all(case.exitcode == 0 for case in cases)
+)

@@ -1,6 +1,7 @@
 #!/usr/bin/env python3
 # Makes a real call hang. While this script holds a lease on a file, nobody else can open it.
-import fcntl, os, signal, subprocess, sys
+import fcntl, os, signal, subprocess
+from common import skip
 
 for folder in ["stuck", "fine", "a", "b"]:
     os.mkdir(folder)
@@ -13,9 +14,7 @@ leased = os.open("stuck/A.JPG", os.O_RDWR)
 try:
     fcntl.fcntl(leased, fcntl.F_SETLEASE, fcntl.F_WRLCK)
 except (AttributeError, OSError):
-    with open(os.environ["SKIP_FILE"], "w") as reason:
-        reason.write("this file system has no leases")
-    sys.exit(0)
+    skip("this file system has no leases")
 
 command = [os.environ["PROGRAM"], *"stuck fine --to a --to b --timeout 8s --attempts 2".split()]
 run = subprocess.run(command, stdout=subprocess.PIPE, text=True, timeout=40)
