@@ -402,7 +402,7 @@ claim never uses files except [
   exec.start,
 ]
 
-fn main() -> u8 {
+pub fn main() -> u8 {
   // The exit code is the run's, unless the command line was wrong or asked for help.
   claim run_offload returned result
     or run_restore returned result

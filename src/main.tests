@@ -2,69 +2,20 @@
 import exec
 import file_details
 import io
+import system
 import tasks
 import server/scenarios {
   CommandResult, main_host, power_loss, read_file, run_command, set_disk_fault, start_command, wait,
   write_file,
 }
 import ./model { cat_copy, cat_line, cat_record, cat_tag, dog_copy, dog_tag, line_of, tag_of }
+import ./end_to_end/machine {
+  cat_is_safe, command, dd_commands, expect_all_safe, expect_mine_untouched, files_below,
+  is_on_both_drives, make_link, move, path_of, remove, report_file, reporting, restoring, set_mode,
+  tree, with_cat_stored, with_shoot, write_files,
+}
 
 with scenarios
-
-const command = "one two --to a --to b"
-
-fn with_shoot(dd: exec.Script = exec.Script {}, scene: fn()) {
-  files: [(Str, [u8])] = [
-    ("one/DCIM/IMG_1.JPG", "cat"),
-    ("two/DCIM/IMG_1.JPG", "dog"),
-    ("a/mine", "a"),
-    ("b/mine", "b"),
-  ]
-
-  scenarios.run(main, autostart: false, files: files, () => {
-    Exec.register("dd", dd)
-    scene()
-  })
-}
-
-fn is_on_both_drives(path: Str, contents: Str) -> Bool {
-  read_file("a/{path}") == contents and read_file("b/{path}") == contents
-}
-
-fn make_link(target: Path, path: Str) {
-  main_host().run_function(() => {
-    file_details.make_symlink(target, system.any_path(path)) catch e { panic("{e}") }
-  })
-}
-
-fn set_mode(path: Str, mode: u8) {
-  main_host().run_function(() => {
-    file_details.chmod(system.any_path(path), mode) catch e { panic("{e}") }
-  })
-}
-
-fn files_below(prefix: Str) -> List<Text> {
-  main_host().edit_disk(disk => disk.files.keys()).filter(path => path.starts_with(prefix))
-}
-
-fn expect_mine_untouched() {
-  expect read_file("one/DCIM/IMG_1.JPG") == "cat" and read_file("two/DCIM/IMG_1.JPG") == "dog"
-  expect files_below("one/").size == 1 and files_below("two/").size == 1
-  expect read_file("a/mine") == "a" and read_file("b/mine") == "b"
-}
-
-fn expect_all_safe(result: CommandResult) {
-  expect result.exit_code == 0
-  expect result.stdout.lines().sorted() == [
-    "one: SAFE TO ERASE: 1 file verified on both drives",
-    "two: SAFE TO ERASE: 1 file verified on both drives",
-  ]
-
-  expect is_on_both_drives(cat_copy, "cat") and is_on_both_drives(dog_copy, "dog")
-  expect is_on_both_drives("records/unnamed/{cat_record}", cat_line)
-  expect files_below("a/records/").size == 2 and files_below("b/records/").size == 2
-  expect_mine_untouched()
-}
 
 test "two pictures with one name both survive, in any order of cards and drives" {
   with_shoot(() => {
@@ -73,11 +24,6 @@ test "two pictures with one name both survive, in any order of cards and drives"
     expect result.stderr.contains("one: 1/1 DCIM/IMG_1.JPG: verified\n")
     expect_all_safe(run_command("two one --to b --to a"))
   })
-}
-
-// What dd was told to do, leaving out its first `since` runs.
-fn dd_commands(since: Size) -> List<Text> {
-  Exec.calls[since..].map(words => words.join(" ")).sorted()
 }
 
 test "dd is told to drop each file that's read, on the card and on each drive, and nothing more" {
@@ -327,10 +273,6 @@ test "one card that isn't safe gives exit code 1, wherever it is on the command 
 // With this, a run takes a second to begin, and three for each new file.
 fn slow_dd() -> exec.Script { exec.Script { steps: [:sleep(1s)] } }
 
-fn move(from: Path, to: Path) {
-  main_host().run_function(() => io.rename(from, to) catch e { panic("{e}") })
-}
-
 test "a card that's swapped for another during the run isn't safe" {
   with_shoot(dd: slow_dd(), () => {
     process = start_command("one --to a --to b")
@@ -415,10 +357,6 @@ test "whatever is done to a card, and whenever, erasing it once it's safe loses 
       for path in files_below("one/") { expect copies.has(read_file(path)) }
     }
   })
-}
-
-fn remove(path: Str) {
-  main_host().run_function(() => io.remove_tree(system.any_path(path)) catch e { panic("{e}") })
 }
 
 // Calls `meddle` while the second of two pictures is being copied, and returns the verdict.
@@ -655,33 +593,6 @@ test "a run that can't begin says why, and exits with 2" {
 }
 
 // Restoring.
-
-fn write_files(files: [(Str, Str)]) {
-  for (path, contents) in files { write_file(path, contents) }
-}
-
-fn tree(folder: Str) -> Map<Text, List<u8>> {
-  var files = main_host().edit_disk(disk => copy disk.files)
-  files.retain((path, _) => path.starts_with("{folder}/"))
-  Map.of_pairs(files.map((path, contents) => (copy path[folder.size + 1..], copy contents)))
-}
-
-const restoring = "--restore unnamed --from a --from b --into out"
-
-// The cat's card is on both drives, and the folder has a file of mine.
-fn with_cat_stored(scene: fn()) {
-  with_shoot(() => {
-    for drive in ["a", "b"] {
-      write_files([
-        ("{drive}/{cat_copy}", "cat"),
-        ("{drive}/records/unnamed/{cat_record}", cat_line),
-      ])
-    }
-
-    write_file("out/mine", "mine")
-    scene()
-  })
-}
 
 test "a shoot is restored from one drive, under the camera's names, and no other shoot is" {
   with_shoot(() => {
@@ -1003,11 +914,6 @@ test "a restore goes on from the other drive, or ends within seconds, when a fol
 
 // Long paths.
 
-// Nine folders, and then a name that makes up the size.
-fn path_of(size: Size, letter: Str, ending: Str = "") -> Text {
-  "{letter.repeat(199)}/".repeat(9) + "f".repeat(size - 1800 - ending.size) + ending
-}
-
 test "a path of 2,000 bytes on a card is saved on a drive whose own is as long, and restored" {
   with_shoot(() => {
     drive = path_of(2000, "b")
@@ -1077,10 +983,6 @@ test "a record with a longer path is still restored" {
 }
 
 // Reports.
-
-const report_file = "jobs/smith/offload.txt"
-const reporting = "one --to a --to b --report {report_file}"
-const cat_is_safe = "one: SAFE TO ERASE: 1 file verified on both drives\n"
 
 // Offloads a folder and restores it. The tag that's printed depends on the folder's every byte.
 fn round_trip(folder: Str, from: Str) -> Text {
