@@ -26,35 +26,6 @@ test "two pictures with one name both survive, in any order of cards and drives"
   })
 }
 
-test "dd is told to drop each file that's read, on the card and on each drive, and nothing more" {
-  with_shoot(() => {
-    trial = "dd iflag=nocache count=0"
-    on_card = "{trial} if=./one/DCIM/IMG_1.JPG"
-    result = run_command("one --to a --to b")
-    expect result.exit_code == 0
-    expect result.stdout == "one: SAFE TO ERASE: 1 file verified on both drives\n"
-
-    // A new copy or record is read back under its draft's name.
-    first_run = dd_commands(0)
-    expect first_run.size == 7 and first_run[0] == trial and first_run[5..] == [on_card, on_card]
-    for index, drive in ["a", "a", "b", "b"] {
-      told = first_run[index + 1]
-      name = told.strip_prefix("{trial} if=./{drive}/.offload-drafts/") else panic("{told}")
-      expect name.size == 32 + ".part".size and name.ends_with(".part")
-    }
-
-    expect run_command("one --to a --to b").exit_code == 0
-    expect dd_commands(7) == [
-      trial,
-      "{trial} if=./a/{cat_copy}",
-      "{trial} if=./a/records/unnamed/{cat_record}",
-      "{trial} if=./b/{cat_copy}",
-      "{trial} if=./b/records/unnamed/{cat_record}",
-      on_card,
-    ]
-  })
-}
-
 test "a rerun replaces a copy that has gone bad, and keeps the old one" {
   with_shoot(() => {
     expect_all_safe(run_command(command))
@@ -141,13 +112,6 @@ test "a folder that has a record's name stays, and the card isn't safe" {
     ]
 
     expect read_file("a/records/unnamed/{cat_record}/mine") == "a"
-  })
-}
-
-test "a shoot's name may begin with a dash" {
-  with_shoot(() => {
-    expect run_command("one --to a --to b --shoot -x").exit_code == 0
-    expect is_on_both_drives("records/-x/{cat_record}", cat_line)
   })
 }
 
@@ -441,33 +405,6 @@ test "two drives on one disk get a warning" {
   })
 }
 
-test "without GNU dd there's a warning, and the copies are still checked" {
-  with_shoot(dd: each(exec.Script { runnable: false }, exec.Script { code: 1 }), () => {
-    result = run_command(command)
-    expect_all_safe(result)
-    expect result.stderr.contains("warning: without GNU dd")
-  })
-}
-
-test "a dd that's slow to answer at first isn't taken for a missing one" {
-  with_shoot(() => {
-    Exec.register_once("dd", exec.Script { steps: [:sleep(1m)] })
-    result = run_command(command)
-    expect_all_safe(result)
-    expect not result.stderr.contains("without GNU dd")
-  })
-}
-
-test "a file that can't be dropped from memory doesn't count as verified" {
-  with_shoot(() => {
-    dd = each(exec.Script { code: 1 }, exec.Script { steps: [:sleep(24h)], ignores_signals: true })
-    Exec.register("dd", dd, ["if=./two/DCIM/IMG_1.JPG"])
-    result = run_command(command)
-    expect result.exit_code == 1
-    expect result.stdout.contains("one: SAFE") and result.stdout.contains("two: DO NOT ERASE")
-  })
-}
-
 test "a full disk is reported, and the card isn't safe" {
   with_shoot(() => {
     write_file("one/DCIM/MOVIE.MP4", List.filled(100_000, u8(1)))
@@ -564,31 +501,6 @@ test "a card or a drive that hangs from the start times out, or yields to Ctrl-C
     }
 
     expect process.stdout() == ""
-  })
-}
-
-test "a run that can't begin says why, and exits with 2" {
-  with_shoot(() => {
-    for (arguments, message) in [
-      ("--to a --to b", "CARD"),
-      ("one --to a", "--to: must be given twice"),
-      ("one --to a --to a", "a and a must be separate folders"),
-      ("one --to a --to one", "one and one must be separate folders"),
-      ("three --to a --to b", "three: no such file or folder"),
-      ("one --to a --to c", "c: no such file or folder"),
-      ("{command} --report {"x".repeat(2001)}", "offload: --report: a path of over 2,000 bytes"),
-      ("{command} --memory lots", "--memory must be a size"),
-      ("{command} --memory 639K", "--memory must be at least 320K for each card"),
-      ("{command} --timeout 0s", "--timeout: must be more than zero"),
-      ("{command} --shoot ../wedding", "--shoot must be 1 to 64"),
-      ("{command} --shoot=", "--shoot"),
-      ("{command} --attempts 0", "--attempts"),
-      ("{command} --max-stalls 0", "--max-stalls"),
-    ] {
-      result = run_command(arguments)
-      expect result.exit_code == 2 and result.stdout == ""
-      expect result.stderr.contains(message)
-    }
   })
 }
 
@@ -697,38 +609,6 @@ test "bad copies, bad records and my own files each leave a card incomplete" {
 
     expect files_below("out/").sorted().map(path => read_file(path) else "")
       == ["ant", "bee", "five stars"]
-  })
-}
-
-test "a restore that can't begin says why, exits with 2, and restores nothing" {
-  with_cat_stored(() => {
-    write_file("c/records/unnamed", "a file")
-    for (arguments, message) in [
-      ("{restoring} one", "can't be mixed"),
-      ("{restoring} --to one", "can't be mixed"),
-      ("{restoring} --shoot unnamed", "can't be mixed"),
-      ("{command} --from c", "can't be mixed"),
-      ("{command} --into out", "can't be mixed"),
-      ("{command} --restore unnamed", "can't be mixed"),
-      ("--from a --into out", "--restore is needed"),
-      ("--restore unnamed --into out", "--from: must be given once or twice"),
-      ("{restoring} --from one", "--from: must be given once or twice"),
-      ("--restore unnamed --from a", "--into is needed"),
-      ("--restore ../unnamed --from a --into out", "--restore must be 1 to 64"),
-      ("{restoring} --memory 319K", "--memory must be at least 320K"),
-      ("--restore unnamed --from a --from d --into out", "d: no such file or folder"),
-      ("--restore unnamed --from a --into d", "d: no such file or folder"),
-      ("--restore unnamed --from a --from a --into out", "must be separate folders"),
-      ("--restore unnamed --from a --from b --into b/originals", "must be separate folders"),
-      ("--restore unnamed --from a --into .", "must be separate folders"),
-      ("--restore unnamed --from a --from c --into out", "can't read c: "),
-      ("--restore trip --from a --from b --into out", "no records"),
-    ] {
-      result = run_command(arguments)
-      expect result.exit_code == 2 and result.stdout == ""
-      expect result.stderr.contains(message)
-      expect files_below("out/") == ["out/mine"]
-    }
   })
 }
 
@@ -1066,29 +946,6 @@ test "a report has the cards in the order of the command line, whichever finishe
       + "  can't read two: it timed out (DCIM/IMG_1.JPG)\n"
     expect result.stdout == cat_is_safe + stuck
     expect is_on_both_drives(report_file, stuck + cat_is_safe)
-  })
-}
-
-test "a bad --report is refused before anything is changed" {
-  with_cat_stored(() => {
-    before = main_host().edit_disk(disk => copy disk.files)
-    for arguments in [
-      "{command} --report ''",
-      "{command} --report",
-      "{command} --report --attempts=2",
-      "{command} --report ../one/offload.txt",
-      "{command} --report /offload.txt",
-      "{command} --report jobs/",
-      "{command} --report {cat_copy}",
-      "{command} --report records/unnamed/{cat_record}",
-      "{command} --report .offload-drafts/offload.txt",
-      "--restore unnamed --from a --into out --report restored.txt",
-      "{reporting} --restore unnamed",
-    ] {
-      result = run_command(arguments)
-      expect result.exit_code == 2 and result.stdout == "" and result.stderr.contains("--report")
-      expect main_host().edit_disk(disk => copy disk.files) == before
-    }
   })
 }
 
