@@ -47,6 +47,9 @@ pub fn with_cat_stored(scene: fn()) {
   })
 }
 
+// What may be in the way of a file that's restored, or of a report.
+pub type Obstacle = edited | folder | link | dead_link | file_above | link_above | link_at_top
+
 pub fn write_files(files: [(Str, Str)]) {
   for (path, contents) in files { write_file(path, contents) }
 }
