@@ -10,9 +10,8 @@ import server/scenarios {
 }
 import ./model { cat_copy, cat_line, cat_record, dog_copy, line_of, tag_of }
 import ./end_to_end/machine {
-  Obstacle, cat_is_safe, command, expect_all_safe, expect_mine_untouched, files_below,
-  is_on_both_drives, make_link, move, path_of, remove, report_file, reporting, restoring, set_mode,
-  tree, with_cat_stored, with_shoot, write_files,
+  command, expect_all_safe, expect_mine_untouched, files_below, is_on_both_drives, make_link, move,
+  path_of, remove, restoring, with_cat_stored, with_shoot, write_files,
 }
 
 with scenarios
@@ -23,95 +22,6 @@ test "two pictures with one name both survive, in any order of cards and drives"
     expect_all_safe(result)
     expect result.stderr.contains("one: 1/1 DCIM/IMG_1.JPG: verified\n")
     expect_all_safe(run_command("two one --to b --to a"))
-  })
-}
-
-test "a rerun replaces a copy that has gone bad, and keeps the old one" {
-  with_shoot(() => {
-    expect_all_safe(run_command(command))
-    write_file("b/{cat_copy}", "cot")
-    result = run_command(command)
-    expect_all_safe(result)
-    expect result.stderr.contains("didn't match its original")
-    expect files_below("b/set-aside/").map(path => read_file(path)) == [some("cot")]
-  })
-}
-
-test "a rerun replaces a copy that can't be read, and says so" {
-  with_shoot(() => {
-    expect_all_safe(run_command(command))
-    set_mode("b/{cat_copy}", 0)
-    result = run_command(command)
-    expect_all_safe(result)
-    expect result.stderr.count("couldn't be read, and is now in") == 1
-    expect not result.stderr.contains("didn't match")
-    expect files_below("b/set-aside/").size == 1
-  })
-}
-
-test "what's set aside can be offloaded in its turn, and no draft is left" {
-  with_shoot(() => {
-    write_file("a/{cat_copy}", "cot")
-    write_file("b/{cat_copy}", "cat")
-    write_file("c/mine", "c")
-    expect run_command("one --to a --to b").stderr.contains("set-aside")
-    expect run_command("a/set-aside --to b --to c").stdout
-      == "a/set-aside: SAFE TO ERASE: 1 file verified on both drives\n"
-    expect run_command("a/.offload-drafts --to b --to c").stdout
-      == "a/.offload-drafts: DO NOT ERASE: no files were found, so it may not be mounted\n"
-  })
-}
-
-test "a link that has a copy's name is set aside, and what it leads to is left alone" {
-  with_shoot(() => {
-    write_file("b/originals/DCIM/mine", "cat")
-    make_link("mine", "b/{cat_copy}")
-    result = run_command(command)
-    expect_all_safe(result)
-    expect result.stderr.count("didn't match its original") == 1
-    expect read_file("b/originals/DCIM/mine") == "cat"
-  })
-}
-
-test "a folder that has a copy's name stays, since it may hold a safe card's copies" {
-  with_shoot(() => {
-    write_file("three/{cat_copy.trim_prefix("originals/")}/IMG_1.JPG", "dog")
-    expect run_command("three --to a --to b").exit_code == 0
-    result = run_command("one --to a --to b")
-    expect result.exit_code == 1
-    expect result.stdout.lines() == [
-      "one: DO NOT ERASE: only 0 of 1 file verified on both drives",
-      "  can't write to a: it already exists (DCIM/IMG_1.JPG)",
-      "  can't write to b: it already exists (DCIM/IMG_1.JPG)",
-    ]
-
-    expect is_on_both_drives("{cat_copy}/{dog_copy.trim_prefix("originals/DCIM/")}", "dog")
-  })
-}
-
-test "a damaged record is set aside and replaced" {
-  with_shoot(() => {
-    write_file("a/records/Day_2-b/{cat_record}", "torn")
-    write_file("a/{cat_copy}", "cat")
-    result = run_command("one --to a --to b --shoot Day_2-b")
-    expect result.exit_code == 0 and result.stderr.contains("set-aside")
-    expect result.stdout == "one: SAFE TO ERASE: 1 file verified on both drives\n"
-    expect is_on_both_drives("records/Day_2-b/{cat_record}", cat_line)
-    expect files_below("a/set-aside/").map(path => read_file(path)) == [some("torn")]
-  })
-}
-
-test "a folder that has a record's name stays, and the card isn't safe" {
-  with_shoot(() => {
-    write_file("a/records/unnamed/{cat_record}/mine", "a")
-    result = run_command("one --to a --to b")
-    expect result.exit_code == 1
-    expect result.stdout.lines() == [
-      "one: DO NOT ERASE: its record isn't on both drives",
-      "  can't write to a: it already exists (records/unnamed/{cat_record})",
-    ]
-
-    expect read_file("a/records/unnamed/{cat_record}/mine") == "a"
   })
 }
 
@@ -147,22 +57,6 @@ test "what a rerun finds after a kill is made to outlast a power cut" {
     result = run_command(command)
     power_loss()
     expect_all_safe(result)
-  })
-}
-
-test "whatever stops a repair, what I had is kept, and a rerun finishes" {
-  set_time_limit(120s)
-  with_shoot(() => {
-    write_file("b/{cat_copy}", "edited")
-    result = simulate(() => run_command("one --to a --to b"))
-    if each(true, false) { power_loss() }
-    if result.stdout.contains("SAFE TO ERASE") { expect is_on_both_drives(cat_copy, "cat") }
-    expect_all_safe(run_command(command))
-    power_loss()
-
-    // A power cut in the middle of a move can leave both names, and the file is then kept twice.
-    kept = files_below("b/set-aside/")
-    expect 1 <= kept.size <= 2 and kept.all(path => read_file(path) == "edited")
   })
 }
 
@@ -619,289 +513,5 @@ test "a record with a longer path is still restored" {
     result = run_command("--restore old --from a --into out")
     expect result.exit_code == 0 and result.stdout == "{tag}: RESTORED: 1 file verified\n"
     expect read_file("out/{tag}/{path}") == "owl"
-  })
-}
-
-// Reports.
-
-// Offloads a folder and restores it. The tag that's printed depends on the folder's every byte.
-fn round_trip(folder: Str, from: Str) -> Text {
-  write_files([("c/mine", "c"), ("d/mine", "d"), ("out/mine", "out")])
-  offloaded = run_command("{folder} --to c --to d --shoot paper")
-  expect offloaded.exit_code == 0
-  expect offloaded.stdout == "{folder}: SAFE TO ERASE: 1 file verified on both drives\n"
-
-  restored = run_command("--restore paper --from {from} --into out")
-  expect restored.exit_code == 0
-  restored.stdout
-}
-
-test "the verdicts are saved at the path on both drives" {
-  with_shoot(() => {
-    write_file("one/DCIM/IMG_1.CR3", "raw cat")
-    result = run_command("{reporting} --shoot smith")
-    expect result.exit_code == 0 and not result.stderr.contains("report not saved")
-    expect result.stdout == "one: SAFE TO ERASE: 2 files verified on both drives\n"
-    expect is_on_both_drives(report_file, result.stdout)
-    expect round_trip("b/jobs", "c")
-      == "9b18304b05507fe4f054a37b8bc25175: RESTORED: 1 file verified\n"
-  })
-}
-
-test "a card that isn't safe is reported with its reasons, and a rerun's verdict takes its place" {
-  with_shoot(() => {
-    write_file("a/records/unnamed/{cat_record}/mine", "a")
-    arguments = "one --to a --to b --report paperwork/day-1.txt"
-    first = run_command(arguments)
-    expect first.exit_code == 1
-    expect first.stdout.lines() == [
-      "one: DO NOT ERASE: its record isn't on both drives",
-      "  can't write to a: it already exists (records/unnamed/{cat_record})",
-    ]
-
-    expect is_on_both_drives("paperwork/day-1.txt", first.stdout)
-    expect round_trip("a/paperwork", "d")
-      == "c91d8c937e6376ffdc37f4dcb28c989f: RESTORED: 1 file verified\n"
-
-    remove("a/records/unnamed/{cat_record}")
-    for notices in [2, 0] {
-      rerun = run_command(arguments)
-      expect rerun.exit_code == 0 and is_on_both_drives("paperwork/day-1.txt", cat_is_safe)
-      expect rerun.stderr.count("wasn't this run's report, and is now in set-aside/") == notices
-      for drive in ["a", "b"] {
-        expect files_below("{drive}/set-aside/").map(path => read_file(path))
-          == [some(first.stdout)]
-      }
-    }
-  })
-}
-
-test "a report is saved at any depth, even the top of a drive, and a file that's there is kept" {
-  with_shoot(() => {
-    path = each("offload.txt", ".hidden", "x/y/z/offload", "records/unnamed/offload.txt")
-    write_file("a/{path}", "pasted")
-    expect not run_command("one --to a --to b --report {path}").stderr.contains("report not saved")
-    power_loss()
-    expect is_on_both_drives(path, cat_is_safe)
-    expect files_below("a/set-aside/").map(kept => read_file(kept)) == [some("pasted")]
-  })
-}
-
-test "I'm told where my file at the report's path went, however long that path is" {
-  with_shoot(() => {
-    path = each("jobs/r.txt", path_of(2000, "j"))
-    write_file("a/{path}", "my own report")
-    result = run_command("one --to a --to b --report {path}")
-    expect result.exit_code == 0 and result.stdout == cat_is_safe
-    [kept] = files_below("a/set-aside/") else panic("it wasn't set aside")
-    expect result.stderr.contains("wasn't this run's report, and is now in {kept[2..]}\n")
-  })
-}
-
-test "a report has the cards in the order of the command line, whichever finished first" {
-  with_shoot(() => {
-    set_disk_fault(:stalled("two/DCIM/IMG_1.JPG"))
-    result = run_command("two {reporting}")
-    stuck = "two: DO NOT ERASE: only 0 of 1 file verified on both drives\n"
-      + "  can't read two: it timed out (DCIM/IMG_1.JPG)\n"
-    expect result.stdout == cat_is_safe + stuck
-    expect is_on_both_drives(report_file, stuck + cat_is_safe)
-  })
-}
-
-test "a run that doesn't begin, or is interrupted before its last verdict, saves no report" {
-  with_shoot(() => {
-    write_file("a/{report_file}", "earlier")
-    expect run_command("missing {reporting}").exit_code == 2
-
-    set_disk_fault(:stalled("two/DCIM/IMG_1.JPG"))
-    process = start_command("two {reporting}")
-    wait(5s)
-    expect process.stdout() == cat_is_safe
-    process.signal(:int)
-    expect process.wait_for_exit(1s) == 130
-    expect process.stderr().count("report not saved") == 2
-    expect read_file("a/{report_file}") == "earlier" and files_below("b/jobs/") == []
-  })
-}
-
-test "a report that can't be saved on a drive changes no verdict, and the other gets its own" {
-  with_shoot(() => {
-    (blocked, other) = each(("a", "b"), ("b", "a"))
-    is_safe = each(true, false)
-    if not is_safe { make_link("IMG_1.JPG", "one/DCIM/link") }
-    without = run_command("one --to a --to b")
-    expect without.exit_code == if is_safe { 0 } else { 1 }
-
-    reason = match each(Obstacle.folder, :file_above, :link_above) {
-      :folder => {
-        write_file("{blocked}/{report_file}/mine", "mine")
-        system.FsError.exists
-      }
-      :file_above => {
-        write_file("{blocked}/jobs", "mine")
-        system.FsError.not_folder
-      }
-      else => {
-        make_link("../one", "{blocked}/jobs")
-        system.FsError.link
-      }
-    }
-
-    before = (tree(blocked), tree("one"))
-    result = run_command(reporting)
-    expect result.exit_code == without.exit_code and result.stdout == without.stdout
-    [complaint] = result.stderr.lines().filter(line => line.contains("report not saved"))
-      else panic("{result.stderr}")
-    expect complaint.starts_with("offload: report not saved on {blocked}: ")
-    expect complaint.ends_with("{reason}")
-    expect read_file("{other}/{report_file}") == result.stdout
-    expect (tree(blocked), tree("one")) == before
-  })
-}
-
-test "a link at the report's path is set aside, and nothing is written through it" {
-  with_shoot(() => {
-    write_file("a/jobs/smith/mine", "mine")
-    make_link("../../../one/DCIM/IMG_1.JPG", "a/{report_file}")
-    expect run_command(reporting).stderr.count("is now in set-aside/") == 1
-    expect is_on_both_drives(report_file, cat_is_safe)
-    expect_mine_untouched()
-  })
-}
-
-test "a drive that hangs on the report times out or yields to Ctrl-C, and doesn't delay the other" {
-  with_shoot(() => {
-    write_file("a/jobs/mine", "mine")
-    set_disk_fault(:stalled("a/jobs"))
-    process = start_command(reporting)
-    wait(5s)
-    expect process.stdout() == cat_is_safe and read_file("b/{report_file}") == cat_is_safe
-    if each(true, false) {
-      process.signal(:int)
-      expect process.wait_for_exit(6s) == 130  // It hangs in the move, which gets 5 s to land.
-      expect process.stderr().contains("report not saved on a: interrupted\n")
-    } else {
-      expect process.wait_for_exit(2m) == 0
-      expect process.stderr().ends_with("report not saved on a: can't write to a: it timed out\n")
-    }
-
-    expect process.stderr().count("report not saved") == 1
-  })
-}
-
-test "whatever stops a run, a report is whole and true, what I had is kept, and a rerun finishes" {
-  set_time_limit(120s)
-  with_cat_stored(() => {
-    write_file("b/{report_file}", "pasted")
-    result = simulate(() => run_command(reporting))
-    power_loss()
-    for drive in ["a", "b"] {
-      saved = read_file("{drive}/{report_file}")
-      if result.exit_code is 0 | 1 and not result.stderr.contains("report not saved on {drive}") {
-        expect saved == result.stdout
-      } else if saved is some(text) and text != "pasted" {
-        expect text == result.stdout and not text.is_empty()
-      }
-    }
-
-    if result.exit_code is 0 | 1 {
-      expect (result.exit_code == 0) == (result.stdout == cat_is_safe)
-    }
-
-    expect run_command(reporting).exit_code == 0 and is_on_both_drives(report_file, cat_is_safe)
-    expect files_below("b/set-aside/").any(path => read_file(path) == "pasted")
-    expect_mine_untouched()
-  })
-}
-
-test "of two runs at once, the report is all of one that finished, and the other's is kept" {
-  set_time_limit(120s)
-  with_shoot(() => {
-    results = simulate(only: [], () => tasks.map(["one", "two"], card => {
-      run_command("{card} --to a --to b --report {report_file}")
-    }))
-
-    finished = results.filter(result => result.exit_code == 0).map(result => result.stdout)
-    expect finished.any(printed => is_on_both_drives(report_file, printed))
-    kept = files_below("a/").filter(path => path.ends_with(report_file))
-    expect kept.filter_map(path => read_file(path)).sorted() == finished
-  })
-}
-
-// Files that are set aside.
-
-// Drive a has a file of mine in the way of a copy, a record or the report, and lacks nothing else.
-fn with_mine_at(path: Str, scene: fn()) {
-  with_cat_stored(() => {
-    write_file("a/{path}", "mine")
-    write_file("b/{report_file}", cat_is_safe)
-    scene()
-  })
-}
-
-fn each_place() -> Text { each(cat_copy, "records/unnamed/{cat_record}", report_file) }
-
-// Each file that was set aside is named, and none is said to be there that isn't.
-fn expect_told(stderr: Str) {
-  kept = (files_below("a/set-aside/") + files_below("b/set-aside/")).map(path => copy path[2..])
-  for path in kept { expect stderr.contains(" in {path}\n") }
-  for line in stderr.lines() {
-    if line.cut_text(" is now in ").1 is some(path) { expect kept.has(path) }
-  }
-}
-
-test "however a disk fails, I'm told of each file that's set aside" {
-  set_time_limit(120s)
-  with_mine_at(each_place(), () => {
-    result = simulate(except: [:crash, :power_loss], () => run_command(reporting))
-    expect_told(result.stderr)
-  })
-}
-
-const slow_sync = 300ms
-
-test "however soon a slow disk times out, I'm told of each file that's set aside" {
-  with_mine_at(each_place(), () => {
-    set_disk_fault(:slow(slow_sync))
-    expect_told(run_command("{reporting} --timeout {slow_sync * each(1..10) + 100ms}").stderr)
-  })
-}
-
-// Presses Ctrl-C at each moment of a run on a slow disk, in turn, and returns standard error.
-fn interrupt_reporting() -> Text {
-  set_disk_fault(:slow(slow_sync))
-  process = start_command(reporting)
-  syncs = each(0..=60)
-  wait(100ms + slow_sync * syncs)
-  if syncs == 60 { expect process.exit_code() == 0 }
-  process.signal(:int)
-  expect process.wait_for_exit(10s) is some(0 | 130)
-  process.stderr()
-}
-
-test "whenever I press Ctrl-C, I'm told of each file that's set aside" {
-  set_time_limit(120s)
-  with_mine_at(each_place(), () => expect_told(interrupt_reporting()))
-}
-
-test "whenever I press Ctrl-C, the new report is there, or nothing has changed and I'm told so" {
-  set_time_limit(120s)
-  with_cat_stored(() => {
-    earlier = each(some("earlier"), none)
-    for drive in ["a", "b"] {
-      if earlier is some(text) { write_file("{drive}/{report_file}", text) }
-    }
-
-    stderr = interrupt_reporting()
-    for drive in ["a", "b"] {
-      saved = read_file("{drive}/{report_file}")
-      if stderr.contains("report not saved on {drive}") {
-        expect saved == earlier
-      } else {
-        // Ctrl-C may have come before the run began.
-        expect saved == if stderr.contains("verified") { some(cat_is_safe) } else { earlier }
-      }
-    }
   })
 }

@@ -3,7 +3,9 @@ import exec
 import file_details
 import io
 import system
-import server/scenarios { CommandResult, main_host, read_file, write_file }
+import server/scenarios {
+  CommandResult, main_host, read_file, set_disk_fault, start_command, wait, write_file,
+}
 import ../main
 import ../model { cat_copy, cat_line, cat_record, dog_copy }
 
@@ -115,4 +117,18 @@ pub fn expect_all_safe(result: CommandResult) {
   expect is_on_both_drives("records/unnamed/{cat_record}", cat_line)
   expect files_below("a/records/").size == 2 and files_below("b/records/").size == 2
   expect_mine_untouched()
+}
+
+pub const slow_sync = 300ms
+
+// Presses Ctrl-C at each moment of a run on a slow disk, in turn, and returns standard error.
+pub fn interrupt_reporting() -> Text {
+  set_disk_fault(:slow(slow_sync))
+  process = start_command(reporting)
+  syncs = each(0..=60)
+  wait(100ms + slow_sync * syncs)
+  if syncs == 60 { expect process.exit_code() == 0 }
+  process.signal(:int)
+  expect process.wait_for_exit(10s) is some(0 | 130)
+  process.stderr()
 }
