@@ -7,7 +7,7 @@ import server/scenarios {
   CommandResult, main_host, read_file, set_disk_fault, start_command, wait, write_file,
 }
 import ../main
-import ../model { cat_copy, cat_line, cat_record, dog_copy }
+import ../model { cat_copy, cat_line, cat_record, cat_tag, dog_copy }
 
 with scenarios
 
@@ -131,4 +131,11 @@ pub fn interrupt_reporting() -> Text {
   process.signal(:int)
   expect process.wait_for_exit(10s) is some(0 | 130)
   process.stderr()
+}
+
+pub const restored_cat = "out/{cat_tag}/DCIM/IMG_1.JPG"
+
+pub fn expect_cat_restored(result: CommandResult) {
+  expect result.exit_code == 0 and result.stdout == "{cat_tag}: RESTORED: 1 file verified\n"
+  expect read_file(restored_cat) == "cat" and files_below("out/").size == 2
 }

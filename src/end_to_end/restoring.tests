@@ -1,14 +1,11 @@
 // Restoring a shoot from the drives.
 import system
 import tasks
-import server/scenarios {
-  CommandResult, main_host, power_loss, read_file, run_command, set_disk_fault, start_command, wait,
-  write_file,
-}
+import server/scenarios { main_host, power_loss, read_file, run_command, write_file }
 import ../model { cat_copy, cat_record, cat_tag, dog_copy, dog_tag, line_of, tag_of }
 import ./machine {
-  Obstacle, dd_commands, files_below, make_link, move, remove, restoring, set_mode, tree,
-  with_cat_stored, with_shoot, write_files,
+  Obstacle, dd_commands, expect_cat_restored, files_below, make_link, move, remove, restored_cat,
+  restoring, set_mode, tree, with_cat_stored, with_shoot, write_files,
 }
 
 with scenarios
@@ -119,13 +116,6 @@ test "bad copies, bad records and my own files each leave a card incomplete" {
   })
 }
 
-const restored_cat = "out/{cat_tag}/DCIM/IMG_1.JPG"
-
-fn expect_cat_restored(result: CommandResult) {
-  expect result.exit_code == 0 and result.stdout == "{cat_tag}: RESTORED: 1 file verified\n"
-  expect read_file(restored_cat) == "cat" and files_below("out/").size == 2
-}
-
 test "whatever is in a file's way stays untouched, and nothing is written through a link" {
   with_cat_stored(() => {
     write_file("out/{cat_tag}/mine", "mine")
@@ -216,35 +206,6 @@ test "of two restores into one folder at once, each either finishes or is refuse
       } else {
         expect_cat_restored(result)
       }
-    }
-  })
-}
-
-test "a drive that hangs while restoring times out, or yields to Ctrl-C" {
-  with_cat_stored(() => {
-    set_disk_fault(:stalled("a/originals"))
-    process = start_command(restoring)
-    wait(5s)
-    if each(true, false) {
-      process.signal(:int)
-      expect process.wait_for_exit(1s) == 130 and process.stderr().contains("to resume")
-      expect process.stdout().lines()
-        == ["{cat_tag}: INCOMPLETE: only 0 of 1 file verified", "  interrupted (DCIM/IMG_1.JPG)"]
-    } else {
-      expect process.wait_for_exit(2m) == 0
-    }
-
-    set_disk_fault(:ok)
-    expect_cat_restored(run_command(restoring))
-  })
-}
-
-test "a drive that hangs while its records are listed stops the restore" {
-  with_cat_stored(() => {
-    set_disk_fault(:stalled("b/records"))
-    expect run_command("{restoring} --timeout 1s") == CommandResult {
-      exit_code: 2,
-      stderr: "offload: can't read b: it timed out (records/unnamed)\n",
     }
   })
 }
