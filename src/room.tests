@@ -1,3 +1,15 @@
+import exec { FakeStreams, Scripts }
+import io
+import ./fake_disk {
+  SlowDisk, disk, lagging, offload_one, open, open_for, patience, without_programs,
+}
+import ./restore
+import ./sources
+import ./storage { Drive, Problem, Storage }
+
+with Fs, Disk, FileInfo, FileControl = disk()
+with Exec, Scripts = without_programs(), Net = FakeStreams.new()
+
 fn time_out(device: Device, times: Int) {
   for _ in 0..times { Timeouts.add(device) }
 }
@@ -19,5 +31,91 @@ test "a device that has no room left waits out its time limit, and takes none of
   expect 10s <= Clock.monotonic() - start < 11s
   for other in [Device.drive(:second), :card(0)] {
     expect wait_for_piece(other, 64 << 10) == 32 << 10
+  }
+}
+
+test "after a read or a write times out, the next has smaller pieces on that device alone" {
+  io.save("a/draft", "......")
+  io.save("b/draft", "......")
+  with Storage = open() {
+    if each(true, false) {
+      Disk.write_at.answer_next(:failed(:canceled))
+      expect storage.write(:first, "draft", 0, "abcdef", 1s) fails Problem { .. }
+    } else {
+      Disk.read_at.answer_next(:failed(:canceled))
+      expect storage.read(:drive(:first), "draft", 0, 6, patience) fails Problem { .. }
+    }
+
+    for (drive, calls) in [(Drive.first, 6), (:second, 2)] {
+      earlier = Disk.write_at.calls.size
+      storage.write(drive, "draft", 0, "abcdef", 1s)
+      expect Disk.write_at.calls.size - earlier == calls
+      expect storage.read(:drive(drive), "draft", 0, 6, patience) == "abcdef".bytes
+    }
+  }
+}
+
+// Each fills a chunk, and the first stalls on a slow disk.
+fn shoot_ten_pictures() {
+  for n in 0..10 {
+    Fs.files["one/{n}.JPG"] = List.filled(lagging.chunk_size, fake_disk.bad_byte - u8(n))
+  }
+}
+
+test "a picture that stalls on a lagging card costs none of those after it" {
+  shoot_ten_pictures()
+  with Disk = SlowDisk { lag: 100ms } { offload_one() }
+  expect io.list_names("a/originals").size == 9 and io.list_names("b/originals").size == 9
+}
+
+test "a copy that stalls on a lagging drive costs a restore none of those after it" {
+  shoot_ten_pictures()
+  offload_one()
+  io.make_folders("out")
+  with Disk = SlowDisk { lag: 100ms } {
+    with Storage = open_for(:restoring, ["a"], ["out"]) {
+      tags = sources.list_tags(1, "trip", patience)
+      rebuild = restore.restore_cards(1, "trip", tags, lagging, _ => {}, _ => {})[0]
+      expect rebuild.files.map(file => file.found is not none) == List.filled_by(10, n => n > 0)
+    }
+  }
+}
+
+type EarlierStalls = Int where 0 <= it <= 18
+type LagMs = Int where 0 <= it <= 950
+type Chunk = List<u8> where it.size <= 420 and not it.has(fake_disk.bad_byte)
+
+test "whatever stalled before, reads and writes that are each answered in time don't stall" (
+  stalls: EarlierStalls,
+  lag: LagMs,
+  chunk: Chunk,
+) {
+  drive = each(Drive.all)
+  for _ in 0..stalls { Timeouts.add(:drive(drive)) }
+  with Disk = SlowDisk { lag: Duration.from_ms(lag) } {
+    with Storage = open_for(:offloading, ["card"], ["a", "b"]) {
+      storage.create(drive, "draft", patience.timeout)
+      storage.write(drive, "draft", 0, chunk, patience.timeout)
+      expect storage.read(:drive(drive), "draft", 0, lagging.chunk_size, patience) == chunk
+    }
+  }
+}
+
+test "a call waits for room until its own time limit, and then counts as a stall" {
+  with Storage = open() {
+    storage.create(:first, "draft", 1s)
+    for _ in 0..2 { Timeouts.add(:drive(:first)) }
+    start = Clock.monotonic()
+    expect storage.write(:first, "draft", 0, "a", 1s) fails Problem {
+      reason: :unwritable(:stalled),
+      ..,
+    }
+
+    expect storage.read(:drive(:first), "draft", 0, 1, patience) fails Problem {
+      reason: :unreadable(:stalled),
+      ..,
+    }
+
+    expect 2s <= Clock.monotonic() - start < 2.2s and Disk.write_at never called
   }
 }
