@@ -1,11 +1,11 @@
 // Restoring a shoot from the drives.
 import system
 import tasks
-import server/scenarios { main_host, power_loss, read_file, run_command, write_file }
-import ../model { cat_copy, cat_record, cat_tag, dog_copy, dog_tag, line_of, tag_of }
+import server/scenarios { CommandResult, main_host, power_loss, read_file, run_command, write_file }
+import ../model { cat_copy, cat_line, cat_record, cat_tag, dog_copy, dog_tag, line_of, tag_of }
 import ./machine {
-  Obstacle, dd_commands, expect_cat_restored, files_below, make_link, move, remove, restored_cat,
-  restoring, set_mode, tree, with_cat_stored, with_shoot, write_files,
+  Obstacle, dd_commands, expect_cat_restored, files_below, is_on_both_drives, make_link, move,
+  remove, restored_cat, restoring, set_mode, tree, with_cat_stored, with_shoot, write_files,
 }
 
 with scenarios
@@ -207,5 +207,73 @@ test "of two restores into one folder at once, each either finishes or is refuse
         expect_cat_restored(result)
       }
     }
+  })
+}
+
+test "a card that has gained a picture gets another record, and each record is restored" {
+  with_shoot(() => {
+    write_files([
+      ("one/DCIM/IMG_2.JPG", "fox"),
+      ("a/records/trip/{cat_record}", cat_line),
+      ("a/{cat_copy}", "cat"),
+      ("out/mine", "out"),
+    ])
+
+    tag = "bdfe977da2f8c26eec9d86a4270070d1"
+    offloaded = run_command("one --to a --to b --shoot trip --report records/trip/offload.txt")
+    expect offloaded.exit_code == 0
+    expect offloaded.stdout == "one: SAFE TO ERASE: 2 files verified on both drives\n"
+    expect offloaded.stderr.contains("records/trip/{tag}.sha256: verified")
+    expect is_on_both_drives(
+      "records/trip/{tag}.sha256",
+      cat_line + line_of("DCIM/IMG_2.JPG", "fox"),
+    )
+    expect is_on_both_drives("records/trip/offload.txt", offloaded.stdout)
+    expect read_file("a/records/trip/{cat_record}") == cat_line
+
+    restored = run_command("--restore trip --from b --from a --into out")
+    expect restored.exit_code == 0
+    expect restored.stdout
+      == "{cat_tag}: RESTORED: 1 file verified\n{tag}: RESTORED: 2 files verified\n"
+    expect restored.stderr.contains("passed over b/records/trip/{cat_record}: there's no such file")
+
+    refused = run_command("--restore trip --from a --from b --into b/originals")
+    expect refused.exit_code == 2 and refused.stdout == ""
+    expect refused.stderr.contains("must be separate folders")
+  })
+}
+
+test "a drive with a file in place of the shoot's folder stops the restore" {
+  with_cat_stored(() => {
+    remove("b/records/unnamed")
+    write_file("b/records/unnamed", "a file")
+    expect run_command(restoring) == CommandResult {
+      exit_code: 2,
+      stderr: "offload: can't read b: it isn't a folder (records/unnamed)\n",
+    }
+  })
+}
+
+test "a file of mine that has a folder's name costs only the files in that folder" {
+  with_shoot(() => {
+    tag = "8978db6d5375b3598c8c7f547c68023e"
+    record =
+      line_of("DCIM/A.JPG", "ant") + line_of("DCIM/B.JPG", "bee") + line_of("MISC/C.CTG", "cow")
+    write_files([
+      ("a/records/trip/{tag}.sha256", record),
+      ("a/originals/DCIM/A-{tag_of("ant")}.JPG", "ant"),
+      ("a/originals/DCIM/B-{tag_of("bee")}.JPG", "bee"),
+      ("a/originals/MISC/C-{tag_of("cow")}.CTG", "cow"),
+      ("out/{tag}/DCIM", "mine"),
+    ])
+
+    result = run_command("--restore trip --from a --into out")
+    expect result.exit_code == 1
+    expect result.stdout.lines() == [
+      "{tag}: INCOMPLETE: only 1 of 3 files verified",
+      "  something else is in the way (DCIM/A.JPG and 1 more)",
+    ]
+
+    expect read_file("out/{tag}/DCIM") == "mine" and read_file("out/{tag}/MISC/C.CTG") == "cow"
   })
 }

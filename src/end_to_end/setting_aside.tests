@@ -72,6 +72,21 @@ test "a folder that has a copy's name stays, since it may hold a safe card's cop
   })
 }
 
+test "a folder that has a copy's name on one drive costs only that copy" {
+  with_shoot(() => {
+    write_file("one/DCIM/IMG_2.JPG", "fox")
+    write_file("b/{cat_copy}/mine", "b")
+    result = run_command("one --to a --to b")
+    expect result.exit_code == 1
+    expect result.stdout.lines() == [
+      "one: DO NOT ERASE: only 1 of 2 files verified on both drives",
+      "  can't write to b: it already exists (DCIM/IMG_1.JPG)",
+    ]
+
+    expect read_file("b/{cat_copy}/mine") == "b" and read_file("a/{cat_copy}") == "cat"
+  })
+}
+
 test "a damaged record is set aside and replaced" {
   with_shoot(() => {
     write_file("a/records/Day_2-b/{cat_record}", "torn")
