@@ -1,7 +1,7 @@
 // Keeps a folder that has gone, as when a card is pulled, from costing each file its own retries.
 // Every file is still tried, so each is named in the verdict, and a folder that comes back is used.
 import backoff { Backoff }
-import ./storage { Device, Drive, Patience, Problem }
+import ./storage { Device, Target, Patience, Problem }
 
 // The devices on which one card has found something missing since they last worked for it, and how
 // many times it has waited for each.
@@ -39,12 +39,12 @@ pub fn Absences.wait_to_retry(
   }
 }
 
-// Returns each drive's problem if they're all still gone, so that no file is read in vain.
-pub fn Absences.of_all(self, drives: [Drive], patience: Patience) -> List<Problem>? {
-  if not drives.all(drive => @waits.has(:drive(drive))) { return none }
+// Returns each target's problem if they're all still gone, so that no file is read in vain.
+pub fn Absences.of_all(self, targets: [Target], patience: Patience) -> List<Problem>? {
+  if not targets.all(target => @waits.has(:target(target))) { return none }
 
   var problems = List<Problem>()
-  for drive in drives { problems.push(try absence(:drive(drive), patience)) }
+  for target in targets { problems.push(try absence(:target(target), patience)) }
   problems
 }
 

@@ -6,7 +6,7 @@ import ./budget { Budget }
 import ./fake_disk { disk, lagging, offload_one, open_for, patience, without_programs }
 import ./offload
 import ./restore
-import ./sources
+import ./archive
 import ./storage { Storage }
 
 with Fs, Disk, FileInfo, FileControl = disk()
@@ -80,7 +80,7 @@ test "whichever folder goes while restoring, it costs a few seconds" (
     rebuilds = restore.restore_cards(
       2,
       "trip",
-      sources.list_tags(2, "trip", patience),
+      archive.list_tags(2, "trip", patience),
       with_attempts(attempts),
       so_far => if so_far.files.size == 1 { pull(gone) },
       _ => {},

@@ -5,7 +5,7 @@ import ./checksums { Checksum, Original, read_checksum }
 import ./naming
 import ./records { Entry, Record }
 import ./run_report { RunReport }
-import ./storage { Damage, Drive, Patience, Problem, into }
+import ./storage { Damage, Target, Patience, Problem, restore_folder }
 
 // What a copy is of. A card's record and the run's report are kept in just the way that files are.
 pub type Subject = original(Original) | record(Record) | report(RunReport)
@@ -42,7 +42,7 @@ fn Subject.mismatch(self) -> Damage {
 // Evidence that a drive holds a durable copy that was read back in this run. Only this module can
 // make one. It's new if it was a draft, and wasn't found under its name.
 pub type Backup {
-  pub readonly drive: Drive,
+  pub readonly drive: Target,
   pub readonly subject: Subject,
   pub readonly is_new: Bool,
 }
@@ -50,21 +50,21 @@ pub type Backup {
 // What has a copy's name on a drive. A link is a mismatch, and a folder is no file.
 pub type Found = verified(Backup) | damaged(Damage) | no_file
 
-pub type Draft { pub readonly drive: Drive, path: Text }
+pub type Draft { pub readonly target: Target, path: Text }
   claim naming.is_draft(@path)
 
 // A drive that has just stalled isn't worth a long wait, since the next run removes drafts too.
 const discard_timeout = 2s
 
 // Checks the copy that an earlier run, or another card, may have left. Its name isn't trusted.
-pub fn find(drive: Drive, subject: Subject, budget: Budget) -> Found {
+pub fn find(drive: Target, subject: Subject, budget: Budget) -> Found {
   // A copy counts only if it was synced, read back from this drive and matched.
   claim if succeeds and result is :verified(backup) {
     backup.drive == drive
       and backup.subject == subject
       and storage.sync(drive, subject.path(), _) returned _
       and any read_checksum(device, path, _) returned checksum {
-        device == :drive(drive) and path == subject.path() and checksum == subject.checksum()
+        device == :target(drive) and path == subject.path() and checksum == subject.checksum()
       }
   }
 
@@ -73,26 +73,26 @@ pub fn find(drive: Drive, subject: Subject, budget: Budget) -> Found {
 
   // A mismatch is a link or the like, or a file that was read and had another checksum.
   claim if succeeds and result is :damaged(:mismatch | :outdated) {
-    storage.look_up(:drive(drive), subject.path(), _) returned some(:special)
+    storage.look_up(:target(drive), subject.path(), _) returned some(:special)
       or any read_checksum(device, path, _) returned checksum {
-        device == :drive(drive) and path == subject.path() and checksum != subject.checksum()
+        device == :target(drive) and path == subject.path() and checksum != subject.checksum()
       }
   }
 
   // A copy is unreadable only if reading it ended in an error, and not if it timed out.
   claim if succeeds and result is :damaged(:unreadable) {
-    read_checksum(:drive(drive), subject.path(), _) failed Problem {
+    read_checksum(:target(drive), subject.path(), _) failed Problem {
       reason: :unreadable(:error(_)),
       ..,
     }
-      or storage.read(:drive(drive), subject.path(), _, _, _) failed Problem {
+      or storage.read(:target(drive), subject.path(), _, _, _) failed Problem {
         reason: :unreadable(:error(_)),
         ..,
       }
   }
 
   path = subject.path()
-  match storage.look_up(:drive(drive), path, budget.patience) {
+  match storage.look_up(:target(drive), path, budget.patience) {
     none | some(:folder) => return :no_file
     some(:special) => return :damaged(subject.mismatch())
     some(:file(_, _)) => {}
@@ -108,17 +108,17 @@ pub fn find(drive: Drive, subject: Subject, budget: Budget) -> Found {
 }
 
 // Whoever named the file may have been killed before the name was synced.
-fn sync_and_read(drive: Drive, path: Str, budget: Budget) -> Checksum {
-  storage.sync(drive, path, budget.patience.timeout) catch problem {
+fn sync_and_read(target: Target, path: Str, budget: Budget) -> Checksum {
+  storage.sync(target, path, budget.patience.timeout) catch problem {
     // A file that won't open can't be synced either, and a read tells whether that's why.
     if problem.reason is :unwritable(:error(_)) {
-      _ = storage.read(:drive(drive), path, 0, 1, budget.patience)
+      _ = storage.read(:target(target), path, 0, 1, budget.patience)
     }
 
     fail problem
   }
 
-  read_checksum(:drive(drive), path, budget)
+  read_checksum(:target(target), path, budget)
 }
 
 pub spec fn Backup.is_seen(self) -> Bool { Backup.look_again(self, _) returned _ }
@@ -127,11 +127,11 @@ pub spec fn Backup.is_seen(self) -> Bool { Backup.look_again(self, _) returned _
 pub fn Backup.look_again(self, patience: Patience) {
   claim if succeeds {
     any storage.look_up(looked_on, path, _) returned some(:file(size, _)) {
-      looked_on == :drive(@drive) and path == @subject.path() and size == @subject.size()
+      looked_on == :target(@drive) and path == @subject.path() and size == @subject.size()
     }
   }
 
-  device = storage.Device.drive(@drive)
+  device = storage.Device.target(@drive)
   entry = storage.look_up(device, @subject.path(), patience) catch problem {
     // A link has taken the place of a folder above it.
     if problem.reason is not :unreadable(:error(:link)) { fail problem }
@@ -144,23 +144,25 @@ pub fn Backup.look_again(self, patience: Patience) {
 }
 
 // No name is used twice, so a write that timed out can't land in a later draft.
-pub fn Draft.new(drive: Drive) -> Draft {
-  Draft { drive, path: naming.draft_path(Random.bytes(16)) }
+pub fn Draft.new(target: Target) -> Draft {
+  Draft { target, path: naming.draft_path(Random.bytes(16)) }
 }
 
-pub fn Draft.create(self, budget: Budget) { storage.create(@drive, @path, budget.patience.timeout) }
+pub fn Draft.create(self, budget: Budget) {
+  storage.create(@target, @path, budget.patience.timeout)
+}
 
 pub fn Draft.write(self, at: Size, chunk: [u8], budget: Budget) {
-  storage.write(@drive, @path, at, chunk, budget.patience.timeout)
+  storage.write(@target, @path, at, chunk, budget.patience.timeout)
 }
 
 pub fn Draft.finish(self, subject: Subject, budget: Budget) -> Backup {
   // No file gets a copy's name until it has been read back from its drive and matched.
   claim before storage.rename(drive, from, to, _) {
-    drive == @drive
+    drive == @target
       and to == subject.path()
       and any read_checksum(device, path, _) returned checksum {
-        device == :drive(drive) and path == from and checksum == subject.checksum()
+        device == :target(drive) and path == from and checksum == subject.checksum()
       }
   }
 
@@ -169,7 +171,7 @@ pub fn Draft.finish(self, subject: Subject, budget: Budget) -> Backup {
   claim before storage.set_aside(drive, path, damage, _) {
     path == subject.path()
       and last find(drive, subject, _) returned :damaged(damage)
-      and read_checksum(:drive(drive), @path, _) returned subject.checksum()
+      and read_checksum(:target(drive), @path, _) returned subject.checksum()
       and storage.prepare_aside(drive, path, _) returned _
   }
 
@@ -180,21 +182,21 @@ pub fn Draft.finish(self, subject: Subject, budget: Budget) -> Backup {
 
   // It counts only once it has that name for good, or such a copy was found there.
   claim if succeeds {
-    result.drive == @drive
+    result.drive == @target
       and result.subject == subject
-      and storage.sync(@drive, subject.path(), _) returned _
-      and (storage.rename returned _ or find(@drive, subject, _) returned :verified(_))
+      and storage.sync(@target, subject.path(), _) returned _
+      and (storage.rename returned _ or find(@target, subject, _) returned :verified(_))
   }
 
-  if read_checksum(:drive(@drive), @path, budget) != subject.checksum() {
-    fail Problem { device: :drive(@drive), reason: :corrupt_copy }
+  if read_checksum(:target(@target), @path, budget) != subject.checksum() {
+    fail Problem { device: :target(@target), reason: :corrupt_copy }
   }
 
   timeout = budget.patience.timeout
   subject.moving(() => @take_name(subject, timeout)) catch problem {
     if problem.reason is not :unwritable(:error(:exists)) { fail problem }
 
-    match find(@drive, subject, budget) {
+    match find(@target, subject, budget) {
       // Another card may have held the same picture, and finished first.
       :verified(backup) => {
         @discard()
@@ -202,9 +204,9 @@ pub fn Draft.finish(self, subject: Subject, budget: Budget) -> Backup {
       }
       // What's there may be a damaged copy, but it may also be one that the user has edited.
       :damaged(damage) => {
-        storage.prepare_aside(@drive, subject.path(), timeout)
+        storage.prepare_aside(@target, subject.path(), timeout)
         subject.moving(() => {
-          storage.set_aside(@drive, subject.path(), damage, timeout)
+          storage.set_aside(@target, subject.path(), damage, timeout)
           @take_name(subject, timeout)
         })
       }
@@ -213,7 +215,7 @@ pub fn Draft.finish(self, subject: Subject, budget: Budget) -> Backup {
     }
   }
 
-  Backup { drive: @drive, subject, is_new: true }
+  Backup { drive: @target, subject, is_new: true }
 }
 
 // A rerun mends a copy or a record that Ctrl-C stops between its moves, but nothing brings back
@@ -224,8 +226,8 @@ inline fn Subject.moving(self, moves: fn() fails Problem) {
 
 inline fn Draft.take_name(self, subject: Subject, timeout: Duration) {
   path = subject.path()
-  storage.rename(@drive, @path, path, timeout)
-  storage.sync(@drive, path, timeout) catch problem {
+  storage.rename(@target, @path, path, timeout)
+  storage.sync(@target, path, timeout) catch problem {
     is_unsynced = subject is :report(_) and problem.reason is :interrupted
     fail if is_unsynced { Problem { ..problem, reason: :unsynced } } else { problem }
   }
@@ -235,11 +237,11 @@ inline fn Draft.take_name(self, subject: Subject, timeout: Duration) {
 // Only this module can make one.
 pub type Restored { pub readonly tag: Text, pub readonly entry: Entry }
 
-const in_the_way = Problem { device: :drive(into), reason: :in_the_way }
+const in_the_way = Problem { device: :target(restore_folder), reason: :in_the_way }
 
 pub spec fn was_matched(path: Str, entry: Entry) -> Bool {
   any read_checksum(device, read_path, _) returned checksum {
-    device == :drive(into) and read_path == path and checksum.digest == entry.digest
+    device == :target(restore_folder) and read_path == path and checksum.digest == entry.digest
   }
 }
 
@@ -249,32 +251,34 @@ pub fn find_restored(tag: Str, entry: Entry, budget: Budget) -> Restored? {
   claim if succeeds and result is some(restored) {
     restored.tag == tag
       and restored.entry == entry
-      and storage.sync(into, naming.restored_path(tag, entry.path), _) returned _
+      and storage.sync(restore_folder, naming.restored_path(tag, entry.path), _) returned _
       and was_matched(naming.restored_path(tag, entry.path), entry)
   }
 
-  claim before read_checksum(_, path, _) { storage.sync(into, path, _) returned _ }
+  claim before read_checksum(_, path, _) { storage.sync(restore_folder, path, _) returned _ }
 
   path = naming.restored_path(tag, entry.path)
-  found = storage.look_up(:drive(into), path, budget.patience) catch problem {
+  found = storage.look_up(:target(restore_folder), path, budget.patience) catch problem {
     fail if problem.is_blocked() { in_the_way } else { problem }
   }
 
   if found is none { return none }
   if found is not some(:file(_, _)) { fail in_the_way }
-  if sync_and_read(into, path, budget).digest != entry.digest { fail in_the_way }
+  if sync_and_read(restore_folder, path, budget).digest != entry.digest { fail in_the_way }
   Restored { tag, entry }
 }
 
 // Unlike `finish`, this makes way for nothing, since whatever has the name is the user's.
 pub fn Draft.restore(self, tag: Str, entry: Entry, budget: Budget) -> Restored {
   // No file gets its name until it has been read back from the folder and matched.
-  claim before storage.rename(drive, from, to, _) {
-    drive == into and to == naming.restored_path(tag, entry.path) and was_matched(from, entry)
+  claim before storage.rename(target, from, to, _) {
+    target == restore_folder
+      and to == naming.restored_path(tag, entry.path)
+      and was_matched(from, entry)
   }
 
   claim if succeeds {
-    after storage.rename(drive, _, to, _) returned _ { storage.sync(drive, to, _) returned _ }
+    after storage.rename(target, _, to, _) returned _ { storage.sync(target, to, _) returned _ }
   }
 
   // It counts only once it has that name for good, or such a file was found there.
@@ -284,12 +288,12 @@ pub fn Draft.restore(self, tag: Str, entry: Entry, budget: Budget) -> Restored {
       and (storage.rename returned _ or find_restored(tag, entry, _) returned some(_))
   }
 
-  if read_checksum(:drive(into), @path, budget).digest != entry.digest {
-    fail Problem { device: :drive(into), reason: :corrupt_copy }
+  if read_checksum(:target(restore_folder), @path, budget).digest != entry.digest {
+    fail Problem { device: :target(restore_folder), reason: :corrupt_copy }
   }
 
   path = naming.restored_path(tag, entry.path)
-  storage.rename(into, @path, path, budget.patience.timeout) catch problem {
+  storage.rename(restore_folder, @path, path, budget.patience.timeout) catch problem {
     if problem.is_blocked() { fail in_the_way }
     if problem.reason is not :unwritable(:error(:exists)) { fail problem }
 
@@ -299,11 +303,11 @@ pub fn Draft.restore(self, tag: Str, entry: Entry, budget: Budget) -> Restored {
     return restored
   }
 
-  storage.sync(into, path, budget.patience.timeout)
+  storage.sync(restore_folder, path, budget.patience.timeout)
   Restored { tag, entry }
 }
 
 // Frees the draft's space, even after Ctrl-C. A draft that stays does no other harm.
 pub fn Draft.discard(self) {
-  as_cleanup(() => storage.remove(@drive, @path, discard_timeout)) catch _ {}
+  as_cleanup(() => storage.remove(@target, @path, discard_timeout)) catch _ {}
 }

@@ -4,13 +4,13 @@ import sha256 { Sha256 }
 import ./budget { Budget }
 import ./listing { File }
 import ./naming
-import ./storage { Card, Device, Problem, Storage, holds }
+import ./storage { Source, Device, Problem, Storage, holds }
 
 pub data Checksum { size: Int, digest: naming.Digest }
 
 // A file that has been read to its end on its card. Only `read_original` makes one.
 pub type Original {
-  pub readonly card: Card,
+  pub readonly card: Source,
   pub readonly file: File,
   pub readonly checksum: Checksum,
 }
@@ -65,21 +65,21 @@ pub fn read_checksum(device: Device, path: Str, budget: Budget) -> Checksum {
   }
 }
 
-pub fn read_original(card: Card, file: File, budget: Budget) -> Original {
+pub fn read_original(card: Source, file: File, budget: Budget) -> Original {
   // The checksum is that of this file on this card, which is as long as it was listed.
   claim if succeeds {
     result.card == card
       and result.file == file
       and result.checksum.size == file.size
-      and read_checksum(:card(card), file.path, _) returned result.checksum
+      and read_checksum(:source(card), file.path, _) returned result.checksum
   }
 
   claim every contents: List<u8> {
-    if succeeds and holds(:card(card), file.path, contents) { result.checksum.is_of(contents) }
+    if succeeds and holds(:source(card), file.path, contents) { result.checksum.is_of(contents) }
   }
 
-  checksum = read_checksum(:card(card), file.path, budget)
-  if checksum.size != file.size { fail Problem { device: :card(card), reason: :changed } }
+  checksum = read_checksum(:source(card), file.path, budget)
+  if checksum.size != file.size { fail Problem { device: :source(card), reason: :changed } }
   Original { card, file, checksum }
 }
 

@@ -5,21 +5,21 @@ with Storage = FakeStorage {}
 
 test "a checksum is the SHA-256 of the whole file" (contents: List<u8>) {
   Storage.put(0, "A", contents)
-  expect read_checksum(:card(0), "A", small_budget)
+  expect read_checksum(:source(0), "A", small_budget)
     == Checksum { size: contents.size, digest: sha256.sha256(contents) }
 }
 
 test "a stalled read is tried again from where it stalled" {
   Storage.put(0, "A", "0123456789")
   Storage.troubles = [
-    Trouble { device: :card(0), operation: :read, effect: stall, after: 1, times: 2 },
+    Trouble { device: :source(0), operation: :read, effect: stall, after: 1, times: 2 },
   ]
-  expect read_checksum(:card(0), "A", small_budget).digest == sha256.sha256("0123456789")
+  expect read_checksum(:source(0), "A", small_budget).digest == sha256.sha256("0123456789")
   expect Storage.read.calls.map(call => call.args.at) == [0, 4, 4, 4, 8, 10]
 }
 
 test "a file that isn't the size that was listed is refused" {
   Storage.put(0, "A", "01234")
   file = File { path: "A", size: each(4, 6), times: fake_storage.times }
-  expect read_original(0, file, small_budget) fails Problem { device: :card(0), reason: :changed }
+  expect read_original(0, file, small_budget) fails Problem { device: :source(0), reason: :changed }
 }

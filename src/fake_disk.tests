@@ -29,8 +29,8 @@ pub fn without_programs() -> FakeExec {
 
 pub fn open() -> Folders { Folders.open(:offloading, ["card"], ["a", "b"], 1s, 6) }
 
-pub fn open_for(job: Job, cards: [Path], drives: [Path]) -> Folders {
-  Folders.open(job, cards, drives, 1m, lagging.chunk_size)
+pub fn open_for(job: Job, sources: [Path], targets: [Path]) -> Folders {
+  Folders.open(job, sources, targets, 1m, lagging.chunk_size)
 }
 
 pub fn offload_one() {

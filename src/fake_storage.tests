@@ -1,8 +1,8 @@
-// Cards and drives in memory, which can be made to lag, fail, fill up or corrupt data.
+// Sources and targets in memory, which can be made to lag, fail, fill up or corrupt data.
 import sim { FaultKind }
 import system { FsError }
 import ./budget { Budget, ChunkSize }
-import ./storage { Card, Damage, Device, Drive, Entry, Patience, Storage, Times }
+import ./storage { Source, Damage, Device, Target, Entry, Patience, Storage, Times }
 
 pub const patience = Patience { timeout: 10s, attempts: 3, max_stalls: 3 }
 
@@ -54,33 +54,33 @@ pub shared type FakeStorage {
   pub files: Map<(Device, Text), List<u8>> = Map(),
   pub links: Set<Text> = Set(),
   pub troubles: List<Trouble> = [],
-  pub capacity: Map<Drive, Size> = Map(),  // A drive that isn't listed never fills up.
-  // What the system remembers of each file that was written, whatever reached the drive.
+  pub capacity: Map<Target, Size> = Map(),  // A target that isn't listed never fills up.
+  // What the system remembers of each file that was written, whatever reached the target.
   pub cache: Map<(Device, Text), List<u8>> = Map(),
   pub has_short_reads: Bool = false,  // A file too small to be a record comes 4 bytes at a time.
   pub damage_count: Size = 0,
 }
 
-pub fn FakeStorage.put(edit self, card: Card, path: Str, contents: [u8]) {
-  @files[(:card(card), path)] = contents
+pub fn FakeStorage.put(edit self, source: Source, path: Str, contents: [u8]) {
+  @files[(:source(source), path)] = contents
 }
 
 pub fn FakeStorage.paths(self, device: Device) -> List<Text> {
   @files.keys().filter(key => key.0 == device).map(key => key.1).sorted()
 }
 
-pub fn FakeStorage.contents(self, drive: Drive, path: Str) -> List<u8>? {
-  copy @files.get((:drive(drive), path))
+pub fn FakeStorage.contents(self, target: Target, path: Str) -> List<u8>? {
+  copy @files.get((:target(target), path))
 }
 
-fn FakeStorage.bytes_used(self, drive: Drive) -> Int {
-  @files.filter_map((key, bytes) => if key.0 == :drive(drive) { bytes.size } else { none }).sum()
+fn FakeStorage.bytes_used(self, target: Target) -> Int {
+  @files.filter_map((key, bytes) => if key.0 == :target(target) { bytes.size } else { none }).sum()
 }
 
-fn FakeStorage.move(edit self, drive: Drive, from: Str, to: Str) fails FsError {
-  if @files.has((:drive(drive), to)) { fail FsError.exists }
-  contents = @files.swap_remove((:drive(drive), from)) else fail FsError.missing
-  @files[(:drive(drive), to)] = contents
+fn FakeStorage.move(edit self, target: Target, from: Str, to: Str) fails FsError {
+  if @files.has((:target(target), to)) { fail FsError.exists }
+  contents = @files.swap_remove((:target(target), from)) else fail FsError.missing
+  @files[(:target(target), to)] = contents
 }
 
 // Applies the troubles that this call meets, and returns whether its data is to be corrupted.
@@ -116,8 +116,8 @@ fn FakeStorage.damage(edit self, edit bytes: List<u8>) {
 pub FakeStorage is Storage {
   fn name(self, device: Device) -> Text {
     match device {
-      :card(card) => "card{card}"
-      :drive(drive) => drive.name
+      :source(source) => "source{source}"
+      :target(target) => target.name
     }
   }
 
@@ -160,63 +160,63 @@ pub FakeStorage is Storage {
     :ok(bytes)
   }
 
-  fn create(edit self, drive: Drive, path: Str) -> Storage.create {
-    _ = @meet(:drive(drive), :create, path) catch e { return :failed(e) }
-    if @files.has((:drive(drive), path)) { return :failed(:exists) }
-    @files[(:drive(drive), path)] = []
+  fn create(edit self, target: Target, path: Str) -> Storage.create {
+    _ = @meet(:target(target), :create, path) catch e { return :failed(e) }
+    if @files.has((:target(target), path)) { return :failed(:exists) }
+    @files[(:target(target), path)] = []
     :done
   }
 
-  fn write(edit self, drive: Drive, path: Str, at: Size, bytes: [u8]) -> Storage.write {
-    corrupts = @meet(:drive(drive), :write, path) catch e { return :failed(e) }
-    if @capacity.get(drive) is some(limit) and @bytes_used(drive) + bytes.size > limit {
+  fn write(edit self, target: Target, path: Str, at: Size, bytes: [u8]) -> Storage.write {
+    corrupts = @meet(:target(target), :write, path) catch e { return :failed(e) }
+    if @capacity.get(target) is some(limit) and @bytes_used(target) + bytes.size > limit {
       return :failed(:full)
     }
 
     var written = copy bytes
     if corrupts { @damage(edit written) }
-    edit contents = @files.get((:drive(drive), path)) else return :failed(:missing)
+    edit contents = @files.get((:target(target), path)) else return :failed(:missing)
     contents.grow_to(at + written.size, 0)
     for i, byte in written { contents[at + i] = byte }
-    @cache.get_or_insert((:drive(drive), path), []).extend(bytes)
+    @cache.get_or_insert((:target(target), path), []).extend(bytes)
     :done
   }
 
-  fn flush(edit self, drive: Drive, path: Str) -> Storage.flush {
-    _ = @meet(:drive(drive), :flush, path) catch e { return :failed(e) }
+  fn flush(edit self, target: Target, path: Str) -> Storage.flush {
+    _ = @meet(:target(target), :flush, path) catch e { return :failed(e) }
     :done
   }
 
-  fn rename(edit self, drive: Drive, from: Str, to: Str) -> Storage.rename {
-    _ = @meet(:drive(drive), :rename, to) catch e { return :failed(e) }
-    @move(drive, from, to) catch e { return :failed(e) }
+  fn rename(edit self, target: Target, from: Str, to: Str) -> Storage.rename {
+    _ = @meet(:target(target), :rename, to) catch e { return :failed(e) }
+    @move(target, from, to) catch e { return :failed(e) }
     :done
   }
 
-  fn prepare_aside(edit self, drive: Drive, path: Str) -> Storage.prepare_aside {
-    _ = @meet(:drive(drive), :prepare_aside, path) catch e { return :failed(e) }
+  fn prepare_aside(edit self, target: Target, path: Str) -> Storage.prepare_aside {
+    _ = @meet(:target(target), :prepare_aside, path) catch e { return :failed(e) }
     :done
   }
 
-  fn set_aside(edit self, drive: Drive, path: Str, _damage: Damage) -> Storage.set_aside {
-    _ = @meet(:drive(drive), :set_aside, path) catch e { return :failed(e) }
-    @move(drive, path, "set-aside/{path}") catch e { return :failed(e) }
+  fn set_aside(edit self, target: Target, path: Str, _damage: Damage) -> Storage.set_aside {
+    _ = @meet(:target(target), :set_aside, path) catch e { return :failed(e) }
+    @move(target, path, "set-aside/{path}") catch e { return :failed(e) }
     :done
   }
 
-  fn sync_aside(edit self, drive: Drive, path: Str) -> Storage.sync_aside {
-    _ = @meet(:drive(drive), :sync_aside, path) catch e { return :failed(e) }
+  fn sync_aside(edit self, target: Target, path: Str) -> Storage.sync_aside {
+    _ = @meet(:target(target), :sync_aside, path) catch e { return :failed(e) }
     :done
   }
 
-  fn sync(edit self, drive: Drive, path: Str) -> Storage.sync {
-    _ = @meet(:drive(drive), :sync, path) catch e { return :failed(e) }
+  fn sync(edit self, target: Target, path: Str) -> Storage.sync {
+    _ = @meet(:target(target), :sync, path) catch e { return :failed(e) }
     :done
   }
 
-  fn remove(edit self, drive: Drive, path: Str) -> Storage.remove {
-    _ = @meet(:drive(drive), :remove, path) catch e { return :failed(e) }
-    _ = @files.swap_remove((:drive(drive), path))
+  fn remove(edit self, target: Target, path: Str) -> Storage.remove {
+    _ = @meet(:target(target), :remove, path) catch e { return :failed(e) }
+    _ = @files.swap_remove((:target(target), path))
     :done
   }
 }

@@ -1,4 +1,4 @@
-// The real cards and drives.
+// The real sources and targets.
 //
 // Each is opened once, and everything else is reached through that handle and follows no link. So
 // if a drive is unplugged, its calls fail, and don't go to the empty folder that it was mounted on.
@@ -14,11 +14,11 @@ import ./budget { ChunkSize }
 import ./naming
 import ./page_cache
 import ./room { Timeouts }
-import ./storage { Damage, Device, Drive, Entry, Storage, Times }
+import ./storage { Damage, Device, Target, Entry, Storage, Times }
 
 pub type Folders {
-  cards: List<Top>,
-  drives: List<Top>,
+  sources: List<Top>,
+  targets: List<Top>,
   run: Text,
   can_evict: Bool,
   chunk_size: ChunkSize,
@@ -31,62 +31,62 @@ pub data Refusal { message: Text }
 
 pub type Job = offloading | restoring
 
-// `cards` are only read, and `drives` are written to. See storage.Source for what they are when
-// restoring.
+// The sources are only read, and the targets are written to.
 pub fn Folders.open(
   job: Job,
-  cards: [Path],
-  drives: [Path],
+  sources: [Path],
+  targets: [Path],
   timeout: Duration,
   chunk_size: ChunkSize,
 ) -> Folders {
-  require drives.size == if job is :offloading { Drive.all.size } else { 1 }
+  require targets.size == if job is :offloading { Target.all.size } else { 1 }
 
-  // No drive is touched until each is known to be apart from every card and from the other drive.
+  // No target is touched until each is known to be apart from every source and the other target.
   claim before io.Folder.open_to_edit(_) {
-    (drives.size == 1 or are_apart(drives[1], drives[0])) and every drive in drives {
-      every card in cards { are_apart(drive, card) }
+    (targets.size == 1 or are_apart(targets[1], targets[0])) and every target in targets {
+      every source in sources { are_apart(target, source) }
     }
   }
 
   // Nothing else is opened for editing, and a folder that's opened to read refuses any change.
-  claim before io.Folder.open_to_edit(path) { drives.has(path) }
+  claim before io.Folder.open_to_edit(path) { targets.has(path) }
 
   // Nothing but the given folders is opened or looked at.
-  spec given = cards + drives
-  claim before io.Folder.open_to_read(path) { cards.has(path) }
+  spec given = sources + targets
+  claim before io.Folder.open_to_read(path) { sources.has(path) }
   claim before io.stat(path) { given.has(path) }
   claim before io.is_same_file(a, b) { given.has(a) and given.has(b) }
   claim before io.is_within(a, b) { given.has(a) and given.has(b) }
 
   // Each number stands for the folder that has that place on the command line.
   claim if succeeds {
-    result.cards.map(top => top.path) == cards and result.drives.map(top => top.path) == drives
+    result.sources.map(top => top.path) == sources
+      and result.targets.map(top => top.path) == targets
   }
 
-  var folders = Folders { cards: [], drives: [], run: name_run(), can_evict: true, chunk_size }
+  var folders = Folders { sources: [], targets: [], run: name_run(), can_evict: true, chunk_size }
   {
-    for card in cards {
-      folder = preparing(card, timeout, () => io.Folder.open_to_read(card))
-      folders.cards.push(Top { path: card, folder })
+    for source in sources {
+      folder = preparing(source, timeout, () => io.Folder.open_to_read(source))
+      folders.sources.push(Top { path: source, folder })
     }
 
-    for drive in drives {
-      for card in cards { keep_apart(drive, card, timeout) }
+    for target in targets {
+      for source in sources { keep_apart(target, source, timeout) }
     }
 
     match job {
-      :offloading => keep_apart(drives[1], drives[0], timeout)
-      :restoring => if cards is [first, second] { keep_apart(second, first, timeout) }
+      :offloading => keep_apart(targets[1], targets[0], timeout)
+      :restoring => if sources is [first, second] { keep_apart(second, first, timeout) }
     }
 
-    for drive in drives {
-      folder = preparing(drive, timeout, () => open_drive(drive))
-      folders.drives.push(Top { path: drive, folder })
+    for target in targets {
+      folder = preparing(target, timeout, () => open_target(target))
+      folders.targets.push(Top { path: target, folder })
     }
 
     if job is :offloading
-        and preparing(drives[0], timeout, () => are_on_one_disk(drives[0], drives[1])) {
+        and preparing(targets[0], timeout, () => are_on_one_disk(targets[0], targets[1])) {
       Log.line("offload: warning: both drives are on the same disk, so one failure could take both")
     }
   } catch refusal {
@@ -108,9 +108,9 @@ pub fn Folders.open(
 // Closing a folder can hang like any other call, and a drop has no time limit. So the folders are
 // left for the system to close as the program ends, which also releases their locks.
 pub fn Folders.leave_open(take self) {
-  Folders { cards, drives, .. } = take self
-  for top in take cards { top.leave_open() }
-  for top in take drives { top.leave_open() }
+  Folders { sources, targets, .. } = take self
+  for top in take sources { top.leave_open() }
+  for top in take targets { top.leave_open() }
 }
 
 fn Top.leave_open(take self) { _ = (take @folder).into_handle().into_id() }
@@ -140,11 +140,11 @@ spec fn are_apart(a: Path, b: Path) -> Bool {
     and io.is_within(b, a) returned false
 }
 
-fn keep_apart(drive: Path, other: Path, timeout: Duration) {
-  claim if succeeds { are_apart(drive, other) }
+fn keep_apart(target: Path, other: Path, timeout: Duration) {
+  claim if succeeds { are_apart(target, other) }
 
-  if preparing(drive, timeout, () => overlap(drive, other)) {
-    fail Refusal { message: "{drive.display()} and {other.display()} must be separate folders" }
+  if preparing(target, timeout, () => overlap(target, other)) {
+    fail Refusal { message: "{target.display()} and {other.display()} must be separate folders" }
   }
 }
 
@@ -155,8 +155,8 @@ fn overlap(a: Path, b: Path) -> Bool {
 // That's also how it looks when neither drive is mounted.
 fn are_on_one_disk(a: Path, b: Path) -> Bool { io.stat(a)?.device == io.stat(b)?.device }
 
-// A missing drive isn't created, since it's probably not plugged in.
-fn open_drive(path: Path) -> io.Folder {
+// A missing target isn't created, since it may be a drive that isn't plugged in.
+fn open_target(path: Path) -> io.Folder {
   folder = io.Folder.open_to_edit(path)
 
   // The lock lasts while the folder is open. With it, any draft here is from a run that has ended.
@@ -168,8 +168,8 @@ fn open_drive(path: Path) -> io.Folder {
 
 fn Folders.top(self, device: Device) -> read Top {
   match device {
-    :card(card) => @cards[card]
-    :drive(drive) => @drives[Int(drive)]
+    :source(source) => @sources[source]
+    :target(target) => @targets[Int(target)]
   }
 }
 
@@ -302,7 +302,7 @@ pub Folders is Storage {
   fn evict(self, device: Device, path: Str) -> Storage.evict {
     claim if result is :done and @can_evict { page_cache.evict returned true }
 
-    // It's that very file that is dropped, whether on a card or on a drive.
+    // It's that very file that is dropped, whether on a source or on a target.
     claim before page_cache.evict(dropped) { @top(device).path.inside(path) == some(dropped) }
 
     if not @can_evict { return :done }
@@ -329,21 +329,21 @@ pub Folders is Storage {
     :ok(bytes)
   }
 
-  fn create(self, drive: Drive, path: Str) -> Storage.create {
-    on_disk(() => @folder(:drive(drive)).create_new(path, none).close()) catch e {
+  fn create(self, target: Target, path: Str) -> Storage.create {
+    on_disk(() => @folder(:target(target)).create_new(path, none).close()) catch e {
       return :failed(e)
     }
 
     :done
   }
 
-  fn write(self, drive: Drive, path: Str, at: Size, bytes: [u8]) -> Storage.write {
+  fn write(self, target: Target, path: Str, at: Size, bytes: [u8]) -> Storage.write {
     claim if result is :done {
-      io.Folder.open_to_write(@folder(:drive(drive)), path) returned _
+      io.Folder.open_to_write(@folder(:target(target)), path) returned _
         and io.File.write_at(_, at, bytes) returned _
     }
 
-    device = Device.drive(drive)
+    device = Device.target(target)
     with_buffer(device, () => {
       file = @folder(device).open_to_write(path, create: false)
       file.write_at(at, bytes)
@@ -355,31 +355,31 @@ pub Folders is Storage {
     :done
   }
 
-  fn flush(self, drive: Drive, path: Str) -> Storage.flush {
+  fn flush(self, target: Target, path: Str) -> Storage.flush {
     claim if result is :done {
-      io.Folder.open_to_write(@folder(:drive(drive)), path) returned _ and io.File.sync returned _
+      io.Folder.open_to_write(@folder(:target(target)), path) returned _ and io.File.sync returned _
     }
 
-    on_disk(() => @folder(:drive(drive)).open_to_write(path, create: false).sync()) catch e {
+    on_disk(() => @folder(:target(target)).open_to_write(path, create: false).sync()) catch e {
       return :failed(e)
     }
 
     :done
   }
 
-  fn rename(self, drive: Drive, from: Str, to: Str) -> Storage.rename {
+  fn rename(self, target: Target, from: Str, to: Str) -> Storage.rename {
     claim if result is :done {
-      io.Folder.rename_new(@folder(:drive(drive)), from, to) returned _
+      io.Folder.rename_new(@folder(:target(target)), from, to) returned _
     }
 
-    on_disk(() => move(@folder(:drive(drive)), from, to)) catch e { return :failed(e) }
+    on_disk(() => move(@folder(:target(target)), from, to)) catch e { return :failed(e) }
     :done
   }
 
-  fn prepare_aside(self, drive: Drive, path: Str) -> Storage.prepare_aside {
+  fn prepare_aside(self, target: Target, path: Str) -> Storage.prepare_aside {
     aside = naming.set_aside_path(@run, path)
     on_disk(() => {
-      top = @folder(:drive(drive))
+      top = @folder(:target(target))
       top.make_folders(folders_above(aside)[0], durable: false)
       sync_folders_above(top, aside)
     }) catch e {
@@ -389,12 +389,12 @@ pub Folders is Storage {
     :done
   }
 
-  fn set_aside(self, drive: Drive, path: Str, damage: Damage) -> Storage.set_aside {
+  fn set_aside(self, target: Target, path: Str, damage: Damage) -> Storage.set_aside {
     // Whatever else happens, the user is told of a move, unless the system refused to make it.
     claim after io.Folder.rename_new returned _ { Log.line called }
     claim after io.Folder.rename_new failed e { e.reason is :missing | :exists or Log.line called }
 
-    top = @folder(:drive(drive))
+    top = @folder(:target(target))
     aside = naming.set_aside_path(@run, path)
     on_disk(() => top.rename_new(path, aside, durable: false)) catch e {
       // A move that has timed out may yet land, and one that has failed may have landed.
@@ -409,10 +409,10 @@ pub Folders is Storage {
     :done
   }
 
-  fn sync_aside(self, drive: Drive, path: Str) -> Storage.sync_aside {
+  fn sync_aside(self, target: Target, path: Str) -> Storage.sync_aside {
     // The new name is saved first, so that a power cut in between leaves both and not neither.
     on_disk(() => {
-      top = @folder(:drive(drive))
+      top = @folder(:target(target))
       top.sync(folders_above(naming.set_aside_path(@run, path))[0])
       top.sync(folders_above(path)[0])
     }) catch e {
@@ -422,14 +422,14 @@ pub Folders is Storage {
     :done
   }
 
-  fn sync(self, drive: Drive, path: Str) -> Storage.sync {
+  fn sync(self, target: Target, path: Str) -> Storage.sync {
     claim if result is :done {
-      io.Folder.sync(@folder(:drive(drive)), path) returned _
-        and sync_folders_above(@folder(:drive(drive)), path) returned _
+      io.Folder.sync(@folder(:target(target)), path) returned _
+        and sync_folders_above(@folder(:target(target)), path) returned _
     }
 
     on_disk(() => {
-      top = @folder(:drive(drive))
+      top = @folder(:target(target))
       top.sync(path)
       sync_folders_above(top, path)
     }) catch e {
@@ -439,8 +439,11 @@ pub Folders is Storage {
     :done
   }
 
-  fn remove(self, drive: Drive, path: Str) -> Storage.remove {
-    on_disk(() => @folder(:drive(drive)).remove(path, durable: false)) catch e { return :failed(e) }
+  fn remove(self, target: Target, path: Str) -> Storage.remove {
+    on_disk(() => @folder(:target(target)).remove(path, durable: false)) catch e {
+      return :failed(e)
+    }
+
     :done
   }
 }

@@ -13,12 +13,12 @@ with Exec, Scripts = without_programs(), Net = FakeStreams.new()
 test "a card is listed and read, and a link on it isn't followed" {
   file_details.make_symlink("DCIM", "card/link")
   with Storage = open() {
-    expect storage.list(:card(0), "", patience) == ["DCIM", "link"]
-    expect storage.look_up(:card(0), "", patience) == :folder
-    expect storage.look_up(:card(0), "link", patience) == :special
-    expect storage.look_up(:card(0), "DCIM/A.JPG", patience) is some(:file(7, _))
+    expect storage.list(:source(0), "", patience) == ["DCIM", "link"]
+    expect storage.look_up(:source(0), "", patience) == :folder
+    expect storage.look_up(:source(0), "link", patience) == :special
+    expect storage.look_up(:source(0), "DCIM/A.JPG", patience) is some(:file(7, _))
     for (at, expected) in [(0, "pict"), (4, "ure"), (7, "")] {
-      expect storage.read(:card(0), "DCIM/A.JPG", at, 4, patience) == expected.bytes
+      expect storage.read(:source(0), "DCIM/A.JPG", at, 4, patience) == expected.bytes
     }
   }
 }
@@ -33,7 +33,7 @@ test "whatever mishap the trial of dd meets, files are still dropped from memory
     else => Exec.register_once("dd", exec.Script { steps: [:sleep(1m)] })
   }
 
-  with Storage = open() { storage.evict(:card(0), "DCIM/A.JPG", patience) }
+  with Storage = open() { storage.evict(:source(0), "DCIM/A.JPG", patience) }
   expect Exec.calls.last()?.last() == "if=./card/DCIM/A.JPG"
 }
 
@@ -60,7 +60,7 @@ test "a listing has each file of a real tree, once" (tree: Tree) {
 
 test "a checksum covers the whole of a real file, on each device" (contents: List<u8>) {
   (device, folder): (Device, Path) =
-    each((Device.card(0), "card"), (:drive(:first), "a"), (:drive(:second), "b"))
+    each((Device.source(0), "card"), (:target(:first), "a"), (:target(:second), "b"))
   io.save("{folder}/B.JPG", contents)
   with Storage = open() {
     expect checksums.read_checksum(device, "B.JPG", Budget { patience, chunk_size: 4 })

@@ -1,6 +1,6 @@
 // Finds every file on a card, and keeps track of whatever it couldn't account for.
 import ./naming
-import ./storage { Card, Patience, Problem, Storage, Times }
+import ./storage { Source, Patience, Problem, Storage, Times }
 
 pub data File { path: Text, size: Size, times: Times }
 
@@ -18,14 +18,14 @@ spec fn leads_to(path: [u8], target: [u8]) -> Bool {
 // A proof can't know that a card stays as it is, so this is the condition of claims about one: each
 // answer was as it would be with `file` on the card. That is, the file was described as it is, and
 // each folder above it was called a folder and showed a name that leads to it.
-pub spec fn is_on_card(card: Card, file: File) -> Bool {
+pub spec fn is_on_card(card: Source, file: File) -> Bool {
   (every Storage.look_up(device, path) returned answer {
-    if device == :card(card) and leads_to(path, file.path) and answer is :ok(some(entry)) {
+    if device == :source(card) and leads_to(path, file.path) and answer is :ok(some(entry)) {
       entry == if path == file.path { :file(file.size, file.times) } else { :folder }
     }
   })
     and (every Storage.list(device, folder) returned answer {
-      if device == :card(card) and leads_to(folder, file.path) and answer is :ok(names) {
+      if device == :source(card) and leads_to(folder, file.path) and answer is :ok(names) {
         any name in names {
           if folder == "" {
             leads_to(name, file.path)
@@ -39,7 +39,7 @@ pub spec fn is_on_card(card: Card, file: File) -> Bool {
 
 // Goes on past a folder that can't be read, so that the rest can still be saved, but stops once the
 // card no longer answers.
-pub fn list_card(card: Card, patience: Patience) -> Listing {
+pub fn list_card(card: Source, patience: Patience) -> Listing {
   // No file is left out, however deep it is, unless a gap is recorded.
   claim every file: File {
     if is_on_card(card, file) and result.gaps.is_empty() { result.files.has(file) }
@@ -80,7 +80,7 @@ pub fn list_card(card: Card, patience: Patience) -> Listing {
 }
 
 // Adds a file to the listing, or returns the paths that a folder holds.
-fn visit(card: Card, path: Str, patience: Patience, edit listing: Listing) -> List<Text> {
+fn visit(card: Source, path: Str, patience: Patience, edit listing: Listing) -> List<Text> {
   claim listing.gaps == old listing.gaps
   claim every file in old listing.files { listing.files.has(file) }
   claim every file: File {
@@ -89,7 +89,7 @@ fn visit(card: Card, path: Str, patience: Patience, edit listing: Listing) -> Li
     }
   }
 
-  device = storage.Device.card(card)
+  device = storage.Device.source(card)
   entry = storage.look_up(device, path, patience) else fail Problem { device, reason: :changed }
   match entry {
     :file(size, times) => {

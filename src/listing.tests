@@ -15,7 +15,7 @@ with Storage = with_pictures()
 fn Listing.paths(self) -> List<Text> { @files.map(file => file.path) }
 
 fn gap(path: Str, reason: storage.Reason) -> Gap {
-  Gap { path, problem: Problem { device: :card(0), reason } }
+  Gap { path, problem: Problem { device: :source(0), reason } }
 }
 
 test "every file is found, however deep or hidden" {
@@ -26,7 +26,7 @@ test "every file is found, however deep or hidden" {
 
 test "a folder that can't be read is a gap, and the rest is still found" {
   Storage.troubles = [
-    Trouble { device: :card(0), operation: :list, effect: :error(:denied), path: "100" },
+    Trouble { device: :source(0), operation: :list, effect: :error(:denied), path: "100" },
   ]
 
   listing = list_card(0, patience)
@@ -36,7 +36,7 @@ test "a folder that can't be read is a gap, and the rest is still found" {
 
 test "a folder that hangs is a gap, and the rest is still found" {
   Storage.put(0, "MISC/AUTPRINT.MRK", "")
-  Storage.troubles = [Trouble { device: :card(0), operation: :list, effect: stall, path: "MISC" }]
+  Storage.troubles = [Trouble { device: :source(0), operation: :list, effect: stall, path: "MISC" }]
   listing = list_card(0, patience)
   expect listing.paths() == [".hidden", "DCIM/100/A.JPG", "DCIM/100/B.JPG", "DCIM/101/A.JPG"]
   expect listing.gaps == [gap("MISC", :unreadable(:stalled))]
@@ -50,14 +50,14 @@ test "a link, or a name that leads to nothing, is a gap" {
 
 test "a stall or an error that passes is retried" {
   effect = each(stall, fake_storage.Effect.error(:other))
-  Storage.troubles = [Trouble { device: :card(0), operation: :list, effect, times: 2 }]
+  Storage.troubles = [Trouble { device: :source(0), operation: :list, effect, times: 2 }]
   listing = list_card(0, patience)
   expect listing.files.size == 4 and listing.gaps == []
 }
 
 test "a card that has stopped answering is left after three rounds of attempts" {
   for path in ["MISC/A", "PRIVATE/A"] { Storage.put(0, path, "") }
-  Storage.troubles = [Trouble { device: :card(0), operation: :look_up, effect: stall, after: 1 }]
+  Storage.troubles = [Trouble { device: :source(0), operation: :look_up, effect: stall, after: 1 }]
   start = Clock.monotonic()
   expect list_card(0, patience).gaps
     == [".hidden", "DCIM", "MISC"].map(path => gap(path, :unreadable(:stalled)))
@@ -66,7 +66,9 @@ test "a card that has stopped answering is left after three rounds of attempts" 
 
 test "stalls that aren't in a row don't end a listing" {
   for name in ["1-bad", "2-bad", "3", "4-bad", "5-bad"] { Storage.put(0, name, "") }
-  Storage.troubles = [Trouble { device: :card(0), operation: :look_up, effect: stall, path: "bad" }]
+  Storage.troubles = [
+    Trouble { device: :source(0), operation: :look_up, effect: stall, path: "bad" },
+  ]
   listing = list_card(0, patience)
   expect listing.files.size == 5 and listing.gaps.size == 4
 }

@@ -20,8 +20,8 @@ import ./offload
 import ./page_cache
 import ./restore
 import ./run_report { ReportPath, RunReport }
-import ./sources
-import ./storage { Attempts, Drive, Patience, Stalls, Storage }
+import ./archive
+import ./storage { Attempts, Target, Patience, Stalls, Storage }
 import ./transfer
 
 // Copies camera cards to two drives, and says which cards are safe to erase. With --restore, it
@@ -242,7 +242,7 @@ fn save_report(report: RunReport, allowed: Budget) {
   claim before Storage.rename(_, _, to) { to == report.path }
   claim before Storage.set_aside(_, path, _) { path == report.path }
 
-  _ = tasks.map(Drive.all, drive => {
+  _ = tasks.map(Target.all, drive => {
     problems = transfer.save_report(report, drive, allowed).problems
     if not problems.is_empty() { io.print_error(messages.report_trouble(drive, problems)) }
   })
@@ -251,7 +251,7 @@ fn save_report(report: RunReport, allowed: Budget) {
 fn run_restore(options: Options, shoot: Shoot, allowed: Budget) -> u8 {
   // It's 0 only if the drives record some cards, and each of them was restored.
   claim if result == 0 {
-    any sources.list_tags(drives, listed, _) returned tags {
+    any archive.list_tags(drives, listed, _) returned tags {
       drives == options.sources.size
         and listed == shoot
         and not tags.is_empty()
@@ -280,7 +280,7 @@ fn run_restore(options: Options, shoot: Shoot, allowed: Budget) -> u8 {
   // Nothing of the user's is moved. A draft is, and never over another file, to take the name of a
   // recorded file whose checksum it was found to have.
   claim before io.Folder.rename_new(_, from, to) {
-    naming.is_draft(from) and any sources.read_copy(_, entry, _) returned _ {
+    naming.is_draft(from) and any archive.read_copy(_, entry, _) returned _ {
       to.ends_with(entry.path) and backups.was_matched(from, entry)
     }
   }
@@ -303,7 +303,7 @@ fn run_restore(options: Options, shoot: Shoot, allowed: Budget) -> u8 {
 }
 
 fn restore_shoot(drives: Size, shoot: Shoot, allowed: Budget) -> u8 {
-  tags = sources.list_tags(drives, shoot, allowed.patience) catch problem {
+  tags = archive.list_tags(drives, shoot, allowed.patience) catch problem {
     return refuse("{messages.describe(problem)} ({naming.records_folder(shoot)})")
   }
 

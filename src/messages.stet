@@ -2,13 +2,13 @@
 import printf
 import ./naming { Shoot }
 import ./restore { Rebuild, Search }
-import ./storage { Device, Drive, Fault, Problem, Storage }
+import ./storage { Device, Target, Fault, Problem, Storage }
 import ./transfer { Outcome }
 import ./verdict { GivenUp, Report }
 
 // A line about the file that was done last, or else about the card's record.
 pub fn progress(report: Report) -> Text {
-  card = Storage.name(:card(report.card))
+  card = Storage.name(:source(report.card))
   if report.recording is some(recording) {
     return line(
       "{card}: {recording.record.path()}: {news(recording.outcome, report.is_recorded())}"
@@ -45,7 +45,7 @@ spec fn has_one_heading(text: [u8]) -> Bool {
 pub fn conclusion(report: Report) -> Text {
   // It begins with this card's name, and says that it's safe exactly when the verdict does.
   claim any Storage.name(device) returned name {
-    device == :card(report.card)
+    device == :source(report.card)
       and if report.verdict() is :safe_to_erase {
         result.starts_with("{printf.replace_control_chars(name)}: SAFE TO ERASE")
       } else {
@@ -56,7 +56,7 @@ pub fn conclusion(report: Report) -> Text {
   // Every later line is indented, so no file's name can pass for a verdict.
   claim has_one_heading(result)
 
-  var text = "{line(Storage.name(:card(report.card)))}: {headline(report)}"
+  var text = "{line(Storage.name(:source(report.card)))}: {headline(report)}"
   for reason in reasons(report) { text.add("\n  {line(reason)}") }
   text
 }
@@ -123,9 +123,9 @@ fn paths_by_problem(report: Report) -> Map<Problem, List<Text>> {
   paths
 }
 
-pub fn report_trouble(drive: Drive, problems: [Problem]) -> Text {
+pub fn report_trouble(drive: Target, problems: [Problem]) -> Text {
   state = if problems.all(problem => problem.reason is :unsynced) { "saved" } else { "not saved" }
-  line("offload: report {state} on {Storage.name(:drive(drive))}: {describe_all(problems)}")
+  line("offload: report {state} on {Storage.name(:target(drive))}: {describe_all(problems)}")
 }
 
 // A line for each drive that was passed over, and then one about the file that was done last, or

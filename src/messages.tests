@@ -14,9 +14,9 @@ fn report_on(paths: [Str]) -> Report {
 
 test "a bad copy or record is mentioned even though a retry mended it" {
   Storage.troubles = [
-    Trouble { device: :drive(:second), operation: :write, effect: :corrupt, times: 1 },
+    Trouble { device: :target(:second), operation: :write, effect: :corrupt, times: 1 },
     Trouble {
-      device: :drive(:first),
+      device: :target(:first),
       operation: :sync,
       effect: :error(:busy),
       path: "records/",
@@ -26,15 +26,15 @@ test "a bad copy or record is mentioned even though a retry mended it" {
 
   report = report_on(["A.JPG"])
   expect progress(Report { ..report, recording: none })
-    == "card0: 1/1 A.JPG: verified, after a retry (the copy on second didn't match when it was read back)"
+    == "source0: 1/1 A.JPG: verified, after a retry (the copy on second didn't match when it was read back)"
   expect progress(report)
-    == "card0: {record_path}: verified, after a retry (can't write to first: {system.FsError.busy})"
+    == "source0: {record_path}: verified, after a retry (can't write to first: {system.FsError.busy})"
 }
 
 test "a record that can't be saved is named, and isn't counted as a file" {
   Storage.capacity[:second] = 7
   expect conclusion(report_on(["A.JPG"])).lines() == [
-    "card0: DO NOT ERASE: its record isn't on both drives",
+    "source0: DO NOT ERASE: its record isn't on both drives",
     "  can't write to second: the disk is full ({record_path})",
   ]
 }
@@ -42,7 +42,7 @@ test "a record that can't be saved is named, and isn't counted as a file" {
 test "files with the same problem share a line" {
   Storage.capacity[:first] = 7
   expect conclusion(report_on(["A.JPG", "B.JPG", "C.JPG"])).lines() == [
-    "card0: DO NOT ERASE: only 1 of 3 files verified on both drives",
+    "source0: DO NOT ERASE: only 1 of 3 files verified on both drives",
     "  can't write to first: the disk is full (B.JPG and 1 more)",
   ]
 }
@@ -55,16 +55,16 @@ test "a file's name can't forge a verdict" {
 
 test "a card that's empty, or gained a file, is told apart" {
   expect conclusion(report_on([]))
-    == "card0: DO NOT ERASE: no files were found, so it may not be mounted"
+    == "source0: DO NOT ERASE: no files were found, so it may not be mounted"
   Storage.put(0, "A.JPG", "picture")
   reports =
     offload.offload_cards(1, "trip", small_budget, _ => Storage.put(0, "B.JPG", "late"), _ => {})
-  expect conclusion(reports[0].0) == "card0: DO NOT ERASE: it changed while it was being copied"
+  expect conclusion(reports[0].0) == "source0: DO NOT ERASE: it changed while it was being copied"
 }
 
 test "a card that's given up says that the rest wasn't tried" {
   Storage.troubles = ["03", "04", "05"].map(number => Trouble {
-    device: :card(0),
+    device: :source(0),
     operation: :evict,
     effect: stall,
     path: number,
@@ -72,8 +72,8 @@ test "a card that's given up says that the rest wasn't tried" {
 
   paths = List.filled_by(20, n => "IMG_{(n + 1).zero_pad(2)}.JPG")
   expect conclusion(report_on(paths.map(path => path[..]))).lines() == [
-    "card0: DO NOT ERASE: only 2 of 20 files verified on both drives",
-    "  can't read card0: it timed out (IMG_03.JPG and 2 more)",
-    "  gave up on card0 after 3 stalls in a row: raise --max-stalls to go on",
+    "source0: DO NOT ERASE: only 2 of 20 files verified on both drives",
+    "  can't read source0: it timed out (IMG_03.JPG and 2 more)",
+    "  gave up on source0 after 3 stalls in a row: raise --max-stalls to go on",
   ]
 }

@@ -7,7 +7,7 @@ import ./budget { Budget }
 import ./listing { File }
 import ./naming { Shoot }
 import ./records { Record }
-import ./storage { Card, Device, Drive, Patience, Stalls, Storage }
+import ./storage { Source, Device, Target, Patience, Stalls, Storage }
 import ./transfer { Outcome }
 import ./verdict { Recording, Report }
 
@@ -31,7 +31,7 @@ pub fn offload_cards<T: Owned>(
   })
 }
 
-fn offload_card(card: Card, shoot: Shoot, budget: Budget, on_file: fn(Report)) -> Report {
+fn offload_card(card: Source, shoot: Shoot, budget: Budget, on_file: fn(Report)) -> Report {
   claim result.card == card
 
   // However large a file is, no read asks for more than a chunk of it.
@@ -40,7 +40,7 @@ fn offload_card(card: Card, shoot: Shoot, budget: Budget, on_file: fn(Report)) -
   // Whatever file the card holds, it isn't called safe unless that file is on each drive.
   claim every file: File {
     if listing.is_on_card(card, file) and result.verdict() is :safe_to_erase {
-      every drive: Drive {
+      every drive: Target {
         any outcome in result.outcomes { verdict.is_backed_up(outcome, card, file, drive) }
       }
     }
@@ -69,9 +69,9 @@ fn offload_card(card: Card, shoot: Shoot, budget: Budget, on_file: fn(Report)) -
   max_stalls = budget.patience.max_stalls
   found = listing.list_card(card, budget.patience)
   var report = Report { card, listing: found, outcomes: [], second_look: none }
-  if found.is_cut_short { report.give_up([:card(card)], max_stalls) }
+  if found.is_cut_short { report.give_up([:source(card)], max_stalls) }
 
-  var drives = copy Drive.all[..], absences = Absences()
+  var drives = copy Target.all[..], absences = Absences()
   for index, file in found.files {
     if tasks.is_canceled() { return report }
     report.outcomes.push(transfer.transfer(card, file, drives, budget, edit absences))
@@ -79,8 +79,8 @@ fn offload_card(card: Card, shoot: Shoot, budget: Budget, on_file: fn(Report)) -
 
     dead = dead_devices(report.outcomes, max_stalls)
     if index + 1 < found.files.size { report.give_up(dead, max_stalls) }
-    drives.retain(drive => not dead.has(:drive(drive)))
-    if drives.is_empty() or dead.has(:card(card)) { return report }
+    drives.retain(drive => not dead.has(:target(drive)))
+    if drives.is_empty() or dead.has(:source(card)) { return report }
   }
 
   if found.gaps.is_empty() and report.is_all_saved() {
@@ -92,7 +92,7 @@ fn offload_card(card: Card, shoot: Shoot, budget: Budget, on_file: fn(Report)) -
 
   // A file that was added or changed meanwhile would be erased with the rest.
   again = listing.list_card(card, budget.patience)
-  if again.is_cut_short { report.give_up([:card(card)], max_stalls) }
+  if again.is_cut_short { report.give_up([:source(card)], max_stalls) }
   report.second_look = again
   report
 }
@@ -114,7 +114,7 @@ fn take_last_looks(edit report: Report, patience: Patience) {
   if not report.is_recorded() { return }
   look_for_copies(edit report, patience)
   if report.is_all_saved() and edit report.recording is some(recording) {
-    recording.outcome = recording.outcome.look_again(Drive.all, patience)
+    recording.outcome = recording.outcome.look_again(Target.all, patience)
   }
 }
 
@@ -125,13 +125,13 @@ fn look_for_copies(edit report: Report, patience: Patience) {
   }
 
   earlier = replace(edit report.outcomes, [])
-  var drives = copy Drive.all[..]
+  var drives = copy Target.all[..]
   for index, outcome in earlier {
     report.outcomes.push(outcome.look_again(drives, patience))
 
     dead = dead_devices(report.outcomes, patience.max_stalls)
     if index + 1 < earlier.size { report.give_up(dead, patience.max_stalls) }
-    drives.retain(drive => not dead.has(:drive(drive)))
+    drives.retain(drive => not dead.has(:target(drive)))
   }
 }
 

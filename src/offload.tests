@@ -13,17 +13,17 @@ fn verdicts(cards: Size, budget: Budget = small_budget) -> List<Verdict> {
   offload_cards(cards, "trip", budget, _ => {}, _ => {}).map(((report, _)) => report.verdict())
 }
 
-fn fill_card(card: Card, files: Size) {
+fn fill_card(card: Source, files: Size) {
   for n in 0..files {
     Storage.put(card, "DCIM/{n}.JPG", "picture {n} of card {card}")
   }
 }
 
 // What a drive has to hold for this card: its copies, and its record as README.md describes it.
-fn model_files(card: Card) -> Map<Text, List<u8>> {
+fn model_files(card: Source) -> Map<Text, List<u8>> {
   var files = Map<Text, List<u8>>(), record = ""
-  for path in Storage.paths(:card(card)) {
-    contents = Storage.files.get((:card(card), path)) else panic("it was just listed")
+  for path in Storage.paths(:source(card)) {
+    contents = Storage.files.get((:source(card), path)) else panic("it was just listed")
     files[copy_path_of(path, contents)] = contents
     record.add(line_of(path, contents))
   }
@@ -32,9 +32,9 @@ fn model_files(card: Card) -> Map<Text, List<u8>> {
   files
 }
 
-fn is_on_both_drives(card: Card) -> Bool {
+fn is_on_both_drives(card: Source) -> Bool {
   model_files(card).all((path, contents) => {
-    Drive.all.all(drive => Storage.contents(drive, path) == contents)
+    Target.all.all(drive => Storage.contents(drive, path) == contents)
   })
 }
 
@@ -65,10 +65,10 @@ test "whichever card is slowest, both drives hold just what a model says" (
 ) {
   shoot(shots)
   expected = Set.of([0, 1, 2].flat_map(card => model_files(card).keys())).keys().sorted()
-  Storage.troubles = [Trouble { device: :card(slowest), operation: :read, effect: :lag(1s) }]
+  Storage.troubles = [Trouble { device: :source(slowest), operation: :read, effect: :lag(1s) }]
   for _ in 0..2 {
     expect simulate(only: [], () => verdicts(3)) == List.filled(3, Verdict.safe_to_erase)
-    for drive in Drive.all { expect Storage.paths(:drive(drive)) == expected }
+    for drive in Target.all { expect Storage.paths(:target(drive)) == expected }
     for card in 0..3 { expect is_on_both_drives(card) }
   }
 }
@@ -89,9 +89,9 @@ type Accidents = List<Accident> where it.size <= 6
 
 fn Accident.trouble(self) -> Trouble {
   device: Device = match @hardware {
-    :card => :card(0)
-    :first => :drive(:first)
-    :second => :drive(:second)
+    :card => :source(0)
+    :first => :target(:first)
+    :second => :target(:second)
   }
 
   effect: Effect = match @mishap {
@@ -108,14 +108,14 @@ fn Accident.trouble(self) -> Trouble {
 // - `seen`: the files that each card has found in their places since it last did any copying.
 // - `set_aside`: the files that each card has asked to have set aside.
 type CardTrails {
-  seen: Set<(Card, Device, Text)> = Set(),
-  set_aside: Set<(Card, Device, Text)> = Set(),
+  seen: Set<(Source, Device, Text)> = Set(),
+  set_aside: Set<(Source, Device, Text)> = Set(),
 }
 
 shared port Trails = CardTrails { note_look, note_copying, note_set_aside, is_excused }
 with Trails = CardTrails {}
 
-fn CardTrails.note_look(edit self, card: Card, device: Device, path: Str, is_there: Bool) {
+fn CardTrails.note_look(edit self, card: Source, device: Device, path: Str, is_there: Bool) {
   if is_there {
     @seen.add((card, device, path))
   } else {
@@ -123,21 +123,21 @@ fn CardTrails.note_look(edit self, card: Card, device: Device, path: Str, is_the
   }
 }
 
-fn CardTrails.note_copying(edit self, card: Card) { @seen.retain(key => key.0 != card) }
+fn CardTrails.note_copying(edit self, card: Source) { @seen.retain(key => key.0 != card) }
 
-fn CardTrails.note_set_aside(edit self, card: Card, device: Device, path: Str) {
+fn CardTrails.note_set_aside(edit self, card: Source, device: Device, path: Str) {
   @note_copying(card)
   @set_aside.add((card, device, path))
 }
 
 // If this card's last look found the file, then whatever took it away came after that look.
-fn CardTrails.is_excused(self, card: Card, device: Device, path: Str) -> Bool {
+fn CardTrails.is_excused(self, card: Source, device: Device, path: Str) -> Bool {
   @seen.has((card, device, path))
     and @set_aside.any(key => key.0 != card and key.1 == device and key.2 == path)
 }
 
 // The fake can't tell whose call it answers, so each card's calls pass through one of these.
-type Witness { card: Card }
+type Witness { card: Source }
 
 Witness is Storage {
   forward name, buffer_size, list, evict, read, create, write, flush, rename, remove
@@ -150,18 +150,18 @@ Witness is Storage {
   }
 
   // No copy is verified without a sync, so a look that comes before one isn't a last look.
-  fn sync(self, drive: Drive, path: Str) -> Storage.sync {
+  fn sync(self, drive: Target, path: Str) -> Storage.sync {
     Trails.note_copying(@card)
     Storage.sync(drive, path)
   }
 
-  fn set_aside(self, drive: Drive, path: Str, damage: storage.Damage) -> Storage.set_aside {
-    Trails.note_set_aside(@card, :drive(drive), path)
+  fn set_aside(self, drive: Target, path: Str, damage: storage.Damage) -> Storage.set_aside {
+    Trails.note_set_aside(@card, :target(drive), path)
     Storage.set_aside(drive, path, damage)
   }
 }
 
-fn offload_witnessed(card: Card, budget: Budget = small_budget) -> Report {
+fn offload_witnessed(card: Source, budget: Budget = small_budget) -> Report {
   with Storage = Witness { card } {
     offload_card(card, "trip", budget, _ => {})
   }
@@ -169,12 +169,12 @@ fn offload_witnessed(card: Card, budget: Budget = small_budget) -> Report {
 
 // Each copy and record has its name, unless another card set it aside after this card's last look
 // at it.
-fn is_kept_on_both_drives(card: Card) -> Bool {
+fn is_kept_on_both_drives(card: Source) -> Bool {
   model_files(card).all((path, contents) => {
-    Drive.all.all(drive => match Storage.contents(drive, path) {
+    Target.all.all(drive => match Storage.contents(drive, path) {
       some(found) => found == contents
       none => {
-        Trails.is_excused(card, :drive(drive), path)
+        Trails.is_excused(card, :target(drive), path)
           and Storage.contents(drive, "set-aside/{path}") == contents
       }
     })
@@ -190,7 +190,7 @@ fn offload_and_check(cards: Size, budget: Budget = small_budget) {
   })
 }
 
-fn set_aside_as(card: Card, path: Str) {
+fn set_aside_as(card: Source, path: Str) {
   with Storage = Witness { card } { storage.set_aside(:first, path, :unreadable, 1s) }
 }
 
@@ -203,7 +203,7 @@ test "the check excuses only what another card set aside after this card's last 
   set_aside_as(mover, path)
   expect is_kept_on_both_drives(0) == (mover == 1)
 
-  _ = with Storage = Witness { card: 0 } { Storage.look_up(:drive(:first), path) }
+  _ = with Storage = Witness { card: 0 } { Storage.look_up(:target(:first), path) }
   expect not is_kept_on_both_drives(0)
 }
 
@@ -212,7 +212,7 @@ test "a shared copy that's set aside before the last look isn't excused, and its
   report = with Storage = Witness { card: 0 } {
     offload_card(0, "trip", small_budget, so_far => {
       if so_far.recording is none { return }
-      Trails.note_set_aside(1, :drive(:first), copy_path_of("A.JPG", "cat"))
+      Trails.note_set_aside(1, :target(:first), copy_path_of("A.JPG", "cat"))
       _ = Storage.set_aside(:first, copy_path_of("A.JPG", "cat"), :unreadable)
     })
   }
@@ -241,7 +241,7 @@ test "whatever the hardware does, a safe card is on both drives, and a rerun fin
 test "if a card fails to replace a copy that a safe card shares, it isn't safe, and nothing is lost" {
   for card in 0..2 { Storage.put(card, "INDEX.JPG", "") }
   on_copy = Trouble {
-    device: :drive(:first),
+    device: :target(:first),
     operation: :evict,
     effect: :error(:full),
     path: "originals/",
@@ -249,7 +249,7 @@ test "if a card fails to replace a copy that a safe card shares, it isn't safe, 
 
   // The second card comes to the copy once the first is done, and its second rename fails.
   Storage.troubles = [
-    Trouble { device: :card(1), operation: :list, effect: :lag(1s) },
+    Trouble { device: :source(1), operation: :list, effect: :lag(1s) },
     Trouble { ..on_copy, times: 2 },
     Trouble { ..on_copy, operation: :rename, after: 2, times: 1 },
   ]
@@ -257,8 +257,8 @@ test "if a card fails to replace a copy that a safe card shares, it isn't safe, 
   expect verdicts(2) == [Verdict.safe_to_erase, :files_unsaved]
   path = copy_path_of("INDEX.JPG", "")
   record = model_files(0).keys()[1]
-  expect Storage.paths(:drive(:first)) == [record, "set-aside/{path}"]
-  expect Storage.paths(:drive(:second)) == [path, record]
+  expect Storage.paths(:target(:first)) == [record, "set-aside/{path}"]
+  expect Storage.paths(:target(:second)) == [path, record]
   expect_rerun_finishes(2)
 }
 
@@ -284,7 +284,7 @@ fn expect_repaired(run: fn()) {
   Storage.has_short_reads = true
   path = copy_path_of("A.JPG", "picture")
   for card in 0..2 { Storage.put(card, "A.JPG", "picture") }
-  Storage.files[(:drive(:first), path)] = copy "edited".bytes
+  Storage.files[(:target(:first), path)] = copy "edited".bytes
   run()
   for card in 0..2 { expect is_on_both_drives(card) }
   expect Storage.contents(:first, "set-aside/{path}") == "edited".bytes
@@ -308,7 +308,7 @@ test "a repair is tried again after any step of setting the old copy aside has f
   expect_repaired(() => {
     operation = each(Operation.prepare_aside, :set_aside, :sync_aside)
     effect = each(stall, Effect.error(:other))
-    Storage.troubles = [Trouble { device: :drive(:first), operation, effect, times: 1 }]
+    Storage.troubles = [Trouble { device: :target(:first), operation, effect, times: 1 }]
     expect verdicts(1) == [Verdict.safe_to_erase]
   })
 }
@@ -317,11 +317,11 @@ test "a card isn't safe while its own call to set a copy aside may still land" {
   Storage.has_short_reads = true
   Storage.put(0, "A.JPG", "cat")
   path = copy_path_of("A.JPG", "cat")
-  Storage.files[(:drive(:first), path)] = copy "cat".bytes
+  Storage.files[(:target(:first), path)] = copy "cat".bytes
 
   // The copy can't be read during the first attempt, but can during the second.
   Storage.troubles = [
-    Trouble { device: :drive(:first), operation: :read, effect: :error(:denied), path, times: 2 },
+    Trouble { device: :target(:first), operation: :read, effect: :error(:denied), path, times: 2 },
   ]
 
   found = simulate(only: [:late_request], () => verdicts(1, whole_records))
@@ -334,7 +334,7 @@ test "faults of different kinds together lose nothing in a repair" {
   Storage.has_short_reads = true
   path = copy_path_of("A.JPG", "cat")
   Storage.put(0, "A.JPG", "cat")
-  Storage.files[(:drive(:first), path)] = copy "cot".bytes
+  Storage.files[(:target(:first), path)] = copy "cot".bytes
   simulate(() => sim.with_crashes(() => offload_and_check(1, whole_records)))
   expect verdicts(1, whole_records) == [Verdict.safe_to_erase] and is_on_both_drives(0)
   expect Storage.contents(:first, "set-aside/{path}") == "cot".bytes
@@ -344,7 +344,7 @@ test "an interrupt at any moment stops at once, leaves no draft, and can be resu
   sim.set_max_delay(0ms)
   fill_card(0, 2)
   Storage.troubles = Operation.all.flat_map(operation => {
-    [Device.card(0), :drive(:first)].map(device => Trouble {
+    [Device.source(0), :target(:first)].map(device => Trouble {
       device,
       operation,
       effect: :lag(10ms),
@@ -362,7 +362,7 @@ test "an interrupt at any moment stops at once, leaves no draft, and can be resu
 test "the cards are read at the same time" {
   for card in 0..4 {
     fill_card(card, 1)
-    Storage.troubles.push(Trouble { device: :card(card), operation: :read, effect: :lag(1s) })
+    Storage.troubles.push(Trouble { device: :source(card), operation: :read, effect: :lag(1s) })
   }
 
   // Each card takes twelve reads.
@@ -373,10 +373,12 @@ test "the cards are read at the same time" {
 
 test "one bad file keeps its card from being erased, and holds up nothing else" {
   for card in 0..2 { fill_card(card, 5) }
-  Storage.troubles = [Trouble { device: :card(0), operation: :read, effect: stall, path: "1.JPG" }]
+  Storage.troubles = [
+    Trouble { device: :source(0), operation: :read, effect: stall, path: "1.JPG" },
+  ]
   expect verdicts(2) == [Verdict.files_unsaved, :safe_to_erase]
-  expect Storage.paths(:drive(:first)).count(path => path.starts_with("originals/")) == 9
-  expect Storage.paths(:drive(:first)).size == 10 and is_on_both_drives(1)
+  expect Storage.paths(:target(:first)).count(path => path.starts_with("originals/")) == 9
+  expect Storage.paths(:target(:first)).size == 10 and is_on_both_drives(1)
 }
 
 test "however one file or folder fails, all that's outside it reaches both drives" {
@@ -390,10 +392,10 @@ test "however one file or folder fails, all that's outside it reaches both drive
   }
 
   effect = each(stall, Effect.error(:other), :error(:denied))
-  Storage.troubles = [Trouble { device: :card(0), operation, effect, path: bad }]
+  Storage.troubles = [Trouble { device: :source(0), operation, effect, path: bad }]
   _ = verdicts(1)
   for path in paths.filter(path => not path.starts_with(bad)) {
-    for drive in Drive.all {
+    for drive in Target.all {
       expect Storage.contents(drive, copy_path_of(path, path)) == path.bytes
     }
   }
@@ -408,10 +410,10 @@ test "a file is left untried only after enough stalls in a row, and the verdict 
 ) {
   max_stalls = each(1..=4)
   (devices, operation): (List<Device>, Operation) = match patch {
-    :listing => ([:card(0)], :look_up)
-    :reading => ([:card(0)], :read)
-    :one_drive => ([:drive(:second)], :look_up)
-    :both_drives => ([:drive(:first), :drive(:second)], :look_up)
+    :listing => ([:source(0)], :look_up)
+    :reading => ([:source(0)], :read)
+    :one_drive => ([:target(:second)], :look_up)
+    :both_drives => ([:target(:first), :target(:second)], :look_up)
   }
 
   fill_card(0, bad.size)
@@ -425,7 +427,7 @@ test "a file is left untried only after enough stalls in a row, and the verdict 
   tried = model_tried(bad, max_stalls)
   for n, is_bad in bad {
     path = copy_path_of("DCIM/{n}.JPG", "picture {n} of card 0")
-    for drive in Drive.all {
+    for drive in Target.all {
       is_spared = patch is :one_drive and drive is :first
       expect (Storage.contents(drive, path) is not none)
         == (is_spared or (n < tried and not is_bad))
@@ -444,21 +446,21 @@ test "a file is left untried only after enough stalls in a row, and the verdict 
 test "with one more stall allowed, the pictures behind a bad patch reach both drives" {
   for n in 1..=20 { Storage.put(0, "IMG_{n.zero_pad(2)}.JPG", "picture {n}") }
   Storage.troubles = ["03", "04", "05"].map(path => Trouble {
-    device: :card(0),
+    device: :source(0),
     operation: :evict,
     effect: stall,
     path,
   })
 
   expect offload_card(0, "trip", giving_up_after(4), _ => {}).given_up == []
-  for drive in Drive.all { expect Storage.paths(:drive(drive)).size == 17 }
+  for drive in Target.all { expect Storage.paths(:target(drive)).size == 17 }
 }
 
 test "a card that's given up in its second listing, or in both, is named once" {
   fill_card(0, 4)
   Storage.troubles = [
     Trouble {
-      device: :card(0),
+      device: :source(0),
       operation: :look_up,
       effect: stall,
       path: "JPG",
@@ -467,7 +469,7 @@ test "a card that's given up in its second listing, or in both, is named once" {
   ]
 
   expect offload_card(0, "trip", small_budget, _ => {}).given_up
-    == [GivenUp { device: :card(0), stalls: 3 }]
+    == [GivenUp { device: :source(0), stalls: 3 }]
 }
 
 test "the last look at the copies has the usual limits on stalls" (bad: BadFiles) {
@@ -478,7 +480,7 @@ test "the last look at the copies has the usual limits on stalls" (bad: BadFiles
 
     // Each name is looked up once before it's copied.
     Storage.troubles.push(Trouble {
-      device: :drive(:first),
+      device: :target(:first),
       operation: :look_up,
       effect: stall,
       path: "DCIM/{n}",
@@ -491,13 +493,13 @@ test "the last look at the copies has the usual limits on stalls" (bad: BadFiles
   for n, is_bad in bad { expect report.is_saved(n) == (n < tried and not is_bad) }
   expect (report.verdict() is :safe_to_erase) == not bad.has(true)
   expect report.given_up.map(given_up => given_up.device)
-    == [Device.drive(:first)].filter(_ => tried < bad.size)
+    == [Device.target(:first)].filter(_ => tried < bad.size)
 }
 
 test "the last look at the copies outlasts a stall, and reads none of them" {
   fill_card(0, 1)
   Storage.troubles = [
-    Trouble { device: :drive(:first), operation: :look_up, effect: stall, after: 1, times: 2 },
+    Trouble { device: :target(:first), operation: :look_up, effect: stall, after: 1, times: 2 },
   ]
   expect verdicts(1) == [Verdict.safe_to_erase]
   expect not Storage.read.calls.any(call => call.args.path.starts_with("originals/"))
@@ -505,19 +507,19 @@ test "the last look at the copies outlasts a stall, and reads none of them" {
 
 test "a dead drive is given up, and the other still gets everything" {
   fill_card(0, 20)
-  Storage.troubles = [Trouble { device: :drive(:first), operation: :write, effect: stall }]
+  Storage.troubles = [Trouble { device: :target(:first), operation: :write, effect: stall }]
   start = Clock.monotonic()
   expect verdicts(1) == [Verdict.files_unsaved]
   expect Clock.monotonic() - start < 100s
-  expect Storage.paths(:drive(:second)).size == 20
+  expect Storage.paths(:target(:second)).size == 20
 }
 
 test "whichever call hangs for good, the run ends, and the card isn't safe" {
   fill_card(0, 1)
-  Storage.files[(:drive(:first), copy_path_of("DCIM/0.JPG", "picture 0 of card 0"))] =
+  Storage.files[(:target(:first), copy_path_of("DCIM/0.JPG", "picture 0 of card 0"))] =
     copy "edited".bytes
   (device, operation) = each(
-    [Operation.list, :look_up, :evict, :read].map(operation => (Device.card(0), operation))
+    [Operation.list, :look_up, :evict, :read].map(operation => (Device.source(0), operation))
       + [
         Operation.look_up,
         :evict,
@@ -529,7 +531,7 @@ test "whichever call hangs for good, the run ends, and the card isn't safe" {
         :prepare_aside,
         :set_aside,
         :sync,
-      ].map(operation => (Device.drive(:first), operation))
+      ].map(operation => (Device.target(:first), operation))
   )
 
   // A stall alone does the work and answers late, so the error is there to leave it undone. A drive
@@ -544,13 +546,13 @@ test "whichever call hangs for good, the run ends, and the card isn't safe" {
   expect verdicts(1) != [Verdict.safe_to_erase]
 
   // A round is three attempts of 10 s. The card is listed twice, and each listing gets a round.
-  rounds = if device is :card(_) and operation is :list | :look_up { 2 } else { 1 }
+  rounds = if device is :source(_) and operation is :list | :look_up { 2 } else { 1 }
   expect 30s * rounds <= Clock.monotonic() - start < 30s * rounds + 10s
 }
 
 test "a card or a drive that comes back is used again, and has its retries again" {
   fill_card(0, 9)
-  devices: List<Device> = each([:card(0)], [:drive(:first)], [:drive(:first), :drive(:second)])
+  devices: List<Device> = each([:source(0)], [:target(:first)], [:target(:first), :target(:second)])
   report = offload_card(0, "trip", small_budget, so_far => {
     // It's away for five files, and then for a moment during the last.
     times = match so_far.outcomes.size {
@@ -569,7 +571,7 @@ test "a card or a drive that comes back is used again, and has its retries again
 
 test "a dead card is given up" {
   fill_card(0, 20)
-  Storage.troubles = [Trouble { device: :card(0), operation: :read, effect: stall }]
+  Storage.troubles = [Trouble { device: :source(0), operation: :read, effect: stall }]
   expect verdicts(1) == [Verdict.files_unsaved]
   expect Storage.read.calls.size == 3 * 3
 }
@@ -578,7 +580,7 @@ test "a card that's empty, or can't all be seen at either look, isn't safe" {
   fill_card(1, 1)
   Storage.troubles = [
     Trouble {
-      device: :card(1),
+      device: :source(1),
       operation: :list,
       effect: :error(:denied),
       after: each(0..4),
@@ -600,9 +602,9 @@ test "a card gets a record only if all its files were found and verified" {
   fill_card(0, 2)
   Storage.troubles = [
     each(
-      Trouble { device: :card(0), operation: :look_up, effect: :error(:denied), path: "1.JPG" },
+      Trouble { device: :source(0), operation: :look_up, effect: :error(:denied), path: "1.JPG" },
       Trouble {
-        device: :drive(:second),
+        device: :target(:second),
         operation: :rename,
         effect: :error(:full),
         path: "DCIM/1",
@@ -616,7 +618,7 @@ test "a card gets a record only if all its files were found and verified" {
 
 test "whichever call on its record fails or hangs for good, a card isn't safe" {
   fill_card(0, 1)
-  device = Device.drive(each(Drive.all))
+  device = Device.target(each(Target.all))
   (operation, after) = each((Operation.look_up, 0), (:rename, 0), (:sync, 0), (:look_up, 1))
   Storage.troubles = [
     Trouble { device, operation, effect: :error(:other), path: "records/", after },
@@ -631,7 +633,7 @@ test "whichever call on its record fails or hangs for good, a card isn't safe" {
 
 test "a record that's removed or cut short before the last look doesn't count" {
   fill_card(0, 1)
-  key = (Device.drive(each(Drive.all)), model_files(0).keys()[1])
+  key = (Device.target(each(Target.all)), model_files(0).keys()[1])
   is_removed = each(true, false)
   report = offload_card(0, "trip", small_budget, so_far => {
     if so_far.recording is none { return }
@@ -639,7 +641,7 @@ test "a record that's removed or cut short before the last look doesn't count" {
   })
 
   expect messages.conclusion(report).lines() == [
-    "card0: DO NOT ERASE: its record isn't on both drives",
+    "source0: DO NOT ERASE: its record isn't on both drives",
     "  a file on {Storage.name(key.0)} changed or went missing ({key.1})",
   ]
 }

@@ -5,8 +5,8 @@ import ./backups { Restored }
 import ./budget { Budget }
 import ./naming { Shoot }
 import ./records { Entry, Record }
-import ./sources
-import ./storage { Device, Patience, Problem, Source, into }
+import ./archive
+import ./storage { Device, Patience, Problem, Source, restore_folder }
 import ./transfer
 import ./verdict { GivenUp }
 
@@ -37,7 +37,7 @@ pub data Tally {
 }
 
 spec fn Rebuild.has_own_record(self, shoot: Shoot) -> Bool {
-  if @record.found is some(record) { sources.read_record(_, shoot, @tag, _) returned record }
+  if @record.found is some(record) { archive.read_record(_, shoot, @tag, _) returned record }
 }
 
 // It goes by the evidence of each file, so work that was skipped can't make a card look restored.
@@ -102,7 +102,7 @@ fn begin(drives: Size, shoot: Shoot, tag: Str, budget: Budget) -> Rebuild {
 
   var record = Search<Record> {}, tally = Tally {}
   record.try_drives(drives, edit tally, budget.patience, source => {
-    sources.read_record(source, shoot, tag, budget)
+    archive.read_record(source, shoot, tag, budget)
   })
 
   Rebuild { tag, record, tally }
@@ -121,9 +121,12 @@ fn restore_card(
 
   record = rebuild.record.found else return rebuild
   for entry in copy record.entries {
-    if tasks.is_canceled() or not rebuild.tally.may_ask(:drive(into), budget.patience) { break }
+    if tasks.is_canceled() or not rebuild.tally.may_ask(:target(restore_folder), budget.patience) {
+      break
+    }
+
     file = restore_file(rebuild.tag, entry, drives, edit rebuild.tally, budget)
-    rebuild.tally.count(:drive(into), file.problems)
+    rebuild.tally.count(:target(restore_folder), file.problems)
     rebuild.files.push(file)
     on_file(rebuild)
   }
@@ -146,7 +149,7 @@ fn restore_file(
   )
   if file.found is none and file.problems.is_empty() {
     file.try_drives(drives, edit tally, budget.patience, source => {
-      transfer.restore(sources.read_copy(source, entry, budget), tag, entry, budget)
+      transfer.restore(archive.read_copy(source, entry, budget), tag, entry, budget)
     })
   }
 
@@ -162,7 +165,7 @@ fn Search.try_drives(
   fetch: fn(Source) -> T fails Problem,
 ) {
   for source in 0..drives {
-    device = Device.card(source)
+    device = Device.source(source)
     if not tally.may_ask(device, patience) {
       @problems.push(Problem { device, reason: :given_up })
       continue
@@ -174,9 +177,9 @@ fn Search.try_drives(
   }
 }
 
-// Whether the problem tells against one drive, so that the next may do better.
+// Whether the problem tells against a drive that's restored from, so that the next may do better.
 pub fn passes_over(problem: Problem) -> Bool {
-  problem.device is :card(_) and problem.reason is not :interrupted
+  problem.device is :source(_) and problem.reason is not :interrupted
 }
 
 fn Search.attempt(

@@ -7,11 +7,11 @@ import ./fake_storage {
 import ./messages
 import ./offload
 import ./model { BadFiles, copy_path_of, line_of, model_tried, tag_of }
-import ./storage { Drive, Storage }
+import ./storage { Target, Storage }
 
 with Storage = FakeStorage {}
 
-const folder = Device.drive(into)
+const folder = Device.target(restore_folder)
 
 // Puts a card on both drives as the README describes it, and returns its tag. Each of its files is
 // NAME.JPG, and holds NAME. The names have to be in order.
@@ -32,7 +32,9 @@ fn restore_all(tags: [Text], drives: Size = 2, budget: Budget = small_budget) ->
   restore_cards(drives, "trip", tags, budget, _ => {}, _ => {})
 }
 
-fn holds(tag: Str, name: Str) -> Bool { Storage.contents(into, "{tag}/{name}.JPG") == name.bytes }
+fn holds(tag: Str, name: Str) -> Bool {
+  Storage.contents(restore_folder, "{tag}/{name}.JPG") == name.bytes
+}
 
 test "a rerun reads back what's there, and needs no copy for it" {
   tag = store(["A", "B"])
@@ -45,10 +47,10 @@ test "a rerun reads back what's there, and needs no copy for it" {
 type State = good | missing | damaged | failing | hanging
 
 fn State.inflict(self, source: Source, path: Str) {
-  trouble = Trouble { device: :card(source), operation: :read, effect: stall, path }
+  trouble = Trouble { device: :source(source), operation: :read, effect: stall, path }
   match self {
     :good => {}
-    :missing => _ = Storage.files.swap_remove((:card(source), path))
+    :missing => _ = Storage.files.swap_remove((:source(source), path))
     :damaged => Storage.put(source, path, "junk")
     :failing => Storage.troubles.push(Trouble { ..trouble, effect: :error(:other) })
     :hanging => Storage.troubles.push(trouble)
@@ -67,14 +69,14 @@ test "a record or a file comes from the first drive that has a good one" {
   expect Storage.paths(folder) == if states.has(:good) { ["{tag}/A.JPG"] } else { [] }
   problems = if is_record { rebuild.record.problems } else { rebuild.files[0].problems }
   expect problems.map(problem => problem.device)
-    == [Device.card(0), :card(1)][..states.find(:good) else 2]
-  expect Storage.look_up.calls.any(call => call.args.device == :card(1)) == (states[0] != :good)
+    == [Device.source(0), :source(1)][..states.find(:good) else 2]
+  expect Storage.look_up.calls.any(call => call.args.device == :source(1)) == (states[0] != :good)
 }
 
 test "a drive or a folder that stalls, fails or corrupts twice, at any step, is tried again" {
   tag = store(["A"])
   (device, operation) = each(
-    [Operation.look_up, :evict, :read].map(operation => (Device.card(0), operation))
+    [Operation.look_up, :evict, :read].map(operation => (Device.source(0), operation))
       + [Operation.look_up, :create, :write, :flush, :evict, :read, :rename, :sync].map(
         operation => (folder, operation)
       )
@@ -89,7 +91,7 @@ test "a drive or a folder that stalls, fails or corrupts twice, at any step, is 
 
 test "a folder that fails isn't blamed on a drive, and the rest is still restored" {
   tag = store(["A", "BBBBB", "C"])
-  Storage.capacity[into] = 3
+  Storage.capacity[restore_folder] = 3
   rebuild = restore_all([tag])[0]
   expect rebuild.files.map(file => file.problems)
     == [[], [Problem { device: folder, reason: :unwritable(:error(:full)) }], []]
@@ -98,7 +100,7 @@ test "a folder that fails isn't blamed on a drive, and the rest is still restore
 
 test "a file is left untried only after enough stalls in a row" (bad: BadFiles) {
   max_stalls = each(1..=4)
-  device = each(Device.card(0), folder)
+  device = each(Device.source(0), folder)
   names = numbered(bad.size)
   tag = store(names)
   for n, is_bad in bad {
@@ -120,18 +122,18 @@ test "a dead drive is given up though only some files are asked of it, and each 
   for n in 0..10 by 2 { State.missing.inflict(0, copy_of(names[n])) }
   State.hanging.inflict(1, "originals/")
   for rebuild in restore_all(tags) {
-    expect rebuild.tally.given_up == [GivenUp { device: :card(1), stalls: 3 }]
+    expect rebuild.tally.given_up == [GivenUp { device: :source(1), stalls: 3 }]
     expect holds(rebuild.tag, "IMG_7")
   }
 
-  expect Storage.read.calls.count(call => call.args.device == :card(1)) == 2 * 3 * 3
+  expect Storage.read.calls.count(call => call.args.device == :source(1)) == 2 * 3 * 3
 }
 
 // Whatever has a recorded name is whole, and a card that's called restored has all its files.
 fn restore_and_check(tag: Str, names: [Text]) {
   if restore_all([tag])[0].is_restored() { expect names.all(name => holds(tag, name)) }
   for name in names {
-    expect holds(tag, name) or Storage.contents(into, "{tag}/{name}.JPG") is none
+    expect holds(tag, name) or Storage.contents(restore_folder, "{tag}/{name}.JPG") is none
   }
 }
 
@@ -152,7 +154,7 @@ test "an interrupt at any moment stops at once, leaves no draft, and can be resu
   names = numbered(2)
   tag = store(names)
   Storage.troubles = Operation.all.flat_map(operation => {
-    [Device.card(0), folder].map(device => Trouble { device, operation, effect: :lag(10ms) })
+    [Device.source(0), folder].map(device => Trouble { device, operation, effect: :lag(10ms) })
   })
 
   start = Clock.monotonic()
@@ -195,12 +197,12 @@ test "a safe card is restored from either drive alone, with exactly its paths an
   }
 
   reports = offload.offload_cards(3, "trip", small_budget, _ => {}, _ => {})
-  cards = [0, 1, 2].map(card => files_of(:card(card), ""))
-  drive = files_of(:drive(each(Drive.all)), "")
+  cards = [0, 1, 2].map(card => files_of(:source(card), ""))
+  drive = files_of(:target(each(Target.all)), "")
 
   Storage.files.clear()
   for path, contents in drive { Storage.put(0, path, contents) }
-  tags = sources.list_tags(1, "trip", patience)
+  tags = archive.list_tags(1, "trip", patience)
   expect restore_all(tags, 1).all(rebuild => rebuild.is_restored())
   restored = tags.map(tag => files_of(folder, "{tag}/"))
   expect restored.all(files => cards.has(files))
@@ -230,12 +232,12 @@ test "each record and copy that's passed over is named as the run goes" {
     _ => {},
   )
   expect told.lines() == [
-    "passed over card0/records/trip/{tag}.sha256: it's damaged",
+    "passed over source0/records/trip/{tag}.sha256: it's damaged",
     "{tag}: records/trip/{tag}.sha256: verified",
-    "passed over card0/{copy_of("A")}: can't read card0: {system.FsError.other}",
+    "passed over source0/{copy_of("A")}: can't read source0: {system.FsError.other}",
     "{tag}: 1/2 A.JPG: verified",
-    "passed over card0/{copy_of("B")}: there's no such file",
-    "passed over card1/{copy_of("B")}: it's damaged",
+    "passed over source0/{copy_of("B")}: there's no such file",
+    "passed over source1/{copy_of("B")}: it's damaged",
     "{tag}: 2/2 B.JPG: no good copy",
   ]
 }
@@ -249,9 +251,9 @@ test "failing hardware adds its reasons, but a restored card has none" {
   State.damaged.inflict(1, copy_of("IMG_4"))
   expect conclusion_of(tag) == [
     "INCOMPLETE: only 4 of 5 files verified",
-    "  can't read card0: it timed out (IMG_0.JPG and 2 more)",
+    "  can't read source0: it timed out (IMG_0.JPG and 2 more)",
     "  no good copy (IMG_4.JPG)",
-    "  gave up on card0 after 3 stalls in a row: raise --max-stalls to go on",
+    "  gave up on source0 after 3 stalls in a row: raise --max-stalls to go on",
   ]
 }
 
@@ -262,15 +264,15 @@ test "a file that no drive was asked for isn't said to lack a copy, and counts i
   expect conclusion_of(tag, 1) == [
     "INCOMPLETE: only 1 of 5 files verified",
     "  no good copy (IMG_0.JPG and 2 more)",
-    "  can't read card0: it timed out (IMG_0.JPG and 2 more)",
-    "  gave up on card0 after 3 stalls in a row: raise --max-stalls to go on",
+    "  can't read source0: it timed out (IMG_0.JPG and 2 more)",
+    "  gave up on source0 after 3 stalls in a row: raise --max-stalls to go on",
   ]
 }
 
 test "a folder's fault isn't put down to the copy, even after a drive was passed over" {
   tag = store(["A"])
   State.missing.inflict(0, copy_of("A"))
-  Storage.capacity[into] = 0
+  Storage.capacity[restore_folder] = 0
   expect conclusion_of(tag)
     == ["INCOMPLETE: only 0 of 1 file verified", "  can't write to first: the disk is full (A.JPG)"]
 }
@@ -279,8 +281,10 @@ test "a record that a drive won't give up is named with the drive's reason" {
   tag = store(["A"])
   State.hanging.inflict(0, "records/")
   State.damaged.inflict(1, "records/trip/{tag}.sha256")
-  expect conclusion_of(tag)
-    == ["INCOMPLETE: no good record", "  can't read card0: it timed out (records/trip/TAG.sha256)"]
+  expect conclusion_of(tag) == [
+    "INCOMPLETE: no good record",
+    "  can't read source0: it timed out (records/trip/TAG.sha256)",
+  ]
 }
 
 test "after an interrupt, a card that wasn't reached still has its record" {

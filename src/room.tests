@@ -4,8 +4,8 @@ import ./fake_disk {
   SlowDisk, disk, lagging, offload_one, open, open_for, patience, without_programs,
 }
 import ./restore
-import ./sources
-import ./storage { Drive, Problem, Storage }
+import ./archive
+import ./storage { Target, Problem, Storage }
 
 with Fs, Disk, FileInfo, FileControl = disk()
 with Exec, Scripts = without_programs(), Net = FakeStreams.new()
@@ -17,19 +17,19 @@ fn time_out(device: Device, times: Int) {
 test "with the least memory, there's still room after 250 calls have hung" {
   var held = 0
   for _ in 0..250 {
-    held += wait_for_piece(:card(0), 64 << 10) else panic("no room")
-    Timeouts.add(:card(0))
+    held += wait_for_piece(:source(0), 64 << 10) else panic("no room")
+    Timeouts.add(:source(0))
   }
 
   expect held <= 64 << 10
 }
 
 test "a device that has no room left waits out its time limit, and takes none of another's" {
-  time_out(:drive(:first), 1000)
+  time_out(:target(:first), 1000)
   start = Clock.monotonic()
-  expect tasks.limit_waits(10s, () => wait_for_piece(:drive(:first), 64 << 10)) is none
+  expect tasks.limit_waits(10s, () => wait_for_piece(:target(:first), 64 << 10)) is none
   expect 10s <= Clock.monotonic() - start < 11s
-  for other in [Device.drive(:second), :card(0)] {
+  for other in [Device.target(:second), :source(0)] {
     expect wait_for_piece(other, 64 << 10) == 32 << 10
   }
 }
@@ -43,14 +43,14 @@ test "after a read or a write times out, the next has smaller pieces on that dev
       expect storage.write(:first, "draft", 0, "abcdef", 1s) fails Problem { .. }
     } else {
       Disk.read_at.answer_next(:failed(:canceled))
-      expect storage.read(:drive(:first), "draft", 0, 6, patience) fails Problem { .. }
+      expect storage.read(:target(:first), "draft", 0, 6, patience) fails Problem { .. }
     }
 
-    for (drive, calls) in [(Drive.first, 6), (:second, 2)] {
+    for (drive, calls) in [(Target.first, 6), (:second, 2)] {
       earlier = Disk.write_at.calls.size
       storage.write(drive, "draft", 0, "abcdef", 1s)
       expect Disk.write_at.calls.size - earlier == calls
-      expect storage.read(:drive(drive), "draft", 0, 6, patience) == "abcdef".bytes
+      expect storage.read(:target(drive), "draft", 0, 6, patience) == "abcdef".bytes
     }
   }
 }
@@ -74,7 +74,7 @@ test "a copy that stalls on a lagging drive costs a restore none of those after 
   io.make_folders("out")
   with Disk = SlowDisk { lag: 100ms } {
     with Storage = open_for(:restoring, ["a"], ["out"]) {
-      tags = sources.list_tags(1, "trip", patience)
+      tags = archive.list_tags(1, "trip", patience)
       rebuild = restore.restore_cards(1, "trip", tags, lagging, _ => {}, _ => {})[0]
       expect rebuild.files.map(file => file.found is not none) == List.filled_by(10, n => n > 0)
     }
@@ -90,13 +90,13 @@ test "whatever stalled before, reads and writes that are each answered in time d
   lag: LagMs,
   chunk: Chunk,
 ) {
-  drive = each(Drive.all)
-  for _ in 0..stalls { Timeouts.add(:drive(drive)) }
+  drive = each(Target.all)
+  for _ in 0..stalls { Timeouts.add(:target(drive)) }
   with Disk = SlowDisk { lag: Duration.from_ms(lag) } {
     with Storage = open_for(:offloading, ["card"], ["a", "b"]) {
       storage.create(drive, "draft", patience.timeout)
       storage.write(drive, "draft", 0, chunk, patience.timeout)
-      expect storage.read(:drive(drive), "draft", 0, lagging.chunk_size, patience) == chunk
+      expect storage.read(:target(drive), "draft", 0, lagging.chunk_size, patience) == chunk
     }
   }
 }
@@ -104,14 +104,14 @@ test "whatever stalled before, reads and writes that are each answered in time d
 test "a call waits for room until its own time limit, and then counts as a stall" {
   with Storage = open() {
     storage.create(:first, "draft", 1s)
-    for _ in 0..2 { Timeouts.add(:drive(:first)) }
+    for _ in 0..2 { Timeouts.add(:target(:first)) }
     start = Clock.monotonic()
     expect storage.write(:first, "draft", 0, "a", 1s) fails Problem {
       reason: :unwritable(:stalled),
       ..,
     }
 
-    expect storage.read(:drive(:first), "draft", 0, 1, patience) fails Problem {
+    expect storage.read(:target(:first), "draft", 0, 1, patience) fails Problem {
       reason: :unreadable(:stalled),
       ..,
     }

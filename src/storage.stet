@@ -1,21 +1,20 @@
-// Cards and drives, as the rest of the program sees them. Every call here has a time limit, and
-// fails with a Problem that says which device was at fault.
+// The folders that a run was given, as the rest of the program sees them. Every call here has a
+// time limit, and fails with a Problem that says which device was at fault.
 import backoff
 import system { FsError }
 import tasks
 import ./budget { ChunkSize }
 import ./room
 
-pub type Drive = first | second
+// Both jobs copy files from sources, which are only read, to targets.
+// - Offloading's sources are the cards, and its targets are the two drives.
+// - Restoring's sources are the drives, and its one target is the user's folder.
+pub type Device = source(Source) | target(Target)
 
-// Cards are numbered from 0, in the order of the command line.
-pub type Card = Size
-pub type Device = card(Card) | drive(Drive)
-
-// Restoring runs the other way. Its drives are only read, so they take the cards' places, and the
-// folder that it fills takes a drive's.
-pub type Source = Card
-pub const into = Drive.first
+// Sources are numbered from 0. They and the targets are in the order of the command line.
+pub type Source = Size
+pub type Target = first | second
+pub const restore_folder = Target.first
 
 pub type Entry = folder | file(size: Size, times: Times) | special
 
@@ -45,34 +44,34 @@ pub port Storage {
   read(device: Device, path: Str, at: Size, size: Size) within forever
     -> ok(List<u8>) | failed(FsError)
 
-  // The operations that change something take a Drive, so they can't be pointed at a card.
+  // The operations that change something take a Target, so they can't be pointed at a source.
 
   // Makes an empty file, and fails if the name is taken.
-  create(drive: Drive, path: Str) within forever -> done | failed(FsError)
+  create(target: Target, path: Str) within forever -> done | failed(FsError)
 
-  write(drive: Drive, path: Str, at: Size, bytes: [u8]) within forever -> done | failed(FsError)
+  write(target: Target, path: Str, at: Size, bytes: [u8]) within forever -> done | failed(FsError)
 
-  // Returns once all that was written to the file is on the drive.
-  flush(drive: Drive, path: Str) within forever -> done | failed(FsError)
+  // Returns once all that was written to the file is on the device.
+  flush(target: Target, path: Str) within forever -> done | failed(FsError)
 
   // Makes the folders above `to`, and fails if that name is taken.
-  rename(drive: Drive, from: Str, to: Str) within forever -> done | failed(FsError)
+  rename(target: Target, from: Str, to: Str) within forever -> done | failed(FsError)
 
   // Durably makes a place for what's at `path`, in a folder that's kept for this run. Any task may
   // sync the old folder as soon as the file has left, so this has to be done before it moves.
-  prepare_aside(drive: Drive, path: Str) within forever -> done | failed(FsError)
+  prepare_aside(target: Target, path: Str) within forever -> done | failed(FsError)
 
   // Moves what's at `path` to that place, and tells the user. It fails if the run has done so for
   // that path before. So a call that lands late can't move the copy that came after it.
-  set_aside(drive: Drive, path: Str, damage: Damage) within forever -> done | failed(FsError)
+  set_aside(target: Target, path: Str, damage: Damage) within forever -> done | failed(FsError)
 
   // Makes that move survive a power cut.
-  sync_aside(drive: Drive, path: Str) within forever -> done | failed(FsError)
+  sync_aside(target: Target, path: Str) within forever -> done | failed(FsError)
 
   // Makes a file, and every name on the way to it, survive a power cut.
-  sync(drive: Drive, path: Str) within forever -> done | failed(FsError)
+  sync(target: Target, path: Str) within forever -> done | failed(FsError)
 
-  remove(drive: Drive, path: Str) within forever -> done | failed(FsError)
+  remove(target: Target, path: Str) within forever -> done | failed(FsError)
 }
 
 // How long one call may take, how many times to try, and when to give a device up.
@@ -90,8 +89,8 @@ pub type Reason =
   | unwritable(Fault)
   | move_stalled  // A call to set a file aside timed out, and may still land.
   | corrupt_copy  // What was read back isn't what was written.
-  | reads_differ  // A card gave different bytes the second time.
-  | changed       // A card's file isn't as it was listed.
+  | reads_differ  // A source gave different bytes the second time.
+  | changed       // A file isn't as it was listed or verified.
   | not_a_file
   | path_too_long
   | no_copy     // A drive has no file under a copy's or a record's name.
@@ -207,39 +206,39 @@ fn repeating<T: Owned>(device: Device, patience: Patience, attempt: fn() -> T fa
   }
 }
 
-pub fn create(drive: Drive, path: Str, timeout: Duration) {
-  changing(drive, timeout, () => match Storage.create(drive, path) {
+pub fn create(target: Target, path: Str, timeout: Duration) {
+  changing(target, timeout, () => match Storage.create(target, path) {
     :done => {}
     :failed(e) => fail fault_of(e)
     :timed_out | :canceled | :malformed => fail Fault.stalled
   })
 }
 
-// Writes in pieces, as `read` reads. It returns once the bytes are on the drive, so they don't pile
-// up in the system's memory.
-pub fn write(drive: Drive, path: Str, at: Size, bytes: [u8], timeout: Duration) {
+// Writes in pieces, as `read` reads. It returns once the bytes are on the device, so they don't
+// pile up in the system's memory.
+pub fn write(target: Target, path: Str, at: Size, bytes: [u8], timeout: Duration) {
   // Each byte is written at its place, and then flushed.
   claim if succeeds {
     (every index, byte in bytes {
       any Storage.write(_, _, from, written) returned :done {
         written.get(at + index - from) == byte
       }
-    }) and after Storage.write returned _ { Storage.flush(drive, path) returned :done }
+    }) and after Storage.write returned _ { Storage.flush(target, path) returned :done }
   }
 
   // Each piece goes to that file, and fits the room that it was given.
-  claim before Storage.write(written_drive, written_path, _, written) {
-    written_drive == drive
+  claim before Storage.write(written_target, written_path, _, written) {
+    written_target == target
       and written_path == path
       and any room.wait_for_piece returned some(most) { written.size <= most }
   }
 
-  device = Device.drive(drive)
+  device = Device.target(target)
   var done = 0
   while done < bytes.size {
     most = wait_for_room(device, timeout) catch fault { fail problem(device, :unwritable(fault)) }
     end = min(done + most, bytes.size)
-    changing(drive, timeout, () => match Storage.write(drive, path, at + done, bytes[done..end]) {
+    changing(target, timeout, () => match Storage.write(target, path, at + done, bytes[done..end]) {
       :done => {}
       :failed(e) => fail fault_of(e)
       :timed_out | :canceled | :malformed => fail Fault.stalled
@@ -248,33 +247,33 @@ pub fn write(drive: Drive, path: Str, at: Size, bytes: [u8], timeout: Duration) 
     done = end
   }
 
-  changing(drive, timeout, () => match Storage.flush(drive, path) {
+  changing(target, timeout, () => match Storage.flush(target, path) {
     :done => {}
     :failed(e) => fail fault_of(e)
     :timed_out | :canceled | :malformed => fail Fault.stalled
   })
 }
 
-pub fn rename(drive: Drive, from: Str, to: Str, timeout: Duration) {
-  claim if succeeds { Storage.rename(drive, from, to) returned :done }
+pub fn rename(target: Target, from: Str, to: Str, timeout: Duration) {
+  claim if succeeds { Storage.rename(target, from, to) returned :done }
 
-  changing(drive, timeout, () => match Storage.rename(drive, from, to) {
+  changing(target, timeout, () => match Storage.rename(target, from, to) {
     :done => {}
     :failed(e) => fail fault_of(e)
     :timed_out | :canceled | :malformed => fail Fault.stalled
   })
 }
 
-pub fn prepare_aside(drive: Drive, path: Str, timeout: Duration) {
-  changing(drive, timeout, () => match Storage.prepare_aside(drive, path) {
+pub fn prepare_aside(target: Target, path: Str, timeout: Duration) {
+  changing(target, timeout, () => match Storage.prepare_aside(target, path) {
     :done => {}
     :failed(e) => fail fault_of(e)
     :timed_out | :canceled | :malformed => fail Fault.stalled
   })
 }
 
-pub fn set_aside(drive: Drive, path: Str, damage: Damage, timeout: Duration) {
-  changing(drive, timeout, () => match Storage.set_aside(drive, path, damage) {
+pub fn set_aside(target: Target, path: Str, damage: Damage, timeout: Duration) {
+  changing(target, timeout, () => match Storage.set_aside(target, path, damage) {
     :done => {}
     :failed(e) => fail fault_of(e)
     :timed_out | :canceled | :malformed => fail Fault.stalled
@@ -282,25 +281,25 @@ pub fn set_aside(drive: Drive, path: Str, damage: Damage, timeout: Duration) {
     fail if failure.is_stall() { Problem { ..failure, reason: :move_stalled } } else { failure }
   }
 
-  changing(drive, timeout, () => match Storage.sync_aside(drive, path) {
+  changing(target, timeout, () => match Storage.sync_aside(target, path) {
     :done => {}
     :failed(e) => fail fault_of(e)
     :timed_out | :canceled | :malformed => fail Fault.stalled
   })
 }
 
-pub fn sync(drive: Drive, path: Str, timeout: Duration) {
-  claim if succeeds { Storage.sync(drive, path) returned :done }
+pub fn sync(target: Target, path: Str, timeout: Duration) {
+  claim if succeeds { Storage.sync(target, path) returned :done }
 
-  changing(drive, timeout, () => match Storage.sync(drive, path) {
+  changing(target, timeout, () => match Storage.sync(target, path) {
     :done => {}
     :failed(e) => fail fault_of(e)
     :timed_out | :canceled | :malformed => fail Fault.stalled
   })
 }
 
-pub fn remove(drive: Drive, path: Str, timeout: Duration) {
-  changing(drive, timeout, () => match Storage.remove(drive, path) {
+pub fn remove(target: Target, path: Str, timeout: Duration) {
+  changing(target, timeout, () => match Storage.remove(target, path) {
     :done => {}
     :failed(e) => fail fault_of(e)
     :timed_out | :canceled | :malformed => fail Fault.stalled
@@ -309,8 +308,8 @@ pub fn remove(drive: Drive, path: Str, timeout: Duration) {
 
 // A change that has timed out may still land later, so it isn't repeated here. Its caller starts
 // again with a new file.
-fn changing(drive: Drive, timeout: Duration, call: fn() fails Fault) {
-  tasks.limit_waits(timeout, call) catch fault { fail problem(:drive(drive), :unwritable(fault)) }
+fn changing(target: Target, timeout: Duration, call: fn() fails Fault) {
+  tasks.limit_waits(timeout, call) catch fault { fail problem(:target(target), :unwritable(fault)) }
 }
 
 pub fn Patience.retries(self) -> backoff.Backoff {

@@ -13,7 +13,7 @@ import ./checksums { Checksum, Original }
 import ./listing { File }
 import ./records { Entry, Record }
 import ./run_report { RunReport }
-import ./storage { Card, Drive, Patience, Problem, into }
+import ./storage { Source, Target, Patience, Problem, restore_folder }
 
 // `retried` has the problems of earlier attempts, which may be the first sign of a failing device.
 pub data Outcome {
@@ -27,9 +27,9 @@ type Stage = drafting(Draft) | verified(Backup) | failed(Problem)
 
 // Each attempt covers all of `drives`, so the outcome's backups are of one and the same checksum.
 pub fn transfer(
-  card: Card,
+  card: Source,
   file: File,
-  drives: [Drive],
+  drives: [Target],
   budget: Budget,
   edit absences: Absences,
 ) -> Outcome {
@@ -44,8 +44,8 @@ pub fn transfer(
   })
 
   for backup in outcome.backups {
-    absences.forget(:card(card))
-    absences.forget(:drive(backup.drive))
+    absences.forget(:source(card))
+    absences.forget(:target(backup.drive))
   }
 
   outcome
@@ -53,14 +53,14 @@ pub fn transfer(
 
 pub fn save_record(record: Record, budget: Budget) -> Outcome {
   var absences = Absences()
-  retrying(budget.patience, edit absences, () => save(:record(record), Drive.all, budget))
+  retrying(budget.patience, edit absences, () => save(:record(record), Target.all, budget))
 }
 
 // Each drive has its own attempts, so one that fails can't hold up or undo the other's report.
-pub fn save_report(report: RunReport, drive: Drive, budget: Budget) -> Outcome {
+pub fn save_report(report: RunReport, drive: Target, budget: Budget) -> Outcome {
   // Cards that Ctrl-C cut short get verdicts too, but those aren't for a report.
   if tasks.is_canceled() {
-    return Outcome { problems: [Problem { device: :drive(drive), reason: :interrupted }] }
+    return Outcome { problems: [Problem { device: :target(drive), reason: :interrupted }] }
   }
 
   var absences = Absences()
@@ -81,7 +81,7 @@ fn retrying(patience: Patience, edit absences: Absences, attempt: fn() -> Outcom
 
 // Makes one attempt to restore a file from `stored`, which is its copy on a drive.
 pub fn restore(stored: Original, tag: Str, entry: Entry, budget: Budget) -> Restored {
-  draft = Draft(into)
+  draft = Draft(restore_folder)
   {
     draft.create(budget)
     var stages: List<Stage> = [:drafting(draft)]
@@ -95,7 +95,7 @@ pub fn restore(stored: Original, tag: Str, entry: Entry, budget: Budget) -> Rest
 }
 
 // Keeps just the backups whose copies are still seen on one of `drives`.
-pub fn Outcome.look_again(self, drives: [Drive], patience: Patience) -> Outcome {
+pub fn Outcome.look_again(self, drives: [Target], patience: Patience) -> Outcome {
   claim every backup in result.backups { backup.is_seen() }
 
   var outcome = Outcome { ..copy self, backups: [] }
@@ -117,7 +117,7 @@ pub fn Outcome.look_again(self, drives: [Drive], patience: Patience) -> Outcome 
 fn Outcome.without_unsettled(take self, earlier: [Problem]) -> Outcome {
   for problem in earlier.filter(problem => problem.reason is :move_stalled) {
     found =
-      @backups.find_where(backup => problem.device == :drive(backup.drive) and not backup.is_new)
+      @backups.find_where(backup => problem.device == :target(backup.drive) and not backup.is_new)
     if found is some(index) {
       _ = @backups.remove(index)
       @problems.push_unique(problem)
@@ -127,7 +127,7 @@ fn Outcome.without_unsettled(take self, earlier: [Problem]) -> Outcome {
   self
 }
 
-fn save(subject: Subject, drives: [Drive], budget: Budget) -> Outcome {
+fn save(subject: Subject, drives: [Target], budget: Budget) -> Outcome {
   var stages = tasks.map(drives, drive => begin(drive, subject, budget))
   match subject {
     :original(original) => stream(original, edit stages, budget) catch problem {
@@ -151,7 +151,7 @@ fn save(subject: Subject, drives: [Drive], budget: Budget) -> Outcome {
   outcome
 }
 
-fn begin(drive: Drive, subject: Subject, budget: Budget) -> Stage {
+fn begin(drive: Target, subject: Subject, budget: Budget) -> Stage {
   found = backups.find(drive, subject, budget) catch problem { return :failed(problem) }
   if found is :verified(backup) { return :verified(backup) }
 
@@ -165,11 +165,11 @@ fn begin(drive: Drive, subject: Subject, budget: Budget) -> Stage {
 fn stream(original: Original, edit stages: List<Stage>, budget: Budget) {
   if not has_draft(stages) { return }
 
-  storage.evict(:card(original.card), original.file.path, budget.patience)
+  storage.evict(:source(original.card), original.file.path, budget.patience)
   var hash = Sha256.new(), chunk = read_chunk(original, 0, budget)
   while not chunk.is_empty() {
     at = hash.size()
-    hash = checksums.extended(hash, chunk, :card(original.card))
+    hash = checksums.extended(hash, chunk, :source(original.card))
 
     // A failure here would cancel the writes, and blame the drives. So it waits for them.
     var next = List<u8>(), failure: Problem? = none
@@ -190,7 +190,7 @@ fn stream(original: Original, edit stages: List<Stage>, budget: Budget) {
   }
 
   if Checksum.of(hash) != original.checksum {
-    fail Problem { device: :card(original.card), reason: :reads_differ }
+    fail Problem { device: :source(original.card), reason: :reads_differ }
   }
 }
 
@@ -204,7 +204,7 @@ fn write_text(text: [u8], edit stages: List<Stage>, budget: Budget) {
 fn has_draft(stages: [Stage]) -> Bool { stages.any(stage => stage is :drafting(_)) }
 
 fn read_chunk(original: Original, at: Size, budget: Budget) -> List<u8> {
-  storage.read(:card(original.card), original.file.path, at, budget.chunk_size, budget.patience)
+  storage.read(:source(original.card), original.file.path, at, budget.chunk_size, budget.patience)
 }
 
 fn write(stage: Stage, at: Size, chunk: [u8], budget: Budget) -> Stage {

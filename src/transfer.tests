@@ -12,18 +12,18 @@ const picture = "a picture of five chunks"[..20]
 fn copy_of(contents: [u8]) -> Outcome {
   Storage.put(0, "A.JPG", contents)
   var absences = Absences()
-  transfer(0, listing.list_card(0, patience).files[0], Drive.all, small_budget, edit absences)
+  transfer(0, listing.list_card(0, patience).files[0], Target.all, small_budget, edit absences)
 }
 
 // Expects that just these drives were verified and hold the copy, and that nothing else is left.
-fn expect_saved(outcome: Outcome, contents: [u8], drives: [Drive]) {
+fn expect_saved(outcome: Outcome, contents: [u8], drives: [Target]) {
   expect outcome.backups.map(backup => backup.drive) == drives
   path = naming.copy_path("A.JPG", sha256.sha256(contents))
-  for drive in Drive.all {
+  for drive in Target.all {
     if drives.has(drive) {
-      expect Storage.paths(:drive(drive)) == [path] and Storage.contents(drive, path) == contents
+      expect Storage.paths(:target(drive)) == [path] and Storage.contents(drive, path) == contents
     } else {
-      expect Storage.paths(:drive(drive)) == []
+      expect Storage.paths(:target(drive)) == []
     }
   }
 }
@@ -31,26 +31,26 @@ fn expect_saved(outcome: Outcome, contents: [u8], drives: [Drive]) {
 test "a file of any size reaches both drives" (contents: List<u8>) {
   outcome = copy_of(contents)
   expect outcome.problems == []
-  expect_saved(outcome, contents, Drive.all)
+  expect_saved(outcome, contents, Target.all)
 }
 
 test "both readings of the card come from the card itself" {
   _ = copy_of(picture)
-  expect Storage.evict.calls.count(call => call.args.device == :card(0)) == 2
+  expect Storage.evict.calls.count(call => call.args.device == :source(0)) == 2
 }
 
 test "a rerun reads the copies back, and writes only the one that's missing" {
   _ = copy_of(picture)
-  Storage.files.retain((key, _) => key.0 != :drive(:second))
-  expect_saved(copy_of(picture), picture, Drive.all)
-  expect Storage.create.calls.map(call => call.args.drive)[2..] == [:second]
+  Storage.files.retain((key, _) => key.0 != :target(:second))
+  expect_saved(copy_of(picture), picture, Target.all)
+  expect Storage.create.calls.map(call => call.args.target)[2..] == [:second]
 }
 
 test "a copy that can't be read is set aside, and a new one counts" {
   _ = copy_of(picture)
   Storage.troubles = [
     Trouble {
-      device: :drive(:first),
+      device: :target(:first),
       operation: :read,
       effect: :error(:other),
       path: "originals/",
@@ -60,7 +60,7 @@ test "a copy that can't be read is set aside, and a new one counts" {
   outcome = copy_of(picture)
   expect outcome.problems == [] and outcome.backups.size == 2
   path = naming.copy_path("A.JPG", sha256.sha256(picture))
-  expect Storage.paths(:drive(:first)) == [path, "set-aside/{path}"]
+  expect Storage.paths(:target(:first)) == [path, "set-aside/{path}"]
 }
 
 type Ailment = bad_sector | unopenable | passing_error | hang | busy
@@ -87,8 +87,8 @@ fn Ailment.troubles(self, device: storage.Device) -> List<Trouble> {
 
 test "whatever ails a copy, it's kept, and gives way just to a verified one after a lasting error" {
   _ = copy_of(picture)
-  drive = each(Drive.all)
-  device = storage.Device.drive(drive)
+  drive = each(Target.all)
+  device = storage.Device.target(drive)
   ailment = each(Ailment.all)
   Storage.troubles = ailment.troubles(device)
   is_drive_sound = each(true, false)
@@ -108,42 +108,42 @@ test "whatever ails a copy, it's kept, and gives way just to a verified one afte
 test "a drive that stalls or fails twice, at any step, still gets its copy" {
   operation = each(Operation.look_up, :create, :write, :flush, :evict, :read, :rename, :sync)
   effect = each(stall, Effect.error(:other))
-  Storage.troubles = [Trouble { device: :drive(:second), operation, effect, times: 2 }]
-  expect_saved(copy_of(picture), picture, Drive.all)
+  Storage.troubles = [Trouble { device: :target(:second), operation, effect, times: 2 }]
+  expect_saved(copy_of(picture), picture, Target.all)
 }
 
 test "a chunk that's corrupted once, anywhere on its way, is copied again" {
   (device, operation, calls) = each(
-    (storage.Device.card(0), Operation.read, 11),
-    (:drive(:first), :write, 5),
-    (:drive(:second), :read, 5),
+    (storage.Device.source(0), Operation.read, 11),
+    (:target(:first), :write, 5),
+    (:target(:second), :read, 5),
   )
 
   after = each(0..calls)
   Storage.troubles = [Trouble { device, operation, effect: :corrupt, after, times: 1 }]
-  expect_saved(copy_of(picture), picture, Drive.all)
+  expect_saved(copy_of(picture), picture, Target.all)
 }
 
 test "a drive that always corrupts is blamed, and the other gets its copy" {
-  Storage.troubles = [Trouble { device: :drive(:first), operation: :write, effect: :corrupt }]
+  Storage.troubles = [Trouble { device: :target(:first), operation: :write, effect: :corrupt }]
   outcome = copy_of(picture)
-  expect outcome.problems == [Problem { device: :drive(:first), reason: :corrupt_copy }]
+  expect outcome.problems == [Problem { device: :target(:first), reason: :corrupt_copy }]
   expect_saved(outcome, picture, [:second])
 }
 
 test "a card that always corrupts is blamed, and nothing is saved" {
-  Storage.troubles = [Trouble { device: :card(0), operation: :read, effect: :corrupt }]
+  Storage.troubles = [Trouble { device: :source(0), operation: :read, effect: :corrupt }]
   outcome = copy_of(picture)
-  expect outcome.problems == [Problem { device: :card(0), reason: :reads_differ }]
+  expect outcome.problems == [Problem { device: :source(0), reason: :reads_differ }]
   expect_saved(outcome, picture, [])
 }
 
 test "a card that dies partway is blamed, and leaves no draft" {
   Storage.troubles = [
-    Trouble { device: :card(0), operation: :read, effect: stall, after: each(0..12) },
+    Trouble { device: :source(0), operation: :read, effect: stall, after: each(0..12) },
   ]
   outcome = copy_of(picture)
-  expect outcome.problems == [Problem { device: :card(0), reason: :unreadable(:stalled) }]
+  expect outcome.problems == [Problem { device: :source(0), reason: :unreadable(:stalled) }]
   expect_saved(outcome, picture, [])
 }
 
@@ -151,20 +151,21 @@ test "a drive that fills up isn't tried again, and gets its space back" {
   Storage.capacity[:second] = each(0, 10, 19)
   outcome = copy_of(picture)
   expect outcome.problems
-    == [Problem { device: :drive(:second), reason: :unwritable(:error(:full)) }]
+    == [Problem { device: :target(:second), reason: :unwritable(:error(:full)) }]
   expect_saved(outcome, picture, [:first])
   expect Storage.create.calls.size == 2
 }
 
 test "a slow drive makes reading wait" {
   sim.set_max_delay(0ms)
-  Storage.troubles = [Trouble { device: :drive(:second), operation: :write, effect: :lag(1s) }]
+  Storage.troubles = [Trouble { device: :target(:second), operation: :write, effect: :lag(1s) }]
   contents = List.filled(400, u8(7))
 
   // By then the card has been read once, for its checksum, and the drive has written ten chunks.
   // Reading is two chunks ahead of it.
   _ = tasks.limit_waits(10.5s, () => copy_of(contents))
-  reads = Storage.read.calls.filter(call => call.args.device == :card(0) and call.result is :ok(_))
+  reads =
+    Storage.read.calls.filter(call => call.args.device == :source(0) and call.result is :ok(_))
   expect reads.size == 101 + 10 + 2
 }
 
@@ -176,21 +177,21 @@ fn a_record() -> Record {
 test "a record reaches both drives, though one stalls, fails or corrupts it at any step" {
   operation = each(Operation.look_up, :create, :write, :flush, :evict, :read, :rename, :sync)
   effect = each(stall, Effect.error(:other), :corrupt)
-  Storage.troubles = [Trouble { device: :drive(:second), operation, effect, times: 2 }]
+  Storage.troubles = [Trouble { device: :target(:second), operation, effect, times: 2 }]
   record = a_record()
-  expect save_record(record, small_budget).backups.map(backup => backup.drive) == Drive.all
-  for drive in Drive.all {
-    expect Storage.paths(:drive(drive)) == [record.path()]
+  expect save_record(record, small_budget).backups.map(backup => backup.drive) == Target.all
+  for drive in Target.all {
+    expect Storage.paths(:target(drive)) == [record.path()]
     expect Storage.contents(drive, record.path()) == record.text()
   }
 }
 
 test "a record that's there is kept, and a damaged one is set aside" {
   record = a_record()
-  Storage.files[(:drive(:first), record.path())] = record.text()
-  Storage.files[(:drive(:second), record.path())] = copy "torn".bytes
+  Storage.files[(:target(:first), record.path())] = record.text()
+  Storage.files[(:target(:second), record.path())] = copy "torn".bytes
   expect save_record(record, small_budget).backups.size == 2
-  expect Storage.create.calls.map(call => call.args.drive) == [:second]
+  expect Storage.create.calls.map(call => call.args.target) == [:second]
   expect Storage.contents(:second, record.path()) == record.text()
   expect Storage.contents(:second, "set-aside/{record.path()}") == "torn".bytes
 }
@@ -205,15 +206,15 @@ fn save_a_report() -> Outcome {
 test "a report reaches its drive, though that stalls, fails or corrupts it at any step" {
   operation = each(Operation.look_up, :create, :write, :flush, :evict, :read, :rename, :sync)
   effect = each(stall, Effect.error(:other), :corrupt)
-  Storage.troubles = [Trouble { device: :drive(:second), operation, effect, times: 2 }]
+  Storage.troubles = [Trouble { device: :target(:second), operation, effect, times: 2 }]
   expect save_a_report().problems == []
-  expect Storage.files.keys() == [(:drive(:second), report_path)]
+  expect Storage.files.keys() == [(:target(:second), report_path)]
   expect Storage.contents(:second, report_path) == report_text.bytes
 }
 
 test "a report that's there is kept, and any other file is set aside" {
   there = each(report_text, "", "one: NOT\n")
-  Storage.files[(:drive(:second), report_path)] = copy there.bytes
+  Storage.files[(:target(:second), report_path)] = copy there.bytes
   expect save_a_report().problems == []
   expect Storage.contents(:second, report_path) == report_text.bytes
   if there == report_text {
@@ -224,20 +225,23 @@ test "a report that's there is kept, and any other file is set aside" {
 }
 
 test "an earlier report stays where it is unless the new one is verified" {
-  Storage.files[(:drive(:second), report_path)] = copy "earlier".bytes
+  Storage.files[(:target(:second), report_path)] = copy "earlier".bytes
   (effect, reason) =
     each((Effect.corrupt, storage.Reason.corrupt_copy), (:error(:full), :unwritable(:error(:full))))
-  Storage.troubles = [Trouble { device: :drive(:second), operation: :write, effect }]
-  expect save_a_report().problems == [Problem { device: :drive(:second), reason }]
-  expect Storage.paths(:drive(:second)) == [report_path]
+  Storage.troubles = [Trouble { device: :target(:second), operation: :write, effect }]
+  expect save_a_report().problems == [Problem { device: :target(:second), reason }]
+  expect Storage.paths(:target(:second)) == [report_path]
   expect Storage.contents(:second, report_path) == "earlier".bytes
 }
 
 test "an interrupt at any moment leaves the new report, or else the earlier one and a problem" {
   sim.set_max_delay(0ms)
-  Storage.files[(:drive(:second), report_path)] = copy "earlier".bytes
-  Storage.troubles =
-    Operation.all.map(operation => Trouble { device: :drive(:second), operation, effect: :lag(1s) })
+  Storage.files[(:target(:second), report_path)] = copy "earlier".bytes
+  Storage.troubles = Operation.all.map(operation => Trouble {
+    device: :target(:second),
+    operation,
+    effect: :lag(1s),
+  })
 
   is_saved = tasks.limit_waits(0.5s + 1s * each(0..60), () => save_a_report()).problems == []
   expect Storage.contents(:second, report_path)
@@ -245,7 +249,7 @@ test "an interrupt at any moment leaves the new report, or else the earlier one 
 }
 
 test "an interrupt stops a report within seconds, whichever call hangs as it takes its place" {
-  Storage.files[(:drive(:second), report_path)] = copy "earlier".bytes
+  Storage.files[(:target(:second), report_path)] = copy "earlier".bytes
   (operation, after, told) = each(
     (Operation.rename, 0, "not saved on second: interrupted"),
     (:prepare_aside, 0, "not saved on second: interrupted"),
@@ -255,7 +259,7 @@ test "an interrupt stops a report within seconds, whichever call hangs as it tak
     (:sync, 2, "saved on second: interrupted before it was synced, so eject the drive with care"),
   )
 
-  Storage.troubles = [Trouble { device: :drive(:second), operation, effect: stall, after }]
+  Storage.troubles = [Trouble { device: :target(:second), operation, effect: stall, after }]
   start = Clock.monotonic()
   outcome = tasks.limit_waits(1s, () => save_a_report())
   expect Clock.monotonic() - start < 7s
@@ -270,15 +274,15 @@ fn restore_of(contents: [u8]) -> Restored {
 
 test "a file of any size is restored under its card's tag" (contents: List<u8>) {
   expect restore_of(contents).entry.path == "A.JPG"
-  expect Storage.paths(:drive(into)) == ["tag/A.JPG"]
-  expect Storage.contents(into, "tag/A.JPG") == contents
+  expect Storage.paths(:target(restore_folder)) == ["tag/A.JPG"]
+  expect Storage.contents(restore_folder, "tag/A.JPG") == contents
 }
 
 test "a restore that fails at any step blames the right device, and leaves nothing" {
-  folder = storage.Device.drive(into)
+  folder = storage.Device.target(restore_folder)
   error = Effect.error(:other)
   trouble = each(
-    Trouble { device: :card(0), operation: :read, effect: each(error, :corrupt), after: 8 },
+    Trouble { device: :source(0), operation: :read, effect: each(error, :corrupt), after: 8 },
     Trouble { device: folder, operation: each(Operation.write, :read), effect: :corrupt },
     Trouble {
       device: folder,
@@ -298,27 +302,27 @@ test "a restore that fails at any step blames the right device, and leaves nothi
 
 test "a file that has taken the name meanwhile stays, and counts only if it matches" {
   there = each(picture, "edited")
-  Storage.files[(:drive(into), "tag/A.JPG")] = copy there.bytes
+  Storage.files[(:target(restore_folder), "tag/A.JPG")] = copy there.bytes
   if there == picture {
     _ = restore_of(picture)
   } else {
     expect restore_of(picture) fails Problem { reason: :in_the_way, .. }
   }
 
-  expect Storage.paths(:drive(into)) == ["tag/A.JPG"]
-  expect Storage.contents(into, "tag/A.JPG") == there.bytes
+  expect Storage.paths(:target(restore_folder)) == ["tag/A.JPG"]
+  expect Storage.contents(restore_folder, "tag/A.JPG") == there.bytes
 }
 
 test "a damaged copy is still replaced after the call to set it aside has timed out" {
   path = naming.copy_path("A.JPG", sha256.sha256(picture))
-  Storage.files[(:drive(:first), path)] = copy "torn".bytes
+  Storage.files[(:target(:first), path)] = copy "torn".bytes
   if each(true, false) {
     Storage.set_aside.answer_next(:timed_out)
   } else {
-    Storage.troubles = [Trouble { device: :drive(:first), operation: :set_aside, effect: stall }]
+    Storage.troubles = [Trouble { device: :target(:first), operation: :set_aside, effect: stall }]
   }
 
   outcome = copy_of(picture)
   expect outcome.problems == [] and outcome.backups.size == 2
-  expect Storage.paths(:drive(:first)) == [path, "set-aside/{path}"]
+  expect Storage.paths(:target(:first)) == [path, "set-aside/{path}"]
 }

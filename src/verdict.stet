@@ -2,7 +2,7 @@
 // of errors, so work that was skipped or cut short can't make a card look safe.
 import ./listing { File, Listing }
 import ./records { Entry, Record }
-import ./storage { Card, Device, Drive, Stalls }
+import ./storage { Source, Device, Target, Stalls }
 import ./transfer { Outcome }
 
 // - `outcomes`: one for each listed file, in order, as far as the run got.
@@ -10,7 +10,7 @@ import ./transfer { Outcome }
 // - `second_look`: the card's listing after the copying, if it got that far.
 // - `given_up`: each device that was given up with something left untried.
 pub data Report {
-  card: Card,
+  card: Source,
   listing: Listing,
   outcomes: List<Outcome>,
   recording: Recording? = none,
@@ -35,7 +35,7 @@ pub type Verdict =
   | card_changed
   | no_files
 
-pub spec fn is_backed_up(outcome: Outcome, card: Card, file: File, drive: Drive) -> Bool {
+pub spec fn is_backed_up(outcome: Outcome, card: Source, file: File, drive: Target) -> Bool {
   any backup in outcome.backups {
     backup.drive == drive
       and backup.subject is :original(original)
@@ -64,7 +64,7 @@ spec fn Report.has_true_record(self) -> Bool {
           digest: backup.subject.checksum().digest,
         })
     })
-    and every drive: Drive {
+    and every drive: Target {
       any backup in recording.outcome.backups {
         backup.drive == drive and backup.subject is :record(saved) and saved == recording.record
       }
@@ -86,7 +86,7 @@ pub fn Report.verdict(self) -> Verdict {
   // part of it went unseen.
   claim if result is :safe_to_erase {
     @second_look is some(card_now) and card_now.gaps.is_empty() and every file in card_now.files {
-      every drive: Drive {
+      every drive: Target {
         any outcome in @outcomes { is_backed_up(outcome, @card, file, drive) }
       }
     }
@@ -168,13 +168,13 @@ pub fn Report.is_recorded(self) -> Bool {
   recording.is_on(:first) and recording.is_on(:second)
 }
 
-fn Recording.is_on(self, drive: Drive) -> Bool {
+fn Recording.is_on(self, drive: Target) -> Bool {
   @outcome.backups.any(backup => {
     backup.drive == drive and backup.subject is :record(saved) and saved == @record
   })
 }
 
-fn has_backup(outcome: Outcome, card: Card, file: File, drive: Drive) -> Bool {
+fn has_backup(outcome: Outcome, card: Source, file: File, drive: Target) -> Bool {
   outcome.backups.any(backup => {
     backup.drive == drive
       and backup.subject is :original(original)

@@ -6,7 +6,7 @@ import ./storage { Storage }
 with Storage = FakeStorage {}
 
 // Copies A.JPG to just one drive. Its size and time are the same whatever it holds.
-fn copy_to(drive: Drive, card: Card, contents: Str) -> Outcome {
+fn copy_to(drive: Target, card: Source, contents: Str) -> Outcome {
   Storage.put(card, "A.JPG", contents)
   file = listing.list_card(card, patience).files[0]
   var absences = Absences()
@@ -34,7 +34,7 @@ test "two copies count only if they're on different drives, of one reading of th
 }
 
 test "a record counts only if it's of just this card's files, and is itself on both drives" {
-  outcome = Outcome { backups: Drive.all.flat_map(drive => copy_to(drive, 0, "cat").backups) }
+  outcome = Outcome { backups: Target.all.flat_map(drive => copy_to(drive, 0, "cat").backups) }
   seen = listing.list_card(0, patience)
   report = Report { card: 0, listing: seen, outcomes: [outcome], second_look: seen }
   cat = Entry { path: "A.JPG", digest: sha256.sha256("cat") }

@@ -26,7 +26,7 @@ test "a listing fails if either drive's does" {
   for source in 0..2 { Storage.put(source, "records/trip/{cat_tag}.sha256", "") }
   operation = each(fake_storage.Operation.look_up, :list)
   effect = each(fake_storage.stall, fake_storage.Effect.error(:denied))
-  Storage.troubles = [Trouble { device: :card(each(0, 1)), operation, effect }]
+  Storage.troubles = [Trouble { device: :source(each(0, 1)), operation, effect }]
   expect list_tags(2, "trip", patience) fails Problem { .. }
 }
 
@@ -52,7 +52,7 @@ test "a record that's misread, in any chunk of either reading, never gives other
   // Its 81 bytes take 21 reads, and the first reading takes one more to find the end.
   after = each(0..21) + each(0, 22)
   Storage.troubles = [
-    Trouble { device: :card(0), operation: :read, effect: :corrupt, after, times: 1 },
+    Trouble { device: :source(0), operation: :read, effect: :corrupt, after, times: 1 },
   ]
 
   // That chunk begins with the space after the digest, which says nothing.

@@ -11,8 +11,8 @@ pub fn list_tags(sources: Size, shoot: Shoot, patience: Patience) -> List<Text> 
   folder = naming.records_folder(shoot)
   var tags = Set<Text>()
   for source in 0..sources {
-    if storage.look_up(:card(source), folder, patience) is none { continue }
-    for name in storage.list(:card(source), folder, patience) {
+    if storage.look_up(:source(source), folder, patience) is none { continue }
+    for name in storage.list(:source(source), folder, patience) {
       if naming.tag_of_record(name) is some(tag) { tags.add(tag) }
     }
   }
@@ -24,7 +24,7 @@ pub fn list_tags(sources: Size, shoot: Shoot, patience: Patience) -> List<Text> 
 pub fn read_record(source: Source, shoot: Shoot, tag: Str, budget: Budget) -> Record {
   claim if succeeds { result.shoot == shoot and result.tag() == tag }
 
-  device = Device.card(source)
+  device = Device.source(source)
   path = naming.record_path(shoot, tag)
   checksum = read_stored(source, path, budget).checksum
   bad = Problem { device, reason: :bad_copy }
@@ -44,18 +44,18 @@ pub fn read_record(source: Source, shoot: Shoot, tag: Str, budget: Budget) -> Re
 pub fn read_copy(source: Source, entry: Entry, budget: Budget) -> Original {
   stored = read_stored(source, entry.copy_path(), budget)
   if stored.checksum.digest != entry.digest {
-    fail Problem { device: :card(source), reason: :bad_copy }
+    fail Problem { device: :source(source), reason: :bad_copy }
   }
 
   stored
 }
 
 fn read_stored(source: Source, path: Str, budget: Budget) -> Original {
-  found = storage.look_up(:card(source), path, budget.patience) catch problem {
+  found = storage.look_up(:source(source), path, budget.patience) catch problem {
     if not problem.is_blocked() { fail problem }
     none
   }
 
-  some(:file(size, times)) = found else fail Problem { device: :card(source), reason: :no_copy }
+  some(:file(size, times)) = found else fail Problem { device: :source(source), reason: :no_copy }
   checksums.read_original(source, File { path, size, times }, budget)
 }
