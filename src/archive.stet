@@ -1,6 +1,6 @@
 // Finds a shoot's records and copies on the drives that it's restored from. It only reads them.
 import ./budget { Budget }
-import ./checksums { Original }
+import ./checksums { SourceFile }
 import ./listing { File }
 import ./naming { Shoot }
 import ./records { Entry, Reader, Record }
@@ -41,7 +41,7 @@ pub fn read_record(source: Source, shoot: Shoot, tag: Str, budget: Budget) -> Re
 }
 
 // Fails unless this drive has a copy that matches the entry.
-pub fn read_copy(source: Source, entry: Entry, budget: Budget) -> Original {
+pub fn read_copy(source: Source, entry: Entry, budget: Budget) -> SourceFile {
   stored = read_stored(source, entry.copy_path(), budget)
   if stored.checksum.digest != entry.digest {
     fail Problem { device: :source(source), reason: :bad_copy }
@@ -50,12 +50,12 @@ pub fn read_copy(source: Source, entry: Entry, budget: Budget) -> Original {
   stored
 }
 
-fn read_stored(source: Source, path: Str, budget: Budget) -> Original {
+fn read_stored(source: Source, path: Str, budget: Budget) -> SourceFile {
   found = storage.look_up(:source(source), path, budget.patience) catch problem {
     if not problem.is_blocked() { fail problem }
     none
   }
 
   some(:file(size, times)) = found else fail Problem { device: :source(source), reason: :no_copy }
-  checksums.read_original(source, File { path, size, times }, budget)
+  checksums.read_source_file(source, File { path, size, times }, budget)
 }

@@ -1,14 +1,14 @@
 // One file's copy on one drive, or in the folder that it's restored into. It's written as a draft,
 // and gets its real name only once it has been read back and matched.
 import ./budget { Budget }
-import ./checksums { Checksum, Original, read_checksum }
+import ./checksums { Checksum, SourceFile, read_checksum }
 import ./naming
 import ./records { Entry, Record }
 import ./run_report { RunReport }
 import ./storage { Damage, Target, Patience, Problem, restore_folder }
 
 // What a copy is of. A card's record and the run's report are kept in just the way that files are.
-pub type Subject = original(Original) | record(Record) | report(RunReport)
+pub type Subject = original(SourceFile) | record(Record) | report(RunReport)
 
 pub fn Subject.path(self) -> Text {
   match self {

@@ -7,7 +7,7 @@ with Storage = FakeStorage {}
 
 fn original() -> Subject {
   Storage.put(0, "A.JPG", "picture")
-  :original(checksums.read_original(0, listing.list_card(0, patience).files[0], small_budget))
+  :original(checksums.read_source_file(0, listing.list_card(0, patience).files[0], small_budget))
 }
 
 fn draft_of(contents: [u8]) -> Draft {

@@ -1,4 +1,4 @@
-// Takes the checksum of a file on a card or a drive, one chunk at a time.
+// Takes the checksum of a file on any device, one chunk at a time.
 import cores
 import sha256 { Sha256 }
 import ./budget { Budget }
@@ -8,9 +8,10 @@ import ./storage { Source, Device, Problem, Storage, holds }
 
 pub data Checksum { size: Int, digest: naming.Digest }
 
-// A file that has been read to its end on its card. Only `read_original` makes one.
-pub type Original {
-  pub readonly card: Source,
+// A file that has been read to its end on a source: a card's original, or a copy that's to be
+// restored. Only `read_source_file` makes one.
+pub type SourceFile {
+  pub readonly source: Source,
   pub readonly file: File,
   pub readonly checksum: Checksum,
 }
@@ -65,29 +66,29 @@ pub fn read_checksum(device: Device, path: Str, budget: Budget) -> Checksum {
   }
 }
 
-pub fn read_original(card: Source, file: File, budget: Budget) -> Original {
-  // The checksum is that of this file on this card, which is as long as it was listed.
+pub fn read_source_file(source: Source, file: File, budget: Budget) -> SourceFile {
+  // The checksum is that of this file on this source, which is as long as it was listed.
   claim if succeeds {
-    result.card == card
+    result.source == source
       and result.file == file
       and result.checksum.size == file.size
-      and read_checksum(:source(card), file.path, _) returned result.checksum
+      and read_checksum(:source(source), file.path, _) returned result.checksum
   }
 
   claim every contents: List<u8> {
-    if succeeds and holds(:source(card), file.path, contents) { result.checksum.is_of(contents) }
+    if succeeds and holds(:source(source), file.path, contents) { result.checksum.is_of(contents) }
   }
 
-  checksum = read_checksum(:source(card), file.path, budget)
-  if checksum.size != file.size { fail Problem { device: :source(card), reason: :changed } }
-  Original { card, file, checksum }
+  checksum = read_checksum(:source(source), file.path, budget)
+  if checksum.size != file.size { fail Problem { device: :source(source), reason: :changed } }
+  SourceFile { source, file, checksum }
 }
 
-// Where its copy belongs, which is the same on both drives.
-pub fn Original.copy_path(self) -> Text { naming.copy_path(@file.path, @checksum.digest) }
+// Where a card's file is backed up, which is the same on both drives.
+pub fn SourceFile.copy_path(self) -> Text { naming.copy_path(@file.path, @checksum.digest) }
 
 // A picture keeps its name whatever its card's number or its file's time, and doesn't share it.
-pub proof fn names_follow_path_and_contents(one: Original, other: Original) {
+pub proof fn names_follow_path_and_contents(one: SourceFile, other: SourceFile) {
   claim if one.file.path == other.file.path and one.checksum == other.checksum {
     one.copy_path() == other.copy_path()
   }

@@ -21,5 +21,8 @@ test "a stalled read is tried again from where it stalled" {
 test "a file that isn't the size that was listed is refused" {
   Storage.put(0, "A", "01234")
   file = File { path: "A", size: each(4, 6), times: fake_storage.times }
-  expect read_original(0, file, small_budget) fails Problem { device: :source(0), reason: :changed }
+  expect read_source_file(0, file, small_budget) fails Problem {
+    device: :source(0),
+    reason: :changed,
+  }
 }

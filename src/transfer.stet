@@ -9,7 +9,7 @@ import tasks
 import ./absences { Absences }
 import ./backups { Backup, Draft, Restored, Subject }
 import ./budget { Budget }
-import ./checksums { Checksum, Original }
+import ./checksums { Checksum, SourceFile }
 import ./listing { File }
 import ./records { Entry, Record }
 import ./run_report { RunReport }
@@ -22,7 +22,7 @@ pub data Outcome {
   retried: List<Problem> = [],
 }
 
-// How far one drive has got with the file. One that fails doesn't stop the other.
+// How far one target has got with the file. One that fails doesn't stop the other.
 type Stage = drafting(Draft) | verified(Backup) | failed(Problem)
 
 // Each attempt covers all of `drives`, so the outcome's backups are of one and the same checksum.
@@ -36,7 +36,7 @@ pub fn transfer(
   if absences.of_all(drives, budget.patience) is some(problems) { return Outcome { problems } }
 
   outcome = retrying(budget.patience, edit absences, () => {
-    original = checksums.read_original(card, file, budget) catch problem {
+    original = checksums.read_source_file(card, file, budget) catch problem {
       return Outcome { problems: [problem] }
     }
 
@@ -80,7 +80,7 @@ fn retrying(patience: Patience, edit absences: Absences, attempt: fn() -> Outcom
 }
 
 // Makes one attempt to restore a file from `stored`, which is its copy on a drive.
-pub fn restore(stored: Original, tag: Str, entry: Entry, budget: Budget) -> Restored {
+pub fn restore(stored: SourceFile, tag: Str, entry: Entry, budget: Budget) -> Restored {
   draft = Draft(restore_folder)
   {
     draft.create(budget)
@@ -160,22 +160,22 @@ fn begin(drive: Target, subject: Subject, budget: Budget) -> Stage {
   :drafting(draft)
 }
 
-// Reads the next chunk while the drives write this one, and goes on only when all are done. That is
-// what fixes the memory, and makes reading wait for a slow drive. Fails if the card does.
-fn stream(original: Original, edit stages: List<Stage>, budget: Budget) {
+// Reads the next chunk while the targets write this one, and goes on only when all are done. That
+// is what fixes the memory, and makes reading wait for a slow target. Fails if the source does.
+fn stream(from: SourceFile, edit stages: List<Stage>, budget: Budget) {
   if not has_draft(stages) { return }
 
-  storage.evict(:source(original.card), original.file.path, budget.patience)
-  var hash = Sha256.new(), chunk = read_chunk(original, 0, budget)
+  storage.evict(:source(from.source), from.file.path, budget.patience)
+  var hash = Sha256.new(), chunk = read_chunk(from, 0, budget)
   while not chunk.is_empty() {
     at = hash.size()
-    hash = checksums.extended(hash, chunk, :source(original.card))
+    hash = checksums.extended(hash, chunk, :source(from.source))
 
-    // A failure here would cancel the writes, and blame the drives. So it waits for them.
+    // A failure here would cancel the writes, and blame the targets. So it waits for them.
     var next = List<u8>(), failure: Problem? = none
     (_, written) = tasks.all(
       () => {
-        next = read_chunk(original, hash.size(), budget) catch problem {
+        next = read_chunk(from, hash.size(), budget) catch problem {
           failure = problem
           []
         }
@@ -189,8 +189,8 @@ fn stream(original: Original, edit stages: List<Stage>, budget: Budget) {
     chunk = take next
   }
 
-  if Checksum.of(hash) != original.checksum {
-    fail Problem { device: :source(original.card), reason: :reads_differ }
+  if Checksum.of(hash) != from.checksum {
+    fail Problem { device: :source(from.source), reason: :reads_differ }
   }
 }
 
@@ -203,8 +203,8 @@ fn write_text(text: [u8], edit stages: List<Stage>, budget: Budget) {
 
 fn has_draft(stages: [Stage]) -> Bool { stages.any(stage => stage is :drafting(_)) }
 
-fn read_chunk(original: Original, at: Size, budget: Budget) -> List<u8> {
-  storage.read(:source(original.card), original.file.path, at, budget.chunk_size, budget.patience)
+fn read_chunk(from: SourceFile, at: Size, budget: Budget) -> List<u8> {
+  storage.read(:source(from.source), from.file.path, at, budget.chunk_size, budget.patience)
 }
 
 fn write(stage: Stage, at: Size, chunk: [u8], budget: Budget) -> Stage {

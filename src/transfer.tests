@@ -268,7 +268,7 @@ test "an interrupt stops a report within seconds, whichever call hangs as it tak
 
 fn restore_of(contents: [u8]) -> Restored {
   Storage.put(0, "copy", contents)
-  stored = checksums.read_original(0, listing.list_card(0, patience).files[0], small_budget)
+  stored = checksums.read_source_file(0, listing.list_card(0, patience).files[0], small_budget)
   restore(stored, "tag", Entry { path: "A.JPG", digest: sha256.sha256(contents) }, small_budget)
 }
 

@@ -39,7 +39,7 @@ pub spec fn is_backed_up(outcome: Outcome, card: Source, file: File, drive: Targ
   any backup in outcome.backups {
     backup.drive == drive
       and backup.subject is :original(original)
-      and original.card == card
+      and original.source == card
       and original.file == file
   }
 }
@@ -178,7 +178,7 @@ fn has_backup(outcome: Outcome, card: Source, file: File, drive: Target) -> Bool
   outcome.backups.any(backup => {
     backup.drive == drive
       and backup.subject is :original(original)
-      and original.card == card
+      and original.source == card
       and original.file == file
   })
 }
