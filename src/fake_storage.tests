@@ -2,7 +2,7 @@
 import sim { FaultKind }
 import system { FsError }
 import ./budget { Budget, ChunkSize }
-import ./storage { Source, Damage, Device, Target, Entry, Patience, Storage, Times }
+import ./storage { Source, Change, Damage, Device, Target, Entry, Patience, Storage, Times }
 
 pub const patience = Patience { timeout: 10s, attempts: 3, max_stalls: 3 }
 
@@ -71,6 +71,11 @@ pub fn FakeStorage.paths(self, device: Device) -> List<Text> {
 
 pub fn FakeStorage.contents(self, target: Target, path: Str) -> List<u8>? {
   copy @files.get((:target(target), path))
+}
+
+// The target of each draft that has been begun, in order.
+pub fn drafts_begun() -> List<Target> {
+  Storage.change.calls.filter(call => call.args.kind is :create).map(call => call.args.target)
 }
 
 fn FakeStorage.bytes_used(self, target: Target) -> Int {
@@ -160,10 +165,18 @@ pub FakeStorage is Storage {
     :ok(bytes)
   }
 
-  fn create(edit self, target: Target, path: Str) -> Storage.create {
-    _ = @meet(:target(target), :create, path) catch e { return :failed(e) }
-    if @files.has((:target(target), path)) { return :failed(:exists) }
-    @files[(:target(target), path)] = []
+  fn change(edit self, target: Target, path: Str, kind: Change) -> Storage.change {
+    operation = Operation.from_name(kind.name) else panic("each change is an operation")
+    _ = @meet(:target(target), operation, path) catch e { return :failed(e) }
+    match kind {
+      :create => {
+        if @files.has((:target(target), path)) { return :failed(:exists) }
+        @files[(:target(target), path)] = []
+      }
+      :remove => _ = @files.swap_remove((:target(target), path))
+      :flush | :sync | :prepare_aside | :sync_aside => {}
+    }
+
     :done
   }
 
@@ -182,41 +195,15 @@ pub FakeStorage is Storage {
     :done
   }
 
-  fn flush(edit self, target: Target, path: Str) -> Storage.flush {
-    _ = @meet(:target(target), :flush, path) catch e { return :failed(e) }
-    :done
-  }
-
   fn rename(edit self, target: Target, from: Str, to: Str) -> Storage.rename {
     _ = @meet(:target(target), :rename, to) catch e { return :failed(e) }
     @move(target, from, to) catch e { return :failed(e) }
     :done
   }
 
-  fn prepare_aside(edit self, target: Target, path: Str) -> Storage.prepare_aside {
-    _ = @meet(:target(target), :prepare_aside, path) catch e { return :failed(e) }
-    :done
-  }
-
   fn set_aside(edit self, target: Target, path: Str, _damage: Damage) -> Storage.set_aside {
     _ = @meet(:target(target), :set_aside, path) catch e { return :failed(e) }
     @move(target, path, "set-aside/{path}") catch e { return :failed(e) }
-    :done
-  }
-
-  fn sync_aside(edit self, target: Target, path: Str) -> Storage.sync_aside {
-    _ = @meet(:target(target), :sync_aside, path) catch e { return :failed(e) }
-    :done
-  }
-
-  fn sync(edit self, target: Target, path: Str) -> Storage.sync {
-    _ = @meet(:target(target), :sync, path) catch e { return :failed(e) }
-    :done
-  }
-
-  fn remove(edit self, target: Target, path: Str) -> Storage.remove {
-    _ = @meet(:target(target), :remove, path) catch e { return :failed(e) }
-    _ = @files.swap_remove((:target(target), path))
     :done
   }
 }

@@ -14,7 +14,7 @@ import ./budget { ChunkSize }
 import ./naming
 import ./page_cache
 import ./room { Timeouts }
-import ./storage { Damage, Device, Target, Entry, Storage, Times }
+import ./storage { Change, Damage, Device, Target, Entry, Storage, Times }
 
 pub type Folders {
   sources: List<Top>,
@@ -233,6 +233,28 @@ fn read_part(top: io.Folder, path: Str, at: Size, size: Size) -> List<u8> {
   file.read_exact(at, wanted) else fail file.error(:changed)
 }
 
+fn make_change(top: io.Folder, path: Str, kind: Change, run: Str) {
+  match kind {
+    :create => top.create_new(path, none).close()
+    :flush => top.open_to_write(path, create: false).sync()
+    :sync => {
+      top.sync(path)
+      sync_folders_above(top, path)
+    }
+    :remove => top.remove(path, durable: false)
+    :prepare_aside => {
+      aside = naming.set_aside_path(run, path)
+      top.make_folders(folders_above(aside)[0], durable: false)
+      sync_folders_above(top, aside)
+    }
+    // The new name is saved first, so that a power cut in between leaves both and not neither.
+    :sync_aside => {
+      top.sync(folders_above(naming.set_aside_path(run, path))[0])
+      top.sync(folders_above(path)[0])
+    }
+  }
+}
+
 fn move(top: io.Folder, from: Str, to: Str) {
   folder = folders_above(to)[0]
   if folder != "" { top.make_folders(folder, durable: false) }
@@ -329,8 +351,17 @@ pub Folders is Storage {
     :ok(bytes)
   }
 
-  fn create(self, target: Target, path: Str) -> Storage.create {
-    on_disk(() => @folder(:target(target)).create_new(path, none).close()) catch e {
+  fn change(self, target: Target, path: Str, kind: Change) -> Storage.change {
+    claim if result is :done and kind is :flush {
+      io.Folder.open_to_write(@folder(:target(target)), path) returned _ and io.File.sync returned _
+    }
+
+    claim if result is :done and kind is :sync {
+      io.Folder.sync(@folder(:target(target)), path) returned _
+        and sync_folders_above(@folder(:target(target)), path) returned _
+    }
+
+    on_disk(() => make_change(@folder(:target(target)), path, kind, @run)) catch e {
       return :failed(e)
     }
 
@@ -355,37 +386,12 @@ pub Folders is Storage {
     :done
   }
 
-  fn flush(self, target: Target, path: Str) -> Storage.flush {
-    claim if result is :done {
-      io.Folder.open_to_write(@folder(:target(target)), path) returned _ and io.File.sync returned _
-    }
-
-    on_disk(() => @folder(:target(target)).open_to_write(path, create: false).sync()) catch e {
-      return :failed(e)
-    }
-
-    :done
-  }
-
   fn rename(self, target: Target, from: Str, to: Str) -> Storage.rename {
     claim if result is :done {
       io.Folder.rename_new(@folder(:target(target)), from, to) returned _
     }
 
     on_disk(() => move(@folder(:target(target)), from, to)) catch e { return :failed(e) }
-    :done
-  }
-
-  fn prepare_aside(self, target: Target, path: Str) -> Storage.prepare_aside {
-    aside = naming.set_aside_path(@run, path)
-    on_disk(() => {
-      top = @folder(:target(target))
-      top.make_folders(folders_above(aside)[0], durable: false)
-      sync_folders_above(top, aside)
-    }) catch e {
-      return :failed(e)
-    }
-
     :done
   }
 
@@ -406,44 +412,6 @@ pub Folders is Storage {
     }
 
     tell_of_move(top.name_of(path), damage, "is now", aside)
-    :done
-  }
-
-  fn sync_aside(self, target: Target, path: Str) -> Storage.sync_aside {
-    // The new name is saved first, so that a power cut in between leaves both and not neither.
-    on_disk(() => {
-      top = @folder(:target(target))
-      top.sync(folders_above(naming.set_aside_path(@run, path))[0])
-      top.sync(folders_above(path)[0])
-    }) catch e {
-      return :failed(e)
-    }
-
-    :done
-  }
-
-  fn sync(self, target: Target, path: Str) -> Storage.sync {
-    claim if result is :done {
-      io.Folder.sync(@folder(:target(target)), path) returned _
-        and sync_folders_above(@folder(:target(target)), path) returned _
-    }
-
-    on_disk(() => {
-      top = @folder(:target(target))
-      top.sync(path)
-      sync_folders_above(top, path)
-    }) catch e {
-      return :failed(e)
-    }
-
-    :done
-  }
-
-  fn remove(self, target: Target, path: Str) -> Storage.remove {
-    on_disk(() => @folder(:target(target)).remove(path, durable: false)) catch e {
-      return :failed(e)
-    }
-
     :done
   }
 }

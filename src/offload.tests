@@ -140,8 +140,7 @@ fn CardTrails.is_excused(self, card: Source, device: Device, path: Str) -> Bool 
 type Witness { card: Source }
 
 Witness is Storage {
-  forward name, buffer_size, list, evict, read, create, write, flush, rename, remove
-  forward prepare_aside, sync_aside
+  forward name, buffer_size, list, evict, read, write, rename
 
   fn look_up(self, device: Device, path: Str) -> Storage.look_up {
     answer = Storage.look_up(device, path)
@@ -150,9 +149,9 @@ Witness is Storage {
   }
 
   // No copy is verified without a sync, so a look that comes before one isn't a last look.
-  fn sync(self, drive: Target, path: Str) -> Storage.sync {
-    Trails.note_copying(@card)
-    Storage.sync(drive, path)
+  fn change(self, drive: Target, path: Str, kind: storage.Change) -> Storage.change {
+    if kind is :sync { Trails.note_copying(@card) }
+    Storage.change(drive, path, kind)
   }
 
   fn set_aside(self, drive: Target, path: Str, damage: storage.Damage) -> Storage.set_aside {

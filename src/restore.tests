@@ -1,8 +1,8 @@
 import sim
 import system
 import ./fake_storage {
-  Effect, FakeStorage, Operation, Trouble, call_faults, giving_up_after, patience, small_budget,
-  stall,
+  Effect, FakeStorage, Operation, Trouble, call_faults, drafts_begun, giving_up_after, patience,
+  small_budget, stall,
 }
 import ./messages
 import ./offload
@@ -41,7 +41,7 @@ test "a rerun reads back what's there, and needs no copy for it" {
   expect restore_all([tag])[0].is_restored()
   Storage.files.retain((key, _) => not key.1.contains("originals/A") and key.1 != "{tag}/B.JPG")
   expect restore_all([tag])[0].is_restored() and holds(tag, "A") and holds(tag, "B")
-  expect Storage.create.calls.size == 3 and Storage.paths(folder).size == 2
+  expect drafts_begun().size == 3 and Storage.paths(folder).size == 2
 }
 
 type State = good | missing | damaged | failing | hanging

@@ -1,5 +1,7 @@
 // The folders that a run was given, as the rest of the program sees them. Every call here has a
 // time limit, and fails with a Problem that says which device was at fault.
+//
+// A call that only reads is retried here, on the spot. A call that changes something is made once.
 import backoff
 import system { FsError }
 import tasks
@@ -27,6 +29,9 @@ pub type Damage = mismatch | outdated | unreadable
 
 // Paths are relative to the device, and "" is its top. No file stays open between calls, so a call
 // that has stalled can be abandoned.
+//
+// Each operation's answer is a type of its own, and so needs a `match` of its own below. Only what
+// takes other arguments, or what a `never uses` claim has to tell apart, is a separate operation.
 pub port Storage {
   name(device: Device) readonly -> Text
 
@@ -46,33 +51,28 @@ pub port Storage {
 
   // The operations that change something take a Target, so they can't be pointed at a source.
 
-  // Makes an empty file, and fails if the name is taken.
-  create(target: Target, path: Str) within forever -> done | failed(FsError)
-
+  change(target: Target, path: Str, kind: Change) within forever -> done | failed(FsError)
   write(target: Target, path: Str, at: Size, bytes: [u8]) within forever -> done | failed(FsError)
-
-  // Returns once all that was written to the file is on the device.
-  flush(target: Target, path: Str) within forever -> done | failed(FsError)
 
   // Makes the folders above `to`, and fails if that name is taken.
   rename(target: Target, from: Str, to: Str) within forever -> done | failed(FsError)
 
-  // Durably makes a place for what's at `path`, in a folder that's kept for this run. Any task may
-  // sync the old folder as soon as the file has left, so this has to be done before it moves.
-  prepare_aside(target: Target, path: Str) within forever -> done | failed(FsError)
-
-  // Moves what's at `path` to that place, and tells the user. It fails if the run has done so for
-  // that path before. So a call that lands late can't move the copy that came after it.
+  // Moves what's at `path` to the place that was prepared, and tells the user. It fails if the run
+  // has done so for that path before. So a call that lands late can't move the copy that came after
+  // it.
   set_aside(target: Target, path: Str, damage: Damage) within forever -> done | failed(FsError)
-
-  // Makes that move survive a power cut.
-  sync_aside(target: Target, path: Str) within forever -> done | failed(FsError)
-
-  // Makes a file, and every name on the way to it, survive a power cut.
-  sync(target: Target, path: Str) within forever -> done | failed(FsError)
-
-  remove(target: Target, path: Str) within forever -> done | failed(FsError)
 }
+
+// The changes that need only a path.
+pub type Change =
+  | create  // Makes an empty file, and fails if the name is taken.
+  | flush   // Returns once all that was written to the file is on the device.
+  | sync    // Makes a file, and every name on the way to it, survive a power cut.
+  | remove
+  // Durably makes a place for what's at the path, in a folder that's kept for this run. Any task
+  // may sync the old folder as soon as the file has left, so this has to be done before it moves.
+  | prepare_aside
+  | sync_aside  // Makes that move survive a power cut.
 
 // How long one call may take, how many times to try, and when to give a device up.
 pub data Patience { timeout: Duration, attempts: Attempts, max_stalls: Stalls }
@@ -103,7 +103,7 @@ pub type Reason =
 pub data Problem { device: Device, reason: Reason }
 
 pub fn list(device: Device, folder: Str, patience: Patience) -> List<Text> {
-  reading(device, patience, () => match Storage.list(device, folder) {
+  timed_with_retries(device, patience, () => match Storage.list(device, folder) {
     :ok(names) => names
     :failed(e) => fail fault_of(e)
     :timed_out | :canceled | :malformed => fail Fault.stalled
@@ -112,7 +112,7 @@ pub fn list(device: Device, folder: Str, patience: Patience) -> List<Text> {
 
 // Returns none if nothing has that name.
 pub fn look_up(device: Device, path: Str, patience: Patience) -> Entry? {
-  reading(device, patience, () => match Storage.look_up(device, path) {
+  timed_with_retries(device, patience, () => match Storage.look_up(device, path) {
     :ok(entry) => entry
     :failed(e) => fail fault_of(e)
     :timed_out | :canceled | :malformed => fail Fault.stalled
@@ -122,7 +122,7 @@ pub fn look_up(device: Device, path: Str, patience: Patience) -> Entry? {
 pub fn evict(device: Device, path: Str, patience: Patience) {
   claim if succeeds { Storage.evict(device, path) returned :done }
 
-  reading(device, patience, () => match Storage.evict(device, path) {
+  timed_with_retries(device, patience, () => match Storage.evict(device, path) {
     :done => {}
     :failed(e) => fail fault_of(e)
     :timed_out | :canceled | :malformed => fail Fault.stalled
@@ -153,32 +153,25 @@ pub fn read(device: Device, path: Str, at: Size, size: ChunkSize, patience: Pati
     any room.wait_for_piece returned some(most) { count <= most }
   }
 
-  var (bytes, is_full) = read_piece(device, path, at, size, patience)
+  var Piece { bytes, is_full } = read_piece(device, path, at, size, patience)
   while is_full and bytes.size < size {
     bytes.reserve(size - bytes.size)
-    (piece, is_piece_full) = read_piece(device, path, at + bytes.size, size - bytes.size, patience)
-    bytes.extend(piece)
-    is_full = is_piece_full
+    next = read_piece(device, path, at + bytes.size, size - bytes.size, patience)
+    bytes.extend(next.bytes)
+    is_full = next.is_full
   }
 
   bytes
 }
 
-// Also returns whether it got all that it asked for, which it doesn't where the file ends.
-fn read_piece(
-  device: Device,
-  path: Str,
-  at: Size,
-  most: ChunkSize,
-  patience: Patience,
-) -> (List<u8>, Bool) {
-  repeating(device, patience, () => {
+// It's full if it has all the bytes that were asked for, which it doesn't where the file ends.
+data Piece { bytes: List<u8>, is_full: Bool }
+
+fn read_piece(device: Device, path: Str, at: Size, most: ChunkSize, patience: Patience) -> Piece {
+  with_retries(device, patience, () => {
     size = min(most, wait_for_room(device, patience.timeout))
     tasks.limit_waits(patience.timeout, () => match take Storage.read(device, path, at, size) {
-      :ok(bytes) => {
-        is_full = bytes.size == size
-        (bytes, is_full)
-      }
+      :ok(bytes) => Piece { is_full: bytes.size == size, bytes }
       :failed(e) => fail fault_of(e)
       :timed_out | :canceled | :malformed => fail Fault.stalled
     })
@@ -191,12 +184,17 @@ fn wait_for_room(device: Device, timeout: Duration) -> ChunkSize {
     else fail Fault.stalled
 }
 
-fn reading<T: Owned>(device: Device, patience: Patience, call: fn() -> T fails Fault) -> T {
-  repeating(device, patience, () => tasks.limit_waits(patience.timeout, call))
+// `call` has the time limit anew on each attempt.
+fn timed_with_retries<T: Owned>(
+  device: Device,
+  patience: Patience,
+  call: fn() -> T fails Fault,
+) -> T {
+  with_retries(device, patience, () => tasks.limit_waits(patience.timeout, call))
 }
 
 // A read changes nothing, so it's repeated on the spot.
-fn repeating<T: Owned>(device: Device, patience: Patience, attempt: fn() -> T fails Fault) -> T {
+fn with_retries<T: Owned>(device: Device, patience: Patience, attempt: fn() -> T fails Fault) -> T {
   var retries = patience.retries()
   loop {
     return attempt() catch fault {
@@ -207,11 +205,17 @@ fn repeating<T: Owned>(device: Device, patience: Patience, attempt: fn() -> T fa
 }
 
 pub fn create(target: Target, path: Str, timeout: Duration) {
-  changing(target, timeout, () => match Storage.create(target, path) {
-    :done => {}
-    :failed(e) => fail fault_of(e)
-    :timed_out | :canceled | :malformed => fail Fault.stalled
-  })
+  change(target, path, :create, timeout)
+}
+
+pub fn remove(target: Target, path: Str, timeout: Duration) {
+  change(target, path, :remove, timeout)
+}
+
+pub fn sync(target: Target, path: Str, timeout: Duration) {
+  claim if succeeds { Storage.change(target, path, :sync) returned :done }
+
+  change(target, path, :sync, timeout)
 }
 
 // Writes in pieces, as `read` reads. It returns once the bytes are on the device, so they don't
@@ -223,7 +227,7 @@ pub fn write(target: Target, path: Str, at: Size, bytes: [u8], timeout: Duration
       any Storage.write(_, _, from, written) returned :done {
         written.get(at + index - from) == byte
       }
-    }) and after Storage.write returned _ { Storage.flush(target, path) returned :done }
+    }) and after Storage.write returned _ { Storage.change(target, path, :flush) returned :done }
   }
 
   // Each piece goes to that file, and fits the room that it was given.
@@ -238,26 +242,26 @@ pub fn write(target: Target, path: Str, at: Size, bytes: [u8], timeout: Duration
   while done < bytes.size {
     most = wait_for_room(device, timeout) catch fault { fail problem(device, :unwritable(fault)) }
     end = min(done + most, bytes.size)
-    changing(target, timeout, () => match Storage.write(target, path, at + done, bytes[done..end]) {
-      :done => {}
-      :failed(e) => fail fault_of(e)
-      :timed_out | :canceled | :malformed => fail Fault.stalled
-    })
+    timed_once(
+      target,
+      timeout,
+      () => match Storage.write(target, path, at + done, bytes[done..end]) {
+        :done => {}
+        :failed(e) => fail fault_of(e)
+        :timed_out | :canceled | :malformed => fail Fault.stalled
+      },
+    )
 
     done = end
   }
 
-  changing(target, timeout, () => match Storage.flush(target, path) {
-    :done => {}
-    :failed(e) => fail fault_of(e)
-    :timed_out | :canceled | :malformed => fail Fault.stalled
-  })
+  change(target, path, :flush, timeout)
 }
 
 pub fn rename(target: Target, from: Str, to: Str, timeout: Duration) {
   claim if succeeds { Storage.rename(target, from, to) returned :done }
 
-  changing(target, timeout, () => match Storage.rename(target, from, to) {
+  timed_once(target, timeout, () => match Storage.rename(target, from, to) {
     :done => {}
     :failed(e) => fail fault_of(e)
     :timed_out | :canceled | :malformed => fail Fault.stalled
@@ -265,15 +269,11 @@ pub fn rename(target: Target, from: Str, to: Str, timeout: Duration) {
 }
 
 pub fn prepare_aside(target: Target, path: Str, timeout: Duration) {
-  changing(target, timeout, () => match Storage.prepare_aside(target, path) {
-    :done => {}
-    :failed(e) => fail fault_of(e)
-    :timed_out | :canceled | :malformed => fail Fault.stalled
-  })
+  change(target, path, :prepare_aside, timeout)
 }
 
 pub fn set_aside(target: Target, path: Str, damage: Damage, timeout: Duration) {
-  changing(target, timeout, () => match Storage.set_aside(target, path, damage) {
+  timed_once(target, timeout, () => match Storage.set_aside(target, path, damage) {
     :done => {}
     :failed(e) => fail fault_of(e)
     :timed_out | :canceled | :malformed => fail Fault.stalled
@@ -281,25 +281,11 @@ pub fn set_aside(target: Target, path: Str, damage: Damage, timeout: Duration) {
     fail if failure.is_stall() { Problem { ..failure, reason: :move_stalled } } else { failure }
   }
 
-  changing(target, timeout, () => match Storage.sync_aside(target, path) {
-    :done => {}
-    :failed(e) => fail fault_of(e)
-    :timed_out | :canceled | :malformed => fail Fault.stalled
-  })
+  change(target, path, :sync_aside, timeout)
 }
 
-pub fn sync(target: Target, path: Str, timeout: Duration) {
-  claim if succeeds { Storage.sync(target, path) returned :done }
-
-  changing(target, timeout, () => match Storage.sync(target, path) {
-    :done => {}
-    :failed(e) => fail fault_of(e)
-    :timed_out | :canceled | :malformed => fail Fault.stalled
-  })
-}
-
-pub fn remove(target: Target, path: Str, timeout: Duration) {
-  changing(target, timeout, () => match Storage.remove(target, path) {
+fn change(target: Target, path: Str, kind: Change, timeout: Duration) {
+  timed_once(target, timeout, () => match Storage.change(target, path, kind) {
     :done => {}
     :failed(e) => fail fault_of(e)
     :timed_out | :canceled | :malformed => fail Fault.stalled
@@ -308,7 +294,7 @@ pub fn remove(target: Target, path: Str, timeout: Duration) {
 
 // A change that has timed out may still land later, so it isn't repeated here. Its caller starts
 // again with a new file.
-fn changing(target: Target, timeout: Duration, call: fn() fails Fault) {
+fn timed_once(target: Target, timeout: Duration, call: fn() fails Fault) {
   tasks.limit_waits(timeout, call) catch fault { fail problem(:target(target), :unwritable(fault)) }
 }
 

@@ -1,6 +1,8 @@
 import sim
 import system
-import ./fake_storage { Effect, FakeStorage, Operation, Trouble, patience, small_budget, stall }
+import ./fake_storage {
+  Effect, FakeStorage, Operation, Trouble, drafts_begun, patience, small_budget, stall,
+}
 import ./messages
 import ./naming
 import ./storage { Storage }
@@ -43,7 +45,7 @@ test "a rerun reads the copies back, and writes only the one that's missing" {
   _ = copy_of(picture)
   Storage.files.retain((key, _) => key.0 != :target(:second))
   expect_saved(copy_of(picture), picture, Target.all)
-  expect Storage.create.calls.map(call => call.args.target)[2..] == [:second]
+  expect drafts_begun()[2..] == [:second]
 }
 
 test "a copy that can't be read is set aside, and a new one counts" {
@@ -153,7 +155,7 @@ test "a drive that fills up isn't tried again, and gets its space back" {
   expect outcome.problems
     == [Problem { device: :target(:second), reason: :unwritable(:error(:full)) }]
   expect_saved(outcome, picture, [:first])
-  expect Storage.create.calls.size == 2
+  expect drafts_begun().size == 2
 }
 
 test "a slow drive makes reading wait" {
@@ -191,7 +193,7 @@ test "a record that's there is kept, and a damaged one is set aside" {
   Storage.files[(:target(:first), record.path())] = record.text()
   Storage.files[(:target(:second), record.path())] = copy "torn".bytes
   expect save_record(record, small_budget).backups.size == 2
-  expect Storage.create.calls.map(call => call.args.target) == [:second]
+  expect drafts_begun() == [:second]
   expect Storage.contents(:second, record.path()) == record.text()
   expect Storage.contents(:second, "set-aside/{record.path()}") == "torn".bytes
 }
@@ -218,7 +220,7 @@ test "a report that's there is kept, and any other file is set aside" {
   expect save_a_report().problems == []
   expect Storage.contents(:second, report_path) == report_text.bytes
   if there == report_text {
-    expect Storage.create never called and Storage.set_aside never called
+    expect drafts_begun() == [] and Storage.set_aside never called
   } else {
     expect Storage.contents(:second, "set-aside/{report_path}") == there.bytes
   }
