@@ -32,7 +32,7 @@ pub fn read_record(source: Source, shoot: Shoot, tag: Str, budget: Budget) -> Re
 
   var reader = Reader.new(), at = 0
   while at < checksum.size {
-    chunk = storage.read(device, path, at, budget.chunk_size, budget.patience)
+    chunk = storage.read(device, path, at, budget.chunk_size, budget)
     if chunk.is_empty() or not reader.add(chunk) { fail bad }
     at += chunk.size
   }

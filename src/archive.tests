@@ -49,14 +49,14 @@ test "a record that matches its tag is still bad if it leads out of its folder" 
 test "a record that's misread, in any chunk of either reading, never gives other entries" {
   Storage.put(0, "records/trip/{cat_tag}.sha256", cat_line)
 
-  // Its 81 bytes take 21 reads, and the first reading takes one more to find the end.
-  after = each(0..21) + each(0, 22)
+  // Its 81 bytes take 41 reads, and the first reading takes one more to find the end.
+  after = each(0..41) + each(0, 42)
   Storage.troubles = [
     Trouble { device: :source(0), operation: :read, effect: :corrupt, after, times: 1 },
   ]
 
-  // That chunk begins with the space after the digest, which says nothing.
-  if after == 22 + 16 {
+  // That piece begins with the space after the digest, which says nothing.
+  if after == 42 + 32 {
     expect read_record(0, "trip", cat_tag, small_budget).text() == cat_line.bytes
   } else {
     expect read_record(0, "trip", cat_tag, small_budget) fails Problem { reason: :bad_copy, .. }

@@ -112,7 +112,7 @@ fn sync_and_read(target: Target, path: Str, budget: Budget) -> Checksum {
   storage.sync(target, path, budget.patience.timeout) catch problem {
     // A file that won't open can't be synced either, and a read tells whether that's why.
     if problem.reason is :unwritable(:error(_)) {
-      _ = storage.read(:target(target), path, 0, 1, budget.patience)
+      _ = storage.read(:target(target), path, 0, 1, budget)
     }
 
     fail problem
@@ -153,7 +153,7 @@ pub fn Draft.create(self, budget: Budget) {
 }
 
 pub fn Draft.write(self, at: Size, chunk: [u8], budget: Budget) {
-  storage.write(@target, @path, at, chunk, budget.patience.timeout)
+  storage.write(@target, @path, at, chunk, budget)
 }
 
 pub fn Draft.finish(self, subject: Subject, budget: Budget) -> Backup {

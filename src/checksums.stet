@@ -48,7 +48,7 @@ pub fn read_checksum(device: Device, path: Str, budget: Budget) -> Checksum {
   }
 
   // A change between two reads would make that claim say nothing.
-  claim never uses Storage except [Storage.evict, Storage.buffer_size, Storage.read]
+  claim never uses Storage except [Storage.evict, Storage.read]
 
   storage.evict(device, path, budget.patience)
   var hash = Sha256.new()
@@ -59,7 +59,7 @@ pub fn read_checksum(device: Device, path: Str, budget: Budget) -> Checksum {
       if holds(device, path, contents) { hashed.is_prefix_of(contents) }
     }
 
-    chunk = storage.read(device, path, hash.size(), budget.chunk_size, budget.patience)
+    chunk = storage.read(device, path, hash.size(), budget.chunk_size, budget)
     if chunk.is_empty() { return Checksum.of(hash) }
     hash = extended(hash, chunk, device)
     spec hashed = hashed + chunk

@@ -12,10 +12,10 @@ test "a checksum is the SHA-256 of the whole file" (contents: List<u8>) {
 test "a stalled read is tried again from where it stalled" {
   Storage.put(0, "A", "0123456789")
   Storage.troubles = [
-    Trouble { device: :source(0), operation: :read, effect: stall, after: 1, times: 2 },
+    Trouble { device: :source(0), operation: :read, effect: stall, after: 2, times: 2 },
   ]
   expect read_checksum(:source(0), "A", small_budget).digest == sha256.sha256("0123456789")
-  expect Storage.read.calls.map(call => call.args.at) == [0, 4, 4, 4, 8, 10]
+  expect Storage.read.calls.map(call => call.args.at) == [0, 2, 4, 4, 4, 6, 8, 10, 10]
 }
 
 test "a file that isn't the size that was listed is refused" {

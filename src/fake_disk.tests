@@ -10,6 +10,7 @@ import ./storage { Patience, Storage }
 
 pub const patience = Patience { timeout: 1s, attempts: 1, max_stalls: 3 }
 
+pub const brisk = Budget { patience, chunk_size: 6 }
 pub const lagging = Budget { patience: Patience { ..patience, attempts: 3 }, chunk_size: 420 }
 
 pub fn disk() -> FakeDisk {
@@ -27,10 +28,10 @@ pub fn without_programs() -> FakeExec {
   fake
 }
 
-pub fn open() -> Folders { Folders.open(:offloading, ["card"], ["a", "b"], 1s, 6) }
+pub fn open() -> Folders { Folders.open(:offloading, ["card"], ["a", "b"], 1s) }
 
 pub fn open_for(job: Job, sources: [Path], targets: [Path]) -> Folders {
-  Folders.open(job, sources, targets, 1m, lagging.chunk_size)
+  Folders.open(job, sources, targets, 1m)
 }
 
 pub fn offload_one() {

@@ -1,12 +1,12 @@
 // Sources and targets in memory, which can be made to lag, fail, fill up or corrupt data.
 import sim { FaultKind }
 import system { FsError }
-import ./budget { Budget, ChunkSize }
+import ./budget { Budget }
 import ./storage { Source, Change, Damage, Device, Target, Entry, Patience, Storage, Times }
 
 pub const patience = Patience { timeout: 10s, attempts: 3, max_stalls: 3 }
 
-// With chunks this small, a few bytes make a long file.
+// With chunks this small, a few bytes make a long file. Each is read or written in two pieces.
 pub const small_budget = Budget { patience, chunk_size: 4 }
 
 pub fn giving_up_after(max_stalls: storage.Stalls) -> Budget {
@@ -125,9 +125,6 @@ pub FakeStorage is Storage {
       :target(target) => target.name
     }
   }
-
-  // No test's chunk is large enough to need pieces.
-  fn buffer_size(self) -> ChunkSize { 8 << 20 }
 
   fn list(edit self, device: Device, folder: Str) -> Storage.list {
     _ = @meet(device, :list, folder) catch e { return :failed(e) }

@@ -10,19 +10,12 @@ import system { FsError }
 import tasks
 import time
 import unix
-import ./budget { ChunkSize }
 import ./naming
 import ./page_cache
 import ./room { Timeouts }
 import ./storage { Change, Damage, Device, Target, Entry, Storage, Times }
 
-pub type Folders {
-  sources: List<Top>,
-  targets: List<Top>,
-  run: Text,
-  can_evict: Bool,
-  chunk_size: ChunkSize,
-}
+pub type Folders { sources: List<Top>, targets: List<Top>, run: Text, can_evict: Bool }
 
 type Top { path: Path, folder: io.Folder }
 
@@ -32,13 +25,7 @@ pub data Refusal { message: Text }
 pub type Job = offloading | restoring
 
 // The sources are only read, and the targets are written to.
-pub fn Folders.open(
-  job: Job,
-  sources: [Path],
-  targets: [Path],
-  timeout: Duration,
-  chunk_size: ChunkSize,
-) -> Folders {
+pub fn Folders.open(job: Job, sources: [Path], targets: [Path], timeout: Duration) -> Folders {
   require targets.size == if job is :offloading { Target.all.size } else { 1 }
 
   // No target is touched until each is known to be apart from every source and the other target.
@@ -64,7 +51,7 @@ pub fn Folders.open(
       and result.targets.map(top => top.path) == targets
   }
 
-  var folders = Folders { sources: [], targets: [], run: name_run(), can_evict: true, chunk_size }
+  var folders = Folders { sources: [], targets: [], run: name_run(), can_evict: true }
   {
     for source in sources {
       folder = preparing(source, timeout, () => io.Folder.open_to_read(source))
@@ -288,7 +275,6 @@ fn entry_of(stat: unix.Metadata) -> Entry {
 // The claims tie each good answer to the call on that device that it stands for.
 pub Folders is Storage {
   fn name(self, device: Device) -> Text { @folder(device).name }
-  fn buffer_size(self) -> ChunkSize { @chunk_size }
 
   fn list(self, device: Device, folder: Str) -> Storage.list {
     claim if result is :ok(names) { io.Folder.list_names(@folder(device), folder) returned names }

@@ -3,7 +3,7 @@ import file_details
 import sha256
 import ./budget { Budget }
 import ./checksums { Checksum }
-import ./fake_disk { disk, open, patience, without_programs }
+import ./fake_disk { brisk, disk, open, patience, without_programs }
 import ./listing
 import ./storage { Problem }
 
@@ -18,7 +18,7 @@ test "a card is listed and read, and a link on it isn't followed" {
     expect storage.look_up(:source(0), "link", patience) == :special
     expect storage.look_up(:source(0), "DCIM/A.JPG", patience) is some(:file(7, _))
     for (at, expected) in [(0, "pict"), (4, "ure"), (7, "")] {
-      expect storage.read(:source(0), "DCIM/A.JPG", at, 4, patience) == expected.bytes
+      expect storage.read(:source(0), "DCIM/A.JPG", at, 4, brisk) == expected.bytes
     }
   }
 }
@@ -71,8 +71,8 @@ test "a checksum covers the whole of a real file, on each device" (contents: Lis
 test "a file that was renamed and synced survives a power cut" {
   with Storage = open() {
     storage.create(:second, "draft", 1s)
-    storage.write(:second, "draft", 0, "pict", 1s)
-    storage.write(:second, "draft", 4, "ure", 1s)
+    storage.write(:second, "draft", 0, "pict", brisk)
+    storage.write(:second, "draft", 4, "ure", brisk)
     storage.rename(:second, "draft", "x/y/A.JPG", 1s)
     storage.sync(:second, "x/y/A.JPG", 1s)
   }
@@ -143,13 +143,13 @@ test "opening a drive removes old drafts, and keeps another run out" {
 
 test "a drive must exist, and be apart from the cards and the other drive" {
   file_details.make_symlink("a", "alias")
-  expect Folders.open(:offloading, ["card"], ["a", "c"], 1s, 6) fails Refusal {
+  expect Folders.open(:offloading, ["card"], ["a", "c"], 1s) fails Refusal {
     message: "c: no such file or folder",
   }
 
   others: List<Path> = ["a", "alias", "a/.offload-drafts", ".", "card", "card/DCIM"]
   for other in others {
-    _ = Folders.open(:offloading, ["card"], ["a", other], 1s, 6) catch e {
+    _ = Folders.open(:offloading, ["card"], ["a", other], 1s) catch e {
       expect e.message.ends_with("must be separate folders")
       continue
     }

@@ -164,7 +164,7 @@ fn run_offload(options: Options, shoot: Shoot, report_path: ReportPath?, allowed
   claim if result == 2 { offload.offload_card never called }
 
   // Only the folders that were given may be read, and only those given with --to may be changed.
-  claim before Folders.open(_, readable, editable, _, _) {
+  claim before Folders.open(_, readable, editable, _) {
     readable == options.cards.map(card => card.path())
       and editable == options.drives.map(drive => drive.path())
   }
@@ -195,9 +195,7 @@ fn run_offload(options: Options, shoot: Shoot, report_path: ReportPath?, allowed
 
   cards = options.cards.map(card => card.path())
   drives = options.drives.map(drive => drive.path())
-  opened = Folders.open(
-    :offloading, cards, drives, options.timeout, allowed.chunk_size,
-  ) catch refusal {
+  opened = Folders.open(:offloading, cards, drives, options.timeout) catch refusal {
     return refuse(refusal.message)
   }
 
@@ -271,7 +269,7 @@ fn run_restore(options: Options, shoot: Shoot, allowed: Budget) -> u8 {
 
   // Only the folders that were given may be read, and only the one given with --into may be
   // changed.
-  claim before Folders.open(_, readable, editable, _, _) {
+  claim before Folders.open(_, readable, editable, _) {
     readable == options.sources.map(drive => drive.path())
       and options.into is some(folder)
       and editable == [folder.path()]
@@ -287,13 +285,7 @@ fn run_restore(options: Options, shoot: Shoot, allowed: Budget) -> u8 {
 
   drives = options.sources.map(drive => drive.path())
   folder = options.into else panic("restoring needs --into")
-  opened = Folders.open(
-    :restoring,
-    drives,
-    [folder.path()],
-    options.timeout,
-    allowed.chunk_size,
-  ) catch refusal {
+  opened = Folders.open(:restoring, drives, [folder.path()], options.timeout) catch refusal {
     return refuse(refusal.message)
   }
 

@@ -75,7 +75,7 @@ test "whichever card is slowest, both drives hold just what a model says" (
 
 type Hardware = card | first | second
 type Mishap = lag | stall | error | full | corrupt
-type Count = Int where 0 <= it <= 12
+type Count = Int where 0 <= it <= 24
 
 data Accident {
   hardware: Hardware,
@@ -140,7 +140,7 @@ fn CardTrails.is_excused(self, card: Source, device: Device, path: Str) -> Bool 
 type Witness { card: Source }
 
 Witness is Storage {
-  forward name, buffer_size, list, evict, read, write, rename
+  forward name, list, evict, read, write, rename
 
   fn look_up(self, device: Device, path: Str) -> Storage.look_up {
     answer = Storage.look_up(device, path)
@@ -261,9 +261,9 @@ test "if a card fails to replace a copy that a safe card shares, it isn't safe, 
   expect_rerun_finishes(2)
 }
 
-// In chunks of 4 bytes, a record would use up a simulation's runs. With this it takes one chunk.
+// In chunks of 4 bytes, a record would use up a simulation's runs. With this it takes one call.
 // The tests that use it also ask the fake for short reads, so that a picture still takes several.
-const whole_records = Budget { ..small_budget, chunk_size: 200 }
+const whole_records = Budget { ..small_budget, chunk_size: 400 }
 
 test "the same holds when calls are lost or land late, and the program crashes" {
   // Only one picture takes two chunks. With more, not every single fault would get a run.
@@ -351,7 +351,7 @@ test "an interrupt at any moment stops at once, leaves no draft, and can be resu
   })
 
   start = Clock.monotonic()
-  moment = 5ms + 10ms * each(0..50)
+  moment = 5ms + 10ms * each(0..75)
   expect tasks.limit_waits(moment, () => verdicts(1)) != [Verdict.safe_to_erase]
   expect Clock.monotonic() - start <= moment + 20ms
   expect Storage.files.all((key, _) => not key.1.ends_with(".part"))
@@ -364,10 +364,10 @@ test "the cards are read at the same time" {
     Storage.troubles.push(Trouble { device: :source(card), operation: :read, effect: :lag(1s) })
   }
 
-  // Each card takes twelve reads.
+  // Each card takes 22 reads.
   start = Clock.monotonic()
   expect verdicts(4) == List.filled(4, Verdict.safe_to_erase)
-  expect Clock.monotonic() - start < 13s
+  expect Clock.monotonic() - start < 23s
 }
 
 test "one bad file keeps its card from being erased, and holds up nothing else" {

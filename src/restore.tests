@@ -131,14 +131,16 @@ test "a dead drive is given up though only some files are asked of it, and each 
 
 // Whatever has a recorded name is whole, and a card that's called restored has all its files.
 fn restore_and_check(tag: Str, names: [Text]) {
-  if restore_all([tag])[0].is_restored() { expect names.all(name => holds(tag, name)) }
+  // In smaller chunks, the record would take so many calls that not every single fault got a run.
+  budget = Budget { ..small_budget, chunk_size: 8 }
+  if restore_all([tag], 2, budget)[0].is_restored() { expect names.all(name => holds(tag, name)) }
   for name in names {
     expect holds(tag, name) or Storage.contents(restore_folder, "{tag}/{name}.JPG") is none
   }
 }
 
 test "when calls are lost or land late, or the program crashes, only whole files get their names" {
-  names: List<Text> = ["A", "picture"]
+  names: List<Text> = ["A", "a picture"]
   tag = store(names)
 
   simulate(
@@ -158,7 +160,7 @@ test "an interrupt at any moment stops at once, leaves no draft, and can be resu
   })
 
   start = Clock.monotonic()
-  moment = 5ms + 10ms * each(0..110)
+  moment = 5ms + 10ms * each(0..195)
   expect not tasks.limit_waits(moment, () => restore_all([tag]))[0].is_restored()
   expect Clock.monotonic() - start <= moment + 20ms
   expect Storage.paths(folder).all(path => not path.ends_with(".part"))

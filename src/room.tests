@@ -1,7 +1,8 @@
 import exec { FakeStreams, Scripts }
 import io
+import ./budget { Budget }
 import ./fake_disk {
-  SlowDisk, disk, lagging, offload_one, open, open_for, patience, without_programs,
+  SlowDisk, brisk, disk, lagging, offload_one, open, open_for, patience, without_programs,
 }
 import ./restore
 import ./archive
@@ -40,17 +41,17 @@ test "after a read or a write times out, the next has smaller pieces on that dev
   with Storage = open() {
     if each(true, false) {
       Disk.write_at.answer_next(:failed(:canceled))
-      expect storage.write(:first, "draft", 0, "abcdef", 1s) fails Problem { .. }
+      expect storage.write(:first, "draft", 0, "abcdef", brisk) fails Problem { .. }
     } else {
       Disk.read_at.answer_next(:failed(:canceled))
-      expect storage.read(:target(:first), "draft", 0, 6, patience) fails Problem { .. }
+      expect storage.read(:target(:first), "draft", 0, 6, brisk) fails Problem { .. }
     }
 
     for (drive, calls) in [(Target.first, 6), (:second, 2)] {
       earlier = Disk.write_at.calls.size
-      storage.write(drive, "draft", 0, "abcdef", 1s)
+      storage.write(drive, "draft", 0, "abcdef", brisk)
       expect Disk.write_at.calls.size - earlier == calls
-      expect storage.read(:target(drive), "draft", 0, 6, patience) == "abcdef".bytes
+      expect storage.read(:target(drive), "draft", 0, 6, brisk) == "abcdef".bytes
     }
   }
 }
@@ -91,12 +92,13 @@ test "whatever stalled before, reads and writes that are each answered in time d
   chunk: Chunk,
 ) {
   drive = each(Target.all)
+  once = Budget { ..lagging, patience }
   for _ in 0..stalls { Timeouts.add(:target(drive)) }
   with Disk = SlowDisk { lag: Duration.from_ms(lag) } {
     with Storage = open_for(:offloading, ["card"], ["a", "b"]) {
       storage.create(drive, "draft", patience.timeout)
-      storage.write(drive, "draft", 0, chunk, patience.timeout)
-      expect storage.read(:target(drive), "draft", 0, lagging.chunk_size, patience) == chunk
+      storage.write(drive, "draft", 0, chunk, once)
+      expect storage.read(:target(drive), "draft", 0, lagging.chunk_size, once) == chunk
     }
   }
 }
@@ -106,12 +108,12 @@ test "a call waits for room until its own time limit, and then counts as a stall
     storage.create(:first, "draft", 1s)
     for _ in 0..2 { Timeouts.add(:target(:first)) }
     start = Clock.monotonic()
-    expect storage.write(:first, "draft", 0, "a", 1s) fails Problem {
+    expect storage.write(:first, "draft", 0, "a", brisk) fails Problem {
       reason: :unwritable(:stalled),
       ..,
     }
 
-    expect storage.read(:target(:first), "draft", 0, 1, patience) fails Problem {
+    expect storage.read(:target(:first), "draft", 0, 1, brisk) fails Problem {
       reason: :unreadable(:stalled),
       ..,
     }

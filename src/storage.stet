@@ -5,7 +5,7 @@
 import backoff
 import system { FsError }
 import tasks
-import ./budget { ChunkSize }
+import ./budget { Budget, ChunkSize }
 import ./room
 
 // Both jobs copy files from sources, which are only read, to targets.
@@ -34,9 +34,6 @@ pub type Damage = mismatch | outdated | unreadable
 // takes other arguments, or what a `never uses` claim has to tell apart, is a separate operation.
 pub port Storage {
   name(device: Device) readonly -> Text
-
-  // The memory that a card has on each device for calls that may hang (see room.stet).
-  buffer_size() readonly -> ChunkSize
 
   list(device: Device, folder: Str) readonly within forever -> ok(List<Text>) | failed(FsError)
   look_up(device: Device, path: Str) readonly within forever -> ok(Entry?) | failed(FsError)
@@ -141,7 +138,7 @@ pub spec fn holds(device: Device, path: Str, contents: [u8]) -> Bool {
 
 // Returns up to `size` bytes, and none at all only at the end of the file. They come in as many
 // pieces as the device's room calls for, and each piece has a time limit of its own.
-pub fn read(device: Device, path: Str, at: Size, size: ChunkSize, patience: Patience) -> List<u8> {
+pub fn read(device: Device, path: Str, at: Size, size: ChunkSize, budget: Budget) -> List<u8> {
   claim every contents: List<u8> {
     if succeeds and holds(device, path, contents) {
       appears_at(contents, result, at) and (not result.is_empty() or at == contents.size)
@@ -153,10 +150,10 @@ pub fn read(device: Device, path: Str, at: Size, size: ChunkSize, patience: Pati
     any room.wait_for_piece returned some(most) { count <= most }
   }
 
-  var Piece { bytes, is_full } = read_piece(device, path, at, size, patience)
+  var Piece { bytes, is_full } = read_piece(device, path, at, size, budget)
   while is_full and bytes.size < size {
     bytes.reserve(size - bytes.size)
-    next = read_piece(device, path, at + bytes.size, size - bytes.size, patience)
+    next = read_piece(device, path, at + bytes.size, size - bytes.size, budget)
     bytes.extend(next.bytes)
     is_full = next.is_full
   }
@@ -167,20 +164,23 @@ pub fn read(device: Device, path: Str, at: Size, size: ChunkSize, patience: Pati
 // It's full if it has all the bytes that were asked for, which it doesn't where the file ends.
 data Piece { bytes: List<u8>, is_full: Bool }
 
-fn read_piece(device: Device, path: Str, at: Size, most: ChunkSize, patience: Patience) -> Piece {
-  with_retries(device, patience, () => {
-    size = min(most, wait_for_room(device, patience.timeout))
-    tasks.limit_waits(patience.timeout, () => match take Storage.read(device, path, at, size) {
-      :ok(bytes) => Piece { is_full: bytes.size == size, bytes }
-      :failed(e) => fail fault_of(e)
-      :timed_out | :canceled | :malformed => fail Fault.stalled
-    })
+fn read_piece(device: Device, path: Str, at: Size, most: ChunkSize, budget: Budget) -> Piece {
+  with_retries(device, budget.patience, () => {
+    size = min(most, wait_for_room(device, budget))
+    tasks.limit_waits(
+      budget.patience.timeout,
+      () => match take Storage.read(device, path, at, size) {
+        :ok(bytes) => Piece { is_full: bytes.size == size, bytes }
+        :failed(e) => fail fault_of(e)
+        :timed_out | :canceled | :malformed => fail Fault.stalled
+      },
+    )
   })
 }
 
 // The wait is for earlier calls to end, so it takes none of the next one's time.
-fn wait_for_room(device: Device, timeout: Duration) -> ChunkSize {
-  tasks.limit_waits(timeout, () => room.wait_for_piece(device, Storage.buffer_size()))
+fn wait_for_room(device: Device, budget: Budget) -> ChunkSize {
+  tasks.limit_waits(budget.patience.timeout, () => room.wait_for_piece(device, budget.chunk_size))
     else fail Fault.stalled
 }
 
@@ -220,7 +220,7 @@ pub fn sync(target: Target, path: Str, timeout: Duration) {
 
 // Writes in pieces, as `read` reads. It returns once the bytes are on the device, so they don't
 // pile up in the system's memory.
-pub fn write(target: Target, path: Str, at: Size, bytes: [u8], timeout: Duration) {
+pub fn write(target: Target, path: Str, at: Size, bytes: [u8], budget: Budget) {
   // Each byte is written at its place, and then flushed.
   claim if succeeds {
     (every index, byte in bytes {
@@ -238,21 +238,18 @@ pub fn write(target: Target, path: Str, at: Size, bytes: [u8], timeout: Duration
   }
 
   device = Device.target(target)
+  timeout = budget.patience.timeout
   var done = 0
   while done < bytes.size {
-    most = wait_for_room(device, timeout) catch fault { fail problem(device, :unwritable(fault)) }
-    end = min(done + most, bytes.size)
-    timed_once(
-      target,
-      timeout,
-      () => match Storage.write(target, path, at + done, bytes[done..end]) {
-        :done => {}
-        :failed(e) => fail fault_of(e)
-        :timed_out | :canceled | :malformed => fail Fault.stalled
-      },
-    )
+    most = wait_for_room(device, budget) catch fault { fail problem(device, :unwritable(fault)) }
+    piece = bytes[done..min(done + most, bytes.size)]
+    timed_once(target, timeout, () => match Storage.write(target, path, at + done, piece) {
+      :done => {}
+      :failed(e) => fail fault_of(e)
+      :timed_out | :canceled | :malformed => fail Fault.stalled
+    })
 
-    done = end
+    done += piece.size
   }
 
   change(target, path, :flush, timeout)

@@ -204,7 +204,7 @@ fn write_text(text: [u8], edit stages: List<Stage>, budget: Budget) {
 fn has_draft(stages: [Stage]) -> Bool { stages.any(stage => stage is :drafting(_)) }
 
 fn read_chunk(from: SourceFile, at: Size, budget: Budget) -> List<u8> {
-  storage.read(:source(from.source), from.file.path, at, budget.chunk_size, budget.patience)
+  storage.read(:source(from.source), from.file.path, at, budget.chunk_size, budget)
 }
 
 fn write(stage: Stage, at: Size, chunk: [u8], budget: Budget) -> Stage {

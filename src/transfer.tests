@@ -70,7 +70,7 @@ type Ailment = bad_sector | unopenable | passing_error | hang | busy
 fn Ailment.troubles(self, device: storage.Device) -> List<Trouble> {
   on_copy = Trouble { device, operation: :read, effect: :error(:other), path: "originals/" }
   match self {
-    :bad_sector => [Trouble { ..on_copy, after: each(0..6) }]
+    :bad_sector => [Trouble { ..on_copy, after: each(0..11) }]
     :passing_error => [Trouble { ..on_copy, times: 2 }]
     :hang => [Trouble { ..on_copy, operation: each(Operation.evict, :read, :sync), effect: stall }]
     :busy => [Trouble { ..on_copy, effect: :error(:busy) }]
@@ -116,9 +116,9 @@ test "a drive that stalls or fails twice, at any step, still gets its copy" {
 
 test "a chunk that's corrupted once, anywhere on its way, is copied again" {
   (device, operation, calls) = each(
-    (storage.Device.source(0), Operation.read, 11),
-    (:target(:first), :write, 5),
-    (:target(:second), :read, 5),
+    (storage.Device.source(0), Operation.read, 21),
+    (:target(:first), :write, 10),
+    (:target(:second), :read, 10),
   )
 
   after = each(0..calls)
@@ -142,7 +142,7 @@ test "a card that always corrupts is blamed, and nothing is saved" {
 
 test "a card that dies partway is blamed, and leaves no draft" {
   Storage.troubles = [
-    Trouble { device: :source(0), operation: :read, effect: stall, after: each(0..12) },
+    Trouble { device: :source(0), operation: :read, effect: stall, after: each(0..22) },
   ]
   outcome = copy_of(picture)
   expect outcome.problems == [Problem { device: :source(0), reason: :unreadable(:stalled) }]
@@ -160,15 +160,15 @@ test "a drive that fills up isn't tried again, and gets its space back" {
 
 test "a slow drive makes reading wait" {
   sim.set_max_delay(0ms)
-  Storage.troubles = [Trouble { device: :target(:second), operation: :write, effect: :lag(1s) }]
+  Storage.troubles = [Trouble { device: :target(:second), operation: :write, effect: :lag(0.5s) }]
   contents = List.filled(400, u8(7))
 
   // By then the card has been read once, for its checksum, and the drive has written ten chunks.
-  // Reading is two chunks ahead of it.
-  _ = tasks.limit_waits(10.5s, () => copy_of(contents))
+  // Reading is two chunks ahead of it, and each chunk takes two calls.
+  _ = tasks.limit_waits(10.25s, () => copy_of(contents))
   reads =
     Storage.read.calls.filter(call => call.args.device == :source(0) and call.result is :ok(_))
-  expect reads.size == 101 + 10 + 2
+  expect reads.size == 201 + 2 * (10 + 2)
 }
 
 fn a_record() -> Record {
@@ -284,7 +284,7 @@ test "a restore that fails at any step blames the right device, and leaves nothi
   folder = storage.Device.target(restore_folder)
   error = Effect.error(:other)
   trouble = each(
-    Trouble { device: :source(0), operation: :read, effect: each(error, :corrupt), after: 8 },
+    Trouble { device: :source(0), operation: :read, effect: each(error, :corrupt), after: 15 },
     Trouble { device: folder, operation: each(Operation.write, :read), effect: :corrupt },
     Trouble {
       device: folder,
