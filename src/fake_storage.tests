@@ -9,7 +9,7 @@ pub const patience = Patience { timeout: 10s, attempts: 3, max_stalls: 3 }
 // With chunks this small, a few bytes make a long file. Each is read or written in two pieces.
 pub const small_budget = Budget { patience, chunk_size: 4 }
 
-pub fn giving_up_after(max_stalls: storage.Stalls) -> Budget {
+pub fn giving_up_after(max_stalls: storage.MaxStalls) -> Budget {
   Budget { ..small_budget, patience: Patience { ..patience, max_stalls } }
 }
 

@@ -1,5 +1,6 @@
 // Finds every file on a card, and keeps track of whatever it couldn't account for.
 import ./naming
+import ./stalls { Stalls }
 import ./storage { Source, Patience, Problem, Storage, Times }
 
 pub data File { path: Text, size: Size, times: Times }
@@ -50,7 +51,7 @@ pub fn list_card(card: Source, patience: Patience) -> Listing {
   // A change between two answers would make that claim say nothing.
   claim never uses Storage except [Storage.look_up, Storage.list]
 
-  var listing = Listing {}, waiting = Deque<Text>(), stalls_in_a_row = 0
+  var listing = Listing {}, waiting = Deque<Text>(), stalls = Stalls(patience)
   waiting.push_back("")
   while waiting.pop_front() is some(path) {
     invariant every file: File {
@@ -61,13 +62,13 @@ pub fn list_card(card: Source, patience: Patience) -> Listing {
 
     children = visit(card, path, patience, edit listing) catch problem {
       listing.gaps.push(Gap { path, problem })
-      stalls_in_a_row = if problem.is_stall() { stalls_in_a_row + 1 } else { 0 }
-      listing.is_cut_short = stalls_in_a_row == patience.max_stalls and not waiting.is_empty()
+      stalls.count([:source(card)], [problem])
+      listing.is_cut_short = stalls.is_dead(:source(card)) and not waiting.is_empty()
       if listing.is_cut_short or problem.reason is :interrupted { break }
       continue
     }
 
-    stalls_in_a_row = 0
+    stalls.count([:source(card)], [])
     spec earlier = waiting.items()
     for index, child in children {
       invariant waiting.items() == earlier + children[..index]

@@ -21,23 +21,23 @@ import ./page_cache
 import ./restore
 import ./run_report { ReportPath, RunReport }
 import ./archive
-import ./storage { Attempts, Target, Patience, Stalls, Storage }
+import ./storage { Attempts, Target, Patience, MaxStalls, Storage }
 import ./transfer
 
 // Copies camera cards to two drives, and says which cards are safe to erase. With --restore, it
 // rebuilds a shoot's cards from the drives instead.
 data Options {
   cards: List<cli.File>,
-  drives: List<cli.File>,   // a backup drive (give two)
-  shoot: cli.AnyText?,      // the shoot to record the cards under (unnamed by default)
-  report: Text?,            // where to save the verdicts, from the top of each drive
-  restore: cli.AnyText?,    // the shoot to restore
-  sources: List<cli.File>,  // a drive to restore from (give one or two)
-  into: cli.File?,          // the folder to restore into
-  memory: Text = "128M",    // the memory that pictures pass through
-  timeout: Timeout = 30s,   // how long one read or write may take
-  attempts: Attempts = 3,   // how many times to try
-  max_stalls: Stalls = 3,   // how many files or folders in a row may stall on a card or a drive
+  drives: List<cli.File>,     // a backup drive (give two)
+  shoot: cli.AnyText?,        // the shoot to record the cards under (unnamed by default)
+  report: Text?,              // where to save the verdicts, from the top of each drive
+  restore: cli.AnyText?,      // the shoot to restore
+  sources: List<cli.File>,    // a drive to restore from (give one or two)
+  into: cli.File?,            // the folder to restore into
+  memory: Text = "128M",      // the memory that pictures pass through
+  timeout: Timeout = 30s,     // how long one read or write may take
+  attempts: Attempts = 3,     // how many times to try
+  max_stalls: MaxStalls = 3,  // how many files or folders in a row may stall on a card or a drive
 }
 
 Options is cli.Cli {

@@ -2,9 +2,10 @@
 import printf
 import ./naming { Shoot }
 import ./restore { Rebuild, Search }
+import ./stalls { GivenUp }
 import ./storage { Device, Target, Fault, Problem, Storage }
 import ./transfer { Outcome }
-import ./verdict { GivenUp, Report }
+import ./verdict { Report }
 
 // A line about the file that was done last, or else about the card's record.
 pub fn progress(report: Report) -> Text {
@@ -63,7 +64,7 @@ pub fn conclusion(report: Report) -> Text {
 
 fn reasons(report: Report) -> List<Text> {
   paths_by_problem(report).map((problem, paths) => grouped(describe(problem), paths))
-    + report.given_up.map(given_up => describe_giving_up(given_up))
+    + report.stalls.given_up.map(given_up => describe_giving_up(given_up))
 }
 
 fn grouped(reason: Str, paths: [Text]) -> Text {
@@ -200,7 +201,7 @@ fn restore_reasons(rebuild: Rebuild, shoot: Shoot) -> List<Text> {
   }
 
   paths.map((reason, files) => grouped(reason, files))
-    + rebuild.tally.given_up.map(given_up => describe_giving_up(given_up))
+    + rebuild.tally.stalls.given_up.map(given_up => describe_giving_up(given_up))
 }
 
 // Which drive lacked what is left to standard error, and one that's given up has a line of its own.

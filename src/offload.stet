@@ -7,7 +7,8 @@ import ./budget { Budget }
 import ./listing { File }
 import ./naming { Shoot }
 import ./records { Record }
-import ./storage { Source, Device, Target, Patience, Stalls, Storage }
+import ./stalls { Stalls }
+import ./storage { Patience, Source, Storage, Target }
 import ./transfer { Outcome }
 import ./verdict { Recording, Report }
 
@@ -66,21 +67,18 @@ fn offload_card(card: Source, shoot: Shoot, budget: Budget, on_file: fn(Report))
       and after transfer.transfer returned _ { listing.list_card(card, _) called }
   }
 
-  max_stalls = budget.patience.max_stalls
   found = listing.list_card(card, budget.patience)
-  var report = Report { card, listing: found, outcomes: [], second_look: none }
-  if found.is_cut_short { report.give_up([:source(card)], max_stalls) }
+  var report = Report { card, listing: found, stalls: Stalls(budget.patience) }
+  if found.is_cut_short { report.stalls.give_up(:source(card)) }
 
-  var drives = copy Target.all[..], absences = Absences()
-  for index, file in found.files {
+  var absences = Absences()
+  for file in found.files {
     if tasks.is_canceled() { return report }
-    report.outcomes.push(transfer.transfer(card, file, drives, budget, edit absences))
+    report.add(transfer.transfer(card, file, report.stalls.live_targets(), budget, edit absences))
     on_file(report)
-
-    dead = dead_devices(report.outcomes, max_stalls)
-    if index + 1 < found.files.size { report.give_up(dead, max_stalls) }
-    drives.retain(drive => not dead.has(:target(drive)))
-    if drives.is_empty() or dead.has(:source(card)) { return report }
+    if report.stalls.is_dead(:source(card)) or report.stalls.live_targets().is_empty() {
+      return report
+    }
   }
 
   if found.gaps.is_empty() and report.is_all_saved() {
@@ -92,7 +90,7 @@ fn offload_card(card: Source, shoot: Shoot, budget: Budget, on_file: fn(Report))
 
   // A file that was added or changed meanwhile would be erased with the rest.
   again = listing.list_card(card, budget.patience)
-  if again.is_cut_short { report.give_up([:source(card)], max_stalls) }
+  if again.is_cut_short { report.stalls.give_up(:source(card)) }
   report.second_look = again
   report
 }
@@ -125,25 +123,7 @@ fn look_for_copies(edit report: Report, patience: Patience) {
   }
 
   earlier = replace(edit report.outcomes, [])
-  var drives = copy Target.all[..]
-  for index, outcome in earlier {
-    report.outcomes.push(outcome.look_again(drives, patience))
-
-    dead = dead_devices(report.outcomes, patience.max_stalls)
-    if index + 1 < earlier.size { report.give_up(dead, patience.max_stalls) }
-    drives.retain(drive => not dead.has(:target(drive)))
+  for outcome in earlier {
+    report.add(outcome.look_again(report.stalls.live_targets(), patience))
   }
-}
-
-// The devices that stalled on each of the last `max_stalls` files.
-fn dead_devices(outcomes: [Outcome], max_stalls: Stalls) -> List<Device> {
-  if outcomes.size < max_stalls { return [] }
-
-  latest = outcomes.last_items(max_stalls)
-  suspects = stalled_devices(latest[0])
-  suspects.filter(device => latest.all(outcome => stalled_devices(outcome).has(device)))
-}
-
-fn stalled_devices(outcome: Outcome) -> List<Device> {
-  outcome.problems.filter(problem => problem.is_stall()).map(problem => problem.device)
 }

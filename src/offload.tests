@@ -4,8 +4,9 @@ import ./fake_storage {
 }
 import ./messages
 import ./model { BadFiles, copy_path_of, line_of, model_tried, tag_of }
-import ./storage { Storage }
-import ./verdict { GivenUp, Verdict }
+import ./stalls { GivenUp }
+import ./storage { Device, Storage }
+import ./verdict { Verdict }
 
 with Storage = FakeStorage {}
 
@@ -433,13 +434,30 @@ test "a file is left untried only after enough stalls in a row, and the verdict 
     }
   }
 
-  stalls = if max_stalls == 1 { "1 stall" } else { "{max_stalls} stalls" }
+  in_a_row = if max_stalls == 1 { "1 stall" } else { "{max_stalls} stalls" }
   expected = devices.filter(_ => tried < bad.size).map(device => {
-    "  gave up on {Storage.name(device)} after {stalls} in a row: raise --max-stalls to go on"
+    "  gave up on {Storage.name(device)} after {in_a_row} in a row: raise --max-stalls to go on"
   })
 
   text = messages.conclusion(report)
   expect text.ends_with(expected.join("\n")) and text.count("gave up") == expected.size
+}
+
+test "devices that are given up together are named in the order that their stalls were met" {
+  fill_card(0, 3)
+  (stuck, expected) = each(
+    (Target.first, [Device.target(:first), :source(0)]),
+    (:second, [:source(0), :target(:second)]),
+  )
+
+  // The card stalls only on its second reading, which it makes for the other drive.
+  Storage.troubles = [
+    Trouble { device: :target(stuck), operation: :look_up, effect: stall },
+    Trouble { device: :source(0), operation: :evict, effect: stall, after: 1 },
+  ]
+
+  report = offload_card(0, "trip", giving_up_after(1), _ => {})
+  expect report.stalls.given_up.map(given_up => given_up.device) == expected
 }
 
 test "with one more stall allowed, the pictures behind a bad patch reach both drives" {
@@ -451,7 +469,7 @@ test "with one more stall allowed, the pictures behind a bad patch reach both dr
     path,
   })
 
-  expect offload_card(0, "trip", giving_up_after(4), _ => {}).given_up == []
+  expect offload_card(0, "trip", giving_up_after(4), _ => {}).stalls.given_up == []
   for drive in Target.all { expect Storage.paths(:target(drive)).size == 17 }
 }
 
@@ -467,7 +485,7 @@ test "a card that's given up in its second listing, or in both, is named once" {
     },
   ]
 
-  expect offload_card(0, "trip", small_budget, _ => {}).given_up
+  expect offload_card(0, "trip", small_budget, _ => {}).stalls.given_up
     == [GivenUp { device: :source(0), stalls: 3 }]
 }
 
@@ -491,7 +509,7 @@ test "the last look at the copies has the usual limits on stalls" (bad: BadFiles
   tried = model_tried(bad, max_stalls)
   for n, is_bad in bad { expect report.is_saved(n) == (n < tried and not is_bad) }
   expect (report.verdict() is :safe_to_erase) == not bad.has(true)
-  expect report.given_up.map(given_up => given_up.device)
+  expect report.stalls.given_up.map(given_up => given_up.device)
     == [Device.target(:first)].filter(_ => tried < bad.size)
 }
 

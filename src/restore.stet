@@ -6,9 +6,9 @@ import ./budget { Budget }
 import ./naming { Shoot }
 import ./records { Entry, Record }
 import ./archive
+import ./stalls { Stalls }
 import ./storage { Device, Patience, Problem, Source, restore_folder }
 import ./transfer
-import ./verdict { GivenUp }
 
 // What came of a record or a file. `problems` has one for each drive that was passed over, and then
 // any that ended the search. `retried` has those that a later attempt got past.
@@ -29,12 +29,8 @@ pub data Rebuild {
   tally: Tally,
 }
 
-// How many files in a row have stalled on each device, of those that one card has asked of it.
-pub data Tally {
-  stalls: Map<Device, Size> = Map(),
-  given_up: List<GivenUp> = [],
-  absences: Absences = Absences(),
-}
+// How each device has done for one card so far: its stalls, and whether it has gone missing.
+pub data Tally { stalls: Stalls, absences: Absences = Absences() }
 
 spec fn Rebuild.has_own_record(self, shoot: Shoot) -> Bool {
   if @record.found is some(record) { archive.read_record(_, shoot, @tag, _) returned record }
@@ -100,7 +96,7 @@ fn begin(drives: Size, shoot: Shoot, tag: Str, budget: Budget) -> Rebuild {
   claim result.tag == tag
   claim result.has_own_record(shoot)
 
-  var record = Search<Record> {}, tally = Tally {}
+  var record = Search<Record> {}, tally = Tally { stalls: Stalls(budget.patience) }
   record.try_drives(drives, edit tally, budget.patience, source => {
     archive.read_record(source, shoot, tag, budget)
   })
@@ -121,9 +117,7 @@ fn restore_card(
 
   record = rebuild.record.found else return rebuild
   for entry in copy record.entries {
-    if tasks.is_canceled() or not rebuild.tally.may_ask(:target(restore_folder), budget.patience) {
-      break
-    }
+    if tasks.is_canceled() or not rebuild.tally.stalls.may_ask(:target(restore_folder)) { break }
 
     file = restore_file(rebuild.tag, entry, drives, edit rebuild.tally, budget)
     rebuild.tally.count(:target(restore_folder), file.problems)
@@ -166,7 +160,7 @@ fn Search.try_drives(
 ) {
   for source in 0..drives {
     device = Device.source(source)
-    if not tally.may_ask(device, patience) {
+    if not tally.stalls.may_ask(device) {
       @problems.push(Problem { device, reason: :given_up })
       continue
     }
@@ -205,18 +199,8 @@ fn Search.attempt(
   }
 }
 
-// A device counts as given up only once something is left untried on it.
-fn Tally.may_ask(edit self, device: Device, patience: Patience) -> Bool {
-  if (@stalls.get(device) else 0) < patience.max_stalls { return true }
-  @given_up.push_unique(GivenUp { device, stalls: patience.max_stalls })
-  false
-}
-
 // `problems` are those of one file that was asked of the device.
 fn Tally.count(edit self, device: Device, problems: [Problem]) {
+  @stalls.count([device], problems)
   if problems.all(problem => problem.device != device) { @absences.forget(device) }
-
-  edit stalls = @stalls.get_or_insert(device, 0)
-  has_stalled = problems.any(problem => problem.device == device and problem.is_stall())
-  stalls = if has_stalled { stalls + 1 } else { 0 }
 }

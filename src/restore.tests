@@ -7,6 +7,7 @@ import ./fake_storage {
 import ./messages
 import ./offload
 import ./model { BadFiles, copy_path_of, line_of, model_tried, tag_of }
+import ./stalls { GivenUp }
 import ./storage { Target, Storage }
 
 with Storage = FakeStorage {}
@@ -112,7 +113,7 @@ test "a file is left untried only after enough stalls in a row" (bad: BadFiles) 
   rebuild = restore_all([tag], 1, giving_up_after(max_stalls))[0]
   tried = model_tried(bad, max_stalls)
   for n, is_bad in bad { expect holds(tag, names[n]) == (n < tried and not is_bad) }
-  expect rebuild.tally.given_up
+  expect rebuild.tally.stalls.given_up
     == [GivenUp { device, stalls: max_stalls }].filter(_ => tried < bad.size)
 }
 
@@ -122,7 +123,7 @@ test "a dead drive is given up though only some files are asked of it, and each 
   for n in 0..10 by 2 { State.missing.inflict(0, copy_of(names[n])) }
   State.hanging.inflict(1, "originals/")
   for rebuild in restore_all(tags) {
-    expect rebuild.tally.given_up == [GivenUp { device: :source(1), stalls: 3 }]
+    expect rebuild.tally.stalls.given_up == [GivenUp { device: :source(1), stalls: 3 }]
     expect holds(rebuild.tag, "IMG_7")
   }
 

@@ -72,12 +72,9 @@ pub type Change =
   | sync_aside  // Makes that move survive a power cut.
 
 // How long one call may take, how many times to try, and when to give a device up.
-pub data Patience { timeout: Duration, attempts: Attempts, max_stalls: Stalls }
+pub data Patience { timeout: Duration, attempts: Attempts, max_stalls: MaxStalls }
 pub type Attempts = Int where it >= 1
-
-// One stalled file or folder may be a bad sector, but after this many in a row the device is taken
-// for dead. Otherwise each of thousands would wait out its own time limits.
-pub type Stalls = Int where it >= 1
+pub type MaxStalls = Int where it >= 1
 
 pub type Fault = stalled | error(FsError)
 

@@ -2,29 +2,33 @@
 // of errors, so work that was skipped or cut short can't make a card look safe.
 import ./listing { File, Listing }
 import ./records { Entry, Record }
-import ./storage { Source, Device, Target, Stalls }
+import ./stalls { Stalls }
+import ./storage { Device, Source, Target }
 import ./transfer { Outcome }
 
 // - `outcomes`: one for each listed file, in order, as far as the run got.
 // - `recording`: what became of its record, if all its files were found and verified.
 // - `second_look`: the card's listing after the copying, if it got that far.
-// - `given_up`: each device that was given up with something left untried.
 pub data Report {
   card: Source,
   listing: Listing,
-  outcomes: List<Outcome>,
+  outcomes: List<Outcome> = [],
   recording: Recording? = none,
-  second_look: Listing?,
-  given_up: List<GivenUp> = [],
+  second_look: Listing? = none,
+  stalls: Stalls,
 }
 
 pub data Recording { record: Record, outcome: Outcome }
-pub data GivenUp { device: Device, stalls: Stalls }
 
-pub fn Report.give_up(edit self, devices: [Device], stalls: Stalls) {
-  claim identical(self, Report { ..old self, given_up: @given_up })
+// Adds what came of the next file, and acts on its stalls.
+pub fn Report.add(edit self, take outcome: Outcome) {
+  claim identical(self, Report { ..old self, outcomes: @outcomes, stalls: @stalls })
+  claim @outcomes == old @outcomes + [old outcome]
 
-  for device in devices { @given_up.push_unique(GivenUp { device, stalls }) }
+  drives = @stalls.live_targets().map(drive => Device.target(drive))
+  @stalls.count(drives + [:source(@card)], outcome.problems)
+  @outcomes.push(outcome)
+  if @outcomes.size < @listing.files.size { @stalls.give_up_the_dead() }
 }
 
 pub type Verdict =

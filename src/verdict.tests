@@ -16,7 +16,14 @@ fn copy_to(drive: Target, card: Source, contents: Str) -> Outcome {
 fn verdict_on(one: Outcome, other: Outcome) -> Verdict {
   seen = listing.list_card(0, patience)
   outcome = Outcome { backups: one.backups + other.backups }
-  report = Report { card: 0, listing: seen, outcomes: [outcome], second_look: seen }
+  report = Report {
+    card: 0,
+    listing: seen,
+    outcomes: [outcome],
+    second_look: seen,
+    stalls: Stalls(patience),
+  }
+
   Report { ..report, recording: recording_of(report.entries()) }.verdict()
 }
 
@@ -36,7 +43,14 @@ test "two copies count only if they're on different drives, of one reading of th
 test "a record counts only if it's of just this card's files, and is itself on both drives" {
   outcome = Outcome { backups: Target.all.flat_map(drive => copy_to(drive, 0, "cat").backups) }
   seen = listing.list_card(0, patience)
-  report = Report { card: 0, listing: seen, outcomes: [outcome], second_look: seen }
+  report = Report {
+    card: 0,
+    listing: seen,
+    outcomes: [outcome],
+    second_look: seen,
+    stalls: Stalls(patience),
+  }
+
   cat = Entry { path: "A.JPG", digest: sha256.sha256("cat") }
   right = recording_of([cat])
   expect Report { ..report, recording: right }.verdict() == :safe_to_erase
