@@ -1,7 +1,7 @@
 // Keeps a folder that has gone, as when a card is pulled, from costing each file its own retries.
 // Every file is still tried, so each is named in the verdict, and a folder that comes back is used.
 import backoff { Backoff }
-import ./storage { Device, Target, Patience, Problem }
+import ./storage { Device, Patience, Problem, Source, Target }
 
 // The devices on which one card has found something missing since they last worked for it, and how
 // many times it has waited for each.
@@ -12,7 +12,23 @@ const max_waits = 4
 
 pub fn Absences.new() -> Absences { Absences { waits: Map() } }
 
-pub fn Absences.forget(edit self, device: Device) { _ = @waits.swap_remove(device) }
+// A device that works again gets its waits back, but the two jobs can't tell that in the same way.
+//
+// Offloading asks the card and the drives together, and one's failure can leave another untried. So
+// it goes by the drives that got a verified copy, which shows that the card worked too.
+pub fn Absences.note_copies(edit self, card: Source, drives: [Target]) {
+  for drive in drives {
+    @forget(:source(card))
+    @forget(:target(drive))
+  }
+}
+
+// Restoring knows that it has asked this device for a file, so it's enough that it isn't blamed.
+pub fn Absences.note_answer(edit self, device: Device, problems: [Problem]) {
+  if problems.all(problem => problem.device != device) { @forget(device) }
+}
+
+fn Absences.forget(edit self, device: Device) { _ = @waits.swap_remove(device) }
 
 // Waits for another attempt after these problems, or returns false if there isn't to be one.
 pub fn Absences.wait_to_retry(

@@ -143,7 +143,7 @@ pub fn restore_progress(rebuild: Rebuild, shoot: Shoot) -> Text {
   search_lines(rebuild.record, path, "{rebuild.tag}: {path}", "no good record")
 }
 
-fn search_lines<T>(search: Search<T>, stored: Str, heading: Str, if_lacking: Str) -> Text {
+fn search_lines<T: Owned>(search: Search<T>, stored: Str, heading: Str, if_lacking: Str) -> Text {
   var text = "", ending = copy if_lacking
   for problem in search.problems {
     if restore.passes_over(problem) {

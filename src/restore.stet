@@ -6,13 +6,18 @@ import ./budget { Budget }
 import ./naming { Shoot }
 import ./records { Entry, Record }
 import ./archive
+import ./retries { Tried }
 import ./stalls { Stalls }
 import ./storage { Device, Patience, Problem, Source, restore_folder }
 import ./transfer
 
 // What came of a record or a file. `problems` has one for each drive that was passed over, and then
 // any that ended the search. `retried` has those that a later attempt got past.
-pub data Search<T> { found: T? = none, problems: List<Problem> = [], retried: List<Problem> = [] }
+pub data Search<T: Owned> {
+  found: T? = none,
+  problems: List<Problem> = [],
+  retried: List<Problem> = [],
+}
 
 // Whether the drives were asked for it, and none had a good one to give.
 pub fn Search.is_lacking(self) -> Bool {
@@ -182,25 +187,20 @@ fn Search.attempt(
   patience: Patience,
   fetch: fn() -> T? fails Problem,
 ) {
-  var retries = patience.retries(), retried = List<Problem>()
-  loop {
-    @found = fetch() catch problem {
-      if not absences.wait_to_retry([problem], edit retries, patience) {
-        @problems.push(problem)
-        return
-      }
+  tried = retries.retry(patience, edit absences, _ => {
+    found = fetch() catch problem { return Tried<T?> { got: none, problems: [problem] } }
+    Tried { got: found }
+  })
 
-      retried.push_unique(problem)
-      continue
-    }
+  @found = tried.got
+  @problems.extend(tried.problems)
 
-    @retried.extend(retried)
-    return
-  }
+  // A drive that's passed over is named for that, and its retries say nothing about the next one.
+  if tried.problems.is_empty() { @retried.extend(tried.retried) }
 }
 
 // `problems` are those of one file that was asked of the device.
 fn Tally.count(edit self, device: Device, problems: [Problem]) {
   @stalls.count([device], problems)
-  if problems.all(problem => problem.device != device) { @absences.forget(device) }
+  @absences.note_answer(device, problems)
 }

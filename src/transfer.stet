@@ -12,10 +12,11 @@ import ./budget { Budget }
 import ./checksums { Checksum, SourceFile }
 import ./listing { File }
 import ./records { Entry, Record }
+import ./retries { Tried }
 import ./run_report { RunReport }
 import ./storage { Source, Target, Patience, Problem, restore_folder }
 
-// `retried` has the problems of earlier attempts, which may be the first sign of a failing device.
+// What came of saving something on the drives. `retried` has the problems of earlier attempts.
 pub data Outcome {
   backups: List<Backup> = [],
   problems: List<Problem> = [],
@@ -43,11 +44,7 @@ pub fn transfer(
     save(:original(original), drives, budget)
   })
 
-  for backup in outcome.backups {
-    absences.forget(:source(card))
-    absences.forget(:target(backup.drive))
-  }
-
+  absences.note_copies(card, outcome.backups.map(backup => backup.drive))
   outcome
 }
 
@@ -68,15 +65,12 @@ pub fn save_report(report: RunReport, drive: Target, budget: Budget) -> Outcome 
 }
 
 fn retrying(patience: Patience, edit absences: Absences, attempt: fn() -> Outcome) -> Outcome {
-  var retries = patience.retries(), retried = List<Problem>()
-  loop {
-    outcome = attempt().without_unsettled(retried)
-    if not absences.wait_to_retry(outcome.problems, edit retries, patience) {
-      return Outcome { ..outcome, retried }
-    }
+  Tried { got, problems, retried } = retries.retry(patience, edit absences, earlier => {
+    outcome = attempt().without_unsettled(earlier)
+    Tried { got: outcome.backups, problems: outcome.problems }
+  })
 
-    for problem in outcome.problems { retried.push_unique(problem) }
-  }
+  Outcome { backups: got, problems, retried }
 }
 
 // Makes one attempt to restore a file from `stored`, which is its copy on a drive.
