@@ -4,11 +4,11 @@ import ./budget { Budget }
 import ./checksums { Checksum, SourceFile, read_checksum }
 import ./naming
 import ./records { Entry, Record }
-import ./run_report { RunReport }
+import ./reports { Report }
 import ./storage { Damage, Target, Patience, Problem, restore_folder }
 
 // What a copy is of. A card's record and the run's report are kept in just the way that files are.
-pub type Subject = original(SourceFile) | record(Record) | report(RunReport)
+pub type Subject = original(SourceFile) | record(Record) | report(Report)
 
 pub fn Subject.path(self) -> Text {
   match self {

@@ -19,7 +19,7 @@ import ./naming { Shoot }
 import ./offload
 import ./page_cache
 import ./restore
-import ./run_report { ReportPath, RunReport }
+import ./reports { ReportPath, Report }
 import ./archive
 import ./storage { Attempts, Target, Patience, MaxStalls, Storage }
 import ./transfer
@@ -116,7 +116,7 @@ fn Options.shoot_name(self) -> Shoot {
 
 fn Options.report_path(self) -> ReportPath? {
   path = try @report
-  if not run_report.is_inside_drive(path) {
+  if not reports.is_inside_drive(path) {
     fail invalid("--report must be a file's path from the top of a drive, such as jobs/offload.txt")
   }
 
@@ -149,8 +149,8 @@ fn run_offload(options: Options, shoot: Shoot, report_path: ReportPath?, allowed
   // It's 0 only if each card on the command line was found safe.
   claim if result == 0 {
     every card in 0..options.cards.size {
-      any offload.offload_card returned report {
-        report.card == card and report.verdict() is :safe_to_erase
+      any offload.offload_card returned findings {
+        findings.card == card and findings.verdict() is :safe_to_erase
       }
     }
   }
@@ -158,7 +158,7 @@ fn run_offload(options: Options, shoot: Shoot, report_path: ReportPath?, allowed
   // It's 1 only if one wasn't, and 2 only if no card was begun.
   claim result <= 2
   claim if result == 1 {
-    any offload.offload_card returned report { report.verdict() is not :safe_to_erase }
+    any offload.offload_card returned findings { findings.verdict() is not :safe_to_erase }
   }
 
   claim if result == 2 { offload.offload_card never called }
@@ -171,7 +171,7 @@ fn run_offload(options: Options, shoot: Shoot, report_path: ReportPath?, allowed
 
   // The only report that's ever given a name is this run's.
   claim before backups.Draft.finish(_, subject, _) {
-    if subject is :report(report) { RunReport.new returned report }
+    if subject is :report(report) { Report.new returned report }
   }
 
   // A file is moved for just two reasons, and never over another. A draft gets the name of an
@@ -207,10 +207,10 @@ fn run_offload(options: Options, shoot: Shoot, report_path: ReportPath?, allowed
 fn offload_shoot(cards: Size, shoot: Shoot, report_path: ReportPath?, allowed: Budget) -> u8 {
   // A report is for the path that was given, and has just what was printed for each card, in the
   // order of the command line.
-  claim before RunReport.new(path, conclusions) {
+  claim before Report.new(path, conclusions) {
     report_path == some(path) and conclusions.size == cards and every card, printed in conclusions {
-      Console.print(printed) called and any messages.conclusion(report) returned text {
-        report.card == card and text == printed
+      Console.print(printed) called and any messages.conclusion(findings) returned text {
+        findings.card == card and text == printed
       }
     }
   }
@@ -219,23 +219,23 @@ fn offload_shoot(cards: Size, shoot: Shoot, report_path: ReportPath?, allowed: B
     cards,
     shoot,
     allowed,
-    report => io.print_error(messages.progress(report)),
-    report => {
-      conclusion = messages.conclusion(report)
+    findings => io.print_error(messages.progress(findings)),
+    findings => {
+      conclusion = messages.conclusion(findings)
       Console.print(conclusion)
       conclusion
     },
   )
 
   if report_path is some(path) {
-    save_report(RunReport(path, finished.map(((_, conclusion)) => conclusion)), allowed)
+    save_report(Report(path, finished.map(((_, conclusion)) => conclusion)), allowed)
   }
 
-  is_all_safe = finished.all(((report, _)) => report.verdict() is :safe_to_erase)
+  is_all_safe = finished.all(((findings, _)) => findings.verdict() is :safe_to_erase)
   if is_all_safe { all_done } else { not_all_done }
 }
 
-fn save_report(report: RunReport, allowed: Budget) {
+fn save_report(report: Report, allowed: Budget) {
   // Nothing is named or set aside but at the report's path.
   claim before Storage.rename(_, _, to) { to == report.path }
   claim before Storage.set_aside(_, path, _) { path == report.path }
@@ -315,15 +315,15 @@ fn restore_shoot(drives: Size, shoot: Shoot, allowed: Budget) -> u8 {
 
 // All that's printed is the conclusion about a card whose work has ended.
 claim before Console.print(printed) {
-  (any messages.conclusion(report) returned text {
-    text == printed and offload.offload_card returned report
+  (any messages.conclusion(findings) returned text {
+    text == printed and offload.offload_card returned findings
   })
     or any messages.restore_conclusion(rebuild, _) returned text {
       text == printed and restore.restore_card returned rebuild
     }
 }
 
-claim never uses RunReport.new except [offload_shoot]
+claim never uses Report.new except [offload_shoot]
 claim never uses Stdout except [Console.print, cli.read, cli.report]
 
 // Each call on a card or a drive goes through the function that gives it a time limit.

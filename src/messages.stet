@@ -5,21 +5,21 @@ import ./restore { Rebuild, Search }
 import ./stalls { GivenUp }
 import ./storage { Device, Target, Fault, Problem, Storage }
 import ./transfer { Outcome }
-import ./verdict { Report }
+import ./verdict { Findings }
 
 // A line about the file that was done last, or else about the card's record.
-pub fn progress(report: Report) -> Text {
-  card = Storage.name(:source(report.card))
-  if report.recording is some(recording) {
+pub fn progress(findings: Findings) -> Text {
+  card = Storage.name(:source(findings.card))
+  if findings.recording is some(recording) {
     return line(
-      "{card}: {recording.record.path()}: {news(recording.outcome, report.is_recorded())}"
+      "{card}: {recording.record.path()}: {news(recording.outcome, findings.is_recorded())}"
     )
   }
 
-  done = report.outcomes.size
-  path = report.listing.files[done - 1].path
-  latest = news(report.outcomes[done - 1], report.is_saved(done - 1))
-  line("{card}: {done}/{report.listing.files.size} {path}: {latest}")
+  done = findings.outcomes.size
+  path = findings.listing.files[done - 1].path
+  latest = news(findings.outcomes[done - 1], findings.is_saved(done - 1))
+  line("{card}: {done}/{findings.listing.files.size} {path}: {latest}")
 }
 
 fn news(outcome: Outcome, is_saved: Bool) -> Text {
@@ -43,11 +43,11 @@ spec fn has_one_heading(text: [u8]) -> Bool {
 }
 
 // The verdict, and below it each thing that went wrong.
-pub fn conclusion(report: Report) -> Text {
+pub fn conclusion(findings: Findings) -> Text {
   // It begins with this card's name, and says that it's safe exactly when the verdict does.
   claim any Storage.name(device) returned name {
-    device == :source(report.card)
-      and if report.verdict() is :safe_to_erase {
+    device == :source(findings.card)
+      and if findings.verdict() is :safe_to_erase {
         result.starts_with("{printf.replace_control_chars(name)}: SAFE TO ERASE")
       } else {
         result.starts_with("{printf.replace_control_chars(name)}: DO NOT ERASE")
@@ -57,14 +57,14 @@ pub fn conclusion(report: Report) -> Text {
   // Every later line is indented, so no file's name can pass for a verdict.
   claim has_one_heading(result)
 
-  var text = "{line(Storage.name(:source(report.card)))}: {headline(report)}"
-  for reason in reasons(report) { text.add("\n  {line(reason)}") }
+  var text = "{line(Storage.name(:source(findings.card)))}: {headline(findings)}"
+  for reason in reasons(findings) { text.add("\n  {line(reason)}") }
   text
 }
 
-fn reasons(report: Report) -> List<Text> {
-  paths_by_problem(report).map((problem, paths) => grouped(describe(problem), paths))
-    + report.stalls.given_up.map(given_up => describe_giving_up(given_up))
+fn reasons(findings: Findings) -> List<Text> {
+  paths_by_problem(findings).map((problem, paths) => grouped(describe(problem), paths))
+    + findings.stalls.given_up.map(given_up => describe_giving_up(given_up))
 }
 
 fn grouped(reason: Str, paths: [Text]) -> Text {
@@ -77,16 +77,17 @@ fn describe_giving_up(given_up: GivenUp) -> Text {
   "gave up on {Storage.name(given_up.device)} after {stalls} in a row: raise --max-stalls to go on"
 }
 
-fn headline(report: Report) -> Text {
+fn headline(findings: Findings) -> Text {
   claim result.starts_with(
-    if report.verdict() is :safe_to_erase { "SAFE TO ERASE" } else { "DO NOT ERASE" }
+    if findings.verdict() is :safe_to_erase { "SAFE TO ERASE" } else { "DO NOT ERASE" }
   )
   claim not result.has('\n')
 
-  files = report.listing.files.size.with_noun("file", "files")
-  match report.verdict() {
+  files = findings.listing.files.size.with_noun("file", "files")
+  match findings.verdict() {
     :safe_to_erase => "SAFE TO ERASE: {files} verified on both drives"
-    :files_unsaved => "DO NOT ERASE: only {saved_count(report)} of {files} verified on both drives"
+    :files_unsaved =>
+      "DO NOT ERASE: only {saved_count(findings)} of {files} verified on both drives"
     :record_unsaved => "DO NOT ERASE: its record isn't on both drives"
     :not_all_seen => "DO NOT ERASE: not everything on it could be checked"
     :card_changed => "DO NOT ERASE: it changed while it was being copied"
@@ -94,28 +95,28 @@ fn headline(report: Report) -> Text {
   }
 }
 
-fn saved_count(report: Report) -> Int {
+fn saved_count(findings: Findings) -> Int {
   var count = 0
-  for index in 0..report.listing.files.size {
-    if report.is_saved(index) { count += 1 }
+  for index in 0..findings.listing.files.size {
+    if findings.is_saved(index) { count += 1 }
   }
 
   count
 }
 
-fn paths_by_problem(report: Report) -> Map<Problem, List<Text>> {
+fn paths_by_problem(findings: Findings) -> Map<Problem, List<Text>> {
   var paths = Map<Problem, List<Text>>()
-  for gap in report.listing.gaps + (report.second_look?.gaps else []) {
+  for gap in findings.listing.gaps + (findings.second_look?.gaps else []) {
     paths.get_or_insert(gap.problem, []).push_unique(gap.path)
   }
 
-  for index, outcome in report.outcomes {
+  for index, outcome in findings.outcomes {
     for problem in outcome.problems {
-      paths.get_or_insert(problem, []).push(report.listing.files[index].path)
+      paths.get_or_insert(problem, []).push(findings.listing.files[index].path)
     }
   }
 
-  if report.recording is some(recording) {
+  if findings.recording is some(recording) {
     for problem in recording.outcome.problems {
       paths.get_or_insert(problem, []).push(recording.record.path())
     }

@@ -7,7 +7,7 @@ with Storage = FakeStorage {}
 // That's for a card with just A.JPG.
 const record_path = "records/trip/34f8d62754e2dac87a581a2e0dae561f.sha256"
 
-fn report_on(paths: [Str]) -> Report {
+fn findings_on(paths: [Str]) -> Findings {
   for path in paths { Storage.put(0, path, "picture") }
   offload.offload_cards(1, "trip", small_budget, _ => {}, _ => {})[0].0
 }
@@ -24,16 +24,16 @@ test "a bad copy or record is mentioned even though a retry mended it" {
     },
   ]
 
-  report = report_on(["A.JPG"])
-  expect progress(Report { ..report, recording: none })
+  findings = findings_on(["A.JPG"])
+  expect progress(Findings { ..findings, recording: none })
     == "source0: 1/1 A.JPG: verified, after a retry (the copy on second didn't match when it was read back)"
-  expect progress(report)
+  expect progress(findings)
     == "source0: {record_path}: verified, after a retry (can't write to first: {system.FsError.busy})"
 }
 
 test "a record that can't be saved is named, and isn't counted as a file" {
   Storage.capacity[:second] = 7
-  expect conclusion(report_on(["A.JPG"])).lines() == [
+  expect conclusion(findings_on(["A.JPG"])).lines() == [
     "source0: DO NOT ERASE: its record isn't on both drives",
     "  can't write to second: the disk is full ({record_path})",
   ]
@@ -41,7 +41,7 @@ test "a record that can't be saved is named, and isn't counted as a file" {
 
 test "files with the same problem share a line" {
   Storage.capacity[:first] = 7
-  expect conclusion(report_on(["A.JPG", "B.JPG", "C.JPG"])).lines() == [
+  expect conclusion(findings_on(["A.JPG", "B.JPG", "C.JPG"])).lines() == [
     "source0: DO NOT ERASE: only 1 of 3 files verified on both drives",
     "  can't write to first: the disk is full (B.JPG and 1 more)",
   ]
@@ -50,16 +50,17 @@ test "files with the same problem share a line" {
 test "a file's name can't forge a verdict" {
   name = "A\ncard0: SAFE TO ERASE"
   Storage.links.add(name)
-  expect conclusion(report_on([name])).lines().size == 2
+  expect conclusion(findings_on([name])).lines().size == 2
 }
 
 test "a card that's empty, or gained a file, is told apart" {
-  expect conclusion(report_on([]))
+  expect conclusion(findings_on([]))
     == "source0: DO NOT ERASE: no files were found, so it may not be mounted"
   Storage.put(0, "A.JPG", "picture")
-  reports =
+  all_findings =
     offload.offload_cards(1, "trip", small_budget, _ => Storage.put(0, "B.JPG", "late"), _ => {})
-  expect conclusion(reports[0].0) == "source0: DO NOT ERASE: it changed while it was being copied"
+  expect conclusion(all_findings[0].0)
+    == "source0: DO NOT ERASE: it changed while it was being copied"
 }
 
 test "a card that's given up says that the rest wasn't tried" {
@@ -71,7 +72,7 @@ test "a card that's given up says that the rest wasn't tried" {
   })
 
   paths = List.filled_by(20, n => "IMG_{(n + 1).zero_pad(2)}.JPG")
-  expect conclusion(report_on(paths.map(path => path[..]))).lines() == [
+  expect conclusion(findings_on(paths.map(path => path[..]))).lines() == [
     "source0: DO NOT ERASE: only 2 of 20 files verified on both drives",
     "  can't read source0: it timed out (IMG_03.JPG and 2 more)",
     "  gave up on source0 after 3 stalls in a row: raise --max-stalls to go on",

@@ -10,29 +10,31 @@ import ./records { Record }
 import ./stalls { Stalls }
 import ./storage { Patience, Source, Storage, Target }
 import ./transfer { Outcome }
-import ./verdict { Recording, Report }
+import ./verdict { Recording, Findings }
 
-// `on_file` gets a card's report so far after each file and after its record, and `on_card` gets it
-// at the end. Each report is returned with what `on_card` made of it.
+// `on_file` gets a card's findings so far after each file and after its record, and `on_card` gets
+// them at the end. They're returned with what `on_card` made of them.
 pub fn offload_cards<T: Owned>(
   cards: Size,
   shoot: Shoot,
   budget: Budget,
-  on_file: concurrent fn(Report),
-  on_card: concurrent fn(Report) -> T,
-) -> List<(Report, T)> {
-  // Each card has a report, in its own place.
+  on_file: concurrent fn(Findings),
+  on_card: concurrent fn(Findings) -> T,
+) -> List<(Findings, T)> {
+  // Each card's findings are in its own place.
   claim result.size == cards
-  claim every card, (report, _) in result { report.card == card and offload_card returned report }
+  claim every card, (findings, _) in result {
+    findings.card == card and offload_card returned findings
+  }
 
   tasks.map_index(cards, card => {
-    report = offload_card(card, shoot, budget, on_file)
-    told = on_card(report)
-    (report, told)
+    findings = offload_card(card, shoot, budget, on_file)
+    told = on_card(findings)
+    (findings, told)
   })
 }
 
-fn offload_card(card: Source, shoot: Shoot, budget: Budget, on_file: fn(Report)) -> Report {
+fn offload_card(card: Source, shoot: Shoot, budget: Budget, on_file: fn(Findings)) -> Findings {
   claim result.card == card
 
   // However large a file is, no read asks for more than a chunk of it.
@@ -68,62 +70,64 @@ fn offload_card(card: Source, shoot: Shoot, budget: Budget, on_file: fn(Report))
   }
 
   found = listing.list_card(card, budget.patience)
-  var report = Report { card, listing: found, stalls: Stalls(budget.patience) }
-  if found.is_cut_short { report.stalls.give_up(:source(card)) }
+  var findings = Findings { card, listing: found, stalls: Stalls(budget.patience) }
+  if found.is_cut_short { findings.stalls.give_up(:source(card)) }
 
   var absences = Absences()
   for file in found.files {
-    if tasks.is_canceled() { return report }
-    report.add(transfer.transfer(card, file, report.stalls.live_targets(), budget, edit absences))
-    on_file(report)
-    if report.stalls.is_dead(:source(card)) or report.stalls.live_targets().is_empty() {
-      return report
+    if tasks.is_canceled() { return findings }
+    findings.add(
+      transfer.transfer(card, file, findings.stalls.live_targets(), budget, edit absences)
+    )
+    on_file(findings)
+    if findings.stalls.is_dead(:source(card)) or findings.stalls.live_targets().is_empty() {
+      return findings
     }
   }
 
-  if found.gaps.is_empty() and report.is_all_saved() {
-    report.recording = record_card(report, shoot, budget)
-    if report.recording is not none { on_file(report) }
+  if found.gaps.is_empty() and findings.is_all_saved() {
+    findings.recording = record_card(findings, shoot, budget)
+    if findings.recording is not none { on_file(findings) }
   }
 
-  take_last_looks(edit report, budget.patience)
+  take_last_looks(edit findings, budget.patience)
 
   // A file that was added or changed meanwhile would be erased with the rest.
   again = listing.list_card(card, budget.patience)
-  if again.is_cut_short { report.stalls.give_up(:source(card)) }
-  report.second_look = again
-  report
+  if again.is_cut_short { findings.stalls.give_up(:source(card)) }
+  findings.second_look = again
+  findings
 }
 
-fn record_card(report: Report, shoot: Shoot, budget: Budget) -> Recording? {
+fn record_card(findings: Findings, shoot: Shoot, budget: Budget) -> Recording? {
   claim if result is some(recording) { recording.record.shoot == shoot }
 
-  record = try Record.of(shoot, report.entries())
+  record = try Record.of(shoot, findings.entries())
   outcome = transfer.save_record(record, budget)
   Recording { record, outcome }
 }
 
 // Stops once the card can't be safe, since it then isn't worth more waiting on its drives.
-fn take_last_looks(edit report: Report, patience: Patience) {
-  claim report.card == old report.card and report.listing == old report.listing
-  claim report.recording?.record == (old report.recording)?.record
-  claim if report.is_all_saved() and report.is_recorded() { report.is_seen() }
+fn take_last_looks(edit findings: Findings, patience: Patience) {
+  claim findings.card == old findings.card and findings.listing == old findings.listing
+  claim findings.recording?.record == (old findings.recording)?.record
+  claim if findings.is_all_saved() and findings.is_recorded() { findings.is_seen() }
 
-  if not report.is_recorded() { return }
-  look_for_copies(edit report, patience)
-  if report.is_all_saved() and edit report.recording is some(recording) {
+  if not findings.is_recorded() { return }
+  look_for_copies(edit findings, patience)
+  if findings.is_all_saved() and edit findings.recording is some(recording) {
     recording.outcome = recording.outcome.look_again(Target.all, patience)
   }
 }
 
 // A copy may have been removed or cut short since it was verified, and then no longer counts.
-fn look_for_copies(edit report: Report, patience: Patience) {
-  claim every outcome in report.outcomes {
+fn look_for_copies(edit findings: Findings, patience: Patience) {
+  claim every outcome in findings.outcomes {
     every backup in outcome.backups { backup.is_seen() }
   }
 
-  earlier = replace(edit report.outcomes, [])
+  earlier = replace(edit findings.outcomes, [])
   for outcome in earlier {
-    report.add(outcome.look_again(report.stalls.live_targets(), patience))
+    findings.add(outcome.look_again(findings.stalls.live_targets(), patience))
   }
 }

@@ -11,7 +11,7 @@ import ./verdict { Verdict }
 with Storage = FakeStorage {}
 
 fn verdicts(cards: Size, budget: Budget = small_budget) -> List<Verdict> {
-  offload_cards(cards, "trip", budget, _ => {}, _ => {}).map(((report, _)) => report.verdict())
+  offload_cards(cards, "trip", budget, _ => {}, _ => {}).map(((findings, _)) => findings.verdict())
 }
 
 fn fill_card(card: Source, files: Size) {
@@ -161,7 +161,7 @@ Witness is Storage {
   }
 }
 
-fn offload_witnessed(card: Source, budget: Budget = small_budget) -> Report {
+fn offload_witnessed(card: Source, budget: Budget = small_budget) -> Findings {
   with Storage = Witness { card } {
     offload_card(card, "trip", budget, _ => {})
   }
@@ -209,7 +209,7 @@ test "the check excuses only what another card set aside after this card's last 
 
 test "a shared copy that's set aside before the last look isn't excused, and its card isn't safe" {
   for card in 0..2 { Storage.put(card, "A.JPG", "cat") }
-  report = with Storage = Witness { card: 0 } {
+  findings = with Storage = Witness { card: 0 } {
     offload_card(0, "trip", small_budget, so_far => {
       if so_far.recording is none { return }
       Trails.note_set_aside(1, :target(:first), copy_path_of("A.JPG", "cat"))
@@ -217,7 +217,7 @@ test "a shared copy that's set aside before the last look isn't excused, and its
     })
   }
 
-  expect report.verdict() is :files_unsaved and not is_kept_on_both_drives(0)
+  expect findings.verdict() is :files_unsaved and not is_kept_on_both_drives(0)
 }
 
 fn expect_rerun_finishes(cards: Size) {
@@ -423,7 +423,7 @@ test "a file is left untried only after enough stalls in a row, and the verdict 
     }
   }
 
-  report = offload_card(0, "trip", giving_up_after(max_stalls), _ => {})
+  findings = offload_card(0, "trip", giving_up_after(max_stalls), _ => {})
   tried = model_tried(bad, max_stalls)
   for n, is_bad in bad {
     path = copy_path_of("DCIM/{n}.JPG", "picture {n} of card 0")
@@ -439,7 +439,7 @@ test "a file is left untried only after enough stalls in a row, and the verdict 
     "  gave up on {Storage.name(device)} after {in_a_row} in a row: raise --max-stalls to go on"
   })
 
-  text = messages.conclusion(report)
+  text = messages.conclusion(findings)
   expect text.ends_with(expected.join("\n")) and text.count("gave up") == expected.size
 }
 
@@ -456,8 +456,8 @@ test "devices that are given up together are named in the order that their stall
     Trouble { device: :source(0), operation: :evict, effect: stall, after: 1 },
   ]
 
-  report = offload_card(0, "trip", giving_up_after(1), _ => {})
-  expect report.stalls.given_up.map(given_up => given_up.device) == expected
+  findings = offload_card(0, "trip", giving_up_after(1), _ => {})
+  expect findings.stalls.given_up.map(given_up => given_up.device) == expected
 }
 
 test "with one more stall allowed, the pictures behind a bad patch reach both drives" {
@@ -505,11 +505,11 @@ test "the last look at the copies has the usual limits on stalls" (bad: BadFiles
     })
   }
 
-  report = offload_card(0, "trip", giving_up_after(max_stalls), _ => {})
+  findings = offload_card(0, "trip", giving_up_after(max_stalls), _ => {})
   tried = model_tried(bad, max_stalls)
-  for n, is_bad in bad { expect report.is_saved(n) == (n < tried and not is_bad) }
-  expect (report.verdict() is :safe_to_erase) == not bad.has(true)
-  expect report.stalls.given_up.map(given_up => given_up.device)
+  for n, is_bad in bad { expect findings.is_saved(n) == (n < tried and not is_bad) }
+  expect (findings.verdict() is :safe_to_erase) == not bad.has(true)
+  expect findings.stalls.given_up.map(given_up => given_up.device)
     == [Device.target(:first)].filter(_ => tried < bad.size)
 }
 
@@ -570,7 +570,7 @@ test "whichever call hangs for good, the run ends, and the card isn't safe" {
 test "a card or a drive that comes back is used again, and has its retries again" {
   fill_card(0, 9)
   devices: List<Device> = each([:source(0)], [:target(:first)], [:target(:first), :target(:second)])
-  report = offload_card(0, "trip", small_budget, so_far => {
+  findings = offload_card(0, "trip", small_budget, so_far => {
     // It's away for five files, and then for a moment during the last.
     times = match so_far.outcomes.size {
       1..=5 => 1000
@@ -583,7 +583,7 @@ test "a card or a drive that comes back is used again, and has its retries again
     }))
   })
 
-  for n in 0..9 { expect report.is_saved(n) == (n is not 1..=5) }
+  for n in 0..9 { expect findings.is_saved(n) == (n is not 1..=5) }
 }
 
 test "a dead card is given up" {
@@ -611,8 +611,8 @@ test "a card that's empty, or can't all be seen at either look, isn't safe" {
 test "a card that gains or changes a file meanwhile isn't safe" {
   fill_card(0, 1)
   path = each("DCIM/0.JPG", "NEW.JPG")
-  reports = offload_cards(1, "trip", small_budget, _ => Storage.put(0, path, "late"), _ => {})
-  expect reports[0].0.verdict() == :card_changed
+  all_findings = offload_cards(1, "trip", small_budget, _ => Storage.put(0, path, "late"), _ => {})
+  expect all_findings[0].0.verdict() == :card_changed
 }
 
 test "a card gets a record only if all its files were found and verified" {
@@ -652,12 +652,12 @@ test "a record that's removed or cut short before the last look doesn't count" {
   fill_card(0, 1)
   key = (Device.target(each(Target.all)), model_files(0).keys()[1])
   is_removed = each(true, false)
-  report = offload_card(0, "trip", small_budget, so_far => {
+  findings = offload_card(0, "trip", small_budget, so_far => {
     if so_far.recording is none { return }
     if is_removed { _ = Storage.files.swap_remove(key) } else { Storage.files[key] = [] }
   })
 
-  expect messages.conclusion(report).lines() == [
+  expect messages.conclusion(findings).lines() == [
     "source0: DO NOT ERASE: its record isn't on both drives",
     "  a file on {Storage.name(key.0)} changed or went missing ({key.1})",
   ]

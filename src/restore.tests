@@ -199,7 +199,7 @@ test "a safe card is restored from either drive alone, with exactly its paths an
     Storage.put(shot.card, odd_paths[shot.path], "shot".repeat(shot.subject))
   }
 
-  reports = offload.offload_cards(3, "trip", small_budget, _ => {}, _ => {})
+  all_findings = offload.offload_cards(3, "trip", small_budget, _ => {}, _ => {})
   cards = [0, 1, 2].map(card => files_of(:source(card), ""))
   drive = files_of(:target(each(Target.all)), "")
 
@@ -209,8 +209,8 @@ test "a safe card is restored from either drive alone, with exactly its paths an
   expect restore_all(tags, 1).all(rebuild => rebuild.is_restored())
   restored = tags.map(tag => files_of(folder, "{tag}/"))
   expect restored.all(files => cards.has(files))
-  for (report, _) in reports {
-    expect (report.verdict() is :safe_to_erase) == restored.has(cards[report.card])
+  for (findings, _) in all_findings {
+    expect (findings.verdict() is :safe_to_erase) == restored.has(cards[findings.card])
   }
 }
 

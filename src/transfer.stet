@@ -13,7 +13,7 @@ import ./checksums { Checksum, SourceFile }
 import ./listing { File }
 import ./records { Entry, Record }
 import ./retries { Tried }
-import ./run_report { RunReport }
+import ./reports { Report }
 import ./storage { Source, Target, Patience, Problem, restore_folder }
 
 // What came of saving something on the drives. `retried` has the problems of earlier attempts.
@@ -54,7 +54,7 @@ pub fn save_record(record: Record, budget: Budget) -> Outcome {
 }
 
 // Each drive has its own attempts, so one that fails can't hold up or undo the other's report.
-pub fn save_report(report: RunReport, drive: Target, budget: Budget) -> Outcome {
+pub fn save_report(report: Report, drive: Target, budget: Budget) -> Outcome {
   // Cards that Ctrl-C cut short get verdicts too, but those aren't for a report.
   if tasks.is_canceled() {
     return Outcome { problems: [Problem { device: :target(drive), reason: :interrupted }] }

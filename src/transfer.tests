@@ -202,7 +202,7 @@ const report_path = "jobs/offload.txt"
 const report_text = "one: SAFE\ntwo: NOT\n  why\n"
 
 fn save_a_report() -> Outcome {
-  save_report(RunReport(report_path, ["one: SAFE", "two: NOT\n  why"]), :second, small_budget)
+  save_report(Report(report_path, ["one: SAFE", "two: NOT\n  why"]), :second, small_budget)
 }
 
 test "a report reaches its drive, though that stalls, fails or corrupts it at any step" {

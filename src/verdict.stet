@@ -6,10 +6,11 @@ import ./stalls { Stalls }
 import ./storage { Device, Source, Target }
 import ./transfer { Outcome }
 
+// What one card's work has found so far.
 // - `outcomes`: one for each listed file, in order, as far as the run got.
 // - `recording`: what became of its record, if all its files were found and verified.
 // - `second_look`: the card's listing after the copying, if it got that far.
-pub data Report {
+pub data Findings {
   card: Source,
   listing: Listing,
   outcomes: List<Outcome> = [],
@@ -21,8 +22,8 @@ pub data Report {
 pub data Recording { record: Record, outcome: Outcome }
 
 // Adds what came of the next file, and acts on its stalls.
-pub fn Report.add(edit self, take outcome: Outcome) {
-  claim identical(self, Report { ..old self, outcomes: @outcomes, stalls: @stalls })
+pub fn Findings.add(edit self, take outcome: Outcome) {
+  claim identical(self, Findings { ..old self, outcomes: @outcomes, stalls: @stalls })
   claim @outcomes == old @outcomes + [old outcome]
 
   drives = @stalls.live_targets().map(drive => Device.target(drive))
@@ -56,7 +57,7 @@ spec fn has_one_checksum(outcome: Outcome) -> Bool {
 }
 
 // The record lists just the card's files, each with its copies' checksum, and is on each drive.
-spec fn Report.has_true_record(self) -> Bool {
+spec fn Findings.has_true_record(self) -> Bool {
   opaque
   @recording is some(recording)
     and recording.record.entries.size == @listing.files.size
@@ -76,7 +77,7 @@ spec fn Report.has_true_record(self) -> Bool {
 }
 
 // Whether a look found each of its copies, and its record, as a regular file of the right size.
-pub spec fn Report.is_seen(self) -> Bool {
+pub spec fn Findings.is_seen(self) -> Bool {
   (every outcome in @outcomes {
     every backup in outcome.backups { backup.is_seen() }
   })
@@ -85,7 +86,7 @@ pub spec fn Report.is_seen(self) -> Bool {
     }
 }
 
-pub fn Report.verdict(self) -> Verdict {
+pub fn Findings.verdict(self) -> Verdict {
   // Erasing a safe card loses nothing: each file that was last seen on it is on each drive, and no
   // part of it went unseen.
   claim if result is :safe_to_erase {
@@ -121,7 +122,7 @@ pub fn Report.verdict(self) -> Verdict {
   :safe_to_erase
 }
 
-pub fn Report.is_all_saved(self) -> Bool {
+pub fn Findings.is_all_saved(self) -> Bool {
   for index in 0..@listing.files.size {
     if not @is_saved(index) { return false }
   }
@@ -130,7 +131,7 @@ pub fn Report.is_all_saved(self) -> Bool {
 }
 
 // Whether the listing's file at `index` is on both drives.
-pub fn Report.is_saved(self, index: Size) -> Bool {
+pub fn Findings.is_saved(self, index: Size) -> Bool {
   require index < @listing.files.size
 
   outcome = @outcomes.get(index) else return false
@@ -143,7 +144,7 @@ pub fn Report.is_saved(self, index: Size) -> Bool {
 }
 
 // The path and checksum of each file that has a copy.
-pub fn Report.entries(self) -> List<Entry> {
+pub fn Findings.entries(self) -> List<Entry> {
   var entries = List<Entry>()
   for index, file in @listing.files {
     if @outcomes.get(index) is some(outcome) and outcome.backups.first() is some(backup) {
@@ -155,7 +156,7 @@ pub fn Report.entries(self) -> List<Entry> {
 }
 
 // Whether a record of just these files is on both drives.
-pub fn Report.is_recorded(self) -> Bool {
+pub fn Findings.is_recorded(self) -> Bool {
   claim result == @has_true_record()
 
   recording = @recording else return false

@@ -16,7 +16,7 @@ fn copy_to(drive: Target, card: Source, contents: Str) -> Outcome {
 fn verdict_on(one: Outcome, other: Outcome) -> Verdict {
   seen = listing.list_card(0, patience)
   outcome = Outcome { backups: one.backups + other.backups }
-  report = Report {
+  findings = Findings {
     card: 0,
     listing: seen,
     outcomes: [outcome],
@@ -24,7 +24,7 @@ fn verdict_on(one: Outcome, other: Outcome) -> Verdict {
     stalls: Stalls(patience),
   }
 
-  Report { ..report, recording: recording_of(report.entries()) }.verdict()
+  Findings { ..findings, recording: recording_of(findings.entries()) }.verdict()
 }
 
 fn recording_of(entries: List<Entry>) -> Recording {
@@ -43,7 +43,7 @@ test "two copies count only if they're on different drives, of one reading of th
 test "a record counts only if it's of just this card's files, and is itself on both drives" {
   outcome = Outcome { backups: Target.all.flat_map(drive => copy_to(drive, 0, "cat").backups) }
   seen = listing.list_card(0, patience)
-  report = Report {
+  findings = Findings {
     card: 0,
     listing: seen,
     outcomes: [outcome],
@@ -53,7 +53,7 @@ test "a record counts only if it's of just this card's files, and is itself on b
 
   cat = Entry { path: "A.JPG", digest: sha256.sha256("cat") }
   right = recording_of([cat])
-  expect Report { ..report, recording: right }.verdict() == :safe_to_erase
+  expect Findings { ..findings, recording: right }.verdict() == :safe_to_erase
 
   other = recording_of([Entry { ..cat, path: "B.JPG" }])
   wrong: List<Recording?> = [
@@ -66,6 +66,6 @@ test "a record counts only if it's of just this card's files, and is itself on b
   ]
 
   for recording in wrong {
-    expect Report { ..report, recording }.verdict() == :record_unsaved
+    expect Findings { ..findings, recording }.verdict() == :record_unsaved
   }
 }

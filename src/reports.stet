@@ -6,7 +6,7 @@ import ./naming { Digest, Shoot }
 // A place on a drive where a report can't harm the backups.
 pub type ReportPath = Text where is_inside_drive(it) and not is_reserved(it)
 
-pub type RunReport {
+pub type Report {
   pub readonly path: ReportPath,
   pub readonly text: List<u8>,
   pub readonly checksum: Checksum,
@@ -15,12 +15,12 @@ pub type RunReport {
   claim not naming.is_draft(@path)
 
 // Each conclusion gets the newline that printing it adds.
-pub fn RunReport.new(path: ReportPath, conclusions: [Text]) -> RunReport {
+pub fn Report.new(path: ReportPath, conclusions: [Text]) -> Report {
   claim result.path == path and result.checksum.is_of(result.text)
   claim result.text == conclusions.flat_map(conclusion => conclusion.bytes + ['\n'])
 
   text = conclusions.flat_map(conclusion => concat([conclusion, "\n"]))
-  RunReport { path, text, checksum: Checksum { size: text.size, digest: sha256.sha256(text) } }
+  Report { path, text, checksum: Checksum { size: text.size, digest: sha256.sha256(text) } }
 }
 
 pub fn is_inside_drive(path: Str) -> Bool {
