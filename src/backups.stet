@@ -7,7 +7,7 @@ import ./records { Entry, Record }
 import ./reports { Report }
 import ./storage { Damage, Target, Patience, Problem, restore_folder }
 
-// What a copy is of. A card's record and the run's report are kept in just the way that files are.
+// What a copy is of. A card's record and the run's report are kept in the way that files are.
 pub type Subject = original(SourceFile) | record(Record) | report(Report)
 
 pub fn Subject.path(self) -> Text {
@@ -34,11 +34,6 @@ fn Subject.size(self) -> Int {
   }
 }
 
-// A report's name doesn't follow from its contents, so another file there is no sign of harm.
-fn Subject.mismatch(self) -> Damage {
-  if self is :report(_) { :outdated } else { :mismatch }
-}
-
 // Evidence that a drive holds a durable copy that was read back in this run. Only this module can
 // make one. It's new if it was a draft, and wasn't found under its name.
 pub type Backup {
@@ -52,6 +47,11 @@ pub type Found = verified(Backup) | damaged(Damage) | no_file
 
 pub type Draft { pub readonly target: Target, path: Text }
   claim naming.is_draft(@path)
+
+// How a draft takes its name. The defaults are for a copy or a record.
+// - `mismatch`: what the user is told of a file with other contents that's set aside.
+// - `outlast_ctrl_c`: whether moves that have begun go on for the few seconds that a cleanup gets.
+pub data Moves { mismatch: Damage = :mismatch, outlast_ctrl_c: Bool = false }
 
 // A drive that has just stalled isn't worth a long wait, since the next run removes drafts too.
 const discard_timeout = 2s
@@ -72,7 +72,7 @@ pub fn find(drive: Target, subject: Subject, budget: Budget) -> Found {
   claim before read_checksum(_, path, _) { storage.sync(drive, path, _) returned _ }
 
   // A mismatch is a link or the like, or a file that was read and had another checksum.
-  claim if succeeds and result is :damaged(:mismatch | :outdated) {
+  claim if succeeds and result is :damaged(damage) and damage is not :unreadable {
     storage.look_up(:target(drive), subject.path(), _) returned some(:special)
       or any read_checksum(device, path, _) returned checksum {
         device == :target(drive) and path == subject.path() and checksum != subject.checksum()
@@ -94,7 +94,7 @@ pub fn find(drive: Target, subject: Subject, budget: Budget) -> Found {
   path = subject.path()
   match storage.look_up(:target(drive), path, budget.patience) {
     none | some(:folder) => return :no_file
-    some(:special) => return :damaged(subject.mismatch())
+    some(:special) => return :damaged(:mismatch)
     some(:file(_, _)) => {}
   }
 
@@ -103,7 +103,7 @@ pub fn find(drive: Target, subject: Subject, budget: Budget) -> Found {
     fail problem
   }
 
-  if checksum != subject.checksum() { return :damaged(subject.mismatch()) }
+  if checksum != subject.checksum() { return :damaged(:mismatch) }
   :verified(Backup { drive, subject, is_new: false })
 }
 
@@ -156,7 +156,9 @@ pub fn Draft.write(self, at: Size, chunk: [u8], budget: Budget) {
   storage.write(@target, @path, at, chunk, budget)
 }
 
-pub fn Draft.finish(self, subject: Subject, budget: Budget) -> Backup {
+// Gives the draft its name. Returns none if Ctrl-C then cut off the sync, so that it's no backup
+// yet.
+pub fn Draft.finish(self, subject: Subject, budget: Budget, moves: Moves = Moves {}) -> Backup? {
   // No file gets a copy's name until it has been read back from its drive and matched.
   claim before storage.rename(drive, from, to, _) {
     drive == @target
@@ -170,67 +172,72 @@ pub fn Draft.finish(self, subject: Subject, budget: Budget) -> Backup {
   // place.
   claim before storage.set_aside(drive, path, damage, _) {
     path == subject.path()
-      and last find(drive, subject, _) returned :damaged(damage)
+      and last find(drive, subject, _) returned :damaged(found)
+      and damage == (if found is :mismatch { moves.mismatch } else { found })
       and read_checksum(:target(drive), @path, _) returned subject.checksum()
       and storage.prepare_aside(drive, path, _) returned _
   }
 
   // The sync comes after the rename, so it covers the new name.
-  claim if succeeds {
+  claim if succeeds and result is not none {
     after storage.rename(drive, _, to, _) returned _ { storage.sync(drive, to, _) returned _ }
   }
 
   // It counts only once it has that name for good, or such a copy was found there.
-  claim if succeeds {
-    result.drive == @target
-      and result.subject == subject
+  claim if succeeds and result is some(backup) {
+    backup.drive == @target
+      and backup.subject == subject
       and storage.sync(@target, subject.path(), _) returned _
       and (storage.rename returned _ or find(@target, subject, _) returned :verified(_))
   }
+
+  claim if succeeds and result is none { storage.rename returned _ }
 
   if read_checksum(:target(@target), @path, budget) != subject.checksum() {
     fail Problem { device: :target(@target), reason: :corrupt_copy }
   }
 
   timeout = budget.patience.timeout
-  subject.moving(() => @take_name(subject, timeout)) catch problem {
+  @take_name(subject, none, moves, timeout) catch problem {
     if problem.reason is not :unwritable(:error(:exists)) { fail problem }
 
-    match find(@target, subject, budget) {
+    damage: Damage? = match find(@target, subject, budget) {
       // Another card may have held the same picture, and finished first.
       :verified(backup) => {
         @discard()
         return backup
       }
       // What's there may be a damaged copy, but it may also be one that the user has edited.
-      :damaged(damage) => {
-        storage.prepare_aside(@target, subject.path(), timeout)
-        subject.moving(() => {
-          storage.set_aside(@target, subject.path(), damage, timeout)
-          @take_name(subject, timeout)
-        })
-      }
+      :damaged(found) => if found is :mismatch { moves.mismatch } else { found }
       // A folder stays, since it may hold the copies of a card that has been erased.
-      :no_file => subject.moving(() => @take_name(subject, timeout))
+      :no_file => none
     }
+
+    @take_name(subject, damage, moves, timeout)
   }
-
-  Backup { drive: @target, subject, is_new: true }
 }
 
-// A rerun mends a copy or a record that Ctrl-C stops between its moves, but nothing brings back
-// this run's report. So its moves go on for the few seconds that a cleanup gets.
-inline fn Subject.moving(self, moves: fn() fails Problem) {
-  if self is :report(_) { as_cleanup(moves) } else { moves() }
-}
-
-inline fn Draft.take_name(self, subject: Subject, timeout: Duration) {
+// With `damage`, what has the name is set aside first.
+inline fn Draft.take_name(
+  self,
+  subject: Subject,
+  damage: Damage?,
+  moves: Moves,
+  timeout: Duration,
+) -> Backup? {
   path = subject.path()
-  storage.rename(@target, @path, path, timeout)
-  storage.sync(@target, path, timeout) catch problem {
-    is_unsynced = subject is :report(_) and problem.reason is :interrupted
-    fail if is_unsynced { Problem { ..problem, reason: :unsynced } } else { problem }
-  }
+  if damage is not none { storage.prepare_aside(@target, path, timeout) }
+
+  moves.make(() => {
+    if damage is some(why) { storage.set_aside(@target, path, why, timeout) }
+    storage.rename(@target, @path, path, timeout)
+    storage.sync(@target, path, timeout) catch Problem { reason: :interrupted, .. } { return none }
+    Backup { drive: @target, subject, is_new: true }
+  })
+}
+
+inline fn Moves.make(self, steps: fn() -> Backup? fails Problem) -> Backup? {
+  if @outlast_ctrl_c { as_cleanup(steps) } else { steps() }
 }
 
 // Evidence that a recorded file is durably in the folder, and was read back from there in this run.

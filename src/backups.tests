@@ -19,7 +19,7 @@ fn draft_of(contents: [u8]) -> Draft {
 
 test "a whole draft gets its name, and is then found on that drive alone" {
   expect find(:first, original(), small_budget) is :no_file
-  expect draft_of("picture").finish(original(), small_budget).drive == :first
+  expect draft_of("picture").finish(original(), small_budget)?.drive == :first
   expect Storage.paths(:target(:first)) == [original().path()]
   expect find(:first, original(), small_budget) is :verified(_)
   expect find(:second, original(), small_budget) is :no_file

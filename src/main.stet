@@ -22,7 +22,6 @@ import ./restore
 import ./reports { ReportPath, Report }
 import ./archive
 import ./storage { Attempts, Target, Patience, MaxStalls, Storage }
-import ./transfer
 
 // Copies camera cards to two drives, and says which cards are safe to erase. With --restore, it
 // rebuilds a shoot's cards from the drives instead.
@@ -170,7 +169,7 @@ fn run_offload(options: Options, shoot: Shoot, report_path: ReportPath?, allowed
   }
 
   // The only report that's ever given a name is this run's.
-  claim before backups.Draft.finish(_, subject, _) {
+  claim before backups.Draft.finish(_, subject, _, _) {
     if subject is :report(report) { Report.new returned report }
   }
 
@@ -241,8 +240,8 @@ fn save_report(report: Report, allowed: Budget) {
   claim before Storage.set_aside(_, path, _) { path == report.path }
 
   _ = tasks.map(Target.all, drive => {
-    problems = transfer.save_report(report, drive, allowed).problems
-    if not problems.is_empty() { io.print_error(messages.report_trouble(drive, problems)) }
+    saving = report.save(drive, allowed)
+    if messages.report_notice(drive, saving) is some(notice) { io.print_error(notice) }
   })
 }
 

@@ -1,6 +1,7 @@
 // What the user is told. Names come from cards, so their control characters are replaced.
 import printf
 import ./naming { Shoot }
+import ./reports { Saving }
 import ./restore { Rebuild, Search }
 import ./stalls { GivenUp }
 import ./storage { Device, Target, Fault, Problem, Storage }
@@ -125,9 +126,17 @@ fn paths_by_problem(findings: Findings) -> Map<Problem, List<Text>> {
   paths
 }
 
-pub fn report_trouble(drive: Target, problems: [Problem]) -> Text {
-  state = if problems.all(problem => problem.reason is :unsynced) { "saved" } else { "not saved" }
-  line("offload: report {state} on {Storage.name(:target(drive))}: {describe_all(problems)}")
+// Returns none if there's nothing to tell.
+pub fn report_notice(drive: Target, saving: Saving) -> Text? {
+  name = Storage.name(:target(drive))
+  notice = match saving {
+    :saved => return none
+    :saved_unsynced =>
+      "saved on {name}: interrupted before it was synced, so eject the drive with care"
+    :not_saved(problems) => "not saved on {name}: {describe_all(problems)}"
+  }
+
+  line("offload: report {notice}")
 }
 
 // A line for each drive that was passed over, and then one about the file that was done last, or
@@ -232,7 +241,6 @@ pub fn describe(problem: Problem) -> Text {
     :given_up => "{device} was given up"
     :in_the_way => "something else is in the way"
     :interrupted => "interrupted"
-    :unsynced => "interrupted before it was synced, so eject the drive with care"
   }
 }
 

@@ -1,7 +1,14 @@
 // The report that --report saves on the drives: each card's verdict, as it was printed.
 import sha256
+import tasks
+import ./absences { Absences }
+import ./backups { Moves }
+import ./budget { Budget }
 import ./checksums { Checksum }
 import ./naming { Digest, Shoot }
+import ./retries { Tried }
+import ./storage { Problem, Target }
+import ./transfer { Outcome }
 
 // A place on a drive where a report can't harm the backups.
 pub type ReportPath = Text where is_inside_drive(it) and not is_reserved(it)
@@ -21,6 +28,37 @@ pub fn Report.new(path: ReportPath, conclusions: [Text]) -> Report {
 
   text = conclusions.flat_map(conclusion => concat([conclusion, "\n"]))
   Report { path, text, checksum: Checksum { size: text.size, digest: sha256.sha256(text) } }
+}
+
+pub type Saving = saved | saved_unsynced | not_saved(List<Problem>)
+
+// A report is drafted, read back and retried as a copy is. These are all the ways that it differs.
+pub fn Report.save(self, drive: Target, budget: Budget) -> Saving {
+  // Cards that Ctrl-C cut short get verdicts too, but those aren't for a report.
+  if tasks.is_canceled() {
+    return :not_saved([Problem { device: :target(drive), reason: :interrupted }])
+  }
+
+  moves = Moves {
+    // Its name doesn't follow from its contents, so another file there is no sign of harm.
+    mismatch: :outdated,
+    // A rerun mends a copy that Ctrl-C stops between its moves, but can't bring back this report.
+    outlast_ctrl_c: true,
+  }
+
+  // Each drive has its own attempts, so one that fails can't hold up or undo the other's report.
+  var absences = Absences()
+  tried = retries.retry(budget.patience, edit absences, earlier => {
+    endings = transfer.save(:report(self), [drive], budget, moves)
+
+    // No verdict rests on a report, so it's saved once it has its name.
+    if endings is [:unsynced(_)] { return Tried { got: Saving.saved_unsynced } }
+
+    problems = Outcome.of(endings, earlier).problems
+    Tried<Saving> { got: if problems.is_empty() { :saved } else { :not_saved(problems) }, problems }
+  })
+
+  tried.got
 }
 
 pub fn is_inside_drive(path: Str) -> Bool {

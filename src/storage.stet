@@ -23,8 +23,7 @@ pub type Entry = folder | file(size: Size, times: Times) | special
 // A program can put `modified` back after an edit, as `cp -p` does, but not `changed`.
 pub data Times { modified: system.FileTime, changed: system.FileTime }
 
-// Why a file that has a copy's name can't count as that copy. At a report's path, a mismatch is
-// `outdated`.
+// Why a file is set aside. It's `outdated` if it differs from the report that's to have its path.
 pub type Damage = mismatch | outdated | unreadable
 
 // Paths are relative to the device, and "" is its top. No file stays open between calls, so a call
@@ -92,7 +91,6 @@ pub type Reason =
   | given_up    // It wasn't asked, after too many stalls.
   | in_the_way  // Something else has the name that a file is to be restored under.
   | interrupted
-  | unsynced  // A report got its name, but Ctrl-C cut off the sync that follows.
 
 pub data Problem { device: Device, reason: Reason }
 
@@ -331,8 +329,7 @@ pub fn Reason.may_pass(self) -> Bool {
     :unwritable(fault) => fault.may_pass()
     :move_stalled | :corrupt_copy | :reads_differ | :changed | :bad_copy => true
     :unreadable(_) => false  // The read has had its attempts already.
-    :not_a_file | :path_too_long | :no_copy | :given_up | :in_the_way => false
-    :interrupted | :unsynced => false
+    :not_a_file | :path_too_long | :no_copy | :given_up | :in_the_way | :interrupted => false
   }
 }
 

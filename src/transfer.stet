@@ -7,13 +7,12 @@
 import sha256 { Sha256 }
 import tasks
 import ./absences { Absences }
-import ./backups { Backup, Draft, Restored, Subject }
+import ./backups { Backup, Draft, Moves, Restored, Subject }
 import ./budget { Budget }
 import ./checksums { Checksum, SourceFile }
 import ./listing { File }
 import ./records { Entry, Record }
 import ./retries { Tried }
-import ./reports { Report }
 import ./storage { Source, Target, Patience, Problem, restore_folder }
 
 // What came of saving something on the drives. `retried` has the problems of earlier attempts.
@@ -25,6 +24,10 @@ pub data Outcome {
 
 // How far one target has got with the file. One that fails doesn't stop the other.
 type Stage = drafting(Draft) | verified(Backup) | failed(Problem)
+
+// How one attempt ended on one drive. It's unsynced if it has its name, but Ctrl-C cut off the
+// sync.
+pub type Ending = verified(Backup) | unsynced(Target) | failed(Problem)
 
 // Each attempt covers all of `drives`, so the outcome's backups are of one and the same checksum.
 pub fn transfer(
@@ -38,7 +41,7 @@ pub fn transfer(
 
   outcome = retrying(budget.patience, edit absences, () => {
     original = checksums.read_source_file(card, file, budget) catch problem {
-      return Outcome { problems: [problem] }
+      return [:failed(problem)]
     }
 
     save(:original(original), drives, budget)
@@ -53,20 +56,9 @@ pub fn save_record(record: Record, budget: Budget) -> Outcome {
   retrying(budget.patience, edit absences, () => save(:record(record), Target.all, budget))
 }
 
-// Each drive has its own attempts, so one that fails can't hold up or undo the other's report.
-pub fn save_report(report: Report, drive: Target, budget: Budget) -> Outcome {
-  // Cards that Ctrl-C cut short get verdicts too, but those aren't for a report.
-  if tasks.is_canceled() {
-    return Outcome { problems: [Problem { device: :target(drive), reason: :interrupted }] }
-  }
-
-  var absences = Absences()
-  retrying(budget.patience, edit absences, () => save(:report(report), [drive], budget))
-}
-
-fn retrying(patience: Patience, edit absences: Absences, attempt: fn() -> Outcome) -> Outcome {
+fn retrying(patience: Patience, edit absences: Absences, attempt: fn() -> List<Ending>) -> Outcome {
   Tried { got, problems, retried } = retries.retry(patience, edit absences, earlier => {
-    outcome = attempt().without_unsettled(earlier)
+    outcome = Outcome.of(attempt(), earlier)
     Tried { got: outcome.backups, problems: outcome.problems }
   })
 
@@ -88,6 +80,33 @@ pub fn restore(stored: SourceFile, tag: Str, entry: Entry, budget: Budget) -> Re
   }
 }
 
+// What counts of one attempt, given the problems of the `earlier` ones.
+pub fn Outcome.of(take endings: List<Ending>, earlier: [Problem]) -> Outcome {
+  var outcome = Outcome {}
+  for ending in take endings {
+    match take ending {
+      :verified(backup) => outcome.backups.push(backup)
+      :unsynced(drive) =>
+        outcome.problems.push(Problem { device: :target(drive), reason: :interrupted })
+      :failed(problem) => outcome.problems.push_unique(problem)
+    }
+  }
+
+  // A copy that an earlier attempt couldn't read may read well now, while the call to set it aside
+  // still hangs. It could go at any moment, so only one that has taken its place counts.
+  for problem in earlier.filter(problem => problem.reason is :move_stalled) {
+    found = outcome.backups.find_where(
+      backup => problem.device == :target(backup.drive) and not backup.is_new
+    )
+    if found is some(index) {
+      _ = outcome.backups.remove(index)
+      outcome.problems.push_unique(problem)
+    }
+  }
+
+  outcome
+}
+
 // Keeps just the backups whose copies are still seen on one of `drives`.
 pub fn Outcome.look_again(self, drives: [Target], patience: Patience) -> Outcome {
   claim every backup in result.backups { backup.is_seen() }
@@ -106,22 +125,13 @@ pub fn Outcome.look_again(self, drives: [Target], patience: Patience) -> Outcome
   outcome
 }
 
-// A copy that an earlier attempt couldn't read may read well now, while the call to set it aside
-// still hangs. It could go at any moment, so only one that has taken its place counts.
-fn Outcome.without_unsettled(take self, earlier: [Problem]) -> Outcome {
-  for problem in earlier.filter(problem => problem.reason is :move_stalled) {
-    found =
-      @backups.find_where(backup => problem.device == :target(backup.drive) and not backup.is_new)
-    if found is some(index) {
-      _ = @backups.remove(index)
-      @problems.push_unique(problem)
-    }
-  }
-
-  self
-}
-
-fn save(subject: Subject, drives: [Target], budget: Budget) -> Outcome {
+// Makes one attempt, on each of the drives.
+pub fn save(
+  subject: Subject,
+  drives: [Target],
+  budget: Budget,
+  moves: Moves = Moves {},
+) -> List<Ending> {
   var stages = tasks.map(drives, drive => begin(drive, subject, budget))
   match subject {
     :original(original) => stream(original, edit stages, budget) catch problem {
@@ -133,16 +143,7 @@ fn save(subject: Subject, drives: [Target], budget: Budget) -> Outcome {
     :report(report) => write_text(report.text, edit stages, budget)
   }
 
-  var outcome = Outcome {}
-  for stage in tasks.map(stages, stage => finish(stage, subject, budget)) {
-    match stage {
-      :verified(backup) => outcome.backups.push(backup)
-      :failed(problem) => outcome.problems.push_unique(problem)
-      :drafting(_) => panic("finish leaves no draft")
-    }
-  }
-
-  outcome
+  tasks.map(stages, stage => finish(stage, subject, budget, moves))
 }
 
 fn begin(drive: Target, subject: Subject, budget: Budget) -> Stage {
@@ -207,9 +208,19 @@ fn write(stage: Stage, at: Size, chunk: [u8], budget: Budget) -> Stage {
   stage
 }
 
-fn finish(stage: Stage, subject: Subject, budget: Budget) -> Stage {
-  :drafting(draft) = stage else return stage
-  :verified(draft.finish(subject, budget) catch problem { return abandon(draft, problem) })
+fn finish(stage: Stage, subject: Subject, budget: Budget, moves: Moves) -> Ending {
+  match stage {
+    :drafting(draft) => {
+      finished = draft.finish(subject, budget, moves) catch problem {
+        draft.discard()
+        return :failed(problem)
+      }
+
+      if finished is some(backup) { :verified(backup) } else { :unsynced(draft.target) }
+    }
+    :verified(backup) => :verified(backup)
+    :failed(problem) => :failed(problem)
+  }
 }
 
 fn abandon(draft: Draft, problem: Problem) -> Stage {

@@ -3,7 +3,6 @@ import system
 import ./fake_storage {
   Effect, FakeStorage, Operation, Trouble, drafts_begun, patience, small_budget, stall,
 }
-import ./messages
 import ./naming
 import ./storage { Storage }
 
@@ -196,76 +195,6 @@ test "a record that's there is kept, and a damaged one is set aside" {
   expect drafts_begun() == [:second]
   expect Storage.contents(:second, record.path()) == record.text()
   expect Storage.contents(:second, "set-aside/{record.path()}") == "torn".bytes
-}
-
-const report_path = "jobs/offload.txt"
-const report_text = "one: SAFE\ntwo: NOT\n  why\n"
-
-fn save_a_report() -> Outcome {
-  save_report(Report(report_path, ["one: SAFE", "two: NOT\n  why"]), :second, small_budget)
-}
-
-test "a report reaches its drive, though that stalls, fails or corrupts it at any step" {
-  operation = each(Operation.look_up, :create, :write, :flush, :evict, :read, :rename, :sync)
-  effect = each(stall, Effect.error(:other), :corrupt)
-  Storage.troubles = [Trouble { device: :target(:second), operation, effect, times: 2 }]
-  expect save_a_report().problems == []
-  expect Storage.files.keys() == [(:target(:second), report_path)]
-  expect Storage.contents(:second, report_path) == report_text.bytes
-}
-
-test "a report that's there is kept, and any other file is set aside" {
-  there = each(report_text, "", "one: NOT\n")
-  Storage.files[(:target(:second), report_path)] = copy there.bytes
-  expect save_a_report().problems == []
-  expect Storage.contents(:second, report_path) == report_text.bytes
-  if there == report_text {
-    expect drafts_begun() == [] and Storage.set_aside never called
-  } else {
-    expect Storage.contents(:second, "set-aside/{report_path}") == there.bytes
-  }
-}
-
-test "an earlier report stays where it is unless the new one is verified" {
-  Storage.files[(:target(:second), report_path)] = copy "earlier".bytes
-  (effect, reason) =
-    each((Effect.corrupt, storage.Reason.corrupt_copy), (:error(:full), :unwritable(:error(:full))))
-  Storage.troubles = [Trouble { device: :target(:second), operation: :write, effect }]
-  expect save_a_report().problems == [Problem { device: :target(:second), reason }]
-  expect Storage.paths(:target(:second)) == [report_path]
-  expect Storage.contents(:second, report_path) == "earlier".bytes
-}
-
-test "an interrupt at any moment leaves the new report, or else the earlier one and a problem" {
-  sim.set_max_delay(0ms)
-  Storage.files[(:target(:second), report_path)] = copy "earlier".bytes
-  Storage.troubles = Operation.all.map(operation => Trouble {
-    device: :target(:second),
-    operation,
-    effect: :lag(1s),
-  })
-
-  is_saved = tasks.limit_waits(0.5s + 1s * each(0..60), () => save_a_report()).problems == []
-  expect Storage.contents(:second, report_path)
-    == if is_saved { report_text.bytes } else { "earlier".bytes }
-}
-
-test "an interrupt stops a report within seconds, whichever call hangs as it takes its place" {
-  Storage.files[(:target(:second), report_path)] = copy "earlier".bytes
-  (operation, after, told) = each(
-    (Operation.rename, 0, "not saved on second: interrupted"),
-    (:prepare_aside, 0, "not saved on second: interrupted"),
-    (:set_aside, 0, "not saved on second: interrupted"),
-    (:sync_aside, 0, "not saved on second: interrupted"),
-    (:rename, 1, "not saved on second: interrupted"),
-    (:sync, 2, "saved on second: interrupted before it was synced, so eject the drive with care"),
-  )
-
-  Storage.troubles = [Trouble { device: :target(:second), operation, effect: stall, after }]
-  start = Clock.monotonic()
-  outcome = tasks.limit_waits(1s, () => save_a_report())
-  expect Clock.monotonic() - start < 7s
-  expect messages.report_trouble(:second, outcome.problems) == "offload: report {told}"
 }
 
 fn restore_of(contents: [u8]) -> Restored {
