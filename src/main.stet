@@ -6,14 +6,14 @@ import cli
 import exec
 import file_details
 import io
-import settings
 import sockets
 import system
 import tasks
 import ./backups
 import ./budget { Budget }
 import ./checksums
-import ./folders { Folders, Job }
+import ./command_line { Offloading, Restoring }
+import ./folders { Folders }
 import ./messages
 import ./naming { Shoot }
 import ./offload
@@ -21,37 +21,7 @@ import ./page_cache
 import ./restore
 import ./reports { ReportPath, Report }
 import ./archive
-import ./storage { Attempts, Target, Patience, MaxStalls, Storage }
-
-// Copies camera cards to two drives, and says which cards are safe to erase. With --restore, it
-// rebuilds a shoot's cards from the drives instead.
-data Options {
-  cards: List<cli.File>,
-  drives: List<cli.File>,     // a backup drive (give two)
-  shoot: cli.AnyText?,        // the shoot to record the cards under (unnamed by default)
-  report: Text?,              // where to save the verdicts, from the top of each drive
-  restore: cli.AnyText?,      // the shoot to restore
-  sources: List<cli.File>,    // a drive to restore from (give one or two)
-  into: cli.File?,            // the folder to restore into
-  memory: Text = "128M",      // the memory that pictures pass through
-  timeout: Timeout = 30s,     // how long one read or write may take
-  attempts: Attempts = 3,     // how many times to try
-  max_stalls: MaxStalls = 3,  // how many files or folders in a row may stall on a card or a drive
-}
-
-Options is cli.Cli {
-  cards as "CARD"
-  drives as "--to DRIVE"
-  shoot as "--shoot NAME"
-  report as "--report PATH"
-  restore as "--restore NAME"
-  sources as "--from DRIVE"
-  into as "--into FOLDER"
-  memory as "--memory SIZE"
-  timeout as "--timeout DURATION"
-}
-
-type Timeout = Duration where it > 0s, "must be more than zero"
+import ./storage { Storage, Target }
 
 const all_done: u8 = 0
 const not_all_done: u8 = 1
@@ -60,94 +30,14 @@ const not_started: u8 = 2
 // After Ctrl-C, removing the drafts takes a few seconds at most.
 const grace = 10s
 
-// Fails unless the command line has all of one job's arguments, and none of the other's.
-fn Options.job(self) -> Job {
-  claim if succeeds and result is :offloading { @cards.size > 0 and @drives.size == 2 }
-  claim if succeeds and result is :restoring { 1 <= @sources.size <= 2 and @into is not none }
-
-  if @restore is none and @sources.is_empty() and @into is none {
-    if @cards.is_empty() {
-      fail invalid("too few arguments for CARD...: expected at least 1")
-    }
-
-    if @drives.size != 2 {
-      fail invalid("--to: must be given twice, once for each drive")
-    }
-
-    return :offloading
-  }
-
-  if @report is not none {
-    fail invalid("--report can't be mixed with --restore, --from or --into")
-  }
-
-  if not (@cards.is_empty() and @drives.is_empty() and @shoot is none) {
-    fail invalid("cards, --to and --shoot can't be mixed with --restore, --from or --into")
-  }
-
-  if @restore is none { fail invalid("--restore is needed with --from and --into") }
-  if @sources.size is not 1 | 2 { fail invalid("--from: must be given once or twice") }
-  if @into is none { fail invalid("--into is needed with --restore") }
-  :restoring
-}
-
-fn Options.check_lengths(self) {
-  given: [(LogLine, List<Str>)] = [
-    ("CARD", @cards.map(card => card.text())),
-    ("--to", @drives.map(drive => drive.text())),
-    ("--from", @sources.map(drive => drive.text())),
-    ("--into", [@into?.text() else ""]),
-    ("--report", [@report else ""]),
-  ]
-
-  for (name, paths) in given {
-    if paths.any(path => naming.is_too_long(path)) {
-      fail invalid("{name}: a path of over 2,000 bytes is too long")
-    }
-  }
-}
-
-fn Options.shoot_name(self) -> Shoot {
-  option: LogLine = if @restore is none { "--shoot" } else { "--restore" }
-  Shoot.of(@restore?.text() else @shoot?.text() else "unnamed")
-    else fail invalid("{option} must be 1 to 64 ASCII letters, digits, - or _")
-}
-
-fn Options.report_path(self) -> ReportPath? {
-  path = try @report
-  if not reports.is_inside_drive(path) {
-    fail invalid("--report must be a file's path from the top of a drive, such as jobs/offload.txt")
-  }
-
-  ReportPath.of(path) else fail invalid(
-    "--report can't be in originals, set-aside or .offload-drafts, or in the way of a record"
-  )
-}
-
-fn Options.budget(self, job: Job) -> Budget {
-  memory = settings.SizeBase.binary.parse_size(@memory)
-    else fail invalid("--memory must be a size, such as 64M")
-
-  chunk_size = match job {
-    :offloading => budget.share_memory(memory, @cards.size)
-      else fail invalid("--memory must be at least 320K for each card")
-    :restoring => budget.share_memory(memory, 1) else fail invalid("--memory must be at least 320K")
-  }
-
-  patience = Patience { timeout: @timeout, attempts: @attempts, max_stalls: @max_stalls }
-  Budget { patience, chunk_size }
-}
-
-fn invalid(message: LogLine) -> cli.Error { cli.invalid("offload", message) }
-
 fn refuse(message: Str) -> u8 {
   io.report(not_started, "offload: {system.unquoted_line(message)}")
 }
 
-fn run_offload(options: Options, shoot: Shoot, report_path: ReportPath?, allowed: Budget) -> u8 {
+fn run_offload(job: Offloading) -> u8 {
   // It's 0 only if each card on the command line was found safe.
   claim if result == 0 {
-    every card in 0..options.cards.size {
+    every card in 0..job.cards.size {
       any offload.offload_card returned findings {
         findings.card == card and findings.verdict() is :safe_to_erase
       }
@@ -164,8 +54,7 @@ fn run_offload(options: Options, shoot: Shoot, report_path: ReportPath?, allowed
 
   // Only the folders that were given may be read, and only those given with --to may be changed.
   claim before Folders.open(_, readable, editable, _) {
-    readable == options.cards.map(card => card.path())
-      and editable == options.drives.map(drive => drive.path())
+    readable == job.cards and editable == job.drives
   }
 
   // The only report that's ever given a name is this run's.
@@ -192,13 +81,15 @@ fn run_offload(options: Options, shoot: Shoot, report_path: ReportPath?, allowed
     }
   }
 
-  cards = options.cards.map(card => card.path())
-  drives = options.drives.map(drive => drive.path())
-  opened = Folders.open(:offloading, cards, drives, options.timeout) catch refusal {
+  timeout = job.budget.patience.timeout
+  opened = Folders.open(:offloading, job.cards, job.drives, timeout) catch refusal {
     return refuse(refusal.message)
   }
 
-  exit_code = with Storage = opened { offload_shoot(cards.size, shoot, report_path, allowed) }
+  exit_code = with Storage = opened {
+    offload_shoot(job.cards.size, job.shoot, job.report_path, job.budget)
+  }
+
   opened.leave_open()
   exit_code
 }
@@ -245,12 +136,12 @@ fn save_report(report: Report, allowed: Budget) {
   })
 }
 
-fn run_restore(options: Options, shoot: Shoot, allowed: Budget) -> u8 {
+fn run_restore(job: Restoring) -> u8 {
   // It's 0 only if the drives record some cards, and each of them was restored.
   claim if result == 0 {
     any archive.list_tags(drives, listed, _) returned tags {
-      drives == options.sources.size
-        and listed == shoot
+      drives == job.drives.size
+        and listed == job.shoot
         and not tags.is_empty()
         and every tag in tags {
           any restore.restore_card returned rebuild { rebuild.tag == tag and rebuild.is_restored() }
@@ -269,9 +160,7 @@ fn run_restore(options: Options, shoot: Shoot, allowed: Budget) -> u8 {
   // Only the folders that were given may be read, and only the one given with --into may be
   // changed.
   claim before Folders.open(_, readable, editable, _) {
-    readable == options.sources.map(drive => drive.path())
-      and options.into is some(folder)
-      and editable == [folder.path()]
+    readable == job.drives and editable == [job.folder]
   }
 
   // Nothing of the user's is moved. A draft is, and never over another file, to take the name of a
@@ -282,13 +171,12 @@ fn run_restore(options: Options, shoot: Shoot, allowed: Budget) -> u8 {
     }
   }
 
-  drives = options.sources.map(drive => drive.path())
-  folder = options.into else panic("restoring needs --into")
-  opened = Folders.open(:restoring, drives, [folder.path()], options.timeout) catch refusal {
+  timeout = job.budget.patience.timeout
+  opened = Folders.open(:restoring, job.drives, [job.folder], timeout) catch refusal {
     return refuse(refusal.message)
   }
 
-  exit_code = with Storage = opened { restore_shoot(drives.size, shoot, allowed) }
+  exit_code = with Storage = opened { restore_shoot(job.drives.size, job.shoot, job.budget) }
   opened.leave_open()
   exit_code
 }
@@ -399,15 +287,14 @@ pub fn main() -> u8 {
     or run_restore returned result
     or (run_offload never called and run_restore never called and cli.report returned result)
 
-  options = cli.read<Options>("offload") catch e { return cli.report(e) }
-  job = options.job() catch e { return cli.report(e) }
-  options.check_lengths() catch e { return cli.report(e) }
-  shoot = options.shoot_name() catch e { return cli.report(e) }
-  report_path = options.report_path() catch e { return cli.report(e) }
-  allowed = options.budget(job) catch e { return cli.report(e) }
-  (exit_code, received) = sockets.until_signal([:int, :term, :hup], grace, () => match job {
-    :offloading => run_offload(options, shoot, report_path, allowed)
-    :restoring => run_restore(options, shoot, allowed)
+  // A run is given just what the command line says.
+  claim before run_offload(job) { command_line.Options.offloading returned job }
+  claim before run_restore(job) { command_line.Options.restoring returned job }
+
+  command = command_line.read() catch e { return cli.report(e) }
+  (exit_code, received) = sockets.until_signal([:int, :term, :hup], grace, () => match command {
+    :offload(job) => run_offload(job)
+    :restore(job) => run_restore(job)
   })
 
   if received is some(signal) {
