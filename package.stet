@@ -3,9 +3,9 @@ stet 55 sha384:26ddffcae810c9e652173bd82c143449b901fbec22662ef3d37be99e9c436ea6b
 // All that this program may access.
 //
 // Don't list the drives after `may edit`. The runtime would then make each rename where no time
-// limit can end it (test/blocking.py). The claims in src/main.stet take the place of those limits:
-// they keep changes to the drives, or to the folder that's restored into, and reads to the given
-// folders.
+// limit can end it (test/blocking.py). The claims in src/routes.stet, and those that they lead
+// to, take the place of those limits: they keep changes to the drives, or to the folder that's
+// restored into, and reads to the given folders.
 limits src/main.stet
   may edit anything
   may run dd iflag=nocache count=0 *
