@@ -48,12 +48,11 @@ test "whichever folder goes while offloading, it costs a few seconds, and no nee
 
   start = Clock.monotonic()
   with Storage = open_for(:offloading, ["one"], ["a", "b"]) {
-    _ = offload.offload_cards(
-      1,
+    _ = offload.offload_card(
+      0,
       "trip",
       with_attempts(attempts),
       so_far => if so_far.outcomes.size == 1 { pull(gone) },
-      _ => {},
     )
   }
 

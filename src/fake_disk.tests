@@ -36,7 +36,7 @@ pub fn open_for(job: Job, sources: [Path], targets: [Path]) -> Folders {
 
 pub fn offload_one() {
   with Storage = open_for(:offloading, ["one"], ["a", "b"]) {
-    _ = offload.offload_cards(1, "trip", lagging, _ => {}, _ => {})
+    _ = offload.offload_card(0, "trip", lagging, _ => {})
   }
 }
 

@@ -9,7 +9,7 @@ const record_path = "records/trip/34f8d62754e2dac87a581a2e0dae561f.sha256"
 
 fn findings_on(paths: [Str]) -> Findings {
   for path in paths { Storage.put(0, path, "picture") }
-  offload.offload_cards(1, "trip", small_budget, _ => {}, _ => {})[0].0
+  offload.offload_card(0, "trip", small_budget, _ => {})
 }
 
 test "a bad copy or record is mentioned even though a retry mended it" {
@@ -57,10 +57,8 @@ test "a card that's empty, or gained a file, is told apart" {
   expect conclusion(findings_on([]))
     == "source0: DO NOT ERASE: no files were found, so it may not be mounted"
   Storage.put(0, "A.JPG", "picture")
-  all_findings =
-    offload.offload_cards(1, "trip", small_budget, _ => Storage.put(0, "B.JPG", "late"), _ => {})
-  expect conclusion(all_findings[0].0)
-    == "source0: DO NOT ERASE: it changed while it was being copied"
+  findings = offload.offload_card(0, "trip", small_budget, _ => Storage.put(0, "B.JPG", "late"))
+  expect conclusion(findings) == "source0: DO NOT ERASE: it changed while it was being copied"
 }
 
 test "a card that's given up says that the rest wasn't tried" {

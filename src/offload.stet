@@ -1,4 +1,4 @@
-// Offloads all the cards at once, and each card's files one after another.
+// Offloads one card, a file at a time.
 import system
 import tasks
 import ./absences { Absences }
@@ -12,29 +12,8 @@ import ./storage { Patience, Source, Storage, Target }
 import ./transfer { Outcome }
 import ./verdict { Recording, Findings }
 
-// `on_file` gets a card's findings so far after each file and after its record, and `on_card` gets
-// them at the end. They're returned with what `on_card` made of them.
-pub fn offload_cards<T: Owned>(
-  cards: Size,
-  shoot: Shoot,
-  budget: Budget,
-  on_file: concurrent fn(Findings),
-  on_card: concurrent fn(Findings) -> T,
-) -> List<(Findings, T)> {
-  // Each card's findings are in its own place.
-  claim result.size == cards
-  claim every card, (findings, _) in result {
-    findings.card == card and offload_card returned findings
-  }
-
-  tasks.map_index(cards, card => {
-    findings = offload_card(card, shoot, budget, on_file)
-    told = on_card(findings)
-    (findings, told)
-  })
-}
-
-fn offload_card(card: Source, shoot: Shoot, budget: Budget, on_file: fn(Findings)) -> Findings {
+// `on_file` gets the findings so far, after each file and after the record.
+pub fn offload_card(card: Source, shoot: Shoot, budget: Budget, on_file: fn(Findings)) -> Findings {
   claim result.card == card
 
   // However large a file is, no read asks for more than a chunk of it.

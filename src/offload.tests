@@ -4,6 +4,7 @@ import ./fake_storage {
 }
 import ./messages
 import ./model { BadFiles, copy_path_of, line_of, model_tried, tag_of }
+import ./offload_job
 import ./stalls { GivenUp }
 import ./storage { Device, Storage }
 import ./verdict { Verdict }
@@ -11,7 +12,7 @@ import ./verdict { Verdict }
 with Storage = FakeStorage {}
 
 fn verdicts(cards: Size, budget: Budget = small_budget) -> List<Verdict> {
-  offload_cards(cards, "trip", budget, _ => {}, _ => {}).map(((findings, _)) => findings.verdict())
+  offload_job.offload_cards(cards, "trip", budget).map(card => card.findings.verdict())
 }
 
 fn fill_card(card: Source, files: Size) {
@@ -611,8 +612,8 @@ test "a card that's empty, or can't all be seen at either look, isn't safe" {
 test "a card that gains or changes a file meanwhile isn't safe" {
   fill_card(0, 1)
   path = each("DCIM/0.JPG", "NEW.JPG")
-  all_findings = offload_cards(1, "trip", small_budget, _ => Storage.put(0, path, "late"), _ => {})
-  expect all_findings[0].0.verdict() == :card_changed
+  findings = offload_card(0, "trip", small_budget, _ => Storage.put(0, path, "late"))
+  expect findings.verdict() == :card_changed
 }
 
 test "a card gets a record only if all its files were found and verified" {

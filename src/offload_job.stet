@@ -12,6 +12,7 @@ import ./naming { Shoot }
 import ./offload
 import ./reports { Report, ReportPath }
 import ./storage { Storage, Target }
+import ./verdict { Findings }
 
 pub fn run(job: Offloading) -> u8 {
   // It's 0 only if each card on the command line was found safe.
@@ -84,24 +85,35 @@ fn offload_shoot(cards: Size, shoot: Shoot, report_path: ReportPath?, budget: Bu
     }
   }
 
-  finished = offload.offload_cards(
-    cards,
-    shoot,
-    budget,
-    findings => io.print_error(messages.progress(findings)),
-    findings => {
-      conclusion = messages.conclusion(findings)
-      Console.print(conclusion)
-      conclusion
-    },
-  )
-
+  finished = offload_cards(cards, shoot, budget)
   if report_path is some(path) {
-    save_report(Report(path, finished.map(((_, conclusion)) => conclusion)), budget)
+    save_report(Report(path, finished.map(card => card.conclusion)), budget)
   }
 
-  is_all_safe = finished.all(((findings, _)) => findings.verdict() is :safe_to_erase)
+  is_all_safe = finished.all(card => card.findings.verdict() is :safe_to_erase)
   if is_all_safe { exits.all_done } else { exits.not_all_done }
+}
+
+// A card whose work has ended, and what standard output said of it.
+pub data Finished { findings: Findings, conclusion: Text }
+
+// Offloads all the cards at once, and prints each one's verdict as soon as it's done.
+pub fn offload_cards(cards: Size, shoot: Shoot, budget: Budget) -> List<Finished> {
+  // Each card's findings are in its own place.
+  claim result.size == cards
+  claim every card, finished in result {
+    finished.findings.card == card and offload.offload_card returned finished.findings
+  }
+
+  tasks.map_index(cards, card => {
+    findings = offload.offload_card(card, shoot, budget, so_far => {
+      io.print_error(messages.progress(so_far))
+    })
+
+    conclusion = messages.conclusion(findings)
+    Console.print(conclusion)
+    Finished { findings, conclusion }
+  })
 }
 
 fn save_report(report: Report, budget: Budget) {

@@ -5,7 +5,7 @@ import ./fake_storage {
   small_budget, stall,
 }
 import ./messages
-import ./offload
+import ./offload_job
 import ./model { BadFiles, copy_path_of, line_of, model_tried, tag_of }
 import ./stalls { GivenUp }
 import ./storage { Target, Storage }
@@ -199,7 +199,7 @@ test "a safe card is restored from either drive alone, with exactly its paths an
     Storage.put(shot.card, odd_paths[shot.path], "shot".repeat(shot.subject))
   }
 
-  all_findings = offload.offload_cards(3, "trip", small_budget, _ => {}, _ => {})
+  finished = offload_job.offload_cards(3, "trip", small_budget)
   cards = [0, 1, 2].map(card => files_of(:source(card), ""))
   drive = files_of(:target(each(Target.all)), "")
 
@@ -209,7 +209,7 @@ test "a safe card is restored from either drive alone, with exactly its paths an
   expect restore_all(tags, 1).all(rebuild => rebuild.is_restored())
   restored = tags.map(tag => files_of(folder, "{tag}/"))
   expect restored.all(files => cards.has(files))
-  for (findings, _) in all_findings {
+  for findings in finished.map(card => card.findings) {
     expect (findings.verdict() is :safe_to_erase) == restored.has(cards[findings.card])
   }
 }
