@@ -12,4 +12,5 @@ limits src/main.stet
   only src/page_cache may use programs
   only src/backups may use src/storage.create, src/storage.write, src/storage.rename
   only src/backups may use src/storage.prepare_aside, src/storage.set_aside, src/storage.remove
+  only src/reports may use src/transfer.save
   only src/folders may use files

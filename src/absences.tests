@@ -2,11 +2,11 @@
 import exec { FakeStreams, Scripts }
 import io
 import sim
+import ./archive
 import ./budget { Budget }
 import ./fake_disk { disk, lagging, offload_one, open_for, patience, without_programs }
 import ./offload
 import ./restore
-import ./archive
 import ./storage { Storage }
 
 with Fs, Disk, FileInfo, FileControl = disk()

@@ -5,7 +5,7 @@ import ./checksums { Checksum, SourceFile, read_checksum }
 import ./naming
 import ./records { Entry, Record }
 import ./reports { Report }
-import ./storage { Damage, Target, Patience, Problem, restore_folder }
+import ./storage { Damage, Patience, Problem, Target, restore_folder }
 
 // What a copy is of. A card's record and the run's report are kept in the way that files are.
 pub type Subject = original(SourceFile) | record(Record) | report(Report)

@@ -8,8 +8,8 @@ pub type ChunkSize = Int where 1 <= it <= max_chunk_bytes
 // also have one for the runtime's buffers, including those of calls that hang (see room.stet).
 const chunks_per_card = 5
 
-// Each chunk is synced as it's written, so a tiny one is slow. It also has to be written within the
-// time limit, so a huge one would look like a stall.
+// Each chunk is synced as it's written, so a tiny one is slow. Each of its pieces, and its sync,
+// also has to end within the time limit, so a huge one would look like a stall.
 const min_chunk_bytes = 64 << 10
 const max_chunk_bytes = 8 << 20
 

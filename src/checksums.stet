@@ -4,7 +4,7 @@ import sha256 { Sha256 }
 import ./budget { Budget }
 import ./listing { File }
 import ./naming
-import ./storage { Source, Device, Problem, Storage, holds }
+import ./storage { Device, Problem, Source, Storage, holds }
 
 pub data Checksum { size: Int, digest: naming.Digest }
 

@@ -2,7 +2,7 @@
 import sim { FaultKind }
 import system { FsError }
 import ./budget { Budget }
-import ./storage { Source, Change, Damage, Device, Target, Entry, Patience, Storage, Times }
+import ./storage { Change, Damage, Device, Entry, Patience, Source, Storage, Target, Times }
 
 pub const patience = Patience { timeout: 10s, attempts: 3, max_stalls: 3 }
 

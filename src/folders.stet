@@ -13,7 +13,7 @@ import unix
 import ./naming
 import ./page_cache
 import ./room { Timeouts }
-import ./storage { Change, Damage, Device, Target, Entry, Storage, Times }
+import ./storage { Change, Damage, Device, Entry, Storage, Target, Times }
 
 pub type Folders { sources: List<Top>, targets: List<Top>, run: Text, can_evict: Bool }
 

@@ -1,7 +1,7 @@
 // Finds every file on a card, and keeps track of whatever it couldn't account for.
 import ./naming
 import ./stalls { Stalls }
-import ./storage { Source, Patience, Problem, Storage, Times }
+import ./storage { Patience, Problem, Source, Storage, Times }
 
 pub data File { path: Text, size: Size, times: Times }
 

@@ -4,7 +4,7 @@ import ./naming { Shoot }
 import ./reports { Saving }
 import ./restore { Rebuild, Search }
 import ./stalls { GivenUp }
-import ./storage { Device, Target, Fault, Problem, Storage }
+import ./storage { Device, Fault, Problem, Storage, Target }
 import ./transfer { Outcome }
 import ./verdict { Findings }
 

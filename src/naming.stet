@@ -1,5 +1,6 @@
-// Where things go on a drive. A copy's name depends only on the original's path and contents, so
-// the order of the cards, and what a drive already holds, can't change it.
+// Where things go on a drive, and when they're restored. A copy's name depends only on the
+// original's path and contents, so the order of the cards, and what a drive already holds, can't
+// change it.
 import codec
 import system
 
@@ -99,7 +100,7 @@ pub fn draft_path(random: [u8]) -> Text {
   "{drafts_folder}/{codec.hex(random)}.part"
 }
 
-// Where a run keeps a file that had a copy's name, but was damaged.
+// Where a run keeps whatever had the name of a copy, a record or the report, and had to make way.
 pub fn set_aside_path(run: Str, path: Str) -> Text { "set-aside/{run}/{path}" }
 
 // The folder keeps its slash, and is empty for a file at the top.

@@ -10,7 +10,7 @@ import ./records { Record }
 import ./stalls { Stalls }
 import ./storage { Patience, Source, Storage, Target }
 import ./transfer { Outcome }
-import ./verdict { Recording, Findings }
+import ./verdict { Findings, Recording }
 
 // `on_file` gets the findings so far, after each file and after the record.
 pub fn offload_card(card: Source, shoot: Shoot, budget: Budget, on_file: fn(Findings)) -> Findings {
@@ -55,9 +55,8 @@ pub fn offload_card(card: Source, shoot: Shoot, budget: Budget, on_file: fn(Find
   var absences = Absences()
   for file in found.files {
     if tasks.is_canceled() { return findings }
-    findings.add(
-      transfer.transfer(card, file, findings.stalls.live_targets(), budget, edit absences)
-    )
+    drives = findings.stalls.live_targets()
+    findings.add(transfer.transfer(card, file, drives, budget, edit absences))
     on_file(findings)
     if findings.stalls.is_dead(:source(card)) or findings.stalls.live_targets().is_empty() {
       return findings

@@ -1,11 +1,11 @@
 // Restores a shoot's cards one after another, since they all come from the same drives.
 import tasks
 import ./absences { Absences }
+import ./archive
 import ./backups { Restored }
 import ./budget { Budget }
 import ./naming { Shoot }
 import ./records { Entry, Record }
-import ./archive
 import ./retries { Tried }
 import ./stalls { Stalls }
 import ./storage { Device, Patience, Problem, Source, restore_folder }

@@ -5,10 +5,10 @@ import ./fake_storage {
   small_budget, stall,
 }
 import ./messages
-import ./offload_job
 import ./model { BadFiles, copy_path_of, line_of, model_tried, tag_of }
+import ./offload_job
 import ./stalls { GivenUp }
-import ./storage { Target, Storage }
+import ./storage { Storage, Target }
 
 with Storage = FakeStorage {}
 

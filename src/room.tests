@@ -4,9 +4,9 @@ import ./budget { Budget }
 import ./fake_disk {
   SlowDisk, brisk, disk, lagging, offload_one, open, open_for, patience, without_programs,
 }
-import ./restore
 import ./archive
-import ./storage { Target, Problem, Storage }
+import ./restore
+import ./storage { Problem, Storage, Target }
 
 with Fs, Disk, FileInfo, FileControl = disk()
 with Exec, Scripts = without_programs(), Net = FakeStreams.new()

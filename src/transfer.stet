@@ -13,7 +13,7 @@ import ./checksums { Checksum, SourceFile }
 import ./listing { File }
 import ./records { Entry, Record }
 import ./retries { Tried }
-import ./storage { Source, Target, Patience, Problem, restore_folder }
+import ./storage { Patience, Problem, Source, Target, restore_folder }
 
 // What came of saving something on the drives. `retried` has the problems of earlier attempts.
 pub data Outcome {
@@ -125,7 +125,7 @@ pub fn Outcome.look_again(self, drives: [Target], patience: Patience) -> Outcome
   outcome
 }
 
-// Makes one attempt, on each of the drives.
+// Makes one attempt, on each of the drives. Outside this module, only a report is saved with it.
 pub fn save(
   subject: Subject,
   drives: [Target],
