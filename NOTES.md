@@ -32,7 +32,7 @@ Beginning and ending:
 - `--memory` has to be at least 320K for each card. A restore reads all the records first and then
   takes one card at a time, so 320K is enough for it.
 - While nobody reads the output, as in a pager, the run waits, and Ctrl-C takes up to 10 s.
-- After Ctrl-C, every card still gets its verdict.
+- Once the cards are begun, each gets its verdict even after Ctrl-C.
 
 Copies:
 - Every regular file counts, even a hidden one. Empty folders and permissions aren't copied.
